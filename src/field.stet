@@ -1,0 +1,73 @@
+// The junctions of a field, and how they're connected. Each junction but an outlet has one pipe
+// that leaves it, so a pipe is known by the junction at its upper end.
+import json { Json }
+import unicode
+import ./measures { Acres, Area, Coordinate, Height }
+
+pub type Name = Text where is_name(it), "needs a visible character, and no control characters"
+
+pub fn is_name(text: Str) -> Bool {
+  not unicode.name_key(text).is_blank() and text.chars.all(c => not c.is_unsafe_to_print())
+}
+
+// `acres` is what this pipe drains by itself, without the pipes that feed it.
+pub data Pipe { downstream: Size, acres: Area }
+
+// No pipe may arrive with its bottom below `lowest`, such as the water level of a ditch.
+pub data Outlet { lowest: Height }
+
+pub type Drain = pipe(Pipe) | outlet(Outlet)
+
+pub data Junction { name: Name, east: Coordinate, north: Coordinate, ground: Height, drain: Drain }
+
+pub fn Junction.downstream(self) -> Size? {
+  if @drain is :pipe(pipe) { pipe.downstream } else { none }
+}
+
+pub fn Junction.acres(self) -> Area {
+  if @drain is :pipe(pipe) { pipe.acres } else { 0 }
+}
+
+pub type Field { pub readonly junctions: List<Junction> = [] }
+  // Water only moves toward the start of the list, so it can't go round a loop, and it has to end
+  // at an outlet.
+  claim every at, junction in @junctions {
+    if junction.drain is :pipe(pipe) { pipe.downstream < at }
+  },
+    "a pipe has to drain to a junction that's listed before it"
+
+pub Field is Json
+
+pub data NameTaken { name: Text }
+
+pub NameTaken is Shown {
+  fn text(self) -> LogLine { "two junctions can't both be called {@name}" }
+}
+
+pub fn Field.new() -> Field { Field {} }
+
+pub fn Field.find(self, name: Str) -> Size? {
+  key = unicode.name_key(name)
+  @junctions.find_where(junction => unicode.name_key(junction.name) == key)
+}
+
+// The new junction is the last in the list.
+pub fn Field.add(edit self, take junction: Junction) {
+  require if junction.drain is :pipe(pipe) { pipe.downstream < @junctions.size }
+  claim @junctions == if succeeds { old @junctions + [old junction] } else { old @junctions }
+
+  if @find(junction.name) is not none { fail NameTaken { name: junction.name } }
+  @junctions.push(junction)
+}
+
+// Corrects what was entered for a junction, which stays connected as it was.
+pub fn Field.correct(edit self, at: Size, take junction: Junction) {
+  require at < @junctions.size and junction.downstream() == @junctions[at].downstream()
+  claim @junctions
+    == if succeeds { (old @junctions).with_item_at(at, old junction) } else { old @junctions }
+
+  if @find(junction.name) is some(other) and other != at { fail NameTaken { name: junction.name } }
+  @junctions[at] = junction
+}
+
+pub fn Field.acres_drained(self) -> Acres { @junctions.sum(junction => junction.acres()) }
