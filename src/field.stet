@@ -4,6 +4,8 @@ import json { Json }
 import unicode
 import ./measures { Acres, Area, Coordinate, Height }
 
+part branches
+
 pub type Name = Text where is_name(it), "needs a visible character, and no control characters"
 
 pub fn is_name(text: Str) -> Bool {

@@ -25,3 +25,38 @@ test "a saved field with a loop is refused" {
     saved.replace(`"downstream":0`, each(`"downstream":1`, `"downstream":3`, `"downstream":99`))
   expect json.decode<Field>(looped) fails json.Error { .. }
 }
+
+// Each junction's name, with the name of the one that it drains to.
+fn connections(field: Field) -> List<Text> {
+  field.junctions
+    .map(junction => {
+      if junction.downstream() is some(at) {
+        "{junction.name}>{field.junctions[at].name}"
+      } else {
+        junction.name
+      }
+    })
+    .sorted()
+}
+
+test "a branch moves to a main that was entered after it" {
+  var field = two_mains()
+  positions = field.move_branch(2, 6)
+  expect connections(field) == ["A1>Ditch", "A2>B1", "A3>A2", "B1>Creek", "Creek", "Ditch", "L>A1"]
+  expect field.junctions[positions[2]].name == "A2" and field.acres_drained() == 27
+}
+
+test "a branch can't be moved onto itself, and an outlet can't be moved" {
+  var field = two_mains()
+  expect field.move_branch(1, each(1, 2, 3, 4)) fails :would_loop
+  expect field.move_branch(0, 6) fails :is_outlet
+  expect field == two_mains()
+}
+
+test "removing a branch takes all that drains through it, and nothing else" {
+  var field = two_mains()
+  field.remove_branch(2)
+  expect connections(field) == ["A1>Ditch", "B1>Creek", "Creek", "Ditch", "L>A1"]
+  field.remove_branch(0)
+  expect connections(field) == ["B1>Creek", "Creek"]
+}
