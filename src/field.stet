@@ -2,7 +2,7 @@
 // that leaves it, so a pipe is known by the junction at its upper end.
 import json { Json }
 import unicode
-import ./measures { Acres, Area, Coordinate, Height }
+import ./measures { Acres, Area, Coordinate, Distance, Height, Length }
 
 part branches
 
@@ -28,6 +28,19 @@ pub fn Junction.downstream(self) -> Size? {
 
 pub fn Junction.acres(self) -> Area {
   if @drain is :pipe(pipe) { pipe.acres } else { 0 }
+}
+
+// Rounded up, so that a slope worked out from it is never steeper than the real one.
+pub fn distance(a: Junction, b: Junction) -> Length {
+  spec square = (a.east - b.east).units.power(2) + (a.north - b.north).units.power(2)
+  claim result.units * result.units >= square
+  claim result == 0 or (result.units - 1) * (result.units - 1) < square
+
+  east = (a.east - b.east).units
+  north = (a.north - b.north).units
+  squared = east * east + north * north
+  root = squared.isqrt()
+  Distance.units(if root * root == squared { root } else { root + 1 })
 }
 
 pub type Field { pub readonly junctions: List<Junction> = [] }

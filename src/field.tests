@@ -60,3 +60,13 @@ test "removing a branch takes all that drains through it, and nothing else" {
   field.remove_branch(0)
   expect connections(field) == ["B1>Creek", "Creek"]
 }
+
+test "a distance is rounded up, and reaches across the whole grid" {
+  origin = outlet("O", 0, 0)
+  expect distance(origin, pipe("P", (300, -400), 0, 0, 0)) == 500
+  expect distance(origin, pipe("P", (1, 1), 0, 0, 0)) == 1.5
+  expect distance(
+    pipe("P", (-50_000_000, -50_000_000), 0, 0, 0),
+    pipe("Q", (50_000_000, 50_000_000), 0, 0, 0),
+  ) == 141_421_356.3
+}

@@ -2,8 +2,25 @@
 import json { Json }
 import unicode
 import ./field { Field, NameTaken }
+import ./measures { Area, Depth, Diameter, Slope }
 
-pub data Job { field: Field = Field.new() }
+pub data Rules {
+  min_slope: Slope = 0.1,
+  // The soil above the top of a pipe.
+  min_cover: Depth = 2.5,
+  // How deep the contractor's machine can dig, if he has said.
+  max_depth: Depth? = none,
+}
+
+// A row of the contractor's table. A pipe of this size, at this slope or steeper, carries the water
+// of this many acres.
+pub data Capacity { diameter: Diameter, slope: Slope, acres: Area }
+
+pub data Job {
+  rules: Rules = Rules {},
+  capacities: List<Capacity> = [],
+  field: Field = Field.new(),
+}
 
 pub Job is Json { is_saved = true }
 

@@ -1,5 +1,6 @@
 // Fields that several modules' tests use.
 import ./field { Field, Junction, Outlet, Pipe }
+import ./job { Capacity }
 import ./measures { Area, Coordinate, Height }
 
 pub fn outlet(name: Str, ground: Height, lowest: Height) -> Junction {
@@ -36,4 +37,15 @@ pub fn two_mains() -> Field {
     Junction { ..outlet("Creek", 99, 93), east: 3000, north: 1000 },
     pipe("B1", (3000, 0), 101, 5, 2),
   ])
+}
+
+pub fn capacities() -> List<Capacity> {
+  [
+    Capacity { diameter: 4, slope: 0.1, acres: 4 },
+    Capacity { diameter: 4, slope: 0.4, acres: 8 },
+    Capacity { diameter: 6, slope: 0.1, acres: 12 },
+    Capacity { diameter: 6, slope: 0.4, acres: 24 },
+    Capacity { diameter: 8, slope: 0.1, acres: 26 },
+    Capacity { diameter: 8, slope: 0.4, acres: 52 },
+  ]
 }

@@ -1,0 +1,111 @@
+// Choosing the size of one pipe, and the heights of its two ends.
+import ./job { Capacity, Rules }
+import ./measures { Acres, Depth, Diameter, Feet, Height, Length, Percent, Slope, slope_scale }
+
+// `upper` and `lower` are the heights of the trench's bottom, which the pipe lies on.
+pub data Trench { diameter: Diameter, upper: Feet, lower: Feet }
+
+// The ground that a pipe has to cross.
+pub data Span { length: Length, upper_ground: Height, lower_ground: Height }
+
+// The largest of the pipes that arrive at a junction, and the lowest of their ends.
+pub data Feeders { diameter: Diameter, bottom: Feet }
+
+pub spec fn falls_at_least(trench: Trench, length: Length, slope: Slope) -> Bool {
+  // The left is hundredths of a foot over tenths, as thousandths of a percent.
+  (trench.upper.units - trench.lower.units) * 10 * 1000 >= length.units * slope.units
+}
+
+// This compares hundredths of an inch.
+pub spec fn is_buried(bottom: Feet, diameter: Diameter, ground: Height, cover: Depth) -> Bool {
+  (ground.units - bottom.units) * 12 - diameter * 100 >= cover.units * 12
+}
+
+pub spec fn is_covered(trench: Trench, span: Span, cover: Depth) -> Bool {
+  is_buried(trench.upper, trench.diameter, span.upper_ground, cover)
+    and is_buried(trench.lower, trench.diameter, span.lower_ground, cover)
+}
+
+pub spec fn carries(trench: Trench, length: Length, flow: Acres, capacities: [Capacity]) -> Bool {
+  any row in capacities {
+    row.diameter == trench.diameter
+      and row.acres >= flow
+      and falls_at_least(trench, length, row.slope)
+  }
+}
+
+pub spec fn accepts(trench: Trench, feeders: Feeders?) -> Bool {
+  arriving = feeders else return true
+  trench.diameter >= arriving.diameter and trench.upper <= arriving.bottom
+}
+
+// The shallowest trench for a pipe of this size and slope.
+fn shallowest(
+  span: Span,
+  feeders: Feeders?,
+  diameter: Diameter,
+  slope: Slope,
+  cover: Depth,
+) -> Trench {
+  claim result.diameter == diameter
+    and is_covered(result, span, cover)
+    and falls_at_least(result, span.length, slope)
+  claim if feeders is some(arriving) { result.upper <= arriving.bottom }
+  claim every other: Trench {
+    if other.diameter == diameter
+        and is_covered(other, span, cover)
+        and falls_at_least(other, span.length, slope)
+        and accepts(other, feeders) {
+      other.upper <= result.upper and other.lower <= result.lower
+    }
+  }
+
+  least_depth = cover + Feet.units((diameter * 100).ceil_div(12))
+  least_fall = Feet.units((span.length.units * slope.units).ceil_div(slope_scale))
+  var upper = span.upper_ground - least_depth
+  if feeders is some(arriving) { upper = min(upper, arriving.bottom) }
+  Trench { diameter, upper, lower: min(upper - least_fall, span.lower_ground - least_depth) }
+}
+
+// Returns the trench that ends highest, which leaves the most fall for the pipes below it. Of those
+// that end as high, it takes the smallest pipe. Returns none if no row of the table will do.
+pub fn choose(
+  span: Span,
+  flow: Acres,
+  feeders: Feeders?,
+  rules: Rules,
+  capacities: [Capacity],
+) -> Trench? {
+  claim (result is not none)
+    == capacities.any(row => row.acres >= flow and row.diameter >= (feeders?.diameter else 1))
+  claim if result is some(trench) {
+    falls_at_least(trench, span.length, rules.min_slope)
+      and is_covered(trench, span, rules.min_cover)
+      and carries(trench, span.length, flow, capacities)
+      and accepts(trench, feeders)
+  }
+
+  var best: Trench? = none
+  for row in capacities {
+    if row.acres < flow or (feeders is some(arriving) and row.diameter < arriving.diameter) {
+      continue
+    }
+
+    trench =
+      shallowest(span, feeders, row.diameter, max(row.slope, rules.min_slope), rules.min_cover)
+    if best is some(rival) and not trench.is_better_than(rival) { continue }
+    best = trench
+  }
+
+  best
+}
+
+fn Trench.is_better_than(self, other: Trench) -> Bool {
+  @lower > other.lower or (@lower == other.lower and @diameter < other.diameter)
+}
+
+// Rounded down. A pipe with no length has no slope.
+pub fn Trench.slope(self, length: Length) -> Percent? {
+  if length == 0 { return none }
+  Percent.units((@upper - @lower).units * slope_scale / length.units)
+}
