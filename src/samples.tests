@@ -1,6 +1,6 @@
 // Fields that several modules' tests use.
 import ./field { Field, Junction, Outlet, Pipe }
-import ./job { Capacity }
+import ./job { Capacity, Job }
 import ./measures { Area, Coordinate, Height }
 
 pub fn outlet(name: Str, ground: Height, lowest: Height) -> Junction {
@@ -49,3 +49,5 @@ pub fn capacities() -> List<Capacity> {
     Capacity { diameter: 8, slope: 0.4, acres: 52 },
   ]
 }
+
+pub fn job_on(take field: Field) -> Job { Job { capacities: capacities(), field } }

@@ -109,3 +109,8 @@ pub fn Trench.slope(self, length: Length) -> Percent? {
   if length == 0 { return none }
   Percent.units((@upper - @lower).units * slope_scale / length.units)
 }
+
+// How far to dig at the upper end and at the lower.
+pub fn Trench.depths(self, span: Span) -> (Feet, Feet) {
+  (span.upper_ground - @upper, span.lower_ground - @lower)
+}

@@ -1,0 +1,231 @@
+// A job with its flows and trenches worked out, and each pipe approved or not. A Plan can only be
+// made from a whole job, so nothing in it can be out of date.
+import ./field { Field, Junction, distance }
+import ./flows { sent_to }
+import ./job { Job, Rules }
+import ./measures { Acres, Feet }
+import ./trench { Feeders, Span, Trench, carries, falls_at_least, is_covered }
+
+// Why a pipe isn't approved.
+pub type Problem =
+  | no_length
+  | no_size
+  | too_deep
+  // The pipe would arrive below the lowest height that its outlet allows.
+  | below_outlet
+  // The pipe that it drains into isn't approved.
+  | downstream
+
+// Each list has an item for each junction. An outlet has no trench and no problem.
+pub type Plan {
+  pub readonly job: Job,
+  pub readonly flows: List<Acres>,
+  pub readonly trenches: List<Trench?>,
+  pub readonly problems: List<Problem?>,
+}
+  claim @flows.size == @trenches.size == @problems.size == @job.field.junctions.size
+  // Each pipe carries its own acres and those of its feeders.
+  claim every at, junction in @job.field.junctions {
+    @flows[at].units == junction.acres().units + sent_to(at, @job.field.junctions, @flows, 0)
+  }
+  // The acres at the outlets equal the acres drained.
+  claim sent_to(none, @job.field.junctions, @flows, 0)
+    == @job.field.junctions.sum(junction => junction.acres().units)
+  claim every at in 0..@trenches.size {
+    is_well_laid(@job, @flows, @trenches, at) and is_well_joined(@job.field, @trenches, at)
+  }
+  claim every at in 0..@problems.size {
+    (@problems[at] is none) == can_be_approved(@job, @trenches, @problems, at)
+  }
+
+// A pipe falls at the minimum slope or more, keeps its cover, and carries its flow.
+pub spec fn is_well_laid(job: Job, flows: [Acres], trenches: [Trench?], at: Int) -> Bool {
+  some(some(laid)) = trenches.get(at) else return true
+  junction = job.field.junctions.get(at) else return false
+  flow = flows.get(at) else return false
+  :pipe(pipe) = junction.drain else return false
+  below = job.field.junctions.get(pipe.downstream) else return false
+  span = span_between(junction, below)
+  falls_at_least(laid, span.length, job.rules.min_slope)
+    and is_covered(laid, span, job.rules.min_cover)
+    and carries(laid, span.length, flow, job.capacities)
+}
+
+// The pipe that this one feeds is no smaller, and starts no higher than this one ends.
+pub spec fn is_well_joined(field: Field, trenches: [Trench?], at: Int) -> Bool {
+  junction = field.junctions.get(at) else return false
+  :pipe(pipe) = junction.drain else return true
+  some(some(main)) = trenches.get(pipe.downstream) else return true
+  trenches.get(at) is some(some(feeder))
+    and main.diameter >= feeder.diameter
+    and main.upper <= feeder.lower
+}
+
+pub spec fn can_be_approved(job: Job, trenches: [Trench?], problems: [Problem?], at: Int) -> Bool {
+  junction = job.field.junctions.get(at) else return false
+  :pipe(pipe) = junction.drain else return true
+  below = job.field.junctions.get(pipe.downstream) else return false
+  some(some(laid)) = trenches.get(at) else return false
+  is_in_reach = job.rules.max_depth is none
+    or (job.rules.max_depth is some(most)
+      and junction.ground.units - laid.upper.units <= most.units
+      and below.ground.units - laid.lower.units <= most.units)
+  has_way_out = match below.drain {
+    :outlet(outlet) => laid.lower >= outlet.lowest
+    :pipe(_) => problems.get(pipe.downstream) is some(none)
+  }
+
+  (junction.east, junction.north) != (below.east, below.north) and is_in_reach and has_way_out
+}
+
+fn span_between(upper: Junction, lower: Junction) -> Span {
+  Span { length: distance(upper, lower), upper_ground: upper.ground, lower_ground: lower.ground }
+}
+
+// What the pipes that have been laid so far bring to a junction.
+type Inflow = nothing | pipes(Feeders) | unsized
+
+fn Inflow.joined_by(self, arriving: Trench?) -> Inflow {
+  laid = arriving else return :unsized
+  match self {
+    :nothing => :pipes(Feeders { diameter: laid.diameter, bottom: laid.lower })
+    :pipes(others) => :pipes(Feeders {
+      diameter: max(others.diameter, laid.diameter),
+      bottom: min(others.bottom, laid.lower),
+    })
+    :unsized => :unsized
+  }
+}
+
+spec fn includes(inflow: Inflow, arriving: Trench?) -> Bool {
+  match inflow {
+    :nothing => false
+    :pipes(feeders) =>
+      arriving is some(laid) and feeders.diameter >= laid.diameter and feeders.bottom <= laid.lower
+    :unsized => true
+  }
+}
+
+// Works from the top of the field down, since a pipe has to suit all that feed it.
+fn lay_pipes(job: Job, flows: [Acres]) -> List<Trench?> {
+  require flows.size == job.field.junctions.size
+  claim result.size == flows.size
+  claim every at in 0..result.size {
+    is_well_laid(job, flows, result, at) and is_well_joined(job.field, result, at)
+  }
+
+  junctions = job.field.junctions
+  var trenches = List<Trench?>.filled(junctions.size, none)
+  var inflows = List.filled(junctions.size, Inflow.nothing)
+  for at, junction in reverse junctions {
+    invariant trenches.size == inflows.size == junctions.size
+    invariant every k in 0..at { trenches[k] is none }
+    invariant every k in 0..junctions.size { is_well_laid(job, flows, trenches, k) }
+    invariant every k in at..junctions.size {
+      is_well_joined(job.field, trenches, k)
+        and if junctions[k].drain is :pipe(done) { includes(inflows[done.downstream], trenches[k]) }
+    }
+
+    :pipe(pipe) = junction.drain else continue
+    span = span_between(junction, junctions[pipe.downstream])
+    trenches[at] = match inflows[at] {
+      :nothing => trench.choose(span, flows[at], none, job.rules, job.capacities)
+      :pipes(feeders) => trench.choose(span, flows[at], feeders, job.rules, job.capacities)
+      :unsized => none
+    }
+
+    inflows[pipe.downstream] = inflows[pipe.downstream].joined_by(trenches[at])
+  }
+
+  trenches
+}
+
+// What's wrong with one pipe, whatever lies beyond it.
+fn own_problem(span: Span, laid: Trench?, below: Junction, rules: Rules) -> Problem? {
+  if span.length == 0 { return :no_length }
+  dug = laid else return :no_size
+  if below.drain is :outlet(outlet) and dug.lower < outlet.lowest { return :below_outlet }
+  (upper, lower) = dug.depths(span)
+  if rules.max_depth is some(most) and max(upper, lower) > most { return :too_deep }
+  none
+}
+
+fn find_problems(job: Job, trenches: [Trench?]) -> List<Problem?> {
+  require trenches.size == job.field.junctions.size
+  claim result.size == trenches.size
+  claim every at in 0..result.size {
+    (result[at] is none) == can_be_approved(job, trenches, result, at)
+  }
+
+  var problems = List<Problem?>.filled(trenches.size, none)
+  for at, junction in job.field.junctions {
+    :pipe(pipe) = junction.drain else continue
+    below = job.field.junctions[pipe.downstream]
+    problems[at] = own_problem(span_between(junction, below), trenches[at], below, job.rules)
+    if problems[at] is none and problems[pipe.downstream] is not none { problems[at] = :downstream }
+  }
+
+  problems
+}
+
+pub fn Plan.new(take job: Job) -> Plan {
+  claim result.job == old job
+
+  acres = flows.of(job.field)
+  trenches = lay_pipes(job, acres)
+  problems = find_problems(job, trenches)
+  Plan { job, flows: acres, trenches, problems }
+}
+
+pub fn Plan.junctions(self) -> [Junction] { @job.field.junctions }
+
+// The ground that the pipe from this junction crosses, or none for an outlet.
+pub fn Plan.span(self, at: Size) -> Span? {
+  junction = @junctions()[at]
+  span_between(junction, @junctions()[try junction.downstream()])
+}
+
+pub fn Plan.approved(self, at: Size) -> Trench? {
+  if @problems[at] is none { @trenches[at] } else { none }
+}
+
+pub fn Plan.acres_at_outlets(self) -> Acres {
+  claim result.units == @job.field.junctions.sum(junction => junction.acres().units)
+
+  var total: Acres = 0
+  for at, junction in reverse @job.field.junctions {
+    invariant total.units == sent_to(none, @job.field.junctions, @flows, at)
+
+    if junction.drain is :outlet(_) { total += @flows[at] }
+  }
+
+  total
+}
+
+// Water never stands in an approved pipe, and never runs into one that won't be dug.
+pub proof fn water_gets_out(plan: Plan, at: Size) {
+  require at < plan.junctions().size
+  claim if plan.approved(at) is some(laid) {
+    laid.upper > laid.lower
+      and plan.junctions()[at].drain is :pipe(pipe)
+      and match plan.junctions()[pipe.downstream].drain {
+        :outlet(outlet) => laid.lower >= outlet.lowest
+        :pipe(_) => plan.approved(pipe.downstream) is some(main)
+          and main.upper <= laid.lower
+          and main.diameter >= laid.diameter
+      }
+  }
+}
+
+// A plow never meets a pipe between two junctions, if the ground is straight there. The point is
+// `before` steps from the upper end and `after` from the lower, and heights are in hundredths of an
+// inch times the number of steps.
+pub proof fn is_covered_all_along(plan: Plan, at: Size, before: Size, after: Size) {
+  require at < plan.junctions().size
+  claim if plan.approved(at) is some(laid) and plan.span(at) is some(span) {
+    (span.upper_ground.units * after + span.lower_ground.units * before) * 12
+        - (laid.upper.units * after + laid.lower.units * before) * 12
+        - laid.diameter * 100 * (before + after)
+      >= plan.job.rules.min_cover.units * 12 * (before + after)
+  }
+}
