@@ -1,3 +1,5 @@
+import ./measures { Distance }
+import ./outline { Outline }
 import ./samples { field_of, job_on, outlet, pipe, two_mains }
 
 test "a field is laid from the top down" {
@@ -52,4 +54,103 @@ test "nothing is approved without a table" {
 test "a pipe between two junctions in one place isn't approved" {
   field = field_of([outlet("Ditch", 100, 90), pipe("Same", (0, 0), 101, 0, 1)])
   expect Plan.new(job_on(field)).problems == [none, :no_length]
+}
+
+// Generated fields are checked against a model that knows junctions only by name, and against the
+// rules as a surveyor would test them, in floating point.
+type Small = Int where 0 <= it <= 12
+data Spot { east: Small, north: Small, rise: Small }
+
+type Step =
+  | add_outlet(Spot)
+  | add_pipe(spot: Spot, onto: u8, acres: Small)
+  | move(top: u8, onto: u8)
+  | remove(top: u8)
+
+// Each junction's own acres, and the junction that it drains to.
+type Model { junctions: Map<Text, (Int, Text?)> = Map() }
+
+fn Model.passes(self, from: Str, through: Str) -> Bool {
+  from == through or (@junctions[from].1 is some(next) and @passes(next, through))
+}
+
+fn Model.flow(self, at: Str) -> Int {
+  @junctions.map((name, entry) => if @passes(name, at) { entry.0 } else { 0 }).sum()
+}
+
+fn placed(name: Str, spot: Spot, drain: field.Drain) -> Junction {
+  ground = Feet.units(10_000 + spot.rise * 37)
+  Junction { name, east: Distance(spot.east * 70), north: Distance(spot.north * 90), ground, drain }
+}
+
+fn apply(step: Step, name: Str, edit drains: Field, edit model: Model) {
+  names = drains.junctions.map(junction => junction.name)
+  match step {
+    :add_outlet(spot) => {
+      drains.add(placed(name, spot, :outlet(field.Outlet { lowest: 95 })))
+      model.junctions[name] = (0, none)
+    }
+    _ if names.is_empty() => {}
+    :add_pipe(spot, onto, acres) => {
+      downstream = onto % names.size
+      drains.add(placed(name, spot, :pipe(field.Pipe { downstream, acres: Acres(acres) })))
+      model.junctions[name] = (acres, names[downstream])
+    }
+    :move(top, onto) => {
+      (from, to) = (top % names.size, onto % names.size)
+      if model.junctions[names[from]].1 is none or model.passes(names[to], names[from]) {
+        expect drains.move_branch(from, to) fails _
+      } else {
+        _ = drains.move_branch(from, to)
+        model.junctions[names[from]].1 = names[to]
+      }
+    }
+    :remove(top) => {
+      drains.remove_branch(top % names.size)
+      kept = names.filter(each => not model.passes(each, names[top % names.size]))
+      model.junctions.retain((each, _) => kept.has(each))
+    }
+  }
+}
+
+fn survey(plan: Plan, at: Size) {
+  junction = plan.junctions()[at]
+  below = junction.downstream() else return
+  laid = plan.trenches[at] else {
+    expect plan.flows[at] > 52  // That's the most that the sample's table allows.
+    return
+  }
+
+  end = plan.junctions()[below]
+  length = F64(junction.east - end.east).hypot(F64(junction.north - end.north))
+  expect F64(laid.upper - laid.lower) >= length * 0.001 - 1e-9
+  expect F64(junction.ground - laid.upper) - F64(laid.diameter) / 12.0 >= 2.5
+  expect F64(end.ground - laid.lower) - F64(laid.diameter) / 12.0 >= 2.5
+
+  // It's no deeper than it has to be: it starts just under the cover, or where a feeder ends.
+  expect F64(junction.ground - laid.upper) - F64(laid.diameter) / 12.0 < 2.51
+    or plan.trenches.any(other => other?.lower == laid.upper)
+}
+
+test "any series of changes matches the model, and keeps the rules" (steps: List<Step>) {
+  var drains = two_mains()
+  var model = Model {}
+  for junction in drains.junctions {
+    below: Text? = junction.downstream().map(at => drains.junctions[at].name)
+    model.junctions[junction.name] = (junction.acres().to_int(:down), below)
+  }
+
+  for number, step in steps { apply(step, "J{number}", edit drains, edit model) }
+
+  plan = Plan.new(job_on(drains))
+  expect drains.junctions.size == model.junctions.size
+  for at, junction in drains.junctions {
+    expect junction.downstream().map(below => drains.junctions[below].name)
+      == model.junctions[junction.name].1
+    expect plan.flows[at] == Acres(model.flow(junction.name))
+    survey(plan, at)
+  }
+
+  expect Outline.new(plan).rows.map(row => Int(row.junction)).sorted()
+    == List.filled_by(drains.junctions.size, at => at)
 }
