@@ -10,9 +10,9 @@ import ./trench { Feeders, Span, Trench, carries, falls_at_least, is_covered }
 pub type Problem =
   | no_length
   | no_size
-  | too_deep
-  // The pipe would arrive below the lowest height that its outlet allows.
-  | below_outlet
+  | too_deep(Feet)
+  // The pipe would arrive this far below the lowest height that its outlet allows.
+  | below_outlet(Feet)
   // The pipe that it drains into isn't approved.
   | downstream
 
@@ -144,9 +144,15 @@ fn lay_pipes(job: Job, flows: [Acres]) -> List<Trench?> {
 fn own_problem(span: Span, laid: Trench?, below: Junction, rules: Rules) -> Problem? {
   if span.length == 0 { return :no_length }
   dug = laid else return :no_size
-  if below.drain is :outlet(outlet) and dug.lower < outlet.lowest { return :below_outlet }
+  if below.drain is :outlet(outlet) and dug.lower < outlet.lowest {
+    return :below_outlet(outlet.lowest - dug.lower)
+  }
+
   (upper, lower) = dug.depths(span)
-  if rules.max_depth is some(most) and max(upper, lower) > most { return :too_deep }
+  if rules.max_depth is some(most) and max(upper, lower) > most {
+    return :too_deep(max(upper, lower))
+  }
+
   none
 }
 

@@ -30,7 +30,7 @@ test "an outlet that's too high stops every pipe that drains to it, and no other
   expect Plan.new(job_on(field)).problems[1] is none
   field.correct(0, outlet("Ditch", 100, 96.84))
   expect Plan.new(job_on(field)).problems
-    == [none, :below_outlet, :downstream, :downstream, :downstream, none, none]
+    == [none, :below_outlet(0.01), :downstream, :downstream, :downstream, none, none]
 }
 
 test "a pipe through a rise is too deep for a small machine" {
@@ -40,7 +40,7 @@ test "a pipe through a rise is too deep for a small machine" {
     pipe("Slough", (200, 0), 100, 1, 1),
   ])
   expect Plan.new(Job { ..job_on(field), rules: Rules { max_depth: 10.93 } }).problems
-    == [none, :too_deep, :too_deep]
+    == [none, :too_deep(10.94), :too_deep(10.94)]
   expect Plan.new(Job { ..job_on(field), rules: Rules { max_depth: 10.94 } }).problems
     == [none, none, none]
 }

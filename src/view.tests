@@ -1,9 +1,56 @@
 // A Session runs the view with no terminal.
 import ./job { Job }
-import ./samples { two_mains }
+import ./samples { job_on, outlet, two_mains }
 
-test "the junctions are listed" {
-  var app = App.new(Job { field: two_mains() }), session = ui.Session.new((80, 24))
-  frame = session.render((edit provider) => with ui.View = edit provider { show(edit app) })
-  expect frame.text().contains("Ditch") and frame.text().contains("B1")
+const down = "\x1b[B"
+const left = "\x1b[D"
+const right = "\x1b[C"
+
+type Bench { app: App, session: ui.Session }
+
+fn Bench.new(take job: Job) -> Bench {
+  Bench { app: App.new(job), session: ui.Session.new((80, 24)) }
+}
+
+// Types the keys, and returns the text on the screen.
+fn Bench.press(edit self, keys: Str) -> Text {
+  @session.send_keys(keys)
+  edit app = @app
+  frame = @session.render((edit provider) => with ui.View = edit provider { show(edit app) })
+  frame.text()
+}
+
+// Whether a line of the screen has these words, however they're spaced.
+fn shows(screen: Str, expected: Str) -> Bool {
+  screen.lines().any(line => line.words().list().join(" ").contains(expected))
+}
+
+test "the outline shows each pipe's flow, size, slope and depths" {
+  var bench = Bench.new(job_on(two_mains()))
+  screen = bench.press(down)
+  expect shows(screen, "27 acres drained, 27 at outlets 5 of 5 pipes approved")
+  expect shows(screen, "◎ Ditch outlet 25.00")
+  expect shows(screen, `● A1 Ditch 10.00 25.00 8" 1,000 0.117 4.00 → 3.17`)
+  expect shows(screen, `├─● L A1 3.00 3.00 4" 400 0.250 2.84 → 2.84`)
+  expect shows(screen, "A1 is approved. Ground 102.00 ft, trench bottom 98.00 → 96.83 ft.")
+}
+
+test "a pipe that isn't approved says why" {
+  var field = two_mains()
+  field.correct(0, outlet("Ditch", 100, 97))
+  var bench = Bench.new(job_on(field))
+  expect shows(
+    bench.press(down),
+    "A1 isn't approved: it would arrive 0.17 ft too low for the outlet Ditch.",
+  )
+  screen = bench.press(down)
+  expect shows(screen, "L isn't approved: the pipe that it feeds, from A1, isn't approved.")
+  expect shows(screen, "├─✗ L") and shows(screen, "1 of 5 pipes approved")
+}
+
+test "Left folds a branch, and Right unfolds it" {
+  var bench = Bench.new(job_on(two_mains()))
+  screen = bench.press(down + left)
+  expect shows(screen, "● A1 +3") and not shows(screen, "● A3")
+  expect shows(bench.press(right), "● A3")
 }

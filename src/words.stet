@@ -1,0 +1,34 @@
+// How a plan is put into words, on the screen and on paper.
+import ./measures { Acres, Distance }
+import ./plan { Plan }
+
+pub fn acres(amount: Acres) -> Text { amount.text().without_trailing_zeros().with_commas() }
+
+// Pipe is bought by the foot, so this rounds up.
+pub fn whole_feet(length: Distance) -> Text { length.units.ceil_div(10).with_commas() }
+
+// Says why the pipe from this junction isn't approved, or returns none if nothing is wrong.
+pub fn problem(plan: Plan, at: Size) -> Text? {
+  found = try plan.problems[at]
+  below = plan.junctions()[plan.junctions()[at].downstream() else panic("an outlet has no problem")]
+  match found {
+    :no_length => "it's in the same place as {below.name}"
+    :no_size if plan.job.capacities.is_empty() => "the pipe table is empty"
+    :no_size if plan.job.capacities.any(row => row.acres >= plan.flows[at]) =>
+      "no size in the table that carries {acres(plan.flows[at])} acres is as large as its feeders"
+    :no_size => "no size in the table carries {acres(plan.flows[at])} acres"
+    :too_deep(depth) => "it would be {depth} ft deep, which is past the machine's reach"
+    :below_outlet(shortfall) => "it would arrive {shortfall} ft too low for the outlet {below.name}"
+    :downstream => "the pipe that it feeds, from {below.name}, isn't approved"
+  }
+}
+
+pub fn approval_count(plan: Plan) -> Text {
+  pipes = plan.junctions().count(junction => junction.drain is :pipe(_))
+  approved = pipes - plan.problems.count(found => found is not none)
+  "{approved.with_commas()} of {pipes.with_noun("pipe", "pipes")} approved"
+}
+
+pub fn acre_balance(plan: Plan) -> Text {
+  "{acres(plan.job.field.acres_drained())} acres drained, {acres(plan.acres_at_outlets())} at outlets"
+}
