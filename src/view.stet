@@ -3,14 +3,16 @@ import extra/term_ui as ui
 import extra/tui { Style }
 import ./app { App }
 import ./drain_list
+import ./outline { Outline }
 import ./plan { Plan }
+import ./side_view
 import ./words
 
 // This runs again after every key or timer, so change the state only inside a handler.
 pub fn show(edit app: App) {
   title_bar(app.plan.value)
   app.go_to_row(drain_list.show(app.plan.value, app.outline.value, app.cursor))
-  if app.selected() is some(at) { verdict(app.plan.value, at) }
+  if app.selected() is some(at) { selected_run(app.plan.value, app.outline.value, at) }
 
   if ui.is_pressed(:left) { app.fold() }
   if ui.is_pressed(:right) { app.unfold() }
@@ -25,6 +27,15 @@ fn title_bar(plan: Plan) {
     ui.label(words.acre_balance(plan), style: style)
     ui.label(words.approval_count(plan), style: style)
   })
+}
+
+fn selected_run(plan: Plan, outline: Outline, at: Size) {
+  run = outline.run_through(plan, at)
+  ui.panel(side_view.title(plan, run), height: :percent(42), () => {
+    ui.canvas((edit frame) => side_view.draw(edit frame, plan, run, at))
+  })
+
+  verdict(plan, at)
 }
 
 // One line about the selected junction.

@@ -54,3 +54,9 @@ test "Left folds a branch, and Right unfolds it" {
   expect shows(screen, "● A1 +3") and not shows(screen, "● A3")
   expect shows(bench.press(right), "● A3")
 }
+
+test "the side view follows the cursor" {
+  var bench = Bench.new(job_on(two_mains()))
+  expect shows(bench.press(""), "Side view: A3 → Ditch, 2,500 ft")
+  expect shows(bench.press(down + down), "Side view: L → Ditch, 1,400 ft")
+}

@@ -1,0 +1,198 @@
+// A section through the ground along one run, with the water flowing from left to right. The
+// surface is drawn in eighths of a cell, and the pipes in braille dots, two by four to a cell.
+import unicode
+import extra/tui { Color, Frame, Style }
+import ./measures { Distance }
+import ./plan { Plan }
+import ./words
+
+const soil: Color = :numbered(58)
+const dim = Style { dim: true }
+const surface_blocks = ["▁", "▂", "▃", "▄", "▅", "▆", "▇", "█"]
+const dot_bits: [[u8; 4]; 2] = [[0x01, 0x02, 0x04, 0x40], [0x08, 0x10, 0x20, 0x80]]
+
+// The columns for the heights on the left, and for the outlet's level on the right.
+const left_margin = 8
+const right_margin = 2
+
+// A junction of the run, and how many feet it is from the run's head.
+type Station { junction: Size, along: F64, ground: F64 }
+
+// How feet map onto the cells between the margins.
+type Scale { columns: Int, rows: Int, length: F64, low: F64, high: F64 }
+
+fn Scale.dot_column(self, along: F64) -> Int {
+  (along / @length * F64(@columns * 2)).to_int_clamped(0, @columns * 2 - 1)
+}
+
+// Counts down from the top, with `steps` to a row.
+fn Scale.level(self, height: F64, steps: Int) -> Int {
+  ((@high - height) / (@high - @low) * F64(@rows * steps)).to_int_clamped(0, @rows * steps - 1)
+}
+
+fn Scale.column(self, along: F64) -> Int { left_margin + @dot_column(along) / 2 }
+
+fn stations_of(plan: Plan, run: [Size]) -> List<Station> {
+  var stations = List<Station>(), along = 0.0
+  for junction in run {
+    stations.push(Station { junction, along, ground: F64(plan.junctions()[junction].ground) })
+    if plan.span(junction) is some(span) { along += F64(span.length) }
+  }
+
+  stations
+}
+
+fn scale_for(plan: Plan, stations: [Station], frame: Frame) -> Scale {
+  var low = stations[0].ground, high = low
+  for station in stations {
+    (low, high) = (min(low, station.ground), max(high, station.ground))
+    if plan.trenches[station.junction] is some(laid) { low = min(low, F64(laid.lower)) }
+    if plan.junctions()[station.junction].drain is :outlet(outlet) {
+      (low, high) = (min(low, F64(outlet.lowest)), max(high, F64(outlet.lowest)))
+    }
+  }
+
+  Scale {
+    columns: frame.columns - left_margin - right_margin,
+    rows: frame.rows - 1,
+    length: stations[stations.size - 1].along,
+    low: low - 0.5,
+    high: high + 0.25,
+  }
+}
+
+pub fn title(plan: Plan, run: [Size]) -> Text {
+  head = plan.junctions()[run[0]].name
+  outlet = plan.junctions()[run[run.size - 1]].name
+  length: Distance =
+    run.sum(at => if plan.span(at) is some(span) { Distance(span.length) } else { 0 })
+  "Side view: {head} → {outlet}, {words.whole_feet(length)} ft"
+}
+
+// `run` goes down to an outlet, and `selected` is on it.
+pub fn draw(edit frame: Frame, plan: Plan, run: [Size], selected: Size) {
+  stations = stations_of(plan, run)
+  scale = scale_for(plan, stations, frame)
+  if scale.length == 0.0 {
+    return frame.put(1, 0, "There's no length of pipe to draw yet.", dim)
+  }
+
+  if scale.columns < 2 or scale.rows < 2 { return frame.put(1, 0, "No room to draw.", dim) }
+
+  surface = draw_ground(edit frame, stations, scale)
+  for index in 0..stations.size - 1 {
+    if stations[index].junction != selected {
+      draw_pipe(edit frame, plan, stations[index], stations[index + 1], scale, surface, false)
+    }
+  }
+
+  // This comes last, so that it shows even if it's shorter than a cell.
+  if run[..run.size - 1].find(selected) is some(index) {
+    draw_pipe(edit frame, plan, stations[index], stations[index + 1], scale, surface, true)
+  }
+
+  draw_heights(edit frame, scale)
+  if plan.junctions()[run[run.size - 1]].drain is :outlet(outlet) {
+    frame.put(left_margin + scale.columns, scale.level(F64(outlet.lowest), 1), "≈≈", Style {
+      color: :blue,
+      bold: true,
+    })
+  }
+
+  draw_names(edit frame, plan, stations, scale, selected)
+}
+
+// Returns the row of the surface in each column.
+fn draw_ground(edit frame: Frame, stations: [Station], scale: Scale) -> List<Int> {
+  var surface = List<Int>()
+  for column in 0..scale.columns {
+    along = (F64(column) + 0.5) / F64(scale.columns) * scale.length
+    next = stations.partition_point(station => station.along < along)
+    (from, to) = (stations[next - 1], stations[next])
+    eighths = scale.level(
+      between(from.ground, to.ground, (along - from.along) / (to.along - from.along)),
+      8,
+    )
+    top = eighths / 8
+    frame.put(left_margin + column, top, surface_blocks[7 - eighths % 8], Style { color: soil })
+    for row in top + 1..scale.rows {
+      frame.put(left_margin + column, row, " ", Style { background: soil })
+    }
+
+    surface.push(top)
+  }
+
+  surface
+}
+
+fn between(from: F64, to: F64, share: F64) -> F64 { from + (to - from) * share }
+
+fn draw_pipe(
+  edit frame: Frame,
+  plan: Plan,
+  from: Station,
+  to: Station,
+  scale: Scale,
+  surface: [Int],
+  is_selected: Bool,
+) {
+  laid = plan.trenches[from.junction] else return
+  (first, last) = (scale.dot_column(from.along), scale.dot_column(to.along))
+  var cells = Map<(Int, Int), u8>()
+  for x in first..=last {
+    bottom = between(F64(laid.upper), F64(laid.lower), F64(x - first) / F64(max(last - first, 1)))
+    for y in scale.level(bottom + F64(laid.diameter) / 12.0, 4)..=scale.level(bottom, 4) {
+      cells.get_or_insert((x / 2, y / 4), 0) |= dot_bits[x % 2][y % 4]
+    }
+  }
+
+  color: Color = if plan.problems[from.junction] is not none {
+    :numbered(210)
+  } else if is_selected {
+    :numbered(231)
+  } else {
+    :numbered(45)
+  }
+
+  for (column, row), dots in cells {
+    glyph = Char.of(0x2800 + u32(dots)) else panic("every braille pattern is a character")
+    background: Color = if row >= surface[column] { soil } else { :usual }
+    frame.put(left_margin + column, row, "{glyph}", Style { color, background, bold: is_selected })
+  }
+}
+
+// Each label is the height of the middle of its row.
+fn draw_heights(edit frame: Frame, scale: Scale) {
+  for row in 0..scale.rows by 2 {
+    height = between(scale.high, scale.low, (F64(row) + 0.5) / F64(scale.rows))
+    frame.put(0, row, "{height.to_fixed(1).pad_start(left_margin - 1)}╶", dim)
+  }
+}
+
+// Writes the junctions' names and the pipes' sizes along the bottom, leaving out any that would
+// run into one before it.
+fn draw_names(edit frame: Frame, plan: Plan, stations: [Station], scale: Scale, selected: Size) {
+  var names = List<(Int, Text, Style)>(), sizes = List<(Int, Text, Style)>()
+  for index, station in stations {
+    name = plan.junctions()[station.junction].name
+    if station.junction == selected {
+      names.insert(0, (scale.column(station.along), name, Style { reverse: true }))
+    } else {
+      names.push((scale.column(station.along), name, Style {}))
+    }
+
+    if plan.trenches[station.junction] is some(laid) {
+      middle = between(station.along, stations[index + 1].along, 0.5)
+      sizes.push((scale.column(middle), "{laid.diameter}\"", dim))
+    }
+  }
+
+  var taken = List<(Int, Int)>()
+  for (middle, text, style) in names + sizes {
+    width = unicode.display_width(text)
+    start = max(min(middle - width / 2, frame.columns - width), 0)
+    if taken.any(((from, to)) => start <= to and from <= start + width) { continue }
+    taken.push((start, start + width))
+    frame.put(start, scale.rows, text, style)
+  }
+}
