@@ -1,8 +1,11 @@
 // The state of the interface, and what the user can do to it. There are no ports here.
 import ./field { Junction }
+import ./form { Form, Subject }
 import ./job { Job }
 import ./outline { Outline }
 import ./plan { Plan }
+
+pub type Mode = browsing | filling(Form)
 
 // The event loop copies this for every key, so what's large is Frozen.
 pub type App {
@@ -10,6 +13,7 @@ pub type App {
   pub readonly outline: Frozen<Outline>,
   // A row of the outline.
   pub readonly cursor: Size = 0,
+  pub mode: Mode = :browsing,
   // The names of the junctions whose feeders are hidden.
   folded: Set<Text> = Set(),
 }
@@ -49,4 +53,37 @@ pub fn App.unfold(edit self) {
   at = @selected() else return
   _ = @folded.swap_remove(@junction(at).name)
   @show_junction(at)
+}
+
+// Recalculates everything, and puts the cursor on the junction `selected`.
+fn App.change_job(edit self, take job: Job, selected: Size?) {
+  @plan = Frozen.of(Plan.new(job))
+  if selected is some(at) {
+    @show_junction(at)
+  } else {
+    @outline = Frozen.of(Outline.new(@plan.value))
+  }
+}
+
+pub fn App.open_form(edit self, take subject: Subject) {
+  @mode = :filling(Form.new(subject, @plan.job))
+}
+
+// If an entry can't be used, the form stays open with a complaint.
+pub fn App.send_form(edit self) {
+  :filling(form) = edit @mode else return
+  var job = @plan.job
+  form.apply(edit job) catch complaint {
+    form.complaint = complaint
+    return
+  }
+
+  selected = if form.subject is :new_outlet | :new_pipe(_) {
+    job.field.junctions.size - 1
+  } else {
+    @selected()
+  }
+
+  @mode = :browsing
+  @change_job(job, selected)
 }

@@ -8,16 +8,67 @@ import ./plan { Plan }
 import ./side_view
 import ./words
 
+const first_steps = "This field has no drains yet. Press o to enter an outlet, and then a to add each junction that drains to it."
+
 // This runs again after every key or timer, so change the state only inside a handler.
 pub fn show(edit app: App) {
   title_bar(app.plan.value)
-  app.go_to_row(drain_list.show(app.plan.value, app.outline.value, app.cursor))
-  if app.selected() is some(at) { selected_run(app.plan.value, app.outline.value, at) }
-
-  if ui.is_pressed(:left) { app.fold() }
-  if ui.is_pressed(:right) { app.unfold() }
+  drains_page(edit app)
+  if ui.is_pressed(:char('r'), help: "rules") { app.open_form(:rules) }
   if ui.is_pressed(:char('q'), help: "quit") { ui.quit() }
   ui.key_help()
+  form_dialog(edit app)
+}
+
+fn drains_page(edit app: App) {
+  if app.plan.junctions().is_empty() {
+    ui.column(height: :fill, padding: (2, 1), () => ui.text(first_steps))
+  } else {
+    app.go_to_row(drain_list.show(app.plan.value, app.outline.value, app.cursor))
+  }
+
+  if app.selected() is some(at) {
+    selected_run(app.plan.value, app.outline.value, at)
+    if ui.is_pressed(:left) { app.fold() }
+    if ui.is_pressed(:right) { app.unfold() }
+    if ui.is_pressed(:char('a'), help: "add") { app.open_form(:new_pipe(at)) }
+    if ui.is_pressed(:char('e'), help: "edit") or ui.is_pressed(:enter) {
+      app.open_form(:junction(at))
+    }
+  }
+
+  if ui.is_pressed(:char('o'), help: "outlet") { app.open_form(:new_outlet) }
+}
+
+// Enter goes to the first entry that's still needed, so a new form can be typed straight through.
+fn form_dialog(edit app: App) {
+  :filling(form) = app.mode else return
+  ui.dialog("form", copy form.title, width: :fixed(62), () => {
+    if form_entries(edit app) {
+      app.send_form()
+      if app.mode is :filling(refused) and refused.complaint is some(complaint) {
+        ui.focus(complaint.item.name)
+      }
+    }
+
+    if ui.is_pressed(:escape) { app.mode = :browsing }
+    ui.label("Enter next or done   ↑↓ move   Ctrl-U clear   Esc cancel", style: Style { dim: true })
+  })
+}
+
+// Returns true at Enter.
+fn form_entries(edit app: App) -> Bool {
+  :filling(form) = edit app.mode else return false
+  var is_sent = false
+  for edit entry in form.entries {
+    ui.row(() => {
+      ui.label(entry.item.label, width: :fixed(28))
+      if ui.text_input(entry.item.name, edit entry.typed) { is_sent = true }
+    })
+  }
+
+  ui.text(form.complaint?.message else " ", style: Style { color: :yellow })
+  is_sent
 }
 
 fn title_bar(plan: Plan) {

@@ -1,10 +1,13 @@
 // A Session runs the view with no terminal.
+import ./field { Field }
 import ./job { Job }
 import ./samples { job_on, outlet, two_mains }
 
 const down = "\x1b[B"
 const left = "\x1b[D"
 const right = "\x1b[C"
+const escape = "\x1b"
+const clear = "\x15"
 
 type Bench { app: App, session: ui.Session }
 
@@ -59,4 +62,29 @@ test "the side view follows the cursor" {
   var bench = Bench.new(job_on(two_mains()))
   expect shows(bench.press(""), "Side view: A3 → Ditch, 2,500 ft")
   expect shows(bench.press(down + down), "Side view: L → Ditch, 1,400 ft")
+}
+
+test "a field is entered from nothing, with Enter after each entry" {
+  var bench = Bench.new(job_on(Field.new()))
+  expect shows(bench.press(""), "This field has no drains yet.")
+  _ = bench.press("oDitch\r0\r0\r100\r94\r")
+  expect shows(bench.press("a"), "New junction, draining to Ditch")
+  screen = bench.press("Quarter\r300\r400\r101\r9.5\r")
+  expect shows(screen, `● Quarter Ditch 9.50 9.50 6" 500 0.200 3.00 → 3.00`)
+  expect shows(screen, "Quarter is approved.") and not bench.session.has_quit()
+}
+
+test "a bad entry keeps the form open, and Esc changes nothing" {
+  var bench = Bench.new(job_on(two_mains()))
+  expect shows(bench.press("e" + down + "x\r"), "Enter feet from -50000000 to 50000000")
+  expect not shows(bench.press(escape), "Change Ditch")
+  expect bench.app.plan.job == job_on(two_mains())
+}
+
+test "a new rule lays every pipe again" {
+  var bench = Bench.new(job_on(two_mains()))
+  expect shows(
+    bench.press("r" + down + clear + "3.5\r"),
+    `● B1 Creek 2.00 2.00 4" 1,000 0.200 3.84 → 3.84`,
+  )
 }

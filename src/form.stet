@@ -1,0 +1,132 @@
+// What the contractor types into a form, and how it changes the job.
+import unicode
+import ./field { Drain, Junction, Name, Outlet, Pipe }
+import ./job { Job, Rules }
+import ./measures { Acres, Area, Coordinate, Depth, Distance, Feet, Height, Percent, Slope }
+
+const coordinate_range = "feet from -50000000 to 50000000, to 1 decimal place"
+const height_range = "feet from -30000 to 30000, to 2 decimal places"
+
+pub table Item  | label: Str                   | needs: Str {
+  junction_name | "Name"                       | "a name, with no control characters"
+  east          | "East, ft"                   | coordinate_range
+  north         | "North, ft"                  | coordinate_range
+  ground        | "Ground height, ft"          | height_range
+  acres         | "Acres that its pipe drains" | "acres from 0 to 1000000, to 2 decimal places"
+  lowest        | "Lowest pipe bottom, ft"     | height_range
+  min_slope     | "Minimum slope, %"           | "a percent from 0.001 to 100, to 3 decimal places"
+  min_cover     | "Minimum cover, ft"          | "feet from 0.01 to 1000, to 2 decimal places"
+  max_depth     | "Deepest trench, ft"         | "feet from 0.01 to 1000, or nothing for no limit"
+}
+
+pub type Subject = new_outlet | new_pipe(downstream: Size) | junction(at: Size) | rules
+
+pub data Entry { item: Item, typed: Text = "" }
+
+// An entry that can't be used, and what to do about it.
+pub data Complaint { item: Item, message: Text }
+
+pub data Form { subject: Subject, title: Text, entries: List<Entry>, complaint: Complaint? = none }
+
+fn blanks(items: [Item]) -> List<Entry> { items.map(item => Entry { item }) }
+
+fn filled<D: Decimal>(item: Item, value: D) -> Entry {
+  Entry { item, typed: value.text().without_trailing_zeros() }
+}
+
+pub fn Form.new(take subject: Subject, job: Job) -> Form {
+  (title, entries): (Text, List<Entry>) = match subject {
+    :new_outlet => ("New outlet", blanks([:junction_name, :east, :north, :ground, :lowest]))
+    :new_pipe(downstream) => (
+      "New junction, draining to {job.field.junctions[downstream].name}",
+      blanks([:junction_name, :east, :north, :ground, :acres]),
+    )
+    :junction(at) =>
+      ("Change {job.field.junctions[at].name}", junction_entries(job.field.junctions[at]))
+    :rules => ("Rules", rule_entries(job.rules))
+  }
+
+  Form { subject, title, entries }
+}
+
+fn junction_entries(junction: Junction) -> List<Entry> {
+  last = match junction.drain {
+    :pipe(pipe) => filled(:acres, pipe.acres)
+    :outlet(outlet) => filled(:lowest, outlet.lowest)
+  }
+
+  [
+    Entry { item: :junction_name, typed: junction.name },
+    filled(:east, junction.east),
+    filled(:north, junction.north),
+    filled(:ground, junction.ground),
+    last,
+  ]
+}
+
+fn rule_entries(rules: Rules) -> List<Entry> {
+  [
+    filled(:min_slope, rules.min_slope),
+    filled(:min_cover, rules.min_cover),
+    if rules.max_depth is some(depth) {
+      filled(:max_depth, depth)
+    } else {
+      Entry { item: :max_depth }
+    },
+  ]
+}
+
+// Changes the job as the form says. If an entry can't be used, it fails with a Complaint about the
+// first such, and changes nothing.
+pub fn Form.apply(self, edit job: Job) {
+  match @subject {
+    :new_outlet => job.field.add(@junction(none))
+    :new_pipe(downstream) => job.field.add(@junction(downstream))
+    :junction(at) => job.field.correct(at, @junction(job.field.junctions[at].downstream()))
+    :rules => job.rules = @rules()
+  } catch field.NameTaken(taken) {
+    fail Complaint { item: :junction_name, message: "Another junction is called {taken.name}." }
+  }
+}
+
+fn Form.junction(self, downstream: Size?) -> Junction {
+  name = Name.of(Text(@typed(:junction_name))) else fail complaint(:junction_name)
+  east = Coordinate.of(@number<Distance>(:east)) else fail complaint(:east)
+  north = Coordinate.of(@number<Distance>(:north)) else fail complaint(:north)
+  ground = @height(:ground)
+  drain: Drain = if downstream is some(at) {
+    :pipe(Pipe { downstream: at, acres: @area(:acres) })
+  } else {
+    :outlet(Outlet { lowest: @height(:lowest) })
+  }
+
+  Junction { name, east, north, ground, drain }
+}
+
+fn Form.rules(self) -> Rules {
+  Rules {
+    min_slope: @slope(:min_slope),
+    min_cover: @depth(:min_cover),
+    max_depth: if @typed(:max_depth).is_empty() { none } else { @depth(:max_depth) },
+  }
+}
+
+fn Form.typed(self, item: Item) -> Str {
+  entry = @entries.first_where(each => each.item == item) else panic("the form has that item")
+  unicode.trim(entry.typed)
+}
+
+fn Form.number<D: Decimal>(self, item: Item) -> D { D.read(@typed(item)) else fail complaint(item) }
+
+fn Form.height(self, item: Item) -> Height {
+  Height.of(@number<Feet>(item)) else fail complaint(item)
+}
+
+fn Form.depth(self, item: Item) -> Depth { Depth.of(@number<Feet>(item)) else fail complaint(item) }
+fn Form.area(self, item: Item) -> Area { Area.of(@number<Acres>(item)) else fail complaint(item) }
+
+fn Form.slope(self, item: Item) -> Slope {
+  Slope.of(@number<Percent>(item)) else fail complaint(item)
+}
+
+fn complaint(item: Item) -> Complaint { Complaint { item, message: "Enter {item.needs}." } }

@@ -1,0 +1,41 @@
+import ./samples { job_on, pipe, two_mains }
+
+// The sample job, after a form is sent with these entries.
+fn after(subject: Subject, typed: [Str]) -> Job {
+  var job = job_on(two_mains())
+  var form = Form.new(subject, job)
+  for index, text in typed { form.entries[index].typed = text }
+  form.apply(edit job)
+  job
+}
+
+test "a junction is added as it was typed" {
+  job = after(:new_pipe(4), [" M ", "-12.5", "7", " 103.25", ".5"])
+  expect job.field.junctions[7] == pipe("M", (-12.5, 7), 103.25, 4, 0.5)
+}
+
+test "a form that's sent as it opened changes nothing" {
+  expect after(each(Subject.rules, :junction(0), :junction(3)), []) == job_on(two_mains())
+}
+
+test "the first entry that can't be used is named" {
+  expect after(:new_outlet, []) fails Complaint { item: :junction_name, .. }
+  expect after(:new_outlet, ["ditch", "0", "0", "1", "0"]) fails Complaint {
+    message: "Another junction is called ditch.",
+    ..,
+  }
+
+  expect after(:new_outlet, ["O", each("", "1,5", "0.05", "5e9", "1e99", "ten")]) fails Complaint {
+    item: :east,
+    ..,
+  }
+
+  expect after(:new_pipe(0), ["P", "0", "0", "100", "-1"]) fails Complaint { item: :acres, .. }
+}
+
+test "the rules can't allow a level or a bare pipe" {
+  expect after(:rules, [each("0", "-0.1")]) fails Complaint { item: :min_slope, .. }
+  expect after(:rules, ["0.1", "0"]) fails Complaint { item: :min_cover, .. }
+  expect after(:rules, ["0.075", "3", "7"]).rules
+    == Rules { min_slope: 0.075, min_cover: 3, max_depth: 7 }
+}
