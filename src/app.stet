@@ -1,11 +1,19 @@
 // The state of the interface, and what the user can do to it. There are no ports here.
-import ./field { Junction }
+import ./field { Junction, MoveError }
 import ./form { Form, Subject }
 import ./job { Job }
 import ./outline { Outline }
 import ./plan { Plan }
 
-pub type Mode = browsing | filling(Form)
+// The field as it would be after a move, and where the moved junction is in it.
+pub data Preview { plan: Frozen<Plan>, outline: Frozen<Outline>, moved: Size }
+
+pub type Outcome = allowed(Preview) | refused(MoveError)
+
+// A branch that has been picked up, and what would happen if it were connected at the cursor.
+pub data Move { top: Size, outcome: Outcome }
+
+pub type Mode = browsing | filling(Form) | moving(Move)
 
 // The event loop copies this for every key, so what's large is Frozen.
 pub type App {
@@ -14,6 +22,8 @@ pub type App {
   // A row of the outline.
   pub readonly cursor: Size = 0,
   pub mode: Mode = :browsing,
+  // Why the last key did nothing.
+  pub notice: Text = "",
   // The names of the junctions whose feeders are hidden.
   folded: Set<Text> = Set(),
 }
@@ -28,7 +38,11 @@ pub fn App.selected(self) -> Size? { @outline.rows.get(@cursor)?.junction }
 
 fn App.junction(self, at: Size) -> Junction { @plan.junctions()[at] }
 
-pub fn App.go_to_row(edit self, row: Size) { @cursor = row }
+pub fn App.go_to_row(edit self, row: Size) {
+  if row == @cursor { return }
+  @cursor = row
+  if @mode is :moving(move) { @try_move(move.top) }
+}
 
 // Lays out the outline again, with the cursor on this junction, and unfolds whatever hides it.
 fn App.show_junction(edit self, at: Size) {
@@ -55,9 +69,10 @@ pub fn App.unfold(edit self) {
   @show_junction(at)
 }
 
-// Recalculates everything, and puts the cursor on the junction `selected`.
-fn App.change_job(edit self, take job: Job, selected: Size?) {
-  @plan = Frozen.of(Plan.new(job))
+// Ends the form or the move, and puts the cursor on the junction `selected`.
+fn App.change_plan(edit self, take plan: Frozen<Plan>, selected: Size?) {
+  @mode = :browsing
+  @plan = plan
   if selected is some(at) {
     @show_junction(at)
   } else {
@@ -84,6 +99,44 @@ pub fn App.send_form(edit self) {
     @selected()
   }
 
+  @change_plan(Frozen.of(Plan.new(job)), selected)
+}
+
+pub fn App.start_move(edit self) {
+  top = @selected() else return
+  if @junction(top).drain is :outlet(_) {
+    @notice = MoveError.is_outlet.message
+  } else {
+    @try_move(top)
+  }
+}
+
+fn App.try_move(edit self, top: Size) {
+  onto = @selected() else panic("the field has the branch that's being moved")
+  var job = @plan.job
+  positions = job.field.move_branch(top, onto) catch reason {
+    @mode = :moving(Move { top, outcome: :refused(reason) })
+    return
+  }
+
+  plan = Plan.new(job)
+  preview = Preview {
+    outline: Frozen.of(Outline.new(plan)),
+    plan: Frozen.of(plan),
+    moved: positions[top],
+  }
+
+  @mode = :moving(Move { top, outcome: :allowed(preview) })
+}
+
+// A move that's refused stays open, for another junction to be chosen.
+pub fn App.finish_move(edit self) {
+  :moving(Move { outcome: :allowed(preview), .. }) = @mode else return
+  @change_plan(preview.plan, preview.moved)
+}
+
+pub fn App.cancel_move(edit self) {
+  :moving(Move { top, .. }) = @mode else return
   @mode = :browsing
-  @change_job(job, selected)
+  @show_junction(top)
 }

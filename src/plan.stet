@@ -195,6 +195,13 @@ pub fn Plan.approved(self, at: Size) -> Trench? {
   if @problems[at] is none { @trenches[at] } else { none }
 }
 
+// The first pipe from here to the outlet that has a problem of its own.
+pub fn Plan.first_problem_below(self, junction: Size) -> Size? {
+  var at = junction
+  while (try @problems[at]) is :downstream { at = try @junctions()[at].downstream() }
+  at
+}
+
 pub fn Plan.acres_at_outlets(self) -> Acres {
   claim result.units == @job.field.junctions.sum(junction => junction.acres().units)
 

@@ -1,7 +1,7 @@
 // What the screen shows, and what each key does.
 import extra/term_ui as ui
 import extra/tui { Style }
-import ./app { App }
+import ./app { App, Move }
 import ./drain_list
 import ./outline { Outline }
 import ./plan { Plan }
@@ -12,10 +12,20 @@ const first_steps = "This field has no drains yet. Press o to enter an outlet, a
 
 // This runs again after every key or timer, so change the state only inside a handler.
 pub fn show(edit app: App) {
+  // A notice lasts until the next key.
+  ui.intercept_keys(_ => {
+    app.notice.clear()
+    false
+  })
+
   title_bar(app.plan.value)
   drains_page(edit app)
-  if ui.is_pressed(:char('r'), help: "rules") { app.open_form(:rules) }
+  if app.mode is not :moving(_) and ui.is_pressed(:char('r'), help: "rules") {
+    app.open_form(:rules)
+  }
+
   if ui.is_pressed(:char('q'), help: "quit") { ui.quit() }
+  if not app.notice.is_empty() { ui.text(app.notice, style: Style { color: :yellow }) }
   ui.key_help()
   form_dialog(edit app)
 }
@@ -27,10 +37,19 @@ fn drains_page(edit app: App) {
     app.go_to_row(drain_list.show(app.plan.value, app.outline.value, app.cursor))
   }
 
+  if ui.is_pressed(:left) { app.fold() }
+  if ui.is_pressed(:right) { app.unfold() }
+  if app.mode is :moving(move) {
+    move_preview(app, move)
+    if ui.is_pressed(:enter, help: "connect here") { app.finish_move() }
+    if ui.is_pressed(:escape, help: "cancel") { app.cancel_move() }
+    return
+  }
+
   if app.selected() is some(at) {
     selected_run(app.plan.value, app.outline.value, at)
-    if ui.is_pressed(:left) { app.fold() }
-    if ui.is_pressed(:right) { app.unfold() }
+    verdict(app.plan.value, at)
+    if ui.is_pressed(:char('m'), help: "move") { app.start_move() }
     if ui.is_pressed(:char('a'), help: "add") { app.open_form(:new_pipe(at)) }
     if ui.is_pressed(:char('e'), help: "edit") or ui.is_pressed(:enter) {
       app.open_form(:junction(at))
@@ -38,6 +57,28 @@ fn drains_page(edit app: App) {
   }
 
   if ui.is_pressed(:char('o'), help: "outlet") { app.open_form(:new_outlet) }
+}
+
+// The outline stays as it is, and what's below it shows the field as it would be.
+fn move_preview(app: App, move: Move) {
+  name = app.plan.junctions()[move.top].name
+  style = Style { color: :cyan, bold: true }
+  :allowed(preview) = move.outcome else {
+    selected_run(app.plan.value, app.outline.value, move.top)
+    return ui.text(
+      "Moving {name}: use ↑ and ↓ to choose a junction outside its branch.",
+      style: style,
+    )
+  }
+
+  plan = preview.plan.value
+  onto = plan.junctions()[preview.moved].downstream() else panic("a moved junction has a pipe")
+  selected_run(plan, preview.outline.value, preview.moved)
+  ui.text(
+    "If {name} drains to {plan.junctions()[onto].name}: {words.approval_count(plan)}.",
+    style: style,
+  )
+  verdict(plan, plan.first_problem_below(preview.moved) else preview.moved)
 }
 
 // Enter goes to the first entry that's still needed, so a new form can be typed straight through.

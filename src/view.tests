@@ -1,5 +1,5 @@
 // A Session runs the view with no terminal.
-import ./field { Field }
+import ./field { Field, Junction, Outlet }
 import ./job { Job }
 import ./samples { job_on, outlet, two_mains }
 
@@ -87,4 +87,41 @@ test "a new rule lays every pipe again" {
     bench.press("r" + down + clear + "3.5\r"),
     `● B1 Creek 2.00 2.00 4" 1,000 0.200 3.84 → 3.84`,
   )
+}
+
+test "a move is previewed, and then recalculates both mains" {
+  var bench = Bench.new(job_on(two_mains()))
+  expect shows(bench.press(down.repeat(3) + "m"), "Moving A2")
+  screen = bench.press(down.repeat(3))
+  expect shows(screen, "If A2 drains to B1: 5 of 5 pipes approved.")
+  expect shows(screen, "Side view: A3 → Creek, 2,500 ft")
+  expect bench.app.plan.job == job_on(two_mains())
+
+  moved = bench.press("\r")
+  expect shows(moved, `● A1 Ditch 10.00 13.00 8" 1,000 0.200 3.17 → 3.17`)
+  expect shows(moved, `● B1 Creek 2.00 14.00 8" 1,000 0.200 3.17 → 3.17`)
+  expect shows(moved, "● A2 B1") and shows(moved, "A2 is approved.")
+  expect shows(moved, "27 acres drained, 27 at outlets")
+}
+
+test "a preview names the pipe that the move would spoil" {
+  var field = two_mains()
+  field.correct(5, Junction { ..field.junctions[5], drain: :outlet(Outlet { lowest: 96 }) })
+  var bench = Bench.new(job_on(field))
+  screen = bench.press(down.repeat(3) + "m" + down.repeat(3))
+  expect shows(screen, "If A2 drains to B1: 2 of 5 pipes approved.")
+  expect shows(screen, "B1 isn't approved: it would arrive 0.17 ft too low for the outlet Creek.")
+}
+
+test "a branch can't be connected inside itself, and Esc puts it back" {
+  var bench = Bench.new(job_on(two_mains()))
+  expect shows(bench.press(down + "m" + down + "\r"), "Moving A1")
+  expect shows(bench.press(escape), "A1 is approved.")
+  expect bench.app.plan.job == job_on(two_mains())
+}
+
+test "an outlet can't be picked up" {
+  var bench = Bench.new(job_on(two_mains()))
+  expect shows(bench.press("m"), "An outlet has no pipe to move.")
+  expect not shows(bench.press(down), "An outlet has no pipe to move.")
 }
