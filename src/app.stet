@@ -13,7 +13,10 @@ pub type Outcome = allowed(Preview) | refused(MoveError)
 // A branch that has been picked up, and what would happen if it were connected at the cursor.
 pub data Move { top: Size, outcome: Outcome }
 
-pub type Mode = browsing | filling(Form) | moving(Move)
+pub type Mode = browsing | filling(Form) | moving(Move) | removing(top: Size)
+
+// What undo goes back to.
+type Earlier { plan: Frozen<Plan>, selected: Size? }
 
 // The event loop copies this for every key, so what's large is Frozen.
 pub type App {
@@ -26,6 +29,7 @@ pub type App {
   pub notice: Text = "",
   // The names of the junctions whose feeders are hidden.
   folded: Set<Text> = Set(),
+  history: List<Earlier> = [],
 }
 
 pub fn App.new(take job: Job) -> App {
@@ -70,14 +74,27 @@ pub fn App.unfold(edit self) {
 }
 
 // Ends the form or the move, and puts the cursor on the junction `selected`.
-fn App.change_plan(edit self, take plan: Frozen<Plan>, selected: Size?) {
+fn App.show_plan(edit self, take plan: Frozen<Plan>, selected: Size?) {
   @mode = :browsing
   @plan = plan
-  if selected is some(at) {
-    @show_junction(at)
-  } else {
-    @outline = Frozen.of(Outline.new(@plan.value))
+  if selected is some(at) { return @show_junction(at) }
+  @outline = Frozen.of(Outline.new(@plan.value, @folded))
+  @cursor = 0
+}
+
+fn App.change_plan(edit self, take plan: Frozen<Plan>, selected: Size?) {
+  was_selected = if @mode is :moving(move) { move.top } else { @selected() }
+  @history.push(Earlier { plan: @plan, selected: was_selected })
+  @show_plan(plan, selected)
+}
+
+pub fn App.undo(edit self) {
+  earlier = @history.pop() else {
+    @notice = "There's nothing to undo."
+    return
   }
+
+  @show_plan(earlier.plan, earlier.selected)
 }
 
 pub fn App.open_form(edit self, take subject: Subject) {
@@ -139,4 +156,11 @@ pub fn App.cancel_move(edit self) {
   :moving(Move { top, .. }) = @mode else return
   @mode = :browsing
   @show_junction(top)
+}
+
+pub fn App.remove_branch(edit self, top: Size) {
+  below = @junction(top).downstream()
+  var job = @plan.job
+  job.field.remove_branch(top)
+  @change_plan(Frozen.of(Plan.new(job)), below)
 }

@@ -20,14 +20,16 @@ pub fn show(edit app: App) {
 
   title_bar(app.plan.value)
   drains_page(edit app)
-  if app.mode is not :moving(_) and ui.is_pressed(:char('r'), help: "rules") {
-    app.open_form(:rules)
+  if app.mode is not :moving(_) {
+    if ui.is_pressed(:char('r'), help: "rules") { app.open_form(:rules) }
+    if ui.is_pressed(:char('u'), help: "undo") { app.undo() }
   }
 
   if ui.is_pressed(:char('q'), help: "quit") { ui.quit() }
   if not app.notice.is_empty() { ui.text(app.notice, style: Style { color: :yellow }) }
   ui.key_help()
   form_dialog(edit app)
+  removal_dialog(edit app)
 }
 
 fn drains_page(edit app: App) {
@@ -54,6 +56,8 @@ fn drains_page(edit app: App) {
     if ui.is_pressed(:char('e'), help: "edit") or ui.is_pressed(:enter) {
       app.open_form(:junction(at))
     }
+
+    if ui.is_pressed(:char('d'), help: "delete") { app.mode = :removing(at) }
   }
 
   if ui.is_pressed(:char('o'), help: "outlet") { app.open_form(:new_outlet) }
@@ -79,6 +83,20 @@ fn move_preview(app: App, move: Move) {
     style: style,
   )
   verdict(plan, plan.first_problem_below(preview.moved) else preview.moved)
+}
+
+fn removal_dialog(edit app: App) {
+  :removing(top) = app.mode else return
+  upstream = app.plan.job.field.branch(top).count(is_inside => is_inside) - 1
+  ui.dialog("remove", "Delete {app.plan.junctions()[top].name}?", () => {
+    if upstream > 0 {
+      ui.text("That also deletes {upstream.with_noun("junction", "junctions")} upstream.")
+    }
+
+    if ui.is_pressed(:char('y'), help: "delete") { app.remove_branch(top) }
+    if ui.is_pressed(:escape, help: "keep") or ui.is_pressed(:char('n')) { app.mode = :browsing }
+    ui.key_help()
+  })
 }
 
 // Enter goes to the first entry that's still needed, so a new form can be typed straight through.

@@ -125,3 +125,20 @@ test "an outlet can't be picked up" {
   expect shows(bench.press("m"), "An outlet has no pipe to move.")
   expect not shows(bench.press(down), "An outlet has no pipe to move.")
 }
+
+test "a branch is deleted only after y" {
+  var bench = Bench.new(job_on(two_mains()))
+  expect shows(bench.press(down + "d"), "That also deletes 3 junctions upstream.")
+  expect shows(bench.press("n"), "27 acres drained")
+  screen = bench.press("dy")
+  expect shows(screen, "2 acres drained, 2 at outlets") and shows(screen, "Ditch is an outlet.")
+  expect shows(bench.press("dydy"), "This field has no drains yet.")
+}
+
+test "undo goes back through every change" {
+  var bench = Bench.new(job_on(two_mains()))
+  _ = bench.press(down.repeat(3) + "m" + down.repeat(3) + "\r" + "dy" + "r5\r")
+  expect shows(bench.press("uuu"), "A2 is approved.")
+  expect bench.app.plan.job == job_on(two_mains())
+  expect shows(bench.press("u"), "There's nothing to undo.")
+}
