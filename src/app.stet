@@ -15,8 +15,10 @@ pub data Move { top: Size, outcome: Outcome }
 
 pub type Mode = browsing | filling(Form) | moving(Move) | removing(top: Size)
 
+pub type Page = drains | pipe_table
+
 // What undo goes back to.
-type Earlier { plan: Frozen<Plan>, selected: Size? }
+type Earlier { plan: Frozen<Plan>, selected: Size?, page: Page }
 
 // The event loop copies this for every key, so what's large is Frozen.
 pub type App {
@@ -24,6 +26,9 @@ pub type App {
   pub readonly outline: Frozen<Outline>,
   // A row of the outline.
   pub readonly cursor: Size = 0,
+  pub page: Page = :drains,
+  // A row of the pipe table.
+  pub table_cursor: Size = 0,
   pub mode: Mode = :browsing,
   // Why the last key did nothing.
   pub notice: Text = "",
@@ -84,7 +89,7 @@ fn App.show_plan(edit self, take plan: Frozen<Plan>, selected: Size?) {
 
 fn App.change_plan(edit self, take plan: Frozen<Plan>, selected: Size?) {
   was_selected = if @mode is :moving(move) { move.top } else { @selected() }
-  @history.push(Earlier { plan: @plan, selected: was_selected })
+  @history.push(Earlier { plan: @plan, selected: was_selected, page: @page })
   @show_plan(plan, selected)
 }
 
@@ -94,6 +99,7 @@ pub fn App.undo(edit self) {
     return
   }
 
+  @page = earlier.page
   @show_plan(earlier.plan, earlier.selected)
 }
 
@@ -163,4 +169,10 @@ pub fn App.remove_branch(edit self, top: Size) {
   var job = @plan.job
   job.field.remove_branch(top)
   @change_plan(Frozen.of(Plan.new(job)), below)
+}
+
+pub fn App.remove_capacity(edit self, row: Size) {
+  var job = @plan.job
+  _ = job.capacities.remove(row)
+  @change_plan(Frozen.of(Plan.new(job)), @selected())
 }

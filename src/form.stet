@@ -1,25 +1,38 @@
 // What the contractor types into a form, and how it changes the job.
 import unicode
 import ./field { Drain, Junction, Name, Outlet, Pipe }
-import ./job { Job, Rules }
-import ./measures { Acres, Area, Coordinate, Depth, Distance, Feet, Height, Percent, Slope }
+import ./job { Capacity, Job, Rules }
+import ./measures {
+  Acres, Area, Coordinate, Depth, Diameter, Distance, Feet, Height, Percent, Slope,
+}
 
 const coordinate_range = "feet from -50000000 to 50000000, to 1 decimal place"
 const height_range = "feet from -30000 to 30000, to 2 decimal places"
+const area_range = "acres from 0 to 1000000, to 2 decimal places"
+const slope_range = "a percent from 0.001 to 100, to 3 decimal places"
 
 pub table Item  | label: Str                   | needs: Str {
   junction_name | "Name"                       | "a name, with no control characters"
   east          | "East, ft"                   | coordinate_range
   north         | "North, ft"                  | coordinate_range
   ground        | "Ground height, ft"          | height_range
-  acres         | "Acres that its pipe drains" | "acres from 0 to 1000000, to 2 decimal places"
+  acres         | "Acres that its pipe drains" | area_range
   lowest        | "Lowest pipe bottom, ft"     | height_range
-  min_slope     | "Minimum slope, %"           | "a percent from 0.001 to 100, to 3 decimal places"
+  min_slope     | "Minimum slope, %"           | slope_range
   min_cover     | "Minimum cover, ft"          | "feet from 0.01 to 1000, to 2 decimal places"
   max_depth     | "Deepest trench, ft"         | "feet from 0.01 to 1000, or nothing for no limit"
+  diameter      | "Pipe size, inches"          | "whole inches from 1 to 120"
+  slope         | "At this slope or more, %"   | slope_range
+  capacity      | "Carries up to, acres"       | area_range
 }
 
-pub type Subject = new_outlet | new_pipe(downstream: Size) | junction(at: Size) | rules
+pub type Subject =
+  | new_outlet
+  | new_pipe(downstream: Size)
+  | junction(at: Size)
+  | rules
+  | new_capacity
+  | capacity(row: Size)
 
 pub data Entry { item: Item, typed: Text = "" }
 
@@ -44,6 +57,8 @@ pub fn Form.new(take subject: Subject, job: Job) -> Form {
     :junction(at) =>
       ("Change {job.field.junctions[at].name}", junction_entries(job.field.junctions[at]))
     :rules => ("Rules", rule_entries(job.rules))
+    :new_capacity => ("New row of the pipe table", blanks([:diameter, :slope, :capacity]))
+    :capacity(row) => ("Change a row of the pipe table", capacity_entries(job.capacities[row]))
   }
 
   Form { subject, title, entries }
@@ -76,6 +91,14 @@ fn rule_entries(rules: Rules) -> List<Entry> {
   ]
 }
 
+fn capacity_entries(row: Capacity) -> List<Entry> {
+  [
+    Entry { item: :diameter, typed: "{row.diameter}" },
+    filled(:slope, row.slope),
+    filled(:capacity, row.acres),
+  ]
+}
+
 // Changes the job as the form says. If an entry can't be used, it fails with a Complaint about the
 // first such, and changes nothing.
 pub fn Form.apply(self, edit job: Job) {
@@ -84,9 +107,30 @@ pub fn Form.apply(self, edit job: Job) {
     :new_pipe(downstream) => job.field.add(@junction(downstream))
     :junction(at) => job.field.correct(at, @junction(job.field.junctions[at].downstream()))
     :rules => job.rules = @rules()
+    :new_capacity => put_capacity(edit job.capacities, @capacity(), none)
+    :capacity(row) => put_capacity(edit job.capacities, @capacity(), row)
   } catch field.NameTaken(taken) {
     fail Complaint { item: :junction_name, message: "Another junction is called {taken.name}." }
   }
+}
+
+// Two rows for one size and slope are refused, since the plan would believe the larger, even if the
+// other was meant to correct it.
+fn put_capacity(edit rows: List<Capacity>, row: Capacity, replacing: Size?) {
+  if rows.find_where(other => other.diameter == row.diameter and other.slope == row.slope)
+        is some(twin)
+      and twin != replacing {
+    fail Complaint { item: :slope, message: "The table already has that size at that slope." }
+  }
+
+  if replacing is some(at) { rows[at] = row } else { rows.push(row) }
+  rows.sort_by(each => (each.diameter, each.slope))
+}
+
+fn Form.capacity(self) -> Capacity {
+  inches = @typed(:diameter).to_int() else fail complaint(:diameter)
+  diameter = Diameter.of(inches) else fail complaint(:diameter)
+  Capacity { diameter, slope: @slope(:slope), acres: @area(:capacity) }
 }
 
 fn Form.junction(self, downstream: Size?) -> Junction {

@@ -15,7 +15,8 @@ test "a junction is added as it was typed" {
 }
 
 test "a form that's sent as it opened changes nothing" {
-  expect after(each(Subject.rules, :junction(0), :junction(3)), []) == job_on(two_mains())
+  expect after(each(Subject.rules, :junction(0), :junction(3), :capacity(2)), [])
+    == job_on(two_mains())
 }
 
 test "the first entry that can't be used is named" {
@@ -38,4 +39,16 @@ test "the rules can't allow a level or a bare pipe" {
   expect after(:rules, ["0.1", "0"]) fails Complaint { item: :min_cover, .. }
   expect after(:rules, ["0.075", "3", "7"]).rules
     == Rules { min_slope: 0.075, min_cover: 3, max_depth: 7 }
+}
+
+test "the pipe table stays in order, with one row for a size and slope" {
+  expect after(:new_capacity, ["5", "0.2", "9"]).capacities[2]
+    == Capacity { diameter: 5, slope: 0.2, acres: 9 }
+  expect after(:capacity(0), ["4", "0.1", "3"]).capacities[0].acres == 3
+  expect after(each(Subject.new_capacity, :capacity(0)), ["6", "0.10", "9"]) fails Complaint {
+    item: :slope,
+    ..,
+  }
+
+  expect after(:new_capacity, [each("0", "4.5", "121")]) fails Complaint { item: :diameter, .. }
 }

@@ -4,11 +4,12 @@ import extra/tui { Style }
 import ./app { App, Move }
 import ./drain_list
 import ./outline { Outline }
+import ./pipe_table
 import ./plan { Plan }
 import ./side_view
 import ./words
 
-const first_steps = "This field has no drains yet. Press o to enter an outlet, and then a to add each junction that drains to it."
+const first_steps = "This field has no drains yet. Press t to enter your table of pipe capacities, o to enter an outlet, and then a to add each junction that drains to it."
 
 // This runs again after every key or timer, so change the state only inside a handler.
 pub fn show(edit app: App) {
@@ -19,7 +20,11 @@ pub fn show(edit app: App) {
   })
 
   title_bar(app.plan.value)
-  drains_page(edit app)
+  match app.page {
+    :drains => drains_page(edit app)
+    :pipe_table => pipe_table.show(edit app)
+  }
+
   if app.mode is not :moving(_) {
     if ui.is_pressed(:char('r'), help: "rules") { app.open_form(:rules) }
     if ui.is_pressed(:char('u'), help: "undo") { app.undo() }
@@ -61,6 +66,7 @@ fn drains_page(edit app: App) {
   }
 
   if ui.is_pressed(:char('o'), help: "outlet") { app.open_form(:new_outlet) }
+  if ui.is_pressed(:char('t'), help: "table") { app.page = :pipe_table }
 }
 
 // The outline stays as it is, and what's below it shows the field as it would be.

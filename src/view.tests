@@ -142,3 +142,14 @@ test "undo goes back through every change" {
   expect bench.app.plan.job == job_on(two_mains())
   expect shows(bench.press("u"), "There's nothing to undo.")
 }
+
+test "pipes are approved as the table is filled in" {
+  var bench = Bench.new(Job { field: two_mains() })
+  expect shows(bench.press(down), "A1 isn't approved: the pipe table is empty.")
+  screen = bench.press("ta6\r0.1\r12\r")
+  expect shows(screen, `6" 0.100% 12.00 acres`) and shows(screen, "1 of 5 pipes approved")
+  expect shows(bench.press("t"), "A1 isn't approved: no size in the table carries 25 acres.")
+  expect shows(bench.press("ta8\r0.1\r26\r"), "5 of 5 pipes approved")
+  expect shows(bench.press(down + "d"), "1 of 5 pipes approved")
+  expect shows(bench.press("tu"), `8" 0.100% 26.00 acres`)
+}

@@ -1,4 +1,5 @@
 // How a plan is put into words, on the screen and on paper.
+import ./job { Rules }
 import ./measures { Acres, Distance }
 import ./plan { Plan }
 
@@ -31,4 +32,9 @@ pub fn approval_count(plan: Plan) -> Text {
 
 pub fn acre_balance(plan: Plan) -> Text {
   "{acres(plan.job.field.acres_drained())} acres drained, {acres(plan.acres_at_outlets())} at outlets"
+}
+
+pub fn rules(given: Rules) -> Text {
+  reach = if given.max_depth is some(depth) { ", deepest trench {depth} ft" } else { "" }
+  "Minimum slope {given.min_slope}%, minimum cover {given.min_cover} ft{reach}"
 }
