@@ -151,6 +151,8 @@ fn selected_run(plan: Plan, outline: Outline, at: Size) {
     ui.canvas((edit frame) => side_view.draw(edit frame, plan, run, at))
   })
 
+  ui.text(words.pipe_needed(plan))
+
   verdict(plan, at)
 }
 

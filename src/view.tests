@@ -95,6 +95,7 @@ test "a move is previewed, and then recalculates both mains" {
   screen = bench.press(down.repeat(3))
   expect shows(screen, "If A2 drains to B1: 5 of 5 pipes approved.")
   expect shows(screen, "Side view: A3 → Creek, 2,500 ft")
+  expect shows(screen, `Pipe needed: 4" 900 ft · 6" 1,000 ft · 8" 2,000 ft`)
   expect bench.app.plan.job == job_on(two_mains())
 
   moved = bench.press("\r")

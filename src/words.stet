@@ -2,6 +2,7 @@
 import ./job { Rules }
 import ./measures { Acres, Distance }
 import ./plan { Plan }
+import ./totals
 
 pub fn acres(amount: Acres) -> Text { amount.text().without_trailing_zeros().with_commas() }
 
@@ -37,4 +38,10 @@ pub fn acre_balance(plan: Plan) -> Text {
 pub fn rules(given: Rules) -> Text {
   reach = if given.max_depth is some(depth) { ", deepest trench {depth} ft" } else { "" }
   "Minimum slope {given.min_slope}%, minimum cover {given.min_cover} ft{reach}"
+}
+
+pub fn pipe_needed(plan: Plan) -> Text {
+  sizes =
+    totals.smallest_first(plan).map(((diameter, length)) => "{diameter}\" {whole_feet(length)} ft")
+  "Pipe needed: {if sizes.is_empty() { "none is approved" } else { sizes.join(" · ") }}"
 }

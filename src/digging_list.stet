@@ -1,0 +1,88 @@
+// The page that goes to the field: what to buy, what to dig, and what not to dig.
+import unicode
+import ./outline { Outline }
+import ./plan { Plan }
+import ./totals
+import ./trench { Trench }
+import ./words
+
+pub fn text(plan: Plan) -> Text {
+  order = Outline.new(plan).rows.map(row => row.junction)
+  sections = [
+    "DIGGING LIST\n{words.approval_count(plan)}. {words.acre_balance(plan)}.\n{words.rules(plan.job.rules)}.\n",
+    refusals(plan, order),
+    pipe_needed(plan),
+    trenches(plan, order),
+    stakes(plan, order),
+  ]
+  sections.filter(section => not section.is_empty()).join("\n")
+}
+
+fn refusals(plan: Plan, order: [Size]) -> Text {
+  var lines = ""
+  for at in order {
+    if words.problem(plan, at) is some(reason) {
+      lines.add("{plan.junctions()[at].name}: {reason}.\n")
+    }
+  }
+
+  if lines.is_empty() { return "" }
+  "DO NOT DIG the pipes from these junctions. They're left out of the totals and the trenches.\n{lines}"
+}
+
+fn pipe_needed(plan: Plan) -> Text {
+  rows: List<List<Text>> = totals.smallest_first(plan)
+    .map(((diameter, length)) => ["{diameter} in", "{length.text().with_commas()} ft"])
+  section("PIPE NEEDED, with nothing added for waste", ["Size", "Length"], 0, rows)
+}
+
+fn trenches(plan: Plan, order: [Size]) -> Text {
+  section(
+    "TRENCHES, from each outlet upstream. Each starts at its lower end.\nDepth is from the ground to the trench bottom, and Bottom is that bottom's height, in feet.",
+    [
+      "Start", "End", "Size in", "Length ft", "Slope %", "Acres", "Start depth", "End depth",
+      "Start bottom", "End bottom",
+    ],
+    2,
+    order.filter_map(at => trench_row(plan, at, try plan.approved(at))),
+  )
+}
+
+fn trench_row(plan: Plan, at: Size, laid: Trench) -> List<Text> {
+  junction = plan.junctions()[at]
+  below = junction.downstream() else panic("an outlet has no trench")
+  span = plan.span(at) else panic("an outlet has no trench")
+  slope = laid.slope(span.length) else panic("an approved pipe has a length")
+  (upper_depth, lower_depth) = laid.depths(span)
+  [
+    plan.junctions()[below].name,
+    junction.name,
+    "{laid.diameter}",
+    span.length.text().with_commas(),
+    "{slope}",
+    "{plan.flows[at]}",
+    "{lower_depth}",
+    "{upper_depth}",
+    "{laid.lower}",
+    "{laid.upper}",
+  ]
+}
+
+fn stakes(plan: Plan, order: [Size]) -> Text {
+  rows: List<List<Text>> = order.map(at => {
+    junction = plan.junctions()[at]
+    [junction.name, "{junction.east}", "{junction.north}", "{junction.ground}"]
+  })
+
+  section("JUNCTIONS, in feet", ["Name", "East", "North", "Ground"], 1, rows)
+}
+
+// The first `name_count` columns hold names, and the rest hold numbers.
+fn section(title: Str, take headings: List<Text>, name_count: Size, rows: [List<Text>]) -> Text {
+  if rows.is_empty() { return "{title}\nNone.\n" }
+  alignments =
+    List<unicode.Align>.filled_by(headings.size, at => if at < name_count { :left } else { :right })
+  var table: List<List<Text>> = [headings]
+  table.extend(rows)
+  "{title}\n{unicode.format_table(table, alignments)}"
+}

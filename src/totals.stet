@@ -1,0 +1,37 @@
+// How much pipe of each size the approved trenches need.
+import ./measures { Diameter, Distance }
+import ./plan { Plan }
+import ./field { distance }
+
+// The length of the approved pipes of this size that leave the first `count` junctions, in tenths
+// of a foot.
+pub spec fn approved_length(plan: Plan, diameter: Diameter, count: Int) -> Int {
+  decreases count
+
+  junction = plan.job.field.junctions.get(count - 1) else return 0
+  earlier = approved_length(plan, diameter, count - 1)
+  some(some(laid)) = plan.trenches.get(count - 1) else return earlier
+  :pipe(pipe) = junction.drain else return earlier
+  below = plan.job.field.junctions.get(pipe.downstream) else return earlier
+  is_counted = laid.diameter == diameter and plan.problems.get(count - 1) is some(none)
+  if is_counted { earlier + distance(junction, below).units } else { earlier }
+}
+
+pub fn by_size(plan: Plan) -> Map<Diameter, Distance> {
+  claim every diameter: Diameter {
+    (result.get(diameter) else 0).units == approved_length(plan, diameter, plan.trenches.size)
+  }
+
+  var totals = Map<Diameter, Distance>()
+  for at in 0..plan.trenches.size {
+    laid = plan.approved(at) else continue
+    span = plan.span(at) else panic("an outlet has no trench")
+    totals.get_or_insert(laid.diameter, 0) += span.length
+  }
+
+  totals
+}
+
+pub fn smallest_first(plan: Plan) -> List<(Diameter, Distance)> {
+  by_size(plan).map((diameter, length) => (diameter, length)).sorted_by(total => total.0)
+}
