@@ -17,6 +17,9 @@ pub type Mode = browsing | filling(Form) | moving(Move) | removing(top: Size)
 
 pub type Page = drains | pipe_table
 
+// Whether the job's files match what's on the screen.
+pub type Saving = done | due | failed(Text)
+
 // What undo goes back to.
 type Earlier { plan: Frozen<Plan>, selected: Size?, page: Page }
 
@@ -30,6 +33,7 @@ pub type App {
   // A row of the pipe table.
   pub table_cursor: Size = 0,
   pub mode: Mode = :browsing,
+  pub saving: Saving = :done,
   // Why the last key did nothing.
   pub notice: Text = "",
   // The names of the junctions whose feeders are hidden.
@@ -82,6 +86,7 @@ pub fn App.unfold(edit self) {
 fn App.show_plan(edit self, take plan: Frozen<Plan>, selected: Size?) {
   @mode = :browsing
   @plan = plan
+  if @saving is :done { @saving = :due }
   if selected is some(at) { return @show_junction(at) }
   @outline = Frozen.of(Outline.new(@plan.value, @folded))
   @cursor = 0

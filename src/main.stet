@@ -1,6 +1,7 @@
 // drains FOLDER
 //
-// Plans the buried drains of a field, full screen. The job is kept in FOLDER.
+// Plans the buried drains of a field, full screen. The job and its digging list are saved in FOLDER
+// as they change.
 import cli
 import io
 import screen_io { ScreenIo }
@@ -8,21 +9,46 @@ import terminal
 import extra/term_ui as ui
 import ./app { App }
 import ./folder
+import ./job { Job }
 import ./view
 
-// Plans the buried drains of a field. The job is kept in FOLDER.
+// Plans the buried drains of a field, and keeps the job and its digging list in FOLDER.
 data Options { folder: cli.File }
 
 Options is cli.Cli { folder as "FOLDER" }
 
 // How long the program has to finish after a signal such as SIGTERM.
 const time_to_stop = 5s
+const save_interval = 250ms
+
+type Failure { message: LogLine }
+
+fn open(path: Path) -> App {
+  saved = folder.load(path) catch e { fail Failure { message: "can't read job.json: {e}" } }
+  var app = App.new(saved else return App.new(Job {}))
+  if not folder.has_list_for(path, app.plan.value) { app.saving = :due }
+  app
+}
+
+fn save_changes(path: Path, edit app: App) {
+  if app.saving is :done { return }
+  folder.save(path, app.plan.value)
+  app.saving = :done
+}
+
+// Work goes on after a failure, and the save is tried again.
+fn autosave(path: Path, edit app: App) {
+  if app.saving is not :done and ui.every("save", save_interval) {
+    save_changes(path, edit app) catch e { app.saving = :failed("{e}") }
+  }
+}
 
 // Takes over the terminal, runs the view until it ends, and then puts the terminal back.
-fn run_on_screen(edit app: App) -> ui.Ending {
+fn run_on_screen(path: Path, edit app: App) -> ui.Ending {
   (ending, received) = terminal.full_screen(time_to_stop, screen => with ScreenIo = screen.io() {
     ui.run(edit app, (edit draft, edit provider) => with ui.View = edit provider {
       view.show(edit draft)
+      autosave(path, edit draft)
     })
   })
 
@@ -31,15 +57,36 @@ fn run_on_screen(edit app: App) -> ui.Ending {
   ending
 }
 
-fn main() -> u8 {
-  options = cli.read<Options>("drains") catch e { return cli.report(e) }
-  path = options.folder.path()
-  job = folder.load(path) catch e { return io.report(1, "drains: can't read job.json: {e}") }
-  var app = App.new(job)
-  ending = run_on_screen(edit app) catch e {
-    return io.report(1, "drains: can't use the terminal: {e}")
+fn run(path: Path) -> ui.Ending {
+  _lock = folder.reserve(path) catch e {
+    if e.reason is :busy {
+      fail Failure { message: "that job is already open in another window" }
+    }
+
+    fail Failure { message: "can't open the job's folder: {e}" }
   }
 
+  var app = open(path)
+  ending = run_on_screen(path, edit app) catch e {
+    save_or_print(path, edit app)
+    fail Failure { message: "can't use the terminal: {e}" }
+  }
+
+  save_or_print(path, edit app)
+  ending
+}
+
+// This is the last chance to keep the contractor's work.
+fn save_or_print(path: Path, edit app: App) {
+  save_changes(path, edit app) catch e {
+    Console.print(app.plan.job.to_saved())
+    fail Failure { message: "can't save, so the text of job.json is printed above: {e}" }
+  }
+}
+
+fn main() -> u8 {
+  options = cli.read<Options>("drains") catch e { return cli.report(e) }
+  ending = run(options.folder.path()) catch e { return io.report(1, "drains: {e.message}") }
   match ending {
     :quit => 0
     :interrupted => 130  // as a shell reports Ctrl-C

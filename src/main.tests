@@ -2,8 +2,7 @@
 import sockets { FakeSignals }
 import system { FakeDisk, FakeEnv, FakeLog, FakeStdin, FakeStdout }
 import unix { FakeTerminal }
-import ./job { Job }
-import ./samples { two_mains }
+import ./samples { job_on, two_mains }
 
 with Env = FakeEnv { vars: Map(), arguments: ["north"] },
   Fs, Disk, FileInfo, FileControl = FakeDisk.new(),
@@ -13,10 +12,19 @@ with Env = FakeEnv { vars: Map(), arguments: ["north"] },
   Stdout, Console = FakeStdout.new(),
   Terminal = FakeTerminal.new()
 
+// These keys move A2 from the sample's first main to its second.
+const move_keys = "\x1b[B\x1b[B\x1b[Bm\x1b[F\r"
+
+fn put_sample_job() {
+  Fs.files["north/job.json"] = job_on(two_mains()).to_saved().into_bytes()
+}
+
+fn saved_list() -> Text { io.read_text("north/digging-list.txt") }
+
 test "a saved job is shown, q quits, and the terminal is put back" {
   // If the q were lost, the program would rightly keep running.
   run_as_written()
-  Fs.files["north/job.json"] = Job { field: two_mains() }.to_saved().into_bytes()
+  put_sample_job()
   Stdin.after(2s, "q")
   expect main() == 0 and Terminal.mode is :normal
   expect Stdout.out.contains("Ditch")
@@ -45,4 +53,54 @@ test "a file that isn't a job is left alone" {
   Fs.files["north/job.json"] = copy "shopping list".bytes
   expect main() == 1 and Fs.files["north/job.json"] == "shopping list"
   expect Log.lines.any(line => line.contains("can't read job.json"))
+}
+
+test "a new job is saved with its digging list, and opens again" {
+  run_as_written()
+  Stdin.after(1s, "ta6\r0.1\r12\rt" + "oDitch\r0\r0\r100\r94\r" + "aSlough\r300\r400\r101\r9\rq")
+  expect main() == 0 and saved_list().contains("6 in  500.0 ft")
+  expect open("north").plan.approved(1)?.diameter == 6
+}
+
+test "a change is saved without waiting for the end" {
+  run_as_written()
+  put_sample_job()
+  Stdin.after(1s, move_keys)
+  Stdin.after(2s, "q")
+  var app = open("north")
+  _ = run_on_screen("north", edit app)
+  expect saved_list().contains("8 in  2,000.0 ft")
+}
+
+test "a change just before a hangup is saved" {
+  run_as_written()
+  put_sample_job()
+  Stdin.after(1s, move_keys)
+  Signals.after(1010ms, :hup)
+  _ = main()
+  expect saved_list().contains("8 in  2,000.0 ft")
+}
+
+test "a list that doesn't match the job is written again" {
+  run_as_written()
+  put_sample_job()
+  Fs.files["north/digging-list.txt"] = copy "last year's".bytes
+  Stdin.after(1s, "q")
+  expect main() == 0 and saved_list().contains("8 in  1,000.0 ft")
+}
+
+test "a job that can't be saved says so, and is printed at the end" {
+  run_as_written()
+  io.make_folders("north")
+  Fs.free_bytes = 0
+  Stdin.after(1s, "oDitch\r0\r0\r100\r94\r")
+  Stdin.after(2s, "q")
+  expect main() == 1
+  expect Stdout.out.contains("Not saved") and Stdout.out.contains(`"name": "Ditch"`)
+}
+
+test "a job can't be open twice" {
+  run_as_written()
+  _lock = folder.reserve("north")
+  expect main() == 1 and Log.lines.any(line => line.contains("already open"))
 }

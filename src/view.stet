@@ -9,7 +9,7 @@ import ./plan { Plan }
 import ./side_view
 import ./words
 
-const first_steps = "This field has no drains yet. Press t to enter your table of pipe capacities, o to enter an outlet, and then a to add each junction that drains to it."
+const first_steps = "This field has no drains yet. Press t to enter your table of pipe capacities, o to enter an outlet, and then a to add each junction that drains to it. The job and its digging list, digging-list.txt, are saved in the job's folder after every change."
 
 // This runs again after every key or timer, so change the state only inside a handler.
 pub fn show(edit app: App) {
@@ -19,7 +19,7 @@ pub fn show(edit app: App) {
     false
   })
 
-  title_bar(app.plan.value)
+  title_bar(app)
   match app.page {
     :drains => drains_page(edit app)
     :pipe_table => pipe_table.show(edit app)
@@ -32,6 +32,10 @@ pub fn show(edit app: App) {
 
   if ui.is_pressed(:char('q'), help: "quit") { ui.quit() }
   if not app.notice.is_empty() { ui.text(app.notice, style: Style { color: :yellow }) }
+  if app.saving is :failed(reason) {
+    ui.text("Not saved: {reason}", style: Style { color: :red, bold: true })
+  }
+
   ui.key_help()
   form_dialog(edit app)
   removal_dialog(edit app)
@@ -136,12 +140,14 @@ fn form_entries(edit app: App) -> Bool {
   is_sent
 }
 
-fn title_bar(plan: Plan) {
+fn title_bar(app: App) {
+  plan = app.plan.value
   style = Style { reverse: true }
   ui.row(gap: 2, padding: (1, 0), style: style, () => {
     ui.label("Field Drain Tree", style: Style { ..style, bold: true }, width: :fill)
     ui.label(words.acre_balance(plan), style: style)
     ui.label(words.approval_count(plan), style: style)
+    ui.label(if app.saving is :done { "saved" } else { "…" }, style: style, width: :fixed(5))
   })
 }
 
