@@ -92,7 +92,7 @@ fn move_preview(app: App, move: Move) {
     "If {name} drains to {plan.junctions()[onto].name}: {words.approval_count(plan)}.",
     style: style,
   )
-  verdict(plan, plan.first_problem_below(preview.moved) else preview.moved)
+  verdict(plan, preview.moved)
 }
 
 fn removal_dialog(edit app: App) {
@@ -144,8 +144,7 @@ fn title_bar(app: App) {
   plan = app.plan.value
   style = Style { reverse: true }
   ui.row(gap: 2, padding: (1, 0), style: style, () => {
-    ui.label("Field Drain Tree", style: Style { ..style, bold: true }, width: :fill)
-    ui.label(words.acre_balance(plan), style: style)
+    ui.label(words.acre_balance(plan), style: style, width: :fill)
     ui.label(words.approval_count(plan), style: style)
     ui.label(if app.saving is :done { "saved" } else { "…" }, style: style, width: :fixed(5))
   })
@@ -158,15 +157,15 @@ fn selected_run(plan: Plan, outline: Outline, at: Size) {
   })
 
   ui.text(words.pipe_needed(plan))
-
-  verdict(plan, at)
 }
 
-// One line about the selected junction.
+// Whether the selected pipe is approved, or else which pipe has to be mended, and why.
 fn verdict(plan: Plan, at: Size) {
   junction = plan.junctions()[at]
-  if words.problem(plan, at) is some(reason) {
-    return ui.text("{junction.name} isn't approved: {reason}.", style: Style { color: :red })
+  if plan.first_problem_below(at) is some(cause) {
+    reason = words.problem(plan, cause) else panic("that pipe has a problem")
+    blame = if cause == at { "" } else { ", because {plan.junctions()[cause].name} below it isn't" }
+    ui.text("{junction.name} isn't approved{blame}: {reason}.", style: Style { color: :red })
   }
 
   if plan.approved(at) is some(laid) {

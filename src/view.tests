@@ -36,6 +36,7 @@ test "the outline shows each pipe's flow, size, slope and depths" {
   expect shows(screen, `● A1 Ditch 10.00 25.00 8" 1,000 0.117 4.00 → 3.17`)
   expect shows(screen, `├─● L A1 3.00 3.00 4" 400 0.250 2.84 → 2.84`)
   expect shows(screen, "A1 is approved. Ground 102.00 ft, trench bottom 98.00 → 96.83 ft.")
+  expect screen.count("A1 is approved") == 1
 }
 
 test "a pipe that isn't approved says why" {
@@ -47,7 +48,10 @@ test "a pipe that isn't approved says why" {
     "A1 isn't approved: it would arrive 0.17 ft too low for the outlet Ditch.",
   )
   screen = bench.press(down)
-  expect shows(screen, "L isn't approved: the pipe that it feeds, from A1, isn't approved.")
+  expect shows(
+    screen,
+    "L isn't approved, because A1 below it isn't: it would arrive 0.17 ft too low",
+  )
   expect shows(screen, "├─✗ L") and shows(screen, "1 of 5 pipes approved")
 }
 
@@ -95,7 +99,7 @@ test "a move is previewed, and then recalculates both mains" {
   screen = bench.press(down.repeat(3))
   expect shows(screen, "If A2 drains to B1: 5 of 5 pipes approved.")
   expect shows(screen, "Side view: A3 → Creek, 2,500 ft")
-  expect shows(screen, `Pipe needed: 4" 900 ft · 6" 1,000 ft · 8" 2,000 ft`)
+  expect shows(screen, `Approved pipe needed: 4" 900 ft · 6" 1,000 ft · 8" 2,000 ft`)
   expect bench.app.plan.job == job_on(two_mains())
 
   moved = bench.press("\r")
@@ -111,7 +115,10 @@ test "a preview names the pipe that the move would spoil" {
   var bench = Bench.new(job_on(field))
   screen = bench.press(down.repeat(3) + "m" + down.repeat(3))
   expect shows(screen, "If A2 drains to B1: 2 of 5 pipes approved.")
-  expect shows(screen, "B1 isn't approved: it would arrive 0.17 ft too low for the outlet Creek.")
+  expect shows(
+    screen,
+    "A2 isn't approved, because B1 below it isn't: it would arrive 0.17 ft too low",
+  )
 }
 
 test "a branch can't be connected inside itself, and Esc puts it back" {
@@ -153,4 +160,51 @@ test "pipes are approved as the table is filled in" {
   expect shows(bench.press("ta8\r0.1\r26\r"), "5 of 5 pipes approved")
   expect shows(bench.press(down + "d"), "1 of 5 pipes approved")
   expect shows(bench.press("tu"), `8" 0.100% 26.00 acres`)
+}
+
+// Single keys, and whole forms, since random keys would seldom fill one in.
+const gestures = [
+  down,
+  down,
+  down,
+  "\x1b[A",
+  "\x1b[F",
+  "\x1b[H",
+  left,
+  right,
+  escape,
+  "\r",
+  "m",
+  "m",
+  "a",
+  "e",
+  "d",
+  "y",
+  "dy",
+  "o",
+  "t",
+  "r",
+  "u",
+  "7",
+  "aP\r500\r700\r103\r30\r",
+  "aQ\r0\r0\r90\r0\r",
+  "oO\r9\r9\r100\r99\r",
+  "a10\r0.3\r70\r",
+]
+
+test "whatever is pressed, the cursor is on a junction, and undo gets back to the start" (
+  choices: List<u8>,
+  columns: u8,
+  rows: u8,
+) {
+  var bench = Bench.new(job_on(two_mains()))
+  bench.session.resize((columns, rows / 4))
+  for choice in choices.first_items(40) {
+    _ = bench.press(gestures[choice % gestures.size])
+    expect (bench.app.selected() is none) == bench.app.plan.junctions().is_empty()
+  }
+
+  _ = bench.press(escape)
+  _ = bench.press("u".repeat(41))
+  expect bench.app.plan.job == job_on(two_mains())
 }

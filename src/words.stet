@@ -43,5 +43,5 @@ pub fn rules(given: Rules) -> Text {
 pub fn pipe_needed(plan: Plan) -> Text {
   sizes =
     totals.smallest_first(plan).map(((diameter, length)) => "{diameter}\" {whole_feet(length)} ft")
-  "Pipe needed: {if sizes.is_empty() { "none is approved" } else { sizes.join(" · ") }}"
+  "Approved pipe needed: {if sizes.is_empty() { "none" } else { sizes.join(" · ") }}"
 }
