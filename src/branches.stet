@@ -30,13 +30,31 @@ pub fn Field.branch(self, top: Size) -> List<Bool> {
   is_inside
 }
 
+// Whether two junctions are the same, apart from where they drain to.
+spec fn is_same_site(a: Junction, b: Junction) -> Bool {
+  a.name == b.name
+    and a.east == b.east
+    and a.north == b.north
+    and a.ground == b.ground
+    and match a.drain {
+      :pipe(pipe) => b.drain is :pipe(other) and other.acres == pipe.acres
+      :outlet(_) => a.drain == b.drain
+    }
+}
+
 fn Junction.draining_to(self, downstream: Size) -> Junction {
+  claim is_same_site(self, result)
+  claim if @drain is :pipe(_) { result.downstream() == downstream }
+
   :pipe(pipe) = @drain else return self
   Junction { ..self, drain: :pipe(Pipe { ..pipe, downstream }) }
 }
 
 // The same junction, in a list whose items have gone to these new positions.
 fn Junction.renumbered(self, positions: [Size]) -> Junction {
+  claim is_same_site(self, result)
+  claim if @drain is :pipe(pipe) { result.downstream() == positions[pipe.downstream] }
+
   if @drain is :pipe(pipe) { @draining_to(positions[pipe.downstream]) } else { self }
 }
 
