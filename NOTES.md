@@ -21,3 +21,29 @@
 6. Every branch reaches an outlet. No move can make a loop.
 7. The digging list never tells me to dig a pipe that isn't approved, and its totals are the pipe
    that it tells me to lay.
+
+## Other rules
+- Of the table's rows that carry a pipe's flow and are as large as its feeders, the one whose trench
+  ends highest is used, and the smallest pipe wins a tie. The pipe is steepened to that row's slope
+  if it has to be.
+- Each pipe is chosen once, from the top of the field down. So an outlet that's missed by a few
+  inches might still be reached by a different mix of sizes, which the program doesn't search for.
+- A feeder may arrive above the pipe that it joins, and drop into it.
+- The minimum cover holds at an outlet too, so an outlet's ground height is the top of the bank.
+- A pipe that has no size leaves every pipe below it with none.
+- A main is sized and laid for all of its feeders, even those that aren't approved.
+- Lengths are level distances, rounded up to a tenth of a foot, and to a whole foot on the screen.
+  Slopes are shown rounded down. Depths are rounded toward more cover, to a hundredth of a foot.
+- A new job has an empty table, a minimum slope of 0.1%, a minimum cover of 2.5 ft, and no limit on
+  depth. The minimum slope and cover can't be zero.
+- A number with too many decimal places is refused, and never rounded. Sizes are whole inches.
+- Two junctions can't share a name, whatever its case, and the table's form refuses a second row for
+  the same size and slope.
+- In the outline, the feeder with the most acres carries on the main, and the others are indented.
+  The side view follows that feeder upstream from the selected junction.
+- Undo goes back as far as the job was when it was opened.
+- A crash or a failed save can leave the folder with no digging list, but never with the list of an
+  earlier job. A list that's missing or has been edited is written again when the job is opened.
+- If a save fails, the screen says so and it's tried again. If it still fails at the end, the job is
+  printed, and the exit code is 1.
+- A job can be open in only one window at a time.

@@ -208,3 +208,12 @@ test "whatever is pressed, the cursor is on a junction, and undo gets back to th
   _ = bench.press("u".repeat(41))
   expect bench.app.plan.job == job_on(two_mains())
 }
+
+const sample_job: [u8] = embed "../sample/job.json"
+
+test "the README's move mends the sample job" {
+  var bench = Bench.new(Job.from_saved(sample_job))
+  expect shows(bench.press(down.repeat(4)), "Slough isn't approved, because West 1 below it isn't")
+  screen = bench.press("m" + down.repeat(5) + "\r")
+  expect shows(screen, "● Slough East 1") and shows(screen, "9 of 9 pipes approved")
+}
