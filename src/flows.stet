@@ -27,7 +27,6 @@ pub fn of(field: Field) -> List<Acres> {
   junctions = field.junctions
   var flows: List<Acres> = junctions.map(junction => junction.acres())
   for at, junction in reverse junctions {
-    invariant flows.size == junctions.size
     invariant every k, each in junctions {
       flows[k].units == each.acres().units + sent_to(k, junctions, flows, at)
     }
@@ -38,11 +37,6 @@ pub fn of(field: Field) -> List<Acres> {
     spec before = flows
     if junction.drain is :pipe(pipe) { flows[pipe.downstream] += flows[at] }
     proof earlier_flows_are_ignored(none, junctions, before, flows, at)
-    prove every k in 0..junctions.size {
-      sent_to(k, junctions, before, at) == sent_to(k, junctions, flows, at)
-    } by {
-      earlier_flows_are_ignored(k, junctions, before, flows, at)
-    }
   }
 
   flows

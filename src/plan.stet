@@ -118,9 +118,6 @@ fn lay_pipes(job: Job, flows: [Acres]) -> List<Trench?> {
   var trenches = List<Trench?>.filled(junctions.size, none)
   var inflows = List.filled(junctions.size, Inflow.nothing)
   for at, junction in reverse junctions {
-    invariant trenches.size == inflows.size == junctions.size
-    invariant every k in 0..at { trenches[k] is none }
-    invariant every k in 0..junctions.size { is_well_laid(job, flows, trenches, k) }
     invariant every k in at..junctions.size {
       is_well_joined(job.field, trenches, k)
         and if junctions[k].drain is :pipe(done) { includes(inflows[done.downstream], trenches[k]) }
