@@ -79,6 +79,10 @@ pub spec fn can_be_approved(job: Job, trenches: [Trench?], problems: [Problem?],
 }
 
 fn span_between(upper: Junction, lower: Junction) -> Span {
+  // The rules above call this too, so they wouldn't notice a slip in it.
+  claim result.upper_ground == upper.ground and result.lower_ground == lower.ground
+  claim result.length == distance(upper, lower)
+
   Span { length: distance(upper, lower), upper_ground: upper.ground, lower_ground: lower.ground }
 }
 
