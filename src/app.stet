@@ -121,6 +121,12 @@ pub fn App.send_form(edit self) {
     return
   }
 
+  // Looking at a form isn't a change for undo to take back.
+  if job == @plan.job {
+    @mode = :browsing
+    return
+  }
+
   selected = if form.subject is :new_outlet | :new_pipe(_) {
     job.field.junctions.size - 1
   } else {

@@ -205,8 +205,25 @@ test "whatever is pressed, the cursor is on a junction, and undo gets back to th
   }
 
   _ = bench.press(escape)
-  _ = bench.press("u".repeat(41))
+  bench.undo_everything()
   expect bench.app.plan.job == job_on(two_mains())
+}
+
+fn Bench.undo_everything(edit self) {
+  while @app.notice != "There's nothing to undo." { _ = @press("u") }
+}
+
+test "undo gets back from a form's entries typed into the wrong form" {
+  var bench = Bench.new(job_on(two_mains()))
+  _ = bench.press("\raP\r500\r700\r103\r30\r".repeat(14))
+  _ = bench.press(escape)
+  bench.undo_everything()
+  expect bench.app.plan.job == job_on(two_mains())
+}
+
+test "a form that changes nothing leaves nothing to undo" {
+  var bench = Bench.new(job_on(two_mains()))
+  expect shows(bench.press("e\ru"), "There's nothing to undo.")
 }
 
 const sample_job: [u8] = embed "../sample/job.json"
