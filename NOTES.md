@@ -37,8 +37,9 @@
 - A new job has an empty table, a minimum slope of 0.1%, a minimum cover of 2.5 ft, and no limit on
   depth. The minimum slope and cover can't be zero.
 - A number with too many decimal places is refused, and never rounded. Sizes are whole inches.
-- Two junctions can't share a name, whatever its case, and the table's form refuses a second row for
-  the same size and slope.
+- Two junctions can't share a name, whatever its case, and the table can't have two rows for the same
+  size and slope. The forms refuse either. A job.json that has either isn't opened: the program says
+  which name or row is repeated, and leaves the folder as it is.
 - In the outline, the feeder with the most acres carries on the main, and the others are indented.
   The side view follows that feeder upstream from the selected junction.
 - Undo goes back as far as the job was when it was opened.

@@ -1,7 +1,7 @@
 // What the contractor types into a form, and how it changes the job.
 import unicode
 import ./field { Drain, Junction, Name, Outlet, Pipe }
-import ./job { Capacity, Job, Rules }
+import ./job { Capacity, Job, Rules, has_no_twins }
 import ./measures {
   Acres, Area, Coordinate, Depth, Diameter, Distance, Feet, Height, Percent, Slope,
 }
@@ -102,6 +102,9 @@ fn capacity_entries(row: Capacity) -> List<Entry> {
 // Changes the job as the form says. If an entry can't be used, it fails with a Complaint about the
 // first such, and changes nothing.
 pub fn Form.apply(self, edit job: Job) {
+  claim if fails { job == old job }
+  claim if has_no_twins(old job.capacities) { has_no_twins(job.capacities) }
+
   match @subject {
     :new_outlet => job.field.add(@junction(none))
     :new_pipe(downstream) => job.field.add(@junction(downstream))
@@ -114,9 +117,9 @@ pub fn Form.apply(self, edit job: Job) {
   }
 }
 
-// Two rows for one size and slope are refused, since the plan would believe the larger, even if the
-// other was meant to correct it.
 fn put_capacity(edit rows: List<Capacity>, row: Capacity, replacing: Size?) {
+  claim if has_no_twins(old rows) { has_no_twins(rows) }
+
   if rows.find_where(other => other.diameter == row.diameter and other.slope == row.slope)
         is some(twin)
       and twin != replacing {

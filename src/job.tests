@@ -1,11 +1,37 @@
-import ./samples { two_mains }
+import ./samples { job_on, two_mains }
 
 test "a job reads back as it was saved" {
-  job = Job { field: two_mains() }
+  job = each(Job {}, Job { field: two_mains() }, job_on(two_mains()))
   expect Job.from_saved(job.to_saved()) == job
 }
 
 test "a file that uses a name twice is refused" {
   saved = Job { field: two_mains() }.to_saved().replace(`"A2"`, `"a1"`)
   expect Job.from_saved(saved) fails NameTaken { name: "a1" }
+}
+
+test "a file with a second row for one size and slope is refused, wherever that row is" {
+  var job = job_on(two_mains())
+  job.capacities.insert(each(0, 1, 6), Capacity { diameter: 4, slope: 0.1, acres: each(300, 4, 1) })
+  expect Job.from_saved(job.to_saved()) fails RowRepeated { diameter: 4, slope: 0.1 }
+}
+
+test "a slope is the same however it's written" {
+  expect Job.from_saved(
+    `{"capacities":[{"diameter":4,"slope":0.1,"acres":3},{"diameter":4,"slope":0.100,"acres":9}]}`
+  ) fails RowRepeated { .. }
+}
+
+test "a file is refused for a number that a form would refuse, or for a misspelled rule" {
+  saved = each(
+    `{"rules":{"min_slope":0}}`,
+    `{"rules":{"min_cover":0}}`,
+    `{"rules":{"min_cover":2.555}}`,
+    `{"rules":{"min_covr":4}}`,
+    `{"rules":{"min_cover":4,"min_cover":1}}`,
+    `{"capacities":[{"diameter":4.5,"slope":0.1,"acres":3}]}`,
+    `{"capacities":[{"diameter":4,"slope":0.1,"acres":-3}]}`,
+    "",
+  )
+  expect Job.from_saved(saved) fails json.Error { .. }
 }

@@ -2,6 +2,7 @@
 import sockets { FakeSignals }
 import system { FakeDisk, FakeEnv, FakeLog, FakeStdin, FakeStdout }
 import unix { FakeTerminal }
+import ./job { Capacity }
 import ./samples { job_on, two_mains }
 
 with Env = FakeEnv { vars: Map(), arguments: ["north"] },
@@ -53,6 +54,16 @@ test "a file that isn't a job is left alone" {
   Fs.files["north/job.json"] = copy "shopping list".bytes
   expect main() == 1 and Fs.files["north/job.json"] == "shopping list"
   expect Log.lines.any(line => line.contains("can't read job.json"))
+}
+
+test "a job whose table has a row twice says which, and is left alone" {
+  run_as_written()
+  var job = job_on(two_mains())
+  job.capacities.push(Capacity { diameter: 4, slope: 0.1, acres: 300 })
+  Fs.files["north/job.json"] = job.to_saved().into_bytes()
+  expect main() == 1 and Fs.files["north/job.json"] == job.to_saved()
+  expect Log.lines.any(line => line.contains("the pipe table has two rows for 4 inches at 0.100%"))
+  expect not io.exists("north/digging-list.txt")
 }
 
 test "a new job is saved with its digging list, and opens again" {
