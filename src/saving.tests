@@ -1,0 +1,177 @@
+// These tests run the real main as a process on a simulated machine, and look at its files and its
+// screen while it's still running, since the save at the end would hide one that was missed.
+import extra/tui
+import server/scenarios { DiskFault, HostProcess, becomes_true }
+import ./digging_list
+import ./field { Junction }
+import ./job { Capacity, Job }
+import ./main
+import ./plan { Plan }
+import ./samples { job_on, outlet, pipe, two_mains }
+
+fn open_window() -> HostProcess {
+  window = scenarios.start_command("north", has_terminal: true)
+  expect becomes_true(1s, () => screen(window).contains("quit"))
+  window
+}
+
+fn screen(window: HostProcess) -> Text {
+  var pane = tui.Pane.new(80, 24, 0)
+  _ = pane.push(window.terminal_output().bytes)
+  pane.frame(0).text()
+}
+
+// "saved" is in the title bar, and "Not saved" is near the bottom.
+fn says_saved(window: HostProcess) -> Bool {
+  screen(window).lines()[0].contains("saved") and not screen(window).contains("Not saved")
+}
+
+fn says_not_saved(window: HostProcess) -> Bool {
+  screen(window).contains("Not saved") and not screen(window).lines()[0].contains("saved")
+}
+
+fn both_files_hold(job: Job) -> Bool {
+  scenarios.read_file("north/job.json") == job.to_saved()
+    and scenarios.read_file("north/digging-list.txt") == digging_list.text(Plan.new(job))
+}
+
+// Opens the sample job, and waits until its list has been written.
+fn with_sample_open(scene: fn(HostProcess)) {
+  scenarios.run(main.main, autostart: false, () => {
+    scenarios.write_file("north/job.json", job_on(two_mains()).to_saved())
+    window = open_window()
+    expect becomes_true(1s, () => both_files_hold(job_on(two_mains())))
+    scene(window)
+  })
+}
+
+table Change    | keys: Str {
+  add_outlet    | "oDugout\r5\r6\r100\r94\r"
+  add_pipe      | "aSlough\r300\r400\r101\r9\r"
+  edit_junction | "e\x15Coulee\r"
+  move_branch   | "\x1b[B\x1b[B\x1b[Bm\x1b[F\r"
+  delete_branch | "\x1b[B\x1b[Bdy"
+  edit_rules    | "r\x150.2\r"
+  add_row       | "ta10\r0.1\r40\r"
+  edit_row      | "te\x153\r"
+  delete_row    | "td"
+}
+
+// The sample job after the change, worked out without the screen or the forms.
+fn job_after(change: Change) -> Job {
+  var job = job_on(two_mains())
+  match change {
+    :add_outlet => job.field.add(Junction { ..outlet("Dugout", 100, 94), east: 5, north: 6 })
+    :add_pipe => job.field.add(pipe("Slough", (300, 400), 101, 0, 9))
+    :edit_junction => job.field.correct(0, outlet("Coulee", 100, 94))
+    :move_branch => _ = job.field.move_branch(2, 6)
+    :delete_branch => job.field.remove_branch(4)
+    :edit_rules => job.rules.min_slope = 0.2
+    :add_row => job.capacities.push(Capacity { diameter: 10, slope: 0.1, acres: 40 })
+    :edit_row => job.capacities[0].diameter = 3
+    :delete_row => _ = job.capacities.remove(0)
+  }
+
+  job
+}
+
+test "every kind of change reaches both files, and so does its undo" with scenarios {
+  change = each(Change.all)
+  changed = job_after(change)
+  with_sample_open(window => {
+    window.type_text(change.keys)
+    expect becomes_true(1s, () => both_files_hold(changed) and says_saved(window))
+    window.type_text("u")
+    expect becomes_true(1s, () => both_files_hold(job_on(two_mains())) and says_saved(window))
+  })
+}
+
+test "a change is saved whatever is done next" with scenarios {
+  // A form, the question before a deletion, the preview of a move, and the table's page.
+  next = each("r", "d", "\x1b[Bm\x1b[F", "t")
+  changed = job_after(:edit_rules)
+  with_sample_open(window => {
+    window.type_text(Change.edit_rules.keys + next)
+    expect becomes_true(1s, () => both_files_hold(changed))
+    expect scenarios.consistently(2s, () => both_files_hold(changed))
+  })
+}
+
+test "keys that never pause don't hold up a save" with scenarios {
+  changed = job_after(:move_branch)
+  with_sample_open(window => {
+    window.type_text(Change.move_branch.keys)
+    for _ in 0..10 {
+      window.type_text("\x1b[A")
+      scenarios.wait(100ms)
+    }
+
+    expect both_files_hold(changed)
+  })
+}
+
+test "a save that fails is tried again until it works, with no key pressed" with scenarios {
+  fault = each(DiskFault.full, :error)
+  changed = job_after(:move_branch)
+  with_sample_open(window => {
+    scenarios.set_disk_fault(fault)
+    window.type_text(Change.move_branch.keys)
+    expect becomes_true(1s, () => says_not_saved(window))
+    expect scenarios.consistently(10s, () => says_not_saved(window))
+
+    scenarios.set_disk_fault(:ok)
+    expect becomes_true(1s, () => both_files_hold(changed) and says_saved(window))
+  })
+}
+
+test "work that's done while saves fail is what's saved once they don't" with scenarios {
+  is_undone = each(false, true)
+  latest = if is_undone { job_on(two_mains()) } else { job_after(:add_row) }
+  with_sample_open(window => {
+    scenarios.set_disk_fault(:full)
+    window.type_text(Change.move_branch.keys)
+    expect becomes_true(1s, () => says_not_saved(window))
+    window.type_text(if is_undone { "u" } else { "u" + Change.add_row.keys })
+    expect scenarios.consistently(1s, () => says_not_saved(window))
+
+    scenarios.set_disk_fault(:ok)
+    expect becomes_true(1s, () => both_files_hold(latest) and says_saved(window))
+  })
+}
+
+test "an undo at the last moment is saved, by q or by Ctrl-C" with scenarios {
+  (key, code) = each(("q", 0), ("\x03", 130))
+  moved = job_after(:move_branch)
+  with_sample_open(window => {
+    window.type_text(Change.move_branch.keys)
+    expect becomes_true(1s, () => both_files_hold(moved))
+    window.type_text("u" + key)
+    expect window.wait_for_exit(1s) == code and both_files_hold(job_on(two_mains()))
+  })
+}
+
+test "once the screen says saved, a power cut loses nothing" with scenarios {
+  changed = job_after(:move_branch)
+  with_sample_open(window => {
+    window.type_text(Change.move_branch.keys)
+    expect becomes_true(1s, () => screen(window).contains("A2 is approved") and says_saved(window))
+    scenarios.power_loss()
+    expect both_files_hold(changed)
+  })
+}
+
+test "a second window is refused while the first works, and opens once that's killed"
+    with scenarios {
+  changed = job_after(:add_pipe)
+  with_sample_open(first => {
+    second = scenarios.start_command("north", has_terminal: true)
+    first.type_text(Change.add_pipe.keys)
+    second.type_text(Change.delete_branch.keys)
+    expect second.wait_for_exit(1s) == 1
+    expect becomes_true(1s, () => both_files_hold(changed))
+
+    first.signal(:kill)
+    _ = first.wait_for_exit(1s)
+    expect screen(open_window()).contains("Slough")
+  })
+}
