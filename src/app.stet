@@ -33,18 +33,27 @@ pub type App {
   // A row of the pipe table.
   pub table_cursor: Size = 0,
   pub mode: Mode = :browsing,
-  pub saving: Saving = :done,
+  pub readonly saving: Saving,
   // Why the last key did nothing.
   pub notice: Text = "",
   // The names of the junctions whose feeders are hidden.
   folded: Set<Text> = Set(),
   history: List<Earlier> = [],
 }
+  // Every change, and every undo, leaves a save to be done, and only a save clears that.
+  claim every method except [note_saved] {
+    if @saving is :done { old @saving is :done and @plan == old @plan }
+  }
 
+// Nothing is known to be saved until `note_saved` says so.
 pub fn App.new(take job: Job) -> App {
   plan = Plan.new(job)
-  App { outline: Frozen.of(Outline.new(plan)), plan: Frozen.of(plan) }
+  App { outline: Frozen.of(Outline.new(plan)), plan: Frozen.of(plan), saving: :due }
 }
+
+pub fn App.note_saved(edit self) { @saving = :done }
+
+pub fn App.note_failed_save(edit self, take reason: Text) { @saving = :failed(reason) }
 
 // The junction under the cursor, or none if the field is empty.
 pub fn App.selected(self) -> Size? { @outline.rows.get(@cursor)?.junction }

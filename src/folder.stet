@@ -26,6 +26,11 @@ pub fn has_list_for(folder: Path, plan: Plan) -> Bool {
 // The old list goes first, so that a crash or a full disk can leave the folder with no list, but
 // never with the list of a different job.
 pub fn save(folder: Path, plan: Plan) {
+  claim if succeeds {
+    any io.save(_, contents, _) returned _ { contents == plan.job.to_saved() }
+      and any io.save(_, contents, _) returned _ { contents == digging_list.text(plan) }
+  }
+
   io.remove("{folder}/digging-list.txt")
   io.save("{folder}/job.json", plan.job.to_saved())
   io.save("{folder}/digging-list.txt", digging_list.text(plan))

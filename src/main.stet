@@ -21,25 +21,36 @@ Options is cli.Cli { folder as "FOLDER" }
 const time_to_stop = 5s
 const save_interval = 250ms
 
+// Nothing else can say that the job is saved.
+claim never uses app.App.note_saved except [open, save_changes]
+
 type Failure { message: LogLine }
 
 fn open(path: Path) -> App {
   saved = folder.load(path) catch e { fail Failure { message: "can't read job.json: {e}" } }
-  var app = App.new(saved else return App.new(Job {}))
-  if not folder.has_list_for(path, app.plan.value) { app.saving = :due }
+  var app = App.new(saved else Job {})
+
+  // A new job has nothing to save until something is entered.
+  if saved is none or folder.has_list_for(path, app.plan.value) { app.note_saved() }
   app
 }
 
 fn save_changes(path: Path, edit app: App) {
+  claim app.plan == old app.plan
+  claim (app.saving is :done) == succeeds
+  claim if succeeds and old app.saving is not :done {
+    any folder.save(_, plan) returned _ { plan == app.plan.value }
+  }
+
   if app.saving is :done { return }
   folder.save(path, app.plan.value)
-  app.saving = :done
+  app.note_saved()
 }
 
 // Work goes on after a failure, and the save is tried again.
 fn autosave(path: Path, edit app: App) {
   if app.saving is not :done and ui.every("save", save_interval) {
-    save_changes(path, edit app) catch e { app.saving = :failed("{e}") }
+    save_changes(path, edit app) catch e { app.note_failed_save("{e}") }
   }
 }
 
@@ -78,6 +89,9 @@ fn run(path: Path) -> ui.Ending {
 
 // This is the last chance to keep the contractor's work.
 fn save_or_print(path: Path, edit app: App) {
+  claim app.plan == old app.plan
+  claim if succeeds { app.saving is :done } else { Console.print called }
+
   save_changes(path, edit app) catch e {
     Console.print(app.plan.job.to_saved())
     fail Failure { message: "can't save, so the text of job.json is printed above: {e}" }
