@@ -42,7 +42,8 @@
   which name or row is repeated, and leaves the folder as it is.
 - In the outline, the feeder with the most acres carries on the main, and the others are indented.
   The side view follows that feeder upstream from the selected junction.
-- Undo goes back as far as the job was when it was opened.
+- Undo goes back one change at a time, as far as the job was when it was opened. A form that's sent
+  as it opened isn't a change, and nor is connecting a branch where it already drains.
 - A crash or a failed save can leave the folder with no digging list, but never with the list of an
   earlier job. A list that's missing or has been edited is written again when the job is opened.
 - If a save fails, the screen says so and it's tried again. If it still fails at the end, the job is

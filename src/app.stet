@@ -174,7 +174,10 @@ fn App.try_move(edit self, top: Size) {
 
 // A move that's refused stays open, for another junction to be chosen.
 pub fn App.finish_move(edit self) {
-  :moving(Move { outcome: :allowed(preview), .. }) = @mode else return
+  :moving(Move { top, outcome: :allowed(preview) }) = @mode else return
+
+  // Putting a branch back where it was isn't a change for undo to take back.
+  if @junction(top).downstream() == @selected() { return @cancel_move() }
   @change_plan(preview.plan, preview.moved)
 }
 

@@ -234,3 +234,31 @@ test "the README's move mends the sample job" {
   screen = bench.press("m" + down.repeat(5) + "\r")
   expect shows(screen, "● Slough East 1") and shows(screen, "9 of 9 pipes approved")
 }
+
+test "e and Enter change the selected row of the table, and no other" {
+  row = each(0..6)
+  var bench = Bench.new(job_on(two_mains()))
+  var expected = job_on(two_mains())
+  screen = bench.press("t" + down.repeat(row) + each("e", "\r"))
+  expect shows(screen, "Pipe size, inches {expected.capacities[row].diameter}")
+  expect shows(screen, "Carries up to, acres {words.acres(expected.capacities[row].acres)}")
+
+  _ = bench.press(down + down + clear + "99\r")
+  expected.capacities[row].acres = 99
+  expect bench.app.plan.job == expected
+}
+
+test "d deletes the selected row of the table, and no other" {
+  row = each(0..6)
+  var bench = Bench.new(job_on(two_mains()))
+  var expected = job_on(two_mains())
+  _ = bench.press("t" + down.repeat(row) + "d")
+  _ = expected.capacities.remove(row)
+  expect bench.app.plan.job == expected
+}
+
+test "the table can be emptied from its last row, and then e and d do nothing" {
+  var bench = Bench.new(job_on(two_mains()))
+  expect shows(bench.press("t\x1b[Fddddddde\r"), "0 of 5 pipes approved")
+  expect bench.app.plan.job == Job { field: two_mains() } and bench.app.mode is :browsing
+}

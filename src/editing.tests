@@ -1,0 +1,228 @@
+// Generated work is typed at the screen, and also done to a model that knows junctions only by name
+// and rows of the table only by what they say. The cursor's place is read from the screen.
+import extra/term_ui as ui
+import ./app { App }
+import ./job { Job }
+import ./samples { job_on, two_mains }
+import ./view
+
+const down = "\x1b[B"
+const home = "\x1b[H"
+const left = "\x1b[D"
+const escape = "\x1b"
+const clear = "\x15"
+
+type Small = Int where 1 <= it <= 9
+
+// `row` is how far down the outline or the table to go first.
+type Step =
+  | add_outlet(Small)
+  | add_pipe(row: u8, Small)
+  | correct(row: u8, Small)
+  | move(row: u8, onto: u8)
+  | delete(row: u8)
+  | fold(row: u8)
+  | set_rules(Small)
+  | add_row(diameter: Small, acres: Small)
+  | correct_row(row: u8, diameter: Small, acres: Small)
+  | delete_row(row: u8)
+  | undo
+
+type Steps = List<Step> where it.size <= 20
+
+// The numbers are in the order of the form: east, north, ground, and acres or the lowest bottom.
+data Site { numbers: List<F64>, drains_to: Text? }
+data Model { sites: Map<Text, Site>, rules: List<F64>, rows: List<List<F64>> }
+
+fn model_of(job: Job) -> Model {
+  junctions = job.field.junctions
+  sites = Map.of(junctions, junction => {
+    (last, drains_to): (F64, Text?) = match junction.drain {
+      :pipe(pipe) => (F64(pipe.acres), junctions[pipe.downstream].name)
+      :outlet(outlet) => (F64(outlet.lowest), none)
+    }
+
+    numbers: List<F64> = [F64(junction.east), F64(junction.north), F64(junction.ground), last]
+    (Text(junction.name), Site { numbers, drains_to })
+  })
+
+  var rules: List<F64> = [F64(job.rules.min_slope), F64(job.rules.min_cover)]
+  if job.rules.max_depth is some(depth) { rules.push(F64(depth)) }
+  rows: List<List<F64>> =
+    job.capacities.map(row => [F64(row.diameter), F64(row.slope), F64(row.acres)])
+  Model { sites, rules, rows }
+}
+
+fn Model.passes(self, from: Str, through: Str) -> Bool {
+  from == through or (@sites[from].drains_to is some(next) and @passes(next, through))
+}
+
+fn Model.put_row(edit self, take row: List<F64>, replacing: Size?) {
+  var others = @rows
+  if replacing is some(at) { _ = others.remove(at) }
+  if others.any(other => other[..2] == row[..2]) { return }
+  others.push(row)
+  @rows = others.sorted_by(each => (each[0], each[1]))
+}
+
+type Desk { app: App, session: ui.Session }
+
+// Types the keys, and returns the row that's highlighted.
+fn Desk.press(edit self, keys: Str) -> Text {
+  @session.send_keys(keys)
+  edit app = @app
+  frame = @session.render((edit provider) => with ui.View = edit provider { view.show(edit app) })
+  ui.highlighted_text(frame)
+}
+
+// Returns the name that the screen shows on that row of the outline.
+fn Desk.go_to(edit self, row: u8) -> Text {
+  shown = @press(home + down.repeat(row % @app.outline.rows.size))
+  (_, some(rest)) = shown.replace("◎", "●").replace("✗", "●").cut_text("●") else panic("no row")
+  rest.words().first() else panic("no name")
+}
+
+// Types over every entry of the open form and sends it. If it's refused, this closes it.
+fn Desk.fill(edit self, name: Str?, numbers: [F64]) {
+  var entries = numbers.map(number => "{clear}{number}")
+  if name is some(text) { entries.insert(0, "{clear}{text}") }
+  _ = @press(entries.join(down) + "\r")
+  if @app.mode is :filling(_) { _ = @press(escape) }
+}
+
+fn site_numbers(seed: Small) -> List<F64> {
+  [F64(seed * 100), F64(seed * -70), F64(seed + 100), F64(seed)]
+}
+
+fn work_on_drains(step: Step, new_name: Str, edit desk: Desk, edit model: Model) {
+  match step {
+    :add_outlet(seed) => {
+      _ = desk.press("o")
+      desk.fill(new_name, site_numbers(seed))
+      model.sites[new_name] = Site { numbers: site_numbers(seed), drains_to: none }
+    }
+    _ if model.sites.is_empty() => {}
+    :add_pipe(row, seed) => {
+      below = desk.go_to(row)
+      _ = desk.press("a")
+      desk.fill(new_name, site_numbers(seed))
+      model.sites[new_name] = Site { numbers: site_numbers(seed), drains_to: below }
+    }
+    :correct(row, seed) => {
+      name = desk.go_to(row)
+      _ = desk.press("e")
+      desk.fill(name, site_numbers(seed))
+      model.sites[name].numbers = site_numbers(seed)
+    }
+    :move(row, onto) => {
+      name = desk.go_to(row)
+      _ = desk.press("m")
+      if model.sites[name].drains_to is none { return }
+      below = desk.go_to(onto)
+      _ = desk.press("\r")
+      if model.passes(below, name) {
+        _ = desk.press(escape)
+      } else {
+        model.sites[name].drains_to = below
+      }
+    }
+    :delete(row) => {
+      name = desk.go_to(row)
+      _ = desk.press("dy")
+      kept = model.sites.keys().filter(each => not model.passes(each, name))
+      model.sites.retain((each, _) => kept.has(each))
+    }
+    :fold(row) => {
+      _ = desk.go_to(row)
+      _ = desk.press(left)
+    }
+    else => panic("that step isn't on this page")
+  }
+}
+
+fn work_on_table(step: Step, edit desk: Desk, edit model: Model) {
+  match step {
+    :add_row(diameter, acres) => {
+      row: List<F64> = [F64(diameter), 0.4, F64(acres)]
+      _ = desk.press("a")
+      desk.fill(none, row)
+      model.put_row(row, none)
+    }
+    _ if model.rows.is_empty() => {}
+    :correct_row(at, diameter, acres) => {
+      row: List<F64> = [F64(diameter), 0.1, F64(acres)]
+      _ = desk.press(home + down.repeat(at % model.rows.size) + "e")
+      desk.fill(none, row)
+      model.put_row(row, at % model.rows.size)
+    }
+    :delete_row(at) => {
+      _ = desk.press(home + down.repeat(at % model.rows.size) + "d")
+      _ = model.rows.remove(at % model.rows.size)
+    }
+    else => panic("that step isn't on this page")
+  }
+}
+
+fn check(steps: [Step]) {
+  var desk = Desk { app: App.new(job_on(two_mains())), session: ui.Session.new((80, 24)) }
+  var model = model_of(desk.app.plan.job), history = List<Model>()
+  for number, step in steps {
+    before = copy model
+    is_for_table = step is :add_row(_, _) | :correct_row(_, _, _) | :delete_row(_)
+    if is_for_table != (desk.app.page is :pipe_table) { _ = desk.press("t") }
+    match step {
+      :undo => {
+        _ = desk.press("u")
+        if history.pop() is some(earlier) { model = earlier }
+      }
+      :set_rules(seed) => {
+        model.rules = [F64(seed) / 8.0, F64(seed), F64(seed + 5)]
+        _ = desk.press("r")
+        desk.fill(none, model.rules)
+      }
+      _ if is_for_table => work_on_table(step, edit desk, edit model)
+      else => work_on_drains(step, "J{number}", edit desk, edit model)
+    }
+
+    if step is not :undo and model != before { history.push(before) }
+    expect model_of(desk.app.plan.job) == model and desk.app.mode is :browsing
+  }
+
+  for earlier in reverse history {
+    _ = desk.press("u")
+    expect model_of(desk.app.plan.job) == earlier
+  }
+}
+
+test "each change is made to what the cursor is on, and undo takes back one at a time" (
+  steps: Steps,
+) {
+  check(steps)
+}
+
+test "a branch that's connected where it already drains leaves nothing to undo" {
+  check([:add_outlet(1), :move(4, 3)])
+}
+
+test "a day's work with every kind of step matches the model" {
+  check([
+    :add_pipe(2, 3),
+    :move(2, 7),
+    :correct(4, 5),
+    :fold(1),
+    :delete(3),
+    :undo,
+    :move(1, 1),
+    :add_row(6, 1),
+    :add_row(5, 9),
+    :correct_row(3, 9, 2),
+    :correct_row(1, 8, 2),
+    :delete_row(4),
+    :set_rules(2),
+    :set_rules(2),
+    :undo,
+    :add_outlet(4),
+    :delete(0),
+    :correct(1, 7),
+  ])
+}
