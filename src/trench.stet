@@ -39,6 +39,28 @@ pub spec fn accepts(trench: Trench, feeders: Feeders?) -> Bool {
   trench.diameter >= arriving.diameter and trench.upper <= arriving.bottom
 }
 
+// Whether the rules and the table allow this trench, whatever feeds it.
+pub spec fn is_allowed(
+  trench: Trench,
+  span: Span,
+  flow: Acres,
+  rules: Rules,
+  capacities: [Capacity],
+) -> Bool {
+  falls_at_least(trench, span.length, rules.min_slope)
+    and is_covered(trench, span, rules.min_cover)
+    and carries(trench, span.length, flow, capacities)
+}
+
+// The other trench ends lower. Or it ends as high, with a pipe that's no smaller, and starts no
+// higher. Only one trench can be as good as all the others.
+pub spec fn is_as_good(trench: Trench, other: Trench) -> Bool {
+  other.lower < trench.lower
+    or (other.lower == trench.lower
+      and other.diameter >= trench.diameter
+      and other.upper <= trench.upper)
+}
+
 // The shallowest trench for a pipe of this size and slope.
 fn shallowest(
   span: Span,
@@ -79,14 +101,32 @@ pub fn choose(
   claim (result is not none)
     == capacities.any(row => row.acres >= flow and row.diameter >= (feeders?.diameter else 1))
   claim if result is some(trench) {
-    falls_at_least(trench, span.length, rules.min_slope)
-      and is_covered(trench, span, rules.min_cover)
-      and carries(trench, span.length, flow, capacities)
-      and accepts(trench, feeders)
+    is_allowed(trench, span, flow, rules, capacities) and accepts(trench, feeders)
+  }
+
+  claim every other: Trench {
+    if is_allowed(other, span, flow, rules, capacities) and accepts(other, feeders) {
+      result is some(trench) and is_as_good(trench, other)
+    }
   }
 
   var best: Trench? = none
-  for row in capacities {
+  for at, row in capacities {
+    invariant every other: Trench {
+      if is_allowed(other, span, flow, rules, capacities[..at]) and accepts(other, feeders) {
+        best is some(found) and is_as_good(found, other)
+      }
+    }
+
+    invariant every other: Trench {
+      if best is some(found)
+          and other.diameter >= found.diameter
+          and is_covered(other, span, rules.min_cover)
+          and accepts(other, feeders) {
+        other.upper <= found.upper
+      }
+    }
+
     if row.acres < flow or (feeders is some(arriving) and row.diameter < arriving.diameter) {
       continue
     }
