@@ -25,7 +25,7 @@
 ## Other rules
 - Of the table's rows that carry a pipe's flow and are as large as its feeders, the one whose trench
   ends highest is used, and the smallest pipe wins a tie. The pipe is steepened to that row's slope
-  if it has to be.
+  if it has to be, and is laid as shallow as it can be.
 - Each pipe is chosen once, from the top of the field down. So an outlet that's missed by a few
   inches might still be reached by a different mix of sizes, which the program doesn't search for.
 - A feeder may arrive above the pipe that it joins, and drop into it.

@@ -3,8 +3,10 @@
 import ./field { Field, Junction, distance }
 import ./flows { sent_to }
 import ./job { Job, Rules }
-import ./measures { Acres, Feet }
-import ./trench { Feeders, Span, Trench, carries, falls_at_least, is_covered }
+import ./measures { Acres, Diameter, Feet }
+import ./trench {
+  Feeders, Span, Trench, accepts, carries, falls_at_least, is_allowed, is_as_good, is_covered,
+}
 
 // Why a pipe isn't approved.
 pub type Problem =
@@ -34,6 +36,9 @@ pub type Plan {
   claim every at in 0..@trenches.size {
     is_well_laid(@job, @flows, @trenches, at) and is_well_joined(@job.field, @trenches, at)
   }
+  claim every at in 0..@trenches.size {
+    is_sized_if_possible(@job, @flows, @trenches, at) and is_best_laid(@job, @flows, @trenches, at)
+  }
   claim every at in 0..@problems.size {
     (@problems[at] is none) == can_be_approved(@job, @trenches, @problems, at)
   }
@@ -59,6 +64,65 @@ pub spec fn is_well_joined(field: Field, trenches: [Trench?], at: Int) -> Bool {
   trenches.get(at) is some(some(feeder))
     and main.diameter >= feeder.diameter
     and main.upper <= feeder.lower
+}
+
+// Every pipe that feeds this junction has a size, and it's no larger than `diameter`.
+pub spec fn fits_feeders(field: Field, trenches: [Trench?], at: Int, diameter: Diameter) -> Bool {
+  every from, junction in field.junctions {
+    if junction.drain is :pipe(pipe) and pipe.downstream == at {
+      trenches.get(from) is some(some(feeder)) and feeder.diameter <= diameter
+    }
+  }
+}
+
+// No pipe that feeds this junction ends below `bottom`.
+pub spec fn is_under_feeders(field: Field, trenches: [Trench?], at: Int, bottom: Feet) -> Bool {
+  every from, junction in field.junctions {
+    if junction.drain is :pipe(pipe)
+        and pipe.downstream == at
+        and trenches.get(from) is some(some(feeder)) {
+      bottom <= feeder.lower
+    }
+  }
+}
+
+// A pipe has a size if any row of the table carries its flow and is as large as its feeders.
+pub spec fn is_sized_if_possible(job: Job, flows: [Acres], trenches: [Trench?], at: Int) -> Bool {
+  junction = job.field.junctions.get(at) else return false
+  flow = flows.get(at) else return false
+  :pipe(_) = junction.drain else return true
+  every row in job.capacities {
+    if row.acres >= flow and fits_feeders(job.field, trenches, at, row.diameter) {
+      trenches.get(at) is some(some(_))
+    }
+  }
+}
+
+// Whether this junction's pipe could be laid in that trench, with its feeders as they are.
+pub spec fn would_do(
+  job: Job,
+  flows: [Acres],
+  trenches: [Trench?],
+  at: Int,
+  other: Trench,
+) -> Bool {
+  junction = job.field.junctions.get(at) else return false
+  flow = flows.get(at) else return false
+  :pipe(pipe) = junction.drain else return false
+  below = job.field.junctions.get(pipe.downstream) else return false
+  is_allowed(other, span_between(junction, below), flow, job.rules, job.capacities)
+    and fits_feeders(job.field, trenches, at, other.diameter)
+    and is_under_feeders(job.field, trenches, at, other.upper)
+}
+
+// Of all the trenches that would do, a pipe has the one that ends highest, and the smallest of
+// those.
+pub spec fn is_best_laid(job: Job, flows: [Acres], trenches: [Trench?], at: Int) -> Bool {
+  every other: Trench {
+    if would_do(job, flows, trenches, at, other) {
+      trenches.get(at) is some(some(laid)) and is_as_good(laid, other)
+    }
+  }
 }
 
 pub spec fn can_be_approved(job: Job, trenches: [Trench?], problems: [Problem?], at: Int) -> Bool {
@@ -110,12 +174,41 @@ spec fn includes(inflow: Inflow, arriving: Trench?) -> Bool {
   }
 }
 
+// An inflow asks for no more than the pipes from `first` on do: it has the size of one of them, and
+// the bottom of one of them.
+spec fn comes_from(inflow: Inflow, field: Field, trenches: [Trench?], at: Int, first: Int) -> Bool {
+  match inflow {
+    :nothing => true
+    :pipes(feeders) => (any k in first..trenches.size {
+      feeds(field, k, at)
+        and trenches.get(k) is some(some(laid))
+        and laid.diameter == feeders.diameter
+    })
+      and any k in first..trenches.size {
+        feeds(field, k, at) and trenches.get(k) is some(some(laid)) and laid.lower == feeders.bottom
+      }
+    :unsized => any k in first..trenches.size {
+      feeds(field, k, at) and trenches.get(k) is some(none)
+    }
+  }
+}
+
+spec fn feeds(field: Field, from: Int, at: Int) -> Bool {
+  field.junctions.get(from) is some(junction)
+    and junction.drain is :pipe(pipe)
+    and pipe.downstream == at
+}
+
 // Works from the top of the field down, since a pipe has to suit all that feed it.
 fn lay_pipes(job: Job, flows: [Acres]) -> List<Trench?> {
   require flows.size == job.field.junctions.size
   claim result.size == flows.size
   claim every at in 0..result.size {
     is_well_laid(job, flows, result, at) and is_well_joined(job.field, result, at)
+  }
+
+  claim every at in 0..result.size {
+    is_sized_if_possible(job, flows, result, at) and is_best_laid(job, flows, result, at)
   }
 
   junctions = job.field.junctions
@@ -126,6 +219,10 @@ fn lay_pipes(job: Job, flows: [Acres]) -> List<Trench?> {
       is_well_joined(job.field, trenches, k)
         and if junctions[k].drain is :pipe(done) { includes(inflows[done.downstream], trenches[k]) }
     }
+
+    invariant every k, inflow in inflows { comes_from(inflow, job.field, trenches, k, at) }
+    invariant every k in at..junctions.size { is_sized_if_possible(job, flows, trenches, k) }
+    invariant every k in at..junctions.size { is_best_laid(job, flows, trenches, k) }
 
     :pipe(pipe) = junction.drain else continue
     span = span_between(junction, junctions[pipe.downstream])
@@ -229,6 +326,28 @@ pub proof fn water_gets_out(plan: Plan, at: Size) {
           and main.diameter >= laid.diameter
       }
   }
+}
+
+// No other size or slope would have saved a pipe that's too low for its outlet or too deep for the
+// machine, with its feeders as they are.
+pub proof fn no_other_trench_is_shallower(plan: Plan, at: Size, other: Trench) {
+  require at < plan.junctions().size
+  claim if would_do(plan.job, plan.flows, plan.trenches, at, other) {
+    plan.trenches[at] is some(laid)
+      and plan.span(at) is some(span)
+      and laid.lower >= other.lower
+      and deepest(laid, span) <= deepest(other, span)
+  }
+
+  // If it started any deeper than that, the same trench could start a little higher.
+  if plan.trenches[at] is some(laid) and laid.upper < other.upper {
+    raised = Trench { ..laid, upper: laid.upper + 0.01 }
+    prove not would_do(plan.job, plan.flows, plan.trenches, at, raised)
+  }
+}
+
+spec fn deepest(laid: Trench, span: Span) -> Int {
+  max(span.upper_ground.units - laid.upper.units, span.lower_ground.units - laid.lower.units)
 }
 
 // A plow never meets a pipe between two junctions, if the ground is straight there. The point is
