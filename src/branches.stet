@@ -17,6 +17,16 @@ pub spec fn drains_through(junctions: [Junction], at: Int, top: Int) -> Bool {
     and drains_through(junctions, pipe.downstream, top)
 }
 
+// How many of the first `count` junctions are outside the branch that ends at `top`. For one that's
+// outside, `count_outside(junctions, top, at)` is its position once the branch has gone.
+pub spec fn count_outside(junctions: [Junction], top: Int, count: Int) -> Int {
+  decreases count
+
+  if count <= 0 { return 0 }
+  count_outside(junctions, top, count - 1)
+    + if drains_through(junctions, count - 1, top) { 0 } else { 1 }
+}
+
 // Says for each junction whether it's in the branch that ends at `top`.
 pub fn Field.branch(self, top: Size) -> List<Bool> {
   claim result.size == @junctions.size
@@ -70,6 +80,15 @@ fn Field.list_branch_last(edit self, top: Size) -> List<Size> {
     (result[at] >= result[top]) == drains_through(old @junctions, at, top)
   }
 
+  claim result[top] == count_outside(old @junctions, top, result.size)
+  claim every at in 0..result.size {
+    drains_through(old @junctions, at, top) or result[at] == count_outside(old @junctions, top, at)
+  }
+
+  claim every a in 0..result.size {
+    every b in 0..a { result[a] != result[b] }
+  }
+
   claim @junctions.sum(junction => junction.acres())
     == (old @junctions).sum(junction => junction.acres())
 
@@ -79,6 +98,15 @@ fn Field.list_branch_last(edit self, top: Size) -> List<Size> {
   for at, junction in @junctions {
     invariant positions.size == at and others.size + branch.size == at
     invariant others.size == is_inside[..at].count(inside => not inside)
+    invariant others.size == count_outside(@junctions, top, at)
+    invariant every done in 0..at {
+      is_inside[done] or positions[done] == count_outside(@junctions, top, done)
+    }
+
+    invariant every a in 0..at {
+      every b in 0..a { positions[a] != positions[b] }
+    }
+
     invariant if at <= top { branch.is_empty() } else { positions[top] == other_count }
     invariant every done in 0..at {
       if is_inside[done] {
@@ -126,6 +154,12 @@ pub fn Field.move_branch(edit self, top: Size, onto: Size) -> List<Size> {
   // No junction is gained or lost, and only one connection changes.
   claim @junctions.size == old @junctions.size
   claim if succeeds {
+    every a in 0..result.size {
+      every b in 0..a { result[a] != result[b] }
+    }
+  }
+
+  claim if succeeds {
     result.size == @junctions.size and every at, junction in old @junctions {
       result[at] < result.size
         and @junctions[result[at]]
@@ -148,10 +182,44 @@ pub fn Field.move_branch(edit self, top: Size, onto: Size) -> List<Size> {
   positions
 }
 
-// Junctions that are listed before `top` keep their positions.
 pub fn Field.remove_branch(edit self, top: Size) {
   require top < @junctions.size
 
+  // What's left is just the junctions outside the branch, each as it was and connected as it was.
+  claim @junctions.size == count_outside(old @junctions, top, old @junctions.size)
+  claim every at, junction in old @junctions {
+    if not drains_through(old @junctions, at, top) {
+      @junctions.get(count_outside(old @junctions, top, at)) is some(kept)
+        and is_same_site(junction, kept)
+        and if junction.drain is :pipe(pipe) {
+          not drains_through(old @junctions, pipe.downstream, top)
+            and kept.drain is :pipe(now)
+            and now.downstream == count_outside(old @junctions, top, pipe.downstream)
+        }
+    }
+  }
+
+  // Junctions that are listed before `top` keep their positions.
+  claim top <= @junctions.size and @junctions[..top] == (old @junctions)[..top]
+
   positions = @list_branch_last(top)
+  prove every at in 0..top { positions[at] == at } by {
+    earlier_are_outside(old @junctions, top, at)
+  }
+
+  prove top <= positions[top] by { earlier_are_outside(old @junctions, top, positions.size) }
+  prove every at in 0..top { @junctions[at] == (old @junctions)[at] }
   @junctions.truncate(positions[top])
+}
+
+// Water only moves toward the start of the list, so a branch has nothing that's listed before its
+// top.
+proof fn earlier_are_outside(junctions: [Junction], top: Int, at: Int) {
+  require 0 <= at, 0 <= top
+  claim if at < top { not drains_through(junctions, at, top) }
+  claim if at <= top {
+    count_outside(junctions, top, at) == at
+  } else {
+    count_outside(junctions, top, at) >= top
+  }
 }
