@@ -23,10 +23,15 @@ pub type Drain = pipe(Pipe) | outlet(Outlet)
 pub data Junction { name: Name, east: Coordinate, north: Coordinate, ground: Height, drain: Drain }
 
 pub fn Junction.downstream(self) -> Size? {
+  // The rules call this and `acres`, so they wouldn't notice a slip in either.
+  claim if @drain is :pipe(pipe) { result == pipe.downstream } else { result is none }
+
   if @drain is :pipe(pipe) { pipe.downstream } else { none }
 }
 
 pub fn Junction.acres(self) -> Area {
+  claim if @drain is :pipe(pipe) { result == pipe.acres } else { result == 0 }
+
   if @drain is :pipe(pipe) { pipe.acres } else { 0 }
 }
 
@@ -59,6 +64,16 @@ pub NameTaken is Shown {
   fn text(self) -> LogLine { "two junctions can't both be called {@name}" }
 }
 
+spec fn share_a_name(a: Junction, b: Junction) -> Bool {
+  unicode.name_key(a.name) == unicode.name_key(b.name)
+}
+
+pub spec fn has_distinct_names(junctions: [Junction]) -> Bool {
+  every a in 0..junctions.size {
+    every b in 0..a { not share_a_name(junctions[a], junctions[b]) }
+  }
+}
+
 pub fn Field.new() -> Field { Field {} }
 
 pub fn Field.find(self, name: Str) -> Size? {
@@ -70,6 +85,7 @@ pub fn Field.find(self, name: Str) -> Size? {
 pub fn Field.add(edit self, take junction: Junction) {
   require if junction.drain is :pipe(pipe) { pipe.downstream < @junctions.size }
   claim @junctions == if succeeds { old @junctions + [old junction] } else { old @junctions }
+  claim fails == any other in old @junctions { share_a_name(other, old junction) }
 
   if @find(junction.name) is not none { fail NameTaken { name: junction.name } }
   @junctions.push(junction)
@@ -80,9 +96,16 @@ pub fn Field.correct(edit self, at: Size, take junction: Junction) {
   require at < @junctions.size and junction.downstream() == @junctions[at].downstream()
   claim @junctions
     == if succeeds { (old @junctions).with_item_at(at, old junction) } else { old @junctions }
+  claim if has_distinct_names(old @junctions) {
+    fails == any k, other in old @junctions { k != at and share_a_name(other, old junction) }
+  }
 
   if @find(junction.name) is some(other) and other != at { fail NameTaken { name: junction.name } }
   @junctions[at] = junction
 }
 
-pub fn Field.acres_drained(self) -> Acres { @junctions.sum(junction => junction.acres()) }
+pub fn Field.acres_drained(self) -> Acres {
+  claim result.units == @junctions.sum(junction => junction.acres().units)
+
+  @junctions.sum(junction => junction.acres())
+}

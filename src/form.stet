@@ -1,6 +1,6 @@
 // What the contractor types into a form, and how it changes the job.
 import unicode
-import ./field { Drain, Junction, Name, Outlet, Pipe }
+import ./field { Drain, Junction, Name, Outlet, Pipe, has_distinct_names }
 import ./job { Capacity, Job, Rules, has_no_twins }
 import ./measures {
   Acres, Area, Coordinate, Depth, Diameter, Distance, Feet, Height, Percent, Slope,
@@ -104,6 +104,7 @@ fn capacity_entries(row: Capacity) -> List<Entry> {
 pub fn Form.apply(self, edit job: Job) {
   claim if fails { job == old job }
   claim if has_no_twins(old job.capacities) { has_no_twins(job.capacities) }
+  claim if has_distinct_names(old job.field.junctions) { has_distinct_names(job.field.junctions) }
 
   match @subject {
     :new_outlet => job.field.add(@junction(none))

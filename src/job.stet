@@ -1,7 +1,7 @@
 // Everything that the contractor enters for one job, and the file that it's kept in.
 import json { Json }
 import unicode
-import ./field { Field, NameTaken }
+import ./field { Field, NameTaken, has_distinct_names }
 import ./measures { Area, Depth, Diameter, Slope }
 
 pub data Rules {
@@ -46,7 +46,9 @@ pub fn Job.to_saved(self) -> Text { "{json.pretty(json.encode(self))}\n" }
 
 // The file may have been edited by hand, so this refuses whatever the forms would.
 pub fn Job.from_saved(saved: [u8]) -> Job {
-  claim if succeeds { has_no_twins(result.capacities) }
+  claim if succeeds {
+    has_no_twins(result.capacities) and has_distinct_names(result.field.junctions)
+  }
 
   job = json.decode_saved<Job>(saved)
   var names = Set<Text>()

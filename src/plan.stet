@@ -285,11 +285,20 @@ pub fn Plan.junctions(self) -> [Junction] { @job.field.junctions }
 
 // The ground that the pipe from this junction crosses, or none for an outlet.
 pub fn Plan.span(self, at: Size) -> Span? {
+  claim if @job.field.junctions[at].drain is :pipe(pipe) {
+    result == span_between(@job.field.junctions[at], @job.field.junctions[pipe.downstream])
+  } else {
+    result is none
+  }
+
   junction = @junctions()[at]
   span_between(junction, @junctions()[try junction.downstream()])
 }
 
 pub fn Plan.approved(self, at: Size) -> Trench? {
+  // The proofs below start from this, so they'd still hold if it left pipes out.
+  claim result == if can_be_approved(@job, @trenches, @problems, at) { @trenches[at] } else { none }
+
   if @problems[at] is none { @trenches[at] } else { none }
 }
 

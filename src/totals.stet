@@ -33,5 +33,18 @@ pub fn by_size(plan: Plan) -> Map<Diameter, Distance> {
 }
 
 pub fn smallest_first(plan: Plan) -> List<(Diameter, Distance)> {
+  claim every total in result {
+    total.1.units == approved_length(plan, total.0, plan.trenches.size)
+  }
+
+  claim every diameter: Diameter {
+    approved_length(plan, diameter, plan.trenches.size) == 0
+      or any total in result { total.0 == diameter }
+  }
+
+  claim every a in 0..result.size {
+    every b in 0..a { result[b].0 < result[a].0 }
+  }
+
   by_size(plan).map((diameter, length) => (diameter, length)).sorted_by(total => total.0)
 }

@@ -146,11 +146,21 @@ fn Trench.is_better_than(self, other: Trench) -> Bool {
 
 // Rounded down. A pipe with no length has no slope.
 pub fn Trench.slope(self, length: Length) -> Percent? {
+  claim (result is none) == (length == 0)
+
+  // A crew that lays a pipe at the slope that's shown keeps every minimum that the trench does.
+  claim every least: Slope {
+    if result is some(shown) { (shown >= least) == falls_at_least(self, length, least) }
+  }
+
   if length == 0 { return none }
   Percent.units((@upper - @lower).units * slope_scale / length.units)
 }
 
 // How far to dig at the upper end and at the lower.
 pub fn Trench.depths(self, span: Span) -> (Feet, Feet) {
+  claim @upper.units + result.0.units == span.upper_ground.units
+  claim @lower.units + result.1.units == span.lower_ground.units
+
   (span.upper_ground - @upper, span.lower_ground - @lower)
 }
