@@ -1,6 +1,7 @@
+import ./field { Junction }
 import ./job { Capacity, Job, Rules }
-import ./measures { Area, Coordinate, Height }
-import ./samples { field_of, job_on, outlet, pipe, two_mains }
+import ./measures { Acres, Area, Coordinate, Distance, Feet, Height, Percent }
+import ./samples { field_of, job_on, outlet, pipe, troubled_job, two_mains }
 
 test "the list has the pipe to buy, the trenches and the junctions" {
   expect text(Plan.new(job_on(two_mains()))) == """
@@ -48,6 +49,25 @@ test "a pipe that isn't approved has a reason, and no trench or share of the tot
     == ["Creek B1 4 1,000.0 0.200 2.00 2.84 2.84 96.16 98.16"]
 }
 
+test "each reason not to dig is given, with its numbers" {
+  list = text(Plan.new(troubled_job()))
+  expect lines_under(list, "DIGGING LIST") == [
+    "1 of 9 pipes approved. 127 acres drained, 127 at outlets.",
+    "Minimum slope 0.100%, minimum cover 2.50 ft, deepest trench 7.00 ft.",
+  ]
+  expect lines_under(list, "DO NOT DIG the pipes from these junctions.").sorted() == [
+    "Beyond: the pipe that it feeds, from Flood, isn't approved.",
+    "Deep: it would be 7.94 ft deep, which is past the machine's reach.",
+    "Flood: no size in the table carries 71 acres.",
+    "Hollow: it would be 7.94 ft deep, which is past the machine's reach.",
+    "Low: it would arrive 0.84 ft too low for the outlet Creek.",
+    "Narrow: no size in the table that carries 52 acres is as large as its feeders.",
+    "Same: it's in the same place as Ditch.",
+    "Wide: the pipe that it feeds, from Narrow, isn't approved.",
+  ]
+  expect lines_under(list, "PIPE NEEDED") == ["Size Length", "4 in 141.5 ft"]
+}
+
 data Stake { east: Coordinate, north: Coordinate, ground: Height, onto: u8, acres: Area }
 
 test "any field's list has one trench for each approved pipe" (
@@ -71,6 +91,129 @@ test "any field's list has one trench for each approved pipe" (
 
   rows = lines_under(text(plan), "TRENCHES")[2..]
   expect rows.map(row => Text(row.words().list()[1])).sorted() == approved.sorted()
+}
+
+// Few of those fields have a pipe that can be dug. These are like a farm's, so that most lists have
+// both kinds, and each is checked as a crew would read it, with no look at the plan.
+type Offset = Int where -40 <= it <= 40
+type Small = Int where 0 <= it <= 12
+data FarmStake { east: Offset, north: Offset, rise: Small, onto: u8, acres: Small }
+
+fn farm(stakes: [FarmStake]) -> Job {
+  var field = two_mains()
+  for at, stake in stakes {
+    below = stake.onto % field.junctions.size
+    from = copy field.junctions[below]
+    east = from.east + Distance.units(stake.east * 137)
+    north = from.north + Distance.units(stake.north * 91)
+    ground = from.ground + Feet.units(stake.rise * 43 - 150)
+    field.add(pipe("J{at}", (east, north), ground, below, Acres.units(stake.acres * 57)))
+  }
+
+  Job { ..job_on(field), rules: Rules { min_slope: 0.125, min_cover: 2.25, max_depth: 6 } }
+}
+
+// A line of the list's TRENCHES. Each pair is for the lower end and then the upper.
+data Line {
+  start: Text,
+  size: Int,
+  length: F64,
+  slope: F64,
+  acres: F64,
+  depths: (F64, F64),
+  bottoms: (F64, F64),
+}
+
+fn number(word: Str) -> F64 {
+  word.replace(",", "").to_float() else panic("{word} isn't a number")
+}
+
+fn is_near(a: F64, b: F64) -> Bool { (a - b).abs() < 1e-6 }
+
+// Returns each line by the name of the junction at its upper end.
+fn read_trenches(list: Str) -> Map<Text, Line> {
+  var lines = Map<Text, Line>()
+  for row in lines_under(list, "TRENCHES")[2..] {
+    cells = row.words().list()
+    numbers = cells[2..].map(cell => number(cell))
+    expect not lines.has(cells[1])
+    lines[cells[1]] = Line {
+      start: cells[0],
+      size: cells[2].to_int() else panic("a size is whole inches"),
+      length: numbers[1],
+      slope: numbers[2],
+      acres: numbers[3],
+      depths: (numbers[4], numbers[5]),
+      bottoms: (numbers[6], numbers[7]),
+    }
+  }
+
+  lines
+}
+
+fn check_trench(line: Line, upper: Junction, lower: Junction, job: Job) {
+  length = F64(upper.east - lower.east).hypot(F64(upper.north - lower.north))
+  slope = (line.bottoms.1 - line.bottoms.0) / line.length * 100.0
+  expect line.start == lower.name and length - 1e-6 <= line.length < length + 0.1
+  expect 0.125 <= line.slope <= slope + 1e-9 and slope < line.slope + 0.001 + 1e-9
+  expect is_near(line.bottoms.0 + line.depths.0, F64(lower.ground))
+  expect is_near(line.bottoms.1 + line.depths.1, F64(upper.ground))
+  expect [line.depths.0, line.depths.1].all(depth => 2.25 + F64(line.size) / 12.0 <= depth <= 6.0)
+  expect job.capacities.any(
+    row => row.diameter == line.size
+      and F64(row.slope) <= line.slope
+      and F64(row.acres) >= line.acres
+  )
+}
+
+fn check_list(job: Job) {
+  list = text(Plan.new(job))
+  lines = read_trenches(list)
+  refused = if list.contains("DO NOT DIG") { lines_under(list, "DO NOT DIG") } else { [] }
+  staked = lines_under(list, "JUNCTIONS")[1..]
+  junctions = job.field.junctions
+  var flows = junctions.map(junction => F64(junction.acres()))
+  for at, junction in reverse junctions {
+    expect staked.has("{junction.name} {junction.east} {junction.north} {junction.ground}")
+    below = junction.downstream() else continue
+    flows[below] += flows[at]
+    expect lines.has(junction.name) != refused.any(line => line.starts_with("{junction.name}: "))
+    line = lines.get(junction.name) else continue
+    check_trench(line, junction, junctions[below], job)
+    expect is_near(line.acres, flows[at])
+    if junctions[below].drain is :outlet(ditch) {
+      expect line.bottoms.0 >= F64(ditch.lowest)
+    } else {
+      expect lines[line.start].size >= line.size and lines[line.start].bottoms.1 <= line.bottoms.0
+    }
+  }
+
+  expect staked.size == junctions.size
+  expect list.contains("\n{lines.size} of {lines.size + refused.size} pipes approved.")
+
+  var laid = Map<Int, F64>()
+  for _, line in lines { laid.get_or_insert(line.size, 0.0) += line.length }
+  expect lines_under(list, "PIPE NEEDED")[1..].map(line => line.replace(",", ""))
+    == laid.keys().sorted().map(size => "{size} in {laid[size].to_fixed(1)} ft")
+}
+
+test "a farm's list keeps the rules, names every pipe once, and its totals add up" (
+  stakes: List<FarmStake>,
+) {
+  check_list(farm(stakes.first_items(60)))
+}
+
+test "so does a list with branches of branches, and lengths that aren't whole feet" {
+  job = farm(List.filled_by(60, at => FarmStake {
+    east: at * 7 % 81 - 40,
+    north: at * 11 % 81 - 40,
+    rise: at * 5 % 13,
+    onto: u8(at / 2 + 4),
+    acres: at % 2,
+  }))
+
+  check_list(job)
+  expect 20 < read_trenches(text(Plan.new(job))).size < 60
 }
 
 // The rest of the section that has this title, with single spaces between words.

@@ -1,6 +1,6 @@
 // Fields that several modules' tests use.
 import ./field { Field, Junction, Outlet, Pipe }
-import ./job { Capacity, Job }
+import ./job { Capacity, Job, Rules }
 import ./measures { Area, Coordinate, Height }
 
 pub fn outlet(name: Str, ground: Height, lowest: Height) -> Junction {
@@ -51,3 +51,22 @@ pub fn capacities() -> List<Capacity> {
 }
 
 pub fn job_on(take field: Field) -> Job { Job { capacities: capacities(), field } }
+
+// Only Good is approved, and the others have every reason not to be.
+pub fn troubled_job() -> Job {
+  field = field_of([
+    outlet("Ditch", 100, 90),
+    pipe("Good", (-100, -100), 101, 0, 1),
+    pipe("Same", (0, 0), 101, 0, 1),
+    pipe("Deep", (100, 0), 108, 0, 0),
+    pipe("Hollow", (200, 0), 103, 3, 1),
+    pipe("Flood", (0, 500), 101, 0, 70),
+    pipe("Beyond", (0, 600), 102, 5, 1),
+    pipe("Narrow", (-500, 0), 101, 0, 22),
+    pipe("Wide", (-1500, 0), 101, 7, 30),
+    Junction { ..outlet("Creek", 100, 98), east: 3000 },
+    pipe("Low", (3000, 100), 101, 9, 1),
+  ])
+  rows = capacities() + [Capacity { diameter: 10, slope: 0.1, acres: 30 }]
+  Job { rules: Rules { max_depth: 7 }, capacities: rows, field }
+}
