@@ -37,6 +37,8 @@ fn pipe_needed(plan: Plan) -> Text {
 }
 
 fn trenches(plan: Plan, order: [Size]) -> Text {
+  proved require has_each_once(order, plan.trenches.size)
+
   section(
     "TRENCHES, from each outlet upstream. Each starts at its lower end.\nDepth is from the ground to the trench bottom, and Bottom is that bottom's height, in feet.",
     [
@@ -44,8 +46,34 @@ fn trenches(plan: Plan, order: [Size]) -> Text {
       "Start bottom", "End bottom",
     ],
     2,
-    order.filter_map(at => trench_row(plan, at, try plan.approved(at))),
+    to_dig(plan, order).map(((at, laid)) => trench_row(plan, at, laid)),
   )
+}
+
+spec fn has_each_once(order: [Size], count: Int) -> Bool {
+  every at in 0..count { order.count(each => each == at) == 1 }
+}
+
+// The trenches that go on the list, each with the junction at its upper end.
+fn to_dig(plan: Plan, order: [Size]) -> List<(Size, Trench)> {
+  proved require has_each_once(order, plan.trenches.size)
+  claim every at in 0..plan.trenches.size {
+    result.count(each => each.0 == at) == if plan.approved(at) is none { 0 } else { 1 }
+  }
+
+  claim every each in result { plan.approved(each.0) == each.1 }
+
+  var found = List<(Size, Trench)>()
+  for index, at in order {
+    invariant every k in 0..plan.trenches.size {
+      found.count(each => each.0 == k)
+        == if plan.approved(k) is none { 0 } else { order[..index].count(each => each == k) }
+    }
+
+    if plan.approved(at) is some(laid) { found.push((at, laid)) }
+  }
+
+  found
 }
 
 fn trench_row(plan: Plan, at: Size, laid: Trench) -> List<Text> {

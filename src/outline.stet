@@ -1,5 +1,6 @@
 // The order in which junctions are shown. A main runs straight down the page from its outlet, and
 // only its side branches are indented, so a long main doesn't walk off the right edge.
+import ./field { Junction }
 import ./plan { Plan }
 
 pub data Row {
@@ -17,13 +18,46 @@ pub type Outline {
   trunks: List<Size?>,
 }
 
+pub spec fn times_listed(rows: [Row], junction: Int) -> Int {
+  rows.count(row => row.junction == junction)
+}
+
+spec fn feeds(junctions: [Junction], from: Int, below: Int) -> Bool {
+  junctions.get(from) is some(junction)
+    and junction.drain is :pipe(pipe)
+    and pipe.downstream == below
+}
+
+// 1 if a junction is an outlet, or drains to one that's in `rows`, and otherwise 0.
+spec fn times_reached(junctions: [Junction], rows: [Row], at: Int) -> Int {
+  junction = junctions.get(at) else return 0
+  if junction.drain is :pipe(pipe) { times_listed(rows, pipe.downstream) } else { 1 }
+}
+
 // Leaves out all that drains into a junction whose name is in `folded`.
 pub fn Outline.new(plan: Plan, folded: Set<Text> = Set()) -> Outline {
+  // The digging list is in this order, so a junction that was missed would have no trench.
+  claim if folded.is_empty() {
+    every at in 0..plan.junctions().size { times_listed(result.rows, at) == 1 }
+  }
+
   junctions = plan.junctions()
   var feeders = List.filled(junctions.size, List<Size>())
   var upstream_counts = List.filled(junctions.size, 0)
   var outlets = List<Size>()
   for at, junction in reverse junctions {
+    invariant every k in 0..junctions.size {
+      outlets.count(each => each == k)
+        == if k >= at and junctions[k].drain is :outlet(_) { 1 } else { 0 }
+    }
+
+    invariant every b in 0..junctions.size {
+      every k in 0..junctions.size {
+        feeders[b].count(each => each == k)
+          == if k >= at and feeds(junctions, k, b) { 1 } else { 0 }
+      }
+    }
+
     below = junction.downstream() else {
       outlets.push(at)
       continue
@@ -39,23 +73,71 @@ pub fn Outline.new(plan: Plan, folded: Set<Text> = Set()) -> Outline {
   var waiting = outlets.map(at => Row { junction: at, level: 0, starts_branch: false, hidden: 0 })
   var rows = List<Row>()
   while waiting.pop() is some(row) {
+    invariant if folded.is_empty() {
+      every k in 0..junctions.size {
+        times_listed(rows, k) + times_listed(waiting, k) == times_reached(junctions, rows, k)
+      }
+    }
+
     at = row.junction
     if folded.has(junctions[at].name) {
       rows.push(Row { ..row, hidden: upstream_counts[at] })
       continue
     }
 
+    spec earlier = rows
     rows.push(row)
+    prove every k in 0..junctions.size {
+      times_reached(junctions, rows, k)
+        == times_reached(junctions, earlier, k) + feeders[at].count(each => each == k)
+    }
+
+    prove if trunks[at] is some(first) {
+      feeders[at].count(each => each == first) == 1
+    } else {
+      feeders[at].is_empty()
+    }
+
     trunk = trunks[at] else continue
     waiting.push(Row { ..row, junction: trunk, starts_branch: false })
-    for side in feeders[at] {
+    spec before = waiting
+    for index, side in feeders[at] {
+      invariant every k in 0..junctions.size {
+        times_listed(waiting, k)
+          == times_listed(before, k)
+            + if k == trunk { 0 } else { feeders[at][..index].count(each => each == k) }
+      }
+
       if side != trunk {
         waiting.push(Row { junction: side, level: row.level + 1, starts_branch: true, hidden: 0 })
       }
     }
   }
 
+  prove if folded.is_empty() {
+    every k in 0..junctions.size { times_listed(rows, k) == 1 }
+  } by {
+    prove every k in 0..junctions.size { times_listed(rows, k) == 1 } by {
+      all_are_reached(plan, rows, k)
+    }
+  }
+
   Outline { rows, trunks }
+}
+
+// Every junction leads down to an outlet.
+proof fn all_are_reached(plan: Plan, rows: [Row], at: Int) {
+  require 0 <= at < plan.job.field.junctions.size
+  require every k in 0..plan.job.field.junctions.size {
+    times_listed(rows, k) == times_reached(plan.job.field.junctions, rows, k)
+  }
+
+  claim times_listed(rows, at) == 1
+  decreases at
+
+  if plan.job.field.junctions[at].drain is :pipe(pipe) {
+    all_are_reached(plan, rows, pipe.downstream)
+  }
 }
 
 pub fn Outline.row_of(self, junction: Size) -> Size? {
