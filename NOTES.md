@@ -46,6 +46,8 @@
   as it opened isn't a change, and nor is connecting a branch where it already drains.
 - A crash or a failed save can leave the folder with no digging list, but never with the list of an
   earlier job. A list that's missing or has been edited is written again when the job is opened.
+- A folder with no job.json opens as a new job, and nothing is written until something is entered.
+  Until then, a digging list that's in it stays, since it may be the only copy of the survey.
 - If a save fails, the screen says so and it's tried again. If it still fails at the end, the job is
   printed, and the exit code is 1.
 - A job can be open in only one window at a time.

@@ -3,6 +3,7 @@ import sockets { FakeSignals }
 import system { FakeDisk, FakeEnv, FakeLog, FakeStdin, FakeStdout }
 import unix { FakeTerminal }
 import ./job { Capacity }
+import ./plan { Plan }
 import ./samples { job_on, two_mains }
 
 with Env = FakeEnv { vars: Map(), arguments: ["north"] },
@@ -56,6 +57,21 @@ test "a file that isn't a job is left alone" {
   expect Log.lines.any(line => line.contains("can't read job.json"))
 }
 
+test "a job.json that can't be read isn't taken for a new job" {
+  run_as_written()
+  put_sample_job()
+  Fs.denied = ["north/job.json"]
+  Stdin.after(1s, "oDitch\r0\r0\r100\r94\rq")
+  expect main() == 1 and Log.lines.any(line => line.contains("can't read job.json"))
+  expect Fs.files["north/job.json"] == job_on(two_mains()).to_saved()
+}
+
+test "a job that uses a name twice says which" {
+  run_as_written()
+  Fs.files["north/job.json"] = job_on(two_mains()).to_saved().replace(`"A2"`, `"L"`).into_bytes()
+  expect main() == 1 and Log.lines.any(line => line.contains("can't both be called L"))
+}
+
 test "a job whose table has a row twice says which, and is left alone" {
   run_as_written()
   var job = job_on(two_mains())
@@ -98,6 +114,30 @@ test "a list that doesn't match the job is written again" {
   Fs.files["north/digging-list.txt"] = copy "last year's".bytes
   Stdin.after(1s, "q")
   expect main() == 0 and saved_list().contains("8 in  1,000.0 ft")
+}
+
+test "only looking at a job writes nothing, so it can be done on a full disk" {
+  run_as_written()
+  io.make_folders("north")
+  folder.save("north", Plan.new(job_on(two_mains())))
+  Fs.free_bytes = 0
+  Stdin.after(1s, "\x1b[Be\rtt")
+  Stdin.after(2s, "q")
+  expect main() == 0 and saved_list().contains("8 in  1,000.0 ft")
+}
+
+test "a list whose job.json has gone is kept until something is entered" {
+  run_as_written()
+  Fs.files["north/digging-list.txt"] = copy "the only copy".bytes
+  Stdin.after(2s, "q")
+  expect main() == 0 and saved_list() == "the only copy" and not io.exists("north/job.json")
+}
+
+test "a missing list is written even if there's no terminal" {
+  run_as_written()
+  put_sample_job()
+  Terminal.attached = false
+  expect main() == 1 and saved_list().contains("8 in  1,000.0 ft")
 }
 
 test "a job that can't be saved says so, and is printed at the end" {
