@@ -20,6 +20,27 @@ test "the ground, the pipes and the outlet's level are drawn to scale" {
   ]
 }
 
+// The colours of the pipes, from left to right and from the top down, with each given once.
+fn pipe_colors(job: Job) -> List<Color> {
+  var frame = Frame.new((60, 8))
+  draw(edit frame, Plan.new(job), [3, 2, 1, 0], 3)
+  var colors = List<Color>()
+  for line in frame.runs() {
+    for run in line {
+      if run.text.chars.any(c => c is '⠁'..='⣿') { colors.push_unique(run.style.color) }
+    }
+  }
+
+  colors
+}
+
+test "the selected pipe is white and the others blue, but any that isn't approved is red" {
+  var field = two_mains()
+  expect pipe_colors(job_on(field)) == [:numbered(231), :numbered(45)]
+  field.correct(0, outlet("Ditch", 100, 97))
+  expect pipe_colors(job_on(field)) == [:numbered(210)]
+}
+
 test "any size of screen will do, with or without a table" {
   job = each(job_on(two_mains()), Job { field: two_mains() })
   expect drawn(job, [3, 2, 1, 0], (each(0, 1, 11, 12, 13, 200), each(0, 1, 2, 3, 60))).lines().size

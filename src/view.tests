@@ -1,7 +1,7 @@
 // A Session runs the view with no terminal.
 import ./field { Field, Junction, Outlet }
 import ./job { Job }
-import ./samples { job_on, outlet, two_mains }
+import ./samples { job_on, outlet, troubled_job, two_mains }
 
 const down = "\x1b[B"
 const left = "\x1b[D"
@@ -53,6 +53,35 @@ test "a pipe that isn't approved says why" {
     "L isn't approved, because A1 below it isn't: it would arrive 0.17 ft too low",
   )
   expect shows(screen, "├─✗ L") and shows(screen, "1 of 5 pipes approved")
+}
+
+test "whatever is wrong with a pipe, nothing on the screen calls it approved" {
+  var bench = Bench.new(troubled_job())
+  screen = bench.press(down.repeat(each(0..11)))
+  junction = bench.app.plan.junctions()[bench.app.selected() else panic("it has junctions")]
+  is_good = junction.name == "Good"
+  is_refused = junction.drain is :pipe(_) and not is_good
+  expect shows(screen, "● {junction.name}") == is_good and shows(screen, "is approved") == is_good
+  expect shows(screen, "✗ {junction.name}") == is_refused
+  expect shows(screen, "{junction.name} isn't approved") == is_refused
+}
+
+test "a pipe with no size has no numbers, and feet of pipe are rounded up" {
+  var bench = Bench.new(troubled_job())
+  screen = bench.press("")
+  expect shows(screen, "✗ Flood Ditch 70.00 71.00 - 500 - -")
+  expect shows(screen, `Approved pipe needed: 4" 142 ft`)
+  expect shows(screen, "Ditch is an outlet. Ground 100.00 ft, no pipe below 90.00 ft.")
+
+  var without_table = Bench.new(Job { field: two_mains() })
+  expect shows(without_table.press(""), "Approved pipe needed: none")
+}
+
+test "the title bar doesn't say saved while a change is waiting" {
+  var bench = Bench.new(job_on(two_mains()))
+  bench.app.note_saved()
+  expect shows(bench.press(down), "approved saved")
+  expect not shows(bench.press("dy"), "saved")
 }
 
 test "Left folds a branch, and Right unfolds it" {
@@ -141,6 +170,36 @@ test "a branch is deleted only after y" {
   screen = bench.press("dy")
   expect shows(screen, "2 acres drained, 2 at outlets") and shows(screen, "Ditch is an outlet.")
   expect shows(bench.press("dydy"), "This field has no drains yet.")
+}
+
+test "the question names the branch, and Esc keeps it" {
+  var bench = Bench.new(job_on(two_mains()))
+  screen = bench.press(down.repeat(3) + "d")
+  expect shows(screen, "Delete A2?") and shows(screen, "That also deletes 1 junction upstream.")
+  expect not shows(bench.press(escape), "Delete A2?") and bench.app.plan.job == job_on(two_mains())
+}
+
+// The next key acts on this junction, so it has to be the one that's expected.
+test "the cursor stays with the work, and undo takes it back there" {
+  (keys, name) = each(
+    ("oDugout\r5\r6\r100\r94\r", "Dugout"),
+    ("aSlough\r300\r400\r101\r1\r", "Slough"),
+    ("\r" + clear + "Bend\r", "Bend"),
+    ("dy", "A1"),
+    ("td" + escape, "A2"),
+  )
+  var bench = Bench.new(job_on(two_mains()))
+  _ = bench.press(down.repeat(3))
+  expect shows(bench.press(keys), "{name} is")
+  _ = bench.press("u")
+  expect bench.app.selected() == 2 and bench.app.plan.job == job_on(two_mains())
+}
+
+test "nothing else can be changed while a branch is picked up" {
+  var bench = Bench.new(job_on(two_mains()))
+  moving = bench.press(down.repeat(2) + "dy" + down + "m" + "\x1b[F")
+  expect shows(moving, "If A2 drains to B1")
+  expect bench.press(each("u", "r", "t", "a", "e", "d", "o", "m")) == moving
 }
 
 test "undo goes back through every change" {
@@ -233,6 +292,19 @@ test "the README's move mends the sample job" {
   expect shows(bench.press(down.repeat(4)), "Slough isn't approved, because West 1 below it isn't")
   screen = bench.press("m" + down.repeat(5) + "\r")
   expect shows(screen, "● Slough East 1") and shows(screen, "9 of 9 pipes approved")
+}
+
+test "the table is shown in the order of its rows" {
+  var bench = Bench.new(job_on(two_mains()))
+  rows = bench.press("t").lines().filter(line => line.contains(`"`))
+  expect rows.map(row => row.words().list().join(" ")) == [
+    `4" 0.100% 4.00 acres`,
+    `4" 0.400% 8.00 acres`,
+    `6" 0.100% 12.00 acres`,
+    `6" 0.400% 24.00 acres`,
+    `8" 0.100% 26.00 acres`,
+    `8" 0.400% 52.00 acres`,
+  ]
 }
 
 test "e and Enter change the selected row of the table, and no other" {
