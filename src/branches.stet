@@ -99,14 +99,6 @@ fn Field.list_branch_last(edit self, top: Size) -> List<Size> {
     invariant positions.size == at and others.size + branch.size == at
     invariant others.size == is_inside[..at].count(inside => not inside)
     invariant others.size == count_outside(@junctions, top, at)
-    invariant every done in 0..at {
-      is_inside[done] or positions[done] == count_outside(@junctions, top, done)
-    }
-
-    invariant every a in 0..at {
-      every b in 0..a { positions[a] != positions[b] }
-    }
-
     invariant if at <= top { branch.is_empty() } else { positions[top] == other_count }
     invariant every done in 0..at {
       if is_inside[done] {
@@ -207,8 +199,7 @@ pub fn Field.remove_branch(edit self, top: Size) {
     earlier_are_outside(old @junctions, top, at)
   }
 
-  prove top <= positions[top] by { earlier_are_outside(old @junctions, top, positions.size) }
-  prove every at in 0..top { @junctions[at] == (old @junctions)[at] }
+  prove top <= positions[top]
   @junctions.truncate(positions[top])
 }
 

@@ -112,12 +112,14 @@ pub fn choose(
 
   var best: Trench? = none
   for at, row in capacities {
+    // No trench that the rows so far allow is better than `best`.
     invariant every other: Trench {
       if is_allowed(other, span, flow, rules, capacities[..at]) and accepts(other, feeders) {
         best is some(found) and is_as_good(found, other)
       }
     }
 
+    // It also starts as high as its size can, which settles a tie between two rows of one size.
     invariant every other: Trench {
       if best is some(found)
           and other.diameter >= found.diameter
