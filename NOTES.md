@@ -4,6 +4,8 @@
 - **What does the table of capacities look like?** The spec doesn't say. Here each row says that
   one size of pipe, at some slope or steeper, carries up to so many acres. Nothing is interpolated
   between rows, and a flow is measured in acres.
+- **Should a row that looks mistyped be refused?** Only a second row for the same size and slope is.
+  A row that has 4 inches carrying more than 6 inches do is believed, and pipes are approved on it.
 - **What makes a pipe approved?** Here the program approves it, when it and every pipe between it
   and its outlet can be dug within the rules. There's no separate sign-off by the contractor.
 - **Is the ground straight between two junctions?** It's only known at junctions, so it's taken to
@@ -21,6 +23,7 @@
 6. Every branch reaches an outlet. No move can make a loop.
 7. The digging list never tells me to dig a pipe that isn't approved, and its totals are the pipe
    that it tells me to lay.
+8. Every change, and every undo, reaches both job.json and the digging list.
 
 ## Other rules
 - Of the table's rows that carry a pipe's flow and are as large as its feeders, the one whose trench
@@ -28,6 +31,7 @@
   if it has to be, and is laid as shallow as it can be.
 - Each pipe is chosen once, from the top of the field down. So an outlet that's missed by a few
   inches might still be reached by a different mix of sizes, which the program doesn't search for.
+  Nor does it shrink a feeder so that a main can have a size.
 - A feeder may arrive above the pipe that it joins, and drop into it.
 - The minimum cover holds at an outlet too, so an outlet's ground height is the top of the bank.
 - A pipe that has no size leaves every pipe below it with none.

@@ -34,16 +34,45 @@ For every field, table and set of rules:
 - It has the minimum cover at both ends, and all along if the ground between them is straight.
 - A row of your table allows its flow, at its size and slope.
 - No pipe is smaller than one that feeds it.
+- A pipe gets a size exactly when all of its feeders have one, and a row of your table carries its
+  flow and is as large as they are.
+- Of all the trenches that your rules and table allow for it, it gets the one that ends highest,
+  with the smallest pipe in a tie. No other would be shallower at its deepest point.
 - A pipe that has a size is approved exactly when it has a length, is within the deepest trench, and
   has that way out.
 - Each pipe carries its own acres and its feeders', and the acres at the outlets equal the acres
   drained.
 - No field has a loop. A move is refused only for an outlet or a loop, changes one connection, and
   loses no junction and no acres.
-- The total for each size is the length of the approved pipes of that size.
+- Deleting a branch leaves exactly the junctions that didn't drain through it, each with its name,
+  its numbers and its connection.
+- Neither a form nor an opened job.json lets in two junctions with one name, or two rows for one
+  size and slope. A form that's refused changes nothing.
+- The trenches that are picked for the digging list are the approved ones, once each. The total for
+  each size is the length of the approved pipes of that size.
+- Every change, and every undo, marks the job as not saved. Once a job is open, only a save that has
+  written both the job and its list clears that mark.
+
+Where the proofs stop:
+- "Best" is for one pipe, with its feeders as they were laid. Another mix of sizes upstream might
+  give it a size, or reach an outlet, and the program doesn't search for one.
+- They take your table and your survey as true.
+- They end at the numbers, and before the text of the list and the screen.
+- They're about work that finishes. That the program never panics isn't proved.
+
+## What's checked as it runs
+Each time job.json is opened, it's checked for loops, repeated names, repeated rows, unknown entries
+and numbers out of range. If it fails, the program says why and changes nothing.
 
 ## What's only tested
-That a pipe gets a size whenever the table has one for it, and the best one. Deleting, undo, the
-forms, the screen, the side view, putting the numbers into the digging list, and saving, including
-through a power cut. A saved file is checked for loops, repeated names and numbers out of range each
-time it's opened. test/run.py moves a branch in a field of 20,000 pipes, and checks the saved list.
+- That each key acts on the junction or the row under the cursor, that a form's entries go where
+  they should, and that undo takes back one change. Generated work is typed at the screen and
+  compared with a model.
+- That a save is started soon after each kind of change and its undo, goes to the right files, is
+  tried again if it fails, and survives a power cut. Also what happens to the list on opening, and
+  that a job can't be open twice.
+- The text of the digging list, which is read back for generated farms and checked against the
+  rules, and which reason it gives for a pipe that isn't approved.
+- The screen and the side view.
+
+test/run.py moves a branch in a field of 20,000 pipes, and checks the saved list.
