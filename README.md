@@ -68,6 +68,7 @@ and numbers out of range. If it fails, the program says why and changes nothing.
 - That each key acts on the junction or the row under the cursor, that a form's entries go where
   they should, and that undo takes back one change. Generated work is typed at the screen and
   compared with a model.
+- That a good form or a good job.json is accepted.
 - That a save is started soon after each kind of change and its undo, goes to the right files, is
   tried again if it fails, and survives a power cut. Also what happens to the list on opening, and
   that a job can't be open twice.
