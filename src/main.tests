@@ -133,6 +133,15 @@ test "a list whose job.json has gone is kept until something is entered" {
   expect main() == 0 and saved_list() == "the only copy" and not io.exists("north/job.json")
 }
 
+test "a list whose job.json has gone isn't lost to the first entry, even at the last moment" {
+  run_as_written()
+  Fs.files["north/digging-list.txt"] = copy "the only copy".bytes
+  Stdin.after(1s, "oDitch\r0\r0\r100\r94\rq")
+  expect main() == 0 and saved_list().contains("Ditch")
+  expect Fs.files.get("north/kept-1-digging-list.txt") is some(kept) and kept == "the only copy"
+  expect Log.lines.any(line => line.contains("kept-1-digging-list.txt"))
+}
+
 test "a missing list is written even if there's no terminal" {
   run_as_written()
   put_sample_job()

@@ -175,3 +175,19 @@ test "a second window is refused while the first works, and opens once that's ki
     expect screen(open_window()).contains("Slough")
   })
 }
+
+test "a job.json that's replaced while the job is open isn't lost to the next change"
+    with scenarios {
+  restored = job_after(:add_pipe).to_saved()
+  changed = job_after(:edit_rules)
+  with_sample_open(window => {
+    scenarios.write_file("north/job.json", restored)
+    window.type_text(Change.edit_rules.keys)
+    expect becomes_true(1s, () => both_files_hold(changed) and says_saved(window))
+    expect scenarios.read_file("north/kept-1-job.json") == restored
+
+    // The next key doesn't take the message away.
+    window.type_text("\x1b[B")
+    expect scenarios.consistently(1s, () => screen(window).contains("kept-1-job.json"))
+  })
+}
