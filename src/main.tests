@@ -3,6 +3,7 @@ import sockets { FakeSignals }
 import system { FakeDisk, FakeEnv, FakeLog, FakeStdin, FakeStdout }
 import unix { FakeTerminal }
 import ./job { Capacity }
+import ./measures { Acres }
 import ./plan { Plan }
 import ./samples { job_on, two_mains }
 
@@ -163,4 +164,102 @@ test "a job can't be open twice" {
   run_as_written()
   _lock = folder.reserve("north")
   expect main() == 1 and Log.lines.any(line => line.contains("already open"))
+}
+
+// A day in which someone else also changes the folder. A save that has a `fault` fails at that
+// change to the disk, if it makes so many.
+type Fault = Int where 0 <= it <= 24
+
+type Event =
+  | change(fault: Fault?)
+  | undo(fault: Fault?)
+  | retry(fault: Fault?)
+  | put_job
+  | put_damaged_job
+  | put_lone_list
+
+type Day = List<Event> where it.size <= 12
+
+// Leaves out the hidden files that a failed save may not have cleared up.
+fn visible_files() -> Map<Text, List<u8>> {
+  var files = Fs.files
+  files.retain((name, _) => not name.contains("/."))
+  files
+}
+
+// Saves, and checks that this lost none of the files that are `theirs`, and copied no others.
+fn check_save(edit app: App, fault: Fault?, theirs: [List<u8>]) {
+  before = visible_files()
+  Fs.failing_changes = if fault is some(at) { [Fs.changes_tried + at] } else { [] }
+  save_changes("north", edit app) catch _ { expect fault is not none }
+  Fs.failing_changes = []
+
+  after = visible_files()
+  for _, contents in before {
+    expect not theirs.has(contents) or after.values().has(contents)
+  }
+
+  copies = after.filter((name, _) => name != "north/job.json" and name != "north/digging-list.txt")
+  for name, contents in copies {
+    expect theirs.has(contents) and copies.count((_, other) => other == contents) == 1
+    expect before.get(name) is none or before[name] == contents
+  }
+}
+
+fn check_day(has_job: Bool, events: [Event]) {
+  run_as_written()
+  io.make_folders("north")
+  if has_job { put_sample_job() }
+  var app = open("north"), theirs = List<List<u8>>()
+  for number, event in events {
+    match event {
+      :change(fault) => {
+        app.open_form(:rules)
+        if edit app.mode is :filling(form) { form.entries[1].typed = "{number + 3}" }
+        app.send_form()
+        check_save(edit app, fault, theirs)
+      }
+      :undo(fault) => {
+        app.undo()
+        check_save(edit app, fault, theirs)
+      }
+      :retry(fault) => check_save(edit app, fault, theirs)
+      :put_job => {
+        other = Job { capacities: [Capacity { diameter: 4, slope: 1, acres: Acres(number) }] }
+        theirs.push(other.to_saved().into_bytes())
+        io.save("north/job.json", other.to_saved())
+      }
+      :put_damaged_job => {
+        theirs.push("\{ half of job {number}".into_bytes())
+        io.save("north/job.json", theirs[theirs.size - 1])
+      }
+      :put_lone_list => {
+        theirs.push("list {number}".into_bytes())
+        io.remove("north/job.json")
+        io.save("north/digging-list.txt", theirs[theirs.size - 1])
+      }
+    }
+
+    // A list that has a job.json beside it is made from that, so it's nobody's only copy.
+    if event is :put_job | :put_damaged_job { io.remove("north/digging-list.txt") }
+  }
+}
+
+test "no save loses what someone else put in the folder, or copies the window's own work" (
+  has_job: Bool,
+  events: Day,
+) {
+  check_day(has_job, events)
+}
+
+test "so it is wherever a save fails" {
+  fault = each(0..=24)
+  check_day(true, [
+    each(Event.put_job, :put_damaged_job, :put_lone_list),
+    :change(fault),
+    :change(fault),
+    :retry(none),
+    :put_job,
+    :undo(none),
+  ])
 }
