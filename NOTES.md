@@ -24,6 +24,7 @@
 7. The digging list never tells me to dig a pipe that isn't approved, and its totals are the pipe
    that it tells me to lay.
 8. Every change, and every undo, reaches both job.json and the digging list.
+9. A save never destroys a job that this window didn't open or write, or a list that has no job.
 
 ## Other rules
 - Of the table's rows that carry a pipe's flow and are as large as its feeders, the one whose trench
@@ -52,6 +53,10 @@
   earlier job. A list that's missing or has been edited is written again when the job is opened.
 - A folder with no job.json opens as a new job, and nothing is written until something is entered.
   Until then, a digging list that's in it stays, since it may be the only copy of the survey.
+- Before a save replaces such a list, or a job.json that was changed while the job was open, it
+  copies that file to kept-1-digging-list.txt or kept-1-job.json, or the next free number. The screen
+  names the latest copy until the program ends, and then they're all printed. To go back to a kept
+  job, quit, and rename it to job.json.
 - If a save fails, the screen says so and it's tried again. If it still fails at the end, the job is
   printed, and the exit code is 1.
 - A job can be open in only one window at a time.

@@ -72,6 +72,8 @@ and numbers out of range. If it fails, the program says why and changes nothing.
 - That a save is started soon after each kind of change and its undo, goes to the right files, is
   tried again if it fails, and survives a power cut. Also what happens to the list on opening, and
   that a job can't be open twice.
+- That a save first keeps a copy of a job.json that was changed outside the window, or of a list
+  that has no job.json.
 - The text of the digging list, which is read back for generated farms and checked against the
   rules, and which reason it gives for a pipe that isn't approved.
 - The screen and the side view.

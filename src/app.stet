@@ -34,6 +34,10 @@ pub type App {
   pub table_cursor: Size = 0,
   pub mode: Mode = :browsing,
   pub readonly saving: Saving,
+  // What this window may have left in job.json. A save that fails may still have written it.
+  pub readonly maybe_saved: List<Frozen<Plan>>,
+  // The copies that were made of files that a save would have destroyed.
+  pub kept_files: List<Text> = [],
   // Why the last key did nothing.
   pub notice: Text = "",
   // The names of the junctions whose feeders are hidden.
@@ -47,11 +51,16 @@ pub type App {
 
 // Nothing is known to be saved until `note_saved` says so.
 pub fn App.new(take job: Job) -> App {
-  plan = Plan.new(job)
-  App { outline: Frozen.of(Outline.new(plan)), plan: Frozen.of(plan), saving: :due }
+  plan = Frozen.of(Plan.new(job))
+  App { outline: Frozen.of(Outline.new(plan.value)), plan, saving: :due, maybe_saved: [plan] }
 }
 
-pub fn App.note_saved(edit self) { @saving = :done }
+pub fn App.note_save_started(edit self) { @maybe_saved.push_unique(@plan) }
+
+pub fn App.note_saved(edit self) {
+  @saving = :done
+  @maybe_saved = [@plan]
+}
 
 pub fn App.note_failed_save(edit self, take reason: Text) { @saving = :failed(reason) }
 

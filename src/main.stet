@@ -11,6 +11,7 @@ import ./app { App }
 import ./folder
 import ./job { Job }
 import ./view
+import ./words
 
 // Plans the buried drains of a field, and keeps the job and its digging list in FOLDER.
 data Options { folder: cli.File }
@@ -43,6 +44,11 @@ fn save_changes(path: Path, edit app: App) {
   }
 
   if app.saving is :done { return }
+  if folder.keep_other_work(path, app.maybe_saved) is some(name) {
+    app.kept_files.push_unique(name)
+  }
+
+  app.note_save_started()
   folder.save(path, app.plan.value)
   app.note_saved()
 }
@@ -93,9 +99,16 @@ fn save_or_print(path: Path, edit app: App) {
   claim if succeeds { app.saving is :done } else { Console.print called }
 
   save_changes(path, edit app) catch e {
+    report_kept_files(app)
     Console.print(app.plan.job.to_saved())
     fail Failure { message: "can't save, so the text of job.json is printed above: {e}" }
   }
+
+  report_kept_files(app)
+}
+
+fn report_kept_files(app: App) {
+  for name in app.kept_files { Log.line("drains: {words.kept_file(name)}") }
 }
 
 fn main() -> u8 {

@@ -190,7 +190,7 @@ fn visible_files() -> Map<Text, List<u8>> {
 // Saves, and checks that this lost none of the files that are `theirs`, and copied no others.
 fn check_save(edit app: App, fault: Fault?, theirs: [List<u8>]) {
   before = visible_files()
-  Fs.failing_changes = if fault is some(at) { [Fs.changes_tried + at] } else { [] }
+  Fs.failing_changes = if fault is some(at) { [at] } else { [] }
   save_changes("north", edit app) catch _ { expect fault is not none }
   Fs.failing_changes = []
 

@@ -32,6 +32,10 @@ pub fn show(edit app: App) {
 
   if ui.is_pressed(:char('q'), help: "quit") { ui.quit() }
   if not app.notice.is_empty() { ui.text(app.notice, style: Style { color: :yellow }) }
+  if app.kept_files.last() is some(name) {
+    ui.text("{words.kept_file(name)}", style: Style { color: :yellow })
+  }
+
   if app.saving is :failed(reason) {
     ui.text("Not saved: {reason}", style: Style { color: :red, bold: true })
   }

@@ -45,3 +45,5 @@ pub fn pipe_needed(plan: Plan) -> Text {
     totals.smallest_first(plan).map(((diameter, length)) => "{diameter}\" {whole_feet(length)} ft")
   "Approved pipe needed: {if sizes.is_empty() { "none" } else { sizes.join(" · ") }}"
 }
+
+pub fn kept_file(name: Str) -> LogLine { "Other work was in the folder. It's kept as {name}." }
