@@ -28,6 +28,9 @@ fn shows(screen: Str, expected: Str) -> Bool {
   screen.lines().any(line => line.words().list().join(" ").contains(expected))
 }
 
+// The screen's words in order, wherever its lines break.
+fn as_one_line(screen: Str) -> Text { screen.words().list().join(" ") }
+
 test "the outline shows each pipe's flow, size, slope and depths" {
   var bench = Bench.new(job_on(two_mains()))
   screen = bench.press(down)
@@ -333,4 +336,19 @@ test "the table can be emptied from its last row, and then e and d do nothing" {
   var bench = Bench.new(job_on(two_mains()))
   expect shows(bench.press("t\x1b[Fddddddde\r"), "0 of 5 pipes approved")
   expect bench.app.plan.job == Job { field: two_mains() } and bench.app.mode is :browsing
+}
+
+test "a long name doesn't push a trench's bottom, or an outlet's level, off the screen" {
+  var field = two_mains()
+  field.correct(0, outlet("Qu'Appelle River culvert at the grid road", 100, 94))
+  field.correct(1, Junction { ..field.junctions[1], name: "NE 14-32-18 W2 main" })
+  var bench = Bench.new(job_on(field))
+  expect as_one_line(bench.press("")).contains("no pipe below 94.00 ft.")
+  expect as_one_line(bench.press(down)).contains("trench bottom 98.00 → 96.83 ft.")
+}
+
+test "a pipe that drains two sections shows all of its acres" {
+  var bench = Bench.new(job_on(two_mains()))
+  screen = bench.press("\x1b[Fe" + down.repeat(4) + clear + "1280.25\r")
+  expect shows(screen, "B1 Creek 1280.25 1280.25")
 }
