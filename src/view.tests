@@ -1,7 +1,8 @@
 // A Session runs the view with no terminal.
 import ./field { Field, Junction, Outlet }
-import ./job { Job }
-import ./samples { job_on, outlet, troubled_job, two_mains }
+import ./job { Capacity, Job }
+import ./measures { Area, Coordinate, Height }
+import ./samples { field_of, job_on, outlet, pipe, troubled_job, two_mains }
 
 const down = "\x1b[B"
 const left = "\x1b[D"
@@ -351,4 +352,32 @@ test "a pipe that drains two sections shows all of its acres" {
   var bench = Bench.new(job_on(two_mains()))
   screen = bench.press("\x1b[Fe" + down.repeat(4) + clear + "1280.25\r")
   expect shows(screen, "B1 Creek 1280.25 1280.25")
+}
+
+type NameLength = Int where 1 <= it <= 80
+
+test "the selected pipe's numbers are shown whole, whatever they are and however long its name" (
+  letters: NameLength,
+  east: Coordinate,
+  grounds: (Height, Height),
+  acres: Area,
+) {
+  field = field_of([
+    outlet("O".repeat(letters), grounds.0, -30_000),
+    pipe("P".repeat(letters), (east, 1), grounds.1, 0, acres),
+  ])
+  var bench = Bench.new(Job { field, capacities: [Capacity { diameter: 120, slope: 0.1, acres }] })
+  plan = copy bench.app.plan.value
+  (some(laid), some(span)) = (plan.trenches[1], plan.span(1)) else panic("the table carries it")
+  slope = laid.slope(span.length) else panic("it has a length")
+  (upper, lower) = laid.depths(span)
+  expect as_one_line(bench.press("")).contains("Ground {grounds.0} ft, no pipe below -30000.00 ft.")
+
+  screen = bench.press(down)
+  row = "{acres} {acres} 120\" {words.whole_feet(span.length)} {slope} {upper} →{lower}"
+  expect shows(screen, row)
+  if plan.approved(1) is not none {
+    expect as_one_line(screen)
+      .contains("Ground {grounds.1} ft, trench bottom {laid.upper} → {laid.lower} ft.")
+  }
 }
