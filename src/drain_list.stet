@@ -5,15 +5,16 @@ import ./outline { Outline, Row }
 import ./plan { Plan }
 import ./words
 
+// The numbers take the room that they need, and the names get what's left.
 table Column | title: Str | width: ui.Length | align: ui.Align {
   junction   | "Junction" | :fill            | :left
   drains_to  | "To"       | :percent(12)     | :left
-  acres      | "Acres"    | :fixed(6)        | :right
-  flow       | "Flow ac"  | :fixed(8)        | :right
-  size       | "Size"     | :fixed(4)        | :right
-  length     | "Feet"     | :fixed(6)        | :right
-  slope      | "Slope %"  | :fixed(7)        | :right
-  depth      | "Depth ft" | :fixed(12)       | :right
+  acres      | "Acres"    | :fit             | :right
+  flow       | "Flow ac"  | :fit             | :right
+  size       | "Size"     | :fit             | :right
+  length     | "Feet"     | :fit             | :right
+  slope      | "Slope %"  | :fit             | :right
+  depth      | "Depth ft" | :fit             | :right
 }
 
 // Returns the row that the cursor is on now.

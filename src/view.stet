@@ -173,14 +173,14 @@ fn verdict(plan: Plan, at: Size) {
   }
 
   if plan.approved(at) is some(laid) {
-    ui.label(
+    ui.text(
       "{junction.name} is approved. Ground {junction.ground} ft, trench bottom {laid.upper} → {laid.lower} ft.",
       style: Style { color: :green },
     )
   }
 
   if junction.drain is :outlet(outlet) {
-    ui.label(
+    ui.text(
       "{junction.name} is an outlet. Ground {junction.ground} ft, no pipe below {outlet.lowest} ft."
     )
   }
