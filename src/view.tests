@@ -381,3 +381,11 @@ test "the selected pipe's numbers are shown whole, whatever they are and however
       .contains("Ground {grounds.1} ft, trench bottom {laid.upper} → {laid.lower} ft.")
   }
 }
+
+test "looking at a row of a table that was written by hand doesn't reorder it" {
+  var job = job_on(two_mains())
+  job.capacities.reverse()
+  var bench = Bench.new(copy job)
+  _ = bench.press("te\r")
+  expect bench.app.plan.job == job and shows(bench.press("u"), "There's nothing to undo.")
+}
