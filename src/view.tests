@@ -1,6 +1,6 @@
 // A Session runs the view with no terminal.
-import ./field { Field, Junction, Outlet }
-import ./job { Capacity, Job }
+import ./field { Field, Junction, Name, Outlet }
+import ./job { Capacity, Job, Rules }
 import ./measures { Area, Coordinate, Height }
 import ./samples { field_of, job_on, outlet, pipe, troubled_job, two_mains }
 
@@ -388,4 +388,27 @@ test "looking at a row of a table that was written by hand doesn't reorder it" {
   var bench = Bench.new(copy job)
   _ = bench.press("te\r")
   expect bench.app.plan.job == job and shows(bench.press("u"), "There's nothing to undo.")
+}
+
+// A job.json that's written by hand can have these in any order, and spaces around a name.
+test "no form that's sent as it opened is a change, in any job that can be opened" (
+  rules: Rules,
+  rows: List<Capacity>,
+  name: Name,
+  padding: (Bool, Bool),
+) {
+  var job = Job { rules }
+  for row in rows.first_items(5) {
+    if not job.capacities.any(other => (other.diameter, other.slope) == (row.diameter, row.slope)) {
+      job.capacities.push(row)
+    }
+  }
+
+  padded = "{if padding.0 { " " } else { "" }}{name}{if padding.1 { " " } else { "" }}"
+  job.field.add(outlet(padded, 100, 94))
+  var bench = Bench.new(Job.from_saved(job.to_saved()))
+  bench.app.note_saved()
+  _ = bench.press("e\r" + "r\r" + "t" + ("e\r" + down).repeat(job.capacities.size))
+  expect bench.app.plan.job == job and bench.app.saving is :done
+  expect shows(bench.press("u"), "There's nothing to undo.")
 }
