@@ -139,8 +139,9 @@ pub fn App.send_form(edit self) {
     return
   }
 
-  // Looking at a form isn't a change for undo to take back.
-  if job == @plan.job {
+  // Looking at a form isn't a change for undo to take back, even where sending it would tidy a job
+  // that was written by hand.
+  if job == @plan.job or form.entries == Form.new(form.subject, @plan.job).entries {
     @mode = :browsing
     return
   }
