@@ -1,4 +1,5 @@
 // A Session runs the view with no terminal.
+import extra/tui { Color, Frame }
 import ./field { Field, Junction, Name, Outlet }
 import ./job { Capacity, Job, Rules }
 import ./measures { Area, Coordinate, Height }
@@ -17,11 +18,12 @@ fn Bench.new(take job: Job) -> Bench {
 }
 
 // Types the keys, and returns the text on the screen.
-fn Bench.press(edit self, keys: Str) -> Text {
+fn Bench.press(edit self, keys: Str) -> Text { @frame_after(keys).text() }
+
+fn Bench.frame_after(edit self, keys: Str) -> Frame {
   @session.send_keys(keys)
   edit app = @app
-  frame = @session.render((edit provider) => with ui.View = edit provider { show(edit app) })
-  frame.text()
+  @session.render((edit provider) => with ui.View = edit provider { show(edit app) })
 }
 
 // Whether a line of the screen has these words, however they're spaced.
@@ -93,6 +95,23 @@ test "Left folds a branch, and Right unfolds it" {
   screen = bench.press(down + left)
   expect shows(screen, "● A1 +3") and not shows(screen, "● A3")
   expect shows(bench.press(right), "● A3")
+}
+
+test "a fold lasts through other changes, and opens to show what's put inside it" {
+  var bench = Bench.new(job_on(two_mains()))
+  screen = bench.press(down + left + "\x1b[Fe" + clear + "B2\r")
+  expect shows(screen, "● A1 +3") and shows(screen, "B2 is approved.")
+  expect shows(bench.press("m\x1b[H" + down + "\r"), "├─✗ B2 A1")
+  expect shows(bench.press("u"), "B2 is approved.")
+}
+
+test "a pipe with a problem of its own is red, and one that only waits on another is yellow" {
+  (name, color) = each(("Good", Color.usual), ("Flood", :red), ("Beyond", :yellow))
+  var bench = Bench.new(troubled_job())
+  bench.session.resize((80, 40))
+  runs = bench.frame_after("").runs().flat_map(line => copy line)
+  row = runs.first_where(run => run.text.contains("✗ {name}") or run.text.contains("● {name}"))
+  expect row?.style.color == color
 }
 
 test "the side view follows the cursor" {
