@@ -1,17 +1,35 @@
 # Notes
 
 ## Open questions
+- **Is the ground straight between two junctions?** It's taken to be, even where the pipe passes
+  another junction that shows it isn't. With an outlet at 100 ft, a junction 500 ft away at 97 ft and
+  one 500 ft beyond that at 101 ft, a pipe from the last straight to the outlet is approved, though
+  it would lie above the ground at the dip. A moved branch often crosses ground that nobody
+  surveyed for it. Should a pipe be checked against the junctions near it, and how near?
+- **May pipes cross?** Each is laid with no regard for the others that it passes. In the sample,
+  move Slough and then Yard to East 1. Yard's pipe runs through West 2's, at 1872 ft, and both are
+  approved. The alternative is to warn of a crossing, or to refuse one without some clearance.
+- **Should a pipe be the shallowest, or the smallest that gets out?** Here it's the shallowest,
+  whatever that costs, and every pipe below it has to be as large. Give the sample a row for 24
+  inches at 0.1% carrying 360 acres, and lower the road ditch's level to 1866.8 ft: the list asks for
+  1,256 ft of 24-inch pipe, where 12-inch is approved without that row. A larger pipe needs a deeper
+  trench, so such a row can also make an approved run miss its outlet by a foot. The alternative is
+  to search the whole tree for the smallest pipes that reach the outlet.
 - **What does the table of capacities look like?** The spec doesn't say. Here each row says that
   one size of pipe, at some slope or steeper, carries up to so many acres. Nothing is interpolated
   between rows, and a flow is measured in acres.
 - **Should a row that looks mistyped be refused?** Only a second row for the same size and slope is.
   A row that has 4 inches carrying more than 6 inches do is believed, and pipes are approved on it.
+  One for 4 inches at 0.11% carrying 300 acres gets the whole sample approved in 4-inch pipe.
 - **What makes a pipe approved?** Here the program approves it, when it and every pipe between it
   and its outlet can be dug within the rules. There's no separate sign-off by the contractor.
-- **Is the ground straight between two junctions?** It's only known at junctions, so it's taken to
-  be. A dip between them needs a junction of its own, or the pipe may have too little soil there.
 - **Does the pipe's wall count?** Soil is measured from the trench bottom plus the size in the
   table. A contractor with thick-walled pipe has to add the walls to his minimum cover.
+- **Do acres count as drained if their pipe isn't approved?** Here they do. The sample opens with
+  "103 acres drained, 103 at outlets", though approved pipes carry only 28 of them.
+- **Should `d` ask before it deletes a row of the table?** It doesn't, and the cursor stays where it
+  was when a row is added or sorts elsewhere. So `d` straight after `a` deletes the highlighted row,
+  and not the new one. Undo brings it back.
 
 ## Rules that must always hold
 1. Every approved pipe falls toward its outlet at no less than the minimum slope, and water never
@@ -30,9 +48,9 @@
 - Of the table's rows that carry a pipe's flow and are as large as its feeders, the one whose trench
   ends highest is used, and the smallest pipe wins a tie. The pipe is steepened to that row's slope
   if it has to be, and is laid as shallow as it can be.
-- Each pipe is chosen once, from the top of the field down. So an outlet that's missed by a few
-  inches might still be reached by a different mix of sizes, which the program doesn't search for.
-  Nor does it shrink a feeder so that a main can have a size.
+- Each pipe is chosen once, from the top of the field down. So an outlet that's missed, even by a
+  foot or more, might still be reached by a different mix of sizes, which the program doesn't search
+  for. Nor does it shrink a feeder so that a main can have a size.
 - A feeder may arrive above the pipe that it joins, and drop into it.
 - The minimum cover holds at an outlet too, so an outlet's ground height is the top of the bank.
 - A pipe that has no size leaves every pipe below it with none.

@@ -12,7 +12,9 @@ In the sample, the slough drags the west main too low for the road ditch. Go dow
 only an illustration. To start a job of your own, name a new folder.
 
 After every change, the folder gets `job.json` and `digging-list.txt`. The list has the total length
-of each pipe size, each approved trench, and the reason for each pipe that mustn't be dug.
+of each pipe size, each approved trench, and the reason for each pipe that mustn't be dug. If
+job.json was changed outside the window, that version is first copied to a file such as
+`kept-1-job.json`, and the screen says so.
 
 | Key | What it does |
 |-|-|
@@ -54,9 +56,11 @@ For every field, table and set of rules:
   written both the job and its list clears that mark.
 
 Where the proofs stop:
-- "Best" is for one pipe, with its feeders as they were laid. Another mix of sizes upstream might
-  give it a size, or reach an outlet, and the program doesn't search for one.
+- The trench is chosen for one pipe, with its feeders as they were laid. Another mix of sizes
+  might give it a size, reach an outlet or need smaller pipe, and the program doesn't search for one.
 - They take your table and your survey as true.
+- A pipe is only checked against the ground at its own two ends. It can be approved though it crosses
+  a dip with too little soil, or runs into another pipe. Check its route, above all after a move.
 - They end at the numbers, and before the text of the list and the screen.
 - They're about work that finishes. That the program never panics isn't proved.
 
