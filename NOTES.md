@@ -15,18 +15,6 @@
   1,256 ft of 24-inch pipe, where 12-inch is approved without that row. A larger pipe needs a deeper
   trench, so such a row can also make an approved run miss its outlet by a foot. The alternative is
   to search the whole tree for the smallest pipes that reach the outlet.
-- **What does the table of capacities look like?** The spec doesn't say. Here each row says that
-  one size of pipe, at some slope or steeper, carries up to so many acres. Nothing is interpolated
-  between rows, and a flow is measured in acres.
-- **Should a row that looks mistyped be refused?** Only a second row for the same size and slope is.
-  A row that has 4 inches carrying more than 6 inches do is believed, and pipes are approved on it.
-  One for 4 inches at 0.11% carrying 300 acres gets the whole sample approved in 4-inch pipe.
-- **What makes a pipe approved?** Here the program approves it, when it and every pipe between it
-  and its outlet can be dug within the rules. There's no separate sign-off by the contractor.
-- **Does the pipe's wall count?** Soil is measured from the trench bottom plus the size in the
-  table. A contractor with thick-walled pipe has to add the walls to his minimum cover.
-- **Do acres count as drained if their pipe isn't approved?** Here they do. The sample opens with
-  "103 acres drained, 103 at outlets", though approved pipes carry only 28 of them.
 - **Should `d` ask before it deletes a row of the table?** It doesn't, and the cursor stays where it
   was when a row is added or sorts elsewhere. So `d` straight after `a` deletes the highlighted row,
   and not the new one. Undo brings it back.
@@ -43,8 +31,20 @@
    that it tells me to lay.
 8. Every change, and every undo, reaches both job.json and the digging list.
 9. A save never destroys a job that this window didn't open or write, or a list that has no job.
+10. A warning never changes a size, a depth or an approval.
 
 ## Other rules
+- Each row of the table says that one size of pipe, at some slope or steeper, carries up to so many
+  acres. Nothing is interpolated between rows.
+- Two rows disagree if one carries more acres than another whose size and slope are both at least its
+  own. Both are still used, but the outline's page says that the table needs checking. The table's
+  page and the top of the list name the pair whose acres differ most. A tie goes by the size and then
+  the slope of the row that carries more, and then by those of the other.
+- Approval is the program's verdict, with no separate sign-off.
+- Soil is measured from the trench bottom plus the size in the table, so a pipe's walls go in the
+  minimum cover.
+- "Acres drained" counts every pipe. When some pipe isn't approved, the list also says how many acres
+  the approved pipes drain.
 - Of the table's rows that carry a pipe's flow and are as large as its feeders, the one whose trench
   ends highest is used, and the smallest pipe wins a tie. The pipe is steepened to that row's slope
   if it has to be, and is laid as shallow as it can be.
