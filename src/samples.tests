@@ -70,3 +70,16 @@ pub fn troubled_job() -> Job {
   rows = capacities() + [Capacity { diameter: 10, slope: 0.1, acres: 30 }]
   Job { rules: Rules { max_depth: 7 }, capacities: rows, field }
 }
+
+pub fn six_inch_job(junctions: [Junction]) -> Job {
+  Job { capacities: [Capacity { diameter: 6, slope: 0.1, acres: 9 }], field: field_of(junctions) }
+}
+
+// Dip and Top both drain straight to Ditch, and Top's pipe runs east and west through (500, 0).
+pub fn job_with_dip(place: (Coordinate, Coordinate) = (500, 0), ground: Height = 97) -> Job {
+  six_inch_job([
+    outlet("Ditch", 100, 90),
+    pipe("Dip", place, ground, 0, 1),
+    pipe("Top", (1000, 0), 101, 0, 1),
+  ])
+}

@@ -1,9 +1,10 @@
 // A Session runs the view with no terminal.
 import extra/tui { Color, Frame }
+import ./digging_list
 import ./field { Field, Junction, Name, Outlet }
 import ./job { Capacity, Job, Rules }
 import ./measures { Area, Coordinate, Height }
-import ./samples { field_of, job_on, outlet, pipe, troubled_job, two_mains }
+import ./samples { field_of, job_on, job_with_dip, outlet, pipe, troubled_job, two_mains }
 
 const down = "\x1b[B"
 const left = "\x1b[D"
@@ -25,6 +26,8 @@ fn Bench.frame_after(edit self, keys: Str) -> Frame {
   edit app = @app
   @session.render((edit provider) => with ui.View = edit provider { show(edit app) })
 }
+
+fn Bench.list(self) -> Text { digging_list.text(@app.plan.value) }
 
 // Whether a line of the screen has these words, however they're spaced.
 fn shows(screen: Str, expected: Str) -> Bool {
@@ -430,4 +433,38 @@ test "no form that's sent as it opened is a change, in any job that can be opene
   _ = bench.press("e\r" + "r\r" + "t" + ("e\r" + down).repeat(job.capacities.size))
   expect bench.app.plan.job == job and bench.app.saving is :done
   expect shows(bench.press("u"), "There's nothing to undo.")
+}
+
+test "a pipe that runs over a dip is refused, until it's moved to drain there" {
+  var bench = Bench.new(job_with_dip())
+  refusal = "Top isn't approved: it would be 3.50 ft short of cover at Dip."
+  expect shows(bench.press(down), refusal)
+  expect shows(bench.list(), "Top: it would be 3.50 ft short of cover at Dip.")
+  expect shows(bench.list(), "6 in 500.0 ft")
+
+  expect shows(bench.press("m" + down + "\r"), "2 of 2 pipes approved")
+  expect shows(bench.list(), "6 in 1,000.0 ft")
+  expect shows(bench.press("u"), refusal)
+}
+
+test "exactly enough cover is enough, and a junction counts up to 10 ft from the pipe" {
+  (north, ground, verdict): (Coordinate, Height, Str) = each(
+    (0, 100.50, "Top is approved."),
+    (0, 100.49, "Top isn't approved: it would be 0.01 ft short of cover at Dip."),
+    (10, 97, "Top isn't approved: it would be 3.50 ft short of cover at Dip."),
+    (10.1, 97, "Top is approved."),
+  )
+  var bench = Bench.new(job_with_dip((500, north), ground))
+  expect shows(bench.press(down), verdict)
+}
+
+test "what feeds a pipe that's short of cover isn't approved either" {
+  var job = job_with_dip()
+  job.field.add(pipe("Far", (1400, 0), 103, 2, 1))
+  var bench = Bench.new(job)
+  expect shows(bench.press("\x1b[F"), "Far isn't approved, because Top below it isn't")
+  expect shows(bench.list(), "Far: the pipe that it feeds, from Top, isn't approved.")
+
+  expect shows(bench.press("\x1b[H" + down + "d"), "Delete Dip?")
+  expect shows(bench.press("y"), "2 of 2 pipes approved") and shows(bench.list(), "6 in 1,400.0 ft")
 }
