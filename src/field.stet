@@ -3,6 +3,7 @@
 import json { Json }
 import unicode
 import ./measures { Acres, Area, Coordinate, Distance, Height, Length }
+import ./route { Point }
 
 part branches
 
@@ -34,6 +35,8 @@ pub fn Junction.acres(self) -> Area {
 
   if @drain is :pipe(pipe) { pipe.acres } else { 0 }
 }
+
+pub fn Junction.place(self) -> Point { Point { east: @east.units, north: @north.units } }
 
 // Rounded up, so that a slope worked out from it is never steeper than the real one.
 pub fn distance(a: Junction, b: Junction) -> Length {

@@ -1,9 +1,11 @@
 // A job with its flows and trenches worked out, and each pipe approved or not. A Plan can only be
 // made from a whole job, so nothing in it can be out of date.
+import ./cover { is_covered_in_passing }
 import ./field { Field, Junction, distance }
 import ./flows { sent_to }
 import ./job { Job, Rules }
 import ./measures { Acres, Diameter, Feet }
+import ./route { Route }
 import ./trench {
   Feeders, Span, Trench, accepts, carries, falls_at_least, is_allowed, is_as_good, is_covered,
 }
@@ -139,7 +141,11 @@ pub spec fn can_be_approved(job: Job, trenches: [Trench?], problems: [Problem?],
     :pipe(_) => problems.get(pipe.downstream) is some(none)
   }
 
-  (junction.east, junction.north) != (below.east, below.north) and is_in_reach and has_way_out
+  route = Route { upper: junction.place(), lower: below.place() }
+  (junction.east, junction.north) != (below.east, below.north)
+    and is_in_reach
+    and has_way_out
+    and is_covered_in_passing(laid, route, job.field.junctions, job.rules.min_cover)
 }
 
 fn span_between(upper: Junction, lower: Junction) -> Span {

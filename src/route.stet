@@ -1,0 +1,26 @@
+// Where a pipe runs, seen from above. The arithmetic is exact, so a junction that's just 10 ft from
+// a pipe is never taken for one that's a little farther.
+
+pub type Tenths = Int where -500_000_000 <= it <= 500_000_000
+pub data Point { east: Tenths, north: Tenths }
+pub data Route { upper: Point, lower: Point }
+
+// How far the point is along the route from its upper end, times the route's length.
+pub fn Route.along(self, point: Point) -> Int {
+  (point.east - @upper.east) * (@lower.east - @upper.east)
+    + (point.north - @upper.north) * (@lower.north - @upper.north)
+}
+
+// How far the point is to the left of the route's line, times the route's length.
+pub fn Route.beside(self, point: Point) -> Int {
+  (point.north - @upper.north) * (@lower.east - @upper.east)
+    - (point.east - @upper.east) * (@lower.north - @upper.north)
+}
+
+pub fn Route.length_squared(self) -> Int { @along(@lower) }
+
+// The point is 10 ft or less from the route, whose nearest point is strictly between its ends.
+pub spec fn passes(route: Route, point: Point) -> Bool {
+  0 < route.along(point) < route.length_squared()
+    and route.beside(point) * route.beside(point) <= 100 * 100 * route.length_squared()
+}
