@@ -1,11 +1,6 @@
 # Notes
 
 ## Open questions
-- **Is the ground straight between two junctions?** It's taken to be, even where the pipe passes
-  another junction that shows it isn't. With an outlet at 100 ft, a junction 500 ft away at 97 ft and
-  one 500 ft beyond that at 101 ft, a pipe from the last straight to the outlet is approved, though
-  it would lie above the ground at the dip. A moved branch often crosses ground that nobody
-  surveyed for it. Should a pipe be checked against the junctions near it, and how near?
 - **May pipes cross?** Each is laid with no regard for the others that it passes. In the sample,
   move Slough and then Yard to East 1. Yard's pipe runs through West 2's, at 1872 ft, and both are
   approved. The alternative is to warn of a crossing, or to refuse one without some clearance.
@@ -22,7 +17,7 @@
 ## Rules that must always hold
 1. Every approved pipe falls toward its outlet at no less than the minimum slope, and water never
    has to climb at a junction.
-2. Every approved pipe keeps enough soil above it.
+2. Every approved pipe keeps enough soil above it, at its ends and under every junction that it passes.
 3. The acres at the outlets equal the acres drained, and moving a branch loses none.
 4. A pipe is never smaller than one feeding it.
 5. No approved pipe carries more than my table allows at its slope.
@@ -53,6 +48,11 @@
   for. Nor does it shrink a feeder so that a main can have a size.
 - A feeder may arrive above the pipe that it joins, and drop into it.
 - The minimum cover holds at an outlet too, so an outlet's ground height is the top of the bank.
+- A pipe passes a junction or an outlet that's 10 ft or less from it, seen from above, if its nearest
+  point is strictly between its ends. Without the minimum cover there, under that junction's ground,
+  it isn't approved, and its size and depths stay as they are. The reason names the junction with the
+  worst shortfall, or in a tie the first in job.json, and rounds the shortfall up to a hundredth. If
+  the pipe is also too deep or too low for its outlet, that's the reason that's given.
 - A pipe that has no size leaves every pipe below it with none.
 - A main is sized and laid for all of its feeders, even those that aren't approved.
 - Lengths are level distances, rounded up to a tenth of a foot, and to a whole foot on the screen.

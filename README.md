@@ -59,8 +59,9 @@ Where the proofs stop:
 - The trench is chosen for one pipe, with its feeders as they were laid. Another mix of sizes
   might give it a size, reach an outlet or need smaller pipe, and the program doesn't search for one.
 - They take your table and your survey as true.
-- A pipe is only checked against the ground at its own two ends. It can be approved though it crosses
-  a dip with too little soil, or runs into another pipe. Check its route, above all after a move.
+- A pipe is checked against the ground at its ends, and at the junctions within 10 ft of it. Ground
+  that's farther away is still taken as straight, so check its route, above all after a move.
+- A pipe can be approved though it runs into another.
 - They end at the numbers, and before the text of the list and the screen.
 - They're about work that finishes. That the program never panics isn't proved.
 

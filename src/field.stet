@@ -3,7 +3,7 @@
 import json { Json }
 import unicode
 import ./measures { Acres, Area, Coordinate, Distance, Height, Length }
-import ./route { Point }
+import ./routes { Point }
 
 part branches
 

@@ -1,11 +1,11 @@
 // A job with its flows and trenches worked out, and each pipe approved or not. A Plan can only be
 // made from a whole job, so nothing in it can be out of date.
-import ./cover { is_covered_in_passing }
+import ./cover { Shortfall, is_covered_in_passing }
 import ./field { Field, Junction, distance }
 import ./flows { sent_to }
 import ./job { Job, Rules }
 import ./measures { Acres, Diameter, Feet }
-import ./route { Route }
+import ./routes { Route }
 import ./trench {
   Feeders, Span, Trench, accepts, carries, falls_at_least, is_allowed, is_as_good, is_covered,
 }
@@ -17,6 +17,7 @@ pub type Problem =
   | too_deep(Feet)
   // The pipe would arrive this far below the lowest height that its outlet allows.
   | below_outlet(Feet)
+  | short_of_cover(Shortfall)
   // The pipe that it drains into isn't approved.
   | downstream
 
@@ -244,7 +245,7 @@ fn lay_pipes(job: Job, flows: [Acres]) -> List<Trench?> {
   trenches
 }
 
-// What's wrong with one pipe, whatever lies beyond it.
+// What's wrong with one pipe at its two ends, whatever lies beyond it.
 fn own_problem(span: Span, laid: Trench?, below: Junction, rules: Rules) -> Problem? {
   if span.length == 0 { return :no_length }
   dug = laid else return :no_size
@@ -272,6 +273,12 @@ fn find_problems(job: Job, trenches: [Trench?]) -> List<Problem?> {
     :pipe(pipe) = junction.drain else continue
     below = job.field.junctions[pipe.downstream]
     problems[at] = own_problem(span_between(junction, below), trenches[at], below, job.rules)
+    if problems[at] is none and trenches[at] is some(laid) {
+      route = Route { upper: junction.place(), lower: below.place() }
+      problems[at] = cover.worst_shortfall(laid, route, job.field.junctions, job.rules.min_cover)
+        .map(worst => Problem.short_of_cover(worst))
+    }
+
     if problems[at] is none and problems[pipe.downstream] is not none { problems[at] = :downstream }
   }
 

@@ -159,6 +159,13 @@ pub fn Trench.slope(self, length: Length) -> Percent? {
   Percent.units((@upper - @lower).units * slope_scale / length.units)
 }
 
+// The height of the pipe's top at `part` of the `whole` way from its upper end. So that it's exact,
+// it's in hundredths of an inch, times `whole`.
+pub fn Trench.top_at(self, part: Int, whole: Int) -> i128 {
+  (i128(@upper.units) * (whole - part) + i128(@lower.units) * part) * 12
+    + i128(whole) * @diameter * 100
+}
+
 // How far to dig at the upper end and at the lower.
 pub fn Trench.depths(self, span: Span) -> (Feet, Feet) {
   claim @upper.units + result.0.units == span.upper_ground.units

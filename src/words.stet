@@ -21,6 +21,8 @@ pub fn problem(plan: Plan, at: Size) -> Text? {
     :no_size => "no size in the table carries {acres(plan.flows[at])} acres"
     :too_deep(depth) => "it would be {depth} ft deep, which is past the machine's reach"
     :below_outlet(shortfall) => "it would arrive {shortfall} ft too low for the outlet {below.name}"
+    :short_of_cover(worst) =>
+      "it would be {worst.missing} ft short of cover at {plan.junctions()[worst.junction].name}"
     :downstream => "the pipe that it feeds, from {below.name}, isn't approved"
   }
 }

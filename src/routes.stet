@@ -1,6 +1,9 @@
 // Where a pipe runs, seen from above. The arithmetic is exact, so a junction that's just 10 ft from
 // a pipe is never taken for one that's a little farther.
 
+// How near a pipe has to come to pass a junction, in tenths of a foot.
+pub const reach = 100
+
 pub type Tenths = Int where -500_000_000 <= it <= 500_000_000
 pub data Point { east: Tenths, north: Tenths }
 pub data Route { upper: Point, lower: Point }
@@ -23,4 +26,11 @@ pub fn Route.length_squared(self) -> Int { @along(@lower) }
 pub spec fn passes(route: Route, point: Point) -> Bool {
   0 < route.along(point) < route.length_squared()
     and route.beside(point) * route.beside(point) <= 100 * 100 * route.length_squared()
+}
+
+pub fn Route.passes(self, point: Point) -> Bool {
+  claim result == passes(self, point)
+
+  away = i128(@beside(point))
+  0 < @along(point) < @length_squared() and away * away <= i128(@length_squared()) * reach * reach
 }
