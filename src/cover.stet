@@ -1,6 +1,7 @@
 // The soil above a pipe where it passes a junction, whose ground is known from the survey.
 import ./field { Junction }
 import ./measures { Depth, Feet }
+import ./route_index { RouteIndex }
 import ./routes { Route, passes }
 import ./trench { Trench }
 
@@ -28,23 +29,31 @@ pub spec fn is_covered_in_passing(
   }
 }
 
+// A field's junctions, arranged for finding the ones that a pipe passes.
+pub type Survey { pub readonly junctions: [Junction], index: RouteIndex }
+  claim @index.routes.size == @junctions.size
+  claim every at, junction in @junctions { @index.routes[at].upper == junction.place() }
+
+pub fn Survey.new(junctions: [Junction]) -> Survey {
+  claim result.junctions == junctions
+
+  places = junctions.map(junction => Route { upper: junction.place(), lower: junction.place() })
+  Survey { junctions, index: RouteIndex.new(places) }
+}
+
 // Rounded up. In a tie, it's the junction that's listed first.
-pub fn worst_shortfall(
-  laid: Trench,
-  route: Route,
-  junctions: [Junction],
-  cover: Depth,
-) -> Shortfall? {
-  claim (result is none) == is_covered_in_passing(laid, route, junctions, cover)
+pub fn Survey.worst_shortfall(self, laid: Trench, route: Route, cover: Depth) -> Shortfall? {
+  claim (result is none) == is_covered_in_passing(laid, route, @junctions, cover)
 
   scale = i128(route.length_squared()) * 12
-  var worst: Size? = none, least_spare: i128 = 0
-  for at, junction in junctions {
-    if not route.passes(junction.place()) { continue }
+  var worst: Size = 0, least_spare: i128 = 0
+  for at in @index.passed_by(route) {
+    junction = @junctions[at]
     top = laid.top_at(route.along(junction.place()), route.length_squared())
     spare = scale * (junction.ground - cover).units - top
-    if spare < least_spare { (worst, least_spare) = (at, spare) }
+    if (spare, at) < (least_spare, worst) { (least_spare, worst) = (spare, at) }
   }
 
-  Shortfall { junction: try worst, missing: Feet.units(Int(-least_spare.floor_div(scale))) }
+  if least_spare == 0 { return none }
+  Shortfall { junction: worst, missing: Feet.units(Int(-least_spare.floor_div(scale))) }
 }

@@ -1,6 +1,6 @@
 // A job with its flows and trenches worked out, and each pipe approved or not. A Plan can only be
 // made from a whole job, so nothing in it can be out of date.
-import ./cover { Shortfall, is_covered_in_passing }
+import ./cover { Shortfall, Survey, is_covered_in_passing }
 import ./field { Field, Junction, distance }
 import ./flows { sent_to }
 import ./job { Job, Rules }
@@ -268,6 +268,7 @@ fn find_problems(job: Job, trenches: [Trench?]) -> List<Problem?> {
     (result[at] is none) == can_be_approved(job, trenches, result, at)
   }
 
+  survey = Survey.new(job.field.junctions)
   var problems = List<Problem?>.filled(trenches.size, none)
   for at, junction in job.field.junctions {
     :pipe(pipe) = junction.drain else continue
@@ -275,7 +276,7 @@ fn find_problems(job: Job, trenches: [Trench?]) -> List<Problem?> {
     problems[at] = own_problem(span_between(junction, below), trenches[at], below, job.rules)
     if problems[at] is none and trenches[at] is some(laid) {
       route = Route { upper: junction.place(), lower: below.place() }
-      problems[at] = cover.worst_shortfall(laid, route, job.field.junctions, job.rules.min_cover)
+      problems[at] = survey.worst_shortfall(laid, route, job.rules.min_cover)
         .map(worst => Problem.short_of_cover(worst))
     }
 

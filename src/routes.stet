@@ -2,7 +2,7 @@
 // a pipe is never taken for one that's a little farther.
 
 // How near a pipe has to come to pass a junction, in tenths of a foot.
-pub const reach = 100
+const reach = 100
 
 pub type Tenths = Int where -500_000_000 <= it <= 500_000_000
 pub data Point { east: Tenths, north: Tenths }
@@ -31,6 +31,10 @@ pub spec fn passes(route: Route, point: Point) -> Bool {
 pub fn Route.passes(self, point: Point) -> Bool {
   claim result == passes(self, point)
 
-  away = i128(@beside(point))
-  0 < @along(point) < @length_squared() and away * away <= i128(@length_squared()) * reach * reach
+  0 < @along(point) < @length_squared() and @is_in_reach(@beside(point))
+}
+
+// Whether a point that's this far `beside` the route is near enough to its line to be passed.
+pub fn Route.is_in_reach(self, beside: Int) -> Bool {
+  i128(beside) * beside <= i128(@length_squared()) * reach * reach
 }

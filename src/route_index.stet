@@ -1,0 +1,135 @@
+// Routes in groups that lie close together, so that a search can rule out a group at a time, and a
+// large field needn't try every pipe against every other.
+import ./routes { Point, Route, passes }
+
+const group_size = 100
+
+// The smallest rectangle around some points.
+type Bounds { low: Point, high: Point }
+
+spec fn holds(bounds: Bounds, point: Point) -> Bool {
+  bounds.low.east <= point.east <= bounds.high.east
+    and bounds.low.north <= point.north <= bounds.high.north
+}
+
+fn Bounds.around(points: [Point]) -> Bounds {
+  require not points.is_empty()
+  claim every point in points { holds(result, point) }
+
+  var low = points[0], high = points[0]
+  for point in points {
+    low = Point { east: min(low.east, point.east), north: min(low.north, point.north) }
+    high = Point { east: max(high.east, point.east), north: max(high.north, point.north) }
+  }
+
+  Bounds { low, high }
+}
+
+// The corner that's farthest in this direction.
+fn Bounds.corner(self, east: Int, north: Int) -> Point {
+  Point {
+    east: if east > 0 { @high.east } else { @low.east },
+    north: if north > 0 { @high.north } else { @low.north },
+  }
+}
+
+type Range { least: Int, most: Int }
+
+fn Bounds.along(self, route: Route) -> Range {
+  claim every point: Point {
+    if holds(self, point) { result.least <= route.along(point) <= result.most }
+  }
+
+  (east, north) = (route.lower.east - route.upper.east, route.lower.north - route.upper.north)
+  Range { least: route.along(@corner(-east, -north)), most: route.along(@corner(east, north)) }
+}
+
+fn Bounds.beside(self, route: Route) -> Range {
+  claim every point: Point {
+    if holds(self, point) { result.least <= route.beside(point) <= result.most }
+  }
+
+  (east, north) = (route.lower.east - route.upper.east, route.lower.north - route.upper.north)
+  Range { least: route.beside(@corner(north, -east)), most: route.beside(@corner(-north, east)) }
+}
+
+// The members are positions in the index's routes.
+type Group { members: List<Size>, uppers: Bounds, lowers: Bounds }
+
+spec fn is_bounded(group: Group, routes: [Route]) -> Bool {
+  every member in group.members {
+    routes.get(member) is some(route)
+      and holds(group.uppers, route.upper)
+      and holds(group.lowers, route.lower)
+  }
+}
+
+spec fn is_grouped(groups: [Group], member: Int) -> Bool {
+  any group in groups { group.members.has(member) }
+}
+
+pub type RouteIndex { pub readonly routes: List<Route>, groups: List<Group> }
+  claim every group in @groups { is_bounded(group, @routes) }
+  claim every at in 0..@routes.size { is_grouped(@groups, at) }
+
+pub fn RouteIndex.new(take routes: List<Route>) -> RouteIndex {
+  claim result.routes == old routes
+
+  groups = groups_of(List<Size>.filled_by(routes.size, at => at), routes)
+  RouteIndex { routes, groups }
+}
+
+// Halves the members by the coordinate in which they're most spread out, until they're few enough.
+fn groups_of(take members: List<Size>, routes: [Route]) -> List<Group> {
+  proved require every member in members { member < routes.size }
+  claim every group in result { is_bounded(group, routes) }
+  claim every member in old members { is_grouped(result, member) }
+
+  if members.is_empty() { return [] }
+  uppers = Bounds.around(members.map(at => routes[at].upper))
+  lowers = Bounds.around(members.map(at => routes[at].lower))
+  if members.size <= group_size { return [Group { members, uppers, lowers }] }
+
+  lows = coordinates(Route { upper: uppers.low, lower: lowers.low })
+  highs = coordinates(Route { upper: uppers.high, lower: lowers.high })
+  var widest = 0
+  for axis in 1..4 {
+    if highs[axis] - lows[axis] > highs[widest] - lows[widest] { widest = axis }
+  }
+
+  members.sort_by_int(at => coordinates(routes[at])[widest])
+  second_half = members.split_off(members.size / 2)
+  groups_of(members, routes) + groups_of(second_half, routes)
+}
+
+fn coordinates(route: Route) -> [Int; 4] {
+  [route.upper.east, route.upper.north, route.lower.east, route.lower.north]
+}
+
+fn may_pass(route: Route, bounds: Bounds) -> Bool {
+  claim every point: Point {
+    if holds(bounds, point) and passes(route, point) { result }
+  }
+
+  (along, beside) = (bounds.along(route), bounds.beside(route))
+  nearest = max(beside.least, min(0, beside.most))
+  along.most > 0 and along.least < route.length_squared() and route.is_in_reach(nearest)
+}
+
+// The routes whose upper ends this one passes.
+pub fn RouteIndex.passed_by(self, route: Route) -> List<Size> {
+  claim every at in result { at < @routes.size and passes(route, @routes[at].upper) }
+  claim every at, other in @routes {
+    if passes(route, other.upper) { result.has(at) }
+  }
+
+  var found = List<Size>()
+  for group in @groups {
+    if not may_pass(route, group.uppers) { continue }
+    for at in group.members {
+      if route.passes(@routes[at].upper) { found.push(at) }
+    }
+  }
+
+  found
+}

@@ -1,0 +1,103 @@
+#!/usr/bin/env python3
+"""Times a move in fields of 20,000 pipes, typed into the built program, $PROGRAM. The shapes are
+ones in which a pipe is near many junctions or many other pipes. A move has a second, from the key
+that chooses its junction until it's saved. That's counted in processor time, so that a busy machine
+doesn't fail it."""
+import fcntl
+import json
+import math
+import os
+import pty
+import re
+import struct
+import subprocess
+import termios
+
+PIPES = 20_000
+
+
+def junction(name, east, north, downstream):
+    """The ground is level, and the outlets are low enough for every pipe to be approved."""
+    drain = {"pipe": {"downstream": downstream, "acres": 0.01}}
+    return {
+        "name": name,
+        "east": round(east, 1),
+        "north": round(north, 1),
+        "ground": 1000,
+        "drain": {"outlet": {"lowest": -30_000}} if downstream is None else drain,
+    }
+
+
+def star():
+    """Every junction of a grid drains straight to the outlet."""
+    return [(at % 140 * 50 + 50, at // 140 * 50 + 50, 0) for at in range(PIPES)]
+
+
+def herringbone():
+    """A main runs north-east, with mile-long laterals at a narrow angle on both sides."""
+    places, below = [], 0
+    while len(places) < PIPES:
+        step = len(places) * 10 + 30
+        places.append((step, step, below))
+        below = len(places)
+        for angle in (0.3, 1.3):
+            places.append((step + 5280 * math.cos(angle), step + 5280 * math.sin(angle), below))
+    return places[:PIPES]
+
+
+def far_corner():
+    """Rows of short pipes, and one junction that's mistyped a thousand miles away."""
+    rows = [(at % 140 * 50 + 50, at // 140 * 50, at if at % 140 else 0) for at in range(PIPES - 1)]
+    return rows + [(-4_000_000, -4_000_000, 0)]
+
+
+def read_until(keyboard, words):
+    screen = b""
+    while words not in screen:
+        screen += os.read(keyboard, 4096)
+
+
+def processor_seconds(program):
+    with open(f"/proc/{program.pid}/stat") as file:
+        fields = file.read().rsplit(")", 1)[1].split()
+    return (int(fields[11]) + int(fields[12])) / os.sysconf("SC_CLK_TCK")
+
+
+def time_move(shape):
+    folder = shape.__name__
+    junctions = [junction("Ditch", 0, 0, None), junction("Creek", -500, 0, None)]
+    for at, (east, north, below) in enumerate(shape()):
+        junctions.append(junction(f"J{at}", east, north, below and below + 1))
+    rows = [{"diameter": 12, "slope": 0.1, "acres": 500}]
+    os.mkdir(folder)
+    with open(f"{folder}/job.json", "w") as file:
+        json.dump({"capacities": rows, "field": {"junctions": junctions}}, file)
+
+    keyboard, terminal = pty.openpty()
+    fcntl.ioctl(terminal, termios.TIOCSWINSZ, struct.pack("4H", 24, 80, 0, 0))
+    program = subprocess.Popen([os.environ["PROGRAM"], folder], stdin=terminal, stdout=terminal)
+    os.close(terminal)
+    read_until(keyboard, b"saved")
+
+    # Pick up the first pipe of the outline. The last row is Creek.
+    os.write(keyboard, b"\x1b[Bm")
+    read_until(keyboard, b"Moving")
+    started = processor_seconds(program)
+    os.write(keyboard, b"\x1b[F\r")
+    read_until(keyboard, b"saved")
+    seconds = processor_seconds(program) - started
+    os.write(keyboard, b"q")
+    assert program.wait() == 0
+
+    with open(f"{folder}/digging-list.txt") as file:
+        digging_list = file.read()
+    print(f"{folder}: {seconds:.2f} s. {digging_list.splitlines()[1]}")
+    assert re.search(r"\nCreek +J", digging_list) and seconds < 1
+
+
+if not os.path.exists("/proc/self/stat"):
+    with open(os.environ["SKIP_FILE"], "w") as file:
+        file.write("there's no /proc to read processor time from")
+else:
+    for each in (star, herringbone, far_corner):
+        time_move(each)
