@@ -1,7 +1,7 @@
 import ./field { Junction }
 import ./job { Capacity, Job, Rules }
 import ./measures { Acres, Area, Coordinate, Distance, Feet, Height, Percent }
-import ./samples { field_of, job_on, outlet, pipe, troubled_job, two_mains }
+import ./samples { field_of, job_on, job_with_crossing, outlet, pipe, troubled_job, two_mains }
 
 test "the list has the pipe to buy, the trenches and the junctions" {
   expect text(Plan.new(job_on(two_mains()))) == """
@@ -66,6 +66,25 @@ test "each reason not to dig is given, with its numbers" {
     "Wide: the pipe that it feeds, from Narrow, isn't approved.",
   ]
   expect lines_under(list, "PIPE NEEDED") == ["Size Length", "4 in 141.5 ft"]
+}
+
+test "a crossing is listed ahead of the trenches, with the lower pipe and the room above it" {
+  list = text(Plan.new(job_with_crossing()))
+  expect list.cut_text("TRENCHES").0.contains("CROSSINGS")
+  expect lines_under(list, "CROSSINGS")
+    == ["A and B cross at east 200, north 200, where A is lower and the room is 1.50 ft."]
+  expect list.contains("2 of 2 pipes approved")
+}
+
+test "pipes with no room between them collide, and both stay approved" {
+  list = text(Plan.new(job_with_crossing(1.5)))
+  expect lines_under(list, "CROSSINGS") == ["A and B collide at east 200, north 200."]
+  expect list.contains("2 of 2 pipes approved")
+}
+
+test "a pipe that isn't approved crosses nothing" {
+  list = text(Plan.new(job_with_crossing(creek_lowest: 99.5)))
+  expect list.contains("B: it would arrive") and not list.lower_ascii().contains("cross")
 }
 
 data Stake { east: Coordinate, north: Coordinate, ground: Height, onto: u8, acres: Area }

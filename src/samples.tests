@@ -1,7 +1,7 @@
 // Fields that several modules' tests use.
 import ./field { Field, Junction, Outlet, Pipe }
 import ./job { Capacity, Job, Rules }
-import ./measures { Area, Coordinate, Height }
+import ./measures { Area, Coordinate, Feet, Height }
 
 pub fn outlet(name: Str, ground: Height, lowest: Height) -> Junction {
   Junction { name, east: 0, north: 0, ground, drain: :outlet(Outlet { lowest }) }
@@ -81,5 +81,15 @@ pub fn job_with_dip(place: (Coordinate, Coordinate) = (500, 0), ground: Height =
     outlet("Ditch", 100, 90),
     pipe("Dip", place, ground, 0, 1),
     pipe("Top", (1000, 0), 101, 0, 1),
+  ])
+}
+
+// A's pipe to Ditch and B's to Creek make an X. Creek is 2 ft above Ditch, and B 2 ft above A.
+pub fn job_with_crossing(lowered_by: Feet = 0, creek_lowest: Height = 90) -> Job {
+  six_inch_job([
+    outlet("Ditch", 100, 90),
+    Junction { ..outlet("Creek", 102 - lowered_by, creek_lowest), north: 400 },
+    pipe("A", (400, 400), 101, 0, 1),
+    pipe("B", (400, 0), 103 - lowered_by, 1, 1),
   ])
 }

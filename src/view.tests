@@ -320,6 +320,18 @@ test "the README's move mends the sample job" {
   expect shows(screen, "● Slough East 1") and shows(screen, "9 of 9 pipes approved")
 }
 
+test "moving Slough and then Yard to East 1 runs Yard's pipe through West 2's" {
+  var bench = Bench.new(Job.from_saved(sample_job))
+  _ = bench.press(down.repeat(4) + "m" + down.repeat(5) + "\r")
+  expect not bench.list().contains("CROSSINGS")
+
+  _ = bench.press("\x1b[H" + down.repeat(2) + "m")
+  expect shows(bench.press(down.repeat(5)), "If Yard drains to East 1: 9 of 9 pipes approved.")
+  expect shows(bench.press("\r"), "9 of 9 pipes approved")
+  expect bench.list().count(" at east ") == 1
+  expect shows(bench.list(), "Yard and West 2 collide at east 685, north 848.")
+}
+
 test "the table is shown in the order of its rows" {
   var bench = Bench.new(job_on(two_mains()))
   rows = bench.press("t").lines().filter(line => line.contains(`"`))
