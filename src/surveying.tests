@@ -1,5 +1,6 @@
-// Crowded fields are drawn on a grid, where pipes often pass junctions, some at just 10 ft. Their
-// lists are checked as a surveyor would, in floating point, with every pipe against every junction.
+// Crowded fields are drawn on a grid, where pipes often pass junctions at just 10 ft, and cross,
+// touch or overlap each other. Their lists are checked as a surveyor would, in floating point, with
+// every pipe against every junction and every other pipe.
 import random
 import ./digging_list
 import ./field { Junction }
@@ -107,4 +108,70 @@ test "a pipe is refused just where it's short of cover, and the worst junction i
 
 test "so it is in a field of hundreds of pipes" {
   expect 20 < check_cover(large_job(each(1, 2, 3))) < 380
+}
+
+// How far along this line the other's meets it, as a share of its length. They mustn't be parallel.
+fn Line.share_at(self, other: Line) -> F64? {
+  turn = @run(0) * other.run(1) - @run(1) * other.run(0)
+  if turn == 0.0 { return none }
+  (east, north) = (other.upper[0] - @upper[0], other.upper[1] - @upper[1])
+  (east * other.run(1) - north * other.run(0)) / turn
+}
+
+fn nearest_foot(feet: F64) -> Int {
+  (feet * (1.0 + noise)).round().to_int() else panic("it's small")
+}
+
+// The ways in which the list may tell of these two pipes, or none if they don't cross.
+fn wordings(plan: Plan, a: Size, b: Size) -> List<Text>? {
+  (one, other) = (try line_of(plan, a), try line_of(plan, b))
+  (share, other_share) = (try one.share_at(other), try other.share_at(one))
+  if not [share, other_share].all(each => noise < each < 1.0 - noise) { return none }
+
+  place = "east {nearest_foot(one.at(share, 0))}, north {nearest_foot(one.at(share, 1))}"
+  rise = other.at(other_share, 2) - one.at(share, 2)
+  (low, high, room) = if rise > 0.0 {
+    (a, b, rise - one.height)
+  } else {
+    (b, a, -rise - other.height)
+  }
+
+  feet = ((room + noise) * 100.0).floor() / 100.0
+  if feet <= 0.0 {
+    return ["J{a} and J{b} collide at {place}.", "J{b} and J{a} collide at {place}."]
+  }
+
+  [
+    "J{low} and J{high} cross at {place}, where J{low} is lower and the room is {feet.to_fixed(2)} ft.",
+  ]
+}
+
+// Returns how many crossings there are.
+fn check_crossings(take job: Job) -> Int {
+  plan = Plan.new(job)
+  list = digging_list.text(plan)
+  listed = list.lines().filter(line => line.contains(" at east "))
+  var count = 0
+  for a in 0..plan.junctions().size {
+    for b in 0..a {
+      if plan.approved(a) is none or plan.approved(b) is none { continue }
+      expected = wordings(plan, a, b) else continue
+      expect expected.any(line => listed.has(line))
+      count += 1
+    }
+  }
+
+  expect listed.size == count and list.contains("CROSSINGS") == (count > 0)
+  count
+}
+
+test "the list has every crossing of two approved pipes once, and no other" (stakes: Stakes) {
+  _ = check_crossings(crowded_job(stakes))
+
+  // On level ground few pipes are short of cover, so more of them cross.
+  _ = check_crossings(crowded_job(stakes.map(stake => Stake { ..stake, rise: 4 })))
+}
+
+test "so it has in a field of hundreds of pipes" {
+  expect check_crossings(large_job(each(1, 2, 3))) > 20
 }
