@@ -1,9 +1,9 @@
 # Notes
 
 ## Open questions
-- **May pipes cross?** Each is laid with no regard for the others that it passes. In the sample,
-  move Slough and then Yard to East 1. Yard's pipe runs through West 2's, at 1872 ft, and both are
-  approved. The alternative is to warn of a crossing, or to refuse one without some clearance.
+- **Is less than a hundredth of a foot of room a collision?** Here it is. The room is rounded down
+  first, so the list never gives a room of 0.00 ft. A 4-inch pipe with another's bottom 0.34 ft above
+  its own is said to collide, though there's 0.007 ft between them.
 - **Should a pipe be the shallowest, or the smallest that gets out?** Here it's the shallowest,
   whatever that costs, and every pipe below it has to be as large. Give the sample a row for 24
   inches at 0.1% carrying 360 acres, and lower the road ditch's level to 1866.8 ft: the list asks for
@@ -26,7 +26,8 @@
    that it tells me to lay.
 8. Every change, and every undo, reaches both job.json and the digging list.
 9. A save never destroys a job that this window didn't open or write, or a list that has no job.
-10. A warning never changes a size, a depth or an approval.
+10. Every crossing of two approved pipes is on the list, and no other.
+11. A warning never changes a size, a depth or an approval.
 
 ## Other rules
 - Each row of the table says that one size of pipe, at some slope or steeper, carries up to so many
@@ -53,6 +54,11 @@
   it isn't approved, and its size and depths stay as they are. The reason names the junction with the
   worst shortfall, or in a tie the first in job.json, and rounds the shortfall up to a hundredth. If
   the pipe is also too deep or too low for its outlet, that's the reason that's given.
+- Two approved pipes cross if, seen from above, they meet at a single point that's strictly between
+  the ends of both. Both stay approved. The list gives each crossing once, ahead of the trenches and
+  with the least room first. It has both pipes, east and north to the nearest foot (a half goes away
+  from zero), which pipe is lower, and the room from its top to the other's bottom, rounded down to a
+  hundredth. If that's zero or less, it says that they collide, in place of those last two.
 - A pipe that has no size leaves every pipe below it with none.
 - A main is sized and laid for all of its feeders, even those that aren't approved.
 - Lengths are level distances, rounded up to a tenth of a foot, and to a whole foot on the screen.

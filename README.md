@@ -61,7 +61,7 @@ Where the proofs stop:
 - They take your table and your survey as true.
 - A pipe is checked against the ground at its ends, and at the junctions within 10 ft of it. Ground
   that's farther away is still taken as straight, so check its route, above all after a move.
-- A pipe can be approved though it runs into another.
+- Pipes that only touch, or run side by side, aren't reported as crossing.
 - They end at the numbers, and before the text of the list and the screen.
 - They're about work that finishes. That the program never panics isn't proved.
 

@@ -11,6 +11,7 @@ pub fn text(plan: Plan) -> Text {
   sections = [
     "DIGGING LIST\n{words.approval_count(plan)}. {words.acre_balance(plan)}.\n{words.rules(plan.job.rules)}.\n",
     refusals(plan, order),
+    crossings(plan),
     pipe_needed(plan),
     trenches(plan, order),
     stakes(plan, order),
@@ -28,6 +29,24 @@ fn refusals(plan: Plan, order: [Size]) -> Text {
 
   if lines.is_empty() { return "" }
   "DO NOT DIG the pipes from these junctions. They're left out of the totals and the trenches.\n{lines}"
+}
+
+fn crossings(plan: Plan) -> Text {
+  if plan.crossings.is_empty() { return "" }
+  var lines = "CROSSINGS of the pipes from these junctions, with the least room first. Both pipes are approved.\n"
+  for crossing in plan.crossings.sorted_by(each => each.room) {
+    (under, over) = (plan.junctions()[crossing.under].name, plan.junctions()[crossing.over].name)
+    place = "east {crossing.east}, north {crossing.north}"
+    lines.add(
+      if crossing.is_collision() {
+        "{over} and {under} collide at {place}.\n"
+      } else {
+        "{under} and {over} cross at {place}, where {under} is lower and the room is {crossing.room} ft.\n"
+      }
+    )
+  }
+
+  lines
 }
 
 fn pipe_needed(plan: Plan) -> Text {

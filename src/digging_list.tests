@@ -78,7 +78,7 @@ test "a crossing is listed ahead of the trenches, with the lower pipe and the ro
 
 test "pipes with no room between them collide, and both stay approved" {
   list = text(Plan.new(job_with_crossing(1.5)))
-  expect lines_under(list, "CROSSINGS") == ["A and B collide at east 200, north 200."]
+  expect lines_under(list, "CROSSINGS") == ["B and A collide at east 200, north 200."]
   expect list.contains("2 of 2 pipes approved")
 }
 

@@ -1,11 +1,12 @@
 // A job with its flows and trenches worked out, and each pipe approved or not. A Plan can only be
 // made from a whole job, so nothing in it can be out of date.
 import ./cover { Shortfall, Survey, is_covered_in_passing }
+import ./crossings { Crossing, times_found }
 import ./field { Field, Junction, distance }
 import ./flows { sent_to }
 import ./job { Job, Rules }
 import ./measures { Acres, Diameter, Feet }
-import ./routes { Route }
+import ./routes { Route, crosses }
 import ./trench {
   Feeders, Span, Trench, accepts, carries, falls_at_least, is_allowed, is_as_good, is_covered,
 }
@@ -21,12 +22,13 @@ pub type Problem =
   // The pipe that it drains into isn't approved.
   | downstream
 
-// Each list has an item for each junction. An outlet has no trench and no problem.
+// Each list but `crossings` has an item for each junction. An outlet has no trench and no problem.
 pub type Plan {
   pub readonly job: Job,
   pub readonly flows: List<Acres>,
   pub readonly trenches: List<Trench?>,
   pub readonly problems: List<Problem?>,
+  pub readonly crossings: List<Crossing>,
 }
   claim @flows.size == @trenches.size == @problems.size == @job.field.junctions.size
   // Each pipe carries its own acres and those of its feeders.
@@ -44,6 +46,13 @@ pub type Plan {
   }
   claim every at in 0..@problems.size {
     (@problems[at] is none) == can_be_approved(@job, @trenches, @problems, at)
+  }
+  // Each crossing of two approved pipes is there once, and there are no others.
+  claim every each in @crossings { each.under < @problems.size and each.over < @problems.size }
+  claim every a in 0..@problems.size {
+    every b in 0..@problems.size {
+      times_found(@crossings, a, b) == if are_crossed(@job.field, @problems, a, b) { 1 } else { 0 }
+    }
   }
 
 // A pipe falls at the minimum slope or more, keeps its cover, and carries its flow.
@@ -147,6 +156,20 @@ pub spec fn can_be_approved(job: Job, trenches: [Trench?], problems: [Problem?],
     and is_in_reach
     and has_way_out
     and is_covered_in_passing(laid, route, job.field.junctions, job.rules.min_cover)
+}
+
+pub spec fn approved_route(field: Field, problems: [Problem?], at: Int) -> Route? {
+  some(none) = problems.get(at) else return none
+  junction = try field.junctions.get(at)
+  :pipe(pipe) = junction.drain else return none
+  below = try field.junctions.get(pipe.downstream)
+  Route { upper: junction.place(), lower: below.place() }
+}
+
+pub spec fn are_crossed(field: Field, problems: [Problem?], a: Int, b: Int) -> Bool {
+  approved_route(field, problems, a) is some(one)
+    and approved_route(field, problems, b) is some(other)
+    and crosses(one, other)
 }
 
 fn span_between(upper: Junction, lower: Junction) -> Span {
@@ -286,13 +309,23 @@ fn find_problems(job: Job, trenches: [Trench?]) -> List<Problem?> {
   problems
 }
 
+// An outlet, or a pipe that won't be dug, gets a route with no length, which crosses nothing.
+fn routes_to_dig(field: Field, problems: [Problem?]) -> List<Route> {
+  List.filled_by(field.junctions.size, at => {
+    junction = field.junctions[at]
+    end = if junction.drain is :pipe(pipe) and problems[at] is none { pipe.downstream } else { at }
+    Route { upper: junction.place(), lower: field.junctions[end].place() }
+  })
+}
+
 pub fn Plan.new(take job: Job) -> Plan {
   claim result.job == old job
 
   acres = flows.of(job.field)
   trenches = lay_pipes(job, acres)
   problems = find_problems(job, trenches)
-  Plan { job, flows: acres, trenches, problems }
+  found = crossings.among(routes_to_dig(job.field, problems), trenches)
+  Plan { job, flows: acres, trenches, problems, crossings: found }
 }
 
 pub fn Plan.junctions(self) -> [Junction] { @job.field.junctions }

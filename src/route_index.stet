@@ -1,6 +1,6 @@
 // Routes in groups that lie close together, so that a search can rule out a group at a time, and a
 // large field needn't try every pipe against every other.
-import ./routes { Point, Route, passes }
+import ./routes { Point, Route, crosses, passes }
 
 const group_size = 100
 
@@ -64,13 +64,13 @@ spec fn is_bounded(group: Group, routes: [Route]) -> Bool {
   }
 }
 
-spec fn is_grouped(groups: [Group], member: Int) -> Bool {
-  any group in groups { group.members.has(member) }
+spec fn times_grouped(groups: [Group], member: Int) -> Int {
+  groups.sum(group => group.members.count(each => each == member))
 }
 
 pub type RouteIndex { pub readonly routes: List<Route>, groups: List<Group> }
   claim every group in @groups { is_bounded(group, @routes) }
-  claim every at in 0..@routes.size { is_grouped(@groups, at) }
+  claim every at in 0..@routes.size { times_grouped(@groups, at) == 1 }
 
 pub fn RouteIndex.new(take routes: List<Route>) -> RouteIndex {
   claim result.routes == old routes
@@ -83,7 +83,9 @@ pub fn RouteIndex.new(take routes: List<Route>) -> RouteIndex {
 fn groups_of(take members: List<Size>, routes: [Route]) -> List<Group> {
   proved require every member in members { member < routes.size }
   claim every group in result { is_bounded(group, routes) }
-  claim every member in old members { is_grouped(result, member) }
+  claim every at in 0..routes.size {
+    times_grouped(result, at) == (old members).count(each => each == at)
+  }
 
   if members.is_empty() { return [] }
   uppers = Bounds.around(members.map(at => routes[at].upper))
@@ -128,6 +130,42 @@ pub fn RouteIndex.passed_by(self, route: Route) -> List<Size> {
     if not may_pass(route, group.uppers) { continue }
     for at in group.members {
       if route.passes(@routes[at].upper) { found.push(at) }
+    }
+  }
+
+  found
+}
+
+fn may_cross(route: Route, group: Group) -> Bool {
+  claim every other: Route {
+    if holds(group.uppers, other.upper)
+        and holds(group.lowers, other.lower)
+        and crosses(route, other) {
+      result
+    }
+  }
+
+  (uppers, lowers) = (group.uppers.beside(route), group.lowers.beside(route))
+  if not ((uppers.least < 0 < lowers.most) or (lowers.least < 0 < uppers.most)) { return false }
+
+  // Nor can they cross it if they're wholly beyond one of its ends.
+  (upper_ends, lower_ends) = (group.uppers.along(route), group.lowers.along(route))
+  max(upper_ends.most, lower_ends.most) > 0
+    and min(upper_ends.least, lower_ends.least) < route.length_squared()
+}
+
+// The routes that this one crosses.
+pub fn RouteIndex.crossed_by(self, route: Route) -> List<Size> {
+  claim every at in result { at < @routes.size }
+  claim every at, other in @routes {
+    result.count(each => each == at) == if crosses(route, other) { 1 } else { 0 }
+  }
+
+  var found = List<Size>()
+  for group in @groups {
+    if not may_cross(route, group) { continue }
+    for at in group.members {
+      if route.crosses(@routes[at]) { found.push(at) }
     }
   }
 

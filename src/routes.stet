@@ -38,3 +38,39 @@ pub fn Route.passes(self, point: Point) -> Bool {
 pub fn Route.is_in_reach(self, beside: Int) -> Bool {
   i128(beside) * beside <= i128(@length_squared()) * reach * reach
 }
+
+// The other route's ends are on opposite sides of this one's line, and neither is on it.
+pub spec fn divides(route: Route, other: Route) -> Bool {
+  route.beside(other.upper) < 0 < route.beside(other.lower)
+    or route.beside(other.lower) < 0 < route.beside(other.upper)
+}
+
+// They meet at a single point, which is strictly between the ends of both.
+pub spec fn crosses(a: Route, b: Route) -> Bool { divides(a, b) and divides(b, a) }
+
+pub fn Route.crosses(self, other: Route) -> Bool {
+  claim result == crosses(self, other)
+
+  @beside(other.upper).sign() * @beside(other.lower).sign() < 0
+    and other.beside(@upper).sign() * other.beside(@lower).sign() < 0
+}
+
+// How far down this route the other crosses it, as a part and a whole. The whole is the same from
+// either route.
+pub fn Route.share_to(self, other: Route) -> (Int, Int) {
+  (before, after) = (other.beside(@upper).abs(), other.beside(@lower).abs())
+  (before, before + after)
+}
+
+// East and north at `part` of the `whole` way down the route. A half goes away from zero.
+pub fn Route.nearest_foot_at(self, part: Int, whole: Int) -> (Int, Int) {
+  (
+    feet_between(@upper.east, @lower.east, part, whole),
+    feet_between(@upper.north, @lower.north, part, whole),
+  )
+}
+
+fn feet_between(from: Tenths, to: Tenths, part: Int, whole: Int) -> Int {
+  scaled = i128(from) * (whole - part) + i128(to) * part
+  Int(scaled.div_round(i128(whole) * 10, :half_up) else panic("routes that cross aren't parallel"))
+}

@@ -159,11 +159,14 @@ pub fn Trench.slope(self, length: Length) -> Percent? {
   Percent.units((@upper - @lower).units * slope_scale / length.units)
 }
 
-// The height of the pipe's top at `part` of the `whole` way from its upper end. So that it's exact,
-// it's in hundredths of an inch, times `whole`.
-pub fn Trench.top_at(self, part: Int, whole: Int) -> i128 {
+// The height of the pipe's bottom at `part` of the `whole` way from its upper end. So that it's
+// exact, it's in hundredths of an inch, times `whole`.
+pub fn Trench.bottom_at(self, part: Int, whole: Int) -> i128 {
   (i128(@upper.units) * (whole - part) + i128(@lower.units) * part) * 12
-    + i128(whole) * @diameter * 100
+}
+
+pub fn Trench.top_at(self, part: Int, whole: Int) -> i128 {
+  @bottom_at(part, whole) + i128(whole) * @diameter * 100
 }
 
 // How far to dig at the upper end and at the lower.

@@ -45,6 +45,12 @@ def herringbone():
     return places[:PIPES]
 
 
+def lattice():
+    """Rows of short pipes, with 200 long ones that run across them to the outlet."""
+    rows = [(at % 140 * 50 + 50, at // 140 * 50, at if at % 140 else 0) for at in range(PIPES - 200)]
+    return rows + [(at * 35 + 75, 7500, 0) for at in range(200)]
+
+
 def far_corner():
     """Rows of short pipes, and one junction that's mistyped a thousand miles away."""
     rows = [(at % 140 * 50 + 50, at // 140 * 50, at if at % 140 else 0) for at in range(PIPES - 1)]
@@ -91,7 +97,8 @@ def time_move(shape):
 
     with open(f"{folder}/digging-list.txt") as file:
         digging_list = file.read()
-    print(f"{folder}: {seconds:.2f} s. {digging_list.splitlines()[1]}")
+    print(f"{folder}: {seconds:.2f} s, {digging_list.count(' at east '):,} crossings")
+    assert "20,000 of 20,000 pipes approved" in digging_list
     assert re.search(r"\nCreek +J", digging_list) and seconds < 1
 
 
@@ -99,5 +106,5 @@ if not os.path.exists("/proc/self/stat"):
     with open(os.environ["SKIP_FILE"], "w") as file:
         file.write("there's no /proc to read processor time from")
 else:
-    for each in (star, herringbone, far_corner):
+    for each in (star, herringbone, lattice, far_corner):
         time_move(each)
