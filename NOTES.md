@@ -59,6 +59,8 @@
   with the least room first. It has both pipes, east and north to the nearest foot (a half goes away
   from zero), which pipe is lower, and the room from its top to the other's bottom, rounded down to a
   hundredth. If that's zero or less, it says that they collide, in place of those last two.
+- The outline's page and a move's preview say how many crossings the job has, if it has any. Of the
+  selected pipe's, they name the one with the least room, so a collision first, and count the rest.
 - A pipe that has no size leaves every pipe below it with none.
 - A main is sized and laid for all of its feeders, even those that aren't approved.
 - Lengths are level distances, rounded up to a tenth of a foot, and to a whole foot on the screen.

@@ -356,6 +356,10 @@ pub fn Plan.first_problem_below(self, junction: Size) -> Size? {
   at
 }
 
+pub fn Plan.crossings_of(self, at: Size) -> List<Crossing> {
+  @crossings.filter(each => each.under == at or each.over == at)
+}
+
 pub fn Plan.acres_at_outlets(self) -> Acres {
   claim result.units == @job.field.junctions.sum(junction => junction.acres().units)
 

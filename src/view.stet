@@ -64,6 +64,7 @@ fn drains_page(edit app: App) {
   if app.selected() is some(at) {
     selected_run(app.plan.value, app.outline.value, at)
     verdict(app.plan.value, at)
+    crossing_warning(app.plan.value, at)
     if ui.is_pressed(:char('m'), help: "move") { app.start_move() }
     if ui.is_pressed(:char('a'), help: "add") { app.open_form(:new_pipe(at)) }
     if ui.is_pressed(:char('e'), help: "edit") or ui.is_pressed(:enter) {
@@ -83,10 +84,8 @@ fn move_preview(app: App, move: Move) {
   style = Style { color: :cyan, bold: true }
   :allowed(preview) = move.outcome else {
     selected_run(app.plan.value, app.outline.value, move.top)
-    return ui.text(
-      "Moving {name}: use ↑ and ↓ to choose a junction outside its branch.",
-      style: style,
-    )
+    ui.text("Moving {name}: use ↑ and ↓ to choose a junction outside its branch.", style: style)
+    return crossing_warning(app.plan.value, move.top)
   }
 
   plan = preview.plan.value
@@ -97,6 +96,7 @@ fn move_preview(app: App, move: Move) {
     style: style,
   )
   verdict(plan, preview.moved)
+  crossing_warning(plan, preview.moved)
 }
 
 fn removal_dialog(edit app: App) {
@@ -182,6 +182,34 @@ fn verdict(plan: Plan, at: Size) {
   if junction.drain is :outlet(outlet) {
     ui.text(
       "{junction.name} is an outlet. Ground {junction.ground} ft, no pipe below {outlet.lowest} ft."
+    )
+  }
+}
+
+// How many crossings the job has, and the one in which the selected pipe has the least room.
+fn crossing_warning(plan: Plan, at: Size) {
+  if plan.crossings.is_empty() { return }
+  count = "The job has {plan.crossings.size.with_noun("crossing", "crossings")}."
+  own = plan.crossings_of(at)
+  tightest =
+    own.min_by(each => each.room) else return ui.text(count, style: Style { color: :yellow })
+
+  (side, other) = if tightest.under == at {
+    ("under", tightest.over)
+  } else {
+    ("over", tightest.under)
+  }
+
+  (name, other_name) = (plan.junctions()[at].name, plan.junctions()[other].name)
+  more = if own.size > 1 { " It crosses {(own.size - 1).with_commas()} more." } else { "" }
+  if tightest.is_collision() {
+    ui.text("{count} {name}'s pipe collides with {other_name}'s.{more}", style: Style {
+      color: :red,
+    })
+  } else {
+    ui.text(
+      "{count} {name}'s pipe crosses {side} {other_name}'s, with {tightest.room} ft of room.{more}",
+      style: Style { color: :yellow },
     )
   }
 }

@@ -4,7 +4,9 @@ import ./digging_list
 import ./field { Field, Junction, Name, Outlet }
 import ./job { Capacity, Job, Rules }
 import ./measures { Area, Coordinate, Height }
-import ./samples { field_of, job_on, job_with_dip, outlet, pipe, troubled_job, two_mains }
+import ./samples {
+  field_of, job_on, job_with_crossing, job_with_dip, outlet, pipe, troubled_job, two_mains,
+}
 
 const down = "\x1b[B"
 const left = "\x1b[D"
@@ -322,12 +324,16 @@ test "the README's move mends the sample job" {
 
 test "moving Slough and then Yard to East 1 runs Yard's pipe through West 2's" {
   var bench = Bench.new(Job.from_saved(sample_job))
-  _ = bench.press(down.repeat(4) + "m" + down.repeat(5) + "\r")
+  expect not shows(bench.press(down.repeat(4) + "m" + down.repeat(5) + "\r"), "cross")
   expect not bench.list().contains("CROSSINGS")
 
   _ = bench.press("\x1b[H" + down.repeat(2) + "m")
-  expect shows(bench.press(down.repeat(5)), "If Yard drains to East 1: 9 of 9 pipes approved.")
-  expect shows(bench.press("\r"), "9 of 9 pipes approved")
+  warning = "The job has 1 crossing. Yard's pipe collides with West 2's."
+  preview = bench.press(down.repeat(5))
+  expect shows(preview, "If Yard drains to East 1: 9 of 9 pipes approved.")
+    and shows(preview, warning)
+  moved = bench.press("\r")
+  expect shows(moved, "9 of 9 pipes approved") and shows(moved, warning)
   expect bench.list().count(" at east ") == 1
   expect shows(bench.list(), "Yard and West 2 collide at east 685, north 848.")
 }
@@ -455,7 +461,7 @@ test "a pipe that runs over a dip is refused, until it's moved to drain there" {
   expect shows(bench.list(), "6 in 500.0 ft")
 
   expect shows(bench.press("m" + down + "\r"), "2 of 2 pipes approved")
-  expect shows(bench.list(), "6 in 1,000.0 ft")
+  expect shows(bench.list(), "6 in 1,000.0 ft") and not shows(bench.list(), "CROSSINGS")
   expect shows(bench.press("u"), refusal)
 }
 
@@ -479,4 +485,31 @@ test "what feeds a pipe that's short of cover isn't approved either" {
 
   expect shows(bench.press("\x1b[H" + down + "d"), "Delete Dip?")
   expect shows(bench.press("y"), "2 of 2 pipes approved") and shows(bench.list(), "6 in 1,400.0 ft")
+}
+
+test "the screen counts the crossings, and tells of the selected pipe's" {
+  var bench = Bench.new(job_with_crossing())
+  screen = bench.press("")
+  expect shows(screen, "The job has 1 crossing.") and not shows(screen, "'s pipe")
+  expect shows(bench.press(down), "A's pipe crosses under B's, with 1.50 ft of room.")
+  expect shows(bench.press(down + down), "B's pipe crosses over A's, with 1.50 ft of room.")
+}
+
+test "a preview that takes the last crossing away says nothing of crossings" {
+  var bench = Bench.new(job_with_crossing())
+  expect shows(bench.press(down + "m"), "The job has 1 crossing. A's pipe crosses under B's")
+  expect not shows(bench.press(down), "cross")
+  expect shows(bench.press(escape), "The job has 1 crossing.")
+}
+
+// C's pipe runs beside B's and lower, so that it meets A's.
+test "a collision is told first, on the screen and on the list" {
+  var job = job_with_crossing()
+  job.field.add(pipe("C", (200, 0), 100.5, 1, 1))
+  var bench = Bench.new(job)
+  expect shows(
+    bench.press(down),
+    "The job has 2 crossings. A's pipe collides with C's. It crosses 1 more.",
+  )
+  expect bench.list().cut_text("A and B cross at").0.contains("collide at east 133, north 133.")
 }
