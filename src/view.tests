@@ -373,6 +373,14 @@ test "d deletes the selected row of the table, and no other" {
   expect bench.app.plan.job == expected
 }
 
+test "d straight after a deletes the new row" {
+  var bench = Bench.new(Job.from_saved(sample_job))
+  _ = bench.press("ta12\r1\r180\r")
+  expect bench.app.plan.job.capacities.size == 16
+  _ = bench.press("d")
+  expect bench.app.plan.job == Job.from_saved(sample_job)
+}
+
 test "the table can be emptied from its last row, and then e and d do nothing" {
   var bench = Bench.new(job_on(two_mains()))
   expect shows(bench.press("t\x1b[Fddddddde\r"), "0 of 5 pipes approved")
