@@ -57,12 +57,14 @@ fn Model.passes(self, from: Str, through: Str) -> Bool {
   from == through or (@sites[from].drains_to is some(next) and @passes(next, through))
 }
 
-fn Model.put_row(edit self, take row: List<F64>, replacing: Size?) {
+// Returns false if the row is refused.
+fn Model.put_row(edit self, take row: List<F64>, replacing: Size?) -> Bool {
   var others = @rows
   if replacing is some(at) { _ = others.remove(at) }
-  if others.any(other => other[..2] == row[..2]) { return }
+  if others.any(other => other[..2] == row[..2]) { return false }
   others.push(row)
   @rows = others.sorted_by(each => (each[0], each[1]))
+  true
 }
 
 type Desk { app: App, session: ui.Session }
@@ -140,20 +142,26 @@ fn work_on_drains(step: Step, new_name: Str, edit desk: Desk, edit model: Model)
   }
 }
 
+// The next key acts on the highlighted row, so that has to be the one that was just entered.
+fn Desk.expect_highlight(edit self, row: [F64]) {
+  expect @press("").words().list().join(" ")
+    == "{row[0]}\" {row[1].to_fixed(3)}% {row[2].to_fixed(2)} acres"
+}
+
 fn work_on_table(step: Step, edit desk: Desk, edit model: Model) {
   match step {
     :add_row(diameter, acres) => {
       row: List<F64> = [F64(diameter), 0.4, F64(acres)]
       _ = desk.press("a")
       desk.fill(none, row)
-      model.put_row(row, none)
+      if model.put_row(row, none) { desk.expect_highlight(row) }
     }
     _ if model.rows.is_empty() => {}
     :correct_row(at, diameter, acres) => {
       row: List<F64> = [F64(diameter), 0.1, F64(acres)]
       _ = desk.press(home + down.repeat(at % model.rows.size) + "e")
       desk.fill(none, row)
-      model.put_row(row, at % model.rows.size)
+      if model.put_row(row, at % model.rows.size) { desk.expect_highlight(row) }
     }
     :delete_row(at) => {
       _ = desk.press(home + down.repeat(at % model.rows.size) + "d")
