@@ -10,9 +10,6 @@
   1,256 ft of 24-inch pipe, where 12-inch is approved without that row. A larger pipe needs a deeper
   trench, so such a row can also make an approved run miss its outlet by a foot. The alternative is
   to search the whole tree for the smallest pipes that reach the outlet.
-- **Should `d` ask before it deletes a row of the table?** It doesn't, and the cursor stays where it
-  was when a row is added or sorts elsewhere. So `d` straight after `a` deletes the highlighted row,
-  and not the new one. Undo brings it back.
 
 ## Rules that must always hold
 1. Every approved pipe falls toward its outlet at no less than the minimum slope, and water never
@@ -73,6 +70,8 @@
   which name or row is repeated, and leaves the folder as it is.
 - In the outline, the feeder with the most acres carries on the main, and the others are indented.
   The side view follows that feeder upstream from the selected junction.
+- After a row of the table is added or changed, the highlight goes to it. `d` deletes the highlighted
+  row without asking.
 - Undo goes back one change at a time, as far as the job was when it was opened. A form that's sent
   as it opened isn't a change, and nor is connecting a branch where it already drains.
 - A crash or a failed save can leave the folder with no digging list, but never with the list of an

@@ -146,6 +146,10 @@ pub fn App.send_form(edit self) {
     return
   }
 
+  if form.table_row() is some(row) {
+    @table_cursor = job.capacities.find(row) else panic("the form put it there")
+  }
+
   selected = if form.subject is :new_outlet | :new_pipe(_) {
     job.field.junctions.size - 1
   } else {

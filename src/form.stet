@@ -131,6 +131,15 @@ fn put_capacity(edit rows: List<Capacity>, row: Capacity, replacing: Size?) {
   rows.sort_by(each => (each.diameter, each.slope))
 }
 
+// The row of the pipe table that has been typed, if this is a form for one and can be used.
+pub fn Form.table_row(self) -> Capacity? {
+  if @subject is :new_capacity | :capacity(_) {
+    @capacity() catch _ { none }
+  } else {
+    none
+  }
+}
+
 fn Form.capacity(self) -> Capacity {
   inches = @typed(:diameter).to_int() else fail complaint(:diameter)
   diameter = Diameter.of(inches) else fail complaint(:diameter)
