@@ -142,6 +142,16 @@ test "a bad entry keeps the form open, and Esc changes nothing" {
   expect bench.app.plan.job == job_on(two_mains())
 }
 
+test "a form's hint says what Enter will do" {
+  var bench = Bench.new(Job.from_saved(sample_job))
+  expect shows(bench.press("r"), "Enter done ↑↓")
+  expect shows(bench.press(clear), "Enter next ↑↓")
+  _ = bench.press(escape)
+  expect shows(bench.press("o"), "Enter next ↑↓")
+  expect shows(bench.press("Dugout\r5\r6\r100\r"), "Enter next ↑↓")
+  expect shows(bench.press("94"), "Enter done ↑↓")
+}
+
 test "a new rule lays every pipe again" {
   var bench = Bench.new(job_on(two_mains()))
   expect shows(
