@@ -152,6 +152,42 @@ test "a form's hint says what Enter will do" {
   expect shows(bench.press("94"), "Enter done ↑↓")
 }
 
+// Each entry is left as it opened, or typed over with one of these. Some are a name that's taken,
+// or a size and slope that the table has.
+const answers = ["4", "0.1", "7", "7", "Ditch", ""]
+
+fn check_hints(opening: Str, choices: [u8?]) {
+  var bench = Bench.new(job_on(two_mains()))
+  var screen = bench.press(opening)
+  for choice in choices {
+    if choice is some(at) { screen = bench.press(clear + answers[at % answers.size]) }
+
+    // This tries Enter on a copy, so that the form can still be typed into.
+    var trial = copy bench.app
+    trial.send_form()
+    closes = trial.mode is :browsing
+    expect shows(screen, "Enter done ↑↓") == closes and shows(screen, "Enter next ↑↓") != closes
+    screen = bench.press(down)
+  }
+
+  says_done = shows(screen, "Enter done ↑↓")
+  expect shows(bench.press("\r"), "Esc cancel") != says_done
+}
+
+const form_keys = ["o", "a", "e", "\x1b[Fe", "r", "ta", "te"]
+
+test "in any form, the hint says done just when Enter would close it" (
+  form: u8,
+  choices: List<u8?>,
+) {
+  check_hints(form_keys[form % form_keys.size], choices.first_items(10))
+}
+
+test "so it does when every entry is good, but the name or the row is taken" {
+  check_hints("o", [4, 2, 2, 2, 2, 2])
+  check_hints("ta", [0, 1, 2, 2])
+}
+
 test "a new rule lays every pipe again" {
   var bench = Bench.new(job_on(two_mains()))
   expect shows(
