@@ -72,6 +72,8 @@
   The side view follows that feeder upstream from the selected junction.
 - After a row of the table is added or changed, the highlight goes to it. `d` deletes the highlighted
   row without asking.
+- A form's hint says "Enter done" when Enter would close it. Otherwise it says "Enter next", and
+  Enter goes to the first entry that can't be used.
 - Undo goes back one change at a time, as far as the job was when it was opened. A form that's sent
   as it opened isn't a change, and nor is connecting a branch where it already drains.
 - A crash or a failed save can leave the folder with no digging list, but never with the list of an

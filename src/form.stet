@@ -118,6 +118,13 @@ pub fn Form.apply(self, edit job: Job) {
   }
 }
 
+// Whether `apply` would succeed. This tries it on a copy, so that the two can't differ.
+pub fn Form.can_apply(self, job: Job) -> Bool {
+  var trial = copy job
+  @apply(edit trial) catch _ { return false }
+  true
+}
+
 fn put_capacity(edit rows: List<Capacity>, row: Capacity, replacing: Size?) {
   claim if has_no_twins(old rows) { has_no_twins(rows) }
 

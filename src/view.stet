@@ -125,7 +125,9 @@ fn form_dialog(edit app: App) {
     }
 
     if ui.is_pressed(:escape) { app.mode = :browsing }
-    ui.label("Enter next or done   ↑↓ move   Ctrl-U clear   Esc cancel", style: Style { dim: true })
+    is_done = app.mode is :filling(typed) and typed.can_apply(app.plan.job)
+    enter = if is_done { "done" } else { "next" }
+    ui.label("Enter {enter}   ↑↓ move   Ctrl-U clear   Esc cancel", style: Style { dim: true })
   })
 }
 
