@@ -9,7 +9,7 @@ import ./words
 pub fn text(plan: Plan) -> Text {
   order = Outline.new(plan).rows.map(row => row.junction)
   sections = [
-    "DIGGING LIST\n{words.approval_count(plan)}. {words.acre_balance(plan)}.\n{words.rules(plan.job.rules)}.\n",
+    heading(plan),
     refusals(plan, order),
     crossings(plan),
     pipe_needed(plan),
@@ -17,6 +17,14 @@ pub fn text(plan: Plan) -> Text {
     stakes(plan, order),
   ]
   sections.filter(section => not section.is_empty()).join("\n")
+}
+
+fn heading(plan: Plan) -> Text {
+  var lines = "DIGGING LIST\n"
+  if words.table_warning(plan) is some(warning) { lines.add("{warning}\n") }
+  lines.add("{words.approval_count(plan)}. {words.acre_balance(plan)}.\n")
+  lines.add("{words.rules(plan.job.rules)}.\n")
+  lines
 }
 
 fn refusals(plan: Plan, order: [Size]) -> Text {

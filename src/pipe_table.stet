@@ -1,5 +1,6 @@
 // The page on which the contractor keeps his table of pipe capacities.
 import extra/term_ui as ui
+import extra/tui { Style }
 import ./app { App }
 import ./words
 
@@ -16,6 +17,9 @@ pub fn show(edit app: App) {
       "Your table of pipe capacities. Only these sizes are used, and nothing is guessed between rows, so enter each size at several slopes."
     )
     ui.text("{words.rules(app.plan.job.rules)}.")
+    if words.table_warning(app.plan.value) is some(warning) {
+      ui.text(warning, style: Style { color: :yellow })
+    }
   })
 
   app.table_cursor = ui.table_list("table", columns, rows.size, app.table_cursor, (at, column) => {

@@ -2,6 +2,7 @@
 // made from a whole job, so nothing in it can be out of date.
 import ./cover { Shortfall, Survey, is_covered_in_passing }
 import ./crossings { Crossing, times_found }
+import ./disagreements { Disagreement }
 import ./field { Field, Junction, distance }
 import ./flows { sent_to }
 import ./job { Job, Rules }
@@ -29,6 +30,7 @@ pub type Plan {
   pub readonly trenches: List<Trench?>,
   pub readonly problems: List<Problem?>,
   pub readonly crossings: List<Crossing>,
+  pub readonly disagreement: Disagreement?,
 }
   claim @flows.size == @trenches.size == @problems.size == @job.field.junctions.size
   // Each pipe carries its own acres and those of its feeders.
@@ -54,6 +56,7 @@ pub type Plan {
       times_found(@crossings, a, b) == if are_crossed(@job.field, @problems, a, b) { 1 } else { 0 }
     }
   }
+  claim @disagreement == disagreements.worst(@job.capacities)
 
 // A pipe falls at the minimum slope or more, keeps its cover, and carries its flow.
 pub spec fn is_well_laid(job: Job, flows: [Acres], trenches: [Trench?], at: Int) -> Bool {
@@ -325,7 +328,8 @@ pub fn Plan.new(take job: Job) -> Plan {
   trenches = lay_pipes(job, acres)
   problems = find_problems(job, trenches)
   found = crossings.among(routes_to_dig(job.field, problems), trenches)
-  Plan { job, flows: acres, trenches, problems, crossings: found }
+  disagreement = disagreements.worst(job.capacities)
+  Plan { job, flows: acres, trenches, problems, crossings: found, disagreement }
 }
 
 pub fn Plan.junctions(self) -> [Junction] { @job.field.junctions }

@@ -52,6 +52,10 @@ fn drains_page(edit app: App) {
     app.go_to_row(drain_list.show(app.plan.value, app.outline.value, app.cursor))
   }
 
+  if app.plan.disagreement is not none {
+    ui.text("The table needs checking: two of its rows disagree.", style: Style { color: :yellow })
+  }
+
   if ui.is_pressed(:left) { app.fold() }
   if ui.is_pressed(:right) { app.unfold() }
   if app.mode is :moving(move) {

@@ -384,6 +384,19 @@ test "moving Slough and then Yard to East 1 runs Yard's pipe through West 2's" {
   expect shows(bench.list(), "Yard and West 2 collide at east 685, north 848.")
 }
 
+test "a mistyped row is still used, but both pages and the list warn of it until it's undone" {
+  var bench = Bench.new(Job.from_saved(sample_job))
+  expect not shows(bench.press("") + bench.press("t") + bench.list(), "checking")
+
+  warning = "The table needs checking: 4 inches at 0.11% carries 300 acres, but 4 inches at 0.2% carries 4 acres."
+  expect as_one_line(bench.press("a4\r0.11\r300\r")).contains(warning)
+  expect bench.list().starts_with("DIGGING LIST\n{warning}\n")
+  screen = bench.press("t")
+  expect shows(screen, "The table needs checking") and shows(screen, "9 of 9 pipes approved")
+
+  expect not shows(bench.press("u") + bench.press("t") + bench.list(), "checking")
+}
+
 test "the table is shown in the order of its rows" {
   var bench = Bench.new(job_on(two_mains()))
   rows = bench.press("t").lines().filter(line => line.contains(`"`))

@@ -1,10 +1,14 @@
 // How a plan is put into words, on the screen and on paper.
-import ./job { Rules }
+import ./job { Capacity, Rules }
 import ./measures { Acres, Distance }
 import ./plan { Plan }
 import ./totals
 
 pub fn acres(amount: Acres) -> Text { amount.text().without_trailing_zeros().with_commas() }
+
+fn acres_with_noun(amount: Acres) -> Text {
+  "{acres(amount)} {if amount == 1 { "acre" } else { "acres" }}"
+}
 
 // Pipe is bought by the foot, so this rounds up.
 pub fn whole_feet(length: Distance) -> Text { length.units.ceil_div(10).with_commas() }
@@ -40,6 +44,16 @@ pub fn acre_balance(plan: Plan) -> Text {
 pub fn rules(given: Rules) -> Text {
   reach = if given.max_depth is some(depth) { ", deepest trench {depth} ft" } else { "" }
   "Minimum slope {given.min_slope}%, minimum cover {given.min_cover} ft{reach}"
+}
+
+// Names the two rows that disagree most, or returns none if none do.
+pub fn table_warning(plan: Plan) -> Text? {
+  pair = try plan.disagreement
+  "The table needs checking: {table_row(pair.smaller)} carries {acres_with_noun(pair.smaller.acres)}, but {table_row(pair.larger)} carries {acres_with_noun(pair.larger.acres)}."
+}
+
+fn table_row(row: Capacity) -> Text {
+  "{row.diameter.with_noun("inch", "inches")} at {row.slope.text().without_trailing_zeros()}%"
 }
 
 pub fn pipe_needed(plan: Plan) -> Text {
