@@ -23,6 +23,10 @@ fn heading(plan: Plan) -> Text {
   var lines = "DIGGING LIST\n"
   if words.table_warning(plan) is some(warning) { lines.add("{warning}\n") }
   lines.add("{words.approval_count(plan)}. {words.acre_balance(plan)}.\n")
+  if plan.problems.any(problem => problem is not none) {
+    lines.add("The approved pipes drain {words.acres_with_noun(totals.approved_acres(plan))}.\n")
+  }
+
   lines.add("{words.rules(plan.job.rules)}.\n")
   lines
 }

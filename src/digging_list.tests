@@ -53,6 +53,7 @@ test "each reason not to dig is given, with its numbers" {
   list = text(Plan.new(troubled_job()))
   expect lines_under(list, "DIGGING LIST") == [
     "1 of 9 pipes approved. 127 acres drained, 127 at outlets.",
+    "The approved pipes drain 1 acre.",
     "Minimum slope 0.100%, minimum cover 2.50 ft, deepest trench 7.00 ft.",
   ]
   expect lines_under(list, "DO NOT DIG the pipes from these junctions.").sorted() == [
@@ -209,6 +210,12 @@ fn check_list(job: Job) {
 
   expect staked.size == junctions.size
   expect list.contains("\n{lines.size} of {lines.size + refused.size} pipes approved.")
+
+  own_acres =
+    junctions.sum(junction => if lines.has(junction.name) { Acres(junction.acres()) } else { 0 })
+  expect list.contains("The approved pipes drain") == not refused.is_empty()
+  expect refused.is_empty()
+    or list.contains("The approved pipes drain {words.acres(own_acres)} acre")
 
   var laid = Map<Int, F64>()
   for _, line in lines { laid.get_or_insert(line.size, 0.0) += line.length }

@@ -1,5 +1,5 @@
-// How much pipe of each size the approved trenches need.
-import ./measures { Diameter, Distance }
+// How much pipe of each size the approved trenches need, and the acres that they drain.
+import ./measures { Acres, Diameter, Distance }
 import ./plan { Plan }
 import ./field { distance }
 
@@ -47,4 +47,13 @@ pub fn smallest_first(plan: Plan) -> List<(Diameter, Distance)> {
   }
 
   by_size(plan).map((diameter, length) => (diameter, length)).sorted_by(total => total.0)
+}
+
+pub fn approved_acres(plan: Plan) -> Acres {
+  var total: Acres = 0
+  for at, junction in plan.junctions() {
+    if plan.approved(at) is not none { total += junction.acres() }
+  }
+
+  total
 }

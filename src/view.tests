@@ -387,6 +387,7 @@ test "moving Slough and then Yard to East 1 runs Yard's pipe through West 2's" {
 test "a mistyped row is still used, but both pages and the list warn of it until it's undone" {
   var bench = Bench.new(Job.from_saved(sample_job))
   expect not shows(bench.press("") + bench.press("t") + bench.list(), "checking")
+  expect shows(bench.list(), "The approved pipes drain 28 acres.")
 
   warning = "The table needs checking: 4 inches at 0.11% carries 300 acres, but 4 inches at 0.2% carries 4 acres."
   expect as_one_line(bench.press("a4\r0.11\r300\r")).contains(warning)
@@ -526,6 +527,7 @@ test "a pipe that runs over a dip is refused, until it's moved to drain there" {
   expect shows(bench.press(down), refusal)
   expect shows(bench.list(), "Top: it would be 3.50 ft short of cover at Dip.")
   expect shows(bench.list(), "6 in 500.0 ft")
+    and shows(bench.list(), "approved pipes drain 1 acre.")
 
   expect shows(bench.press("m" + down + "\r"), "2 of 2 pipes approved")
   expect shows(bench.list(), "6 in 1,000.0 ft") and not shows(bench.list(), "CROSSINGS")

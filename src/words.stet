@@ -6,7 +6,7 @@ import ./totals
 
 pub fn acres(amount: Acres) -> Text { amount.text().without_trailing_zeros().with_commas() }
 
-fn acres_with_noun(amount: Acres) -> Text {
+pub fn acres_with_noun(amount: Acres) -> Text {
   "{acres(amount)} {if amount == 1 { "acre" } else { "acres" }}"
 }
 
