@@ -162,7 +162,10 @@ fn title_bar(app: App) {
 
 fn selected_run(plan: Plan, outline: Outline, at: Size) {
   run = outline.run_through(plan, at)
-  ui.panel(side_view.title(plan, run), height: :percent(42), () => {
+
+  // The warnings' lines come out of the side view, so that the outline keeps its rows.
+  has_warning = not plan.crossings.is_empty() or plan.disagreement is not none
+  ui.panel(side_view.title(plan, run), height: :percent(if has_warning { 34 } else { 42 }), () => {
     ui.canvas((edit frame) => side_view.draw(edit frame, plan, run, at))
   })
 
@@ -207,14 +210,15 @@ fn crossing_warning(plan: Plan, at: Size) {
   }
 
   (name, other_name) = (plan.junctions()[at].name, plan.junctions()[other].name)
+
+  // The line above has the name too, and there may be no room to give a long one again.
+  pipe = if name.char_count() <= 30 { "{name}'s pipe" } else { "Its pipe" }
   more = if own.size > 1 { " It crosses {(own.size - 1).with_commas()} more." } else { "" }
   if tightest.is_collision() {
-    ui.text("{count} {name}'s pipe collides with {other_name}'s.{more}", style: Style {
-      color: :red,
-    })
+    ui.text("{count} {pipe} collides with {other_name}'s.{more}", style: Style { color: :red })
   } else {
     ui.text(
-      "{count} {name}'s pipe crosses {side} {other_name}'s, with {tightest.room} ft of room.{more}",
+      "{count} {pipe} crosses {side} {other_name}'s, with {tightest.room} ft of room.{more}",
       style: Style { color: :yellow },
     )
   }

@@ -582,3 +582,26 @@ test "a collision is told first, on the screen and on the list" {
   )
   expect bench.list().cut_text("A and B cross at").0.contains("collide at east 133, north 133.")
 }
+
+test "both warnings, a preview and the outline fit 80 by 24 together, with long names" {
+  letters = each(1..=80)
+  var job = job_with_crossing()
+  job.capacities.push(Capacity { diameter: 8, slope: 0.1, acres: 0.5 })
+  for at in 0..4 {
+    job.field.correct(at, Junction { ..job.field.junctions[at], name: "{at}".repeat(letters) })
+  }
+
+  var bench = Bench.new(job)
+  frame = bench.frame_after(down + "m\x1b[H")
+  screen = frame.text().words().list().join("")
+  for expected in [
+    "The table needs checking: two of its rows disagree.",
+    "2 of 2 pipes approved.",
+    "The job has 1 crossing. {if letters <= 30 { "{"2".repeat(letters)}'s" } else { "Its" }} pipe crosses under {"3".repeat(letters)}'s, with 1.50 ft of room.",
+    "escape cancel",
+  ] {
+    expect screen.contains(expected.replace(" ", ""))
+  }
+
+  expect ui.highlighted_text(frame).contains("◎ 0")
+}
