@@ -24,6 +24,8 @@ pub spec fn is_covered_in_passing(
   junctions: [Junction],
   cover: Depth,
 ) -> Bool {
+  opaque
+
   every junction in junctions {
     if passes(route, junction.place()) { spare_cover(laid, route, junction, cover) >= 0 }
   }
@@ -44,13 +46,33 @@ pub fn Survey.new(junctions: [Junction]) -> Survey {
 // Rounded up. In a tie, it's the junction that's listed first.
 pub fn Survey.worst_shortfall(self, laid: Trench, route: Route, cover: Depth) -> Shortfall? {
   claim (result is none) == is_covered_in_passing(laid, route, @junctions, cover)
+  claim if result is some(found) {
+    @junctions.get(found.junction) is some(named)
+      and passes(route, named.place())
+      and every other in @junctions {
+        if passes(route, other.place()) {
+          spare_cover(laid, route, named, cover) <= spare_cover(laid, route, other, cover)
+        }
+      }
+  }
 
   scale = i128(route.length_squared()) * 12
   var worst: Size = 0, least_spare: i128 = 0
-  for at in @index.passed_by(route) {
+  passed = @index.passed_by(route)
+  for done, at in passed {
+    invariant least_spare <= 0 and worst < max(@junctions.size, 1)
+    invariant every k in passed[..done] {
+      least_spare <= spare_cover(laid, route, @junctions[k], cover)
+    }
+
+    invariant if least_spare < 0 {
+      passed.has(worst) and least_spare == spare_cover(laid, route, @junctions[worst], cover)
+    }
+
     junction = @junctions[at]
     top = laid.top_at(route.along(junction.place()), route.length_squared())
     spare = scale * (junction.ground - cover).units - top
+    prove spare == spare_cover(laid, route, junction, cover)
     if (spare, at) < (least_spare, worst) { (least_spare, worst) = (spare, at) }
   }
 

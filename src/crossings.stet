@@ -26,7 +26,28 @@ pub fn among(routes: [Route], trenches: [Trench?]) -> List<Crossing> {
   index = RouteIndex.new(copy routes)
   var found = List<Crossing>()
   for a, route in routes {
-    for b in index.crossed_by(route) {
+    invariant every j in 0..routes.size {
+      every k in 0..routes.size {
+        times_found(found, j, k)
+          == if min(j, k) < a and crosses(routes[j], routes[k]) { 1 } else { 0 }
+      }
+    }
+
+    crossed = index.crossed_by(route)
+    spec before = found
+    for done, b in crossed {
+      invariant every j in 0..routes.size {
+        every k in 0..routes.size {
+          times_found(found, j, k)
+            == times_found(before, j, k)
+              + if min(j, k) == a and j != k {
+                crossed[..done].count(each => each == max(j, k))
+              } else {
+                0
+              }
+        }
+      }
+
       if a < b { found.push(measure(routes, trenches, a, b)) }
     }
   }

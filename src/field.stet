@@ -36,7 +36,12 @@ pub fn Junction.acres(self) -> Area {
   if @drain is :pipe(pipe) { pipe.acres } else { 0 }
 }
 
-pub fn Junction.place(self) -> Point { Point { east: @east.units, north: @north.units } }
+pub fn Junction.place(self) -> Point {
+  // The rules call this too.
+  claim result.east == @east.units and result.north == @north.units
+
+  Point { east: @east.units, north: @north.units }
+}
 
 // Rounded up, so that a slope worked out from it is never steeper than the real one.
 pub fn distance(a: Junction, b: Junction) -> Length {

@@ -297,6 +297,12 @@ fn find_problems(job: Job, trenches: [Trench?]) -> List<Problem?> {
   survey = Survey.new(job.field.junctions)
   var problems = List<Problem?>.filled(trenches.size, none)
   for at, junction in job.field.junctions {
+    invariant every k in 0..at {
+      (problems[k] is none) == can_be_approved(job, trenches, problems, k)
+    }
+
+    invariant every k in at..problems.size { problems[k] is none }
+
     :pipe(pipe) = junction.drain else continue
     below = job.field.junctions[pipe.downstream]
     problems[at] = own_problem(span_between(junction, below), trenches[at], below, job.rules)

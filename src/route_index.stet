@@ -1,6 +1,6 @@
 // Routes in groups that lie close together, so that a search can rule out a group at a time, and a
 // large field needn't try every pipe against every other.
-import ./routes { Point, Route, crosses, passes }
+import ./routes { Point, Route, crosses, crossing_is_abreast, is_abreast, passes }
 
 const group_size = 100
 
@@ -115,7 +115,20 @@ fn may_pass(route: Route, bounds: Bounds) -> Bool {
 
   (along, beside) = (bounds.along(route), bounds.beside(route))
   nearest = max(beside.least, min(0, beside.most))
+  prove every point: Point {
+    if holds(bounds, point) {
+      nearest * nearest <= route.beside(point) * route.beside(point)
+    }
+  } by {
+    nearer_to_zero(nearest, route.beside(point))
+  }
+
   along.most > 0 and along.least < route.length_squared() and route.is_in_reach(nearest)
+}
+
+proof fn nearer_to_zero(near: Int, far: Int) {
+  require near == 0 or 0 < near <= far or far <= near < 0
+  claim near * near <= far * far
 }
 
 // The routes whose upper ends this one passes.
@@ -126,9 +139,21 @@ pub fn RouteIndex.passed_by(self, route: Route) -> List<Size> {
   }
 
   var found = List<Size>()
-  for group in @groups {
+  for done, group in @groups {
+    invariant every k, other in @routes {
+      if passes(route, other.upper) and times_grouped(@groups[..done], k) > 0 { found.has(k) }
+    }
+
     if not may_pass(route, group.uppers) { continue }
-    for at in group.members {
+    for index, at in group.members {
+      invariant every k, other in @routes {
+        if passes(route, other.upper)
+            and times_grouped(@groups[..done], k) + group.members[..index].count(each => each == k)
+              > 0 {
+          found.has(k)
+        }
+      }
+
       if route.passes(@routes[at].upper) { found.push(at) }
     }
   }
@@ -150,6 +175,12 @@ fn may_cross(route: Route, group: Group) -> Bool {
 
   // Nor can they cross it if they're wholly beyond one of its ends.
   (upper_ends, lower_ends) = (group.uppers.along(route), group.lowers.along(route))
+  prove every other: Route {
+    if crosses(route, other) { is_abreast(route, other) }
+  } by {
+    crossing_is_abreast(route, other)
+  }
+
   max(upper_ends.most, lower_ends.most) > 0
     and min(upper_ends.least, lower_ends.least) < route.length_squared()
 }
@@ -162,9 +193,23 @@ pub fn RouteIndex.crossed_by(self, route: Route) -> List<Size> {
   }
 
   var found = List<Size>()
-  for group in @groups {
+  for done, group in @groups {
+    invariant every k, other in @routes {
+      found.count(each => each == k)
+        == if crosses(route, other) { times_grouped(@groups[..done], k) } else { 0 }
+    }
+
     if not may_cross(route, group) { continue }
-    for at in group.members {
+    for index, at in group.members {
+      invariant every k, other in @routes {
+        found.count(each => each == k)
+          == if crosses(route, other) {
+            times_grouped(@groups[..done], k) + group.members[..index].count(each => each == k)
+          } else {
+            0
+          }
+      }
+
       if route.crosses(@routes[at]) { found.push(at) }
     }
   }

@@ -74,3 +74,29 @@ fn feet_between(from: Tenths, to: Tenths, part: Int, whole: Int) -> Int {
   scaled = i128(from) * (whole - part) + i128(to) * part
   Int(scaled.div_round(i128(whole) * 10, :half_up) else panic("routes that cross aren't parallel"))
 }
+
+// The other route isn't wholly beyond either end of this one.
+pub spec fn is_abreast(route: Route, other: Route) -> Bool {
+  max(route.along(other.upper), route.along(other.lower)) > 0
+    and min(route.along(other.upper), route.along(other.lower)) < route.length_squared()
+}
+
+pub proof fn crossing_is_abreast(route: Route, other: Route) {
+  require crosses(route, other)
+  claim is_abreast(route, other)
+
+  length = route.length_squared()
+  (x1, y1) = (route.along(other.upper), route.beside(other.upper))
+  (x2, y2) = (route.along(other.lower), route.beside(other.lower))
+  prove length > 0
+  prove other.beside(route.upper) * length == x1 * y2 - x2 * y1
+  prove other.beside(route.lower) * length == (x1 - length) * y2 - (x2 - length) * y1
+  between_ends(length, x1, y1, x2, y2, other.beside(route.upper), other.beside(route.lower))
+}
+
+proof fn between_ends(length: Int, x1: Int, y1: Int, x2: Int, y2: Int, first: Int, last: Int) {
+  require length > 0, y1 < 0 < y2 or y2 < 0 < y1, first < 0 < last or last < 0 < first
+  require first * length == x1 * y2 - x2 * y1
+  require last * length == (x1 - length) * y2 - (x2 - length) * y1
+  claim max(x1, x2) > 0 and min(x1, x2) < length
+}

@@ -49,7 +49,18 @@ pub fn smallest_first(plan: Plan) -> List<(Diameter, Distance)> {
   by_size(plan).map((diameter, length) => (diameter, length)).sorted_by(total => total.0)
 }
 
+// The acres of the approved pipes that leave the first `count` junctions, in hundredths.
+pub spec fn approved_area(plan: Plan, count: Int) -> Int {
+  decreases count
+
+  junction = plan.job.field.junctions.get(count - 1) else return 0
+  is_counted = plan.problems.get(count - 1) is some(none)
+  approved_area(plan, count - 1) + if is_counted { junction.acres().units } else { 0 }
+}
+
 pub fn approved_acres(plan: Plan) -> Acres {
+  claim result.units == approved_area(plan, plan.trenches.size)
+
   var total: Acres = 0
   for at, junction in plan.junctions() {
     if plan.approved(at) is not none { total += junction.acres() }
