@@ -75,6 +75,63 @@ fn feet_between(from: Tenths, to: Tenths, part: Int, whole: Int) -> Int {
   Int(scaled.div_round(i128(whole) * 10, :half_up) else panic("routes that cross aren't parallel"))
 }
 
+// The code and the rules share `along` and `beside`, so the proofs below tie those to the plain
+// meanings. These are the coordinates at `part` of the `whole` way down a route, times `whole`.
+spec fn east_at(route: Route, part: Int, whole: Int) -> Int {
+  route.upper.east * (whole - part) + route.lower.east * part
+}
+
+spec fn north_at(route: Route, part: Int, whole: Int) -> Int {
+  route.upper.north * (whole - part) + route.lower.north * part
+}
+
+// The way from there to a point is so much along the route, and so much square to it. So the
+// route's line is nearest to the point at `along`, and is `beside` from it.
+pub proof fn along_is_nearest(route: Route, point: Point, part: Int) {
+  spec (east, north) = (route.lower.east - route.upper.east, route.lower.north - route.upper.north)
+  spec whole = route.length_squared()
+  spec (ahead, left) = (route.along(point) - part, route.beside(point))
+  claim whole == east * east + north * north
+  claim point.east * whole - east_at(route, part, whole) == ahead * east - left * north
+  claim point.north * whole - north_at(route, part, whole) == ahead * north + left * east
+}
+
+spec fn meet_inside(a: Route, b: Route, a_part: Int, b_part: Int, whole: Int) -> Bool {
+  0 < a_part < whole
+    and 0 < b_part < whole
+    and east_at(a, a_part, whole) == east_at(b, b_part, whole)
+    and north_at(a, a_part, whole) == north_at(b, b_part, whole)
+}
+
+spec fn are_parallel(a: Route, b: Route) -> Bool {
+  (a.lower.east - a.upper.east) * (b.lower.north - b.upper.north)
+    == (a.lower.north - a.upper.north) * (b.lower.east - b.upper.east)
+}
+
+// Routes that cross meet between the ends of both, where `share_to` says, and nowhere else.
+pub proof fn crossing_is_meeting(a: Route, b: Route) {
+  require crosses(a, b)
+  claim not are_parallel(a, b) and a.share_to(b).1 == b.share_to(a).1
+  claim meet_inside(a, b, a.share_to(b).0, b.share_to(a).0, a.share_to(b).1)
+}
+
+pub proof fn meeting_is_crossing(a: Route, b: Route, a_part: Int, b_part: Int, whole: Int) {
+  require meet_inside(a, b, a_part, b_part, whole) and not are_parallel(a, b)
+  claim crosses(a, b)
+
+  prove b.beside(a.upper) * (whole - a_part) + b.beside(a.lower) * a_part == 0
+  prove a.beside(b.upper) * (whole - b_part) + a.beside(b.lower) * b_part == 0
+  prove b.beside(a.upper) != b.beside(a.lower) and a.beside(b.upper) != a.beside(b.lower)
+
+  opposite_signs(b.beside(a.upper), b.beside(a.lower), a_part, whole)
+  opposite_signs(a.beside(b.upper), a.beside(b.lower), b_part, whole)
+}
+
+proof fn opposite_signs(first: Int, last: Int, part: Int, whole: Int) {
+  require 0 < part < whole, first != last, first * (whole - part) + last * part == 0
+  claim first < 0 < last or last < 0 < first
+}
+
 // The other route isn't wholly beyond either end of this one.
 pub spec fn is_abreast(route: Route, other: Route) -> Bool {
   max(route.along(other.upper), route.along(other.lower)) > 0
