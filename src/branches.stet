@@ -199,7 +199,6 @@ pub fn Field.remove_branch(edit self, top: Size) {
     earlier_are_outside(old @junctions, top, at)
   }
 
-  prove top <= positions[top]
   @junctions.truncate(positions[top])
 }
 

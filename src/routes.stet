@@ -119,10 +119,6 @@ pub proof fn meeting_is_crossing(a: Route, b: Route, a_part: Int, b_part: Int, w
   require meet_inside(a, b, a_part, b_part, whole) and not are_parallel(a, b)
   claim crosses(a, b)
 
-  prove b.beside(a.upper) * (whole - a_part) + b.beside(a.lower) * a_part == 0
-  prove a.beside(b.upper) * (whole - b_part) + a.beside(b.lower) * b_part == 0
-  prove b.beside(a.upper) != b.beside(a.lower) and a.beside(b.upper) != a.beside(b.lower)
-
   opposite_signs(b.beside(a.upper), b.beside(a.lower), a_part, whole)
   opposite_signs(a.beside(b.upper), a.beside(b.lower), b_part, whole)
 }
@@ -145,9 +141,6 @@ pub proof fn crossing_is_abreast(route: Route, other: Route) {
   length = route.length_squared()
   (x1, y1) = (route.along(other.upper), route.beside(other.upper))
   (x2, y2) = (route.along(other.lower), route.beside(other.lower))
-  prove length > 0
-  prove other.beside(route.upper) * length == x1 * y2 - x2 * y1
-  prove other.beside(route.lower) * length == (x1 - length) * y2 - (x2 - length) * y1
   between_ends(length, x1, y1, x2, y2, other.beside(route.upper), other.beside(route.lower))
 }
 
