@@ -56,26 +56,35 @@ pub fn Survey.worst_shortfall(self, laid: Trench, route: Route, cover: Depth) ->
       }
   }
 
-  scale = i128(route.length_squared()) * 12
+  // One pipe can pass thousands of junctions, so what's the same for all is worked out first, and
+  // `passes` is only asked of a junction that would be the worst so far.
+  whole = route.length_squared()
+  fall = (laid.upper - laid.lower).units * 12
+  needed = laid.top_at(0, whole) + i128(whole) * cover.units * 12
   var worst: Size = 0, least_spare: i128 = 0
-  passed = @index.passed_by(route)
-  for done, at in passed {
-    invariant least_spare <= 0 and worst < max(@junctions.size, 1)
-    invariant every k in passed[..done] {
-      least_spare <= spare_cover(laid, route, @junctions[k], cover)
+  near = @index.near(route)
+  for done, at in near {
+    invariant least_spare <= 0
+    invariant every k in near[..done] {
+      if passes(route, @junctions[k].place()) {
+        least_spare <= spare_cover(laid, route, @junctions[k], cover)
+      }
     }
 
     invariant if least_spare < 0 {
-      passed.has(worst) and least_spare == spare_cover(laid, route, @junctions[worst], cover)
+      worst < @junctions.size
+        and passes(route, @junctions[worst].place())
+        and least_spare == spare_cover(laid, route, @junctions[worst], cover)
     }
 
     junction = @junctions[at]
-    top = laid.top_at(route.along(junction.place()), route.length_squared())
-    spare = scale * (junction.ground - cover).units - top
+    ground = junction.ground.units * 12
+    spare = i128(whole) * ground + i128(fall) * route.along(junction.place()) - needed
     prove spare == spare_cover(laid, route, junction, cover)
-    if (spare, at) < (least_spare, worst) { (least_spare, worst) = (spare, at) }
+    if spare > least_spare or (spare == least_spare and at > worst) { continue }
+    if route.passes(junction.place()) { (least_spare, worst) = (spare, at) }
   }
 
   if least_spare == 0 { return none }
-  Shortfall { junction: worst, missing: Feet.units(Int(-least_spare.floor_div(scale))) }
+  Shortfall { junction: worst, missing: Feet.units(Int(-least_spare.floor_div(i128(whole) * 12))) }
 }

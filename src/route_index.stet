@@ -131,9 +131,9 @@ proof fn nearer_to_zero(near: Int, far: Int) {
   claim near * near <= far * far
 }
 
-// The routes whose upper ends this one passes.
-pub fn RouteIndex.passed_by(self, route: Route) -> List<Size> {
-  claim every at in result { at < @routes.size and passes(route, @routes[at].upper) }
+// All the routes whose upper ends this one passes, and some of their neighbours.
+pub fn RouteIndex.near(self, route: Route) -> List<Size> {
+  claim every at in result { at < @routes.size }
   claim every at, other in @routes {
     if passes(route, other.upper) { result.has(at) }
   }
@@ -144,18 +144,7 @@ pub fn RouteIndex.passed_by(self, route: Route) -> List<Size> {
       if passes(route, other.upper) and times_grouped(@groups[..done], k) > 0 { found.has(k) }
     }
 
-    if not may_pass(route, group.uppers) { continue }
-    for index, at in group.members {
-      invariant every k, other in @routes {
-        if passes(route, other.upper)
-            and times_grouped(@groups[..done], k) + group.members[..index].count(each => each == k)
-              > 0 {
-          found.has(k)
-        }
-      }
-
-      if route.passes(@routes[at].upper) { found.push(at) }
-    }
+    if may_pass(route, group.uppers) { found.extend(group.members) }
   }
 
   found
