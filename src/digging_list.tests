@@ -88,6 +88,34 @@ test "a pipe that isn't approved crosses nothing" {
   expect list.contains("B: it would arrive") and not list.lower_ascii().contains("cross")
 }
 
+test "less than a hundredth of a foot of room is a collision" {
+  (ground, line): (Height, Str) = each(
+    (101.51, "B and A collide at east 200, north 200."),
+    (101.52, "A and B cross at east 200, north 200, where A is lower and the room is 0.01 ft."),
+  )
+  var job = job_with_crossing(1.5)
+  job.field.correct(3, Junction { ..job.field.junctions[3], ground })
+  expect lines_under(text(Plan.new(job)), "CROSSINGS") == [line]
+}
+
+test "crossings and cover are exact at the ends of the ranges" {
+  far: Coordinate = 50_000_000
+  field = field_of([
+    Junction { ..outlet("Ditch", -30_000, -30_000), east: -far, north: -far },
+    Junction { ..outlet("Creek", -29_000, -30_000), east: -far, north: far },
+    Junction { ..outlet("Pond", -29_000, -30_000), east: -far, north: 1 },
+    pipe("A", (far, far), 30_000, 1, 1),
+    pipe("B", (far, -far), 30_000, 1, 1),
+    pipe("C", (far, 1), 29_000, 2, 1),
+    Junction { ..outlet("Pit", -30_000, -30_000), north: far - 10 },
+  ])
+  rows = [Capacity { diameter: 6, slope: 0.001, acres: 9 }]
+  list = text(Plan.new(Job { rules: Rules { min_slope: 0.001 }, capacities: rows, field }))
+  expect lines_under(list, "DO NOT DIG") == ["A: it would be 30500.00 ft short of cover at Pit."]
+  expect lines_under(list, "CROSSINGS")
+    == ["C and B cross at east -1, north 1, where C is lower and the room is 499.49 ft."]
+}
+
 data Stake { east: Coordinate, north: Coordinate, ground: Height, onto: u8, acres: Area }
 
 test "any field's list has one trench for each approved pipe" (
