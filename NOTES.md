@@ -14,7 +14,8 @@
 ## Rules that must always hold
 1. Every approved pipe falls toward its outlet at no less than the minimum slope, and water never
    has to climb at a junction.
-2. Every approved pipe keeps enough soil above it, at its ends and under every junction that it passes.
+2. Every approved pipe keeps enough soil above it, at its ends and under every junction that it
+   passes.
 3. The acres at the outlets equal the acres drained, and moving a branch loses none.
 4. A pipe is never smaller than one feeding it.
 5. No approved pipe carries more than my table allows at its slope.

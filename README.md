@@ -16,6 +16,10 @@ of each pipe size, each approved trench, and the reason for each pipe that mustn
 job.json was changed outside the window, that version is first copied to a file such as
 `kept-1-job.json`, and the screen says so.
 
+A pipe isn't approved if it's short of cover under a junction that it passes within 10 ft of. The
+screen and the list also warn of approved pipes that cross or collide, and of rows of your table that
+disagree. Those two are left for you to mend.
+
 | Key | What it does |
 |-|-|
 | ↑ ↓, ← → | Choose a junction; fold and unfold what drains into it |
@@ -34,14 +38,19 @@ For every field, table and set of rules:
 - Every approved pipe falls at the minimum slope or more, into an approved pipe that starts no
   higher than it ends, or into an outlet that's low enough.
 - It has the minimum cover at both ends, and all along if the ground between them is straight.
+- It has the minimum cover under every junction or outlet that it passes.
 - A row of your table allows its flow, at its size and slope.
 - No pipe is smaller than one that feeds it.
 - A pipe gets a size exactly when all of its feeders have one, and a row of your table carries its
   flow and is as large as they are.
 - Of all the trenches that your rules and table allow for it, it gets the one that ends highest,
   with the smallest pipe in a tie. No other would be shallower at its deepest point.
-- A pipe that has a size is approved exactly when it has a length, is within the deepest trench, and
-  has that way out.
+- A pipe that has a size is approved exactly when it has a length, is within the deepest trench, has
+  its cover under the junctions that it passes, and has that way out. So no warning changes a size, a
+  depth or an approval.
+- Every crossing of two approved pipes is found, once, and no other.
+- Two rows of your table are picked for a warning exactly when some disagree, and no two that
+  disagree differ by more acres.
 - Each pipe carries its own acres and its feeders', and the acres at the outlets equal the acres
   drained.
 - No field has a loop. A move is refused only for an outlet or a loop, changes one connection, and
@@ -51,7 +60,8 @@ For every field, table and set of rules:
 - Neither a form nor an opened job.json lets in two junctions with one name, or two rows for one
   size and slope. A form that's refused changes nothing.
 - The trenches that are picked for the digging list are the approved ones, once each. The total for
-  each size is the length of the approved pipes of that size.
+  each size is the length of the approved pipes of that size, and the acres that approved pipes drain
+  are the sum of their own.
 - Every change, and every undo, marks the job as not saved. Once a job is open, only a save that has
   written both the job and its list clears that mark.
 
@@ -81,6 +91,12 @@ and numbers out of range. If it fails, the program says why and changes nothing.
   that has no job.json.
 - The text of the digging list, which is read back for generated farms and checked against the
   rules, and which reason it gives for a pipe that isn't approved.
-- The screen and the side view.
+- The amount of a shortfall of cover, and each crossing's place, lower pipe and room. For generated
+  fields, these lines of the list are checked with every pipe against every junction and every other
+  pipe.
+- Which rows are named when two pairs disagree by as much.
+- The screen, a form's hint and the side view.
 
-test/run.py moves a branch in a field of 20,000 pipes, and checks the saved list.
+test/run.py moves a branch in a field of 20,000 pipes, and checks the saved list. test/speed.py checks
+that a move takes under a second in four such fields, whose pipes pass and cross many others. The time
+grows with the number of crossings, since each is listed, so millions of them can take longer.
