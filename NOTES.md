@@ -1,15 +1,9 @@
 # Notes
 
 ## Open questions
-- **Is less than a hundredth of a foot of room a collision?** Here it is. The room is rounded down
-  first, so the list never gives a room of 0.00 ft. A 4-inch pipe with another's bottom 0.34 ft above
-  its own is said to collide, though there's 0.007 ft between them.
-- **Should a pipe be the shallowest, or the smallest that gets out?** Here it's the shallowest,
-  whatever that costs, and every pipe below it has to be as large. Give the sample a row for 24
-  inches at 0.1% carrying 360 acres, and lower the road ditch's level to 1866.8 ft: the list asks for
-  1,256 ft of 24-inch pipe, where 12-inch is approved without that row. A larger pipe needs a deeper
-  trench, so such a row can also make an approved run miss its outlet by a foot. The alternative is
-  to search the whole tree for the smallest pipes that reach the outlet.
+- **Is an unsurveyed gap measured between the stations on the cut sheet, or between the shots'
+  exact places?** Here it's the cut sheet's, which are whole feet, so the gap can be checked from the
+  list. Shots that are 100.4 ft apart can therefore count as 100 ft, and get no warning.
 
 ## Rules that must always hold
 1. Every approved pipe falls toward its outlet at no less than the minimum slope, and water never
@@ -26,6 +20,10 @@
 9. A save never destroys a job that this window didn't open or write, or a list that has no job.
 10. Every crossing of two approved pipes is on the list, and no other.
 11. A warning never changes a size, a depth or an approval.
+12. An approved pipe has the minimum cover, and is within the deepest trench, at every shot that it
+    passes.
+13. A survey is loaded whole or not at all, and survey.csv is never written.
+14. A job with no shots has the same digging list as it had before there were shots.
 
 ## Other rules
 - Each row of the table says that one size of pipe, at some slope or steeper, carries up to so many
@@ -41,14 +39,21 @@
   the approved pipes drain.
 - Of the table's rows that carry a pipe's flow and are as large as its feeders, the one whose trench
   ends highest is used, and the smallest pipe wins a tie. The pipe is steepened to that row's slope
-  if it has to be, and is laid as shallow as it can be.
+  if it has to be, and is laid as shallow as it can be, even where a smaller pipe would get out.
+- If a row's trench lacks cover under a shot that the pipe passes, both of its ends are lowered by
+  the worst shortfall, rounded up to a hundredth, before the rows are compared. A tie in the end and
+  the size then goes to the highest start. Mains, outlets, crossings and passed junctions all go by
+  the lowered trench. A passed junction never lowers a pipe.
+- A pipe that's too deep is given its greatest depth, at its ends or at a passed shot, rounded up. The
+  shot's east and north are given if it's deeper than both ends.
+- Shots are compared exactly, before any rounding, and a tie goes to the first in the file.
 - Each pipe is chosen once, from the top of the field down. So an outlet that's missed, even by a
   foot or more, might still be reached by a different mix of sizes, which the program doesn't search
   for. Nor does it shrink a feeder so that a main can have a size.
 - A feeder may arrive above the pipe that it joins, and drop into it.
 - The minimum cover holds at an outlet too, so an outlet's ground height is the top of the bank.
-- A pipe passes a junction or an outlet that's 10 ft or less from it, seen from above, if its nearest
-  point is strictly between its ends. Without the minimum cover there, under that junction's ground,
+- A pipe passes a shot, a junction or an outlet that's 10 ft or less from it, seen from above, if its
+  nearest point is strictly between its ends. Without the minimum cover under a passed junction,
   it isn't approved, and its size and depths stay as they are. The reason names the junction with the
   worst shortfall, or in a tie the first in job.json, and rounds the shortfall up to a hundredth. If
   the pipe is also too deep or too low for its outlet, that's the reason that's given.
@@ -59,24 +64,46 @@
   hundredth. If that's zero or less, it says that they collide, in place of those last two.
 - The outline's page and a move's preview say how many crossings the job has, if it has any. Of the
   selected pipe's, they name the one with the least room, so a collision first, and count the rest.
+- The list ends with a cut sheet for each approved pipe that passes shots, in the order of the
+  trenches. A sheet goes from the lower end up, and shots that are exactly abreast keep the file's
+  order. Each has its station to the nearest foot (a half goes up), its ground, the trench bottom
+  rounded down to a hundredth, and the depth between those two.
+- In a job with shots, an approved pipe is unsurveyed if neighbouring stations, counting 0 and its
+  length, are over 100 ft apart. It stays approved. The list names each ahead of the trenches, with
+  its longest gap rounded up to a foot.
+- The outline's page and a move's preview say how far the selected pipe is lowered and where, and how
+  far it's unsurveyed. If it's neither, they count the job's shots instead.
+- `b` on a lowered pipe, approved or not, asks for a name. The new junction has the place and ground
+  of the shot that lowered the pipe, and no acres. It takes the pipe's place in the outline, the
+  pipe's own junction drains to it, and the cursor goes to it. On any other row, `b` says why not.
+- `g` reads survey.csv, whose cells are separated by commas. Its first line that isn't blank names the
+  columns east, north and ground, in any order or case. Other columns are ignored, whatever their
+  encoding, and so are spaces around a cell and lines with only empty cells. Headings alone clear the
+  shots. A number is written as in a form, so it has no commas, but is rounded, a half away from
+  zero. It then has to be in a junction's range.
+- A missing file, a missing or repeated column of those three, a bad or missing number, or a quote
+  that can't be read changes nothing. The screen says why, with the first bad line's number in the file.
 - A pipe that has no size leaves every pipe below it with none.
 - A main is sized and laid for all of its feeders, even those that aren't approved.
 - Lengths are level distances, rounded up to a tenth of a foot, and to a whole foot on the screen.
   Slopes are shown rounded down. Depths are rounded toward more cover, to a hundredth of a foot.
 - A new job has an empty table, a minimum slope of 0.1%, a minimum cover of 2.5 ft, and no limit on
   depth. The minimum slope and cover can't be zero.
-- A number with too many decimal places is refused, and never rounded. Sizes are whole inches.
+- Outside survey.csv, a number with too many decimal places is refused, and never rounded. Sizes are
+  whole inches.
 - Two junctions can't share a name, whatever its case, and the table can't have two rows for the same
   size and slope. The forms refuse either. A job.json that has either isn't opened: the program says
   which name or row is repeated, and leaves the folder as it is.
 - In the outline, the feeder with the most acres carries on the main, and the others are indented.
-  The side view follows that feeder upstream from the selected junction.
+  The side view follows that feeder upstream from the selected junction. It draws the ground through
+  the shots and junctions that each pipe passes. Where several fall in one column, it shows the lowest.
 - After a row of the table is added or changed, the highlight goes to it. `d` deletes the highlighted
   row without asking.
 - A form's hint says "Enter done" when Enter would close it. Otherwise it says "Enter next", and
   Enter goes to the first entry that can't be used.
 - Undo goes back one change at a time, as far as the job was when it was opened. A form that's sent
-  as it opened isn't a change, and nor is connecting a branch where it already drains.
+  as it opened isn't a change, and nor is connecting a branch where it already drains, or loading
+  the shots that the job already has.
 - A crash or a failed save can leave the folder with no digging list, but never with the list of an
   earlier job. A list that's missing or has been edited is written again when the job is opened.
 - A folder with no job.json opens as a new job, and nothing is written until something is entered.
