@@ -4,6 +4,7 @@ import ./form { Form, Subject }
 import ./job { Job }
 import ./outline { Outline }
 import ./plan { Plan }
+import ./shots { Shot }
 
 // The field as it would be after a move, and where the moved junction is in it.
 pub data Preview { plan: Frozen<Plan>, outline: Frozen<Outline>, moved: Size }
@@ -38,7 +39,9 @@ pub type App {
   pub readonly maybe_saved: List<Frozen<Plan>>,
   // The copies that were made of files that a save would have destroyed.
   pub kept_files: List<Text> = [],
-  // Why the last key did nothing.
+  // The last key asked for survey.csv, which main has yet to read.
+  pub wants_survey: Bool = false,
+  // Why the last key did nothing, or how many shots it loaded.
   pub notice: Text = "",
   // The names of the junctions whose feeders are hidden.
   folded: Set<Text> = Set(),
@@ -212,4 +215,19 @@ pub fn App.remove_capacity(edit self, row: Size) {
   var job = @plan.job
   _ = job.capacities.remove(row)
   @change_plan(Frozen.of(Plan.new(job)), @selected())
+}
+
+pub fn App.replace_shots(edit self, take shots: List<Shot>) {
+  claim @plan.job == Job { ..old @plan.job, shots: Frozen.of(old shots) }
+
+  count = shots.size.with_noun("shot", "shots")
+
+  // Loading the same survey again isn't a change for undo to take back.
+  if shots == @plan.job.shots.value {
+    @notice = "Nothing has changed: survey.csv and the job have the same {count}."
+    return
+  }
+
+  @notice = "Loaded {count} from survey.csv."
+  @change_plan(Frozen.of(Plan.new(Job { ..@plan.job, shots: Frozen.of(shots) })), @selected())
 }

@@ -1,8 +1,11 @@
-// The folder that holds a job's files: what the contractor entered, and the digging list.
+// The folder that holds a job's files: what the contractor entered, his survey and the digging
+// list.
 import io
 import ./digging_list
 import ./job { Job }
 import ./plan { Plan }
+import ./shots { Shot }
+import ./survey_file
 
 // Makes the folder if it's new. Until the result is dropped, another copy of the program can't open
 // it, and so can't save over this one's changes.
@@ -13,6 +16,12 @@ pub fn reserve(folder: Path) -> io.Lock {
 
 // Returns none if the folder has no job yet.
 pub fn load(folder: Path) -> Job? { Job.from_saved(try read_if_there(folder, "job.json")) }
+
+pub fn read_survey(folder: Path) -> List<Shot> {
+  claim never uses files except [files.read]
+
+  survey_file.read(io.read("{folder}/survey.csv"))
+}
 
 // A list that can't be read needs saving as much as one that's out of date.
 pub fn has_list_for(folder: Path, plan: Plan) -> Bool {

@@ -3,6 +3,7 @@ import json { Json }
 import unicode
 import ./field { Field, NameTaken, has_distinct_names }
 import ./measures { Area, Depth, Diameter, Slope }
+import ./shots { Shot }
 
 pub data Rules {
   min_slope: Slope = 0.1,
@@ -38,6 +39,8 @@ pub data Job {
   rules: Rules = Rules {},
   capacities: List<Capacity> = [],
   field: Field = Field.new(),
+  // In the order of the survey's file. Every version that undo keeps shares them.
+  shots: Frozen<List<Shot>> = Frozen.of([]),
 }
 
 pub Job is Json { is_saved = true }

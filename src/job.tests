@@ -1,7 +1,12 @@
-import ./samples { job_on, two_mains }
+import ./samples { job_on, job_with_top, surveyed, two_mains }
 
 test "a job reads back as it was saved" {
   job = each(Job {}, Job { field: two_mains() }, job_on(two_mains()))
+  expect Job.from_saved(job.to_saved()) == job
+}
+
+test "so do its shots, in their order" (shots: List<Shot>) {
+  job = surveyed(job_with_top(), shots)
   expect Job.from_saved(job.to_saved()) == job
 }
 
@@ -31,6 +36,8 @@ test "a file is refused for a number that a form would refuse, or for a misspell
     `{"rules":{"min_cover":4,"min_cover":1}}`,
     `{"capacities":[{"diameter":4.5,"slope":0.1,"acres":3}]}`,
     `{"capacities":[{"diameter":4,"slope":0.1,"acres":-3}]}`,
+    `{"shots":[{"east":0,"north":0,"ground":100.005}]}`,
+    `{"shots":[{"east":50000000.1,"north":0,"ground":100}]}`,
     "",
   )
   expect Job.from_saved(saved) fails json.Error { .. }

@@ -10,6 +10,7 @@ import extra/term_ui as ui
 import ./app { App }
 import ./folder
 import ./job { Job }
+import ./survey_file
 import ./view
 import ./words
 
@@ -60,11 +61,30 @@ fn autosave(path: Path, edit app: App) {
   }
 }
 
+fn load_survey(path: Path, edit app: App) {
+  // A survey is loaded whole or not at all.
+  claim app.plan == old app.plan
+    or any folder.read_survey(_) returned shots { app.plan.job.shots.value == shots }
+
+  app.wants_survey = false
+  shots = folder.read_survey(path) catch e {
+    app.notice = match e {
+      survey_file.BadLine(bad) => "Not loaded: {bad}."
+      io.Error(error) => "Not loaded: {io.Error { ..error, path: "survey.csv" }.unquoted()}."
+    }
+
+    return
+  }
+
+  app.replace_shots(shots)
+}
+
 // Takes over the terminal, runs the view until it ends, and then puts the terminal back.
 fn run_on_screen(path: Path, edit app: App) -> ui.Ending {
   (ending, received) = terminal.full_screen(time_to_stop, screen => with ScreenIo = screen.io() {
     ui.run(edit app, (edit draft, edit provider) => with ui.View = edit provider {
       view.show(edit draft)
+      if draft.wants_survey { load_survey(path, edit draft) }
       autosave(path, edit draft)
     })
   })

@@ -5,7 +5,7 @@ import unix { FakeTerminal }
 import ./job { Capacity }
 import ./measures { Acres }
 import ./plan { Plan }
-import ./samples { job_on, two_mains }
+import ./samples { job_on, job_with_top, rolling_shots, surveyed, two_mains }
 
 with Env = FakeEnv { vars: Map(), arguments: ["north"] },
   Fs, Disk, FileInfo, FileControl = FakeDisk.new(),
@@ -158,6 +158,20 @@ test "a job that can't be saved says so, and is printed at the end" {
   Stdin.after(2s, "q")
   expect main() == 1
   expect Stdout.out.contains("Not saved") and Stdout.out.contains(`"name": "Ditch"`)
+}
+
+test "shots stay with the job when survey.csv has gone, and g then says that it's missing" {
+  run_as_written()
+  Fs.files["north/job.json"] = job_with_top().to_saved().into_bytes()
+  Fs.files["north/survey.csv"] = copy "east,north,ground\n250,0,101\n500,0,101\n750,0,105\n".bytes
+  Stdin.after(1s, "gq")
+  expect main() == 0
+
+  io.remove("north/survey.csv")
+  var app = open("north")
+  load_survey("north", edit app)
+  expect app.notice == "Not loaded: survey.csv: no such file or folder."
+  expect app.plan.job == surveyed(job_with_top(), rolling_shots()) and app.saving is :done
 }
 
 test "a job can't be open twice" {

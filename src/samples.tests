@@ -2,6 +2,7 @@
 import ./field { Field, Junction, Outlet, Pipe }
 import ./job { Capacity, Job, Rules }
 import ./measures { Area, Coordinate, Feet, Height }
+import ./shots { Shot }
 
 pub fn outlet(name: Str, ground: Height, lowest: Height) -> Junction {
   Junction { name, east: 0, north: 0, ground, drain: :outlet(Outlet { lowest }) }
@@ -92,4 +93,20 @@ pub fn job_with_crossing(lowered_by: Feet = 0, creek_lowest: Height = 90) -> Job
     pipe("A", (400, 400), 101, 0, 1),
     pipe("B", (400, 0), 103 - lowered_by, 1, 1),
   ])
+}
+
+// With no shots, Top's bottom runs from 101.00 to 97.00.
+pub fn job_with_top(ground: Height = 104, lowest: Height = 90) -> Job {
+  six_inch_job([outlet("Ditch", 100, lowest), pipe("Top", (1000, 0), ground, 0, 1)])
+}
+
+pub fn shot(east: Coordinate, north: Coordinate, ground: Height) -> Shot {
+  Shot { east, north, ground }
+}
+
+// Over Top's pipe, with a hollow in the middle and a knoll above that.
+pub fn rolling_shots() -> List<Shot> { [shot(250, 0, 101), shot(500, 0, 101), shot(750, 0, 105)] }
+
+pub fn surveyed(take job: Job, take shots: List<Shot>) -> Job {
+  Job { ..job, shots: Frozen.of(shots) }
 }

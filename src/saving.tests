@@ -7,7 +7,7 @@ import ./field { Junction }
 import ./job { Capacity, Job }
 import ./main
 import ./plan { Plan }
-import ./samples { job_on, outlet, pipe, two_mains }
+import ./samples { job_on, outlet, pipe, rolling_shots, surveyed, two_mains }
 
 fn open_window() -> HostProcess {
   window = scenarios.start_command("north", has_terminal: true)
@@ -35,10 +35,13 @@ fn both_files_hold(job: Job) -> Bool {
     and scenarios.read_file("north/digging-list.txt") == digging_list.text(Plan.new(job))
 }
 
+const rolling_survey = "east,north,ground\n250,0,101\n500,0,101\n750,0,105\n"
+
 // Opens the sample job, and waits until its list has been written.
 fn with_sample_open(scene: fn(HostProcess)) {
   scenarios.run(main.main, autostart: false, () => {
     scenarios.write_file("north/job.json", job_on(two_mains()).to_saved())
+    scenarios.write_file("north/survey.csv", rolling_survey)
     window = open_window()
     expect becomes_true(1s, () => both_files_hold(job_on(two_mains())))
     scene(window)
@@ -55,6 +58,7 @@ table Change    | keys: Str {
   add_row       | "ta10\r0.1\r40\r"
   edit_row      | "te\x153\r"
   delete_row    | "td"
+  load_survey   | "g"
 }
 
 // The sample job after the change, worked out without the screen or the forms.
@@ -70,6 +74,7 @@ fn job_after(change: Change) -> Job {
     :add_row => job.capacities.push(Capacity { diameter: 10, slope: 0.1, acres: 40 })
     :edit_row => job.capacities[0].diameter = 3
     :delete_row => _ = job.capacities.remove(0)
+    :load_survey => job = surveyed(job, rolling_shots())
   }
 
   job
@@ -189,5 +194,48 @@ test "a job.json that's replaced while the job is open isn't lost to the next ch
     // The next key doesn't take the message away.
     window.type_text("\x1b[B")
     expect scenarios.consistently(1s, () => screen(window).contains("kept-1-job.json"))
+  })
+}
+
+// Saves this survey as a spreadsheet would, presses g, and waits for the screen to say that.
+fn load(window: HostProcess, survey: Str, expected: Str) {
+  scenarios.write_file("north/survey.csv", survey)
+  window.type_text("g")
+  expect becomes_true(1s, () => screen(window).contains(expected))
+  expect scenarios.read_file("north/survey.csv") == survey
+}
+
+test "a survey's shots replace the job's and are counted, and headings alone clear them"
+    with scenarios {
+  bare = job_on(two_mains())
+  with_sample_open(window => {
+    load(window, rolling_survey, "Loaded 3 shots from survey.csv.")
+    load(window, "ground,east,north\n105,750,0\n", "Loaded 1 shot from survey.csv.")
+    expect becomes_true(1s, () => both_files_hold(surveyed(bare, rolling_shots()[2..])))
+    load(window, "east,north,ground\n", "Loaded 0 shots from survey.csv.")
+    expect becomes_true(1s, () => both_files_hold(bare))
+  })
+}
+
+test "a survey that's refused, or is the same again, leaves nothing to undo" with scenarios {
+  (survey, message) = each(
+    ("east,north,ground\n1,2,3\n0,600,abc\n", "Not loaded: line 3 of survey.csv: ground has to"),
+    ("east,ground\n1,2\n", "Not loaded: line 1 of survey.csv: no column is called north."),
+    ("east,north,ground,East\n", "line 1 of survey.csv: more than one column is called east."),
+    (rolling_survey, "survey.csv and the job have the same 3 shots."),
+  )
+  with_sample_open(window => {
+    load(window, rolling_survey, "Loaded 3 shots")
+    load(window, survey, message)
+    expect becomes_true(1s, () => both_files_hold(job_after(:load_survey)) and says_saved(window))
+    window.type_text("u")
+    expect becomes_true(1s, () => both_files_hold(job_on(two_mains())))
+  })
+}
+
+test "keys that are typed ahead of a load act after it" with scenarios {
+  with_sample_open(window => {
+    window.type_text(Change.edit_rules.keys + "guq")
+    expect window.wait_for_exit(1s) == 0 and both_files_hold(job_after(:edit_rules))
   })
 }

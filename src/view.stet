@@ -27,6 +27,7 @@ pub fn show(edit app: App) {
 
   if app.mode is not :moving(_) {
     if ui.is_pressed(:char('r'), help: "rules") { app.open_form(:rules) }
+    if ui.is_pressed(:char('g'), help: "survey") { app.wants_survey = true }
     if ui.is_pressed(:char('u'), help: "undo") { app.undo() }
   }
 

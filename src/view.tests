@@ -273,7 +273,8 @@ test "nothing else can be changed while a branch is picked up" {
   var bench = Bench.new(job_on(two_mains()))
   moving = bench.press(down.repeat(2) + "dy" + down + "m" + "\x1b[F")
   expect shows(moving, "If A2 drains to B1")
-  expect bench.press(each("u", "r", "t", "a", "e", "d", "o", "m")) == moving
+  expect bench.press(each("u", "r", "t", "a", "e", "d", "o", "m", "g")) == moving
+  expect not bench.app.wants_survey
 }
 
 test "undo goes back through every change" {
