@@ -8,6 +8,7 @@ import ./flows { sent_to }
 import ./job { Job, Rules }
 import ./measures { Acres, Diameter, Feet }
 import ./routes { Route, crosses }
+import ./shots { ShotIndex }
 import ./trench {
   Feeders, Span, Trench, accepts, carries, falls_at_least, is_allowed, is_as_good, is_covered,
 }
@@ -183,6 +184,10 @@ fn span_between(upper: Junction, lower: Junction) -> Span {
   Span { length: distance(upper, lower), upper_ground: upper.ground, lower_ground: lower.ground }
 }
 
+fn route_between(upper: Junction, lower: Junction) -> Route {
+  Route { upper: upper.place(), lower: lower.place() }
+}
+
 // What the pipes that have been laid so far bring to a junction.
 type Inflow = nothing | pipes(Feeders) | unsized
 
@@ -233,7 +238,7 @@ spec fn feeds(field: Field, from: Int, at: Int) -> Bool {
 }
 
 // Works from the top of the field down, since a pipe has to suit all that feed it.
-fn lay_pipes(job: Job, flows: [Acres]) -> List<Trench?> {
+fn lay_pipes(job: Job, shots: ShotIndex, flows: [Acres]) -> List<Trench?> {
   require flows.size == job.field.junctions.size
   claim result.size == flows.size
   claim every at in 0..result.size {
@@ -259,9 +264,10 @@ fn lay_pipes(job: Job, flows: [Acres]) -> List<Trench?> {
 
     :pipe(pipe) = junction.drain else continue
     span = span_between(junction, junctions[pipe.downstream])
+    ground = shots.profile(route_between(junction, junctions[pipe.downstream]))
     trenches[at] = match inflows[at] {
-      :nothing => trench.choose(span, flows[at], none, job.rules, job.capacities)
-      :pipes(feeders) => trench.choose(span, flows[at], feeders, job.rules, job.capacities)
+      :nothing => trench.choose(span, ground, flows[at], none, job.rules, job.capacities)
+      :pipes(feeders) => trench.choose(span, ground, flows[at], feeders, job.rules, job.capacities)
       :unsized => none
     }
 
@@ -307,9 +313,11 @@ fn find_problems(job: Job, trenches: [Trench?]) -> List<Problem?> {
     below = job.field.junctions[pipe.downstream]
     problems[at] = own_problem(span_between(junction, below), trenches[at], below, job.rules)
     if problems[at] is none and trenches[at] is some(laid) {
-      route = Route { upper: junction.place(), lower: below.place() }
-      problems[at] = survey.worst_shortfall(laid, route, job.rules.min_cover)
-        .map(worst => Problem.short_of_cover(worst))
+      problems[at] = survey.worst_shortfall(
+        laid,
+        route_between(junction, below),
+        job.rules.min_cover,
+      ).map(worst => Problem.short_of_cover(worst))
     }
 
     if problems[at] is none and problems[pipe.downstream] is not none { problems[at] = :downstream }
@@ -323,7 +331,7 @@ fn routes_to_dig(field: Field, problems: [Problem?]) -> List<Route> {
   List.filled_by(field.junctions.size, at => {
     junction = field.junctions[at]
     end = if junction.drain is :pipe(pipe) and problems[at] is none { pipe.downstream } else { at }
-    Route { upper: junction.place(), lower: field.junctions[end].place() }
+    route_between(junction, field.junctions[end])
   })
 }
 
@@ -331,7 +339,8 @@ pub fn Plan.new(take job: Job) -> Plan {
   claim result.job == old job
 
   acres = flows.of(job.field)
-  trenches = lay_pipes(job, acres)
+  shots = ShotIndex.new(job.shots)
+  trenches = lay_pipes(job, shots, acres)
   problems = find_problems(job, trenches)
   found = crossings.among(routes_to_dig(job.field, problems), trenches)
   disagreement = disagreements.worst(job.capacities)

@@ -1,6 +1,9 @@
-import ./measures { Distance }
+import ./measures { Distance, Height }
 import ./outline { Outline }
-import ./samples { field_of, job_on, outlet, pipe, two_mains }
+import ./samples {
+  field_of, job_on, job_with_crossing, job_with_dip, job_with_top, outlet, pipe, rolling_shots,
+  shot, surveyed, two_mains,
+}
 
 test "a field is laid from the top down" {
   plan = Plan.new(job_on(two_mains()))
@@ -54,6 +57,26 @@ test "nothing is approved without a table" {
 test "a pipe between two junctions in one place isn't approved" {
   field = field_of([outlet("Ditch", 100, 90), pipe("Same", (0, 0), 101, 0, 1)])
   expect Plan.new(job_on(field)).problems == [none, :no_length]
+}
+
+test "a main and an outlet go by the lowered trench" {
+  plan = Plan.new(surveyed(job_on(two_mains()), [shot(1500, 0, 100.5)]))
+  expect plan.approved(2)?.lower == 97 and plan.approved(2)?.lowering?.by == 1
+  expect plan.approved(1) == Trench { diameter: 8, upper: 97, lower: 96 }
+  expect Plan.new(surveyed(job_with_top(lowest: 96.5), rolling_shots())).problems[1]
+    == :below_outlet(0.5)
+}
+
+test "so does a crossing" {
+  plan = Plan.new(surveyed(job_with_crossing(), [shot(100, 100, 99.25)]))
+  expect plan.crossings.map(each => each.room) == [2.5]
+}
+
+test "so does a passed junction, which never lowers a pipe" {
+  (ground, missing): (Height, Feet?) = each((105, 3.5), (99.25, 2.5), (96.75, none))
+  plan = Plan.new(surveyed(job_with_dip(), [shot(250, 5, ground), shot(750, 5, ground + 0.5)]))
+  expect plan.problems[2]
+    == missing.map(feet => Problem.short_of_cover(Shortfall { junction: 1, missing: feet }))
 }
 
 // Generated fields are checked against a model that knows junctions only by name, and against the

@@ -1,9 +1,13 @@
 // Choosing the size of one pipe, and the heights of its two ends.
 import ./job { Capacity, Rules }
 import ./measures { Acres, Depth, Diameter, Feet, Height, Length, Percent, Slope, slope_scale }
+import ./routes { Route }
+import ./shots { Profile, Shot }
+
+part lowering
 
 // `upper` and `lower` are the heights of the trench's bottom, which the pipe lies on.
-pub data Trench { diameter: Diameter, upper: Feet, lower: Feet }
+pub data Trench { diameter: Diameter, upper: Feet, lower: Feet, lowering: Lowering? = none }
 
 // The ground that a pipe has to cross.
 pub data Span { length: Length, upper_ground: Height, lower_ground: Height }
@@ -90,9 +94,11 @@ fn shallowest(
 }
 
 // Returns the trench that ends highest, which leaves the most fall for the pipes below it. Of those
-// that end as high, it takes the smallest pipe. Returns none if no row of the table will do.
+// that end as high, it takes the smallest pipe, and then the highest start. Each row's trench is
+// first lowered under the shots. Returns none if no row of the table will do.
 pub fn choose(
   span: Span,
+  ground: Profile,
   flow: Acres,
   feeders: Feeders?,
   rules: Rules,
@@ -133,8 +139,13 @@ pub fn choose(
       continue
     }
 
-    trench =
-      shallowest(span, feeders, row.diameter, max(row.slope, rules.min_slope), rules.min_cover)
+    trench = shallowest(
+      span,
+      feeders,
+      row.diameter,
+      max(row.slope, rules.min_slope),
+      rules.min_cover,
+    ).lowered_under(ground, rules.min_cover)
     if best is some(rival) and not trench.is_better_than(rival) { continue }
     best = trench
   }
@@ -143,7 +154,7 @@ pub fn choose(
 }
 
 fn Trench.is_better_than(self, other: Trench) -> Bool {
-  @lower > other.lower or (@lower == other.lower and @diameter < other.diameter)
+  (@lower, -@diameter, @upper) > (other.lower, -other.diameter, other.upper)
 }
 
 // Rounded down. A pipe with no length has no slope.

@@ -1,10 +1,26 @@
-import ./samples { capacities }
+import ./routes { Point }
+import ./samples { capacities, rolling_shots, shot }
+import ./shots { ShotIndex }
+import ./measures { Coordinate }
 
 const level = Span { length: 1000, upper_ground: 100, lower_ground: 100 }
 const hillside = Span { length: 1000, upper_ground: 105, lower_ground: 100 }
 
-fn chosen(span: Span, flow: Acres, feeders: Feeders? = none) -> Trench? {
-  choose(span, flow, feeders, Rules {}, capacities())
+// From (1000, 0) to (0, 0).
+const westward = Route {
+  upper: Point { east: 10_000, north: 0 },
+  lower: Point { east: 0, north: 0 },
+}
+
+fn chosen(
+  span: Span,
+  flow: Acres,
+  feeders: Feeders? = none,
+  rows: [Capacity] = capacities(),
+  shots: [Shot] = [],
+) -> Trench? {
+  index = ShotIndex.new(Frozen.of(copy shots))
+  choose(span, index.profile(westward), flow, feeders, Rules {}, rows)
 }
 
 test "on level ground a pipe starts under the least cover, and falls at the least slope" {
@@ -32,6 +48,50 @@ test "a pipe is as large and as low as its feeders" {
 }
 
 test "the order of the table doesn't matter" (span: Span, flow: u8, rows: List<Capacity>) {
-  expect choose(span, Acres(flow), none, Rules {}, rows)
-    == choose(span, Acres(flow), none, Rules {}, rows.reversed())
+  expect chosen(span, Acres(flow), rows: rows) == chosen(span, Acres(flow), rows: rows.reversed())
+}
+
+const slope_of_top = Span { length: 1000, upper_ground: 104, lower_ground: 100 }
+const six_inch = Capacity { diameter: 6, slope: 0.1, acres: 9 }
+
+fn lowering_for(shots: [Shot]) -> Lowering? {
+  chosen(slope_of_top, 1, rows: [six_inch], shots: shots)?.lowering
+}
+
+test "both ends are lowered by the worst shortfall" {
+  expect chosen(slope_of_top, 1, rows: [six_inch], shots: rolling_shots())
+    == Trench { diameter: 6, upper: 100, lower: 96, lowering: Lowering { by: 1, shot: 1 } }
+}
+
+test "a shortfall is rounded up, and a shot counts up to 10 ft from the pipe, between its ends" {
+  (east, north, ground, by): (Coordinate, Coordinate, Height, Feet?) = each(
+    (500, 10, 101, 1),
+    (500, 0, 101.99, 0.01),
+    (333, 0, 101, 0.34),
+    (500, 0, 102, none),
+    (500, 10.1, 101, none),
+    (1000, 5, 90, none),
+  )
+  expect lowering_for([shot(east, north, ground)])?.by == by
+}
+
+test "the worst shot is found before rounding, and a tie goes to the file's first" {
+  expect lowering_for([shot(333, 0, 101), shot(334, 0, 101)]) == Lowering { by: 0.34, shot: 1 }
+  tied = [shot(750, 0, 102), shot(250, 0, 100)]
+  expect lowering_for(each(copy tied, tied.reversed())) == Lowering { by: 1, shot: 0 }
+}
+
+test "the rows are compared after each is lowered" {
+  span = Span { ..slope_of_top, upper_ground: 104.7 }
+  rows = [Capacity { diameter: 4, slope: 0.5, acres: 6 }, six_inch]
+  expect chosen(span, 1, rows: rows) == Trench { diameter: 6, upper: 101.7, lower: 97 }
+  expect chosen(span, 1, rows: rows, shots: [shot(250, 0, 100)])
+    == Trench { diameter: 4, upper: 100.91, lower: 95.91, lowering: Lowering { by: 0.95, shot: 0 } }
+}
+
+// The hollow is so near the lower end that it takes both rows' trenches to the same height there.
+test "of two trenches of one size that end as high, the one that starts higher is taken" {
+  rows = [six_inch, Capacity { diameter: 6, slope: 0.5, acres: 20 }]
+  laid = chosen(slope_of_top, 1, rows: each(copy rows, rows.reversed()), shots: [shot(0.1, 0, 95)])
+  expect laid?.upper == 96.99 and laid?.lower == 91.99
 }
