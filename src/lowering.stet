@@ -37,3 +37,21 @@ fn Trench.lowered_under(self, ground: Profile, cover: Depth) -> Trench {
   by = Feet.units(Int(-spare.floor_div(whole * 12)))
   Trench { ..self, upper: @upper - by, lower: @lower - by, lowering: Lowering { by, shot } }
 }
+
+// The greatest depth of a trench, rounded up, and the shot there if that's deeper than both ends.
+pub data Deepest { depth: Feet, shot: Size? = none }
+
+// In a tie, it's the file's first shot.
+pub fn Trench.deepest(self, span: Span, ground: Profile) -> Deepest {
+  (upper, lower) = @depths(span)
+  at_ends = Deepest { depth: max(upper, lower) }
+  shot = ground.passed.min_by(at => (-@depth_under(ground.route, ground.shots[at]), at))
+    else return at_ends
+  depth = @dig_at(ground.route, ground.shots[shot])
+  if depth > at_ends.depth { Deepest { depth, shot } } else { at_ends }
+}
+
+// Rounded up. The route has to pass the shot.
+fn Trench.dig_at(self, route: Route, shot: Shot) -> Feet {
+  Feet.units(Int(-(-@depth_under(route, shot)).floor_div(i128(route.length_squared()))))
+}

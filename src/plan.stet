@@ -8,16 +8,17 @@ import ./flows { sent_to }
 import ./job { Job, Rules }
 import ./measures { Acres, Diameter, Feet }
 import ./routes { Route, crosses }
-import ./shots { ShotIndex }
+import ./shots { Profile, ShotIndex }
 import ./trench {
-  Feeders, Span, Trench, accepts, carries, falls_at_least, is_allowed, is_as_good, is_covered,
+  Deepest, Feeders, Span, Trench, accepts, carries, falls_at_least, is_allowed, is_as_good,
+  is_covered,
 }
 
 // Why a pipe isn't approved.
 pub type Problem =
   | no_length
   | no_size
-  | too_deep(Feet)
+  | too_deep(Deepest)
   // The pipe would arrive this far below the lowest height that its outlet allows.
   | below_outlet(Feet)
   | short_of_cover(Shortfall)
@@ -277,23 +278,26 @@ fn lay_pipes(job: Job, shots: ShotIndex, flows: [Acres]) -> List<Trench?> {
   trenches
 }
 
-// What's wrong with one pipe at its two ends, whatever lies beyond it.
-fn own_problem(span: Span, laid: Trench?, below: Junction, rules: Rules) -> Problem? {
+// What's wrong with one pipe at its two ends or under its shots, whatever lies beyond it.
+fn own_problem(
+  span: Span,
+  ground: Profile,
+  laid: Trench?,
+  below: Junction,
+  rules: Rules,
+) -> Problem? {
   if span.length == 0 { return :no_length }
   dug = laid else return :no_size
   if below.drain is :outlet(outlet) and dug.lower < outlet.lowest {
     return :below_outlet(outlet.lowest - dug.lower)
   }
 
-  (upper, lower) = dug.depths(span)
-  if rules.max_depth is some(most) and max(upper, lower) > most {
-    return :too_deep(max(upper, lower))
-  }
-
-  none
+  most = try rules.max_depth
+  greatest = dug.deepest(span, ground)
+  if greatest.depth > most { :too_deep(greatest) } else { none }
 }
 
-fn find_problems(job: Job, trenches: [Trench?]) -> List<Problem?> {
+fn find_problems(job: Job, shots: ShotIndex, trenches: [Trench?]) -> List<Problem?> {
   require trenches.size == job.field.junctions.size
   claim result.size == trenches.size
   claim every at in 0..result.size {
@@ -311,13 +315,17 @@ fn find_problems(job: Job, trenches: [Trench?]) -> List<Problem?> {
 
     :pipe(pipe) = junction.drain else continue
     below = job.field.junctions[pipe.downstream]
-    problems[at] = own_problem(span_between(junction, below), trenches[at], below, job.rules)
+    route = route_between(junction, below)
+    problems[at] = own_problem(
+      span_between(junction, below),
+      shots.profile(route),
+      trenches[at],
+      below,
+      job.rules,
+    )
     if problems[at] is none and trenches[at] is some(laid) {
-      problems[at] = survey.worst_shortfall(
-        laid,
-        route_between(junction, below),
-        job.rules.min_cover,
-      ).map(worst => Problem.short_of_cover(worst))
+      problems[at] = survey.worst_shortfall(laid, route, job.rules.min_cover)
+        .map(worst => Problem.short_of_cover(worst))
     }
 
     if problems[at] is none and problems[pipe.downstream] is not none { problems[at] = :downstream }
@@ -341,7 +349,7 @@ pub fn Plan.new(take job: Job) -> Plan {
   acres = flows.of(job.field)
   shots = ShotIndex.new(job.shots)
   trenches = lay_pipes(job, shots, acres)
-  problems = find_problems(job, trenches)
+  problems = find_problems(job, shots, trenches)
   found = crossings.among(routes_to_dig(job.field, problems), trenches)
   disagreement = disagreements.worst(job.capacities)
   Plan { job, flows: acres, trenches, problems, crossings: found, disagreement }

@@ -43,7 +43,7 @@ test "a pipe through a rise is too deep for a small machine" {
     pipe("Slough", (200, 0), 100, 1, 1),
   ])
   expect Plan.new(Job { ..job_on(field), rules: Rules { max_depth: 10.93 } }).problems
-    == [none, :too_deep(10.94), :too_deep(10.94)]
+    == [none, :too_deep(Deepest { depth: 10.94 }), :too_deep(Deepest { depth: 10.94 })]
   expect Plan.new(Job { ..job_on(field), rules: Rules { max_depth: 10.94 } }).problems
     == [none, none, none]
 }

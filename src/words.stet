@@ -23,12 +23,20 @@ pub fn problem(plan: Plan, at: Size) -> Text? {
     :no_size if plan.job.capacities.any(row => row.acres >= plan.flows[at]) =>
       "no size in the table that carries {acres(plan.flows[at])} acres is as large as its feeders"
     :no_size => "no size in the table carries {acres(plan.flows[at])} acres"
-    :too_deep(depth) => "it would be {depth} ft deep, which is past the machine's reach"
+    :too_deep(greatest) => {
+      there = if greatest.shot is some(shot) { " at {shot_place(plan, shot)}" } else { "" }
+      "it would be {greatest.depth} ft deep{there}, which is past the machine's reach"
+    }
     :below_outlet(shortfall) => "it would arrive {shortfall} ft too low for the outlet {below.name}"
     :short_of_cover(worst) =>
       "it would be {worst.missing} ft short of cover at {plan.junctions()[worst.junction].name}"
     :downstream => "the pipe that it feeds, from {below.name}, isn't approved"
   }
+}
+
+pub fn shot_place(plan: Plan, at: Size) -> Text {
+  shot = plan.job.shots.value[at]
+  "east {shot.east.text().without_trailing_zeros()}, north {shot.north.text().without_trailing_zeros()}"
 }
 
 pub fn approval_count(plan: Plan) -> Text {
