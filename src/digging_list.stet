@@ -1,5 +1,6 @@
 // The page that goes to the field: what to buy, what to dig, and what not to dig.
 import unicode
+import ./cut_sheet
 import ./outline { Outline }
 import ./plan { Plan }
 import ./totals
@@ -15,6 +16,7 @@ pub fn text(plan: Plan) -> Text {
     pipe_needed(plan),
     trenches(plan, order),
     stakes(plan, order),
+    cut_sheets(plan, order),
   ]
   sections.filter(section => not section.is_empty()).join("\n")
 }
@@ -134,6 +136,24 @@ fn stakes(plan: Plan, order: [Size]) -> Text {
   })
 
   section("JUNCTIONS, in feet", ["Name", "East", "North", "Ground"], 1, rows)
+}
+
+fn cut_sheets(plan: Plan, order: [Size]) -> Text {
+  var sheets = List<Text>()
+  for at in order {
+    laid = plan.approved(at) else continue
+    cuts = cut_sheet.of(laid, plan.profile(at) else panic("an outlet has no trench"))
+    if cuts.is_empty() { continue }
+
+    junction = plan.junctions()[at]
+    below = plan.junctions()[junction.downstream() else panic("an outlet has no trench")]
+    rows: List<List<Text>> =
+      cuts.map(cut => ["{cut.station}", "{cut.ground}", "{cut.bottom}", "{cut.depth}"])
+    title = "CUT SHEET from {below.name} up to {junction.name}, in feet"
+    sheets.push(section(title, ["Station", "Ground", "Bottom", "Depth"], 0, rows))
+  }
+
+  sheets.join("\n")
 }
 
 // The first `name_count` columns hold names, and the rest hold numbers.

@@ -121,7 +121,7 @@ test "crossings and cover are exact at the ends of the ranges" {
 }
 
 fn list_for_top(take shots: List<Shot>, max_depth: Depth? = none) -> Text {
-  text(Plan.new(Job { ..surveyed(job_with_top(), shots), rules: Rules { max_depth } }))
+  text(Plan.new(Job { ..surveyed(job_with_top(lowest: -20), shots), rules: Rules { max_depth } }))
 }
 
 test "the deepest trench applies at each passed shot" {
@@ -140,6 +140,50 @@ test "a depth is rounded up, and its shot is named only if that's deeper than bo
     ([shot(251, 0, 103), shot(250, 0, 103)], "5.00 ft deep at east 250, north 0,"),
   )
   expect list_for_top(shots, 2.99).contains("Top: it would be {words} which")
+}
+
+test "the list ends with a cut sheet, from the pipe's lower end up" {
+  expect list_for_top(rolling_shots().reversed()).ends_with("""
+    Top    1000.0    0.0  104.00
+
+    CUT SHEET from Ditch up to Top, in feet
+    Station  Ground  Bottom  Depth
+        250  101.00   97.00   4.00
+        500  101.00   98.00   3.00
+        750  105.00   99.00   6.00
+
+    """)
+}
+
+test "a station is to the nearest foot, a half up, and a bottom is rounded down" {
+  (shots, lines): (List<Shot>, List<Text>) = each(
+    ([shot(333, 0, 101)], ["333 101.00 97.99 3.01"]),
+    ([shot(0.5, 9, 105), shot(0.4, 0, 104)], ["0 104.00 97.00 7.00", "1 105.00 97.00 8.00"]),
+    ([shot(999.9, 0, -5)], ["1000 -5.00 -8.01 3.01"]),
+    ([shot(500, 5, 105), shot(500, -5, 104)], ["500 105.00 99.00 6.00", "500 104.00 99.00 5.00"]),
+  )
+  expect lines_under(list_for_top(shots), "CUT SHEET")[1..] == lines
+}
+
+test "a pipe that passes no shot, or isn't approved, has no cut sheet" {
+  list = each(
+    list_for_top([shot(500, 10.1, 101), shot(1000, 5, 90)]),
+    list_for_top(rolling_shots(), 5.99),
+  )
+  expect not list.contains("CUT SHEET") and list.ends_with("104.00\n")
+}
+
+test "a cut sheet is exact at the ends of the ranges" {
+  far: Coordinate = 50_000_000
+  field = field_of([
+    Junction { ..outlet("Ditch", 0, -30_000), east: -far, north: -far },
+    pipe("Top", (far, far), 30_000, 0, 1),
+  ])
+  rows = [Capacity { diameter: 6, slope: 0.001, acres: 9 }]
+  job = Job { rules: Rules { min_slope: 0.001 }, capacities: rows, field }
+  list = text(Plan.new(surveyed(job, [shot(far - 0.1, far, 30_000), shot(7, -7, -14_000)])))
+  expect lines_under(list, "CUT SHEET")[1..]
+    == ["70710678 -14000.00 -14003.00 3.00", "141421356 30000.00 996.99 29003.01"]
 }
 
 data Stake { east: Coordinate, north: Coordinate, ground: Height, onto: u8, acres: Area }

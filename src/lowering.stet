@@ -52,6 +52,6 @@ pub fn Trench.deepest(self, span: Span, ground: Profile) -> Deepest {
 }
 
 // Rounded up. The route has to pass the shot.
-fn Trench.dig_at(self, route: Route, shot: Shot) -> Feet {
+pub fn Trench.dig_at(self, route: Route, shot: Shot) -> Feet {
   Feet.units(Int(-(-@depth_under(route, shot)).floor_div(i128(route.length_squared()))))
 }

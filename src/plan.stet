@@ -33,6 +33,7 @@ pub type Plan {
   pub readonly problems: List<Problem?>,
   pub readonly crossings: List<Crossing>,
   pub readonly disagreement: Disagreement?,
+  shots: ShotIndex,
 }
   claim @flows.size == @trenches.size == @problems.size == @job.field.junctions.size
   // Each pipe carries its own acres and those of its feeders.
@@ -352,7 +353,7 @@ pub fn Plan.new(take job: Job) -> Plan {
   problems = find_problems(job, shots, trenches)
   found = crossings.among(routes_to_dig(job.field, problems), trenches)
   disagreement = disagreements.worst(job.capacities)
-  Plan { job, flows: acres, trenches, problems, crossings: found, disagreement }
+  Plan { job, flows: acres, trenches, problems, crossings: found, disagreement, shots }
 }
 
 pub fn Plan.junctions(self) -> [Junction] { @job.field.junctions }
@@ -367,6 +368,12 @@ pub fn Plan.span(self, at: Size) -> Span? {
 
   junction = @junctions()[at]
   span_between(junction, @junctions()[try junction.downstream()])
+}
+
+// The shots that the pipe from this junction passes, or none for an outlet.
+pub fn Plan.profile(self, at: Size) -> Profile? {
+  junction = @junctions()[at]
+  @shots.profile(route_between(junction, @junctions()[try junction.downstream()]))
 }
 
 pub fn Plan.approved(self, at: Size) -> Trench? {

@@ -39,6 +39,15 @@ pub fn Route.is_in_reach(self, beside: Int) -> Bool {
   i128(beside) * beside <= i128(@length_squared()) * reach * reach
 }
 
+// How far a point that's passed is along the route from its lower end, to the nearest foot. A half
+// goes up.
+pub fn Route.station(self, point: Point) -> Int {
+  // Rounding down to a tenth first can't take it across a half.
+  ahead = @length_squared() - @along(point)
+  tenths = Int(i128(ahead) * ahead / @length_squared()).isqrt()
+  (tenths + 5) / 10
+}
+
 // The other route's ends are on opposite sides of this one's line, and neither is on it.
 pub spec fn divides(route: Route, other: Route) -> Bool {
   route.beside(other.upper) < 0 < route.beside(other.lower)
