@@ -1,7 +1,11 @@
-// How deep to dig at each shot that a pipe passes.
+// How deep to dig at each shot that a pipe passes, and where the shots are too far apart.
 import ./measures { Feet, Height }
+import ./plan { Plan }
 import ./shots { Profile }
 import ./trench { Trench }
+
+// How many feet apart a pipe's stations can be before it's unsurveyed.
+pub const widest_gap = 100
 
 // `station` is in feet from the pipe's lower end. `bottom` is rounded down.
 pub data Cut { station: Int, ground: Height, bottom: Feet, depth: Feet }
@@ -20,4 +24,20 @@ pub fn of(laid: Trench, profile: Profile) -> List<Cut> {
       depth,
     }
   })
+}
+
+// The longest gap between a pipe's stations, rounded up to a foot, if the pipe is unsurveyed.
+pub fn unsurveyed_feet(plan: Plan, at: Size) -> Int? {
+  if plan.job.shots.is_empty() or plan.approved(at) is none { return none }
+  (some(profile), some(span)) = (plan.profile(at), plan.span(at)) else panic("it's a pipe")
+  var stations = profile.passed.map(shot => profile.route.station(profile.shots[shot].place()))
+  stations.sort()
+  stations.push(span.length.to_int(:ceiling))
+
+  var longest = 0, previous = 0
+  for station in stations {
+    (longest, previous) = (max(longest, station - previous), station)
+  }
+
+  if longest > widest_gap { longest } else { none }
 }

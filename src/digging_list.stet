@@ -13,6 +13,7 @@ pub fn text(plan: Plan) -> Text {
     heading(plan),
     refusals(plan, order),
     crossings(plan),
+    unsurveyed(plan, order),
     pipe_needed(plan),
     trenches(plan, order),
     stakes(plan, order),
@@ -61,6 +62,18 @@ fn crossings(plan: Plan) -> Text {
   }
 
   lines
+}
+
+fn unsurveyed(plan: Plan, order: [Size]) -> Text {
+  var lines = ""
+  for at in order {
+    if cut_sheet.unsurveyed_feet(plan, at) is some(gap) {
+      lines.add("{plan.junctions()[at].name}: unsurveyed for {gap.with_commas()} ft.\n")
+    }
+  }
+
+  if lines.is_empty() { return "" }
+  "UNSURVEYED: these pipes go over {cut_sheet.widest_gap} ft without a shot. They're still approved.\n{lines}"
 }
 
 fn pipe_needed(plan: Plan) -> Text {

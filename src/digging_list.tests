@@ -186,6 +186,42 @@ test "a cut sheet is exact at the ends of the ranges" {
     == ["70710678 -14000.00 -14003.00 3.00", "141421356 30000.00 996.99 29003.01"]
 }
 
+// Shots along Top's pipe, which are too high to lower it.
+fn high_shots(stations: [Coordinate]) -> List<Shot> { stations.map(east => shot(east, 0, 105)) }
+
+const hundreds: List<Coordinate> = [100, 200, 300, 400, 500, 600, 700, 800, 900]
+
+test "an unsurveyed pipe is named ahead of the trenches with its longest gap, and stays approved" {
+  (shots, feet): (List<Shot>, Str) = each(
+    (rolling_shots(), "250"),
+    ([shot(500, 10.1, 101)], "1,000"),
+    ([shot(1000, 5, 90)], "1,000"),
+    (high_shots(hundreds.filter(east => east != 500)), "200"),
+    (high_shots(hundreds[1..] + [100.5]), "101"),
+    (high_shots(hundreds[..8] + [899]), "101"),
+  )
+  list = list_for_top(shots)
+  expect lines_under(list.cut_text("TRENCHES").0, "UNSURVEYED")
+    == ["Top: unsurveyed for {feet} ft."]
+  expect list.contains("1 of 1 pipe approved")
+}
+
+test "a pipe isn't unsurveyed with stations 100 ft apart, with no approval, or with no shots" {
+  list = each(
+    list_for_top(high_shots(hundreds)),
+    list_for_top(high_shots(hundreds[1..] + [100.4])),
+    list_for_top(rolling_shots(), 5.99),
+    list_for_top([]),
+  )
+  expect not list.lower_ascii().contains("unsurveyed")
+}
+
+test "the gap to a pipe's upper end is rounded up" {
+  var job = surveyed(job_with_top(), high_shots(hundreds))
+  job.field.correct(1, pipe("Top", (1000.1, 0), 104, 0, 1))
+  expect lines_under(text(Plan.new(job)), "UNSURVEYED") == ["Top: unsurveyed for 101 ft."]
+}
+
 data Stake { east: Coordinate, north: Coordinate, ground: Height, onto: u8, acres: Area }
 
 test "any field's list has one trench for each approved pipe" (
