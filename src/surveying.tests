@@ -1,13 +1,14 @@
 // Crowded fields are drawn on a grid, where pipes often pass junctions at just 10 ft, and cross,
 // touch or overlap each other. Their lists are checked as a surveyor would, in floating point, with
-// every pipe against every junction and every other pipe.
+// every pipe against every junction, every shot and every other pipe.
 import random
 import ./digging_list
 import ./field { Junction }
-import ./job { Job }
+import ./job { Capacity, Job }
 import ./measures { Acres, Distance, Feet }
 import ./plan { Plan }
-import ./samples { field_of, job_on, outlet, pipe }
+import ./samples { field_of, job_on, outlet, pipe, shot, surveyed }
+import ./shots { Shot }
 
 // On this grid, two amounts that differ at all differ by much more than this.
 const noise = 1e-9
@@ -61,13 +62,17 @@ fn line_of(plan: Plan, at: Size) -> Line? {
 fn Line.run(self, axis: Size) -> F64 { @lower[axis] - @upper[axis] }
 fn Line.at(self, share: F64, axis: Size) -> F64 { @upper[axis] + @run(axis) * share }
 
-// The cover that's missing under this junction, or none if the pipe doesn't pass it.
-fn Line.missing_cover(self, junction: Junction) -> F64? {
-  (east, north) = (F64(junction.east), F64(junction.north))
+// How far down the pipe it passes this place, as a share of its length, or none if it doesn't.
+fn Line.passing(self, east: F64, north: F64) -> F64? {
   length = @run(0).hypot(@run(1))
   share = ((east - @upper[0]) * @run(0) + (north - @upper[1]) * @run(1)) / length / length
   away = (east - @at(share, 0)).hypot(north - @at(share, 1))
-  if not (noise < share < 1.0 - noise and away < 10.0 + noise) { return none }
+  if noise < share < 1.0 - noise and away < 10.0 + noise { share } else { none }
+}
+
+// The cover that's missing under this junction, or none if the pipe doesn't pass it.
+fn Line.missing_cover(self, junction: Junction) -> F64? {
+  share = try @passing(F64(junction.east), F64(junction.north))
   @at(share, 2) + @height + 2.5 - F64(junction.ground)
 }
 
@@ -174,4 +179,186 @@ test "the list has every crossing of two approved pipes once, and no other" (sta
 
 test "so it has in a field of hundreds of pipes" {
   expect check_crossings(large_job(each(1, 2, 3))) > 20
+}
+
+// A shot that a pipe passes: its number in the file, and its share of the way down the pipe.
+data Passed { number: Size, share: F64, ground: F64 }
+
+fn Line.passed(self, shots: [Shot]) -> List<Passed> {
+  var found = List<Passed>()
+  for number, each in shots {
+    share = @passing(F64(each.east), F64(each.north)) else continue
+    found.push(Passed { number, share, ground: F64(each.ground) })
+  }
+
+  found
+}
+
+fn Line.depth(self, under: Passed) -> F64 { under.ground - @at(under.share, 2) }
+
+fn rounded_up(feet: F64) -> Feet {
+  Feet.units(((feet - noise) * 100.0).ceil().to_int() else panic("it's small"))
+}
+
+// The greatest of these amounts, and the first shot that has it.
+fn greatest(passed: [Passed], amount: fn(Passed) -> F64) -> (F64, Size)? {
+  most = try passed.map(amount).max_by(feet => feet)
+  (most, (try passed.first_where(each => amount(each) > most - noise)).number)
+}
+
+// The trench for one row of the table: its end, its size, its start, and its lowering and shot.
+type Laid = (Feet, Int, Feet, (Feet, Size)?)
+
+fn laid_for(row: Capacity, plan: Plan, at: Size, line: Line, passed: [Passed]) -> Laid? {
+  span = try plan.span(at)
+  least_depth = 2.5 + F64(row.diameter) / 12.0
+  var upper = span.upper_ground - rounded_up(least_depth)
+  for from, junction in plan.junctions() {
+    if junction.downstream() != at { continue }
+    feeder = try plan.trenches[from]
+    if feeder.diameter > row.diameter { return none }
+    upper = min(upper, feeder.lower)
+  }
+
+  if row.acres < plan.flows[at] { return none }
+  fall = rounded_up(F64(span.length) * F64(row.slope) / 100.0)
+  lower = min(upper - fall, span.lower_ground - rounded_up(least_depth))
+  var tried = line
+  (tried.upper[2], tried.lower[2]) = (F64(upper), F64(lower))
+  if greatest(passed, each => least_depth - tried.depth(each)) is some((missing, number))
+      and missing > noise {
+    by = rounded_up(missing)
+    return (lower - by, row.diameter, upper - by, (by, number))
+  }
+
+  (lower, row.diameter, upper, none)
+}
+
+// The start of the reason that the list should give for a pipe that's too deep.
+fn too_deep(plan: Plan, at: Size, line: Line, passed: [Passed]) -> Text? {
+  span = try plan.span(at)
+  var depth = max(F64(span.upper_ground) - line.upper[2], F64(span.lower_ground) - line.lower[2])
+  var place = ""
+  if greatest(passed, each => line.depth(each)) is some((most, number)) and most > depth + noise {
+    there = plan.job.shots.value[number]
+    (depth, place) = (most, " at east {F64(there.east)}, north {F64(there.north)}")
+  }
+
+  if depth < F64(try plan.job.rules.max_depth) + noise { return none }
+  "it would be {rounded_up(depth)} ft deep{place}, which"
+}
+
+// The lines of a pipe's cut sheet, and the longest gap between its stations.
+fn sheet_for(line: Line, passed: [Passed]) -> (List<Text>, Int) {
+  length = line.run(0).hypot(line.run(1))
+  var lines = List<Text>(), stations: List<F64> = [0.0, length]
+  for each in passed.sorted_by(each => ((each.share * -1e9).round(), each.number)) {
+    station = nearest_foot((1.0 - each.share) * length)
+    bottom = -rounded_up(-line.at(each.share, 2))
+    expect each.ground - line.at(each.share, 2) - line.height > 2.5 - noise
+    lines.push("{station} {rounded_up(each.ground)} {bottom} {rounded_up(each.ground) - bottom}")
+    stations.push(F64(station))
+  }
+
+  stations.sort_by(feet => feet)
+  gaps = List.filled_by(stations.size - 1, at => rounded_up(stations[at + 1] - stations[at]))
+  (lines, (gaps.max() else panic("a pipe has two ends")).to_int(:ceiling))
+}
+
+// Returns how many pipes are lowered, too deep, given a cut sheet and unsurveyed.
+fn check_shots(take job: Job) -> [Int; 4] {
+  plan = Plan.new(job)
+  list = digging_list.text(plan)
+  sheets = Map.of(
+    list.split_text("\n\nCUT SHEET from ").list()[1..],
+    sheet => (
+      Text(sheet.lines()[0]),
+      sheet.lines()[2..].map(line => line.words().list().join(" ")),
+    ),
+  )
+  var counts = [0; 4]
+  for at, junction in plan.junctions() {
+    (some(line), some(laid)) = (line_of(plan, at), plan.trenches[at]) else continue
+    if line.run(0) == 0.0 and line.run(1) == 0.0 { continue }
+
+    passed = line.passed(plan.job.shots.value)
+    trenches = plan.job.capacities.filter_map(row => laid_for(row, plan, at, line, passed))
+    expect trenches.min_by(each => (-each.0, each.1, -each.2))
+      == (laid.lower, laid.diameter, laid.upper, laid.lowering.map(each => (each.by, each.shot)))
+    if laid.lowering is not none { counts[0] += 1 }
+
+    reason = too_deep(plan, at, line, passed)
+    expect (plan.problems[at] is some(:too_deep(_))) == (reason is not none)
+    if reason is some(words) {
+      expect list.contains("\nJ{at}: {words}")
+      counts[1] += 1
+    }
+
+    if plan.approved(at) is none { continue }
+    (lines, gap) = sheet_for(line, passed)
+    if not lines.is_empty() {
+      expect sheets["J{junction.downstream() else panic("it has a pipe")} up to J{at}, in feet"]
+        == lines
+      counts[2] += 1
+    }
+
+    if gap > 100 and not plan.job.shots.is_empty() {
+      expect list.contains("\nJ{at}: unsurveyed for {gap} ft.\n")
+      counts[3] += 1
+    }
+  }
+
+  expect sheets.size == counts[2] and list.count("unsurveyed for") == counts[3]
+  counts
+}
+
+test "pipes are lowered, refused and given cut sheets as each shot requires" (
+  stakes: Stakes,
+  spots: Stakes,
+  reach: Small?,
+) {
+  var job = surveyed(
+    crowded_job(stakes),
+    spots.map(
+      spot => shot(
+        Distance(spot.east * 5 - 10),
+        Distance(spot.north * 5 - 10),
+        Feet.units(9_850 + spot.rise * 25),
+      )
+    ),
+  )
+  job.rules.max_depth = reach.map(steps => Feet.units(400 + steps * 25))
+
+  // The outlets take any pipe, since being too low for one is a reason that comes first.
+  for at in 0..2 {
+    job.field.correct(at, Junction {
+      ..job.field.junctions[at],
+      drain: :outlet(field.Outlet { lowest: -100 }),
+    })
+  }
+
+  _ = check_shots(job)
+}
+
+// The ground rises as the junctions' does, with hollows and knolls. A strip of it has no shots.
+fn large_survey(seed: u64) -> Job {
+  var rng = random.new(seed), shots = List<Shot>()
+  for _ in 0..1500 {
+    (east, north) = (rng.below(84) * 5, rng.below(84) * 5)
+    ground = Feet.units(9_975 + (east + north) / 20 * 50 + rng.below(5) * 25)
+    if not (150 < east < 270) { shots.push(shot(Distance(east), Distance(north), ground)) }
+  }
+
+  surveyed(large_job(seed), shots)
+}
+
+test "so they are in a field of hundreds of pipes, where some are unsurveyed" {
+  var job = large_survey(each(1, 2, 3))
+  job.rules.max_depth = 9
+  expect check_shots(job).all(count => count > 2)
+}
+
+test "passed junctions and crossings go by the lowered trenches" {
+  job = large_survey(1)
+  expect check_cover(copy job) > 0 and check_crossings(job) > 20
 }
