@@ -2,6 +2,7 @@
 import extra/term_ui as ui
 import extra/tui { Style }
 import ./app { App, Move }
+import ./cut_sheet
 import ./drain_list
 import ./outline { Outline }
 import ./pipe_table
@@ -69,6 +70,7 @@ fn drains_page(edit app: App) {
   if app.selected() is some(at) {
     selected_run(app.plan.value, app.outline.value, at)
     verdict(app.plan.value, at)
+    survey_note(app.plan.value, at)
     crossing_warning(app.plan.value, at)
     if ui.is_pressed(:char('m'), help: "move") { app.start_move() }
     if ui.is_pressed(:char('a'), help: "add") { app.open_form(:new_pipe(at)) }
@@ -101,6 +103,7 @@ fn move_preview(app: App, move: Move) {
     style: style,
   )
   verdict(plan, preview.moved)
+  survey_note(plan, preview.moved)
   crossing_warning(plan, preview.moved)
 }
 
@@ -164,9 +167,10 @@ fn title_bar(app: App) {
 fn selected_run(plan: Plan, outline: Outline, at: Size) {
   run = outline.run_through(plan, at)
 
-  // The warnings' lines come out of the side view, so that the outline keeps its rows.
-  has_warning = not plan.crossings.is_empty() or plan.disagreement is not none
-  ui.panel(side_view.title(plan, run), height: :percent(if has_warning { 34 } else { 42 }), () => {
+  // The lines for warnings and shots come out of the side view, so that the outline keeps its rows.
+  has_notes =
+    not plan.crossings.is_empty() or plan.disagreement is not none or not plan.job.shots.is_empty()
+  ui.panel(side_view.title(plan, run), height: :percent(if has_notes { 34 } else { 42 }), () => {
     ui.canvas((edit frame) => side_view.draw(edit frame, plan, run, at))
   })
 
@@ -196,6 +200,31 @@ fn verdict(plan: Plan, at: Size) {
   }
 }
 
+// The verdict has the name too, and there may be no room to give a long one again.
+fn pipe_of(plan: Plan, at: Size) -> Text {
+  name = plan.junctions()[at].name
+  if name.char_count() <= 30 { "{name}'s pipe" } else { "Its pipe" }
+}
+
+// What the shots mean for the selected pipe.
+fn survey_note(plan: Plan, at: Size) {
+  if plan.job.shots.is_empty() { return }
+  var notes = List<Text>()
+  if plan.trenches[at]?.lowering is some(lowering) {
+    notes.push("lowered {lowering.by} ft at {words.shot_place(plan, lowering.shot)}")
+  }
+
+  if cut_sheet.unsurveyed_feet(plan, at) is some(gap) {
+    notes.push("unsurveyed for {gap.with_commas()} ft")
+  }
+
+  if notes.is_empty() {
+    return ui.text("The job has {plan.job.shots.size.with_noun("shot", "shots")}.")
+  }
+
+  ui.text("{pipe_of(plan, at)} is {notes.join(", and ")}.", style: Style { color: :yellow })
+}
+
 // How many crossings the job has, and the one in which the selected pipe has the least room.
 fn crossing_warning(plan: Plan, at: Size) {
   if plan.crossings.is_empty() { return }
@@ -210,10 +239,7 @@ fn crossing_warning(plan: Plan, at: Size) {
     ("over", tightest.under)
   }
 
-  (name, other_name) = (plan.junctions()[at].name, plan.junctions()[other].name)
-
-  // The line above has the name too, and there may be no room to give a long one again.
-  pipe = if name.char_count() <= 30 { "{name}'s pipe" } else { "Its pipe" }
+  (pipe, other_name) = (pipe_of(plan, at), plan.junctions()[other].name)
   more = if own.size > 1 { " It crosses {(own.size - 1).with_commas()} more." } else { "" }
   if tightest.is_collision() {
     ui.text("{count} {pipe} collides with {other_name}'s.{more}", style: Style { color: :red })

@@ -5,8 +5,10 @@ import ./field { Field, Junction, Name, Outlet }
 import ./job { Capacity, Job, Rules }
 import ./measures { Area, Coordinate, Height }
 import ./samples {
-  field_of, job_on, job_with_crossing, job_with_dip, outlet, pipe, troubled_job, two_mains,
+  field_of, job_on, job_with_crossing, job_with_dip, job_with_top, outlet, pipe, rolling_shots,
+  shot, surveyed, troubled_job, two_mains,
 }
+import ./trench { Trench }
 
 const down = "\x1b[B"
 const left = "\x1b[D"
@@ -605,4 +607,53 @@ test "both warnings, a preview and the outline fit 80 by 24 together, with long 
   }
 
   expect ui.highlighted_text(frame).contains("◎ 0")
+}
+
+test "the screen says how far the selected pipe is lowered and unsurveyed, until the load is undone" {
+  var bench = Bench.new(job_with_top())
+  bare = bench.list()
+  bench.app.replace_shots(rolling_shots())
+  screen = bench.press("")
+  expect shows(screen, "Loaded 3 shots") and shows(screen, "The job has 3 shots.")
+
+  top = bench.press(down)
+  expect shows(top, "Top is approved. Ground 104.00 ft, trench bottom 100.00 → 96.00 ft.")
+  expect shows(
+    top,
+    "Top's pipe is lowered 1.00 ft at east 500, north 0, and unsurveyed for 250 ft.",
+  )
+  expect not shows(bench.press("u"), "lowered") and bench.list() == bare
+}
+
+test "a pipe that isn't approved can be lowered but not unsurveyed, and others the reverse" {
+  (job, note): (Job, Str) = each(
+    (
+      surveyed(job_with_top(lowest: 96.5), rolling_shots()),
+      "lowered 1.00 ft at east 500, north 0.",
+    ),
+    (surveyed(job_with_top(), [shot(500, 10.1, 101)]), "unsurveyed for 1,000 ft."),
+  )
+  var bench = Bench.new(job)
+  expect shows(bench.press(down), "Top's pipe is {note}")
+}
+
+test "in the sample, a preview says that Slough would be lowered, and Yard then clears West 2" {
+  var bench = Bench.new(Job.from_saved(sample_job))
+  bench.app.replace_shots([shot(1000, 817, 1872.5), shot(1850, 925, 1871.6)])
+  preview = bench.press(down.repeat(4) + "m" + down.repeat(5))
+  expect shows(preview, "If Slough drains to East 1")
+  expect shows(preview, "Slough's pipe is lowered 1.00 ft at east 1850, north 925")
+  expect shows(bench.press("\r"), "trench bottom 1869.13 → 1867.73 ft.")
+
+  main = bench.app.plan.job.field.find("East 1") else panic("the sample has it")
+  expect bench.app.plan.approved(main) == Trench { diameter: 10, upper: 1867.73, lower: 1866.39 }
+
+  _ = bench.press("\x1b[H" + down.repeat(2) + "m")
+  screen = bench.press(down.repeat(5) + "\r")
+  expect shows(screen, "Yard is approved. Ground 1876.10 ft, trench bottom 1871.24 → 1867.04 ft.")
+  expect shows(screen, "9 of 9 pipes approved")
+  expect shows(
+    bench.list(),
+    "Yard and West 2 cross at east 685, north 848, where Yard is lower and the room is 0.91 ft.",
+  )
 }
