@@ -153,6 +153,7 @@ pub fn App.send_form(edit self) {
     @table_cursor = job.capacities.find(row) else panic("the form put it there")
   }
 
+  // A grade break takes the position of the junction that was selected.
   selected = if form.subject is :new_outlet | :new_pipe(_) {
     job.field.junctions.size - 1
   } else {
@@ -160,6 +161,21 @@ pub fn App.send_form(edit self) {
   }
 
   @change_plan(Frozen.of(Plan.new(job)), selected)
+}
+
+pub fn App.start_grade_break(edit self) {
+  top = @selected() else return
+  if @plan.trenches[top]?.lowering is some(lowering) {
+    return @open_form(:grade_break(top, lowering.shot))
+  }
+
+  @notice = if @junction(top).drain is :outlet(_) {
+    "An outlet has no pipe to break."
+  } else if @plan.trenches[top] is none {
+    "This pipe has no size, so there's no trench to break."
+  } else {
+    "No shot has lowered this pipe, so there's nowhere to break it."
+  }
 }
 
 pub fn App.start_move(edit self) {

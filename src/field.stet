@@ -112,6 +112,45 @@ pub fn Field.correct(edit self, at: Size, take junction: Junction) {
   @junctions[at] = junction
 }
 
+// Puts a junction into the pipe that leaves `top`, so that `top` drains to it. It takes that
+// position in the list, and everything from there on moves along by one.
+pub fn Field.put_below(edit self, top: Size, take junction: Junction) {
+  require top < @junctions.size and junction.drain is :pipe(_)
+  require junction.downstream() == @junctions[top].downstream()
+  claim fails == any other in old @junctions { share_a_name(other, old junction) }
+  claim if fails { self == old self }
+
+  // No junction is lost, and only one connection changes.
+  claim if succeeds {
+    @junctions.size == old @junctions.size + 1
+      and @junctions[top] == old junction
+      and every at, was in old @junctions {
+        is_same_site(was, @junctions[moved_along(at, top)])
+          and if was.drain is :pipe(pipe) {
+            @junctions[moved_along(at, top)].downstream()
+              == if at == top { top } else { moved_along(pipe.downstream, top) }
+          }
+      }
+  }
+
+  if @find(junction.name) is not none { fail NameTaken { name: junction.name } }
+  var junctions = @junctions.map(each => {
+    if each.drain is :pipe(pipe) and pipe.downstream >= top {
+      each.draining_to(pipe.downstream + 1)
+    } else {
+      each
+    }
+  })
+
+  junctions[top] = junctions[top].draining_to(top)
+  junctions.insert(top, junction)
+  @junctions = junctions
+}
+
+spec fn moved_along(at: Int, first: Int) -> Int {
+  if at >= first { at + 1 } else { at }
+}
+
 pub fn Field.acres_drained(self) -> Acres {
   claim result.units == @junctions.sum(junction => junction.acres().units)
 

@@ -5,6 +5,7 @@ import ./job { Capacity, Job, Rules, has_no_twins }
 import ./measures {
   Acres, Area, Coordinate, Depth, Diameter, Distance, Feet, Height, Percent, Slope,
 }
+import ./shots { Shot }
 
 const coordinate_range = "feet from -50000000 to 50000000, to 1 decimal place"
 const height_range = "feet from -30000 to 30000, to 2 decimal places"
@@ -30,6 +31,7 @@ pub type Subject =
   | new_outlet
   | new_pipe(downstream: Size)
   | junction(at: Size)
+  | grade_break(top: Size, shot: Size)
   | rules
   | new_capacity
   | capacity(row: Size)
@@ -56,6 +58,8 @@ pub fn Form.new(take subject: Subject, job: Job) -> Form {
     )
     :junction(at) =>
       ("Change {job.field.junctions[at].name}", junction_entries(job.field.junctions[at]))
+    :grade_break(top, _) =>
+      ("Break the grade below {job.field.junctions[top].name}", blanks([:junction_name]))
     :rules => ("Rules", rule_entries(job.rules))
     :new_capacity => ("New row of the pipe table", blanks([:diameter, :slope, :capacity]))
     :capacity(row) => ("Change a row of the pipe table", capacity_entries(job.capacities[row]))
@@ -110,6 +114,8 @@ pub fn Form.apply(self, edit job: Job) {
     :new_outlet => job.field.add(@junction(none))
     :new_pipe(downstream) => job.field.add(@junction(downstream))
     :junction(at) => job.field.correct(at, @junction(job.field.junctions[at].downstream()))
+    :grade_break(top, shot) =>
+      job.field.put_below(top, @grade_break(job.field.junctions[top], job.shots.value[shot]))
     :rules => job.rules = @rules()
     :new_capacity => put_capacity(edit job.capacities, @capacity(), none)
     :capacity(row) => put_capacity(edit job.capacities, @capacity(), row)
@@ -153,8 +159,18 @@ fn Form.capacity(self) -> Capacity {
   Capacity { diameter, slope: @slope(:slope), acres: @area(:capacity) }
 }
 
+fn Form.name(self) -> Name {
+  Name.of(Text(@typed(:junction_name))) else fail complaint(:junction_name)
+}
+
+fn Form.grade_break(self, top: Junction, shot: Shot) -> Junction {
+  downstream = top.downstream() else panic("only a pipe is lowered")
+  drain: Drain = :pipe(Pipe { downstream, acres: 0 })
+  Junction { name: @name(), east: shot.east, north: shot.north, ground: shot.ground, drain }
+}
+
 fn Form.junction(self, downstream: Size?) -> Junction {
-  name = Name.of(Text(@typed(:junction_name))) else fail complaint(:junction_name)
+  name = @name()
   east = Coordinate.of(@number<Distance>(:east)) else fail complaint(:east)
   north = Coordinate.of(@number<Distance>(:north)) else fail complaint(:north)
   ground = @height(:ground)

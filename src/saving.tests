@@ -7,7 +7,7 @@ import ./field { Junction }
 import ./job { Capacity, Job }
 import ./main
 import ./plan { Plan }
-import ./samples { job_on, outlet, pipe, rolling_shots, surveyed, two_mains }
+import ./samples { job_on, outlet, pipe, rolling_shots, shot, surveyed, two_mains }
 
 fn open_window() -> HostProcess {
   window = scenarios.start_command("north", has_terminal: true)
@@ -237,5 +237,18 @@ test "keys that are typed ahead of a load act after it" with scenarios {
   with_sample_open(window => {
     window.type_text(Change.edit_rules.keys + "guq")
     expect window.wait_for_exit(1s) == 0 and both_files_hold(job_after(:edit_rules))
+  })
+}
+
+test "a grade break reaches both files, and so does its undo" with scenarios {
+  lowered = surveyed(job_on(two_mains()), [shot(500, 0, 100)])
+  var broken = copy lowered
+  broken.field.put_below(1, pipe("Dip", (500, 0), 100, 0, 0))
+  with_sample_open(window => {
+    load(window, "east,north,ground\n500,0,100\n", "Loaded 1 shot")
+    window.type_text("\x1b[BbDip\r")
+    expect becomes_true(1s, () => both_files_hold(broken) and says_saved(window))
+    window.type_text("u")
+    expect becomes_true(1s, () => both_files_hold(lowered) and says_saved(window))
   })
 }

@@ -79,6 +79,7 @@ fn drains_page(edit app: App) {
     }
 
     if ui.is_pressed(:char('d'), help: "delete") { app.mode = :removing(at) }
+    if ui.is_pressed(:char('b'), help: "break") { app.start_grade_break() }
   }
 
   if ui.is_pressed(:char('o'), help: "outlet") { app.open_form(:new_outlet) }

@@ -275,7 +275,7 @@ test "nothing else can be changed while a branch is picked up" {
   var bench = Bench.new(job_on(two_mains()))
   moving = bench.press(down.repeat(2) + "dy" + down + "m" + "\x1b[F")
   expect shows(moving, "If A2 drains to B1")
-  expect bench.press(each("u", "r", "t", "a", "e", "d", "o", "m", "g")) == moving
+  expect bench.press(each("u", "r", "t", "a", "e", "d", "o", "m", "g", "b")) == moving
   expect not bench.app.wants_survey
 }
 
@@ -326,14 +326,21 @@ const gestures = [
   "aQ\r0\r0\r90\r0\r",
   "oO\r9\r9\r100\r99\r",
   "a10\r0.3\r70\r",
+  "b",
+  "bR\r",
 ]
 
 test "whatever is pressed, the cursor is on a junction, and undo gets back to the start" (
   choices: List<u8>,
   columns: u8,
   rows: u8,
+  has_shots: Bool,
 ) {
   var bench = Bench.new(job_on(two_mains()))
+  if has_shots {
+    bench.app.replace_shots([shot(500, 3, 100), shot(1500, 0, 100.5), shot(1000, 200, 101)])
+  }
+
   bench.session.resize((columns, rows / 4))
   for choice in choices.first_items(40) {
     _ = bench.press(gestures[choice % gestures.size])
@@ -656,4 +663,45 @@ test "in the sample, a preview says that Slough would be lowered, and Yard then 
     bench.list(),
     "Yard and West 2 cross at east 685, north 848, where Yard is lower and the room is 0.91 ft.",
   )
+}
+
+test "b puts a junction where a pipe was lowered, as one change" {
+  before = surveyed(job_with_top(lowest: 96.5), rolling_shots())
+  var bench = Bench.new(copy before)
+  expect shows(bench.press(down), "Top isn't approved: it would arrive 0.50 ft too low")
+  expect shows(bench.press("b"), "Break the grade below Top")
+  screen = bench.press("Dip\r")
+  expect shows(screen, "Dip is approved. Ground 101.00 ft, trench bottom 98.00 → 97.00 ft.")
+  expect shows(screen, "1 acres drained, 1 at outlets 2 of 2 pipes approved")
+  expect bench.app.plan.job.field.junctions == [
+    outlet("Ditch", 100, 96.5),
+    pipe("Dip", (500, 0), 101, 0, 0),
+    pipe("Top", (1000, 0), 104, 1, 1),
+  ]
+  expect bench.app.plan.trenches[1..]
+    == [Trench { diameter: 6, upper: 98, lower: 97 }, Trench { diameter: 6, upper: 101, lower: 98 }]
+  expect shows(bench.list(), "6 in 1,000.0 ft")
+
+  expect shows(bench.press(down + "b"), "No shot has lowered this pipe")
+  expect shows(bench.press("\x1b[Hb"), "An outlet has no pipe to break.")
+  expect shows(bench.press("u"), "Top isn't approved") and bench.app.plan.job == before
+}
+
+test "b breaks an approved pipe in the middle of a main, and leaves the other connections" {
+  var bench = Bench.new(surveyed(job_on(two_mains()), [shot(1500, 7.5, 100.5)]))
+  _ = bench.press(down.repeat(3) + "bSag\r")
+  junctions = bench.app.plan.junctions()
+  expect junctions[2] == pipe("Sag", (1500, 7.5), 100.5, 1, 0)
+  expect junctions.filter_map(each => "{each.name} {junctions[try each.downstream()].name}")
+    == ["A1 Ditch", "Sag A1", "A2 Sag", "A3 A2", "L A1", "B1 Creek"]
+}
+
+test "a break needs a name that's free, and a pipe that has a size" {
+  job = surveyed(job_with_top(), rolling_shots())
+  var bench = Bench.new(copy job)
+  expect shows(bench.press(down + "b\r"), "Enter a name")
+  expect shows(bench.press("top\r"), "Another junction is called top.")
+  _ = bench.press(escape)
+  expect bench.app.plan.job == job
+  expect shows(bench.press("tdtb"), "This pipe has no size") and bench.app.mode is :browsing
 }
