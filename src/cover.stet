@@ -43,6 +43,10 @@ pub fn Survey.new(junctions: [Junction]) -> Survey {
   Survey { junctions, index: RouteIndex.new(places) }
 }
 
+pub fn Survey.passed_by(self, route: Route) -> List<Size> {
+  @index.near(route).filter(at => route.passes(@junctions[at].place()))
+}
+
 // Rounded up. In a tie, it's the junction that's listed first.
 pub fn Survey.worst_shortfall(self, laid: Trench, route: Route, cover: Depth) -> Shortfall? {
   claim (result is none) == is_covered_in_passing(laid, route, @junctions, cover)

@@ -2,8 +2,10 @@
 // surface is drawn in eighths of a cell, and the pipes in braille dots, two by four to a cell.
 import unicode
 import extra/tui { Color, Frame, Style }
-import ./measures { Distance }
+import ./cover { Survey }
+import ./measures { Distance, Height }
 import ./plan { Plan }
+import ./routes { Point }
 import ./words
 
 const soil: Color = :numbered(58)
@@ -15,8 +17,26 @@ const dot_bits: [[u8; 4]; 2] = [[0x01, 0x02, 0x04, 0x40], [0x08, 0x10, 0x20, 0x8
 const left_margin = 8
 const right_margin = 2
 
+// The feet that are shown beyond the lowest and the highest thing.
+const room_below = 0.5
+const room_above = 0.25
+
 // A junction of the run, and how many feet it is from the run's head.
 type Station { junction: Size, along: F64, ground: F64 }
+
+// A place on the run where the ground's height is known.
+type Spot { along: F64, ground: F64 }
+
+// The passed shots and junctions that fall in one column. There can be thousands, so this keeps
+// just the lowest, where a pipe would come up, and the two that the ground on each side is drawn
+// from.
+type Cluster { first: Spot, lowest: Spot, last: Spot }
+
+fn Cluster.add(edit self, spot: Spot) {
+  if spot.along < @first.along { @first = spot }
+  if spot.ground < @lowest.ground { @lowest = spot }
+  if spot.along > @last.along { @last = spot }
+}
 
 // How feet map onto the cells between the margins.
 type Scale { columns: Int, rows: Int, length: F64, low: F64, high: F64 }
@@ -42,6 +62,47 @@ fn stations_of(plan: Plan, run: [Size]) -> List<Station> {
   stations
 }
 
+// Has an item for each column.
+fn clusters_of(plan: Plan, stations: [Station], scale: Scale) -> List<Cluster?> {
+  survey = Survey.new(plan.junctions())
+  var clusters = List<Cluster?>.filled(scale.columns, none)
+  for index, station in stations {
+    profile = plan.profile(station.junction) else continue
+    route = profile.route
+    known: List<(Point, Height)> = profile.passed.map(
+      at => (profile.shots[at].place(), profile.shots[at].ground)
+    )
+      + survey.passed_by(route)
+        .map(at => (plan.junctions()[at].place(), plan.junctions()[at].ground))
+    for (place, ground) in known {
+      share = F64(route.along(place)) / F64(route.length_squared())
+      spot = Spot {
+        along: between(station.along, stations[index + 1].along, share),
+        ground: F64(ground),
+      }
+
+      edit slot = clusters[scale.dot_column(spot.along) / 2]
+      if edit slot is some(cluster) {
+        cluster.add(spot)
+      } else {
+        slot = Cluster { first: spot, lowest: spot, last: spot }
+      }
+    }
+  }
+
+  clusters
+}
+
+// The places that the ground is drawn through, from the run's head down.
+fn spots_of(stations: [Station], clusters: [Cluster?]) -> List<Spot> {
+  var spots = stations.map(station => Spot { along: station.along, ground: station.ground })
+  for each in clusters {
+    if each is some(cluster) { spots.extend([cluster.first, cluster.lowest, cluster.last]) }
+  }
+
+  spots.sorted_by(spot => spot.along)
+}
+
 fn scale_for(plan: Plan, stations: [Station], frame: Frame) -> Scale {
   var low = stations[0].ground, high = low
   for station in stations {
@@ -56,9 +117,13 @@ fn scale_for(plan: Plan, stations: [Station], frame: Frame) -> Scale {
     columns: frame.columns - left_margin - right_margin,
     rows: frame.rows - 1,
     length: stations[stations.size - 1].along,
-    low: low - 0.5,
-    high: high + 0.25,
+    low: low - room_below,
+    high: high + room_above,
   }
+}
+
+fn Scale.make_room_for(edit self, height: F64) {
+  (@low, @high) = (min(@low, height - room_below), max(@high, height + room_above))
 }
 
 pub fn title(plan: Plan, run: [Size]) -> Text {
@@ -72,14 +137,18 @@ pub fn title(plan: Plan, run: [Size]) -> Text {
 // `run` goes down to an outlet, and `selected` is on it.
 pub fn draw(edit frame: Frame, plan: Plan, run: [Size], selected: Size) {
   stations = stations_of(plan, run)
-  scale = scale_for(plan, stations, frame)
+  var scale = scale_for(plan, stations, frame)
   if scale.length == 0.0 {
     return frame.put(1, 0, "There's no length of pipe to draw yet.", dim)
   }
 
   if scale.columns < 2 or scale.rows < 2 { return frame.put(1, 0, "No room to draw.", dim) }
 
-  surface = draw_ground(edit frame, stations, scale)
+  clusters = clusters_of(plan, stations, scale)
+  spots = spots_of(stations, clusters)
+  for spot in spots { scale.make_room_for(spot.ground) }
+
+  surface = draw_ground(edit frame, spots, clusters, scale)
   for index in 0..stations.size - 1 {
     if stations[index].junction != selected {
       draw_pipe(edit frame, plan, stations[index], stations[index + 1], scale, surface, false)
@@ -103,16 +172,15 @@ pub fn draw(edit frame: Frame, plan: Plan, run: [Size], selected: Size) {
 }
 
 // Returns the row of the surface in each column.
-fn draw_ground(edit frame: Frame, stations: [Station], scale: Scale) -> List<Int> {
+fn draw_ground(edit frame: Frame, spots: [Spot], clusters: [Cluster?], scale: Scale) -> List<Int> {
   var surface = List<Int>()
   for column in 0..scale.columns {
     along = (F64(column) + 0.5) / F64(scale.columns) * scale.length
-    next = stations.partition_point(station => station.along < along)
-    (from, to) = (stations[next - 1], stations[next])
-    eighths = scale.level(
-      between(from.ground, to.ground, (along - from.along) / (to.along - from.along)),
-      8,
-    )
+    next = spots.partition_point(spot => spot.along < along)
+    (from, to) = (spots[next - 1], spots[next])
+    ground = clusters[column]?.lowest.ground
+      else between(from.ground, to.ground, (along - from.along) / (to.along - from.along))
+    eighths = scale.level(ground, 8)
     top = eighths / 8
     frame.put(left_margin + column, top, surface_blocks[7 - eighths % 8], Style { color: soil })
     for row in top + 1..scale.rows {

@@ -1,5 +1,10 @@
 import ./job { Job }
-import ./samples { field_of, job_on, outlet, pipe, two_mains }
+import ./measures { Coordinate }
+import ./samples {
+  field_of, job_on, job_with_dip, job_with_top, outlet, pipe, rolling_shots, shot, surveyed,
+  two_mains,
+}
+import ./shots { Shot }
 
 fn drawn(job: Job, run: [Size], size: (Int, Int)) -> Text {
   var frame = Frame.new(size)
@@ -42,7 +47,10 @@ test "the selected pipe is white and the others blue, but any that isn't approve
 }
 
 test "any size of screen will do, with or without a table" {
-  job = each(job_on(two_mains()), Job { field: two_mains() })
+  job = surveyed(
+    each(job_on(two_mains()), Job { field: two_mains() }),
+    each(List<Shot>(), rolling_shots()),
+  )
   expect drawn(job, [3, 2, 1, 0], (each(0, 1, 11, 12, 13, 200), each(0, 1, 2, 3, 60))).lines().size
     <= 60
 }
@@ -51,4 +59,36 @@ test "a run with no length isn't drawn" {
   job = job_on(field_of([outlet("Ditch", 100, 90), pipe("Same", (0, 0), 101, 0, 1)]))
   expect drawn(job, [1, 0], (60, 8)).contains("no length of pipe")
   expect drawn(job, [0], (60, 8)).contains("no length of pipe")
+}
+
+test "the ground goes through the shots that a pipe passes" {
+  expect drawn(surveyed(job_with_top(), rolling_shots()), [1, 0], (60, 8)).lines() == [
+    `  104.1╶▄▄▅▅▅▆▆▆▆▇▇▇█▆▅▄▃▂▁`,
+    `                           █▇▅▄▃▂▁▁▁▁▁▁▁▁▁▁▁▁▁▁▁▁`,
+    `   99.6╶⠛⠛⠛⠛⠒⠶⠶⠶⠶⠶⠶⠤⣤⣤⣤⣤⣤⣤⣀⣀⣀⣀⣀⣀⣀                ███▇▇▇▇▆▆`,
+    `                           ⠉⠉⠉⠉⠉⠉⠉⠛⠛⠛⠛⠛⠛⠲⠶⠶⠶⠶⠶⠶⢤⣤⣤⣤⣤⣤⣤⣀⣀⣀⣀`,
+    `   95.1╶                                              ⠈⠉⠉⠉`,
+    "",
+    `   90.6╶                                                  ≈≈`,
+    `       Top                      6"                     Ditch`,
+  ]
+}
+
+// With no table, there are no pipes to hide the ground.
+fn ground_of(job: Job, run: [Size]) -> Text { drawn(Job { ..job, capacities: [] }, run, (60, 8)) }
+
+test "it goes through a passed junction in the same way, and through neither if it's not passed" {
+  straight = ground_of(job_with_top(101), [1, 0])
+  north: Coordinate = each(0, 10, 10.1)
+  by_junction = ground_of(job_with_dip((500, north), 97), [2, 0])
+  expect by_junction == ground_of(surveyed(job_with_top(101), [shot(500, north, 97)]), [1, 0])
+  expect (by_junction == straight) == (north > 10)
+}
+
+test "a hollow shows where it is on any pipe of the run, however many shots are around it" {
+  var shots = List.filled_by(1999, at => shot(Distance(at + 1), 0, 102))
+  (east, column) = each((310, 51), (1710, 23))
+  shots[east].ground = 97
+  rows = ground_of(surveyed(job_on(two_mains()), shots), [3, 2, 1, 0]).lines()
+  expect rows[4].char_list()[left_margin..] == (" ".repeat(column - left_margin) + "▃").char_list()
 }
