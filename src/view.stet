@@ -8,6 +8,7 @@ import ./outline { Outline }
 import ./pipe_table
 import ./plan { Plan }
 import ./side_view
+import ./trench { Lowering }
 import ./words
 
 const first_steps = "This field has no drains yet. Press t to enter your table of pipe capacities, o to enter an outlet, and then a to add each junction that drains to it. The job and its digging list, digging-list.txt, are saved in the job's folder after every change."
@@ -168,10 +169,16 @@ fn title_bar(app: App) {
 fn selected_run(plan: Plan, outline: Outline, at: Size) {
   run = outline.run_through(plan, at)
 
-  // The lines for warnings and shots come out of the side view, so that the outline keeps its rows.
-  has_notes =
-    not plan.crossings.is_empty() or plan.disagreement is not none or not plan.job.shots.is_empty()
-  ui.panel(side_view.title(plan, run), height: :percent(if has_notes { 34 } else { 42 }), () => {
+  // The warnings' lines come out of the side view, so that the outline keeps its rows. With the
+  // shots' lines too, long names can take most of the screen, so the two share whatever is left.
+  has_warning = not plan.crossings.is_empty() or plan.disagreement is not none
+  height: ui.Length = if plan.job.shots.is_empty() {
+    :percent(if has_warning { 34 } else { 42 })
+  } else {
+    :fill
+  }
+
+  ui.panel(side_view.title(plan, run), height: height, () => {
     ui.canvas((edit frame) => side_view.draw(edit frame, plan, run, at))
   })
 
@@ -210,20 +217,20 @@ fn pipe_of(plan: Plan, at: Size) -> Text {
 // What the shots mean for the selected pipe.
 fn survey_note(plan: Plan, at: Size) {
   if plan.job.shots.is_empty() { return }
-  var notes = List<Text>()
-  if plan.trenches[at]?.lowering is some(lowering) {
-    notes.push("lowered {lowering.by} ft at {words.shot_place(plan, lowering.shot)}")
+  (lowering, gap) = (plan.trenches[at]?.lowering, cut_sheet.unsurveyed_feet(plan, at))
+  if lowering is some(Lowering { by, shot }) {
+    ui.text("{pipe_of(plan, at)} is lowered {by} ft at {words.shot_place(plan, shot)}.")
   }
 
-  if cut_sheet.unsurveyed_feet(plan, at) is some(gap) {
-    notes.push("unsurveyed for {gap.with_commas()} ft")
+  if gap is some(feet) {
+    ui.text("{pipe_of(plan, at)} is unsurveyed for {feet.with_commas()} ft.", style: Style {
+      color: :yellow,
+    })
   }
 
-  if notes.is_empty() {
-    return ui.text("The job has {plan.job.shots.size.with_noun("shot", "shots")}.")
+  if lowering is none and gap is none {
+    ui.text("The job has {plan.job.shots.size.with_noun("shot", "shots")}.")
   }
-
-  ui.text("{pipe_of(plan, at)} is {notes.join(", and ")}.", style: Style { color: :yellow })
 }
 
 // How many crossings the job has, and the one in which the selected pipe has the least room.

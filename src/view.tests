@@ -625,10 +625,8 @@ test "the screen says how far the selected pipe is lowered and unsurveyed, until
 
   top = bench.press(down)
   expect shows(top, "Top is approved. Ground 104.00 ft, trench bottom 100.00 → 96.00 ft.")
-  expect shows(
-    top,
-    "Top's pipe is lowered 1.00 ft at east 500, north 0, and unsurveyed for 250 ft.",
-  )
+  expect shows(top, "Top's pipe is lowered 1.00 ft at east 500, north 0.")
+    and shows(top, "Top's pipe is unsurveyed for 250 ft.")
   expect not shows(bench.press("u"), "lowered") and bench.list() == bare
 }
 
@@ -641,7 +639,8 @@ test "a pipe that isn't approved can be lowered but not unsurveyed, and others t
     (surveyed(job_with_top(), [shot(500, 10.1, 101)]), "unsurveyed for 1,000 ft."),
   )
   var bench = Bench.new(job)
-  expect shows(bench.press(down), "Top's pipe is {note}")
+  screen = bench.press(down)
+  expect shows(screen, "Top's pipe is {note}") and screen.count("Top's pipe is") == 1
 }
 
 test "in the sample, a preview says that Slough would be lowered, and Yard then clears West 2" {
@@ -704,4 +703,61 @@ test "a break needs a name that's free, and a pipe that has a size" {
   _ = bench.press(escape)
   expect bench.app.plan.job == job
   expect shows(bench.press("tdtb"), "This pipe has no size") and bench.app.mode is :browsing
+}
+
+// The screen's text with no spaces, so that it doesn't matter where a long name is broken.
+fn has_all(screen: Str, sentences: [Str]) -> Bool {
+  joined = screen.words().list().join("")
+  sentences.all(sentence => joined.contains(sentence.replace(" ", "")))
+}
+
+// The crossing's job on a UTM grid, with a table that needs checking, and A lowered by a shot.
+fn job_with_every_note(letters: Int) -> Job {
+  var job = job_with_crossing()
+  job.capacities.push(Capacity { diameter: 8, slope: 0.1, acres: 0.5 })
+  for at in 0..4 {
+    was = copy job.field.junctions[at]
+    (east, north) = (was.east - 49_000_000.5, was.north - 49_000_000.5)
+    job.field.correct(at, Junction { ..was, name: "{at}".repeat(letters), east, north })
+  }
+
+  surveyed(job, [shot(-48_999_900.5, -48_999_900.5, 99.25)])
+}
+
+test "so do the notes on the shots, in a preview or with a notice, and so do all the keys" {
+  letters = each(1..=80)
+  (keys, rest): (Str, List<Str>) = each(
+    ("m\x1b[H", ["2 of 2 pipes approved.", "escape cancel"]),
+    ("u", ["There's nothing to undo.", "b break", "g survey", "q quit"]),
+  )
+  var bench = Bench.new(job_with_every_note(letters))
+  frame = bench.frame_after(down + keys)
+  expect has_all(frame.text(), rest) and has_all(frame.text(), [
+    "The table needs checking: two of its rows disagree.",
+    "trench bottom 97.00 → 96.00 ft.",
+    "is lowered 1.00 ft at east -48999900.5, north -48999900.5.",
+    "is unsurveyed for 425 ft.",
+    "with 2.50 ft of room.",
+  ])
+  expect ui.highlighted_text(frame).contains(if keys == "u" { "● 2" } else { "◎ 0" })
+}
+
+test "so does the longest reason, with its shot and the pipe that's to blame" {
+  letters = each(1..=80)
+  var job = job_with_every_note(letters)
+  job.rules.max_depth = 5
+  job.field.add(pipe("4".repeat(letters), (-48_999_000.5, -48_999_600.5), 103, 2, 1))
+  job = surveyed(
+    job,
+    job.shots.value
+      + [shot(-48_999_700.5, -48_999_700.5, 110), shot(-48_999_300.5, -48_999_600.5, 100)],
+  )
+  var bench = Bench.new(job)
+  frame = bench.frame_after(down + down + each("u", "m\x1b[A"))
+  expect has_all(frame.text(), [
+    "ft deep at east -48999700.5, north -48999700.5, which is past the machine's reach.",
+    "at east -48999300.5, north -48999600.5.",
+    "q quit",
+  ])
+  expect ui.highlighted_text(frame).contains("✗")
 }
