@@ -160,7 +160,7 @@ pub fn App.send_form(edit self) {
     @selected()
   }
 
-  @change_plan(Frozen.of(Plan.new(job)), selected)
+  @change_plan(Frozen.of(@plan.value.redone_for(job)), selected)
 }
 
 pub fn App.start_grade_break(edit self) {
@@ -195,7 +195,7 @@ fn App.try_move(edit self, top: Size) {
     return
   }
 
-  plan = Plan.new(job)
+  plan = @plan.value.redone_for(job)
   preview = Preview {
     outline: Frozen.of(Outline.new(plan)),
     plan: Frozen.of(plan),
@@ -224,13 +224,13 @@ pub fn App.remove_branch(edit self, top: Size) {
   below = @junction(top).downstream()
   var job = @plan.job
   job.field.remove_branch(top)
-  @change_plan(Frozen.of(Plan.new(job)), below)
+  @change_plan(Frozen.of(@plan.value.redone_for(job)), below)
 }
 
 pub fn App.remove_capacity(edit self, row: Size) {
   var job = @plan.job
   _ = job.capacities.remove(row)
-  @change_plan(Frozen.of(Plan.new(job)), @selected())
+  @change_plan(Frozen.of(@plan.value.redone_for(job)), @selected())
 }
 
 pub fn App.replace_shots(edit self, take shots: List<Shot>) {

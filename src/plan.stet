@@ -33,9 +33,10 @@ pub type Plan {
   pub readonly problems: List<Problem?>,
   pub readonly crossings: List<Crossing>,
   pub readonly disagreement: Disagreement?,
-  shots: ShotIndex,
+  shots: Frozen<ShotIndex>,
 }
   claim @flows.size == @trenches.size == @problems.size == @job.field.junctions.size
+  claim @shots.shots == @job.shots
   // Each pipe carries its own acres and those of its feeders.
   claim every at, junction in @job.field.junctions {
     @flows[at].units == junction.acres().units + sent_to(at, @job.field.junctions, @flows, 0)
@@ -347,10 +348,24 @@ fn routes_to_dig(field: Field, problems: [Problem?]) -> List<Route> {
 pub fn Plan.new(take job: Job) -> Plan {
   claim result.job == old job
 
+  shots = Frozen.of(ShotIndex.new(job.shots))
+  Plan.over(job, shots)
+}
+
+// The plan for a changed job. Undo keeps every plan, so they share the index of the same shots.
+pub fn Plan.redone_for(self, take job: Job) -> Plan {
+  claim result.job == old job
+
+  if job.shots == @job.shots { Plan.over(job, @shots) } else { Plan.new(job) }
+}
+
+fn Plan.over(take job: Job, take shots: Frozen<ShotIndex>) -> Plan {
+  proved require shots.shots == job.shots
+  claim result.job == old job
+
   acres = flows.of(job.field)
-  shots = ShotIndex.new(job.shots)
-  trenches = lay_pipes(job, shots, acres)
-  problems = find_problems(job, shots, trenches)
+  trenches = lay_pipes(job, shots.value, acres)
+  problems = find_problems(job, shots.value, trenches)
   found = crossings.among(routes_to_dig(job.field, problems), trenches)
   disagreement = disagreements.worst(job.capacities)
   Plan { job, flows: acres, trenches, problems, crossings: found, disagreement, shots }
@@ -373,7 +388,7 @@ pub fn Plan.span(self, at: Size) -> Span? {
 // The shots that the pipe from this junction passes, or none for an outlet.
 pub fn Plan.profile(self, at: Size) -> Profile? {
   junction = @junctions()[at]
-  @shots.profile(route_between(junction, @junctions()[try junction.downstream()]))
+  @shots.value.profile(route_between(junction, @junctions()[try junction.downstream()]))
 }
 
 pub fn Plan.approved(self, at: Size) -> Trench? {
