@@ -17,9 +17,10 @@ pub fn text(plan: Plan) -> Text {
     pipe_needed(plan),
     trenches(plan, order),
     stakes(plan, order),
-    cut_sheets(plan, order),
   ]
-  sections.filter(section => not section.is_empty()).join("\n")
+  var list = sections.filter(section => not section.is_empty()).join("\n")
+  add_cut_sheets(edit list, plan, order)
+  list
 }
 
 fn heading(plan: Plan) -> Text {
@@ -151,8 +152,8 @@ fn stakes(plan: Plan, order: [Size]) -> Text {
   section("JUNCTIONS, in feet", ["Name", "East", "North", "Ground"], 1, rows)
 }
 
-fn cut_sheets(plan: Plan, order: [Size]) -> Text {
-  var sheets = List<Text>()
+// There can be millions of these lines, so they go straight onto the list, and not through a table.
+fn add_cut_sheets(edit list: Text, plan: Plan, order: [Size]) {
   for at in order {
     laid = plan.approved(at) else continue
     cuts = cut_sheet.of(laid, plan.profile(at) else panic("an outlet has no trench"))
@@ -160,13 +161,23 @@ fn cut_sheets(plan: Plan, order: [Size]) -> Text {
 
     junction = plan.junctions()[at]
     below = plan.junctions()[junction.downstream() else panic("an outlet has no trench")]
-    rows: List<List<Text>> =
-      cuts.map(cut => ["{cut.station}", "{cut.ground}", "{cut.bottom}", "{cut.depth}"])
-    title = "CUT SHEET from {below.name} up to {junction.name}, in feet"
-    sheets.push(section(title, ["Station", "Ground", "Bottom", "Depth"], 0, rows))
+    list.add("\nCUT SHEET from {below.name} up to {junction.name}, in feet\n")
+    for title in ["Station", "Ground", "Bottom", "Depth"] { add_cell(edit list, title) }
+    list.push('\n')
+    for cut in cuts {
+      add_cell(edit list, "{cut.station}")
+      for feet in [cut.ground, cut.bottom, cut.depth] { add_cell(edit list, feet.text()) }
+      list.push('\n')
+    }
   }
+}
 
-  sheets.join("\n")
+// No number on a cut sheet is wider than -30000.00, since an approved pipe reaches its outlet.
+const blank_cell = "          "
+
+fn add_cell(edit list: Text, cell: Str) {
+  list.add(blank_cell[cell.size..])
+  list.add(cell)
 }
 
 // The first `name_count` columns hold names, and the rest hold numbers.

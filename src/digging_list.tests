@@ -147,10 +147,10 @@ test "the list ends with a cut sheet, from the pipe's lower end up" {
     Top    1000.0    0.0  104.00
 
     CUT SHEET from Ditch up to Top, in feet
-    Station  Ground  Bottom  Depth
-        250  101.00   97.00   4.00
-        500  101.00   98.00   3.00
-        750  105.00   99.00   6.00
+       Station    Ground    Bottom     Depth
+           250    101.00     97.00      4.00
+           500    101.00     98.00      3.00
+           750    105.00     99.00      6.00
 
     """)
 }

@@ -1,19 +1,21 @@
 #!/usr/bin/env python3
 """Times a move in fields of 20,000 pipes, typed into the built program, $PROGRAM. The shapes are
-ones in which a pipe is near many junctions or many other pipes. A move has a second, from the key
-that chooses its junction until it's saved. That's counted in processor time, so that a busy machine
-doesn't fail it."""
+ones in which a pipe is near many junctions or many other pipes. It does the same in fields of 2,000
+pipes under a survey of 100,000 shots. A move has a second, from the key that chooses its junction
+until it's saved. That's counted in processor time, so that a busy machine doesn't fail it."""
 import fcntl
 import json
 import math
 import os
 import pty
+import random
 import re
 import struct
 import subprocess
 import termios
 
 PIPES = 20_000
+SURVEYED_PIPES, SHOTS = 2000, 100_000
 
 
 def junction(name, east, north, downstream):
@@ -57,10 +59,28 @@ def far_corner():
     return rows + [(-4_000_000, -4_000_000, 0)]
 
 
+def surveyed_rows():
+    """Rows of short pipes that fill a quarter section."""
+    return [(at % 45 * 58 + 58, at // 45 * 58, at if at % 45 else 0) for at in range(SURVEYED_PIPES)]
+
+
+def surveyed_star():
+    """Each junction drains straight to the outlet, so the cut sheets have a million lines."""
+    return [(at % 45 * 58 + 58, at // 45 * 58 + 58, 0) for at in range(SURVEYED_PIPES)]
+
+
+def survey():
+    """A quarter section, whose ground rolls by a foot."""
+    rng = random.Random(1)
+    shots = [(rng.uniform(0, 2640), rng.uniform(0, 2640), rng.uniform(999, 1001)) for _ in range(SHOTS)]
+    return "east,north,ground\n" + "".join("%r,%r,%r\n" % shot for shot in shots)
+
+
 def read_until(keyboard, words):
     screen = b""
     while words not in screen:
         screen += os.read(keyboard, 4096)
+    return screen
 
 
 def processor_seconds(program):
@@ -69,12 +89,15 @@ def processor_seconds(program):
     return (int(fields[11]) + int(fields[12])) / os.sysconf("SC_CLK_TCK")
 
 
-def time_move(shape):
+def time_move(shape, is_surveyed=False):
     folder = shape.__name__
     junctions = [junction("Ditch", 0, 0, None), junction("Creek", -500, 0, None)]
     for at, (east, north, below) in enumerate(shape()):
         junctions.append(junction(f"J{at}", east, north, below and below + 1))
     rows = [{"diameter": 12, "slope": 0.1, "acres": 500}]
+    if is_surveyed:
+        sizes, slopes = (12, 15, 18, 21, 24), (0.1, 0.2, 0.5)
+        rows = [{"diameter": size, "slope": slope, "acres": 500} for size in sizes for slope in slopes]
     os.mkdir(folder)
     with open(f"{folder}/job.json", "w") as file:
         json.dump({"capacities": rows, "field": {"junctions": junctions}}, file)
@@ -84,6 +107,11 @@ def time_move(shape):
     program = subprocess.Popen([os.environ["PROGRAM"], folder], stdin=terminal, stdout=terminal)
     os.close(terminal)
     read_until(keyboard, b"saved")
+    if is_surveyed:
+        with open(f"{folder}/survey.csv", "w") as file:
+            file.write(survey())
+        os.write(keyboard, b"g")
+        assert b"100,000" in read_until(keyboard, b"saved")
 
     # Pick up the first pipe of the outline. The last row is Creek.
     os.write(keyboard, b"\x1b[Bm")
@@ -97,8 +125,11 @@ def time_move(shape):
 
     with open(f"{folder}/digging-list.txt") as file:
         digging_list = file.read()
-    print(f"{folder}: {seconds:.2f} s, {digging_list.count(' at east '):,} crossings")
-    assert "20,000 of 20,000 pipes approved" in digging_list
+    crossings, lines = digging_list.count(" at east "), digging_list.count("\n")
+    print(f"{folder}: {seconds:.2f} s, {crossings:,} crossings, {lines:,} lines")
+    pipes = SURVEYED_PIPES if is_surveyed else PIPES
+    assert f"{pipes:,} of {pipes:,} pipes approved" in digging_list
+    assert digging_list.count("CUT SHEET") == (pipes if is_surveyed else 0)
     assert re.search(r"\nCreek +J", digging_list) and seconds < 1
 
 
@@ -108,3 +139,5 @@ if not os.path.exists("/proc/self/stat"):
 else:
     for each in (star, herringbone, lattice, far_corner):
         time_move(each)
+    for each in (surveyed_rows, surveyed_star):
+        time_move(each, is_surveyed=True)
