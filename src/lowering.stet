@@ -19,13 +19,83 @@ fn Trench.depth_under(self, route: Route, shot: Shot) -> i128 {
     + i128(route.along(shot.place())) * (@upper - @lower).units
 }
 
-// The shot over the shallowest part of the trench. In a tie, it's the first in the file.
+pub spec fn passes_any(route: Route, shots: [Shot]) -> Bool {
+  opaque
+
+  any shot in shots { passes(route, shot.place()) }
+}
+
+// The soil above the pipe, less the minimum. That's in hundredths of an inch, times the square of
+// the route's length.
+pub spec fn spare_under(laid: Trench, route: Route, shot: Shot, cover: Depth) -> Int {
+  depth_under(laid, route, shot) * 12
+    - (laid.diameter * 100 + cover.units * 12) * route.length_squared()
+}
+
+pub spec fn is_covered_under(laid: Trench, route: Route, shots: [Shot], cover: Depth) -> Bool {
+  opaque
+
+  every shot in shots {
+    if passes(route, shot.place()) { spare_under(laid, route, shot, cover) >= 0 }
+  }
+}
+
+pub spec fn is_in_reach_under(laid: Trench, route: Route, shots: [Shot], most: Depth) -> Bool {
+  opaque
+
+  every shot in shots {
+    if passes(route, shot.place()) {
+      depth_under(laid, route, shot) <= most.units * route.length_squared()
+    }
+  }
+}
+
+// Of the shots that are passed, this is the first in the file of those over the least depth.
+pub spec fn is_shallowest(laid: Trench, route: Route, shots: [Shot], at: Int) -> Bool {
+  named = shots.get(at) else return false
+  passes(route, named.place()) and every k, other in shots {
+    if passes(route, other.place()) {
+      depth_under(laid, route, named) < depth_under(laid, route, other)
+        or (depth_under(laid, route, named) == depth_under(laid, route, other) and at <= k)
+    }
+  }
+}
+
+// A lowered trench names its worst shot, and a hundredth higher it would lack cover there.
+pub spec fn is_lowered_for_cause(laid: Trench, route: Route, shots: [Shot], cover: Depth) -> Bool {
+  opaque
+
+  lowering = laid.lowering else return true
+  named = shots.get(lowering.shot) else return false
+  lowering.by > 0
+    and is_shallowest(laid, route, shots, lowering.shot)
+    and spare_under(laid, route, named, cover) < 12 * route.length_squared()
+}
+
+// It's the trench `unlowered`, with both ends as much lower as it says.
+pub spec fn is_lowered_from(laid: Trench, unlowered: Trench) -> Bool {
+  by = if laid.lowering is some(lowering) { lowering.by.units } else { 0 }
+  by >= 0
+    and laid.diameter == unlowered.diameter
+    and laid.upper.units == unlowered.upper.units - by
+    and laid.lower.units == unlowered.lower.units - by
+}
+
 fn Trench.shallowest_shot(self, ground: Profile) -> Size? {
+  claim (result is none) == ground.passed.is_empty()
+  claim if result is some(at) { is_shallowest(self, ground.route, ground.shots, at) }
+
   ground.passed.min_by(at => (@depth_under(ground.route, ground.shots[at]), at))
 }
 
 // Lowers both ends by the worst shortfall of cover under a passed shot, if there is one.
 fn Trench.lowered_under(self, ground: Profile, cover: Depth) -> Trench {
+  proved require @lowering is none
+  claim is_lowered_from(result, self)
+  claim is_covered_under(result, ground.route, ground.shots, cover)
+  claim is_lowered_for_cause(result, ground.route, ground.shots, cover)
+  claim if not passes_any(ground.route, ground.shots) { result == self }
+
   shot = @shallowest_shot(ground) else return self
 
   // These are in hundredths of an inch, times `whole`.
@@ -35,7 +105,19 @@ fn Trench.lowered_under(self, ground: Profile, cover: Depth) -> Trench {
   if spare >= 0 { return self }
 
   by = Feet.units(Int(-spare.floor_div(whole * 12)))
-  Trench { ..self, upper: @upper - by, lower: @lower - by, lowering: Lowering { by, shot } }
+  lowered = Trench {
+    ..self,
+    upper: @upper - by,
+    lower: @lower - by,
+    lowering: Lowering { by, shot },
+  }
+
+  prove every each: Shot {
+    depth_under(lowered, ground.route, each)
+      == depth_under(self, ground.route, each) + by.units * whole
+  }
+
+  lowered
 }
 
 // The greatest depth of a trench, rounded up, and the shot there if that's deeper than both ends.
@@ -43,6 +125,13 @@ pub data Deepest { depth: Feet, shot: Size? = none }
 
 // In a tie, it's the file's first shot.
 pub fn Trench.deepest(self, span: Span, ground: Profile) -> Deepest {
+  claim every most: Depth {
+    (result.depth <= most)
+      == (span.upper_ground.units - @upper.units <= most.units
+        and span.lower_ground.units - @lower.units <= most.units
+        and is_in_reach_under(self, ground.route, ground.shots, most))
+  }
+
   (upper, lower) = @depths(span)
   at_ends = Deepest { depth: max(upper, lower) }
   shot = ground.passed.min_by(at => (-@depth_under(ground.route, ground.shots[at]), at))
@@ -51,7 +140,24 @@ pub fn Trench.deepest(self, span: Span, ground: Profile) -> Deepest {
   if depth > at_ends.depth { Deepest { depth, shot } } else { at_ends }
 }
 
-// Rounded up. The route has to pass the shot.
+// How far to dig at a shot, rounded up.
 pub fn Trench.dig_at(self, route: Route, shot: Shot) -> Feet {
+  require route.length_squared() > 0
+  claim every most: Feet {
+    (result <= most) == (depth_under(self, route, shot) <= most.units * route.length_squared())
+  }
+
   Feet.units(Int(-(-@depth_under(route, shot)).floor_div(i128(route.length_squared()))))
+}
+
+// What the two rules about every shot say of one of them.
+pub proof fn is_safe_at(laid: Trench, route: Route, shots: [Shot], at: Size, rules: Rules) {
+  require at < shots.size and passes(route, shots[at].place())
+  claim if is_covered_under(laid, route, shots, rules.min_cover) {
+    spare_under(laid, route, shots[at], rules.min_cover) >= 0
+  }
+
+  claim if rules.max_depth is some(most) and is_in_reach_under(laid, route, shots, most) {
+    depth_under(laid, route, shots[at]) <= most.units * route.length_squared()
+  }
 }

@@ -7,11 +7,11 @@ import ./field { Field, Junction, distance }
 import ./flows { sent_to }
 import ./job { Job, Rules }
 import ./measures { Acres, Diameter, Feet }
-import ./routes { Route, crosses }
+import ./routes { Route, crosses, passes }
 import ./shots { Profile, ShotIndex }
 import ./trench {
-  Deepest, Feeders, Span, Trench, accepts, carries, falls_at_least, is_allowed, is_as_good,
-  is_covered,
+  is_covered_under, is_in_reach_under, is_lowered_for_cause, is_safe_at, passes_any, Deepest,
+  Feeders, Span, Trench, accepts, carries, falls_at_least, is_allowed, is_as_good, is_covered,
 }
 
 // Why a pipe isn't approved.
@@ -62,7 +62,8 @@ pub type Plan {
   }
   claim @disagreement == disagreements.worst(@job.capacities)
 
-// A pipe falls at the minimum slope or more, keeps its cover, and carries its flow.
+// A pipe falls at the minimum slope or more, keeps its cover at its ends and under its shots, and
+// carries its flow. If it was lowered, that was by no more than a shot needed.
 pub spec fn is_well_laid(job: Job, flows: [Acres], trenches: [Trench?], at: Int) -> Bool {
   some(some(laid)) = trenches.get(at) else return true
   junction = job.field.junctions.get(at) else return false
@@ -70,9 +71,12 @@ pub spec fn is_well_laid(job: Job, flows: [Acres], trenches: [Trench?], at: Int)
   :pipe(pipe) = junction.drain else return false
   below = job.field.junctions.get(pipe.downstream) else return false
   span = span_between(junction, below)
+  route = Route { upper: junction.place(), lower: below.place() }
   falls_at_least(laid, span.length, job.rules.min_slope)
     and is_covered(laid, span, job.rules.min_cover)
     and carries(laid, span.length, flow, job.capacities)
+    and is_covered_under(laid, route, job.shots.value, job.rules.min_cover)
+    and is_lowered_for_cause(laid, route, job.shots.value, job.rules.min_cover)
 }
 
 // The pipe that this one feeds is no smaller, and starts no higher than this one ends.
@@ -134,11 +138,18 @@ pub spec fn would_do(
     and is_under_feeders(job.field, trenches, at, other.upper)
 }
 
-// Of all the trenches that would do, a pipe has the one that ends highest, and the smallest of
-// those.
+pub spec fn passes_shots(job: Job, at: Int) -> Bool {
+  junction = job.field.junctions.get(at) else return false
+  :pipe(pipe) = junction.drain else return false
+  below = job.field.junctions.get(pipe.downstream) else return false
+  passes_any(Route { upper: junction.place(), lower: below.place() }, job.shots.value)
+}
+
+// Of all the trenches that would do, a pipe that passes no shots has the one that ends highest, and
+// the smallest of those.
 pub spec fn is_best_laid(job: Job, flows: [Acres], trenches: [Trench?], at: Int) -> Bool {
   every other: Trench {
-    if would_do(job, flows, trenches, at, other) {
+    if not passes_shots(job, at) and would_do(job, flows, trenches, at, other) {
       trenches.get(at) is some(some(laid)) and is_as_good(laid, other)
     }
   }
@@ -149,16 +160,17 @@ pub spec fn can_be_approved(job: Job, trenches: [Trench?], problems: [Problem?],
   :pipe(pipe) = junction.drain else return true
   below = job.field.junctions.get(pipe.downstream) else return false
   some(some(laid)) = trenches.get(at) else return false
+  route = Route { upper: junction.place(), lower: below.place() }
   is_in_reach = job.rules.max_depth is none
     or (job.rules.max_depth is some(most)
       and junction.ground.units - laid.upper.units <= most.units
-      and below.ground.units - laid.lower.units <= most.units)
+      and below.ground.units - laid.lower.units <= most.units
+      and is_in_reach_under(laid, route, job.shots.value, most))
   has_way_out = match below.drain {
     :outlet(outlet) => laid.lower >= outlet.lowest
     :pipe(_) => problems.get(pipe.downstream) is some(none)
   }
 
-  route = Route { upper: junction.place(), lower: below.place() }
   (junction.east, junction.north) != (below.east, below.north)
     and is_in_reach
     and has_way_out
@@ -243,6 +255,7 @@ spec fn feeds(field: Field, from: Int, at: Int) -> Bool {
 // Works from the top of the field down, since a pipe has to suit all that feed it.
 fn lay_pipes(job: Job, shots: ShotIndex, flows: [Acres]) -> List<Trench?> {
   require flows.size == job.field.junctions.size
+  proved require shots.shots == job.shots
   claim result.size == flows.size
   claim every at in 0..result.size {
     is_well_laid(job, flows, result, at) and is_well_joined(job.field, result, at)
@@ -301,6 +314,7 @@ fn own_problem(
 
 fn find_problems(job: Job, shots: ShotIndex, trenches: [Trench?]) -> List<Problem?> {
   require trenches.size == job.field.junctions.size
+  proved require shots.shots == job.shots
   claim result.size == trenches.size
   claim every at in 0..result.size {
     (result[at] is none) == can_be_approved(job, trenches, result, at)
@@ -438,9 +452,9 @@ pub proof fn water_gets_out(plan: Plan, at: Size) {
 }
 
 // No other size or slope would have saved a pipe that's too low for its outlet or too deep for the
-// machine, with its feeders as they are.
+// machine, with its feeders as they are, if it passes no shots.
 pub proof fn no_other_trench_is_shallower(plan: Plan, at: Size, other: Trench) {
-  require at < plan.junctions().size
+  require at < plan.junctions().size and not passes_shots(plan.job, at)
   claim if would_do(plan.job, plan.flows, plan.trenches, at, other) {
     plan.trenches[at] is some(laid)
       and plan.span(at) is some(span)
@@ -470,4 +484,32 @@ pub proof fn is_covered_all_along(plan: Plan, at: Size, before: Size, after: Siz
         - laid.diameter * 100 * (before + after)
       >= plan.job.rules.min_cover.units * 12 * (before + after)
   }
+}
+
+// An approved pipe doesn't come up in a hollow that was shot, nor go past the machine's reach under
+// a knoll. The shot is `before` steps from the upper end and `after` from the lower, and heights
+// are in hundredths of a foot times the number of steps.
+pub proof fn is_safe_at_every_shot(plan: Plan, at: Size, number: Size, route: Route) {
+  require approved_route(plan.job.field, plan.problems, at) == route
+  require number < plan.job.shots.size and passes(route, plan.job.shots.value[number].place())
+
+  spec shot = plan.job.shots.value[number]
+  spec before = route.along(shot.place())
+  spec steps = route.length_squared()
+  claim plan.approved(at) is some(laid) and {
+    bottom = laid.upper.units * (steps - before) + laid.lower.units * before
+    depth = shot.ground.units * steps - bottom
+    depth * 12 - laid.diameter * 100 * steps >= plan.job.rules.min_cover.units * 12 * steps
+      and if plan.job.rules.max_depth is some(most) { depth <= most.units * steps }
+  }
+
+  if plan.approved(at) is some(laid) {
+    is_safe_at(laid, route, plan.job.shots.value, number, plan.job.rules)
+  }
+}
+
+// So in a job with no shots, every pipe has the one best trench, as it always has.
+pub proof fn no_shots_are_passed(job: Job, at: Size) {
+  require job.shots.is_empty()
+  claim not passes_shots(job, at)
 }

@@ -42,10 +42,28 @@ pub fn Route.is_in_reach(self, beside: Int) -> Bool {
 // How far a point that's passed is along the route from its lower end, to the nearest foot. A half
 // goes up.
 pub fn Route.station(self, point: Point) -> Int {
+  require 0 <= @along(point) < @length_squared()
+
+  // Half a foot is 5 tenths, and `scaled` is the distance in tenths times the route's length.
+  spec scaled = @length_squared() - @along(point)
+  claim result >= 0 and scaled * scaled < (result * 10 + 5) * (result * 10 + 5) * @length_squared()
+  claim result == 0 or (result * 10 - 5) * (result * 10 - 5) * @length_squared() <= scaled * scaled
+
   // Rounding down to a tenth first can't take it across a half.
   ahead = @length_squared() - @along(point)
   tenths = Int(i128(ahead) * ahead / @length_squared()).isqrt()
-  (tenths + 5) / 10
+  feet = (tenths + 5) / 10
+  proof root_is_between(ahead, @length_squared(), tenths, max(feet * 10 - 5, 0), feet * 10 + 5)
+  feet
+}
+
+proof fn root_is_between(ahead: Int, whole: Int, root: Int, low: Int, high: Int) {
+  require whole > 0, 0 <= low <= root < high
+  require root * root <= ahead * ahead / whole < (root + 1) * (root + 1)
+  claim low * low * whole <= ahead * ahead < high * high * whole
+
+  prove ahead * ahead >= 0
+  prove low * low <= root * root and (root + 1) * (root + 1) <= high * high
 }
 
 // The other route's ends are on opposite sides of this one's line, and neither is on it.

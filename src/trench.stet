@@ -1,7 +1,7 @@
 // Choosing the size of one pipe, and the heights of its two ends.
 import ./job { Capacity, Rules }
 import ./measures { Acres, Depth, Diameter, Feet, Height, Length, Percent, Slope, slope_scale }
-import ./routes { Route }
+import ./routes { Route, passes }
 import ./shots { Profile, Shot }
 
 part lowering
@@ -74,6 +74,7 @@ fn shallowest(
   cover: Depth,
 ) -> Trench {
   claim result.diameter == diameter
+    and result.lowering is none
     and is_covered(result, span, cover)
     and falls_at_least(result, span.length, slope)
   claim if feeders is some(arriving) { result.upper <= arriving.bottom }
@@ -93,6 +94,23 @@ fn shallowest(
   Trench { diameter, upper, lower: min(upper - least_fall, span.lower_ground - least_depth) }
 }
 
+// It ends highest, and then has the smallest pipe, and then starts highest.
+spec fn ranks_first(trench: Trench, other: Trench) -> Bool {
+  if trench.lower != other.lower { return trench.lower > other.lower }
+  if trench.diameter != other.diameter { return trench.diameter < other.diameter }
+  trench.upper >= other.upper
+}
+
+spec fn is_usable(row: Capacity, flow: Acres, feeders: Feeders?) -> Bool {
+  row.acres >= flow and row.diameter >= (feeders?.diameter else 1)
+}
+
+// The trench that one row of the table gives, once it's lowered under the shots.
+fn for_row(row: Capacity, span: Span, ground: Profile, feeders: Feeders?, rules: Rules) -> Trench {
+  shallowest(span, feeders, row.diameter, max(row.slope, rules.min_slope), rules.min_cover)
+    .lowered_under(ground, rules.min_cover)
+}
+
 // Returns the trench that ends highest, which leaves the most fall for the pipes below it. Of those
 // that end as high, it takes the smallest pipe, and then the highest start. Each row's trench is
 // first lowered under the shots. Returns none if no row of the table will do.
@@ -110,8 +128,28 @@ pub fn choose(
     is_allowed(trench, span, flow, rules, capacities) and accepts(trench, feeders)
   }
 
+  claim if result is some(trench) {
+    is_covered_under(trench, ground.route, ground.shots, rules.min_cover)
+      and is_lowered_for_cause(trench, ground.route, ground.shots, rules.min_cover)
+  }
+
+  // It's the trench of a usable row, and no other row's is better.
+  claim if result is some(trench) {
+    (any row in capacities {
+      is_usable(row, flow, feeders) and trench == for_row(row, span, ground, feeders, rules)
+    })
+      and every row in capacities {
+        if is_usable(row, flow, feeders) {
+          ranks_first(trench, for_row(row, span, ground, feeders, rules))
+        }
+      }
+  }
+
+  // With no shots to pass, no trench at all is better.
   claim every other: Trench {
-    if is_allowed(other, span, flow, rules, capacities) and accepts(other, feeders) {
+    if not passes_any(ground.route, ground.shots)
+        and is_allowed(other, span, flow, rules, capacities)
+        and accepts(other, feeders) {
       result is some(trench) and is_as_good(trench, other)
     }
   }
@@ -120,14 +158,17 @@ pub fn choose(
   for at, row in capacities {
     // No trench that the rows so far allow is better than `best`.
     invariant every other: Trench {
-      if is_allowed(other, span, flow, rules, capacities[..at]) and accepts(other, feeders) {
+      if not passes_any(ground.route, ground.shots)
+          and is_allowed(other, span, flow, rules, capacities[..at])
+          and accepts(other, feeders) {
         best is some(found) and is_as_good(found, other)
       }
     }
 
     // It also starts as high as its size can, which settles a tie between two rows of one size.
     invariant every other: Trench {
-      if best is some(found)
+      if not passes_any(ground.route, ground.shots)
+          and best is some(found)
           and other.diameter >= found.diameter
           and is_covered(other, span, rules.min_cover)
           and accepts(other, feeders) {
@@ -139,13 +180,7 @@ pub fn choose(
       continue
     }
 
-    trench = shallowest(
-      span,
-      feeders,
-      row.diameter,
-      max(row.slope, rules.min_slope),
-      rules.min_cover,
-    ).lowered_under(ground, rules.min_cover)
+    trench = for_row(row, span, ground, feeders, rules)
     if best is some(rival) and not trench.is_better_than(rival) { continue }
     best = trench
   }
