@@ -61,9 +61,6 @@ proof fn root_is_between(ahead: Int, whole: Int, root: Int, low: Int, high: Int)
   require whole > 0, 0 <= low <= root < high
   require root * root <= ahead * ahead / whole < (root + 1) * (root + 1)
   claim low * low * whole <= ahead * ahead < high * high * whole
-
-  prove ahead * ahead >= 0
-  prove low * low <= root * root and (root + 1) * (root + 1) <= high * high
 }
 
 // The other route's ends are on opposite sides of this one's line, and neither is on it.
