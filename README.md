@@ -20,12 +20,20 @@ A pipe isn't approved if it's short of cover under a junction that it passes wit
 screen and the list also warn of approved pipes that cross or collide, and of rows of your table that
 disagree. Those two are left for you to mend.
 
+To use a GPS survey, save it in the job's folder as `survey.csv`, with columns called east, north and
+ground, and press `g`. Its shots replace the job's, and are saved with it. A pipe that would lack cover
+under a shot within 10 ft of it is lowered, and stays straight. If that takes it too deep or too low,
+`b` puts a junction at the shot that lowered it, so that each part has its own grade. The list ends
+with a cut sheet for each approved pipe that passes shots, and names those that are unsurveyed for
+over 100 ft.
+
 | Key | What it does |
 |-|-|
 | ↑ ↓, ← → | Choose a junction; fold and unfold what drains into it |
 | `m` | Pick up a branch. Choose a junction to preview the result, then Enter connects it, or Esc cancels |
 | `o`, `a` | Add an outlet; add a junction that drains to the selected one |
 | `e`, `d` | Edit the junction; delete it with its branch |
+| `g`, `b` | Load survey.csv; break a lowered pipe's grade |
 | `t`, `r` | Your table of capacities; the minimum slope, minimum cover and deepest trench |
 | `u`, `q` | Undo; quit |
 
@@ -34,17 +42,23 @@ and ✗ one that isn't. Its depths are at the pipe's upper end and then its lowe
 ≈≈ is the lowest that a pipe may arrive at the outlet. Units are feet, inches, acres and percent.
 
 ## What's proved
-For every field, table and set of rules:
+For every field, survey, table and set of rules:
 - Every approved pipe falls at the minimum slope or more, into an approved pipe that starts no
   higher than it ends, or into an outlet that's low enough.
 - It has the minimum cover at both ends, and all along if the ground between them is straight.
 - It has the minimum cover under every junction or outlet that it passes.
+- It has the minimum cover, and is within the deepest trench, at every shot that it passes.
 - A row of your table allows its flow, at its size and slope.
 - No pipe is smaller than one that feeds it.
 - A pipe gets a size exactly when all of its feeders have one, and a row of your table carries its
   flow and is as large as they are.
-- Of all the trenches that your rules and table allow for it, it gets the one that ends highest,
-  with the smallest pipe in a tie. No other would be shallower at its deepest point.
+- If it passes no shots, then of all the trenches that your rules and table allow for it, it gets the
+  one that ends highest, with the smallest pipe in a tie. No other would be shallower at its deepest
+  point.
+- A pipe that's lowered is lowered for its worst shot, or the file's first in a tie, and would lack
+  cover there if it were a hundredth higher. Both ends go down alike.
+- Given a pipe's flow and feeders, the choice among the rows' lowered trenches is the one that ends
+  highest, then the smallest pipe, then the highest start.
 - A pipe that has a size is approved exactly when it has a length, is within the deepest trench, has
   its cover under the junctions that it passes, and has that way out. So no warning changes a size, a
   depth or an approval.
@@ -57,6 +71,10 @@ For every field, table and set of rules:
   loses no junction and no acres.
 - Deleting a branch leaves exactly the junctions that didn't drain through it, each with its name,
   its numbers and its connection.
+- Breaking a grade adds one junction and changes one connection. Every other junction keeps its name
+  and its numbers.
+- A load leaves the job as it was, or gives it exactly the shots that were read, and changes nothing
+  else that you entered. Reading them from the file is only tested.
 - Neither a form nor an opened job.json lets in two junctions with one name, or two rows for one
   size and slope. A form that's refused changes nothing.
 - The trenches that are picked for the digging list are the approved ones, once each. The total for
@@ -69,8 +87,9 @@ Where the proofs stop:
 - The trench is chosen for one pipe, with its feeders as they were laid. Another mix of sizes
   might give it a size, reach an outlet or need smaller pipe, and the program doesn't search for one.
 - They take your table and your survey as true.
-- A pipe is checked against the ground at its ends, and at the junctions within 10 ft of it. Ground
-  that's farther away is still taken as straight, so check its route, above all after a move.
+- A pipe is checked against the ground at its ends, and at the shots and junctions within 10 ft of it.
+  Nothing is known of the ground between those, so check its route, above all where it's unsurveyed.
+- A lowered pipe keeps its slope. Another slope might have cleared the shots and ended higher.
 - Pipes that only touch, or run side by side, aren't reported as crossing.
 - They end at the numbers, and before the text of the list and the screen.
 - They're about work that finishes. That the program never panics isn't proved.
@@ -94,9 +113,15 @@ and numbers out of range. If it fails, the program says why and changes nothing.
 - The amount of a shortfall of cover, and each crossing's place, lower pipe and room. For generated
   fields, these lines of the list are checked with every pipe against every junction and every other
   pipe.
+- Reading survey.csv: its columns, its rounding, that a bad line refuses it all and is named, and
+  that it's never written.
+- The cut sheets, the unsurveyed gaps, and the shot that's named for a pipe that's too deep. For
+  generated fields, these and each pipe's trench are checked with every pipe against every shot.
+- That `b` puts its junction at the shot that lowered the pipe, with no acres.
 - Which rows are named when two pairs disagree by as much.
 - The screen, a form's hint and the side view.
 
 test/run.py moves a branch in a field of 20,000 pipes, and checks the saved list. test/speed.py checks
-that a move takes under a second in four such fields, whose pipes pass and cross many others. The time
-grows with the number of crossings, since each is listed, so millions of them can take longer.
+that a move takes under a second in four such fields, whose pipes pass and cross many others, and in two
+fields of 2,000 pipes and 100,000 shots. Every crossing is listed, and so is every shot that each pipe
+passes, so a list of more than about three million lines can take longer.
