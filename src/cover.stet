@@ -32,7 +32,7 @@ pub spec fn is_covered_in_passing(
 }
 
 // A field's junctions, arranged for finding the ones that a pipe passes.
-pub type Survey { pub readonly junctions: [Junction], index: RouteIndex }
+pub type Survey { pub readonly junctions: [Junction], index: RouteIndex, lowest_grounds: List<Int> }
   claim @index.routes.size == @junctions.size
   claim every at, junction in @junctions { @index.routes[at].upper == junction.place() }
 
@@ -40,11 +40,19 @@ pub fn Survey.new(junctions: [Junction]) -> Survey {
   claim result.junctions == junctions
 
   places = junctions.map(junction => Route { upper: junction.place(), lower: junction.place() })
-  Survey { junctions, index: RouteIndex.new(places) }
+  index = RouteIndex.new(places)
+  Survey {
+    junctions,
+    lowest_grounds: index.least_by_group(at => junctions[at].ground.units),
+    index,
+  }
 }
 
-pub fn Survey.passed_by(self, route: Route) -> List<Size> {
-  @index.near(route).filter(at => route.passes(@junctions[at].place()))
+// The junctions that a route passes, or just those whose ground is lower than `under`.
+pub fn Survey.passed_by(self, route: Route, under: Feet?) -> List<Size> {
+  limit = under?.units else Int.max_value()
+  @index.near_under(route, @lowest_grounds, limit)
+    .filter(at => @junctions[at].ground.units < limit and route.passes(@junctions[at].place()))
 }
 
 // Rounded up. In a tie, it's the junction that's listed first.

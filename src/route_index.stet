@@ -150,6 +150,21 @@ pub fn RouteIndex.near(self, route: Route) -> List<Size> {
   found
 }
 
+// The least value that a member has, for each group.
+pub fn RouteIndex.least_by_group(self, value: fn(Size) -> Int) -> List<Int> {
+  @groups.map(group => group.members.map(value).min() else panic("no group is empty"))
+}
+
+// Like `near`, but only searches the groups whose item in `least` is under `limit`.
+pub fn RouteIndex.near_under(self, route: Route, least: [Int], limit: Int) -> List<Size> {
+  var found = List<Size>()
+  for at, group in @groups {
+    if least[at] < limit and may_pass(route, group.uppers) { found.extend(group.members) }
+  }
+
+  found
+}
+
 fn may_cross(route: Route, group: Group) -> Bool {
   claim every other: Route {
     if holds(group.uppers, other.upper)

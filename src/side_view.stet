@@ -3,9 +3,8 @@
 import unicode
 import extra/tui { Color, Frame, Style }
 import ./cover { Survey }
-import ./measures { Distance, Height }
+import ./measures { Distance, Feet, Height }
 import ./plan { Plan }
-import ./routes { Point }
 import ./words
 
 const soil: Color = :numbered(58)
@@ -22,10 +21,10 @@ const room_below = 0.5
 const room_above = 0.25
 
 // A junction of the run, and how many feet it is from the run's head.
-type Station { junction: Size, along: F64, ground: F64 }
+type Station { junction: Size, along: F64, ground: Height }
 
 // A place on the run where the ground's height is known.
-type Spot { along: F64, ground: F64 }
+type Spot { along: F64, ground: Height }
 
 // The passed shots and junctions that fall in one column. There can be thousands, so this keeps
 // just the lowest, where a pipe would come up, and the two that the ground on each side is drawn
@@ -55,7 +54,7 @@ fn Scale.column(self, along: F64) -> Int { left_margin + @dot_column(along) / 2 
 fn stations_of(plan: Plan, run: [Size]) -> List<Station> {
   var stations = List<Station>(), along = 0.0
   for junction in run {
-    stations.push(Station { junction, along, ground: F64(plan.junctions()[junction].ground) })
+    stations.push(Station { junction, along, ground: plan.junctions()[junction].ground })
     if plan.span(junction) is some(span) { along += F64(span.length) }
   }
 
@@ -68,18 +67,25 @@ fn clusters_of(plan: Plan, stations: [Station], scale: Scale) -> List<Cluster?> 
   var clusters = List<Cluster?>.filled(scale.columns, none)
   for index, station in stations {
     profile = plan.profile(station.junction) else continue
-    route = profile.route
-    known: List<(Point, Height)> = profile.passed.map(
-      at => (profile.shots[at].place(), profile.shots[at].ground)
-    )
-      + survey.passed_by(route)
-        .map(at => (plan.junctions()[at].place(), plan.junctions()[at].ground))
+    (route, end) = (profile.route, stations[index + 1].along)
+
+    // A long run can pass the same junctions again and again. If a pipe is all in one column, only
+    // those that are lower than the column's ground so far can show.
+    column = scale.dot_column(station.along) / 2
+    under: Feet? = if column == scale.dot_column(end) / 2 {
+      clusters[column]?.lowest.ground
+    } else {
+      none
+    }
+
+    var known = profile.passed.map(at => (profile.shots[at].place(), profile.shots[at].ground))
+    for at in survey.passed_by(route, under) {
+      known.push((plan.junctions()[at].place(), plan.junctions()[at].ground))
+    }
+
     for (place, ground) in known {
       share = F64(route.along(place)) / F64(route.length_squared())
-      spot = Spot {
-        along: between(station.along, stations[index + 1].along, share),
-        ground: F64(ground),
-      }
+      spot = Spot { along: between(station.along, end, share), ground }
 
       edit slot = clusters[scale.dot_column(spot.along) / 2]
       if edit slot is some(cluster) {
@@ -104,9 +110,9 @@ fn spots_of(stations: [Station], clusters: [Cluster?]) -> List<Spot> {
 }
 
 fn scale_for(plan: Plan, stations: [Station], frame: Frame) -> Scale {
-  var low = stations[0].ground, high = low
+  var low = F64(stations[0].ground), high = low
   for station in stations {
-    (low, high) = (min(low, station.ground), max(high, station.ground))
+    (low, high) = (min(low, F64(station.ground)), max(high, F64(station.ground)))
     if plan.trenches[station.junction] is some(laid) { low = min(low, F64(laid.lower)) }
     if plan.junctions()[station.junction].drain is :outlet(outlet) {
       (low, high) = (min(low, F64(outlet.lowest)), max(high, F64(outlet.lowest)))
@@ -146,7 +152,7 @@ pub fn draw(edit frame: Frame, plan: Plan, run: [Size], selected: Size) {
 
   clusters = clusters_of(plan, stations, scale)
   spots = spots_of(stations, clusters)
-  for spot in spots { scale.make_room_for(spot.ground) }
+  for spot in spots { scale.make_room_for(F64(spot.ground)) }
 
   surface = draw_ground(edit frame, spots, clusters, scale)
   for index in 0..stations.size - 1 {
@@ -178,8 +184,12 @@ fn draw_ground(edit frame: Frame, spots: [Spot], clusters: [Cluster?], scale: Sc
     along = (F64(column) + 0.5) / F64(scale.columns) * scale.length
     next = spots.partition_point(spot => spot.along < along)
     (from, to) = (spots[next - 1], spots[next])
-    ground = clusters[column]?.lowest.ground
-      else between(from.ground, to.ground, (along - from.along) / (to.along - from.along))
+    ground = if clusters[column] is some(cluster) {
+      F64(cluster.lowest.ground)
+    } else {
+      between(F64(from.ground), F64(to.ground), (along - from.along) / (to.along - from.along))
+    }
+
     eighths = scale.level(ground, 8)
     top = eighths / 8
     frame.put(left_margin + column, top, surface_blocks[7 - eighths % 8], Style { color: soil })

@@ -92,3 +92,20 @@ test "a hollow shows where it is on any pipe of the run, however many shots are 
   rows = ground_of(surveyed(job_on(two_mains()), shots), [3, 2, 1, 0]).lines()
   expect rows[4].char_list()[left_margin..] == (" ".repeat(column - left_margin) + "▃").char_list()
 }
+
+test "so does a passed junction's, among pipes that are shorter than a column" {
+  // Each pipe of the main passes a stake, whose ground is the same as the main's but for one.
+  hollow = each(300..308)
+  main = List.filled_by(500, at => pipe("M{at}", (Distance(at * 4 + 4), 0), 102, at, 0))
+  stakes =
+    List.filled_by(500, at => shot(Distance(at * 4 + 2), 5, if at == hollow { 97 } else { 102 }))
+  bare = job_on(field_of([outlet("Ditch", 102, 94)] + main))
+  var staked = copy bare
+  for at, stake in stakes {
+    staked.field.add(pipe("S{at}", (stake.east, 5), stake.ground, 0, 0))
+  }
+
+  run = List<Size>.filled_by(501, at => 500 - at)
+  expect ground_of(staked, run) == ground_of(surveyed(bare, stakes), run)
+  expect ground_of(staked, run) != ground_of(bare, run)
+}
