@@ -1,9 +1,10 @@
 # Notes
 
 ## Open questions
-- **Is an unsurveyed gap measured between the stations on the cut sheet, or between the shots'
-  exact places?** Here it's the cut sheet's, which are whole feet, so the gap can be checked from the
-  list. Shots that are 100.4 ft apart can therefore count as 100 ft, and get no warning.
+- **What should happen when a chosen size is smaller than a pipe that feeds it?** The ticket lays a
+  pipe in the size that was chosen, but rule 4 forbids that one. Here the choice is kept, the pipe has
+  no size and isn't approved, and the reason says why. Its feeders aren't shrunk to fit, so choose
+  their sizes too.
 
 ## Rules that must always hold
 1. Every approved pipe falls toward its outlet at no less than the minimum slope, and water never
@@ -23,7 +24,10 @@
 12. An approved pipe has the minimum cover, and is within the deepest trench, at every shot that it
     passes.
 13. A survey is loaded whole or not at all, and survey.csv is never written.
-14. A job with no shots has the same digging list as it had before there were shots.
+14. A job with no shots and no chosen sizes has the same digging list as it had before there were
+    shots.
+15. An approved pipe whose size I chose is that size.
+16. A job with no chosen sizes has the same digging list as it had before sizes could be chosen.
 
 ## Other rules
 - Each row of the table says that one size of pipe, at some slope or steeper, carries up to so many
@@ -39,7 +43,18 @@
   the approved pipes drain.
 - Of the table's rows that carry a pipe's flow and are as large as its feeders, the one whose trench
   ends highest is used, and the smallest pipe wins a tie. The pipe is steepened to that row's slope
-  if it has to be, and is laid as shallow as it can be, even where a smaller pipe would get out.
+  if it has to be, and is laid as shallow as it can be, even where a smaller pipe would get out. If
+  the pipe has a chosen size, only that size's rows count.
+- `s` on a pipe asks for its chosen size, which has to be in the table, or blank for the program to
+  choose. Setting or clearing it is one change. On an outlet, `s` says why not.
+- A choice is saved with the job, and stays with its pipe until `s` changes it, even if the table no
+  longer has that size. `b` gives it to both parts. A junction that's added with `a` has none.
+- If no row of a pipe's chosen size carries its flow, it has no size, and the reason names the choice
+  and the flow. A pipe that could be sized but for a choice upstream that can't be met names the pipe
+  with that choice.
+- The outline and the list's trenches put `*` after a chosen size, and the list explains it if a trench
+  has one. A pipe with no size has no `*`. The totals have one line for each size, chosen or not. The
+  outline's page and a move's preview give the selected pipe's chosen size, even if it can't be met.
 - If a row's trench lacks cover under a shot that the pipe passes, both of its ends are lowered by
   the worst shortfall, rounded up to a hundredth, before the rows are compared. A tie in the end and
   the size then goes to the highest start. Mains, outlets, crossings and passed junctions all go by
@@ -70,7 +85,8 @@
   rounded down to a hundredth, and the depth between those two.
 - In a job with shots, an approved pipe is unsurveyed if neighbouring stations, counting 0 and its
   length, are over 100 ft apart. It stays approved. The list names each ahead of the trenches, with
-  its longest gap rounded up to a foot.
+  its longest gap rounded up to a foot. The stations are the cut sheet's, in whole feet, so shots that
+  are 100.4 ft apart can count as 100 ft.
 - The outline's page and a move's preview say how far the selected pipe is lowered and where, and how
   far it's unsurveyed. If it's neither, they count the job's shots instead.
 - `b` on a lowered pipe, approved or not, asks for a name. The new junction has the place and ground
