@@ -47,7 +47,9 @@ spec fn is_same_site(a: Junction, b: Junction) -> Bool {
     and a.north == b.north
     and a.ground == b.ground
     and match a.drain {
-      :pipe(pipe) => b.drain is :pipe(other) and other.acres == pipe.acres
+      :pipe(pipe) => b.drain is :pipe(other)
+        and other.acres == pipe.acres
+        and other.chosen_size == pipe.chosen_size
       :outlet(_) => a.drain == b.drain
     }
 }

@@ -2,7 +2,7 @@
 // that leaves it, so a pipe is known by the junction at its upper end.
 import json { Json }
 import unicode
-import ./measures { Acres, Area, Coordinate, Distance, Height, Length }
+import ./measures { Acres, Area, Coordinate, Diameter, Distance, Height, Length }
 import ./routes { Point }
 
 part branches
@@ -13,8 +13,9 @@ pub fn is_name(text: Str) -> Bool {
   not unicode.name_key(text).is_blank() and text.chars.all(c => not c.is_unsafe_to_print())
 }
 
-// `acres` is what this pipe drains by itself, without the pipes that feed it.
-pub data Pipe { downstream: Size, acres: Area }
+// `acres` is what this pipe drains by itself, without the pipes that feed it. With no
+// `chosen_size`, the program chooses.
+pub data Pipe { downstream: Size, acres: Area, chosen_size: Diameter? = none }
 
 // No pipe may arrive with its bottom below `lowest`, such as the water level of a ditch.
 pub data Outlet { lowest: Height }
@@ -34,6 +35,12 @@ pub fn Junction.acres(self) -> Area {
   claim if @drain is :pipe(pipe) { result == pipe.acres } else { result == 0 }
 
   if @drain is :pipe(pipe) { pipe.acres } else { 0 }
+}
+
+pub fn Junction.chosen_size(self) -> Diameter? {
+  claim if @drain is :pipe(pipe) { result == pipe.chosen_size } else { result is none }
+
+  if @drain is :pipe(pipe) { pipe.chosen_size } else { none }
 }
 
 pub fn Junction.place(self) -> Point {
@@ -110,6 +117,12 @@ pub fn Field.correct(edit self, at: Size, take junction: Junction) {
 
   if @find(junction.name) is some(other) and other != at { fail NameTaken { name: junction.name } }
   @junctions[at] = junction
+}
+
+pub fn Field.choose_size(edit self, at: Size, size: Diameter?) {
+  require at < @junctions.size and @junctions[at].drain is :pipe(_)
+
+  if edit @junctions[at].drain is :pipe(pipe) { pipe.chosen_size = size }
 }
 
 // Puts a junction into the pipe that leaves `top`, so that `top` drains to it. It takes that

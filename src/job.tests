@@ -1,4 +1,4 @@
-import ./samples { job_on, job_with_top, surveyed, two_mains }
+import ./samples { job_on, job_with_mid, job_with_top, surveyed, two_mains, with_size }
 
 test "a job reads back as it was saved" {
   job = each(Job {}, Job { field: two_mains() }, job_on(two_mains()))
@@ -8,6 +8,20 @@ test "a job reads back as it was saved" {
 test "so do its shots, in their order" (shots: List<Shot>) {
   job = surveyed(job_with_top(), shots)
   expect Job.from_saved(job.to_saved()) == job
+}
+
+test "so does a chosen size, even one that the table no longer has" (size: Diameter) {
+  job = with_size(job_with_mid(), "Top", size)
+  expect Job.from_saved(job.to_saved()) == job
+}
+
+test "a job with no chosen sizes is saved as it was before there were any" {
+  expect not job_with_mid().to_saved().contains("chosen")
+}
+
+test "a file is refused for a chosen size that no table could have" {
+  saved = with_size(job_with_mid(), "Top", 77).to_saved().replace("77", each("0", "4.5", "121"))
+  expect Job.from_saved(saved) fails json.Error { .. }
 }
 
 test "a file that uses a name twice is refused" {

@@ -11,7 +11,8 @@ import ./routes { Route, crosses, passes }
 import ./shots { Profile, ShotIndex }
 import ./trench {
   is_covered_under, is_in_reach_under, is_lowered_for_cause, is_safe_at, passes_any, Deepest,
-  Feeders, Span, Trench, accepts, carries, falls_at_least, is_allowed, is_as_good, is_covered,
+  Feeders, Span, Trench, accepts, carries, falls_at_least, is_allowed, is_as_chosen, is_as_good,
+  is_covered,
 }
 
 // Why a pipe isn't approved.
@@ -63,7 +64,8 @@ pub type Plan {
   claim @disagreement == disagreements.worst(@job.capacities)
 
 // A pipe falls at the minimum slope or more, keeps its cover at its ends and under its shots, and
-// carries its flow. If it was lowered, that was by no more than a shot needed.
+// carries its flow. If it was lowered, that was by no more than a shot needed. If its size was
+// chosen, it's that size.
 pub spec fn is_well_laid(job: Job, flows: [Acres], trenches: [Trench?], at: Int) -> Bool {
   some(some(laid)) = trenches.get(at) else return true
   junction = job.field.junctions.get(at) else return false
@@ -77,6 +79,7 @@ pub spec fn is_well_laid(job: Job, flows: [Acres], trenches: [Trench?], at: Int)
     and carries(laid, span.length, flow, job.capacities)
     and is_covered_under(laid, route, job.shots.value, job.rules.min_cover)
     and is_lowered_for_cause(laid, route, job.shots.value, job.rules.min_cover)
+    and is_as_chosen(laid.diameter, pipe.chosen_size)
 }
 
 // The pipe that this one feeds is no smaller, and starts no higher than this one ends.
@@ -109,19 +112,23 @@ pub spec fn is_under_feeders(field: Field, trenches: [Trench?], at: Int, bottom:
   }
 }
 
-// A pipe has a size if any row of the table carries its flow and is as large as its feeders.
+// A pipe has a size if any row of the table carries its flow, is as large as its feeders, and is
+// for its chosen size if it has one.
 pub spec fn is_sized_if_possible(job: Job, flows: [Acres], trenches: [Trench?], at: Int) -> Bool {
   junction = job.field.junctions.get(at) else return false
   flow = flows.get(at) else return false
-  :pipe(_) = junction.drain else return true
+  :pipe(pipe) = junction.drain else return true
   every row in job.capacities {
-    if row.acres >= flow and fits_feeders(job.field, trenches, at, row.diameter) {
+    if row.acres >= flow
+        and is_as_chosen(row.diameter, pipe.chosen_size)
+        and fits_feeders(job.field, trenches, at, row.diameter) {
       trenches.get(at) is some(some(_))
     }
   }
 }
 
-// Whether this junction's pipe could be laid in that trench, with its feeders as they are.
+// Whether this junction's pipe could be laid in that trench, with its feeders and its chosen size
+// as they are.
 pub spec fn would_do(
   job: Job,
   flows: [Acres],
@@ -134,6 +141,7 @@ pub spec fn would_do(
   :pipe(pipe) = junction.drain else return false
   below = job.field.junctions.get(pipe.downstream) else return false
   is_allowed(other, span_between(junction, below), flow, job.rules, job.capacities)
+    and is_as_chosen(other.diameter, pipe.chosen_size)
     and fits_feeders(job.field, trenches, at, other.diameter)
     and is_under_feeders(job.field, trenches, at, other.upper)
 }
@@ -282,8 +290,10 @@ fn lay_pipes(job: Job, shots: ShotIndex, flows: [Acres]) -> List<Trench?> {
     span = span_between(junction, junctions[pipe.downstream])
     ground = shots.profile(route_between(junction, junctions[pipe.downstream]))
     trenches[at] = match inflows[at] {
-      :nothing => trench.choose(span, ground, flows[at], none, job.rules, job.capacities)
-      :pipes(feeders) => trench.choose(span, ground, flows[at], feeders, job.rules, job.capacities)
+      :nothing =>
+        trench.choose(span, ground, flows[at], none, pipe.chosen_size, job.rules, job.capacities)
+      :pipes(feeders) =>
+        trench.choose(span, ground, flows[at], feeders, pipe.chosen_size, job.rules, job.capacities)
       :unsized => none
     }
 
@@ -452,7 +462,8 @@ pub proof fn water_gets_out(plan: Plan, at: Size) {
 }
 
 // No other size or slope would have saved a pipe that's too low for its outlet or too deep for the
-// machine, with its feeders as they are, if it passes no shots.
+// machine, with its feeders as they are, if it passes no shots. For a pipe with a chosen size, no
+// other slope would have.
 pub proof fn no_other_trench_is_shallower(plan: Plan, at: Size, other: Trench) {
   require at < plan.junctions().size and not passes_shots(plan.job, at)
   claim if would_do(plan.job, plan.flows, plan.trenches, at, other) {

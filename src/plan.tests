@@ -1,8 +1,8 @@
 import ./measures { Distance, Height }
 import ./outline { Outline }
 import ./samples {
-  field_of, job_on, job_with_crossing, job_with_dip, job_with_top, outlet, pipe, rolling_shots,
-  shot, surveyed, two_mains,
+  field_of, job_on, job_with_crossing, job_with_dip, job_with_mid, job_with_top, outlet, pipe,
+  rolling_shots, shot, surveyed, two_mains, with_size,
 }
 
 test "a field is laid from the top down" {
@@ -77,6 +77,48 @@ test "so does a passed junction, which never lowers a pipe" {
   plan = Plan.new(surveyed(job_with_dip(), [shot(250, 5, ground), shot(750, 5, ground + 0.5)]))
   expect plan.problems[2]
     == missing.map(feet => Problem.short_of_cover(Shortfall { junction: 1, missing: feet }))
+}
+
+test "the pipes below a chosen size are worked out again, and those above it aren't" {
+  (name, size, mid, top): (Str, Diameter, Trench, Trench) = each(
+    (
+      "Top",
+      4,
+      Trench { diameter: 6, upper: 94.16, lower: 93.16 },
+      Trench { diameter: 4, upper: 99.16, lower: 94.16 },
+    ),
+    (
+      "Top",
+      8,
+      Trench { diameter: 8, upper: 97.83, lower: 96.83 },
+      Trench { diameter: 8, upper: 98.83, lower: 97.83 },
+    ),
+    (
+      "Mid",
+      8,
+      Trench { diameter: 8, upper: 97.83, lower: 96.83 },
+      Trench { diameter: 6, upper: 99, lower: 98 },
+    ),
+    (
+      "Mid",
+      6,
+      Trench { diameter: 6, upper: 98, lower: 97 },
+      Trench { diameter: 6, upper: 99, lower: 98 },
+    ),
+  )
+  plan = Plan.new(with_size(job_with_mid(), name, size))
+  expect plan.approved(1) == mid and plan.approved(2) == top
+}
+
+test "a chosen size is kept even if that misses the outlet" {
+  plan = Plan.new(with_size(job_with_mid(lowest: 95), "Top", 4))
+  expect plan.trenches[2]?.diameter == 4
+    and plan.problems == [none, :below_outlet(1.84), :downstream]
+}
+
+test "a pipe isn't laid in a chosen size that's smaller than its feeder, or in any other" {
+  plan = Plan.new(with_size(with_size(job_with_mid(), "Top", 8), "Mid", 6))
+  expect plan.trenches[1] is none and plan.problems == [none, :no_size, :downstream]
 }
 
 // Generated fields are checked against a model that knows junctions only by name, and against the

@@ -1,7 +1,7 @@
 // Fields that several modules' tests use.
 import ./field { Field, Junction, Outlet, Pipe }
 import ./job { Capacity, Job, Rules }
-import ./measures { Area, Coordinate, Feet, Height }
+import ./measures { Area, Coordinate, Diameter, Feet, Height }
 import ./shots { Shot }
 
 pub fn outlet(name: Str, ground: Height, lowest: Height) -> Junction {
@@ -109,4 +109,26 @@ pub fn rolling_shots() -> List<Shot> { [shot(250, 0, 101), shot(500, 0, 101), sh
 
 pub fn surveyed(take job: Job, take shots: List<Shot>) -> Job {
   Job { ..job, shots: Frozen.of(shots) }
+}
+
+// Ditch <- Mid <- Top. Both pipes are 6-inch until a size is chosen.
+pub fn job_with_mid(lowest: Height = 90) -> Job {
+  field = field_of([
+    outlet("Ditch", 100, lowest),
+    pipe("Mid", (1000, 0), 101, 0, 2),
+    pipe("Top", (2000, 0), 102, 1, 5),
+  ])
+  rows: List<Capacity> = [
+    Capacity { diameter: 4, slope: 0.1, acres: 3 },
+    Capacity { diameter: 4, slope: 0.5, acres: 6 },
+    Capacity { diameter: 6, slope: 0.1, acres: 9 },
+    Capacity { diameter: 8, slope: 0.1, acres: 19 },
+  ]
+  Job { capacities: rows, field }
+}
+
+pub fn with_size(take job: Job, name: Str, size: Diameter) -> Job {
+  var field = job.field
+  field.choose_size(field.find(name) else panic("the sample has no {name}"), size)
+  Job { ..job, field }
 }

@@ -43,6 +43,11 @@ pub spec fn accepts(trench: Trench, feeders: Feeders?) -> Bool {
   trench.diameter >= arriving.diameter and trench.upper <= arriving.bottom
 }
 
+// Any size will do for a pipe that has no chosen size.
+pub spec fn is_as_chosen(diameter: Diameter, chosen_size: Diameter?) -> Bool {
+  chosen_size is none or chosen_size == diameter
+}
+
 // Whether the rules and the table allow this trench, whatever feeds it.
 pub spec fn is_allowed(
   trench: Trench,
@@ -101,8 +106,10 @@ spec fn ranks_first(trench: Trench, other: Trench) -> Bool {
   trench.upper >= other.upper
 }
 
-spec fn is_usable(row: Capacity, flow: Acres, feeders: Feeders?) -> Bool {
-  row.acres >= flow and row.diameter >= (feeders?.diameter else 1)
+spec fn is_usable(row: Capacity, flow: Acres, feeders: Feeders?, chosen_size: Diameter?) -> Bool {
+  row.acres >= flow
+    and row.diameter >= (feeders?.diameter else 1)
+    and is_as_chosen(row.diameter, chosen_size)
 }
 
 // The trench that one row of the table gives, once it's lowered under the shots.
@@ -113,19 +120,22 @@ fn for_row(row: Capacity, span: Span, ground: Profile, feeders: Feeders?, rules:
 
 // Returns the trench that ends highest, which leaves the most fall for the pipes below it. Of those
 // that end as high, it takes the smallest pipe, and then the highest start. Each row's trench is
-// first lowered under the shots. Returns none if no row of the table will do.
+// first lowered under the shots. With a chosen size, only that size's rows are tried. Returns none
+// if no row of the table will do.
 pub fn choose(
   span: Span,
   ground: Profile,
   flow: Acres,
   feeders: Feeders?,
+  chosen_size: Diameter?,
   rules: Rules,
   capacities: [Capacity],
 ) -> Trench? {
-  claim (result is not none)
-    == capacities.any(row => row.acres >= flow and row.diameter >= (feeders?.diameter else 1))
+  claim (result is not none) == any row in capacities { is_usable(row, flow, feeders, chosen_size) }
   claim if result is some(trench) {
-    is_allowed(trench, span, flow, rules, capacities) and accepts(trench, feeders)
+    is_allowed(trench, span, flow, rules, capacities)
+      and accepts(trench, feeders)
+      and is_as_chosen(trench.diameter, chosen_size)
   }
 
   claim if result is some(trench) {
@@ -136,20 +146,22 @@ pub fn choose(
   // It's the trench of a usable row, and no other row's is better.
   claim if result is some(trench) {
     (any row in capacities {
-      is_usable(row, flow, feeders) and trench == for_row(row, span, ground, feeders, rules)
+      is_usable(row, flow, feeders, chosen_size)
+        and trench == for_row(row, span, ground, feeders, rules)
     })
       and every row in capacities {
-        if is_usable(row, flow, feeders) {
+        if is_usable(row, flow, feeders, chosen_size) {
           ranks_first(trench, for_row(row, span, ground, feeders, rules))
         }
       }
   }
 
-  // With no shots to pass, no trench at all is better.
+  // With no shots to pass, no trench at all is better, or none of the chosen size.
   claim every other: Trench {
     if not passes_any(ground.route, ground.shots)
         and is_allowed(other, span, flow, rules, capacities)
-        and accepts(other, feeders) {
+        and accepts(other, feeders)
+        and is_as_chosen(other.diameter, chosen_size) {
       result is some(trench) and is_as_good(trench, other)
     }
   }
@@ -160,7 +172,8 @@ pub fn choose(
     invariant every other: Trench {
       if not passes_any(ground.route, ground.shots)
           and is_allowed(other, span, flow, rules, capacities[..at])
-          and accepts(other, feeders) {
+          and accepts(other, feeders)
+          and is_as_chosen(other.diameter, chosen_size) {
         best is some(found) and is_as_good(found, other)
       }
     }
@@ -176,6 +189,7 @@ pub fn choose(
       }
     }
 
+    if chosen_size is some(size) and row.diameter != size { continue }
     if row.acres < flow or (feeders is some(arriving) and row.diameter < arriving.diameter) {
       continue
     }

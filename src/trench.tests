@@ -18,9 +18,10 @@ fn chosen(
   feeders: Feeders? = none,
   rows: [Capacity] = capacities(),
   shots: [Shot] = [],
+  size: Diameter? = none,
 ) -> Trench? {
   index = ShotIndex.new(Frozen.of(copy shots))
-  choose(span, index.profile(westward), flow, feeders, Rules {}, rows)
+  choose(span, index.profile(westward), flow, feeders, size, Rules {}, rows)
 }
 
 test "on level ground a pipe starts under the least cover, and falls at the least slope" {
@@ -94,4 +95,23 @@ test "of two trenches of one size that end as high, the one that starts higher i
   rows = [six_inch, Capacity { diameter: 6, slope: 0.5, acres: 20 }]
   laid = chosen(slope_of_top, 1, rows: each(copy rows, rows.reversed()), shots: [shot(0.1, 0, 95)])
   expect laid?.upper == 96.99 and laid?.lower == 91.99
+}
+
+test "a chosen size is laid steeper or deeper if it has to be, or else not at all" {
+  expect chosen(level, 4.01, size: 4) == Trench { diameter: 4, upper: 97.16, lower: 93.16 }
+  expect chosen(level, 4, size: 4) == chosen(level, 4)
+  expect chosen(level, 4, size: 8) == Trench { diameter: 8, upper: 96.83, lower: 95.83 }
+  expect chosen(level, 8.01, size: 4) is none and chosen(level, 1, size: 5) is none
+}
+
+test "a chosen size gets the trench that a table of just its own rows would give" (
+  span: Span,
+  flow: u8,
+  arriving: (Diameter, Height)?,
+) {
+  feeders = arriving.map(((diameter, bottom)) => Feeders { diameter, bottom })
+  size: Diameter = each(4, 5, 8)
+  rows = capacities().filter(row => row.diameter == size)
+  expect chosen(span, Acres(flow / 4), feeders, shots: rolling_shots(), size: size)
+    == chosen(span, Acres(flow / 4), feeders, rows, rolling_shots())
 }
