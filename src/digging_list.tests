@@ -2,8 +2,8 @@ import ./field { Junction }
 import ./job { Capacity, Job, Rules }
 import ./measures { Acres, Area, Coordinate, Depth, Distance, Feet, Height, Percent }
 import ./samples {
-  field_of, job_on, job_with_crossing, job_with_top, outlet, pipe, rolling_shots, shot, surveyed,
-  troubled_job, two_mains,
+  field_of, job_on, job_with_crossing, job_with_mid, job_with_top, outlet, pipe, rolling_shots,
+  shot, surveyed, troubled_job, two_mains, with_size,
 }
 import ./shots { Shot }
 
@@ -71,6 +71,39 @@ test "each reason not to dig is given, with its numbers" {
     "Wide: the pipe that it feeds, from Narrow, isn't approved.",
   ]
   expect lines_under(list, "PIPE NEEDED") == ["Size Length", "4 in 141.5 ft"]
+}
+
+fn reasons(take job: Job) -> List<Text> { lines_under(text(Plan.new(job)), "DO NOT DIG") }
+
+test "a chosen size that doesn't carry the flow is named with it, and blamed by the pipes below" {
+  var job = job_with_mid()
+  job.field.add(pipe("Far", (3000, 0), 103, 2, 1))
+  expect reasons(with_size(with_size(job, "Far", 5), "Top", each(6, 8))) == [
+    "Mid: a pipe upstream, from Far, can't be laid in its chosen size.",
+    "Top: a pipe upstream, from Far, can't be laid in its chosen size.",
+    "Far: no row for its chosen size, 5 inches, carries 1 acre.",
+  ]
+}
+
+test "a pipe's own flow is the reason before anything upstream, even with an empty table" {
+  var job = with_size(with_size(job_with_mid(), "Top", 5), "Mid", 4)
+  job.capacities.truncate(each(4, 0))
+  expect reasons(job) == [
+    "Mid: no row for its chosen size, 4 inches, carries 7 acres.",
+    "Top: no row for its chosen size, 5 inches, carries 5 acres.",
+  ]
+}
+
+test "a chosen size that's smaller than a feeder says so" {
+  expect reasons(with_size(with_size(job_with_mid(), "Top", 8), "Mid", 6)) == [
+    "Mid: its chosen size, 6 inches, isn't as large as its feeders.",
+    "Top: the pipe that it feeds, from Mid, isn't approved.",
+  ]
+}
+
+test "a choice that's met, or is on another branch, isn't blamed for a pipe with no size" {
+  expect reasons(with_size(with_size(troubled_job(), "Wide", 10), "Same", 5))
+    == reasons(troubled_job())
 }
 
 test "a crossing is listed ahead of the trenches, with the lower pipe and the room above it" {

@@ -32,6 +32,8 @@ pub type Plan {
   pub readonly flows: List<Acres>,
   pub readonly trenches: List<Trench?>,
   pub readonly problems: List<Problem?>,
+  // A pipe upstream that can't be laid in its chosen size, and so leaves this one with no size.
+  pub readonly unmet_above: List<Size?>,
   pub readonly crossings: List<Crossing>,
   pub readonly disagreement: Disagreement?,
   shots: Frozen<ShotIndex>,
@@ -360,6 +362,21 @@ fn find_problems(job: Job, shots: ShotIndex, trenches: [Trench?]) -> List<Proble
   problems
 }
 
+// Of several in a row, this gives the one that's furthest upstream, which has to be mended first.
+fn unmet_choices_above(field: Field, trenches: [Trench?]) -> List<Size?> {
+  var unmet = List<Size?>.filled(field.junctions.size, none)
+  for at, junction in reverse field.junctions {
+    :pipe(pipe) = junction.drain else continue
+    if unmet[at] is not none {
+      unmet[pipe.downstream] = unmet[at]
+    } else if pipe.chosen_size is not none and trenches[at] is none {
+      unmet[pipe.downstream] = at
+    }
+  }
+
+  unmet
+}
+
 // An outlet, or a pipe that won't be dug, gets a route with no length, which crosses nothing.
 fn routes_to_dig(field: Field, problems: [Problem?]) -> List<Route> {
   List.filled_by(field.junctions.size, at => {
@@ -390,9 +407,10 @@ fn Plan.over(take job: Job, take shots: Frozen<ShotIndex>) -> Plan {
   acres = flows.of(job.field)
   trenches = lay_pipes(job, shots.value, acres)
   problems = find_problems(job, shots.value, trenches)
+  unmet_above = unmet_choices_above(job.field, trenches)
   found = crossings.among(routes_to_dig(job.field, problems), trenches)
   disagreement = disagreements.worst(job.capacities)
-  Plan { job, flows: acres, trenches, problems, crossings: found, disagreement, shots }
+  Plan { job, flows: acres, trenches, problems, unmet_above, crossings: found, disagreement, shots }
 }
 
 pub fn Plan.junctions(self) -> [Junction] { @job.field.junctions }

@@ -1,6 +1,6 @@
 // How a plan is put into words, on the screen and on paper.
 import ./job { Capacity, Rules }
-import ./measures { Acres, Distance }
+import ./measures { Acres, Diameter, Distance }
 import ./plan { Plan }
 import ./totals
 
@@ -9,6 +9,8 @@ pub fn acres(amount: Acres) -> Text { amount.text().without_trailing_zeros().wit
 pub fn acres_with_noun(amount: Acres) -> Text {
   "{acres(amount)} {if amount == 1 { "acre" } else { "acres" }}"
 }
+
+pub fn inches(size: Diameter) -> Text { size.with_noun("inch", "inches") }
 
 // Pipe is bought by the foot, so this rounds up.
 pub fn whole_feet(length: Distance) -> Text { length.units.ceil_div(10).with_commas() }
@@ -19,10 +21,7 @@ pub fn problem(plan: Plan, at: Size) -> Text? {
   below = plan.junctions()[plan.junctions()[at].downstream() else panic("an outlet has no problem")]
   match found {
     :no_length => "it's in the same place as {below.name}"
-    :no_size if plan.job.capacities.is_empty() => "the pipe table is empty"
-    :no_size if plan.job.capacities.any(row => row.acres >= plan.flows[at]) =>
-      "no size in the table that carries {acres(plan.flows[at])} acres is as large as its feeders"
-    :no_size => "no size in the table carries {acres(plan.flows[at])} acres"
+    :no_size => why_no_size(plan, at)
     :too_deep(greatest) => {
       there = if greatest.shot is some(shot) { " at {shot_place(plan, shot)}" } else { "" }
       "it would be {greatest.depth} ft deep{there}, which is past the machine's reach"
@@ -32,6 +31,29 @@ pub fn problem(plan: Plan, at: Size) -> Text? {
       "it would be {worst.missing} ft short of cover at {plan.junctions()[worst.junction].name}"
     :downstream => "the pipe that it feeds, from {below.name}, isn't approved"
   }
+}
+
+fn why_no_size(plan: Plan, at: Size) -> Text {
+  (rows, flow, chosen_size) =
+    (plan.job.capacities, plan.flows[at], plan.junctions()[at].chosen_size())
+  if chosen_size is some(size) and not rows.any(row => row.diameter == size and row.acres >= flow) {
+    return "no row for its chosen size, {inches(size)}, carries {acres_with_noun(flow)}"
+  }
+
+  if rows.is_empty() { return "the pipe table is empty" }
+  if not rows.any(row => row.acres >= flow) {
+    return "no size in the table carries {acres(flow)} acres"
+  }
+
+  if plan.unmet_above[at] is some(top) {
+    return "a pipe upstream, from {plan.junctions()[top].name}, can't be laid in its chosen size"
+  }
+
+  if chosen_size is some(size) {
+    return "its chosen size, {inches(size)}, isn't as large as its feeders"
+  }
+
+  "no size in the table that carries {acres(flow)} acres is as large as its feeders"
 }
 
 pub fn shot_place(plan: Plan, at: Size) -> Text {
@@ -61,7 +83,7 @@ pub fn table_warning(plan: Plan) -> Text? {
 }
 
 fn table_row(row: Capacity) -> Text {
-  "{row.diameter.with_noun("inch", "inches")} at {row.slope.text().without_trailing_zeros()}%"
+  "{inches(row.diameter)} at {row.slope.text().without_trailing_zeros()}%"
 }
 
 pub fn pipe_needed(plan: Plan) -> Text {
