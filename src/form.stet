@@ -113,7 +113,10 @@ pub fn Form.apply(self, edit job: Job) {
   match @subject {
     :new_outlet => job.field.add(@junction(none))
     :new_pipe(downstream) => job.field.add(@junction(downstream))
-    :junction(at) => job.field.correct(at, @junction(job.field.junctions[at].downstream()))
+    :junction(at) => {
+      was = job.field.junctions[at]
+      job.field.correct(at, @junction(was.downstream(), was.chosen_size()))
+    }
     :grade_break(top, shot) =>
       job.field.put_below(top, @grade_break(job.field.junctions[top], job.shots.value[shot]))
     :rules => job.rules = @rules()
@@ -165,17 +168,17 @@ fn Form.name(self) -> Name {
 
 fn Form.grade_break(self, top: Junction, shot: Shot) -> Junction {
   downstream = top.downstream() else panic("only a pipe is lowered")
-  drain: Drain = :pipe(Pipe { downstream, acres: 0 })
+  drain: Drain = :pipe(Pipe { downstream, acres: 0, chosen_size: top.chosen_size() })
   Junction { name: @name(), east: shot.east, north: shot.north, ground: shot.ground, drain }
 }
 
-fn Form.junction(self, downstream: Size?) -> Junction {
+fn Form.junction(self, downstream: Size?, chosen_size: Diameter? = none) -> Junction {
   name = @name()
   east = Coordinate.of(@number<Distance>(:east)) else fail complaint(:east)
   north = Coordinate.of(@number<Distance>(:north)) else fail complaint(:north)
   ground = @height(:ground)
   drain: Drain = if downstream is some(at) {
-    :pipe(Pipe { downstream: at, acres: @area(:acres) })
+    :pipe(Pipe { downstream: at, acres: @area(:acres), chosen_size })
   } else {
     :outlet(Outlet { lowest: @height(:lowest) })
   }

@@ -3,10 +3,10 @@ import extra/tui { Color, Frame }
 import ./digging_list
 import ./field { Field, Junction, Name, Outlet }
 import ./job { Capacity, Job, Rules }
-import ./measures { Area, Coordinate, Height }
+import ./measures { Area, Coordinate, Diameter, Feet, Height }
 import ./samples {
-  field_of, job_on, job_with_crossing, job_with_dip, job_with_top, outlet, pipe, rolling_shots,
-  shot, surveyed, troubled_job, two_mains,
+  field_of, job_on, job_with_crossing, job_with_dip, job_with_mid, job_with_top, outlet, pipe,
+  rolling_shots, shot, surveyed, troubled_job, two_mains, with_size,
 }
 import ./trench { Trench }
 
@@ -760,4 +760,46 @@ test "so does the longest reason, with its shot and the pipe that's to blame" {
     "q quit",
   ])
   expect ui.highlighted_text(frame).contains("✗")
+}
+
+// The size of an approved pipe, and its bottom at its upper end and its lower.
+fn Bench.laid(self, name: Str) -> (Diameter, Feet, Feet)? {
+  laid = try @app.plan.value.approved(try @app.plan.job.field.find(name))
+  (laid.diameter, laid.upper, laid.lower)
+}
+
+fn Bench.choices(self) -> List<Text> {
+  @app.plan.junctions().filter_map(each => "{each.name} {try each.chosen_size()}").sorted()
+}
+
+test "a choice stays through an edit that it can't carry, and through a new name" {
+  var bench = Bench.new(with_size(job_with_mid(), "Top", 4))
+  screen = bench.press("\x1b[Fe" + down.repeat(4) + clear + "7\r")
+  expect shows(screen, "Top isn't approved: no row for its chosen size, 4 inches, carries 7 acres.")
+  expect shows(screen, "✗ Top Mid 7.00 7.00 - 1,000 - -") and shows(screen, "0 of 2 pipes approved")
+
+  _ = bench.press("e" + clear + "Hill" + down.repeat(4) + clear + "3\r")
+  expect bench.choices() == ["Hill 4"]
+  expect bench.laid("Hill") == (4, 99.16, 98.16) and bench.laid("Mid") == (6, 98, 97)
+}
+
+test "a choice stays while the table has no such size, and is met again once it has" {
+  var bench = Bench.new(with_size(job_with_mid(), "Mid", 8))
+  expect shows(
+    bench.press(down + "t\x1b[Fdt"),
+    "no row for its chosen size, 8 inches, carries 7 acres.",
+  )
+  _ = bench.press("ta8\r0.1\r19\r")
+  expect bench.laid("Mid") == (8, 97.83, 96.83)
+}
+
+test "a choice stays through a load, and b gives it to both parts" {
+  var bench = Bench.new(with_size(job_with_mid(), "Mid", 8))
+  bench.app.replace_shots([shot(500, 0, 99.5)])
+  expect shows(bench.press(down), "Mid's pipe is lowered 1.00 ft")
+  expect bench.laid("Mid") == (8, 96.83, 95.83)
+
+  _ = bench.press("bDip\r")
+  expect bench.choices() == ["Dip 8", "Mid 8"]
+  expect bench.laid("Mid") == (8, 97.83, 96.33) and bench.laid("Dip") == (8, 96.33, 95.83)
 }
