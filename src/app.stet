@@ -178,6 +178,15 @@ pub fn App.start_grade_break(edit self) {
   }
 }
 
+pub fn App.start_size_choice(edit self) {
+  at = @selected() else return
+  if @junction(at).drain is :outlet(_) {
+    @notice = "An outlet has no pipe to size."
+  } else {
+    @open_form(:chosen_size(at))
+  }
+}
+
 pub fn App.start_move(edit self) {
   top = @selected() else return
   if @junction(top).drain is :outlet(_) {

@@ -21,6 +21,7 @@ type Step =
   | correct(row: u8, Small)
   | move(row: u8, onto: u8)
   | delete(row: u8)
+  | choose_size(row: u8, Small?)
   | fold(row: u8)
   | set_rules(Small)
   | add_row(diameter: Small, acres: Small)
@@ -31,7 +32,7 @@ type Step =
 type Steps = List<Step> where it.size <= 20
 
 // The numbers are in the order of the form: east, north, ground, and acres or the lowest bottom.
-data Site { numbers: List<F64>, drains_to: Text? }
+data Site { numbers: List<F64>, drains_to: Text?, size: Int? = none }
 data Model { sites: Map<Text, Site>, rules: List<F64>, rows: List<List<F64>> }
 
 fn model_of(job: Job) -> Model {
@@ -43,7 +44,7 @@ fn model_of(job: Job) -> Model {
     }
 
     numbers: List<F64> = [F64(junction.east), F64(junction.north), F64(junction.ground), last]
-    (Text(junction.name), Site { numbers, drains_to })
+    (Text(junction.name), Site { numbers, drains_to, size: junction.chosen_size() })
   })
 
   var rules: List<F64> = [F64(job.rules.min_slope), F64(job.rules.min_cover)]
@@ -134,6 +135,15 @@ fn work_on_drains(step: Step, new_name: Str, edit desk: Desk, edit model: Model)
       kept = model.sites.keys().filter(each => not model.passes(each, name))
       model.sites.retain((each, _) => kept.has(each))
     }
+    :choose_size(row, size) => {
+      name = desk.go_to(row)
+      _ = desk.press("s")
+      if model.sites[name].drains_to is none { return }
+      desk.fill(size.map(inches => "{inches}") else "", [])
+      if size is none or model.rows.any(each => each[0] == F64(size else 0)) {
+        model.sites[name].size = size
+      }
+    }
     :fold(row) => {
       _ = desk.go_to(row)
       _ = desk.press(left)
@@ -214,6 +224,10 @@ test "a branch that's connected where it already drains leaves nothing to undo" 
 
 test "a day's work with every kind of step matches the model" {
   check([
+    :choose_size(2, 6),
+    :choose_size(3, 8),
+    :choose_size(3, 5),
+    :choose_size(0, 4),
     :add_pipe(2, 3),
     :move(2, 7),
     :correct(4, 5),
@@ -232,5 +246,7 @@ test "a day's work with every kind of step matches the model" {
     :add_outlet(4),
     :delete(0),
     :correct(1, 7),
+    :choose_size(1, 6),
+    :choose_size(1, none),
   ])
 }

@@ -19,6 +19,7 @@ pub table Item  | label: Str                   | needs: Str {
   ground        | "Ground height, ft"          | height_range
   acres         | "Acres that its pipe drains" | area_range
   lowest        | "Lowest pipe bottom, ft"     | height_range
+  chosen_size   | "Chosen size, inches"        | "a size in your table, or nothing to let the program choose"
   min_slope     | "Minimum slope, %"           | slope_range
   min_cover     | "Minimum cover, ft"          | "feet from 0.01 to 1000, to 2 decimal places"
   max_depth     | "Deepest trench, ft"         | "feet from 0.01 to 1000, or nothing for no limit"
@@ -32,6 +33,7 @@ pub type Subject =
   | new_pipe(downstream: Size)
   | junction(at: Size)
   | grade_break(top: Size, shot: Size)
+  | chosen_size(at: Size)
   | rules
   | new_capacity
   | capacity(row: Size)
@@ -60,6 +62,15 @@ pub fn Form.new(take subject: Subject, job: Job) -> Form {
       ("Change {job.field.junctions[at].name}", junction_entries(job.field.junctions[at]))
     :grade_break(top, _) =>
       ("Break the grade below {job.field.junctions[top].name}", blanks([:junction_name]))
+    :chosen_size(at) => (
+      "Size of the pipe from {job.field.junctions[at].name}",
+      [
+        Entry {
+          item: :chosen_size,
+          typed: job.field.junctions[at].chosen_size().map(size => "{size}") else "",
+        },
+      ],
+    )
     :rules => ("Rules", rule_entries(job.rules))
     :new_capacity => ("New row of the pipe table", blanks([:diameter, :slope, :capacity]))
     :capacity(row) => ("Change a row of the pipe table", capacity_entries(job.capacities[row]))
@@ -119,6 +130,7 @@ pub fn Form.apply(self, edit job: Job) {
     }
     :grade_break(top, shot) =>
       job.field.put_below(top, @grade_break(job.field.junctions[top], job.shots.value[shot]))
+    :chosen_size(at) => job.field.choose_size(at, @chosen_size(job.capacities))
     :rules => job.rules = @rules()
     :new_capacity => put_capacity(edit job.capacities, @capacity(), none)
     :capacity(row) => put_capacity(edit job.capacities, @capacity(), row)
@@ -160,6 +172,13 @@ fn Form.capacity(self) -> Capacity {
   inches = @typed(:diameter).to_int() else fail complaint(:diameter)
   diameter = Diameter.of(inches) else fail complaint(:diameter)
   Capacity { diameter, slope: @slope(:slope), acres: @area(:capacity) }
+}
+
+fn Form.chosen_size(self, rows: [Capacity]) -> Diameter? {
+  if @typed(:chosen_size).is_empty() { return none }
+  inches = @typed(:chosen_size).to_int() else fail complaint(:chosen_size)
+  row = rows.first_where(each => each.diameter == inches) else fail complaint(:chosen_size)
+  row.diameter
 }
 
 fn Form.name(self) -> Name {

@@ -54,6 +54,7 @@ table Change    | keys: Str {
   edit_junction | "e\x15Coulee\r"
   move_branch   | "\x1b[B\x1b[B\x1b[Bm\x1b[F\r"
   delete_branch | "\x1b[B\x1b[Bdy"
+  choose_size   | "\x1b[Fs8\r"
   edit_rules    | "r\x150.2\r"
   add_row       | "ta10\r0.1\r40\r"
   edit_row      | "te\x153\r"
@@ -70,6 +71,7 @@ fn job_after(change: Change) -> Job {
     :edit_junction => job.field.correct(0, outlet("Coulee", 100, 94))
     :move_branch => _ = job.field.move_branch(2, 6)
     :delete_branch => job.field.remove_branch(4)
+    :choose_size => job.field.choose_size(6, 8)
     :edit_rules => job.rules.min_slope = 0.2
     :add_row => job.capacities.push(Capacity { diameter: 10, slope: 0.1, acres: 40 })
     :edit_row => job.capacities[0].diameter = 3

@@ -80,6 +80,7 @@ fn drains_page(edit app: App) {
     }
 
     if ui.is_pressed(:char('d'), help: "delete") { app.mode = :removing(at) }
+    if ui.is_pressed(:char('s'), help: "size") { app.start_size_choice() }
     if ui.is_pressed(:char('b'), help: "break") { app.start_grade_break() }
   }
 

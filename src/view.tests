@@ -176,7 +176,7 @@ fn check_hints(opening: Str, choices: [u8?]) {
   expect shows(bench.press("\r"), "Esc cancel") != says_done
 }
 
-const form_keys = ["o", "a", "e", "\x1b[Fe", "r", "ta", "te"]
+const form_keys = ["o", "a", "e", "\x1b[Fe", "r", "ta", "te", "\x1b[Fs"]
 
 test "in any form, the hint says done just when Enter would close it" (
   form: u8,
@@ -275,7 +275,7 @@ test "nothing else can be changed while a branch is picked up" {
   var bench = Bench.new(job_on(two_mains()))
   moving = bench.press(down.repeat(2) + "dy" + down + "m" + "\x1b[F")
   expect shows(moving, "If A2 drains to B1")
-  expect bench.press(each("u", "r", "t", "a", "e", "d", "o", "m", "g", "b")) == moving
+  expect bench.press(each("u", "r", "t", "a", "e", "d", "o", "m", "g", "b", "s")) == moving
   expect not bench.app.wants_survey
 }
 
@@ -328,6 +328,9 @@ const gestures = [
   "a10\r0.3\r70\r",
   "b",
   "bR\r",
+  "s",
+  "s4\r",
+  "s8\r",
 ]
 
 test "whatever is pressed, the cursor is on a junction, and undo gets back to the start" (
@@ -728,7 +731,7 @@ test "so do the notes on the shots, in a preview or with a notice, and so do all
   letters = each(1..=80)
   (keys, rest): (Str, List<Str>) = each(
     ("m\x1b[H", ["2 of 2 pipes approved.", "escape cancel"]),
-    ("u", ["There's nothing to undo.", "b break", "g survey", "q quit"]),
+    ("u", ["There's nothing to undo.", "s size", "b break", "g survey", "q quit"]),
   )
   var bench = Bench.new(job_with_every_note(letters))
   frame = bench.frame_after(down + keys)
@@ -802,4 +805,48 @@ test "a choice stays through a load, and b gives it to both parts" {
   _ = bench.press("bDip\r")
   expect bench.choices() == ["Dip 8", "Mid 8"]
   expect bench.laid("Mid") == (8, 97.83, 96.33) and bench.laid("Dip") == (8, 96.33, 95.83)
+}
+
+test "s chooses a size and a blank clears it, each as one change" {
+  var bench = Bench.new(job_with_mid())
+  at_first = bench.list()
+  expect shows(bench.press("\x1b[Fs"), "Size of the pipe from Top")
+  expect shows(bench.press("4\r"), "Top is approved.")
+  expect bench.laid("Top") == (4, 99.16, 94.16) and bench.laid("Mid") == (6, 94.16, 93.16)
+  expect shows(bench.list(), "4 in 1,000.0 ft") and shows(bench.list(), "6 in 1,000.0 ft")
+
+  var reopened = Bench.new(Job.from_saved(bench.app.plan.job.to_saved()))
+  expect reopened.list() == bench.list()
+  expect shows(reopened.press("\x1b[Fs"), "Chosen size, inches 4")
+  _ = reopened.press(clear + each("", " ") + "\r")
+  expect reopened.list() == at_first
+  _ = reopened.press("u")
+  expect reopened.list() == bench.list()
+  expect shows(reopened.press("u"), "There's nothing to undo.")
+}
+
+test "the form refuses a size that isn't in the table" {
+  var bench = Bench.new(job_with_mid())
+  screen = bench.press("\x1b[Fs" + each("5", "0", "4.5", "abc", "-4", "260", "9".repeat(30)) + "\r")
+  expect shows(screen, "Enter a size in your table") and shows(screen, "Enter next")
+  expect shows(bench.press(escape) + bench.press("u"), "There's nothing to undo.")
+  expect bench.app.plan.job == job_with_mid()
+}
+
+test "it even refuses the size that it opened with, which then stays chosen" {
+  var bench = Bench.new(with_size(job_with_mid(), "Top", 5))
+  expect shows(bench.press("\x1b[Fs\r"), "Enter a size in your table")
+  _ = bench.press(escape)
+  expect bench.choices() == ["Top 5"]
+}
+
+test "a choice that's sent as it was leaves nothing to undo, blank or not" {
+  var bench = Bench.new(with_size(job_with_mid(), "Mid", 8))
+  screen = bench.press(each("\x1b[Fs\r", down + "s\r", down + "s" + clear + " 8\r") + "u")
+  expect shows(screen, "There's nothing to undo.") and bench.choices() == ["Mid 8"]
+}
+
+test "an outlet has no size to choose" {
+  var bench = Bench.new(job_with_mid())
+  expect shows(bench.press("s"), "An outlet has no pipe to size.") and bench.app.mode is :browsing
 }
