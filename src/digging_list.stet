@@ -86,15 +86,22 @@ fn pipe_needed(plan: Plan) -> Text {
 fn trenches(plan: Plan, order: [Size]) -> Text {
   proved require has_each_once(order, plan.trenches.size)
 
-  section(
+  dug = to_dig(plan, order)
+  has_marks = dug.any(((at, _)) => plan.junctions()[at].chosen_size() is not none)
+  table = section(
     "TRENCHES, from each outlet upstream. Each starts at its lower end.\nDepth is from the ground to the trench bottom, and Bottom is that bottom's height, in feet.",
     [
       "Start", "End", "Size in", "Length ft", "Slope %", "Acres", "Start depth", "End depth",
       "Start bottom", "End bottom",
     ],
     2,
-    to_dig(plan, order).map(((at, laid)) => trench_row(plan, at, laid)),
+    dug.map(((at, laid)) => trench_row(plan, at, laid, has_marks)),
   )
+  if has_marks {
+    table + "* means that the size was chosen by hand, and not by the program.\n"
+  } else {
+    table
+  }
 }
 
 spec fn has_each_once(order: [Size], count: Int) -> Bool {
@@ -123,7 +130,7 @@ fn to_dig(plan: Plan, order: [Size]) -> List<(Size, Trench)> {
   found
 }
 
-fn trench_row(plan: Plan, at: Size, laid: Trench) -> List<Text> {
+fn trench_row(plan: Plan, at: Size, laid: Trench, has_marks: Bool) -> List<Text> {
   junction = plan.junctions()[at]
   below = junction.downstream() else panic("an outlet has no trench")
   span = plan.span(at) else panic("an outlet has no trench")
@@ -132,7 +139,7 @@ fn trench_row(plan: Plan, at: Size, laid: Trench) -> List<Text> {
   [
     plan.junctions()[below].name,
     junction.name,
-    "{laid.diameter}",
+    "{laid.diameter}{words.size_mark(junction, has_marks)}",
     span.length.text().with_commas(),
     "{slope}",
     "{plan.flows[at]}",

@@ -73,6 +73,27 @@ test "each reason not to dig is given, with its numbers" {
   expect lines_under(list, "PIPE NEEDED") == ["Size Length", "4 in 141.5 ft"]
 }
 
+test "a chosen size is marked and explained in the trenches, and not set apart in the totals" {
+  expect text(Plan.new(with_size(job_with_mid(), "Mid", 6))).contains("""
+    PIPE NEEDED, with nothing added for waste
+    Size      Length
+    6 in  2,000.0 ft
+
+    TRENCHES, from each outlet upstream. Each starts at its lower end.
+    Depth is from the ground to the trench bottom, and Bottom is that bottom's height, in feet.
+    Start  End  Size in  Length ft  Slope %  Acres  Start depth  End depth  Start bottom  End bottom
+    Ditch  Mid       6*    1,000.0    0.100   7.00         3.00       3.00         97.00       98.00
+    Mid    Top       6     1,000.0    0.100   5.00         3.00       3.00         98.00       99.00
+    * means that the size was chosen by hand, and not by the program.
+
+    JUNCTIONS
+    """)
+}
+
+test "there's no mark to explain if the chosen pipe isn't to be dug" {
+  expect not text(Plan.new(with_size(troubled_job(), "Low", 4))).contains("*")
+}
+
 fn reasons(take job: Job) -> List<Text> { lines_under(text(Plan.new(job)), "DO NOT DIG") }
 
 test "a chosen size that doesn't carry the flow is named with it, and blamed by the pipes below" {

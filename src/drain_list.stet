@@ -25,10 +25,15 @@ pub fn show(plan: Plan, outline: Outline, cursor: Size) -> Size {
     align: column.align,
   })
 
+  has_marks = plan.junctions().any(junction => junction.chosen_size() is not none)
   ui.table_list("drains", columns, outline.rows.size, cursor, (index, position) => {
     row = outline.rows[index]
     column = Column.all[position]
-    ui.label(cell(plan, row, column), style: style_of(plan, row.junction), align: column.align)
+    ui.label(
+      cell(plan, row, column, has_marks),
+      style: style_of(plan, row.junction),
+      align: column.align,
+    )
   })
 }
 
@@ -40,7 +45,7 @@ fn style_of(plan: Plan, at: Size) -> Style {
   }
 }
 
-fn cell(plan: Plan, row: Row, column: Column) -> Text {
+fn cell(plan: Plan, row: Row, column: Column, has_marks: Bool) -> Text {
   at = row.junction
   junction = plan.junctions()[at]
   if column is :junction {
@@ -62,7 +67,7 @@ fn cell(plan: Plan, row: Row, column: Column) -> Text {
     (:drains_to, _) => plan.junctions()[pipe.downstream].name
     (:acres, _) => "{pipe.acres}"
     (:length, _) => words.whole_feet(span.length)
-    (:size, some(laid)) => "{laid.diameter}\""
+    (:size, some(laid)) => "{laid.diameter}\"{words.size_mark(junction, has_marks)}"
     (:slope, some(laid)) if laid.slope(span.length) is some(slope) => "{slope}"
     (:depth, some(laid)) => {
       (upper, lower) = laid.depths(span)

@@ -850,3 +850,32 @@ test "an outlet has no size to choose" {
   var bench = Bench.new(job_with_mid())
   expect shows(bench.press("s"), "An outlet has no pipe to size.") and bench.app.mode is :browsing
 }
+
+test "the outline marks a chosen size, approved or not, and no other" {
+  var bench = Bench.new(job_with_mid())
+  expect not bench.press(down).contains("*")
+  screen = bench.press("s8\r")
+  expect shows(screen, `● Mid Ditch 2.00 7.00 8"* 1,000`)
+    and shows(screen, `● Top Mid 5.00 5.00 6" 1,000`)
+
+  var too_low = Bench.new(with_size(job_with_mid(lowest: 95), "Top", 4))
+  refused = too_low.press(down)
+  expect shows(refused, `✗ Top Mid 5.00 5.00 4"* 1,000`)
+    and shows(refused, `✗ Mid Ditch 2.00 7.00 6" 1,000`)
+  expect shows(refused, "Mid isn't approved: it would arrive 1.84 ft too low")
+}
+
+test "in the sample, the choices for Yard and Slough last through Slough's move" {
+  var bench = Bench.new(Job.from_saved(sample_job))
+  _ = bench.press(down.repeat(2) + "s4\r" + down.repeat(2) + "s10\r")
+  expect shows(bench.press("m" + down.repeat(5) + "\r"), "9 of 9 pipes approved")
+  expect bench.choices() == ["Slough 10", "Yard 4"]
+  expect bench.laid("Yard") == (4, 1873.26, 1870.33)
+    and bench.laid("Slough") == (10, 1869.96, 1868.56)
+
+  list = as_one_line(bench.list())
+  expect list.contains("Yard 4* ") and list.contains("Slough 10* ") and list.count("*") == 3
+  expect list.contains(
+    "Length 4 in 586.0 ft 6 in 552.3 ft 8 in 2,269.4 ft 10 in 2,188.0 ft 12 in 566.4 ft TRENCHES"
+  )
+}

@@ -1,4 +1,5 @@
 // How a plan is put into words, on the screen and on paper.
+import ./field { Junction }
 import ./job { Capacity, Rules }
 import ./measures { Acres, Diameter, Distance }
 import ./plan { Plan }
@@ -11,6 +12,11 @@ pub fn acres_with_noun(amount: Acres) -> Text {
 }
 
 pub fn inches(size: Diameter) -> Text { size.with_noun("inch", "inches") }
+
+// What follows a pipe's size. In a column that has marks, a space keeps the other sizes in line.
+pub fn size_mark(junction: Junction, has_marks: Bool) -> Str {
+  if junction.chosen_size() is not none { "*" } else if has_marks { " " } else { "" }
+}
 
 // Pipe is bought by the foot, so this rounds up.
 pub fn whole_feet(length: Distance) -> Text { length.units.ceil_div(10).with_commas() }
