@@ -25,7 +25,7 @@ pub fn show(plan: Plan, outline: Outline, cursor: Size) -> Size {
     align: column.align,
   })
 
-  has_marks = plan.junctions().any(junction => junction.chosen_size() is not none)
+  has_marks = plan.job.field.has_chosen_sizes()
   ui.table_list("drains", columns, outline.rows.size, cursor, (index, position) => {
     row = outline.rows[index]
     column = Column.all[position]

@@ -164,6 +164,10 @@ spec fn moved_along(at: Int, first: Int) -> Int {
   if at >= first { at + 1 } else { at }
 }
 
+pub fn Field.has_chosen_sizes(self) -> Bool {
+  @junctions.any(junction => junction.chosen_size() is not none)
+}
+
 pub fn Field.acres_drained(self) -> Acres {
   claim result.units == @junctions.sum(junction => junction.acres().units)
 

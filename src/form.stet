@@ -19,7 +19,7 @@ pub table Item  | label: Str                   | needs: Str {
   ground        | "Ground height, ft"          | height_range
   acres         | "Acres that its pipe drains" | area_range
   lowest        | "Lowest pipe bottom, ft"     | height_range
-  chosen_size   | "Chosen size, inches"        | "a size in your table, or nothing to let the program choose"
+  chosen_size   | "Chosen size, inches"        | "a size in your table, or nothing for no choice"
   min_slope     | "Minimum slope, %"           | slope_range
   min_cover     | "Minimum cover, ft"          | "feet from 0.01 to 1000, to 2 decimal places"
   max_depth     | "Deepest trench, ft"         | "feet from 0.01 to 1000, or nothing for no limit"

@@ -71,6 +71,7 @@ fn drains_page(edit app: App) {
   if app.selected() is some(at) {
     selected_run(app.plan.value, app.outline.value, at)
     verdict(app.plan.value, at)
+    size_note(app.plan.value, at)
     survey_note(app.plan.value, at)
     crossing_warning(app.plan.value, at)
     if ui.is_pressed(:char('m'), help: "move") { app.start_move() }
@@ -80,7 +81,7 @@ fn drains_page(edit app: App) {
     }
 
     if ui.is_pressed(:char('d'), help: "delete") { app.mode = :removing(at) }
-    if ui.is_pressed(:char('s'), help: "size") { app.start_size_choice() }
+    if ui.is_pressed(:char('s'), help: "set size") { app.start_size_choice() }
     if ui.is_pressed(:char('b'), help: "break") { app.start_grade_break() }
   }
 
@@ -106,6 +107,7 @@ fn move_preview(app: App, move: Move) {
     style: style,
   )
   verdict(plan, preview.moved)
+  size_note(plan, preview.moved)
   survey_note(plan, preview.moved)
   crossing_warning(plan, preview.moved)
 }
@@ -171,9 +173,10 @@ fn selected_run(plan: Plan, outline: Outline, at: Size) {
   run = outline.run_through(plan, at)
 
   // The warnings' lines come out of the side view, so that the outline keeps its rows. With the
-  // shots' lines too, long names can take most of the screen, so the two share whatever is left.
+  // lines on shots or a chosen size too, long names can take most of the screen, so the two share
+  // whatever is left.
   has_warning = not plan.crossings.is_empty() or plan.disagreement is not none
-  height: ui.Length = if plan.job.shots.is_empty() {
+  height: ui.Length = if plan.job.shots.is_empty() and not plan.job.field.has_chosen_sizes() {
     :percent(if has_warning { 34 } else { 42 })
   } else {
     :fill
@@ -213,6 +216,11 @@ fn verdict(plan: Plan, at: Size) {
 fn pipe_of(plan: Plan, at: Size) -> Text {
   name = plan.junctions()[at].name
   if name.char_count() <= 30 { "{name}'s pipe" } else { "Its pipe" }
+}
+
+fn size_note(plan: Plan, at: Size) {
+  size = plan.junctions()[at].chosen_size() else return
+  ui.text("{pipe_of(plan, at)} has a chosen size of {words.inches(size)}.")
 }
 
 // What the shots mean for the selected pipe.

@@ -3,7 +3,7 @@ import extra/tui { Color, Frame }
 import ./digging_list
 import ./field { Field, Junction, Name, Outlet }
 import ./job { Capacity, Job, Rules }
-import ./measures { Area, Coordinate, Diameter, Feet, Height }
+import ./measures { Area, Coordinate, Diameter, Distance, Feet, Height }
 import ./samples {
   field_of, job_on, job_with_crossing, job_with_dip, job_with_mid, job_with_top, outlet, pipe,
   rolling_shots, shot, surveyed, troubled_job, two_mains, with_size,
@@ -731,7 +731,7 @@ test "so do the notes on the shots, in a preview or with a notice, and so do all
   letters = each(1..=80)
   (keys, rest): (Str, List<Str>) = each(
     ("m\x1b[H", ["2 of 2 pipes approved.", "escape cancel"]),
-    ("u", ["There's nothing to undo.", "s size", "b break", "g survey", "q quit"]),
+    ("u", ["There's nothing to undo.", "s set size", "b break", "g survey", "q quit"]),
   )
   var bench = Bench.new(job_with_every_note(letters))
   frame = bench.frame_after(down + keys)
@@ -878,4 +878,62 @@ test "in the sample, the choices for Yard and Slough last through Slough's move"
   expect list.contains(
     "Length 4 in 586.0 ft 6 in 552.3 ft 8 in 2,269.4 ft 10 in 2,188.0 ft 12 in 566.4 ft TRENCHES"
   )
+}
+
+test "the screen gives the selected pipe's chosen size, in a preview too, and even if it's unmet" {
+  size: Diameter = each(4, 5)
+  note = "Top's pipe has a chosen size of {size} inches."
+  var bench = Bench.new(with_size(job_with_mid(), "Top", size))
+  expect not shows(bench.press("") + bench.press(down), "has a chosen size")
+  expect shows(bench.press(down), note)
+  preview = bench.press("m\x1b[H")
+  expect shows(preview, "If Top drains to Ditch") and shows(preview, note)
+}
+
+test "no key is parted from its help where the line breaks" {
+  var bench = Bench.new(job_with_mid())
+  screen = bench.press(down)
+  for help in ["s set size", "t table", "r rules", "g survey", "u undo", "q quit"] {
+    expect shows(screen, help)
+  }
+}
+
+test "a chosen size fits 80 by 24 with every other note, with long names" {
+  letters = each(1..=80)
+  (keys, help) = each(("m\x1b[H", "escape cancel"), ("u", "s set size"))
+  var bench = Bench.new(with_size(job_with_every_note(letters), "2".repeat(letters), 6))
+  frame = bench.frame_after(down + keys)
+  expect has_all(frame.text(), [
+    "The table needs checking",
+    "trench bottom 97.00 → 96.00 ft.",
+    "has a chosen size of 6 inches.",
+    "is lowered 1.00 ft",
+    "is unsurveyed for 425 ft.",
+    "with 2.50 ft of room.",
+    help,
+    "q quit",
+  ])
+  expect ui.highlighted_text(frame).contains(if keys == "u" { `6"*` } else { "◎ 0" })
+}
+
+// The selected pipe feeds one that has no size, because of another feeder's choice.
+test "so it does with a reason that names two other pipes, in a job with shots or without" {
+  letters = each(1..=80)
+  var job = job_with_every_note(letters)
+  if each(false, true) { job = surveyed(job, []) }
+  for (digit, north, size) in [("4", -600, 6), ("5", -900, 120)] {
+    job.field.add(
+      pipe(digit.repeat(letters), (-48_999_000.5, -48_999_000.5 + Distance(north)), 103, 2, 1)
+    )
+    job = with_size(job, digit.repeat(letters), size)
+  }
+
+  var bench = Bench.new(job)
+  frame = bench.frame_after(down.repeat(3) + each("u", "m\x1b[A\x1b[A"))
+  expect has_all(frame.text(), [
+    "below it isn't: a pipe upstream, from {"5".repeat(letters)}, can't be laid in its chosen size.",
+    "has a chosen size of 6 inches.",
+    "q quit",
+  ])
+  expect ui.highlighted_text(frame).contains("✗")
 }
