@@ -1,6 +1,6 @@
 import ./field { Junction }
 import ./job { Capacity, Job, Rules }
-import ./measures { Acres, Area, Coordinate, Depth, Distance, Feet, Height, Percent }
+import ./measures { Acres, Area, Coordinate, Depth, Diameter, Distance, Feet, Height, Percent }
 import ./samples {
   field_of, job_on, job_with_crossing, job_with_mid, job_with_top, outlet, pipe, rolling_shots,
   shot, surveyed, troubled_job, two_mains, with_size,
@@ -325,6 +325,7 @@ fn farm(stakes: [FarmStake]) -> Job {
 data Line {
   start: Text,
   size: Int,
+  is_marked: Bool,
   length: F64,
   slope: F64,
   acres: F64,
@@ -342,12 +343,14 @@ fn is_near(a: F64, b: F64) -> Bool { (a - b).abs() < 1e-6 }
 fn read_trenches(list: Str) -> Map<Text, Line> {
   var lines = Map<Text, Line>()
   for row in lines_under(list, "TRENCHES")[2..] {
+    if row.starts_with("* means") { continue }
     cells = row.words().list()
-    numbers = cells[2..].map(cell => number(cell))
+    numbers = cells[2..].map(cell => number(cell.trim_suffix("*")))
     expect not lines.has(cells[1])
     lines[cells[1]] = Line {
       start: cells[0],
-      size: cells[2].to_int() else panic("a size is whole inches"),
+      size: cells[2].trim_suffix("*").to_int() else panic("a size is whole inches"),
+      is_marked: cells[2].ends_with("*"),
       length: numbers[1],
       slope: numbers[2],
       acres: numbers[3],
@@ -363,6 +366,7 @@ fn check_trench(line: Line, upper: Junction, lower: Junction, job: Job) {
   length = F64(upper.east - lower.east).hypot(F64(upper.north - lower.north))
   slope = (line.bottoms.1 - line.bottoms.0) / line.length * 100.0
   expect line.start == lower.name and length - 1e-6 <= line.length < length + 0.1
+  expect upper.chosen_size() == if line.is_marked { line.size } else { none }
   expect 0.125 <= line.slope <= slope + 1e-9 and slope < line.slope + 0.001 + 1e-9
   expect is_near(line.bottoms.0 + line.depths.0, F64(lower.ground))
   expect is_near(line.bottoms.1 + line.depths.1, F64(upper.ground))
@@ -397,6 +401,7 @@ fn check_list(job: Job) {
   }
 
   expect staked.size == junctions.size
+  expect list.contains("* means") == lines.any((_, line) => line.is_marked)
   expect list.contains("\n{lines.size} of {lines.size + refused.size} pipes approved.")
 
   own_acres =
@@ -417,17 +422,45 @@ test "a farm's list keeps the rules, names every pipe once, and its totals add u
   check_list(farm(stakes.first_items(60)))
 }
 
-test "so does a list with branches of branches, and lengths that aren't whole feet" {
-  job = farm(List.filled_by(60, at => FarmStake {
+fn branching_farm() -> Job {
+  farm(List.filled_by(60, at => FarmStake {
     east: at * 7 % 81 - 40,
     north: at * 11 % 81 - 40,
     rise: at * 5 % 13,
     onto: u8(at / 2 + 4),
     acres: at % 2,
   }))
+}
 
+test "so does a list with branches of branches, and lengths that aren't whole feet" {
+  job = branching_farm()
   check_list(job)
   expect 20 < read_trenches(text(Plan.new(job))).size < 60
+}
+
+// The table has all of these but the last.
+const sizes: List<Diameter> = [4, 6, 8, 10]
+
+test "so it does whatever sizes are chosen, and it marks just those" (choices: List<(u8, u8)>) {
+  var job = branching_farm()
+  for (junction, size) in choices.first_items(12) {
+    at = junction % job.field.junctions.size
+    if job.field.junctions[at].drain is :pipe(_) {
+      job.field.choose_size(at, sizes[size % sizes.size])
+    }
+  }
+
+  check_list(job)
+}
+
+test "choosing the sizes that the program took changes no trench" (stakes: List<FarmStake>) {
+  var job = farm(stakes.first_items(60))
+  trenches = copy Plan.new(copy job).trenches
+  for at, each in trenches {
+    if each is some(laid) { job.field.choose_size(at, laid.diameter) }
+  }
+
+  expect Plan.new(job).trenches == trenches
 }
 
 // The rest of the section that has this title, with single spaces between words.

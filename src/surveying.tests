@@ -221,6 +221,7 @@ fn laid_for(row: Capacity, plan: Plan, at: Size, line: Line, passed: [Passed]) -
   }
 
   if row.acres < plan.flows[at] { return none }
+  if plan.junctions()[at].chosen_size() is some(size) and size != row.diameter { return none }
   fall = rounded_up(F64(span.length) * F64(row.slope) / 100.0)
   lower = min(upper - fall, span.lower_ground - rounded_up(least_depth))
   var tried = line
@@ -356,6 +357,17 @@ test "so they are in a field of hundreds of pipes, where some are unsurveyed" {
   var job = large_survey(each(1, 2, 3))
   job.rules.max_depth = 9
   expect check_shots(job).all(count => count > 2)
+}
+
+// Some are larger than the program would take. Others are too small, and leave a main with no size.
+test "so they are when some of its pipes have chosen sizes" {
+  seed: u64 = each(1, 2, 3)
+  var job = large_survey(seed), rng = random.new(seed)
+  for at in 100..400 {
+    if rng.below(4) == 0 { job.field.choose_size(at, 4 + rng.below(3) * 2) }
+  }
+
+  expect check_shots(job)[0] > 20
 }
 
 test "passed junctions and crossings go by the lowered trenches" {
