@@ -38,6 +38,7 @@ pub fn Junction.acres(self) -> Area {
 }
 
 pub fn Junction.chosen_size(self) -> Diameter? {
+  // The rules call this too.
   claim if @drain is :pipe(pipe) { result == pipe.chosen_size } else { result is none }
 
   if @drain is :pipe(pipe) { pipe.chosen_size } else { none }
@@ -121,6 +122,11 @@ pub fn Field.correct(edit self, at: Size, take junction: Junction) {
 
 pub fn Field.choose_size(edit self, at: Size, size: Diameter?) {
   require at < @junctions.size and @junctions[at].drain is :pipe(_)
+  claim (old @junctions)[at].drain is :pipe(was)
+    and @junctions == (old @junctions).with_item_at(at, Junction {
+      ..(old @junctions)[at],
+      drain: :pipe(Pipe { ..was, chosen_size: size }),
+    })
 
   if edit @junctions[at].drain is :pipe(pipe) { pipe.chosen_size = size }
 }
@@ -160,7 +166,7 @@ pub fn Field.put_below(edit self, top: Size, take junction: Junction) {
   @junctions = junctions
 }
 
-spec fn moved_along(at: Int, first: Int) -> Int {
+pub spec fn moved_along(at: Int, first: Int) -> Int {
   if at >= first { at + 1 } else { at }
 }
 

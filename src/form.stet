@@ -1,6 +1,6 @@
 // What the contractor types into a form, and how it changes the job.
 import unicode
-import ./field { Drain, Junction, Name, Outlet, Pipe, has_distinct_names }
+import ./field { Drain, Junction, Name, Outlet, Pipe, has_distinct_names, moved_along }
 import ./job { Capacity, Job, Rules, has_no_twins }
 import ./measures {
   Acres, Area, Coordinate, Depth, Diameter, Distance, Feet, Height, Percent, Slope,
@@ -120,6 +120,20 @@ pub fn Form.apply(self, edit job: Job) {
   claim if fails { job == old job }
   claim if has_no_twins(old job.capacities) { has_no_twins(job.capacities) }
   claim if has_distinct_names(old job.field.junctions) { has_distinct_names(job.field.junctions) }
+
+  // Only a pipe's own form changes its chosen size, and a grade break gives that to both parts.
+  claim if succeeds {
+    every at, was in old job.field.junctions {
+      match @subject {
+        :chosen_size(pipe) if pipe == at => job.field.junctions[at].chosen_size() is none
+          or any row in job.capacities { job.field.junctions[at].chosen_size() == row.diameter }
+        :grade_break(top, _) => job.field.junctions[moved_along(at, top)].chosen_size()
+            == was.chosen_size()
+          and if at == top { job.field.junctions[top].chosen_size() == was.chosen_size() }
+        else => job.field.junctions[at].chosen_size() == was.chosen_size()
+      }
+    }
+  }
 
   match @subject {
     :new_outlet => job.field.add(@junction(none))

@@ -364,6 +364,15 @@ fn find_problems(job: Job, shots: ShotIndex, trenches: [Trench?]) -> List<Proble
 
 // Of several in a row, this gives the one that's furthest upstream, which has to be mended first.
 fn unmet_choices_above(field: Field, trenches: [Trench?]) -> List<Size?> {
+  // Nothing but an unmet choice is blamed, so a job with no choices keeps the reasons that it had.
+  claim every each in result {
+    if each is some(top) {
+      field.junctions.get(top) is some(junction)
+        and junction.chosen_size() is not none
+        and trenches.get(top) is some(none)
+    }
+  }
+
   var unmet = List<Size?>.filled(field.junctions.size, none)
   for at, junction in reverse field.junctions {
     :pipe(pipe) = junction.drain else continue
@@ -475,6 +484,18 @@ pub proof fn water_gets_out(plan: Plan, at: Size) {
         :pipe(_) => plan.approved(pipe.downstream) is some(main)
           and main.upper <= laid.lower
           and main.diameter >= laid.diameter
+      }
+  }
+}
+
+// The crew is never sent to lay another size than the one that was chosen, nor to run a pipe into a
+// smaller one because of a choice.
+pub proof fn chosen_size_is_laid(plan: Plan, at: Size, feeder: Size) {
+  require at < plan.junctions().size and feeder < plan.junctions().size
+  claim if plan.approved(at) is some(laid) and plan.junctions()[at].chosen_size() is some(size) {
+    laid.diameter == size
+      and if plan.junctions()[feeder].downstream() == at {
+        plan.trenches[feeder] is some(arriving) and arriving.diameter <= size
       }
   }
 }
