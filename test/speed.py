@@ -2,7 +2,8 @@
 """Times a move in fields of 20,000 pipes, typed into the built program, $PROGRAM. The shapes are
 ones in which a pipe is near many junctions or many other pipes. It does the same in fields of 2,000
 pipes under a survey of 100,000 shots. A move has a second, from the key that chooses its junction
-until it's saved. That's counted in processor time, so that a busy machine doesn't fail it."""
+until it's saved. That's counted in processor time, so that a busy machine doesn't fail it.
+Choosing a size has a second too."""
 import fcntl
 import json
 import math
@@ -89,15 +90,7 @@ def processor_seconds(program):
     return (int(fields[11]) + int(fields[12])) / os.sysconf("SC_CLK_TCK")
 
 
-def time_move(shape, is_surveyed=False):
-    folder = shape.__name__
-    junctions = [junction("Ditch", 0, 0, None), junction("Creek", -500, 0, None)]
-    for at, (east, north, below) in enumerate(shape()):
-        junctions.append(junction(f"J{at}", east, north, below and below + 1))
-    rows = [{"diameter": 12, "slope": 0.1, "acres": 500}]
-    if is_surveyed:
-        sizes, slopes = (12, 15, 18, 21, 24), (0.1, 0.2, 0.5)
-        rows = [{"diameter": size, "slope": slope, "acres": 500} for size in sizes for slope in slopes]
+def open_job(folder, rows, junctions):
     os.mkdir(folder)
     with open(f"{folder}/job.json", "w") as file:
         json.dump({"capacities": rows, "field": {"junctions": junctions}}, file)
@@ -107,6 +100,19 @@ def time_move(shape, is_surveyed=False):
     program = subprocess.Popen([os.environ["PROGRAM"], folder], stdin=terminal, stdout=terminal)
     os.close(terminal)
     read_until(keyboard, b"saved")
+    return program, keyboard
+
+
+def time_move(shape, is_surveyed=False):
+    folder = shape.__name__
+    junctions = [junction("Ditch", 0, 0, None), junction("Creek", -500, 0, None)]
+    for at, (east, north, below) in enumerate(shape()):
+        junctions.append(junction(f"J{at}", east, north, below and below + 1))
+    rows = [{"diameter": 12, "slope": 0.1, "acres": 500}]
+    if is_surveyed:
+        sizes, slopes = (12, 15, 18, 21, 24), (0.1, 0.2, 0.5)
+        rows = [{"diameter": size, "slope": slope, "acres": 500} for size in sizes for slope in slopes]
+    program, keyboard = open_job(folder, rows, junctions)
     if is_surveyed:
         with open(f"{folder}/survey.csv", "w") as file:
             file.write(survey())
@@ -133,6 +139,32 @@ def time_move(shape, is_surveyed=False):
     assert re.search(r"\nCreek +J", digging_list) and seconds < 1
 
 
+def time_choice():
+    """On one long run, the top pipe is given a size that can't carry it, which stops all the rest."""
+    junctions = [junction("Ditch", 0, 0, None)]
+    for at in range(PIPES):
+        junctions.append(junction(f"J{at}", at * 50 + 50, 0, at))
+        if at % 2 == 0:
+            junctions[-1]["drain"]["pipe"]["chosen_size"] = 12
+    rows = [{"diameter": 4, "slope": 0.1, "acres": 0}, {"diameter": 12, "slope": 0.1, "acres": 500}]
+    program, keyboard = open_job("choice", rows, junctions)
+    with open("choice/digging-list.txt") as file:
+        assert file.read().count(" 12* ") == PIPES // 2
+
+    os.write(keyboard, b"\x1b[Fs")
+    read_until(keyboard, b"Ctrl-U")
+    started = processor_seconds(program)
+    os.write(keyboard, b"4\r")
+    read_until(keyboard, b"saved")
+    seconds = processor_seconds(program) - started
+    os.write(keyboard, b"q")
+    assert program.wait() == 0
+
+    print(f"choice: {seconds:.2f} s")
+    with open("choice/digging-list.txt") as file:
+        assert file.read().count(f"upstream, from J{PIPES - 1},") == PIPES - 1 and seconds < 1
+
+
 if not os.path.exists("/proc/self/stat"):
     with open(os.environ["SKIP_FILE"], "w") as file:
         file.write("there's no /proc to read processor time from")
@@ -141,3 +173,4 @@ else:
         time_move(each)
     for each in (surveyed_rows, surveyed_star):
         time_move(each, is_surveyed=True)
+    time_choice()
