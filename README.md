@@ -27,12 +27,18 @@ under a shot within 10 ft of it is lowered, and stays straight. If that takes it
 with a cut sheet for each approved pipe that passes shots, and names those that are unsurveyed for
 over 100 ft.
 
+The program takes whichever size ends highest. To use another from your table, press `s` on the pipe,
+and leave the form blank to go back. Your choice is marked `*`, is saved with the job, and stays until
+you change it. If that size can't carry the pipe's flow, or is smaller than a pipe that feeds it, the
+pipe has no size and isn't approved.
+
 | Key | What it does |
 |-|-|
 | ↑ ↓, ← → | Choose a junction; fold and unfold what drains into it |
 | `m` | Pick up a branch. Choose a junction to preview the result, then Enter connects it, or Esc cancels |
 | `o`, `a` | Add an outlet; add a junction that drains to the selected one |
 | `e`, `d` | Edit the junction; delete it with its branch |
+| `s` | Choose the pipe's size, or clear your choice |
 | `g`, `b` | Load survey.csv; break a lowered pipe's grade |
 | `t`, `r` | Your table of capacities; the minimum slope, minimum cover and deepest trench |
 | `u`, `q` | Undo; quit |
@@ -50,15 +56,16 @@ For every field, survey, table and set of rules:
 - It has the minimum cover, and is within the deepest trench, at every shot that it passes.
 - A row of your table allows its flow, at its size and slope.
 - No pipe is smaller than one that feeds it.
+- An approved pipe whose size you chose is that size.
 - A pipe gets a size exactly when all of its feeders have one, and a row of your table carries its
-  flow and is as large as they are.
-- If it passes no shots, then of all the trenches that your rules and table allow for it, it gets the
-  one that ends highest, with the smallest pipe in a tie. No other would be shallower at its deepest
-  point.
+  flow, is as large as they are, and is for its chosen size if it has one.
+- If it passes no shots, then of all the trenches that your rules, your table and its chosen size allow
+  for it, it gets the one that ends highest, with the smallest pipe in a tie. No other of those would
+  be shallower at its deepest point.
 - A pipe that's lowered is lowered for its worst shot, or the file's first in a tie, and would lack
   cover there if it were a hundredth higher. Both ends go down alike.
-- Given a pipe's flow and feeders, the choice among the rows' lowered trenches is the one that ends
-  highest, then the smallest pipe, then the highest start.
+- Given a pipe's flow, feeders and chosen size, the choice among the rows' lowered trenches is the one
+  that ends highest, then the smallest pipe, then the highest start.
 - A pipe that has a size is approved exactly when it has a length, is within the deepest trench, has
   its cover under the junctions that it passes, and has that way out. So no warning changes a size, a
   depth or an approval.
@@ -73,6 +80,9 @@ For every field, survey, table and set of rules:
   its numbers and its connection.
 - Breaking a grade adds one junction and changes one connection. Every other junction keeps its name
   and its numbers.
+- A pipe keeps its chosen size through a move, a load, the deletion of another branch, and every form
+  but its own `s` form. That form gives it a size from your table, or none. Breaking its grade gives
+  the choice to both parts.
 - A load leaves the job as it was, or gives it exactly the shots that were read, and changes nothing
   else that you entered. Reading them from the file is only tested.
 - Neither a form nor an opened job.json lets in two junctions with one name, or two rows for one
@@ -118,10 +128,14 @@ and numbers out of range. If it fails, the program says why and changes nothing.
 - The cut sheets, the unsurveyed gaps, and the shot that's named for a pipe that's too deep. For
   generated fields, these and each pipe's trench are checked with every pipe against every shot.
 - That `b` puts its junction at the shot that lowered the pipe, with no acres.
+- That `s` sets the size that was typed, that a choice is saved, and that it outlasts its row of the
+  table. Also the `*` marks, and the reasons for a choice that can't be met.
+- That a job with no chosen sizes has the list that it had before sizes could be chosen.
 - Which rows are named when two pairs disagree by as much.
 - The screen, a form's hint and the side view.
 
 test/run.py moves a branch in a field of 20,000 pipes, and checks the saved list. test/speed.py checks
 that a move takes under a second in four such fields, whose pipes pass and cross many others, and in two
 fields of 2,000 pipes and 100,000 shots. Every crossing is listed, and so is every shot that each pipe
-passes, so a list of more than about three million lines can take longer.
+passes, so a list of more than about three million lines can take longer. It also times the choice of a
+size on a run of 20,000 pipes.
