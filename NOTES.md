@@ -50,8 +50,8 @@
 - A choice is saved with the job, and stays with its pipe until `s` changes it, even if the table no
   longer has that size. `b` gives it to both parts. A junction that's added with `a` has none.
 - If no row of a pipe's chosen size carries its flow, it has no size, and the reason names the choice
-  and the flow. A pipe that could be sized but for a choice upstream that can't be met names the pipe
-  with that choice.
+  and the flow. The pipes below a choice that can't be met name the pipe that has it, unless their own
+  flow isn't carried either.
 - The outline and the list's trenches put `*` after a chosen size, and the list explains it if a trench
   has one. A pipe with no size has no `*`. The totals have one line for each size, chosen or not. The
   outline's page and a move's preview give the selected pipe's chosen size, even if it can't be met.
