@@ -48,32 +48,42 @@ and ✗ one that isn't. Its depths are at the pipe's upper end and then its lowe
 ≈≈ is the lowest that a pipe may arrive at the outlet. Units are feet, inches, acres and percent.
 
 ## What's proved
-For every field, survey, table and set of rules:
-- Every approved pipe falls at the minimum slope or more, into an approved pipe that starts no
-  higher than it ends, or into an outlet that's low enough.
+These hold for every field, survey, table and set of rules. A pipe *passes* a shot, a junction or an outlet
+that's within 10 ft of it and lies between its two ends. One that's level with an end, or beyond it, isn't
+passed, however near it is.
+
+Approved pipes:
+- Each falls at the minimum slope or more. It drains into an approved pipe that starts no higher than it
+  ends, or into an outlet that's low enough.
 - It has the minimum cover at both ends, and all along if the ground between them is straight.
-- It has the minimum cover under every junction or outlet that it passes.
-- It has the minimum cover, and is within the deepest trench, at every shot that it passes.
+- It has the minimum cover under every shot, junction and outlet that it passes.
+- It's within the deepest trench at both ends, and at every shot that it passes.
 - A row of your table allows its flow, at its size and slope.
+- If you chose its size, it's that size.
+- A pipe that has a size and a length, and keeps these rules, is always approved.
+
+Sizes and depths:
 - No pipe is smaller than one that feeds it.
-- An approved pipe whose size you chose is that size.
-- A pipe gets a size exactly when all of its feeders have one, and a row of your table carries its
-  flow, is as large as they are, and is for its chosen size if it has one.
-- If it passes no shots, then of all the trenches that your rules, your table and its chosen size allow
-  for it, it gets the one that ends highest, with the smallest pipe in a tie. No other of those would
-  be shallower at its deepest point.
-- A pipe that's lowered is lowered for its worst shot, or the file's first in a tie, and would lack
-  cover there if it were a hundredth higher. Both ends go down alike.
-- Given a pipe's flow, feeders and chosen size, the choice among the rows' lowered trenches is the one
-  that ends highest, then the smallest pipe, then the highest start.
-- A pipe that has a size is approved exactly when it has a length, is within the deepest trench, has
-  its cover under the junctions that it passes, and has that way out. So no warning changes a size, a
-  depth or an approval.
+- A pipe gets a size exactly when all of its feeders have one, and a row of your table will do. The row has
+  to carry its flow, be as large as its feeders, and be of the size that you chose, if you chose one.
+- A pipe that passes no shots gets the trench that ends highest, of all that your rules, your table and your
+  choice allow. The smallest pipe wins a tie. None of the others would be shallower at its deeper end.
+- A lowered pipe is lowered for its worst shot, or the file's first in a tie, and would lack cover there if
+  it were a hundredth higher. Both ends go down alike.
+- Where a pipe passes shots, each row that will do gives one trench, lowered if need be. The one that ends
+  highest is picked, then the smallest pipe, then the highest start.
+
+Acres, totals and warnings:
+- Each pipe carries its own acres and its feeders', and the acres at the outlets equal the acres drained.
+- The trenches that are picked for the digging list are the approved ones, once each.
+- The total for each size is the length of the approved pipes of that size. The acres that approved pipes
+  drain are the sum of their own.
 - Every crossing of two approved pipes is found, once, and no other.
-- Two rows of your table are picked for a warning exactly when some disagree, and no two that
-  disagree differ by more acres.
-- Each pipe carries its own acres and its feeders', and the acres at the outlets equal the acres
-  drained.
+- No warning changes a size, a depth or an approval.
+- Two rows of your table disagree if one carries more acres than another that's at least as large and as
+  steep. If any do, the pair that differs by the most acres is picked for the warning, and otherwise none is.
+
+Changing and saving a job:
 - No field has a loop. A move is refused only for an outlet or a loop, changes one connection, and
   loses no junction and no acres.
 - Deleting a branch leaves exactly the junctions that didn't drain through it, each with its name,
@@ -83,26 +93,28 @@ For every field, survey, table and set of rules:
 - A pipe keeps its chosen size through a move, a load, the deletion of another branch, and every form
   but its own `s` form. That form gives it a size from your table, or none. Breaking its grade gives
   the choice to both parts.
-- A load leaves the job as it was, or gives it exactly the shots that were read, and changes nothing
-  else that you entered. Reading them from the file is only tested.
+- Loading a survey leaves the job as it was, or gives it exactly the shots that were read, and changes
+  nothing else that you entered. Reading them from the file is only tested.
 - Neither a form nor an opened job.json lets in two junctions with one name, or two rows for one
   size and slope. A form that's refused changes nothing.
-- The trenches that are picked for the digging list are the approved ones, once each. The total for
-  each size is the length of the approved pipes of that size, and the acres that approved pipes drain
-  are the sum of their own.
 - Every change, and every undo, marks the job as not saved. Once a job is open, only a save that has
-  written both the job and its list clears that mark.
+  written both the job and its list clears that mark. That the saved job opens as it was is only tested.
 
 Where the proofs stop:
+- They take your table, your survey and your junctions' heights as true. A shot that's taken at a junction
+  isn't compared with the height that you entered there.
+- Ground that a pipe doesn't pass isn't checked, so look over its route, above all where it's unsurveyed.
+- A junction that a pipe passes is checked for cover, but not for the deepest trench.
+- Approved pipes can still hit each other. A collision at a crossing is only a warning. There's none for
+  pipes that only touch or run side by side, or for one that runs right through another's junction.
 - The trench is chosen for one pipe, with its feeders as they were laid. Another mix of sizes
   might give it a size, reach an outlet or need smaller pipe, and the program doesn't search for one.
-- They take your table and your survey as true.
-- A pipe is checked against the ground at its ends, and at the shots and junctions within 10 ft of it.
-  Nothing is known of the ground between those, so check its route, above all where it's unsurveyed.
+- For a pipe that passes shots, the picking of a trench is proved, but it's only tested that the plan uses
+  that pick, with the right flow and feeders. A slip there could make the pipe larger or deeper than it
+  needs to be, but an approved pipe would still keep its rules.
 - A lowered pipe keeps its slope. Another slope might have cleared the shots and ended higher.
-- Pipes that only touch, or run side by side, aren't reported as crossing.
-- They end at the numbers, and before the text of the list and the screen.
-- They're about work that finishes. That the program never panics isn't proved.
+- The numbers are proved, but not how they're written on the list and the screen.
+- That the program never crashes or hangs isn't proved.
 
 ## What's checked as it runs
 Each time job.json is opened, it's checked for loops, repeated names, repeated rows, unknown entries
