@@ -6,13 +6,13 @@ import ./disagreements { Disagreement }
 import ./field { Field, Junction, distance }
 import ./flows { sent_to }
 import ./job { Job, Rules }
-import ./measures { Acres, Diameter, Feet }
+import ./measures { Acres, Diameter, Feet, Height }
 import ./routes { Route, crosses, passes }
-import ./shots { Profile, ShotIndex }
+import ./shots { Profile, Shot, ShotIndex }
 import ./trench {
   is_covered_under, is_in_reach_under, is_lowered_for_cause, is_safe_at, passes_any, Deepest,
   Feeders, Span, Trench, accepts, carries, falls_at_least, is_allowed, is_as_chosen, is_as_good,
-  is_covered,
+  is_buried, is_covered,
 }
 
 // Why a pipe isn't approved.
@@ -555,6 +555,35 @@ pub proof fn is_safe_at_every_shot(plan: Plan, at: Size, number: Size, route: Ro
 
   if plan.approved(at) is some(laid) {
     is_safe_at(laid, route, plan.job.shots.value, number, plan.job.rules)
+  }
+}
+
+spec fn is_within_10_feet(shot: Shot, junction: Junction) -> Bool {
+  (east, north) = (shot.east.units - junction.east.units, shot.north.units - junction.north.units)
+  east * east + north * north <= 100 * 100
+}
+
+spec fn is_safe_depth(bottom: Feet, diameter: Diameter, ground: Height, rules: Rules) -> Bool {
+  is_buried(bottom, diameter, ground, rules.min_cover)
+    and if rules.max_depth is some(most) { ground.units - bottom.units <= most.units }
+}
+
+// Nor does it at either end, whatever height was entered there, if a shot says otherwise. Only a
+// shot at an outlet is let off, since that may be in the ditch.
+pub proof fn is_safe_at_both_ends(plan: Plan, at: Size, number: Size, route: Route) {
+  require approved_route(plan.job.field, plan.problems, at) == route
+  require number < plan.job.shots.size
+
+  spec shot = plan.job.shots.value[number]
+  spec junction = plan.junctions()[at]
+  claim plan.approved(at) is some(laid) and junction.drain is :pipe(pipe) and {
+    (below, along) = (plan.junctions()[pipe.downstream], route.along(shot.place()))
+    is_at_upper = along <= 0 and is_within_10_feet(shot, junction)
+    is_at_lower = along >= route.length_squared() and is_within_10_feet(shot, below)
+    (if is_at_upper { is_safe_depth(laid.upper, laid.diameter, shot.ground, plan.job.rules) })
+      and if is_at_lower and below.drain is :pipe(_) {
+        is_safe_depth(laid.lower, laid.diameter, shot.ground, plan.job.rules)
+      }
   }
 }
 

@@ -46,7 +46,7 @@ fn large_job(seed: u64) -> Job {
 }
 
 // A pipe in feet. Each triple is east, north and the height of the bottom.
-data Line { upper: [F64; 3], lower: [F64; 3], height: F64 }
+data Line { upper: [F64; 3], lower: [F64; 3], height: F64, ends_at_outlet: Bool }
 
 fn line_of(plan: Plan, at: Size) -> Line? {
   laid = try plan.trenches[at]
@@ -56,23 +56,32 @@ fn line_of(plan: Plan, at: Size) -> Line? {
     upper: [F64(upper.east), F64(upper.north), F64(laid.upper)],
     lower: [F64(lower.east), F64(lower.north), F64(laid.lower)],
     height: F64(laid.diameter) / 12.0,
+    ends_at_outlet: lower.drain is :outlet(_),
   }
 }
 
 fn Line.run(self, axis: Size) -> F64 { @lower[axis] - @upper[axis] }
 fn Line.at(self, share: F64, axis: Size) -> F64 { @upper[axis] + @run(axis) * share }
 
-// How far down the pipe it passes this place, as a share of its length, or none if it doesn't.
-fn Line.passing(self, east: F64, north: F64) -> F64? {
+// How far down the pipe it comes nearest to this place, as a share of its length, or none if it
+// never comes within 10 ft.
+fn Line.nearest(self, east: F64, north: F64) -> F64? {
   length = @run(0).hypot(@run(1))
-  share = ((east - @upper[0]) * @run(0) + (north - @upper[1]) * @run(1)) / length / length
+  along = ((east - @upper[0]) * @run(0) + (north - @upper[1]) * @run(1)) / length
+  share = (along / length).clamp(0.0, 1.0)
   away = (east - @at(share, 0)).hypot(north - @at(share, 1))
-  if noise < share < 1.0 - noise and away < 10.0 + noise { share } else { none }
+  if away < 10.0 + noise { share } else { none }
+}
+
+// A junction is only passed between the pipe's ends.
+fn Line.passing(self, junction: Junction) -> F64? {
+  share = try @nearest(F64(junction.east), F64(junction.north))
+  if noise < share < 1.0 - noise { share } else { none }
 }
 
 // The cover that's missing under this junction, or none if the pipe doesn't pass it.
 fn Line.missing_cover(self, junction: Junction) -> F64? {
-  share = try @passing(F64(junction.east), F64(junction.north))
+  share = try @passing(junction)
   @at(share, 2) + @height + 2.5 - F64(junction.ground)
 }
 
@@ -187,7 +196,8 @@ data Passed { number: Size, share: F64, ground: F64 }
 fn Line.passed(self, shots: [Shot]) -> List<Passed> {
   var found = List<Passed>()
   for number, each in shots {
-    share = @passing(F64(each.east), F64(each.north)) else continue
+    share = @nearest(F64(each.east), F64(each.north)) else continue
+    if @ends_at_outlet and share > 1.0 - noise { continue }
     found.push(Passed { number, share, ground: F64(each.ground) })
   }
 
