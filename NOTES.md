@@ -27,7 +27,8 @@
 14. A job with no shots and no chosen sizes has the same digging list as it had before there were
     shots.
 15. An approved pipe whose size I chose is that size.
-16. A job with no chosen sizes has the same digging list as it had before sizes could be chosen.
+16. A job with no chosen sizes has the same digging list as it had before sizes could be chosen, unless
+    a pipe passes a shot at one of its ends.
 
 ## Other rules
 - Each row of the table says that one size of pipe, at some slope or steeper, carries up to so many
@@ -72,6 +73,10 @@
   it isn't approved, and its size and depths stay as they are. The reason names the junction with the
   worst shortfall, or in a tie the first in job.json, and rounds the shortfall up to a hundredth. If
   the pipe is also too deep or too low for its outlet, that's the reason that's given.
+- A pipe also passes a shot that's level with one of its ends, or beyond it, and 10 ft or less from that
+  end, unless the end is an outlet. The shot counts as at that end, for lowering, the deepest trench,
+  the cut sheet and the side view. The height that was entered there still counts too. A pipe with no
+  length passes nothing.
 - Two approved pipes cross if, seen from above, they meet at a single point that's strictly between
   the ends of both. Both stay approved. The list gives each crossing once, ahead of the trenches and
   with the least room first. It has both pipes, east and north to the nearest foot (a half goes away
@@ -80,9 +85,9 @@
 - The outline's page and a move's preview say how many crossings the job has, if it has any. Of the
   selected pipe's, they name the one with the least room, so a collision first, and count the rest.
 - The list ends with a cut sheet for each approved pipe that passes shots, in the order of the
-  trenches. A sheet goes from the lower end up, and shots that are exactly abreast keep the file's
-  order. Each has its station to the nearest foot (a half goes up), its ground, the trench bottom
-  rounded down to a hundredth, and the depth between those two.
+  trenches. A sheet goes from the lower end up, and shots that are exactly abreast, or count as at
+  the same end, keep the file's order. Each has its station to the nearest foot (a half goes up), its
+  ground, the trench bottom rounded down to a hundredth, and the depth between those two.
 - In a job with shots, an approved pipe is unsurveyed if neighbouring stations, counting 0 and its
   length, are over 100 ft apart. It stays approved. The list names each ahead of the trenches, with
   its longest gap rounded up to a foot. The stations are the cut sheet's, in whole feet, so shots that
@@ -91,7 +96,9 @@
   far it's unsurveyed. If it's neither, they count the job's shots instead.
 - `b` on a lowered pipe, approved or not, asks for a name. The new junction has the place and ground
   of the shot that lowered the pipe, and no acres. It takes the pipe's place in the outline, the
-  pipe's own junction drains to it, and the cursor goes to it. On any other row, `b` says why not.
+  pipe's own junction drains to it, and the cursor goes to it. If that shot counts as at one of the
+  pipe's ends, `b` changes nothing, and says to check the ground of the junction there, by name. On any
+  other row, `b` says why not.
 - `g` reads survey.csv, whose cells are separated by commas. Its first line that isn't blank names the
   columns east, north and ground, in any order or case. Other columns are ignored, whatever their
   encoding, and so are spaces around a cell and lines with only empty cells. Headings alone clear the

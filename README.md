@@ -23,9 +23,9 @@ disagree. Those two are left for you to mend.
 To use a GPS survey, save it in the job's folder as `survey.csv`, with columns called east, north and
 ground, and press `g`. Its shots replace the job's, and are saved with it. A pipe that would lack cover
 under a shot within 10 ft of it is lowered, and stays straight. If that takes it too deep or too low,
-`b` puts a junction at the shot that lowered it, so that each part has its own grade. The list ends
-with a cut sheet for each approved pipe that passes shots, and names those that are unsurveyed for
-over 100 ft.
+`b` puts a junction at the shot that lowered it, so that each part has its own grade. If that shot is at
+one of the pipe's own junctions, `b` says to check that junction's ground instead. The list ends with a cut
+sheet for each approved pipe that passes shots, and names those that are unsurveyed for over 100 ft.
 
 The program takes whichever size ends highest. To use another from your table, press `s` on the pipe,
 and leave the form blank to go back. Your choice is marked `*`, is saved with the job, and stays until
@@ -49,8 +49,8 @@ and ✗ one that isn't. Its depths are at the pipe's upper end and then its lowe
 
 ## What's proved
 These hold for every field, survey, table and set of rules. A pipe *passes* a shot, a junction or an outlet
-that's within 10 ft of it and lies between its two ends. One that's level with an end, or beyond it, isn't
-passed, however near it is.
+that's within 10 ft of it and lies between its two ends. It also passes a shot that's level with an end, or
+beyond it, and within 10 ft of that end, unless the end is an outlet. That shot counts as at the end.
 
 Approved pipes:
 - Each falls at the minimum slope or more. It drains into an approved pipe that starts no higher than it
@@ -101,8 +101,9 @@ Changing and saving a job:
   written both the job and its list clears that mark. That the saved job opens as it was is only tested.
 
 Where the proofs stop:
-- They take your table, your survey and your junctions' heights as true. A shot that's taken at a junction
-  isn't compared with the height that you entered there.
+- They take your table, your survey and your junctions' heights as true. Where a shot at a junction
+  differs from the height that you entered there, the pipe has to suit both.
+- A shot that's level with a pipe's outlet, or beyond it, is left out, since it may be in the ditch.
 - Ground that a pipe doesn't pass isn't checked, so look over its route, above all where it's unsurveyed.
 - A junction that a pipe passes is checked for cover, but not for the deepest trench.
 - Approved pipes can still hit each other. A collision at a crossing is only a warning. There's none for
@@ -139,7 +140,8 @@ and numbers out of range. If it fails, the program says why and changes nothing.
   that it's never written.
 - The cut sheets, the unsurveyed gaps, and the shot that's named for a pipe that's too deep. For
   generated fields, these and each pipe's trench are checked with every pipe against every shot.
-- That `b` puts its junction at the shot that lowered the pipe, with no acres.
+- That `b` puts its junction at the shot that lowered the pipe, with no acres, or else names the junction
+  that the shot is at.
 - That `s` sets the size that was typed, that a choice is saved, and that it outlasts its row of the
   table. Also the `*` marks, and the reasons for a choice that can't be met.
 - That a job with no chosen sizes has the list that it had before sizes could be chosen.

@@ -166,7 +166,10 @@ pub fn App.send_form(edit self) {
 pub fn App.start_grade_break(edit self) {
   top = @selected() else return
   if @plan.trenches[top]?.lowering is some(lowering) {
-    return @open_form(:grade_break(top, lowering.shot))
+    end = @plan.end_at_shot(top, lowering.shot)
+      else return @open_form(:grade_break(top, lowering.shot))
+    @notice = "Check the ground of {@junction(end).name}: a shot there lowered this pipe."
+    return
   }
 
   @notice = if @junction(top).drain is :outlet(_) {

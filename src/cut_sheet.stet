@@ -10,10 +10,10 @@ pub const widest_gap = 100
 // `station` is in feet from the pipe's lower end. `bottom` is rounded down.
 pub data Cut { station: Int, ground: Height, bottom: Feet, depth: Feet }
 
-// From the lower end up. Shots that are abreast keep the file's order.
+// From the lower end up. Shots that are abreast, or count as at one end, keep the file's order.
 pub fn of(laid: Trench, profile: Profile) -> List<Cut> {
   route = profile.route
-  order = profile.passed.sorted_by(at => (-route.along(profile.shots[at].place()), at))
+  order = profile.passed.sorted_by(at => (-route.nearest_along(profile.shots[at].place()), at))
   order.map(at => {
     shot = profile.shots[at]
     depth = laid.dig_at(route, shot)

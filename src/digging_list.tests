@@ -215,15 +215,17 @@ test "a station is to the nearest foot, a half up, and a bottom is rounded down"
     ([shot(0.5, 9, 105), shot(0.4, 0, 104)], ["0 104.00 97.00 7.00", "1 105.00 97.00 8.00"]),
     ([shot(999.9, 0, -5)], ["1000 -5.00 -8.01 3.01"]),
     ([shot(500, 5, 105), shot(500, -5, 104)], ["500 105.00 99.00 6.00", "500 104.00 99.00 5.00"]),
+    (
+      [shot(1009, 0, 105), shot(1000, 0, 104)],
+      ["1000 105.00 101.00 4.00", "1000 104.00 101.00 3.00"],
+    ),
   )
   expect lines_under(list_for_top(shots), "CUT SHEET")[1..] == lines
 }
 
 test "a pipe that passes no shot, or isn't approved, has no cut sheet" {
-  list = each(
-    list_for_top([shot(500, 10.1, 101), shot(1000, 5, 90)]),
-    list_for_top(rolling_shots(), 5.99),
-  )
+  list =
+    each(list_for_top([shot(500, 10.1, 101), shot(0, 5, 90)]), list_for_top(rolling_shots(), 5.99))
   expect not list.contains("CUT SHEET") and list.ends_with("104.00\n")
 }
 
@@ -250,6 +252,7 @@ test "an unsurveyed pipe is named ahead of the trenches with its longest gap, an
     (rolling_shots(), "250"),
     ([shot(500, 10.1, 101)], "1,000"),
     ([shot(1000, 5, 90)], "1,000"),
+    ([shot(0, 5, 90)], "1,000"),
     (high_shots(hundreds.filter(east => east != 500)), "200"),
     (high_shots(hundreds[1..] + [100.5]), "101"),
     (high_shots(hundreds[..8] + [899]), "101"),

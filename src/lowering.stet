@@ -7,7 +7,7 @@ pub data Lowering { by: Feet, shot: Size }
 // From a shot's ground down to the nearest point of the trench's bottom. So that it's exact, it's
 // in hundredths of a foot, times the square of the route's length.
 pub spec fn depth_under(laid: Trench, route: Route, shot: Shot) -> Int {
-  before = route.along(shot.place())
+  before = route.nearest_along(shot.place())
   after = route.length_squared() - before
   shot.ground.units * (before + after) - (laid.upper.units * after + laid.lower.units * before)
 }
@@ -16,13 +16,13 @@ fn Trench.depth_under(self, route: Route, shot: Shot) -> i128 {
   claim result == depth_under(self, route, shot)
 
   i128(route.length_squared()) * (shot.ground - @upper).units
-    + i128(route.along(shot.place())) * (@upper - @lower).units
+    + i128(route.nearest_along(shot.place())) * (@upper - @lower).units
 }
 
 pub spec fn passes_any(route: Route, shots: [Shot]) -> Bool {
   opaque
 
-  any shot in shots { passes(route, shot.place()) }
+  any shot in shots { passes_shot(route, shot.place()) }
 }
 
 // The soil above the pipe, less the minimum. That's in hundredths of an inch, times the square of
@@ -36,7 +36,7 @@ pub spec fn is_covered_under(laid: Trench, route: Route, shots: [Shot], cover: D
   opaque
 
   every shot in shots {
-    if passes(route, shot.place()) { spare_under(laid, route, shot, cover) >= 0 }
+    if passes_shot(route, shot.place()) { spare_under(laid, route, shot, cover) >= 0 }
   }
 }
 
@@ -44,7 +44,7 @@ pub spec fn is_in_reach_under(laid: Trench, route: Route, shots: [Shot], most: D
   opaque
 
   every shot in shots {
-    if passes(route, shot.place()) {
+    if passes_shot(route, shot.place()) {
       depth_under(laid, route, shot) <= most.units * route.length_squared()
     }
   }
@@ -53,8 +53,8 @@ pub spec fn is_in_reach_under(laid: Trench, route: Route, shots: [Shot], most: D
 // Of the shots that are passed, this is the first in the file of those over the least depth.
 pub spec fn is_shallowest(laid: Trench, route: Route, shots: [Shot], at: Int) -> Bool {
   named = shots.get(at) else return false
-  passes(route, named.place()) and every k, other in shots {
-    if passes(route, other.place()) {
+  passes_shot(route, named.place()) and every k, other in shots {
+    if passes_shot(route, other.place()) {
       depth_under(laid, route, named) < depth_under(laid, route, other)
         or (depth_under(laid, route, named) == depth_under(laid, route, other) and at <= k)
     }
@@ -152,7 +152,7 @@ pub fn Trench.dig_at(self, route: Route, shot: Shot) -> Feet {
 
 // What the two rules about every shot say of one of them.
 pub proof fn is_safe_at(laid: Trench, route: Route, shots: [Shot], at: Size, rules: Rules) {
-  require at < shots.size and passes(route, shots[at].place())
+  require at < shots.size and passes_shot(route, shots[at].place())
   claim if is_covered_under(laid, route, shots, rules.min_cover) {
     spare_under(laid, route, shots[at], rules.min_cover) >= 0
   }
@@ -160,4 +160,29 @@ pub proof fn is_safe_at(laid: Trench, route: Route, shots: [Shot], at: Size, rul
   claim if rules.max_depth is some(most) and is_in_reach_under(laid, route, shots, most) {
     depth_under(laid, route, shots[at]) <= most.units * route.length_squared()
   }
+}
+
+// What they say of a shot that counts as at an end, where the trench's bottom is `bottom`.
+pub proof fn is_safe_at_end(laid: Trench, route: Route, shot: Shot, bottom: Feet, rules: Rules) {
+  require route.length_squared() > 0
+  require (route.along(shot.place()) <= 0 and bottom == laid.upper)
+    or (route.along(shot.place()) >= route.length_squared() and bottom == laid.lower)
+
+  spec (whole, depth) = (route.length_squared(), shot.ground.units - bottom.units)
+  claim if spare_under(laid, route, shot, rules.min_cover) >= 0 {
+    is_buried(bottom, laid.diameter, shot.ground, rules.min_cover)
+  }
+
+  claim if rules.max_depth is some(most) and depth_under(laid, route, shot) <= most.units * whole {
+    depth <= most.units
+  }
+
+  prove depth_under(laid, route, shot) == depth * whole
+  divide_out(laid.diameter * 100 + rules.min_cover.units * 12, depth * 12, whole)
+  if rules.max_depth is some(most) { divide_out(depth, most.units, whole) }
+}
+
+proof fn divide_out(less: Int, more: Int, whole: Int) {
+  require whole > 0
+  claim if less * whole <= more * whole { less <= more }
 }

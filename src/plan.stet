@@ -7,12 +7,12 @@ import ./field { Field, Junction, distance }
 import ./flows { sent_to }
 import ./job { Job, Rules }
 import ./measures { Acres, Diameter, Feet, Height }
-import ./routes { Route, crosses, passes }
+import ./routes { Route, crosses, has_length, passes_shot }
 import ./shots { Profile, Shot, ShotIndex }
 import ./trench {
-  is_covered_under, is_in_reach_under, is_lowered_for_cause, is_safe_at, passes_any, Deepest,
-  Feeders, Span, Trench, accepts, carries, falls_at_least, is_allowed, is_as_chosen, is_as_good,
-  is_buried, is_covered,
+  is_covered_under, is_in_reach_under, is_lowered_for_cause, is_safe_at, is_safe_at_end, passes_any,
+  Deepest, Feeders, Span, Trench, accepts, carries, falls_at_least, is_allowed, is_as_chosen,
+  is_as_good, is_buried, is_covered,
 }
 
 // Why a pipe isn't approved.
@@ -65,6 +65,10 @@ pub type Plan {
   }
   claim @disagreement == disagreements.worst(@job.capacities)
 
+spec fn route_of(upper: Junction, lower: Junction) -> Route {
+  Route { upper: upper.place(), lower: lower.place(), ends_at_outlet: lower.drain is :outlet(_) }
+}
+
 // A pipe falls at the minimum slope or more, keeps its cover at its ends and under its shots, and
 // carries its flow. If it was lowered, that was by no more than a shot needed. If its size was
 // chosen, it's that size.
@@ -75,7 +79,7 @@ pub spec fn is_well_laid(job: Job, flows: [Acres], trenches: [Trench?], at: Int)
   :pipe(pipe) = junction.drain else return false
   below = job.field.junctions.get(pipe.downstream) else return false
   span = span_between(junction, below)
-  route = Route { upper: junction.place(), lower: below.place() }
+  route = route_of(junction, below)
   falls_at_least(laid, span.length, job.rules.min_slope)
     and is_covered(laid, span, job.rules.min_cover)
     and carries(laid, span.length, flow, job.capacities)
@@ -152,7 +156,7 @@ pub spec fn passes_shots(job: Job, at: Int) -> Bool {
   junction = job.field.junctions.get(at) else return false
   :pipe(pipe) = junction.drain else return false
   below = job.field.junctions.get(pipe.downstream) else return false
-  passes_any(Route { upper: junction.place(), lower: below.place() }, job.shots.value)
+  passes_any(route_of(junction, below), job.shots.value)
 }
 
 // Of all the trenches that would do, a pipe that passes no shots has the one that ends highest, and
@@ -170,7 +174,7 @@ pub spec fn can_be_approved(job: Job, trenches: [Trench?], problems: [Problem?],
   :pipe(pipe) = junction.drain else return true
   below = job.field.junctions.get(pipe.downstream) else return false
   some(some(laid)) = trenches.get(at) else return false
-  route = Route { upper: junction.place(), lower: below.place() }
+  route = route_of(junction, below)
   is_in_reach = job.rules.max_depth is none
     or (job.rules.max_depth is some(most)
       and junction.ground.units - laid.upper.units <= most.units
@@ -192,7 +196,7 @@ pub spec fn approved_route(field: Field, problems: [Problem?], at: Int) -> Route
   junction = try field.junctions.get(at)
   :pipe(pipe) = junction.drain else return none
   below = try field.junctions.get(pipe.downstream)
-  Route { upper: junction.place(), lower: below.place() }
+  route_of(junction, below)
 }
 
 pub spec fn are_crossed(field: Field, problems: [Problem?], a: Int, b: Int) -> Bool {
@@ -210,7 +214,7 @@ fn span_between(upper: Junction, lower: Junction) -> Span {
 }
 
 fn route_between(upper: Junction, lower: Junction) -> Route {
-  Route { upper: upper.place(), lower: lower.place() }
+  Route { upper: upper.place(), lower: lower.place(), ends_at_outlet: lower.downstream() is none }
 }
 
 // What the pipes that have been laid so far bring to a junction.
@@ -442,6 +446,14 @@ pub fn Plan.profile(self, at: Size) -> Profile? {
   @shots.value.profile(route_between(junction, @junctions()[try junction.downstream()]))
 }
 
+// The junction at an end of the pipe from `at`, if this shot is level with that end or beyond it.
+pub fn Plan.end_at_shot(self, at: Size, shot: Size) -> Size? {
+  below = try @junctions()[at].downstream()
+  route = route_between(@junctions()[at], @junctions()[below])
+  along = route.along(@job.shots.value[shot].place())
+  if along <= 0 { at } else if along >= route.length_squared() { below } else { none }
+}
+
 pub fn Plan.approved(self, at: Size) -> Trench? {
   // The proofs below start from this, so they'd still hold if it left pipes out.
   claim result == if can_be_approved(@job, @trenches, @problems, at) { @trenches[at] } else { none }
@@ -541,10 +553,10 @@ pub proof fn is_covered_all_along(plan: Plan, at: Size, before: Size, after: Siz
 // are in hundredths of a foot times the number of steps.
 pub proof fn is_safe_at_every_shot(plan: Plan, at: Size, number: Size, route: Route) {
   require approved_route(plan.job.field, plan.problems, at) == route
-  require number < plan.job.shots.size and passes(route, plan.job.shots.value[number].place())
+  require number < plan.job.shots.size and passes_shot(route, plan.job.shots.value[number].place())
 
   spec shot = plan.job.shots.value[number]
-  spec before = route.along(shot.place())
+  spec before = route.nearest_along(shot.place())
   spec steps = route.length_squared()
   claim plan.approved(at) is some(laid) and {
     bottom = laid.upper.units * (steps - before) + laid.lower.units * before
@@ -575,15 +587,23 @@ pub proof fn is_safe_at_both_ends(plan: Plan, at: Size, number: Size, route: Rou
   require number < plan.job.shots.size
 
   spec shot = plan.job.shots.value[number]
-  spec junction = plan.junctions()[at]
-  claim plan.approved(at) is some(laid) and junction.drain is :pipe(pipe) and {
-    (below, along) = (plan.junctions()[pipe.downstream], route.along(shot.place()))
-    is_at_upper = along <= 0 and is_within_10_feet(shot, junction)
-    is_at_lower = along >= route.length_squared() and is_within_10_feet(shot, below)
-    (if is_at_upper { is_safe_depth(laid.upper, laid.diameter, shot.ground, plan.job.rules) })
-      and if is_at_lower and below.drain is :pipe(_) {
-        is_safe_depth(laid.lower, laid.diameter, shot.ground, plan.job.rules)
-      }
+  spec (along, rules) = (route.along(shot.place()), plan.job.rules)
+  claim if along <= 0 and is_within_10_feet(shot, plan.junctions()[at]) {
+    plan.approved(at) is some(laid) and is_safe_depth(laid.upper, laid.diameter, shot.ground, rules)
+  }
+
+  claim if along >= route.length_squared()
+      and plan.junctions()[at].drain is :pipe(pipe)
+      and plan.junctions()[pipe.downstream].drain is :pipe(_)
+      and is_within_10_feet(shot, plan.junctions()[pipe.downstream]) {
+    plan.approved(at) is some(laid) and is_safe_depth(laid.lower, laid.diameter, shot.ground, rules)
+  }
+
+  prove route.length_squared() > 0 by { has_length(route) }
+  if plan.approved(at) is some(laid) and passes_shot(route, shot.place()) {
+    is_safe_at(laid, route, plan.job.shots.value, number, rules)
+    if along <= 0 { is_safe_at_end(laid, route, shot, laid.upper, rules) }
+    if along >= route.length_squared() { is_safe_at_end(laid, route, shot, laid.lower, rules) }
   }
 }
 

@@ -59,6 +59,16 @@ test "a pipe between two junctions in one place isn't approved" {
   expect Plan.new(job_on(field)).problems == [none, :no_length]
 }
 
+test "nor does it pass any shot, since it has no direction" {
+  field = field_of([
+    outlet("Ditch", 100, 90),
+    pipe("Mid", (1000, 0), 101, 0, 1),
+    pipe("Same", (1000, 0), 101, 1, 1),
+  ])
+  plan = Plan.new(surveyed(job_on(field), [shot(1000, 0, 98)]))
+  expect plan.trenches[2]?.lowering is none and plan.approved(1)?.lowering?.by == 3
+}
+
 test "a main and an outlet go by the lowered trench" {
   plan = Plan.new(surveyed(job_on(two_mains()), [shot(1500, 0, 100.5)]))
   expect plan.approved(2)?.lower == 97 and plan.approved(2)?.lowering?.by == 1

@@ -1,6 +1,8 @@
 // Routes in groups that lie close together, so that a search can rule out a group at a time, and a
 // large field needn't try every pipe against every other.
-import ./routes { Point, Route, crosses, crossing_is_abreast, is_abreast, passes }
+import ./routes {
+  Point, Route, crosses, crossing_is_abreast, is_abreast, is_near, passes, passes_shot,
+}
 
 const group_size = 100
 
@@ -131,20 +133,35 @@ proof fn nearer_to_zero(near: Int, far: Int) {
   claim near * near <= far * far
 }
 
-// All the routes whose upper ends this one passes, and some of their neighbours.
+fn Bounds.is_near(self, end: Point) -> Bool {
+  claim every point: Point {
+    if holds(self, point) and is_near(point, end) { result }
+  }
+
+  end.is_near(Point {
+    east: max(@low.east, min(end.east, @high.east)),
+    north: max(@low.north, min(end.north, @high.north)),
+  })
+}
+
+// All the routes whose upper ends this one passes, as junctions or as shots, and some of their
+// neighbours.
 pub fn RouteIndex.near(self, route: Route) -> List<Size> {
   claim every at in result { at < @routes.size }
   claim every at, other in @routes {
-    if passes(route, other.upper) { result.has(at) }
+    if passes(route, other.upper) or passes_shot(route, other.upper) { result.has(at) }
   }
 
   var found = List<Size>()
   for done, group in @groups {
     invariant every k, other in @routes {
-      if passes(route, other.upper) and times_grouped(@groups[..done], k) > 0 { found.has(k) }
+      if passes_shot(route, other.upper) and times_grouped(@groups[..done], k) > 0 { found.has(k) }
     }
 
-    if may_pass(route, group.uppers) { found.extend(group.members) }
+    bounds = group.uppers
+    if may_pass(route, bounds) or bounds.is_near(route.upper) or bounds.is_near(route.lower) {
+      found.extend(group.members)
+    }
   }
 
   found

@@ -1,12 +1,12 @@
 // Where a pipe runs, seen from above. The arithmetic is exact, so a junction that's just 10 ft from
 // a pipe is never taken for one that's a little farther.
 
-// How near a pipe has to come to pass a junction, in tenths of a foot.
+// How near a pipe has to come to pass a junction or a shot, in tenths of a foot.
 const reach = 100
 
 pub type Tenths = Int where -500_000_000 <= it <= 500_000_000
 pub data Point { east: Tenths, north: Tenths }
-pub data Route { upper: Point, lower: Point }
+pub data Route { upper: Point, lower: Point, ends_at_outlet: Bool = false }
 
 // How far the point is along the route from its upper end, times the route's length.
 pub fn Route.along(self, point: Point) -> Int {
@@ -39,18 +39,63 @@ pub fn Route.is_in_reach(self, beside: Int) -> Bool {
   i128(beside) * beside <= i128(@length_squared()) * reach * reach
 }
 
+// The points are 10 ft or less apart.
+pub spec fn is_near(a: Point, b: Point) -> Bool {
+  (a.east - b.east) * (a.east - b.east) + (a.north - b.north) * (a.north - b.north) <= 100 * 100
+}
+
+pub fn Point.is_near(self, other: Point) -> Bool {
+  claim result == is_near(self, other)
+
+  (east, north) = (@east - other.east, @north - other.north)
+  east * east + north * north <= reach * reach
+}
+
+// A shot is also passed if it's level with an end or beyond it, and 10 ft or less from that end.
+// That's not so at an outlet, where the shot may be in the ditch.
+pub spec fn passes_shot(route: Route, point: Point) -> Bool {
+  if route.length_squared() <= 0 { return false }
+  passes(route, point)
+    or (route.along(point) <= 0 and is_near(point, route.upper))
+    or (route.along(point) >= route.length_squared()
+      and is_near(point, route.lower)
+      and not route.ends_at_outlet)
+}
+
+pub fn Route.passes_shot(self, point: Point) -> Bool {
+  claim result == passes_shot(self, point)
+
+  (along, whole) = (@along(point), @length_squared())
+  if whole == 0 { return false }
+  if along <= 0 { return point.is_near(@upper) }
+  if along >= whole { return not @ends_at_outlet and point.is_near(@lower) }
+  @is_in_reach(@beside(point))
+}
+
+// Like `along`, but a point that's beyond an end counts as at that end.
+pub fn Route.nearest_along(self, point: Point) -> Int {
+  // The rules call this, so they wouldn't notice a slip in it.
+  claim if @along(point) <= 0 {
+    result == 0
+  } else {
+    result == min(@along(point), @length_squared())
+  }
+
+  @along(point).clamp(0, @length_squared())
+}
+
 // How far a point that's passed is along the route from its lower end, to the nearest foot. A half
 // goes up.
 pub fn Route.station(self, point: Point) -> Int {
-  require 0 <= @along(point) < @length_squared()
+  require @length_squared() > 0
 
   // Half a foot is 5 tenths, and `scaled` is the distance in tenths times the route's length.
-  spec scaled = @length_squared() - @along(point)
+  spec scaled = @length_squared() - @nearest_along(point)
   claim result >= 0 and scaled * scaled < (result * 10 + 5) * (result * 10 + 5) * @length_squared()
   claim result == 0 or (result * 10 - 5) * (result * 10 - 5) * @length_squared() <= scaled * scaled
 
   // Rounding down to a tenth first can't take it across a half.
-  ahead = @length_squared() - @along(point)
+  ahead = @length_squared() - @nearest_along(point)
   tenths = Int(i128(ahead) * ahead / @length_squared()).isqrt()
   feet = (tenths + 5) / 10
   proof root_is_between(ahead, @length_squared(), tenths, max(feet * 10 - 5, 0), feet * 10 + 5)
@@ -118,6 +163,11 @@ pub proof fn along_is_nearest(route: Route, point: Point, part: Int) {
   claim whole == east * east + north * north
   claim point.east * whole - east_at(route, part, whole) == ahead * east - left * north
   claim point.north * whole - north_at(route, part, whole) == ahead * north + left * east
+}
+
+pub proof fn has_length(route: Route) {
+  require route.upper != route.lower
+  claim route.length_squared() > 0
 }
 
 spec fn meet_inside(a: Route, b: Route, a_part: Int, b_part: Int, whole: Int) -> Bool {

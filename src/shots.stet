@@ -1,7 +1,7 @@
 // The heights of the ground that a GPS survey measured, and which of them a pipe passes.
 import ./measures { Coordinate, Height }
 import ./route_index { RouteIndex }
-import ./routes { Point, Route, passes }
+import ./routes { Point, Route, passes_shot }
 
 pub data Shot { east: Coordinate, north: Coordinate, ground: Height }
 
@@ -18,9 +18,9 @@ pub type Profile {
   pub readonly shots: [Shot],
   pub readonly passed: List<Size>,
 }
-  claim every at in @passed { at < @shots.size and passes(@route, @shots[at].place()) }
+  claim every at in @passed { at < @shots.size and passes_shot(@route, @shots[at].place()) }
   claim every at, shot in @shots {
-    if passes(@route, shot.place()) { @passed.has(at) }
+    if passes_shot(@route, shot.place()) { @passed.has(at) }
   }
 
 // Shots, arranged for finding the ones that a pipe passes.
@@ -39,5 +39,9 @@ pub fn ShotIndex.profile(self, route: Route) -> Profile {
   claim result.route == route and result.shots == @shots.value
 
   shots = @shots.value
-  Profile { route, shots, passed: @index.near(route).filter(at => route.passes(shots[at].place())) }
+  Profile {
+    route,
+    shots,
+    passed: @index.near(route).filter(at => route.passes_shot(shots[at].place())),
+  }
 }

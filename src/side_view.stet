@@ -84,7 +84,7 @@ fn clusters_of(plan: Plan, stations: [Station], scale: Scale) -> List<Cluster?> 
     }
 
     for (place, ground) in known {
-      share = F64(route.along(place)) / F64(route.length_squared())
+      share = F64(route.nearest_along(place)) / F64(route.length_squared())
       spot = Spot { along: between(station.along, end, share), ground }
 
       edit slot = clusters[scale.dot_column(spot.along) / 2]

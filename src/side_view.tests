@@ -85,6 +85,14 @@ test "it goes through a passed junction in the same way, and through neither if 
   expect (by_junction == straight) == (north > 10)
 }
 
+test "a shot beyond a pipe's end is drawn at that end, unless that's an outlet" {
+  straight = ground_of(job_with_top(), [1, 0])
+  at_end = ground_of(surveyed(job_with_top(), [shot(1000, 0, 97)]), [1, 0])
+  expect at_end != straight
+  expect ground_of(surveyed(job_with_top(), [shot(1010, 0, 97)]), [1, 0]) == at_end
+  expect ground_of(surveyed(job_with_top(), [shot(0, 0, 97)]), [1, 0]) == straight
+}
+
 test "a hollow shows where it is on any pipe of the run, however many shots are around it" {
   var shots = List.filled_by(1999, at => shot(Distance(at + 1), 0, 102))
   (east, column) = each((310, 51), (1710, 23))
@@ -94,15 +102,16 @@ test "a hollow shows where it is on any pipe of the run, however many shots are 
 }
 
 test "so does a passed junction's, among pipes that are shorter than a column" {
-  // Each pipe of the main passes a stake, whose ground is the same as the main's but for one.
+  // Each pipe of the main passes a stake, whose ground is the same as the main's but for one. The
+  // stakes are 10 ft off, so that as shots they aren't passed at any pipe's end too.
   hollow = each(300..308)
   main = List.filled_by(500, at => pipe("M{at}", (Distance(at * 4 + 4), 0), 102, at, 0))
   stakes =
-    List.filled_by(500, at => shot(Distance(at * 4 + 2), 5, if at == hollow { 97 } else { 102 }))
+    List.filled_by(500, at => shot(Distance(at * 4 + 2), 10, if at == hollow { 97 } else { 102 }))
   bare = job_on(field_of([outlet("Ditch", 102, 94)] + main))
   var staked = copy bare
   for at, stake in stakes {
-    staked.field.add(pipe("S{at}", (stake.east, 5), stake.ground, 0, 0))
+    staked.field.add(pipe("S{at}", (stake.east, stake.north), stake.ground, 0, 0))
   }
 
   run = List<Size>.filled_by(501, at => 500 - at)

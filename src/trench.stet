@@ -1,7 +1,7 @@
 // Choosing the size of one pipe, and the heights of its two ends.
 import ./job { Capacity, Rules }
 import ./measures { Acres, Depth, Diameter, Feet, Height, Length, Percent, Slope, slope_scale }
-import ./routes { Route, passes }
+import ./routes { Route, passes_shot }
 import ./shots { Profile, Shot }
 
 part lowering

@@ -64,14 +64,15 @@ test "both ends are lowered by the worst shortfall" {
     == Trench { diameter: 6, upper: 100, lower: 96, lowering: Lowering { by: 1, shot: 1 } }
 }
 
-test "a shortfall is rounded up, and a shot counts up to 10 ft from the pipe, between its ends" {
+test "a shortfall is rounded up, and a shot counts up to 10 ft from the pipe, even at an end" {
   (east, north, ground, by): (Coordinate, Coordinate, Height, Feet?) = each(
     (500, 10, 101, 1),
     (500, 0, 101.99, 0.01),
     (333, 0, 101, 0.34),
     (500, 0, 102, none),
     (500, 10.1, 101, none),
-    (1000, 5, 90, none),
+    (1000, 5, 90, 14),
+    (1000, 10.1, 90, none),
   )
   expect lowering_for([shot(east, north, ground)])?.by == by
 }

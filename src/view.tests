@@ -765,6 +765,26 @@ test "so does the longest reason, with its shot and the pipe that's to blame" {
   expect ui.highlighted_text(frame).contains("✗")
 }
 
+test "so does the junction that b names, under the longest reason" {
+  letters = each(1..=80)
+  var job = job_with_every_note(letters)
+  job.rules.max_depth = 5
+  job.field.add(pipe("4".repeat(letters), (-48_999_000.5, -48_999_600.5), 103, 2, 1))
+  job = surveyed(
+    with_size(job, "4".repeat(letters), 6),
+    job.shots.value
+      + [shot(-48_999_700.5, -48_999_700.5, 110), shot(-48_999_000.5, -48_999_600.5, 100)],
+  )
+  var bench = Bench.new(job)
+  frame = bench.frame_after(down + down + "b")
+  expect has_all(frame.text(), [
+    "which is past the machine's reach.",
+    "Check the ground of {"4".repeat(letters)}: a shot there lowered this pipe.",
+    "q quit",
+  ])
+  expect ui.highlighted_text(frame).contains("✗")
+}
+
 // The size of an approved pipe, and its bottom at its upper end and its lower.
 fn Bench.laid(self, name: Str) -> (Diameter, Feet, Feet)? {
   laid = try @app.plan.value.approved(try @app.plan.job.field.find(name))
