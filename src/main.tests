@@ -5,7 +5,7 @@ import unix { FakeTerminal }
 import ./job { Capacity }
 import ./measures { Acres }
 import ./plan { Plan }
-import ./samples { job_on, job_with_top, rolling_shots, surveyed, two_mains }
+import ./samples { job_on, job_with_mid, job_with_top, rolling_shots, shot, surveyed, two_mains }
 
 with Env = FakeEnv { vars: Map(), arguments: ["north"] },
   Fs, Disk, FileInfo, FileControl = FakeDisk.new(),
@@ -172,6 +172,36 @@ test "shots stay with the job when survey.csv has gone, and g then says that it'
   load_survey("north", edit app)
   expect app.notice == "Not loaded: survey.csv: no such file or folder."
   expect app.plan.job == surveyed(job_with_top(), rolling_shots()) and app.saving is :done
+}
+
+// Presses g in a job that already has a shot.
+fn after_loading(survey: Str) -> App {
+  Fs.files["north/survey.csv"] = copy survey.bytes
+  var app = App.new(surveyed(job_with_mid(), [shot(700, 0, 101)]))
+  load_survey("north", edit app)
+  app
+}
+
+test "a line with a stray comma refuses the survey, and its cells are counted" {
+  run_as_written()
+  (headings, line, counts) = each(
+    ("east,north,ground", "1,500,0,98.5", "4 cells under 3 headings"),
+    ("east,north,ground", "500,0,1,872.50", "4 cells under 3 headings"),
+    ("east,north,ground", "1500,0,98.5,", "4 cells under 3 headings"),
+    ("east,north,ground,note", "1,500,0,98.5,", "5 cells under 4 headings"),
+    ("note,east,north,ground", "stakes 3,4,1500,0,98.5", "5 cells under 4 headings"),
+  )
+  app = after_loading("{headings}\n{line}\n")
+  expect app.notice == "Not loaded: line 2 of survey.csv: it has {counts}."
+  expect app.plan.job.shots.value == [shot(700, 0, 101)]
+}
+
+test "a quoted comma, a long line of empty cells and a short line are all accepted" {
+  run_as_written()
+  app = after_loading("east,north,ground,note\n1500,0,98.5,\"wet, soft\"\n,,,,,,\n500,0,100.5\n")
+  expect app.notice == "Loaded 2 shots from survey.csv."
+  top = app.plan.value.approved(2) else panic("Top is approved")
+  expect top.lowering?.by == 3 and top.upper == 96 and top.lower == 95
 }
 
 test "a job can't be open twice" {
