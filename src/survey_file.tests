@@ -90,6 +90,30 @@ test "any shots read back, and one bad line among them refuses them all" (
   expect refusal(headings + lines.join(""))?.line == at + 2
 }
 
+// The column of notes may be anywhere, and a note may be blank or a number.
+test "wherever a comma strays into a full line, that line is refused" (
+  first: Shot,
+  others: List<Shot>,
+  note: u8?,
+  note_column: u8,
+  bad_at: u8,
+  comma_at: u8,
+) {
+  shots = [first] + others
+  var rows: List<List<Text>> = [["east", "north", "ground"]]
+  for shot in shots { rows.push(["{shot.east}", "{shot.north}", "{shot.ground}"]) }
+  for at in 0..rows.size {
+    rows[at].insert(note_column % 4, if at == 0 { "note" } else { note.map(n => "{n}") else "" })
+  }
+
+  var lines = rows.map(row => row.join(","))
+  expect read(lines.join("\n")) == shots
+
+  at = 1 + bad_at % shots.size
+  lines[at].insert(comma_at % (lines[at].size + 1), ",")
+  expect refusal(lines.join("\n"))?.line == at + 1
+}
+
 test "no file makes it panic" (contents: List<u8>, cell: Text) {
   _ = read(contents) catch _ {}
   _ = read("{headings}1,2,{cell}") catch _ {}
