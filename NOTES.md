@@ -106,6 +106,9 @@
   zero. It then has to be in a junction's range.
 - A missing file, a missing or repeated column of those three, a bad or missing number, or a quote
   that can't be read changes nothing. The screen says why, with the first bad line's number in the file.
+- So does a line with more cells than the line of headings, even if the extra cells are empty. The screen
+  gives both counts. A line with only empty cells is ignored however many it has, and a shorter line is
+  read if it has its three numbers.
 - A pipe that has no size leaves every pipe below it with none.
 - A main is sized and laid for all of its feeders, even those that aren't approved.
 - Lengths are level distances, rounded up to a tenth of a foot, and to a whole foot on the screen.

@@ -47,6 +47,11 @@ A row of the outline is a junction and the pipe that leaves it: ◎ is an outlet
 and ✗ one that isn't. Its depths are at the pipe's upper end and then its lower. In the side view,
 ≈≈ is the lowest that a pipe may arrive at the outlet. Units are feet, inches, acres and percent.
 
+## Limits
+- A survey is refused if a line has more cells than the line of headings. But a stray comma is missed in
+  a line that has no extra cells, such as `1,500,0,98.5` under four headings.
+- Ditto marks (`"`) in a survey's notes can hide lines, so check the count of shots after a load.
+
 ## What's proved
 These hold for every field, survey, table and set of rules. A pipe *passes* a shot, a junction or an outlet
 that's within 10 ft of it and lies between its two ends. It also passes a shot that's level with an end, or
@@ -136,8 +141,8 @@ and numbers out of range. If it fails, the program says why and changes nothing.
 - The amount of a shortfall of cover, and each crossing's place, lower pipe and room. For generated
   fields, these lines of the list are checked with every pipe against every junction and every other
   pipe.
-- Reading survey.csv: its columns, its rounding, that a bad line refuses it all and is named, and
-  that it's never written.
+- Reading survey.csv: its columns, its rounding, that a bad line or one with extra cells refuses it
+  all and is named, and that it's never written.
 - The cut sheets, the unsurveyed gaps, and the shot that's named for a pipe that's too deep. For
   generated fields, these and each pipe's trench are checked with every pipe against every shot.
 - That `b` puts its junction at the shot that lowered the pipe, with no acres, or else names the junction

@@ -7,6 +7,7 @@ import ./shots { Shot }
 pub type Fault =
   | missing_column(Text)
   | repeated_column(Text)
+  | extra_cells(cells: Size, headings: Size)
   | bad_position(column: Text)
   | bad_height
   | not_csv(csv.ErrorKind)
@@ -18,6 +19,7 @@ pub BadLine is Shown {
     reason = match @fault {
       :missing_column(name) => "no column is called {name}"
       :repeated_column(name) => "more than one column is called {name}"
+      :extra_cells(cells, headings) => "it has {cells} cells under {headings} headings"
       :bad_position(name) => "{name} has to be a number from -50000000 to 50000000"
       :bad_height => "ground has to be a number from -30000 to 30000"
       :not_csv(kind) => "{kind.message()}"
@@ -35,9 +37,16 @@ pub fn read(contents: [u8]) -> List<Shot> {
   var rows = csv.reader(text, ',')
   if not next_filled(edit rows) { fail BadLine { line: 1, fault: :missing_column("east") } }
   (east, north, ground) = (column(rows, "east"), column(rows, "north"), column(rows, "ground"))
+  heading_count = rows.row.size
 
   var found = List<Shot>()
   while next_filled(edit rows) {
+    // A stray comma moves the cells after it into the wrong columns. If the last column was blank,
+    // the extra cell is empty.
+    if rows.row.size > heading_count {
+      fail BadLine { line: rows.line, fault: :extra_cells(rows.row.size, heading_count) }
+    }
+
     found.push(Shot {
       east: position(rows, east, "east"),
       north: position(rows, north, "north"),

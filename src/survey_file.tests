@@ -19,7 +19,7 @@ test "blank lines, spaces and the other columns are ignored" {
   file = each(
     "\n,,\n east , north,ground \n\n 1 ,2, 3\n \n,,,\n4,5,6",
     "east,north,ground\r1,2,3\r4,5,6\r",
-    "east,north,ground,note,note,,\n1,2,3\n4,5,6,,,,,,more\n",
+    "east,north,ground,note,note,,\n1,2,3\n4,5,6,,,,more\n",
     "note,east,north,ground\n6\" tile,1,2,3\n\"two\nlines\",\"4\",5,6\n",
   )
   expect read(file)
@@ -64,10 +64,12 @@ test "the first bad line is named, by its place in the file" {
     ("east,north,height\n1,2,3\n", 1, :missing_column("ground")),
     ("\neast,north,ground,NORTH\n", 2, :repeated_column("north")),
     ("{headings}\n\n1,2\nx,2,3\n", 4, :bad_height),
-    ("{headings}1,2,3,\"two\nlines\"\n1,,3\n\"", 4, :bad_position("north")),
+    ("east,north,ground,note\n1,2,3,\"two\nlines\"\n1,,3\n\"", 4, :bad_position("north")),
     ("{headings}50000000.05,2,3", 2, :bad_position("east")),
     ("{headings}1,2,-30000.005", 2, :bad_height),
-    ("{headings},,,a note with no shot", 2, :bad_position("east")),
+    ("east,north,ground,note\n,,,a note with no shot", 2, :bad_position("east")),
+    ("{headings},,,a note with no shot", 2, :extra_cells(4, 3)),
+    ("east,north,ground,note,note,,\n1,2,3\n4,5,6,,,,,,more\n", 3, :extra_cells(9, 7)),
     ("{headings}1,2,3\n1,2,3,\"wet\n4,5,6\n", 3, :not_csv(:unclosed_quote)),
   )
   expect refusal(file) == BadLine { line, fault }
