@@ -242,6 +242,43 @@ test "keys that are typed ahead of a load act after it" with scenarios {
   })
 }
 
+const readme_job: [u8] = embed "../sample/job.json"
+
+// Opens the README's sample, and goes down to Yard.
+fn at_yard(scene: fn(HostProcess)) {
+  scenarios.run(main.main, autostart: false, () => {
+    scenarios.write_file("north/job.json", readme_job)
+    window = open_window()
+    window.type_text("\x1b[B\x1b[B")
+    expect becomes_true(1s, () => screen(window).contains("Yard isn't") and says_saved(window))
+    scene(window)
+  })
+}
+
+test "Esc keeps a branch, and a Down that arrives with it goes on to the next" with scenarios {
+  var expected = Job.from_saved(readme_job)
+  expected.field.remove_branch(expected.field.find("West 2") else panic("the sample has it"))
+  at_yard(window => {
+    window.type_text("d" + "\x1b\x1b[B" + "dyq")
+    expect window.wait_for_exit(1s) == 0 and both_files_hold(expected)
+  })
+}
+
+test "Esc drops an edit, and an Up and Enter that arrive with it open another form" with scenarios {
+  at_yard(window => {
+    window.type_text("e" + "\x1b[B".repeat(4) + "\x1512" + "\x1b\x1b[A\r")
+    expect becomes_true(1s, () => screen(window).contains("Change West 1"))
+    expect scenarios.consistently(1s, () => both_files_hold(Job.from_saved(readme_job)))
+  })
+}
+
+test "Esc and q together quit a move, with nothing moved" with scenarios {
+  at_yard(window => {
+    window.type_text("m\x1b[F" + "\x1bq")
+    expect window.wait_for_exit(1s) == 0 and both_files_hold(Job.from_saved(readme_job))
+  })
+}
+
 test "a grade break reaches both files, and so does its undo" with scenarios {
   lowered = surveyed(job_on(two_mains()), [shot(500, 0, 100)])
   var broken = copy lowered
