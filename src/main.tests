@@ -204,6 +204,34 @@ test "a quoted comma, a long line of empty cells and a short line are all accept
   expect top.lowering?.by == 3 and top.upper == 96 and top.lower == 95
 }
 
+// Types each batch of keys a second after the one before, and then Ctrl-C.
+fn after_typing(batches: [Str]) -> App {
+  var app = App.new(job_on(two_mains()))
+  for at, keys in batches { Stdin.after(1s * (at + 1), keys) }
+  Stdin.after(1s * (batches.size + 1), "\x03")
+  _ = run_on_screen("north", edit app)
+  app
+}
+
+// Every ASCII character but Ctrl-C, Ctrl-Z and q, which leave the screen, and some longer keys.
+fn next_keys() -> List<Text> {
+  List.filled_by(128, code => "{Char(u8(code))}").filter(key => not "\x03\x1aq".contains(key))
+    + ["é", "\x1b[A", "\x1b[B", "\x1bOA", "\x1b[H", "\x1b[3~", "\x1b[Z", "\x1bOP"]
+}
+
+test "whatever key arrives with Esc, the two act as if there were a pause between them" {
+  run_as_written()
+  io.make_folders("north")
+
+  // An edit, the question before a deletion, a move and the table's page.
+  begun = each("e\x15Coulee", "\x1b[Bd", "\x1b[Bm\x1b[F", "t")
+  key = each(next_keys())
+  slow = after_typing([begun, "\x1b", key, "\r"])
+  quick = after_typing(["{begun}\x1b{key}\r"])
+  expect quick.plan.job == job_on(two_mains())
+  expect (quick.page, quick.cursor) == (slow.page, slow.cursor) and quick.mode == slow.mode
+}
+
 test "a job can't be open twice" {
   run_as_written()
   _lock = folder.reserve("north")
