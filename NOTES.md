@@ -29,6 +29,7 @@
 15. An approved pipe whose size I chose is that size.
 16. A job with no chosen sizes has the same digging list as it had before sizes could be chosen, unless
     a pipe passes a shot at one of its ends.
+17. What I cancel is never done.
 
 ## Other rules
 - Each row of the table says that one size of pipe, at some slope or steeper, carries up to so many
@@ -127,6 +128,8 @@
   row without asking.
 - A form's hint says "Enter done" when Enter would close it. Otherwise it says "Enter next", and
   Enter goes to the first entry that can't be used.
+- Esc cancels, and the next key acts on its own, however soon it follows. There are no Alt keys, so Alt
+  and a key is taken for Esc and that key. README.md has the few keys that can't be told apart after Esc.
 - Undo goes back one change at a time, as far as the job was when it was opened. A form that's sent
   as it opened isn't a change, and nor is connecting a branch where it already drains, or loading
   the shots that the job already has.

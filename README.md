@@ -51,6 +51,10 @@ and ✗ one that isn't. Its depths are at the pipe's upper end and then its lowe
 - A survey is refused if a line has more cells than the line of headings. But a stray comma is missed in
   a line that has no extra cells, such as `1,500,0,98.5` under four headings.
 - Ditto marks (`"`) in a survey's notes can hide lines, so check the count of shots after a load.
+- Esc cancels however soon the next key follows, unless the keys after it spell a terminal's own code and
+  arrive with it, as they can while the program is busy. Then Esc is lost. Those are `[` or capital `O`
+  followed by any character, `]` followed by a digit, `L` or `l`, capital `P` followed by a digit, `!` or
+  `>`, and `_G`.
 
 ## What's proved
 These hold for every field, survey, table and set of rules. A pipe *passes* a shot, a junction or an outlet
@@ -130,6 +134,7 @@ and numbers out of range. If it fails, the program says why and changes nothing.
 - That each key acts on the junction or the row under the cursor, that a form's entries go where
   they should, and that undo takes back one change. Generated work is typed at the screen and
   compared with a model.
+- That Esc cancels, with any one key straight after it, and while a million shots load.
 - That a good form or a good job.json is accepted.
 - That a save is started soon after each kind of change and its undo, goes to the right files, is
   tried again if it fails, and survives a power cut. Also what happens to the list on opening, and

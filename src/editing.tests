@@ -72,7 +72,7 @@ type Desk { app: App, session: ui.Session }
 
 // Types the keys, and returns the row that's highlighted.
 fn Desk.press(edit self, keys: Str) -> Text {
-  @session.send_keys(keys)
+  @session.send_keys(keys, uses_alt: false)
   edit app = @app
   frame = @session.render((edit provider) => with ui.View = edit provider { view.show(edit app) })
   ui.highlighted_text(frame)

@@ -81,8 +81,11 @@ fn load_survey(path: Path, edit app: App) {
 
 // Takes over the terminal, runs the view until it ends, and then puts the terminal back.
 fn run_on_screen(path: Path, edit app: App) -> ui.Ending {
+  // Keys that are pressed while the program is busy are read together, so Esc and the next would
+  // be taken for an Alt key.
+  options = ui.Options { uses_alt: false }
   (ending, received) = terminal.full_screen(time_to_stop, screen => with ScreenIo = screen.io() {
-    ui.run(edit app, (edit draft, edit provider) => with ui.View = edit provider {
+    ui.run(edit app, options, (edit draft, edit provider) => with ui.View = edit provider {
       view.show(edit draft)
       if draft.wants_survey { load_survey(path, edit draft) }
       autosave(path, edit draft)

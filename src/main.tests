@@ -220,6 +220,7 @@ fn next_keys() -> List<Text> {
 }
 
 test "whatever key arrives with Esc, the two act as if there were a pause between them" {
+  set_time_limit(120s)
   run_as_written()
   io.make_folders("north")
 

@@ -2,6 +2,7 @@
 import extra/term_ui as ui
 import extra/tui { Style }
 import ./app { App }
+import ./keys { is_escape_pressed }
 import ./words
 
 const columns = [
@@ -37,5 +38,5 @@ pub fn show(edit app: App) {
     if ui.is_pressed(:char('d'), help: "delete") { app.remove_capacity(app.table_cursor) }
   }
 
-  if ui.is_pressed(:char('t'), help: "drains") or ui.is_pressed(:escape) { app.page = :drains }
+  if ui.is_pressed(:char('t'), help: "drains") or is_escape_pressed() { app.page = :drains }
 }

@@ -4,6 +4,7 @@ import extra/tui { Style }
 import ./app { App, Move }
 import ./cut_sheet
 import ./drain_list
+import ./keys { is_escape_pressed }
 import ./outline { Outline }
 import ./pipe_table
 import ./plan { Plan }
@@ -64,7 +65,7 @@ fn drains_page(edit app: App) {
   if app.mode is :moving(move) {
     move_preview(app, move)
     if ui.is_pressed(:enter, help: "connect here") { app.finish_move() }
-    if ui.is_pressed(:escape, help: "cancel") { app.cancel_move() }
+    if is_escape_pressed(help: "cancel") { app.cancel_move() }
     return
   }
 
@@ -121,7 +122,7 @@ fn removal_dialog(edit app: App) {
     }
 
     if ui.is_pressed(:char('y'), help: "delete") { app.remove_branch(top) }
-    if ui.is_pressed(:escape, help: "keep") or ui.is_pressed(:char('n')) { app.mode = :browsing }
+    if is_escape_pressed(help: "keep") or ui.is_pressed(:char('n')) { app.mode = :browsing }
     ui.key_help()
   })
 }
@@ -137,7 +138,7 @@ fn form_dialog(edit app: App) {
       }
     }
 
-    if ui.is_pressed(:escape) { app.mode = :browsing }
+    if is_escape_pressed() { app.mode = :browsing }
     is_done = app.mode is :filling(typed) and typed.can_apply(app.plan.job)
     enter = if is_done { "done" } else { "next" }
     ui.label("Enter {enter}   ↑↓ move   Ctrl-U clear   Esc cancel", style: Style { dim: true })

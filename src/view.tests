@@ -26,7 +26,7 @@ fn Bench.new(take job: Job) -> Bench {
 fn Bench.press(edit self, keys: Str) -> Text { @frame_after(keys).text() }
 
 fn Bench.frame_after(edit self, keys: Str) -> Frame {
-  @session.send_keys(keys)
+  @session.send_keys(keys, uses_alt: false)
   edit app = @app
   @session.render((edit provider) => with ui.View = edit provider { show(edit app) })
 }
