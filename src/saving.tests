@@ -7,7 +7,7 @@ import ./field { Junction }
 import ./job { Capacity, Job }
 import ./main
 import ./plan { Plan }
-import ./samples { job_on, outlet, pipe, rolling_shots, shot, surveyed, two_mains }
+import ./samples { job_on, job_with_mid, outlet, pipe, rolling_shots, shot, surveyed, two_mains }
 
 fn open_window() -> HostProcess {
   window = scenarios.start_command("north", has_terminal: true)
@@ -196,6 +196,83 @@ test "a job.json that's replaced while the job is open isn't lost to the next ch
     // The next key doesn't take the message away.
     window.type_text("\x1b[B")
     expect scenarios.consistently(1s, () => screen(window).contains("kept-1-job.json"))
+  })
+}
+
+// Opens Ditch <- Mid <- Top, and waits until its list has been written.
+fn with_mid_open(scene: fn(HostProcess)) {
+  scenarios.run(main.main, autostart: false, () => {
+    scenarios.write_file("north/job.json", job_with_mid().to_saved())
+    window = open_window()
+    expect becomes_true(1s, () => both_files_hold(job_with_mid()) and says_saved(window))
+    scene(window)
+  })
+}
+
+// Returns the job as it then is, once that's saved.
+fn give_top_12_acres(window: HostProcess) -> Job {
+  var job = job_with_mid()
+  job.field.correct(2, pipe("Top", (2000, 0), 102, 1, 12))
+  window.type_text("\x1b[Fe" + "\x1b[B".repeat(4) + "\x1512\r")
+  expect becomes_true(1s, () => both_files_hold(job) and says_saved(window))
+  job
+}
+
+fn delete_job_file() {
+  scenarios.main_host().edit_disk(disk => _ = disk.files.swap_remove("north/job.json"))
+}
+
+test "a job.json that's put back after the last change is kept aside at the end" with scenarios {
+  (key, code) = each(("q", 0), ("\x03", 130))
+  with_mid_open(window => {
+    changed = give_top_12_acres(window)
+    scenarios.write_file("north/job.json", job_with_mid().to_saved())
+    window.type_text(key)
+    expect window.wait_for_exit(1s) == code and both_files_hold(changed)
+    expect scenarios.read_file("north/digging-list.txt")?.contains("8 in  2,000.0 ft") == true
+    expect scenarios.read_file("north/kept-1-job.json") == job_with_mid().to_saved()
+    expect window.terminal_output().contains("kept-1-job.json")
+  })
+}
+
+test "one that's deleted after the last change is written again" with scenarios {
+  with_mid_open(window => {
+    changed = give_top_12_acres(window)
+    delete_job_file()
+    window.type_text("q")
+    expect window.wait_for_exit(1s) == 0 and both_files_hold(changed)
+    expect scenarios.read_file("north/kept-1-digging-list.txt") is not none
+  })
+}
+
+test "if nothing touched it, the end writes nothing, so a full disk doesn't matter" with scenarios {
+  with_mid_open(window => {
+    changed = give_top_12_acres(window)
+    scenarios.set_disk_fault(:full, optional: true)
+    window.type_text("q")
+    expect window.wait_for_exit(1s) == 0 and both_files_hold(changed)
+    expect scenarios.read_file("north/kept-1-job.json") is none
+  })
+}
+
+test "if it can't be written again, the job is printed" with scenarios {
+  fault = each(DiskFault.full, :error)
+  with_mid_open(window => {
+    _ = give_top_12_acres(window)
+    scenarios.write_file("north/job.json", job_with_mid().to_saved())
+    scenarios.set_disk_fault(fault)
+    window.type_text("q")
+    expect window.wait_for_exit(1s) == 1 and window.terminal_output().contains(`"acres": 12`)
+  })
+}
+
+test "a window that has changed nothing leaves another job.json alone" with scenarios {
+  other = job_on(two_mains()).to_saved()
+  with_mid_open(window => {
+    scenarios.write_file("north/job.json", other)
+    window.type_text("q")
+    expect window.wait_for_exit(1s) == 0 and scenarios.read_file("north/job.json") == other
+    expect scenarios.read_file("north/kept-1-job.json") is none
   })
 }
 
