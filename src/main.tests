@@ -22,6 +22,8 @@ fn put_sample_job() {
   Fs.files["north/job.json"] = job_on(two_mains()).to_saved().into_bytes()
 }
 
+fn saved_job() -> List<u8>? { Fs.files.get("north/job.json") }
+
 fn saved_list() -> Text { io.read_text("north/digging-list.txt") }
 
 test "a saved job is shown, q quits, and the terminal is put back" {
@@ -261,10 +263,15 @@ fn visible_files() -> Map<Text, List<u8>> {
 }
 
 // Saves, and checks that this lost none of the files that are `theirs`, and copied no others.
-fn check_save(edit app: App, fault: Fault?, theirs: [List<u8>]) {
+fn check_save(edit app: App, fault: Fault?, theirs: [List<u8>], is_last: Bool = false) {
   before = visible_files()
   Fs.failing_changes = if fault is some(at) { [at] } else { [] }
-  save_changes("north", edit app) catch _ { expect fault is not none }
+  if is_last {
+    save_or_print("north", edit app)
+  } else {
+    save_changes("north", edit app) catch _ { expect fault is not none }
+  }
+
   Fs.failing_changes = []
 
   after = visible_files()
@@ -283,7 +290,7 @@ fn check_day(has_job: Bool, events: [Event]) {
   run_as_written()
   io.make_folders("north")
   if has_job { put_sample_job() }
-  var app = open("north"), theirs = List<List<u8>>()
+  var app = open("north"), theirs = List<List<u8>>(), left_by_others = saved_job()
   for number, event in events {
     match event {
       :change(fault) => {
@@ -315,10 +322,19 @@ fn check_day(has_job: Bool, events: [Event]) {
 
     // A list that has a job.json beside it is made from that, so it's nobody's only copy.
     if event is :put_job | :put_damaged_job { io.remove("north/digging-list.txt") }
+    if event is :put_job | :put_damaged_job | :put_lone_list { left_by_others = saved_job() }
+  }
+
+  // After any change, the day ends with the window's job. With none, job.json is left alone.
+  check_save(edit app, none, theirs, is_last: true)
+  if events.any(event => event is :change(_)) {
+    expect folder.load("north") == app.plan.job and folder.has_list_for("north", app.plan.value)
+  } else {
+    expect saved_job() == left_by_others
   }
 }
 
-test "no save loses what someone else put in the folder, or copies the window's own work" (
+test "no day loses the window's work or what someone else put there, or copies the window's own" (
   has_job: Bool,
   events: Day,
 ) {
@@ -335,4 +351,16 @@ test "so it is wherever a save fails" {
     :put_job,
     :undo(none),
   ])
+}
+
+test "a change counts at the end even if it was undone" {
+  check_day(each(true, false), [
+    :change(none),
+    :undo(none),
+    each(Event.put_job, :put_damaged_job, :put_lone_list),
+  ])
+}
+
+test "a list that's still to be written is no reason to replace job.json or bring it back" {
+  check_day(true, [:retry(0), each(Event.put_job, :put_damaged_job, :put_lone_list)])
 }
