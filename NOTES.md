@@ -18,7 +18,8 @@
 7. The digging list never tells me to dig a pipe that isn't approved, and its totals are the pipe
    that it tells me to lay.
 8. Every change, and every undo, reaches both job.json and the digging list.
-9. A save never destroys a job that this window didn't open or write, or a list that has no job.
+9. A save never destroys a job that this window didn't open or write, or a list that has no job. The
+   one limit, which the owner has accepted, is a job.json that arrives during the save.
 10. Every crossing of two approved pipes is on the list, and no other.
 11. A warning never changes a size, a depth or an approval.
 12. An approved pipe has the minimum cover, and is within the deepest trench, at every shot that it
@@ -30,6 +31,7 @@
 16. A job with no chosen sizes has the same digging list as it had before sizes could be chosen, unless
     a pipe passes a shot at one of its ends.
 17. What I cancel is never done.
+18. When the program ends normally after a change, job.json holds my job.
 
 ## Other rules
 - Each row of the table says that one size of pipe, at some slope or steeper, carries up to so many
@@ -141,6 +143,11 @@
   copies that file to kept-1-digging-list.txt or kept-1-job.json, or the next free number. The screen
   names the latest copy until the program ends, and then they're all printed. To go back to a kept
   job, quit, and rename it to job.json.
+- If this window has changed anything, even if that was undone, job.json is checked when the program
+  ends. If it's missing or isn't this window's job, it's saved as for a change, with the same kept copies,
+  messages and failures. So a deleted job.json gets a kept copy of its list.
+- A window that has changed nothing leaves a replaced or deleted job.json alone. If it had yet to write
+  a missing or edited list, it then doesn't write that either.
 - If a save fails, the screen says so and it's tried again. If it still fails at the end, the job is
   printed, and the exit code is 1.
 - A job can be open in only one window at a time.

@@ -14,7 +14,8 @@ only an illustration. To start a job of your own, name a new folder.
 After every change, the folder gets `job.json` and `digging-list.txt`. The list has the total length
 of each pipe size, each approved trench, and the reason for each pipe that mustn't be dug. If
 job.json was changed outside the window, that version is first copied to a file such as
-`kept-1-job.json`, and the screen says so.
+`kept-1-job.json`, and the screen says so. If you've changed anything, job.json is checked again when you
+quit, and your job is saved in the same way if it has been replaced or deleted.
 
 A pipe isn't approved if it's short of cover under a junction that it passes within 10 ft of. The
 screen and the list also warn of approved pipes that cross or collide, and of rows of your table that
@@ -55,6 +56,10 @@ and ✗ one that isn't. Its depths are at the pipe's upper end and then its lowe
   arrive with it, as they can while the program is busy. Then Esc is lost. Those are `[` or capital `O`
   followed by any character, `]` followed by a digit, `L` or `l`, capital `P` followed by a digit, `!` or
   `>`, and `_G`.
+- Notes that you type into digging-list.txt are lost, even by just opening the job.
+- A digging-list.txt that's a link is replaced by a plain file, so the file that it led to goes stale.
+- A job.json that arrives in the middle of a save is replaced, with no kept copy.
+- Holding an arrow in a move can lag by minutes under a million shots. Fold branches, or use Home and End.
 
 ## What's proved
 These hold for every field, survey, table and set of rules. A pipe *passes* a shot, a junction or an outlet
@@ -106,8 +111,11 @@ Changing and saving a job:
   nothing else that you entered. Reading them from the file is only tested.
 - Neither a form nor an opened job.json lets in two junctions with one name, or two rows for one
   size and slope. A form that's refused changes nothing.
-- Every change, and every undo, marks the job as not saved. Once a job is open, only a save that has
+- Every change, and every undo, marks the job as not saved. From then on, only a save that has
   written both the job and its list clears that mark. That the saved job opens as it was is only tested.
+- When the program ends normally after a change, it has just saved your job, or found it in job.json. A
+  window that has changed nothing only saves once it has found its own job there. Telling whether job.json
+  has your job is only tested.
 
 Where the proofs stop:
 - They take your table, your survey and your junctions' heights as true. Where a shot at a junction
@@ -140,7 +148,8 @@ and numbers out of range. If it fails, the program says why and changes nothing.
   tried again if it fails, and survives a power cut. Also what happens to the list on opening, and
   that a job can't be open twice.
 - That a save first keeps a copy of a job.json that was changed outside the window, or of a list
-  that has no job.json.
+  that has no job.json. Generated days of changes, failed saves and other people's files check that, and
+  what job.json holds at the end.
 - The text of the digging list, which is read back for generated farms and checked against the
   rules, and which reason it gives for a pipe that isn't approved.
 - The amount of a shortfall of cover, and each crossing's place, lower pipe and room. For generated

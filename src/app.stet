@@ -35,6 +35,8 @@ pub type App {
   pub table_cursor: Size = 0,
   pub mode: Mode = :browsing,
   pub readonly saving: Saving,
+  // Whether this window has ever changed the job, even if that was undone.
+  pub readonly has_changed: Bool = false,
   // What this window may have left in job.json. A save that fails may still have written it.
   pub readonly maybe_saved: List<Frozen<Plan>>,
   // The copies that were made of files that a save would have destroyed.
@@ -51,12 +53,17 @@ pub type App {
   claim every method except [note_saved] {
     if @saving is :done { old @saving is :done and @plan == old @plan }
   }
+  claim every method {
+    if old @has_changed or @plan != old @plan { @has_changed }
+  }
 
 // Nothing is known to be saved until `note_saved` says so.
 pub fn App.new(take job: Job) -> App {
   plan = Frozen.of(Plan.new(job))
   App { outline: Frozen.of(Outline.new(plan.value)), plan, saving: :due, maybe_saved: [plan] }
 }
+
+pub fn App.note_save_due(edit self) { @saving = :due }
 
 pub fn App.note_save_started(edit self) { @maybe_saved.push_unique(@plan) }
 
@@ -107,6 +114,7 @@ pub fn App.unfold(edit self) {
 fn App.show_plan(edit self, take plan: Frozen<Plan>, selected: Size?) {
   @mode = :browsing
   @plan = plan
+  @has_changed = true
   if @saving is :done { @saving = :due }
   if selected is some(at) { return @show_junction(at) }
   @outline = Frozen.of(Outline.new(@plan.value, @folded))

@@ -23,6 +23,13 @@ pub fn read_survey(folder: Path) -> List<Shot> {
   survey_file.read(io.read("{folder}/survey.csv"))
 }
 
+// Whether job.json is there, and opens as this job.
+pub fn has_job(folder: Path, job: Job) -> Bool {
+  found = read_if_there(folder, "job.json") else return false
+  saved = Job.from_saved(found) catch _ { return false }
+  saved == job
+}
+
 // A list that can't be read needs saving as much as one that's out of date.
 pub fn has_list_for(folder: Path, plan: Plan) -> Bool {
   saved = io.read("{folder}/digging-list.txt") catch _ { return false }

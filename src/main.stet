@@ -38,14 +38,23 @@ fn open(path: Path) -> App {
 }
 
 fn save_changes(path: Path, edit app: App) {
-  claim app.plan == old app.plan
+  claim app.plan == old app.plan and app.has_changed == old app.has_changed
   claim (app.saving is :done) == succeeds
   claim if succeeds and old app.saving is not :done {
-    any folder.save(_, plan) returned _ { plan == app.plan.value }
+    (any folder.save(_, plan) returned _ { plan == app.plan.value })
+      or (not app.has_changed and folder.has_job returned false)
+  }
+
+  // A window that has changed nothing never saves over another job, or brings back a deleted one.
+  claim before folder.save(_, plan) {
+    old app.has_changed or folder.has_job(job: plan.job) returned true
   }
 
   if app.saving is :done { return }
-  if folder.keep_other_work(path, app.maybe_saved) is some(name) {
+  if not app.has_changed {
+    // Only the list is due, and it's no longer wanted if its job has gone.
+    if not folder.has_job(path, app.plan.job) { return app.note_saved() }
+  } else if folder.keep_other_work(path, app.maybe_saved) is some(name) {
     app.kept_files.push_unique(name)
   }
 
@@ -98,6 +107,8 @@ fn run_on_screen(path: Path, edit app: App) -> ui.Ending {
 }
 
 fn run(path: Path) -> ui.Ending {
+  claim if succeeds { save_or_print returned _ }
+
   _lock = folder.reserve(path) catch e {
     if e.reason is :busy {
       fail Failure { message: "that job is already open in another window" }
@@ -116,12 +127,27 @@ fn run(path: Path) -> ui.Ending {
   ending
 }
 
+// Something else may have replaced or deleted job.json since the last change was saved.
+fn save_at_end(path: Path, edit app: App) {
+  if app.has_changed and app.saving is :done and not folder.has_job(path, app.plan.job) {
+    app.note_save_due()
+  }
+
+  save_changes(path, edit app)
+}
+
 // This is the last chance to keep the contractor's work.
 fn save_or_print(path: Path, edit app: App) {
   claim app.plan == old app.plan
   claim if succeeds { app.saving is :done } else { Console.print called }
 
-  save_changes(path, edit app) catch e {
+  // After a change, the job has just been written to job.json, or found there.
+  claim if succeeds and app.has_changed {
+    (any folder.save(_, plan) returned _ { plan == app.plan.value })
+      or folder.has_job(job: app.plan.job) returned true
+  }
+
+  save_at_end(path, edit app) catch e {
     report_kept_files(app)
     Console.print(app.plan.job.to_saved())
     fail Failure { message: "can't save, so the text of job.json is printed above: {e}" }

@@ -1,5 +1,6 @@
 // These tests run the real main as a process on a simulated machine, and look at its files and its
 // screen while it's still running, since the save at the end would hide one that was missed.
+import unix
 import extra/tui
 import server/scenarios { DiskFault, HostProcess, becomes_true }
 import ./digging_list
@@ -232,6 +233,16 @@ test "a job.json that's put back after the last change is kept aside at the end"
     expect scenarios.read_file("north/digging-list.txt")?.contains("8 in  2,000.0 ft") == true
     expect scenarios.read_file("north/kept-1-job.json") == job_with_mid().to_saved()
     expect window.terminal_output().contains("kept-1-job.json")
+  })
+}
+
+test "so it is when a signal ends the program" with scenarios {
+  with_mid_open(window => {
+    changed = give_top_12_acres(window)
+    scenarios.write_file("north/job.json", job_with_mid().to_saved())
+    window.signal(each(unix.SignalKind.term, :hup))
+    expect window.wait_for_exit(1s) is not none and both_files_hold(changed)
+    expect scenarios.read_file("north/kept-1-job.json") == job_with_mid().to_saved()
   })
 }
 
