@@ -1036,3 +1036,72 @@ test "after b, the shot at the new junction is on the cut sheets of both parts" 
   expect bench.cut_sheet("Dip") == ["250 101.00 97.50 3.50", "500 101.00 98.00 3.00"]
   expect bench.cut_sheet("Top") == ["0 101.00 98.00 3.00", "250 105.00 99.50 5.50"]
 }
+
+// Mid's bottom is 97.50 under the outlet Hill, and the machine digs 7 ft.
+fn job_with_hill(ground: Height = 115, north: Coordinate = 0) -> Job {
+  var job = Job { ..job_with_mid(), rules: Rules { max_depth: 7 } }
+  job.field.add(Junction { ..outlet("Hill", ground, 90), east: 500, north })
+  job
+}
+
+test "a pipe that's too deep under a junction is refused, and keeps its size and depths" {
+  var bench = Bench.new(job_with_hill())
+  screen = bench.press(down)
+  expect shows(screen, "Mid isn't approved: it would be 17.50 ft deep at Hill, which is past")
+  expect shows(screen, `✗ Mid Ditch 2.00 7.00 6" 1,000 0.100 3.00 → 3.00`)
+  expect shows(bench.list(), "Mid: it would be 17.50 ft deep at Hill, which is past")
+  expect shows(bench.list(), "Top: the pipe that it feeds, from Mid, isn't approved.")
+}
+
+test "exactly the deepest trench is allowed there, and a junction counts up to 10 ft away" {
+  (ground, north, words): (Height, Coordinate, Str) = each(
+    (104.50, 0, "2 of 2 pipes approved"),
+    (104.51, 0, "Mid: it would be 7.01 ft deep at Hill,"),
+    (115, 10, "Mid: it would be 17.50 ft deep at Hill,"),
+    (115, 10.1, "2 of 2 pipes approved"),
+  )
+  expect shows(Bench.new(job_with_hill(ground, north)).list(), words)
+}
+
+test "the junction is named only if it's deeper than every shot, before rounding" {
+  (knoll, words) = each(
+    (shot(500, 0, 115), "17.50 ft deep at east 500, north 0,"),
+    (shot(499, 0, 115), "17.51 ft deep at east 499, north 0,"),
+    (shot(501, 0, 115), "17.50 ft deep at Hill,"),
+  )
+  expect shows(Bench.new(surveyed(job_with_hill(), [knoll])).list(), "Mid: it would be {words}")
+}
+
+test "it has to be deeper than both ends too, and a tie goes to the job's first" {
+  var level = job_with_hill(100.5)
+  level.rules.max_depth = 2.99
+  expect shows(Bench.new(level).list(), "Mid: it would be 3.00 ft deep, which")
+
+  var tied = job_with_hill()
+  (east, ground): (Coordinate, Height) = each((250, 114.75), (750, 115.25))
+  tied.field.add(Junction { ..outlet("Butte", ground, 90), east })
+  expect shows(Bench.new(tied).list(), "Mid: it would be 17.50 ft deep at Hill,")
+}
+
+test "being too deep under one junction is the reason before a lack of cover under another" {
+  var job = job_with_hill()
+  job.field.add(Junction { ..outlet("Pit", 97, 90), east: 250 })
+  expect shows(Bench.new(job).list(), "Mid: it would be 17.50 ft deep at Hill,")
+}
+
+test "a reason that names the junction and the pipe that's to blame fits 80 by 24" {
+  letters = each(1..=80)
+  var job = job_with_every_note(letters)
+  if each(false, true) { job = surveyed(job, []) }
+  job.rules.max_depth = 5
+  job.field.add(pipe("4".repeat(letters), (-48_999_000.5, -48_999_600.5), 103, 2, 1))
+  hill = outlet("5".repeat(letters), 30_000, 90)
+  job.field.add(Junction { ..hill, east: -48_999_700.5, north: -48_999_700.5 })
+  var bench = Bench.new(job)
+  frame = bench.frame_after(down + down + each("u", "m\x1b[A"))
+  expect has_all(frame.text(), [
+    "ft deep at {hill.name}, which is past the machine's reach.",
+    "q quit",
+  ])
+  expect ui.highlighted_text(frame).contains("✗")
+}
