@@ -7,7 +7,7 @@ import ./field { Field, Junction, distance }
 import ./flows { sent_to }
 import ./job { Job, Rules }
 import ./measures { Acres, Diameter, Feet, Height }
-import ./routes { Route, crosses, has_length, passes_shot }
+import ./routes { Route, crosses, has_length, passes, passes_shot }
 import ./shots { Profile, Shot, ShotIndex }
 import ./trench {
   is_covered_under, is_in_reach_under, is_lowered_for_cause, is_safe_at, is_safe_at_end, passes_any,
@@ -604,6 +604,22 @@ pub proof fn is_safe_at_both_ends(plan: Plan, at: Size, number: Size, route: Rou
     is_safe_at(laid, route, plan.job.shots.value, number, rules)
     if along <= 0 { is_safe_at_end(laid, route, shot, laid.upper, rules) }
     if along >= route.length_squared() { is_safe_at_end(laid, route, shot, laid.lower, rules) }
+  }
+}
+
+// The same goes for the ground at any junction or outlet that an approved pipe passes.
+pub proof fn is_safe_at_every_junction(plan: Plan, at: Size, other: Size, route: Route) {
+  require approved_route(plan.job.field, plan.problems, at) == route
+  require other < plan.junctions().size and passes(route, plan.junctions()[other].place())
+
+  spec junction = plan.junctions()[other]
+  spec before = route.along(junction.place())
+  spec steps = route.length_squared()
+  claim plan.approved(at) is some(laid) and {
+    bottom = laid.upper.units * (steps - before) + laid.lower.units * before
+    depth = junction.ground.units * steps - bottom
+    depth * 12 - laid.diameter * 100 * steps >= plan.job.rules.min_cover.units * 12 * steps
+      and if plan.job.rules.max_depth is some(most) { depth <= most.units * steps }
   }
 }
 

@@ -255,6 +255,11 @@ fn too_deep(plan: Plan, at: Size, line: Line, passed: [Passed]) -> Text? {
     (depth, place) = (most, " at east {F64(there.east)}, north {F64(there.north)}")
   }
 
+  for junction in plan.junctions() {
+    there = F64(junction.ground) - line.at(line.passing(junction) else continue, 2)
+    if there > depth + noise { (depth, place) = (there, " at {junction.name}") }
+  }
+
   if depth < F64(try plan.job.rules.max_depth) + noise { return none }
   "it would be {rounded_up(depth)} ft deep{place}, which"
 }
@@ -367,6 +372,13 @@ test "so they are in a field of hundreds of pipes, where some are unsurveyed" {
   var job = large_survey(each(1, 2, 3))
   job.rules.max_depth = 9
   expect check_shots(job).all(count => count > 2)
+}
+
+test "with no shots, a pipe is refused just where it's too deep, at an end or under a junction" {
+  var job = large_job(each(1, 2, 3))
+  job.rules.max_depth = 4
+  expect digging_list.text(Plan.new(copy job)).count("ft deep at J") > 2
+  _ = check_shots(job)
 }
 
 // Some are larger than the program would take. Others are too small, and leave a main with no size.
