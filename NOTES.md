@@ -22,14 +22,14 @@
    one limit, which the owner has accepted, is a job.json that arrives during the save.
 10. Every crossing of two approved pipes is on the list, and no other.
 11. A warning never changes a size, a depth or an approval.
-12. An approved pipe has the minimum cover, and is within the deepest trench, at every shot that it
-    passes.
+12. An approved pipe has the minimum cover, and is within the deepest trench, at every shot and
+    junction that it passes.
 13. A survey is loaded whole or not at all, and survey.csv is never written.
 14. A job with no shots and no chosen sizes has the same digging list as it had before there were
-    shots.
+    shots, unless a pipe is past the deepest trench and a junction that it passes is the deepest place.
 15. An approved pipe whose size I chose is that size.
 16. A job with no chosen sizes has the same digging list as it had before sizes could be chosen, unless
-    a pipe passes a shot at one of its ends.
+    a pipe passes a shot at one of its ends, or is too deep under a junction as in rule 14.
 17. What I cancel is never done.
 18. When the program ends normally after a change, job.json holds my job.
 
@@ -63,8 +63,11 @@
   the worst shortfall, rounded up to a hundredth, before the rows are compared. A tie in the end and
   the size then goes to the highest start. Mains, outlets, crossings and passed junctions all go by
   the lowered trench. A passed junction never lowers a pipe.
-- A pipe that's too deep is given its greatest depth, at its ends or at a passed shot, rounded up. The
-  shot's east and north are given if it's deeper than both ends.
+- The deepest trench applies at a pipe's ends, and at every shot, junction and outlet that it passes.
+  Exactly that deep is allowed. A pipe that's too deep keeps its size and depths, and the reason gives its
+  greatest depth, rounded up. It names a passed junction if that's deeper than both ends and every shot,
+  before any rounding, taking the first in job.json in a tie. Otherwise it gives a shot's east and north
+  if that's deeper than both ends.
 - Shots are compared exactly, before any rounding, and a tie goes to the first in the file.
 - Each pipe is chosen once, from the top of the field down. So an outlet that's missed, even by a
   foot or more, might still be reached by a different mix of sizes, which the program doesn't search

@@ -17,9 +17,9 @@ job.json was changed outside the window, that version is first copied to a file 
 `kept-1-job.json`, and the screen says so. If you've changed anything, job.json is checked again when you
 quit, and your job is saved in the same way if it has been replaced or deleted.
 
-A pipe isn't approved if it's short of cover under a junction that it passes within 10 ft of. The
-screen and the list also warn of approved pipes that cross or collide, and of rows of your table that
-disagree. Those two are left for you to mend.
+A pipe isn't approved if it's short of cover, or past the deepest trench, under a junction that it passes
+within 10 ft of. The screen and the list also warn of approved pipes that cross or collide, and of rows of
+your table that disagree. Those two are left for you to mend.
 
 To use a GPS survey, save it in the job's folder as `survey.csv`, with columns called east, north and
 ground, and press `g`. Its shots replace the job's, and are saved with it. A pipe that would lack cover
@@ -71,7 +71,7 @@ Approved pipes:
   ends, or into an outlet that's low enough.
 - It has the minimum cover at both ends, and all along if the ground between them is straight.
 - It has the minimum cover under every shot, junction and outlet that it passes.
-- It's within the deepest trench at both ends, and at every shot that it passes.
+- It's within the deepest trench at both ends, and at every shot, junction and outlet that it passes.
 - A row of your table allows its flow, at its size and slope.
 - If you chose its size, it's that size.
 - A pipe that has a size and a length, and keeps these rules, is always approved.
@@ -122,7 +122,6 @@ Where the proofs stop:
   differs from the height that you entered there, the pipe has to suit both.
 - A shot that's level with a pipe's outlet, or beyond it, is left out, since it may be in the ditch.
 - Ground that a pipe doesn't pass isn't checked, so look over its route, above all where it's unsurveyed.
-- A junction that a pipe passes is checked for cover, but not for the deepest trench.
 - Approved pipes can still hit each other. A collision at a crossing is only a warning. There's none for
   pipes that only touch or run side by side, or for one that runs right through another's junction.
 - The trench is chosen for one pipe, with its feeders as they were laid. Another mix of sizes
@@ -157,18 +156,20 @@ and numbers out of range. If it fails, the program says why and changes nothing.
   pipe.
 - Reading survey.csv: its columns, its rounding, that a bad line or one with extra cells refuses it
   all and is named, and that it's never written.
-- The cut sheets, the unsurveyed gaps, and the shot that's named for a pipe that's too deep. For
-  generated fields, these and each pipe's trench are checked with every pipe against every shot.
+- The cut sheets, the unsurveyed gaps, and the shot or junction that's named for a pipe that's too deep.
+  For generated fields, these and each pipe's trench are checked with every pipe against every shot and
+  junction.
 - That `b` puts its junction at the shot that lowered the pipe, with no acres, or else names the junction
   that the shot is at.
 - That `s` sets the size that was typed, that a choice is saved, and that it outlasts its row of the
   table. Also the `*` marks, and the reasons for a choice that can't be met.
-- That a job with no chosen sizes has the list that it had before sizes could be chosen.
+- That a job with no chosen sizes has the list that it had before sizes could be chosen, but for shots at
+  a pipe's ends and the depth under a passed junction.
 - Which rows are named when two pairs disagree by as much.
 - The screen, a form's hint and the side view.
 
 test/run.py moves a branch in a field of 20,000 pipes, and checks the saved list. test/speed.py checks
 that a move takes under a second in four such fields, whose pipes pass and cross many others, and in two
 fields of 2,000 pipes and 100,000 shots. Every crossing is listed, and so is every shot that each pipe
-passes, so a list of more than about three million lines can take longer. It also times the choice of a
-size on a run of 20,000 pipes.
+passes, so a list of more than about three million lines can take longer. It times four of those fields again
+with a deepest trench, and the choice of a size on a run of 20,000 pipes.

@@ -1,9 +1,11 @@
-// The soil above a pipe where it passes a junction, whose ground is known from the survey.
+// The soil above a pipe, and the depth of its trench, where it passes a junction, whose ground is
+// known from the survey.
 import ./field { Junction }
 import ./measures { Depth, Feet }
 import ./route_index { RouteIndex }
 import ./routes { Route, passes }
-import ./trench { Trench }
+import ./shots { Profile }
+import ./trench { Deepest, Span, Trench, depth_under, is_in_reach_under, rounded_up }
 
 // A junction that a pipe passes, and how much more soil the pipe would need there.
 pub data Shortfall { junction: Size, missing: Feet }
@@ -28,6 +30,29 @@ pub spec fn is_covered_in_passing(
 
   every junction in junctions {
     if passes(route, junction.place()) { spare_cover(laid, route, junction, cover) >= 0 }
+  }
+}
+
+// From the junction's ground down to the nearest point of the trench's bottom. That's in hundredths
+// of a foot, times the square of the route's length.
+pub spec fn depth_at(laid: Trench, route: Route, junction: Junction) -> Int {
+  before = route.along(junction.place())
+  after = route.length_squared() - before
+  junction.ground.units * (before + after) - (laid.upper.units * after + laid.lower.units * before)
+}
+
+pub spec fn is_in_reach_in_passing(
+  laid: Trench,
+  route: Route,
+  junctions: [Junction],
+  most: Depth,
+) -> Bool {
+  opaque
+
+  every junction in junctions {
+    if passes(route, junction.place()) {
+      depth_at(laid, route, junction) <= most.units * route.length_squared()
+    }
   }
 }
 
@@ -99,4 +124,68 @@ pub fn Survey.worst_shortfall(self, laid: Trench, route: Route, cover: Depth) ->
 
   if least_spare == 0 { return none }
   Shortfall { junction: worst, missing: Feet.units(Int(-least_spare.floor_div(i128(whole) * 12))) }
+}
+
+// The passed junction that's deepest, and its `depth_at`, if that's more than `to_beat`. In a tie,
+// it's the one that's listed first.
+fn Survey.deepest_past(self, laid: Trench, route: Route, to_beat: i128) -> (Size, i128)? {
+  claim if result is some((at, depth)) {
+    at < @junctions.size
+      and passes(route, @junctions[at].place())
+      and depth == depth_at(laid, route, @junctions[at])
+      and depth > to_beat
+  }
+
+  claim every other in @junctions {
+    if passes(route, other.place()) { depth_at(laid, route, other) <= (result?.1 else to_beat) }
+  }
+
+  // As above, `passes` is only asked of a junction that would be the deepest so far.
+  (whole, fall) = (route.length_squared(), (laid.upper - laid.lower).units)
+  var deepest: Size = 0, greatest = to_beat
+  near = @index.near(route)
+  for done, at in near {
+    invariant greatest >= to_beat
+    invariant every k in near[..done] {
+      if passes(route, @junctions[k].place()) { depth_at(laid, route, @junctions[k]) <= greatest }
+    }
+
+    invariant if greatest > to_beat {
+      deepest < @junctions.size
+        and passes(route, @junctions[deepest].place())
+        and greatest == depth_at(laid, route, @junctions[deepest])
+    }
+
+    junction = @junctions[at]
+    depth = i128(whole) * (junction.ground - laid.upper).units
+      + i128(fall) * route.along(junction.place())
+    prove depth == depth_at(laid, route, junction)
+    if depth < greatest or (depth == greatest and at > deepest) { continue }
+    if route.passes(junction.place()) { (greatest, deepest) = (depth, at) }
+  }
+
+  if greatest > to_beat { (deepest, greatest) } else { none }
+}
+
+// The greatest depth anywhere that the ground is known. A junction is only named if it's deeper
+// than both ends and every shot, before any rounding.
+pub fn Survey.deepest(self, laid: Trench, span: Span, ground: Profile) -> Deepest {
+  claim every most: Depth {
+    (result.depth <= most)
+      == (span.upper_ground.units - laid.upper.units <= most.units
+        and span.lower_ground.units - laid.lower.units <= most.units
+        and is_in_reach_under(laid, ground.route, ground.shots, most)
+        and is_in_reach_in_passing(laid, ground.route, @junctions, most))
+  }
+
+  route = ground.route
+  elsewhere = laid.deepest(span, ground)
+  to_beat = if elsewhere.site is :shot(number) {
+    laid.depth_under(route, ground.shots[number])
+  } else {
+    i128(route.length_squared()) * elsewhere.depth.units
+  }
+
+  (at, depth) = @deepest_past(laid, route, to_beat) else return elsewhere
+  Deepest { depth: rounded_up(depth, route), site: :junction(at) }
 }

@@ -12,7 +12,7 @@ pub spec fn depth_under(laid: Trench, route: Route, shot: Shot) -> Int {
   shot.ground.units * (before + after) - (laid.upper.units * after + laid.lower.units * before)
 }
 
-fn Trench.depth_under(self, route: Route, shot: Shot) -> i128 {
+pub fn Trench.depth_under(self, route: Route, shot: Shot) -> i128 {
   claim result == depth_under(self, route, shot)
 
   i128(route.length_squared()) * (shot.ground - @upper).units
@@ -120,10 +120,12 @@ fn Trench.lowered_under(self, ground: Profile, cover: Depth) -> Trench {
   lowered
 }
 
-// The greatest depth of a trench, rounded up, and the shot there if that's deeper than both ends.
-pub data Deepest { depth: Feet, shot: Size? = none }
+pub type Site = end | shot(Size) | junction(Size)
 
-// In a tie, it's the file's first shot.
+// The greatest depth of a trench, rounded up, and where that is.
+pub data Deepest { depth: Feet, site: Site = :end }
+
+// At its ends and its shots. A tie goes to an end, and then to the file's first shot.
 pub fn Trench.deepest(self, span: Span, ground: Profile) -> Deepest {
   claim every most: Depth {
     (result.depth <= most)
@@ -132,12 +134,19 @@ pub fn Trench.deepest(self, span: Span, ground: Profile) -> Deepest {
         and is_in_reach_under(self, ground.route, ground.shots, most))
   }
 
+  claim if result.site is :shot(at) {
+    ground.shots.get(at) is some(named) and every most: Feet {
+      (result.depth <= most)
+        == (depth_under(self, ground.route, named) <= most.units * ground.route.length_squared())
+    }
+  }
+
   (upper, lower) = @depths(span)
   at_ends = Deepest { depth: max(upper, lower) }
   shot = ground.passed.min_by(at => (-@depth_under(ground.route, ground.shots[at]), at))
     else return at_ends
   depth = @dig_at(ground.route, ground.shots[shot])
-  if depth > at_ends.depth { Deepest { depth, shot } } else { at_ends }
+  if depth > at_ends.depth { Deepest { depth, site: :shot(shot) } } else { at_ends }
 }
 
 // How far to dig at a shot, rounded up.
@@ -147,7 +156,17 @@ pub fn Trench.dig_at(self, route: Route, shot: Shot) -> Feet {
     (result <= most) == (depth_under(self, route, shot) <= most.units * route.length_squared())
   }
 
-  Feet.units(Int(-(-@depth_under(route, shot)).floor_div(i128(route.length_squared()))))
+  rounded_up(@depth_under(route, shot), route)
+}
+
+// Turns a depth that's in hundredths of a foot, times the square of the route's length, into feet.
+pub fn rounded_up(depth: i128, route: Route) -> Feet {
+  require route.length_squared() > 0
+  claim every most: Feet {
+    (result <= most) == (depth <= most.units * route.length_squared())
+  }
+
+  Feet.units(Int(-(-depth).floor_div(i128(route.length_squared()))))
 }
 
 // What the two rules about every shot say of one of them.

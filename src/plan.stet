@@ -1,6 +1,6 @@
 // A job with its flows and trenches worked out, and each pipe approved or not. A Plan can only be
 // made from a whole job, so nothing in it can be out of date.
-import ./cover { Shortfall, Survey, is_covered_in_passing }
+import ./cover { Shortfall, Survey, is_covered_in_passing, is_in_reach_in_passing }
 import ./crossings { Crossing, times_found }
 import ./disagreements { Disagreement }
 import ./field { Field, Junction, distance }
@@ -179,7 +179,8 @@ pub spec fn can_be_approved(job: Job, trenches: [Trench?], problems: [Problem?],
     or (job.rules.max_depth is some(most)
       and junction.ground.units - laid.upper.units <= most.units
       and below.ground.units - laid.lower.units <= most.units
-      and is_in_reach_under(laid, route, job.shots.value, most))
+      and is_in_reach_under(laid, route, job.shots.value, most)
+      and is_in_reach_in_passing(laid, route, job.field.junctions, most))
   has_way_out = match below.drain {
     :outlet(outlet) => laid.lower >= outlet.lowest
     :pipe(_) => problems.get(pipe.downstream) is some(none)
@@ -309,10 +310,11 @@ fn lay_pipes(job: Job, shots: ShotIndex, flows: [Acres]) -> List<Trench?> {
   trenches
 }
 
-// What's wrong with one pipe at its two ends or under its shots, whatever lies beyond it.
+// What's wrong with one pipe's size, its outlet or its depth, whatever lies beyond it.
 fn own_problem(
   span: Span,
   ground: Profile,
+  survey: Survey,
   laid: Trench?,
   below: Junction,
   rules: Rules,
@@ -324,7 +326,7 @@ fn own_problem(
   }
 
   most = try rules.max_depth
-  greatest = dug.deepest(span, ground)
+  greatest = survey.deepest(dug, span, ground)
   if greatest.depth > most { :too_deep(greatest) } else { none }
 }
 
@@ -351,6 +353,7 @@ fn find_problems(job: Job, shots: ShotIndex, trenches: [Trench?]) -> List<Proble
     problems[at] = own_problem(
       span_between(junction, below),
       shots.profile(route),
+      survey,
       trenches[at],
       below,
       job.rules,

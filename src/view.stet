@@ -174,13 +174,16 @@ fn selected_run(plan: Plan, outline: Outline, at: Size) {
   run = outline.run_through(plan, at)
 
   // The warnings' lines come out of the side view, so that the outline keeps its rows. With the
-  // lines on shots or a chosen size too, long names can take most of the screen, so the two share
-  // whatever is left.
+  // lines on shots or a chosen size too, or a depth under a junction, long names can take most of
+  // the screen, so the two share whatever is left.
   has_warning = not plan.crossings.is_empty() or plan.disagreement is not none
-  height: ui.Length = if plan.job.shots.is_empty() and not plan.job.field.has_chosen_sizes() {
-    :percent(if has_warning { 34 } else { 42 })
-  } else {
+  has_long_notes = not plan.job.shots.is_empty()
+    or plan.job.field.has_chosen_sizes()
+    or plan.problems.any(found => found is some(:too_deep(worst)) and worst.site is :junction(_))
+  height: ui.Length = if has_long_notes {
     :fill
+  } else {
+    :percent(if has_warning { 34 } else { 42 })
   }
 
   ui.panel(side_view.title(plan, run), height: height, () => {

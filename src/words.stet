@@ -29,7 +29,12 @@ pub fn problem(plan: Plan, at: Size) -> Text? {
     :no_length => "it's in the same place as {below.name}"
     :no_size => why_no_size(plan, at)
     :too_deep(greatest) => {
-      there = if greatest.shot is some(shot) { " at {shot_place(plan, shot)}" } else { "" }
+      there = match greatest.site {
+        :end => ""
+        :shot(shot) => " at {shot_place(plan, shot)}"
+        :junction(passed) => " at {plan.junctions()[passed].name}"
+      }
+
       "it would be {greatest.depth} ft deep{there}, which is past the machine's reach"
     }
     :below_outlet(shortfall) => "it would arrive {shortfall} ft too low for the outlet {below.name}"

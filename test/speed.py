@@ -3,7 +3,8 @@
 ones in which a pipe is near many junctions or many other pipes. It does the same in fields of 2,000
 pipes under a survey of 100,000 shots. A move has a second, from the key that chooses its junction
 until it's saved. That's counted in processor time, so that a busy machine doesn't fail it.
-Choosing a size has a second too."""
+Some fields are timed again with a deepest trench, which is checked at every junction and shot that's
+passed. Choosing a size has a second too."""
 import fcntl
 import json
 import math
@@ -90,10 +91,10 @@ def processor_seconds(program):
     return (int(fields[11]) + int(fields[12])) / os.sysconf("SC_CLK_TCK")
 
 
-def open_job(folder, rows, junctions):
+def open_job(folder, rows, junctions, rules={}):
     os.mkdir(folder)
     with open(f"{folder}/job.json", "w") as file:
-        json.dump({"capacities": rows, "field": {"junctions": junctions}}, file)
+        json.dump({"rules": rules, "capacities": rows, "field": {"junctions": junctions}}, file)
 
     keyboard, terminal = pty.openpty()
     fcntl.ioctl(terminal, termios.TIOCSWINSZ, struct.pack("4H", 24, 80, 0, 0))
@@ -103,8 +104,8 @@ def open_job(folder, rows, junctions):
     return program, keyboard
 
 
-def time_move(shape, is_surveyed=False):
-    folder = shape.__name__
+def time_move(shape, is_surveyed=False, has_deepest_trench=False):
+    folder = shape.__name__ + ("_with_deepest_trench" if has_deepest_trench else "")
     junctions = [junction("Ditch", 0, 0, None), junction("Creek", -500, 0, None)]
     for at, (east, north, below) in enumerate(shape()):
         junctions.append(junction(f"J{at}", east, north, below and below + 1))
@@ -112,7 +113,7 @@ def time_move(shape, is_surveyed=False):
     if is_surveyed:
         sizes, slopes = (12, 15, 18, 21, 24), (0.1, 0.2, 0.5)
         rows = [{"diameter": size, "slope": slope, "acres": 500} for size in sizes for slope in slopes]
-    program, keyboard = open_job(folder, rows, junctions)
+    program, keyboard = open_job(folder, rows, junctions, {"max_depth": 1000} if has_deepest_trench else {})
     if is_surveyed:
         with open(f"{folder}/survey.csv", "w") as file:
             file.write(survey())
@@ -173,4 +174,7 @@ else:
         time_move(each)
     for each in (surveyed_rows, surveyed_star):
         time_move(each, is_surveyed=True)
+    for each in (star, herringbone, lattice):
+        time_move(each, has_deepest_trench=True)
+    time_move(surveyed_star, is_surveyed=True, has_deepest_trench=True)
     time_choice()
