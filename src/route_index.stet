@@ -2,6 +2,7 @@
 // large field needn't try every pipe against every other.
 import ./routes {
   Point, Route, crosses, crossing_is_abreast, is_abreast, is_near, passes, passes_shot,
+  passed_is_close, reach,
 }
 
 const group_size = 100
@@ -144,6 +145,21 @@ fn Bounds.is_near(self, end: Point) -> Bool {
   })
 }
 
+// This rules out most groups, and is much quicker than `may_pass`.
+fn Bounds.is_close_to(self, route: Route) -> Bool {
+  claim every point: Point {
+    if holds(self, point) and passes_shot(route, point) { result }
+  } by {
+    if passes_shot(route, point) { passed_is_close(route, point) }
+  }
+
+  (upper, lower) = (route.upper, route.lower)
+  @low.east <= max(upper.east, lower.east) + reach
+    and @high.east >= min(upper.east, lower.east) - reach
+    and @low.north <= max(upper.north, lower.north) + reach
+    and @high.north >= min(upper.north, lower.north) - reach
+}
+
 // All the routes whose upper ends this one passes, as junctions or as shots, and some of their
 // neighbours.
 pub fn RouteIndex.near(self, route: Route) -> List<Size> {
@@ -159,6 +175,7 @@ pub fn RouteIndex.near(self, route: Route) -> List<Size> {
     }
 
     bounds = group.uppers
+    if not bounds.is_close_to(route) { continue }
     if may_pass(route, bounds) or bounds.is_near(route.upper) or bounds.is_near(route.lower) {
       found.extend(group.members)
     }

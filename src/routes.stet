@@ -2,7 +2,7 @@
 // a pipe is never taken for one that's a little farther.
 
 // How near a pipe has to come to pass a junction or a shot, in tenths of a foot.
-const reach = 100
+pub const reach = 100
 
 pub type Tenths = Int where -500_000_000 <= it <= 500_000_000
 pub data Point { east: Tenths, north: Tenths }
@@ -163,6 +163,45 @@ pub proof fn along_is_nearest(route: Route, point: Point, part: Int) {
   claim whole == east * east + north * north
   claim point.east * whole - east_at(route, part, whole) == ahead * east - left * north
   claim point.north * whole - north_at(route, part, whole) == ahead * north + left * east
+}
+
+// No shot is passed that's over 10 ft outside the rectangle around the route's ends.
+pub proof fn passed_is_close(route: Route, point: Point) {
+  require passes_shot(route, point)
+
+  spec (upper, lower) = (route.upper, route.lower)
+  claim is_close(point.east, upper.east, lower.east)
+  claim is_close(point.north, upper.north, lower.north)
+
+  if passes(route, point) {
+    (along, beside) = (route.along(point), route.beside(point))
+    along_is_nearest(route, point, along)
+    close_on_axis(point.east, upper.east, lower.east, upper.north - lower.north, along, beside)
+    close_on_axis(point.north, upper.north, lower.north, lower.east - upper.east, along, beside)
+  }
+}
+
+pub spec fn is_close(at: Int, from: Int, to: Int) -> Bool {
+  min(from, to) - 100 <= at <= max(from, to) + 100
+}
+
+proof fn close_on_axis(at: Int, from: Int, to: Int, across: Int, along: Int, beside: Int) {
+  spec whole = (to - from) * (to - from) + across * across
+
+  require 0 < along < whole, beside * beside <= 100 * 100 * whole
+  require at * whole - (from * (whole - along) + to * along) == beside * across
+
+  claim is_close(at, from, to)
+
+  product_is_bounded(beside, across, whole)
+}
+
+proof fn product_is_bounded(beside: Int, across: Int, whole: Int) {
+  require beside * beside <= 100 * 100 * whole, across * across <= whole
+  claim -100 * whole <= beside * across <= 100 * whole
+
+  prove (beside - 100 * across) * (beside - 100 * across) >= 0
+  prove (beside + 100 * across) * (beside + 100 * across) >= 0
 }
 
 pub proof fn has_length(route: Route) {
