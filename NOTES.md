@@ -1,10 +1,7 @@
 # Notes
 
 ## Open questions
-- **What should happen when a chosen size is smaller than a pipe that feeds it?** The ticket lays a
-  pipe in the size that was chosen, but rule 4 forbids that one. Here the choice is kept, the pipe has
-  no size and isn't approved, and the reason says why. Its feeders aren't shrunk to fit, so choose
-  their sizes too.
+None.
 
 ## Rules that must always hold
 1. Every approved pipe falls toward its outlet at no less than the minimum slope, and water never
@@ -56,6 +53,8 @@
 - If no row of a pipe's chosen size carries its flow, it has no size, and the reason names the choice
   and the flow. The pipes below a choice that can't be met name the pipe that has it, unless their own
   flow isn't carried either.
+- A chosen size that's smaller than a feeder is kept. The pipe has no size and isn't approved, and the
+  reason says why. Its feeders aren't shrunk to fit.
 - The outline and the list's trenches put `*` after a chosen size, and the list explains it if a trench
   has one. A pipe with no size has no `*`. The totals have one line for each size, chosen or not. The
   outline's page and a move's preview give the selected pipe's chosen size, even if it can't be met.

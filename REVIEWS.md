@@ -1,4 +1,6 @@
 # Reviews
+The stray comma, the lost Esc and questions 1, 2 and 7 below have been mended. The owner has decided that
+the other findings stay as built, and README.md gives the limits.
 
 ## 2027-01-09, of 92a0b08
 One bug was found. Each case here was seen in the built program, at 80 by 24, and starts from this job:
