@@ -145,7 +145,6 @@ fn Survey.deepest_past(self, laid: Trench, route: Route, to_beat: i128) -> (Size
   var deepest: Size = 0, greatest = to_beat
   near = @index.near(route)
   for done, at in near {
-    invariant greatest >= to_beat
     invariant every k in near[..done] {
       if passes(route, @junctions[k].place()) { depth_at(laid, route, @junctions[k]) <= greatest }
     }
@@ -159,7 +158,6 @@ fn Survey.deepest_past(self, laid: Trench, route: Route, to_beat: i128) -> (Size
     junction = @junctions[at]
     depth = i128(whole) * (junction.ground - laid.upper).units
       + i128(fall) * route.along(junction.place())
-    prove depth == depth_at(laid, route, junction)
     if depth < greatest or (depth == greatest and at > deepest) { continue }
     if route.passes(junction.place()) { (greatest, deepest) = (depth, at) }
   }

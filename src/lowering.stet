@@ -198,7 +198,6 @@ pub proof fn is_safe_at_end(laid: Trench, route: Route, shot: Shot, bottom: Feet
 
   prove depth_under(laid, route, shot) == depth * whole
   divide_out(laid.diameter * 100 + rules.min_cover.units * 12, depth * 12, whole)
-  if rules.max_depth is some(most) { divide_out(depth, most.units, whole) }
 }
 
 proof fn divide_out(less: Int, more: Int, whole: Int) {

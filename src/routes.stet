@@ -175,6 +175,8 @@ pub proof fn passed_is_close(route: Route, point: Point) {
 
   if passes(route, point) {
     (along, beside) = (route.along(point), route.beside(point))
+
+    // The point is `beside` from a place on the route, which is inside that rectangle.
     along_is_nearest(route, point, along)
     close_on_axis(point.east, upper.east, lower.east, upper.north - lower.north, along, beside)
     close_on_axis(point.north, upper.north, lower.north, lower.east - upper.east, along, beside)
