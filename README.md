@@ -54,8 +54,8 @@ and ✗ one that isn't. Its depths are at the pipe's upper end and then its lowe
 - Ditto marks (`"`) in a survey's notes can hide lines, so check the count of shots after a load.
 - Esc cancels however soon the next key follows, unless the keys after it spell a terminal's own code and
   arrive with it, as they can while the program is busy. Then Esc is lost. Those are `[` or capital `O`
-  followed by any character, `]` followed by a digit, `L` or `l`, capital `P` followed by a digit, `!` or
-  `>`, and `_G`.
+  followed by a letter, a digit, a space or a sign; `]` followed by a digit, `L` or `l`; capital `P` followed
+  by a digit, `!` or `>`; and `_G`.
 - Notes that you type into digging-list.txt are lost, even by just opening the job.
 - A digging-list.txt that's a link is replaced by a plain file, so the file that it led to goes stale.
 - A job.json that arrives in the middle of a save is replaced, with no kept copy.
