@@ -1,5 +1,5 @@
 import ./measures { Area, Diameter, Slope }
-import ./samples { capacities }
+import ./fixtures { capacities }
 
 fn row(diameter: Diameter, slope: Slope, acres: Area) -> Capacity {
   Capacity { diameter, slope, acres }

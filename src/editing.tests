@@ -3,7 +3,7 @@
 import extra/term_ui as ui
 import ./app { App }
 import ./job { Job }
-import ./samples { job_on, two_mains }
+import ./fixtures { job_on, two_mains }
 import ./view
 
 const down = "\x1b[B"

@@ -1,4 +1,4 @@
-import ./samples { outlet, pipe, two_mains }
+import ./fixtures { outlet, pipe, two_mains }
 
 test "a name is used once, whatever its case" {
   var field = two_mains()

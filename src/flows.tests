@@ -1,4 +1,4 @@
-import ./samples { two_mains }
+import ./fixtures { two_mains }
 
 test "each pipe carries its own acres and its feeders'" {
   expect of(two_mains()) == [25, 25, 12, 4, 3, 2, 2]

@@ -1,5 +1,5 @@
 import system { FakeDisk }
-import ./samples { job_on, two_mains }
+import ./fixtures { job_on, two_mains }
 
 with Fs, Disk, FileInfo, FileControl = FakeDisk.new()
 

@@ -1,6 +1,6 @@
-import ./samples { field_of, job_on, outlet, pipe, two_mains }
+import ./fixtures { field_of, job_on, outlet, pipe, two_mains }
 
-// The sample job, after a form is sent with these entries.
+// The job on two mains, after a form is sent with these entries.
 fn after(subject: Subject, typed: [Str]) -> Job {
   var job = job_on(two_mains())
   var form = Form.new(subject, job)

@@ -1,4 +1,4 @@
-import ./samples { job_on, job_with_mid, job_with_top, surveyed, two_mains, with_size }
+import ./fixtures { job_on, job_with_mid, job_with_top, surveyed, two_mains, with_size }
 
 test "a job reads back as it was saved" {
   job = each(Job {}, Job { field: two_mains() }, job_on(two_mains()))

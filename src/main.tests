@@ -5,7 +5,7 @@ import unix { FakeTerminal }
 import ./job { Capacity }
 import ./measures { Acres }
 import ./plan { Plan }
-import ./samples { job_on, job_with_mid, job_with_top, rolling_shots, shot, surveyed, two_mains }
+import ./fixtures { job_on, job_with_mid, job_with_top, rolling_shots, shot, surveyed, two_mains }
 
 with Env = FakeEnv { vars: Map(), arguments: ["north"] },
   Fs, Disk, FileInfo, FileControl = FakeDisk.new(),
@@ -15,10 +15,10 @@ with Env = FakeEnv { vars: Map(), arguments: ["north"] },
   Stdout, Console = FakeStdout.new(),
   Terminal = FakeTerminal.new()
 
-// These keys move A2 from the sample's first main to its second.
+// These keys move A2 from the first of the two mains to the second.
 const move_keys = "\x1b[B\x1b[B\x1b[Bm\x1b[F\r"
 
-fn put_sample_job() {
+fn put_two_mains() {
   Fs.files["north/job.json"] = job_on(two_mains()).to_saved().into_bytes()
 }
 
@@ -29,7 +29,7 @@ fn saved_list() -> Text { io.read_text("north/digging-list.txt") }
 test "a saved job is shown, q quits, and the terminal is put back" {
   // If the q were lost, the program would rightly keep running.
   run_as_written()
-  put_sample_job()
+  put_two_mains()
   Stdin.after(2s, "q")
   expect main() == 0 and Terminal.mode is :normal
   expect Stdout.out.contains("Ditch")
@@ -62,7 +62,7 @@ test "a file that isn't a job is left alone" {
 
 test "a job.json that can't be read isn't taken for a new job" {
   run_as_written()
-  put_sample_job()
+  put_two_mains()
   Fs.denied = ["north/job.json"]
   Stdin.after(1s, "oDitch\r0\r0\r100\r94\rq")
   expect main() == 1 and Log.lines.any(line => line.contains("can't read job.json"))
@@ -94,7 +94,7 @@ test "a new job is saved with its digging list, and opens again" {
 
 test "a change is saved without waiting for the end" {
   run_as_written()
-  put_sample_job()
+  put_two_mains()
   Stdin.after(1s, move_keys)
   Stdin.after(2s, "q")
   var app = open("north")
@@ -104,7 +104,7 @@ test "a change is saved without waiting for the end" {
 
 test "a change just before a hangup is saved" {
   run_as_written()
-  put_sample_job()
+  put_two_mains()
   Stdin.after(1s, move_keys)
   Signals.after(1010ms, :hup)
   _ = main()
@@ -113,7 +113,7 @@ test "a change just before a hangup is saved" {
 
 test "a list that doesn't match the job is written again" {
   run_as_written()
-  put_sample_job()
+  put_two_mains()
   Fs.files["north/digging-list.txt"] = copy "last year's".bytes
   Stdin.after(1s, "q")
   expect main() == 0 and saved_list().contains("8 in  1,000.0 ft")
@@ -147,7 +147,7 @@ test "a list whose job.json has gone isn't lost to the first entry, even at the 
 
 test "a missing list is written even if there's no terminal" {
   run_as_written()
-  put_sample_job()
+  put_two_mains()
   Terminal.attached = false
   expect main() == 1 and saved_list().contains("8 in  1,000.0 ft")
 }
@@ -289,7 +289,7 @@ fn check_save(edit app: App, fault: Fault?, theirs: [List<u8>], is_last: Bool = 
 fn check_day(has_job: Bool, events: [Event]) {
   run_as_written()
   io.make_folders("north")
-  if has_job { put_sample_job() }
+  if has_job { put_two_mains() }
   var app = open("north"), theirs = List<List<u8>>(), left_by_others = saved_job()
   for number, event in events {
     match event {

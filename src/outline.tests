@@ -1,4 +1,4 @@
-import ./samples { job_on, pipe, two_mains }
+import ./fixtures { job_on, pipe, two_mains }
 
 fn drawn(plan: Plan, folded: Set<Text>) -> List<Text> {
   Outline.new(plan, folded).rows.map(row => "{row.guide()}{plan.junctions()[row.junction].name}")

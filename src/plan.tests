@@ -1,6 +1,6 @@
 import ./measures { Distance, Height }
 import ./outline { Outline }
-import ./samples {
+import ./fixtures {
   field_of, job_on, job_with_crossing, job_with_dip, job_with_mid, job_with_top, outlet, pipe,
   rolling_shots, shot, surveyed, two_mains, with_size,
 }
@@ -192,7 +192,7 @@ fn survey(plan: Plan, at: Size) {
   junction = plan.junctions()[at]
   below = junction.downstream() else return
   laid = plan.trenches[at] else {
-    expect plan.flows[at] > 52  // That's the most that the sample's table allows.
+    expect plan.flows[at] > 52  // That's the most that the table allows.
     return
   }
 

@@ -8,7 +8,10 @@ import ./field { Junction }
 import ./job { Capacity, Job }
 import ./main
 import ./plan { Plan }
-import ./samples { job_on, job_with_mid, outlet, pipe, rolling_shots, shot, surveyed, two_mains }
+import ./fixtures {
+  job_on, job_with_mid, outlet, pipe, rolling_shots, sample_file, sample_job, shot, surveyed,
+  two_mains,
+}
 
 fn open_window() -> HostProcess {
   window = scenarios.start_command("north", has_terminal: true)
@@ -38,8 +41,8 @@ fn both_files_hold(job: Job) -> Bool {
 
 const rolling_survey = "east,north,ground\n250,0,101\n500,0,101\n750,0,105\n"
 
-// Opens the sample job, and waits until its list has been written.
-fn with_sample_open(scene: fn(HostProcess)) {
+// Opens the job on two mains, and waits until its list has been written.
+fn with_two_mains_open(scene: fn(HostProcess)) {
   scenarios.run(main.main, autostart: false, () => {
     scenarios.write_file("north/job.json", job_on(two_mains()).to_saved())
     scenarios.write_file("north/survey.csv", rolling_survey)
@@ -63,7 +66,7 @@ table Change    | keys: Str {
   load_survey   | "g"
 }
 
-// The sample job after the change, worked out without the screen or the forms.
+// The job on two mains after the change, worked out without the screen or the forms.
 fn job_after(change: Change) -> Job {
   var job = job_on(two_mains())
   match change {
@@ -86,7 +89,7 @@ fn job_after(change: Change) -> Job {
 test "every kind of change reaches both files, and so does its undo" with scenarios {
   change = each(Change.all)
   changed = job_after(change)
-  with_sample_open(window => {
+  with_two_mains_open(window => {
     window.type_text(change.keys)
     expect becomes_true(1s, () => both_files_hold(changed) and says_saved(window))
     window.type_text("u")
@@ -98,7 +101,7 @@ test "a change is saved whatever is done next" with scenarios {
   // A form, the question before a deletion, the preview of a move, and the table's page.
   next = each("r", "d", "\x1b[Bm\x1b[F", "t")
   changed = job_after(:edit_rules)
-  with_sample_open(window => {
+  with_two_mains_open(window => {
     window.type_text(Change.edit_rules.keys + next)
     expect becomes_true(1s, () => both_files_hold(changed))
     expect scenarios.consistently(2s, () => both_files_hold(changed))
@@ -107,7 +110,7 @@ test "a change is saved whatever is done next" with scenarios {
 
 test "keys that never pause don't hold up a save" with scenarios {
   changed = job_after(:move_branch)
-  with_sample_open(window => {
+  with_two_mains_open(window => {
     window.type_text(Change.move_branch.keys)
     for _ in 0..10 {
       window.type_text("\x1b[A")
@@ -121,7 +124,7 @@ test "keys that never pause don't hold up a save" with scenarios {
 test "a save that fails is tried again until it works, with no key pressed" with scenarios {
   fault = each(DiskFault.full, :error)
   changed = job_after(:move_branch)
-  with_sample_open(window => {
+  with_two_mains_open(window => {
     scenarios.set_disk_fault(fault)
     window.type_text(Change.move_branch.keys)
     expect becomes_true(1s, () => says_not_saved(window))
@@ -135,7 +138,7 @@ test "a save that fails is tried again until it works, with no key pressed" with
 test "work that's done while saves fail is what's saved once they don't" with scenarios {
   is_undone = each(false, true)
   latest = if is_undone { job_on(two_mains()) } else { job_after(:add_row) }
-  with_sample_open(window => {
+  with_two_mains_open(window => {
     scenarios.set_disk_fault(:full)
     window.type_text(Change.move_branch.keys)
     expect becomes_true(1s, () => says_not_saved(window))
@@ -150,7 +153,7 @@ test "work that's done while saves fail is what's saved once they don't" with sc
 test "an undo at the last moment is saved, by q or by Ctrl-C" with scenarios {
   (key, code) = each(("q", 0), ("\x03", 130))
   moved = job_after(:move_branch)
-  with_sample_open(window => {
+  with_two_mains_open(window => {
     window.type_text(Change.move_branch.keys)
     expect becomes_true(1s, () => both_files_hold(moved))
     window.type_text("u" + key)
@@ -160,7 +163,7 @@ test "an undo at the last moment is saved, by q or by Ctrl-C" with scenarios {
 
 test "once the screen says saved, a power cut loses nothing" with scenarios {
   changed = job_after(:move_branch)
-  with_sample_open(window => {
+  with_two_mains_open(window => {
     window.type_text(Change.move_branch.keys)
     expect becomes_true(1s, () => screen(window).contains("A2 is approved") and says_saved(window))
     scenarios.power_loss()
@@ -171,7 +174,7 @@ test "once the screen says saved, a power cut loses nothing" with scenarios {
 test "a second window is refused while the first works, and opens once that's killed"
     with scenarios {
   changed = job_after(:add_pipe)
-  with_sample_open(first => {
+  with_two_mains_open(first => {
     second = scenarios.start_command("north", has_terminal: true)
     first.type_text(Change.add_pipe.keys)
     second.type_text(Change.delete_branch.keys)
@@ -188,7 +191,7 @@ test "a job.json that's replaced while the job is open isn't lost to the next ch
     with scenarios {
   restored = job_after(:add_pipe).to_saved()
   changed = job_after(:edit_rules)
-  with_sample_open(window => {
+  with_two_mains_open(window => {
     scenarios.write_file("north/job.json", restored)
     window.type_text(Change.edit_rules.keys)
     expect becomes_true(1s, () => both_files_hold(changed) and says_saved(window))
@@ -298,7 +301,7 @@ fn load(window: HostProcess, survey: Str, expected: Str) {
 test "a survey's shots replace the job's and are counted, and headings alone clear them"
     with scenarios {
   bare = job_on(two_mains())
-  with_sample_open(window => {
+  with_two_mains_open(window => {
     load(window, rolling_survey, "Loaded 3 shots from survey.csv.")
     load(window, "ground,east,north\n105,750,0\n", "Loaded 1 shot from survey.csv.")
     expect becomes_true(1s, () => both_files_hold(surveyed(bare, rolling_shots()[2..])))
@@ -314,7 +317,7 @@ test "a survey that's refused, or is the same again, leaves nothing to undo" wit
     ("east,north,ground,East\n", "line 1 of survey.csv: more than one column is called east."),
     (rolling_survey, "survey.csv and the job have the same 3 shots."),
   )
-  with_sample_open(window => {
+  with_two_mains_open(window => {
     load(window, rolling_survey, "Loaded 3 shots")
     load(window, survey, message)
     expect becomes_true(1s, () => both_files_hold(job_after(:load_survey)) and says_saved(window))
@@ -324,18 +327,16 @@ test "a survey that's refused, or is the same again, leaves nothing to undo" wit
 }
 
 test "keys that are typed ahead of a load act after it" with scenarios {
-  with_sample_open(window => {
+  with_two_mains_open(window => {
     window.type_text(Change.edit_rules.keys + "guq")
     expect window.wait_for_exit(1s) == 0 and both_files_hold(job_after(:edit_rules))
   })
 }
 
-const readme_job: [u8] = embed "../sample/job.json"
-
-// Opens the README's sample, and goes down to Yard.
+// Opens the sample, and goes down to Yard.
 fn at_yard(scene: fn(HostProcess)) {
   scenarios.run(main.main, autostart: false, () => {
-    scenarios.write_file("north/job.json", readme_job)
+    scenarios.write_file("north/job.json", sample_file)
     window = open_window()
     window.type_text("\x1b[B\x1b[B")
     expect becomes_true(1s, () => screen(window).contains("Yard isn't") and says_saved(window))
@@ -344,7 +345,7 @@ fn at_yard(scene: fn(HostProcess)) {
 }
 
 test "Esc keeps a branch, and a Down that arrives with it goes on to the next" with scenarios {
-  var expected = Job.from_saved(readme_job)
+  var expected = sample_job()
   expected.field.remove_branch(expected.field.find("West 2") else panic("the sample has it"))
   at_yard(window => {
     window.type_text("d" + "\x1b\x1b[B" + "dyq")
@@ -356,14 +357,14 @@ test "Esc drops an edit, and an Up and Enter that arrive with it open another fo
   at_yard(window => {
     window.type_text("e" + "\x1b[B".repeat(4) + "\x1512" + "\x1b\x1b[A\r")
     expect becomes_true(1s, () => screen(window).contains("Change West 1"))
-    expect scenarios.consistently(1s, () => both_files_hold(Job.from_saved(readme_job)))
+    expect scenarios.consistently(1s, () => both_files_hold(sample_job()))
   })
 }
 
 test "Esc and q together quit a move, with nothing moved" with scenarios {
   at_yard(window => {
     window.type_text("m\x1b[F" + "\x1bq")
-    expect window.wait_for_exit(1s) == 0 and both_files_hold(Job.from_saved(readme_job))
+    expect window.wait_for_exit(1s) == 0 and both_files_hold(sample_job())
   })
 }
 
@@ -371,7 +372,7 @@ test "a grade break reaches both files, and so does its undo" with scenarios {
   lowered = surveyed(job_on(two_mains()), [shot(500, 0, 100)])
   var broken = copy lowered
   broken.field.put_below(1, pipe("Dip", (500, 0), 100, 0, 0))
-  with_sample_open(window => {
+  with_two_mains_open(window => {
     load(window, "east,north,ground\n500,0,100\n", "Loaded 1 shot")
     window.type_text("\x1b[BbDip\r")
     expect becomes_true(1s, () => both_files_hold(broken) and says_saved(window))

@@ -1,6 +1,6 @@
 import ./job { Job }
 import ./measures { Coordinate }
-import ./samples {
+import ./fixtures {
   field_of, job_on, job_with_dip, job_with_top, outlet, pipe, rolling_shots, shot, surveyed,
   two_mains,
 }

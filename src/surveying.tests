@@ -7,7 +7,7 @@ import ./field { Junction }
 import ./job { Capacity, Job }
 import ./measures { Acres, Distance, Feet }
 import ./plan { Plan }
-import ./samples { field_of, job_on, outlet, pipe, shot, surveyed }
+import ./fixtures { field_of, job_on, outlet, pipe, shot, surveyed }
 import ./shots { Shot }
 
 // On this grid, two amounts that differ at all differ by much more than this.

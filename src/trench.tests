@@ -1,5 +1,5 @@
 import ./routes { Point }
-import ./samples { capacities, rolling_shots, shot }
+import ./fixtures { capacities, rolling_shots, shot }
 import ./shots { ShotIndex }
 import ./measures { Coordinate }
 

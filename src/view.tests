@@ -4,9 +4,9 @@ import ./digging_list
 import ./field { Field, Junction, Name, Outlet }
 import ./job { Capacity, Job, Rules }
 import ./measures { Area, Coordinate, Diameter, Distance, Feet, Height }
-import ./samples {
+import ./fixtures {
   field_of, job_on, job_with_crossing, job_with_dip, job_with_mid, job_with_top, outlet, pipe,
-  rolling_shots, shot, surveyed, troubled_job, two_mains, with_size,
+  rolling_shots, sample_job, shot, surveyed, troubled_job, two_mains, with_size,
 }
 import ./trench { Trench }
 
@@ -145,7 +145,7 @@ test "a bad entry keeps the form open, and Esc changes nothing" {
 }
 
 test "a form's hint says what Enter will do" {
-  var bench = Bench.new(Job.from_saved(sample_job))
+  var bench = Bench.new(sample_job())
   expect shows(bench.press("r"), "Enter done ↑↓")
   expect shows(bench.press(clear), "Enter next ↑↓")
   _ = bench.press(escape)
@@ -372,17 +372,15 @@ test "a form that changes nothing leaves nothing to undo" {
   expect shows(bench.press("e\ru"), "There's nothing to undo.")
 }
 
-const sample_job: [u8] = embed "../sample/job.json"
-
 test "the README's move mends the sample job" {
-  var bench = Bench.new(Job.from_saved(sample_job))
+  var bench = Bench.new(sample_job())
   expect shows(bench.press(down.repeat(4)), "Slough isn't approved, because West 1 below it isn't")
   screen = bench.press("m" + down.repeat(5) + "\r")
   expect shows(screen, "● Slough East 1") and shows(screen, "9 of 9 pipes approved")
 }
 
 test "moving Slough and then Yard to East 1 runs Yard's pipe through West 2's" {
-  var bench = Bench.new(Job.from_saved(sample_job))
+  var bench = Bench.new(sample_job())
   expect not shows(bench.press(down.repeat(4) + "m" + down.repeat(5) + "\r"), "cross")
   expect not bench.list().contains("CROSSINGS")
 
@@ -398,7 +396,7 @@ test "moving Slough and then Yard to East 1 runs Yard's pipe through West 2's" {
 }
 
 test "a mistyped row is still used, but both pages and the list warn of it until it's undone" {
-  var bench = Bench.new(Job.from_saved(sample_job))
+  var bench = Bench.new(sample_job())
   expect not shows(bench.press("") + bench.press("t") + bench.list(), "checking")
   expect shows(bench.list(), "The approved pipes drain 28 acres.")
 
@@ -447,11 +445,11 @@ test "d deletes the selected row of the table, and no other" {
 }
 
 test "d straight after a deletes the new row" {
-  var bench = Bench.new(Job.from_saved(sample_job))
+  var bench = Bench.new(sample_job())
   _ = bench.press("ta12\r1\r180\r")
   expect bench.app.plan.job.capacities.size == 16
   _ = bench.press("d")
-  expect bench.app.plan.job == Job.from_saved(sample_job)
+  expect bench.app.plan.job == sample_job()
 }
 
 test "the table can be emptied from its last row, and then e and d do nothing" {
@@ -647,7 +645,7 @@ test "a pipe that isn't approved can be lowered but not unsurveyed, and others t
 }
 
 test "in the sample, a preview says that Slough would be lowered, and Yard then clears West 2" {
-  var bench = Bench.new(Job.from_saved(sample_job))
+  var bench = Bench.new(sample_job())
   bench.app.replace_shots([shot(1000, 817, 1872.5), shot(1850, 925, 1871.6)])
   preview = bench.press(down.repeat(4) + "m" + down.repeat(5))
   expect shows(preview, "If Slough drains to East 1")
@@ -886,7 +884,7 @@ test "the outline marks a chosen size, approved or not, and no other" {
 }
 
 test "in the sample, the choices for Yard and Slough last through Slough's move" {
-  var bench = Bench.new(Job.from_saved(sample_job))
+  var bench = Bench.new(sample_job())
   _ = bench.press(down.repeat(2) + "s4\r" + down.repeat(2) + "s10\r")
   expect shows(bench.press("m" + down.repeat(5) + "\r"), "9 of 9 pipes approved")
   expect bench.choices() == ["Slough 10", "Yard 4"]

@@ -1,8 +1,15 @@
-// Fields that several modules' tests use.
+// Jobs and fields that several modules' tests use.
 import ./field { Field, Junction, Outlet, Pipe }
 import ./job { Capacity, Job, Rules }
 import ./measures { Area, Coordinate, Diameter, Feet, Height }
 import ./shots { Shot }
+
+pub const sample_file: [u8] = embed "../sample/job.json"
+
+// The job that README.md walks through. In the tests, "the sample" always means this one.
+pub fn sample_job() -> Job {
+  Job.from_saved(sample_file) catch _ { panic("the sample opens") }
+}
 
 pub fn outlet(name: Str, ground: Height, lowest: Height) -> Junction {
   Junction { name, east: 0, north: 0, ground, drain: :outlet(Outlet { lowest }) }
@@ -21,7 +28,7 @@ pub fn pipe(
 pub fn field_of(junctions: [Junction]) -> Field {
   var made = Field.new()
   for junction in junctions {
-    made.add(junction) catch _ { panic("a sample's names differ") }
+    made.add(junction) catch _ { panic("a fixture's names differ") }
   }
 
   made
@@ -129,6 +136,6 @@ pub fn job_with_mid(lowest: Height = 90) -> Job {
 
 pub fn with_size(take job: Job, name: Str, size: Diameter) -> Job {
   var field = job.field
-  field.choose_size(field.find(name) else panic("the sample has no {name}"), size)
+  field.choose_size(field.find(name) else panic("the job has no {name}"), size)
   Job { ..job, field }
 }
