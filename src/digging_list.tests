@@ -1,10 +1,10 @@
 import ./field { Junction }
-import ./job { Capacity, Job, Rules }
-import ./measures { Acres, Area, Coordinate, Depth, Diameter, Distance, Feet, Height, Percent }
 import ./fixtures {
   field_of, job_on, job_with_crossing, job_with_mid, job_with_top, outlet, pipe, rolling_shots,
   shot, surveyed, troubled_job, two_mains, with_size,
 }
+import ./job { Capacity, Job, Rules }
+import ./measures { Acres, Area, Coordinate, Depth, Diameter, Distance, Feet, Height, Percent }
 import ./shots { Shot }
 
 test "the list has the pipe to buy, the trenches and the junctions" {

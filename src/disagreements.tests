@@ -1,5 +1,5 @@
-import ./measures { Area, Diameter, Slope }
 import ./fixtures { capacities }
+import ./measures { Area, Diameter, Slope }
 
 fn row(diameter: Diameter, slope: Slope, acres: Area) -> Capacity {
   Capacity { diameter, slope, acres }

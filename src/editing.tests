@@ -1,16 +1,9 @@
 // Generated work is typed at the screen, and also done to a model that knows junctions only by name
 // and rows of the table only by what they say. The cursor's place is read from the screen.
-import extra/term_ui as ui
-import ./app { App }
-import ./job { Job }
+import ./bench { Bench, as_one_line }
 import ./fixtures { job_on, two_mains }
-import ./view
-
-const down = "\x1b[B"
-const home = "\x1b[H"
-const left = "\x1b[D"
-const escape = "\x1b"
-const clear = "\x15"
+import ./job { Job }
+import ./keyboard { clear, down, escape, home, left }
 
 type Small = Int where 1 <= it <= 9
 
@@ -68,25 +61,15 @@ fn Model.put_row(edit self, take row: List<F64>, replacing: Size?) -> Bool {
   true
 }
 
-type Desk { app: App, session: ui.Session }
-
-// Types the keys, and returns the row that's highlighted.
-fn Desk.press(edit self, keys: Str) -> Text {
-  @session.send_keys(keys, uses_alt: false)
-  edit app = @app
-  frame = @session.render((edit provider) => with ui.View = edit provider { view.show(edit app) })
-  ui.highlighted_text(frame)
-}
-
 // Returns the name that the screen shows on that row of the outline.
-fn Desk.go_to(edit self, row: u8) -> Text {
-  shown = @press(home + down.repeat(row % @app.outline.rows.size))
+fn Bench.go_to(edit self, row: u8) -> Text {
+  shown = @highlight_after(home + down.repeat(row % @app.outline.rows.size))
   (_, some(rest)) = shown.replace("◎", "●").replace("✗", "●").cut_text("●") else panic("no row")
   rest.words().first() else panic("no name")
 }
 
 // Types over every entry of the open form and sends it. If it's refused, this closes it.
-fn Desk.fill(edit self, name: Str?, numbers: [F64]) {
+fn Bench.fill(edit self, name: Str?, numbers: [F64]) {
   var entries = numbers.map(number => "{clear}{number}")
   if name is some(text) { entries.insert(0, "{clear}{text}") }
   _ = @press(entries.join(down) + "\r")
@@ -97,84 +80,84 @@ fn site_numbers(seed: Small) -> List<F64> {
   [F64(seed * 100), F64(seed * -70), F64(seed + 100), F64(seed)]
 }
 
-fn work_on_drains(step: Step, new_name: Str, edit desk: Desk, edit model: Model) {
+fn work_on_drains(step: Step, new_name: Str, edit bench: Bench, edit model: Model) {
   match step {
     :add_outlet(seed) => {
-      _ = desk.press("o")
-      desk.fill(new_name, site_numbers(seed))
+      _ = bench.press("o")
+      bench.fill(new_name, site_numbers(seed))
       model.sites[new_name] = Site { numbers: site_numbers(seed), drains_to: none }
     }
     _ if model.sites.is_empty() => {}
     :add_pipe(row, seed) => {
-      below = desk.go_to(row)
-      _ = desk.press("a")
-      desk.fill(new_name, site_numbers(seed))
+      below = bench.go_to(row)
+      _ = bench.press("a")
+      bench.fill(new_name, site_numbers(seed))
       model.sites[new_name] = Site { numbers: site_numbers(seed), drains_to: below }
     }
     :correct(row, seed) => {
-      name = desk.go_to(row)
-      _ = desk.press("e")
-      desk.fill(name, site_numbers(seed))
+      name = bench.go_to(row)
+      _ = bench.press("e")
+      bench.fill(name, site_numbers(seed))
       model.sites[name].numbers = site_numbers(seed)
     }
     :move(row, onto) => {
-      name = desk.go_to(row)
-      _ = desk.press("m")
+      name = bench.go_to(row)
+      _ = bench.press("m")
       if model.sites[name].drains_to is none { return }
-      below = desk.go_to(onto)
-      _ = desk.press("\r")
+      below = bench.go_to(onto)
+      _ = bench.press("\r")
       if model.passes(below, name) {
-        _ = desk.press(escape)
+        _ = bench.press(escape)
       } else {
         model.sites[name].drains_to = below
       }
     }
     :delete(row) => {
-      name = desk.go_to(row)
-      _ = desk.press("dy")
+      name = bench.go_to(row)
+      _ = bench.press("dy")
       kept = model.sites.keys().filter(each => not model.passes(each, name))
       model.sites.retain((each, _) => kept.has(each))
     }
     :choose_size(row, size) => {
-      name = desk.go_to(row)
-      _ = desk.press("s")
+      name = bench.go_to(row)
+      _ = bench.press("s")
       if model.sites[name].drains_to is none { return }
-      desk.fill(size.map(inches => "{inches}") else "", [])
+      bench.fill(size.map(inches => "{inches}") else "", [])
       if size is none or model.rows.any(each => each[0] == F64(size else 0)) {
         model.sites[name].size = size
       }
     }
     :fold(row) => {
-      _ = desk.go_to(row)
-      _ = desk.press(left)
+      _ = bench.go_to(row)
+      _ = bench.press(left)
     }
     else => panic("that step isn't on this page")
   }
 }
 
 // The next key acts on the highlighted row, so that has to be the one that was just entered.
-fn Desk.expect_highlight(edit self, row: [F64]) {
-  expect @press("").words().list().join(" ")
+fn Bench.expect_highlight(edit self, row: [F64]) {
+  expect as_one_line(@highlight_after(""))
     == "{row[0]}\" {row[1].to_fixed(3)}% {row[2].to_fixed(2)} acres"
 }
 
-fn work_on_table(step: Step, edit desk: Desk, edit model: Model) {
+fn work_on_table(step: Step, edit bench: Bench, edit model: Model) {
   match step {
     :add_row(diameter, acres) => {
       row: List<F64> = [F64(diameter), 0.4, F64(acres)]
-      _ = desk.press("a")
-      desk.fill(none, row)
-      if model.put_row(row, none) { desk.expect_highlight(row) }
+      _ = bench.press("a")
+      bench.fill(none, row)
+      if model.put_row(row, none) { bench.expect_highlight(row) }
     }
     _ if model.rows.is_empty() => {}
     :correct_row(at, diameter, acres) => {
       row: List<F64> = [F64(diameter), 0.1, F64(acres)]
-      _ = desk.press(home + down.repeat(at % model.rows.size) + "e")
-      desk.fill(none, row)
-      if model.put_row(row, at % model.rows.size) { desk.expect_highlight(row) }
+      _ = bench.press(home + down.repeat(at % model.rows.size) + "e")
+      bench.fill(none, row)
+      if model.put_row(row, at % model.rows.size) { bench.expect_highlight(row) }
     }
     :delete_row(at) => {
-      _ = desk.press(home + down.repeat(at % model.rows.size) + "d")
+      _ = bench.press(home + down.repeat(at % model.rows.size) + "d")
       _ = model.rows.remove(at % model.rows.size)
     }
     else => panic("that step isn't on this page")
@@ -182,33 +165,33 @@ fn work_on_table(step: Step, edit desk: Desk, edit model: Model) {
 }
 
 fn check(steps: [Step]) {
-  var desk = Desk { app: App.new(job_on(two_mains())), session: ui.Session.new((80, 24)) }
-  var model = model_of(desk.app.plan.job), history = List<Model>()
+  var bench = Bench.new(job_on(two_mains()))
+  var model = model_of(bench.app.plan.job), history = List<Model>()
   for number, step in steps {
     before = copy model
     is_for_table = step is :add_row(_, _) | :correct_row(_, _, _) | :delete_row(_)
-    if is_for_table != (desk.app.page is :pipe_table) { _ = desk.press("t") }
+    if is_for_table != (bench.app.page is :pipe_table) { _ = bench.press("t") }
     match step {
       :undo => {
-        _ = desk.press("u")
+        _ = bench.press("u")
         if history.pop() is some(earlier) { model = earlier }
       }
       :set_rules(seed) => {
         model.rules = [F64(seed) / 8.0, F64(seed), F64(seed + 5)]
-        _ = desk.press("r")
-        desk.fill(none, model.rules)
+        _ = bench.press("r")
+        bench.fill(none, model.rules)
       }
-      _ if is_for_table => work_on_table(step, edit desk, edit model)
-      else => work_on_drains(step, "J{number}", edit desk, edit model)
+      _ if is_for_table => work_on_table(step, edit bench, edit model)
+      else => work_on_drains(step, "J{number}", edit bench, edit model)
     }
 
     if step is not :undo and model != before { history.push(before) }
-    expect model_of(desk.app.plan.job) == model and desk.app.mode is :browsing
+    expect model_of(bench.app.plan.job) == model and bench.app.mode is :browsing
   }
 
   for earlier in reverse history {
-    _ = desk.press("u")
-    expect model_of(desk.app.plan.job) == earlier
+    _ = bench.press("u")
+    expect model_of(bench.app.plan.job) == earlier
   }
 }
 

@@ -2,10 +2,11 @@
 import sockets { FakeSignals }
 import system { FakeDisk, FakeEnv, FakeLog, FakeStdin, FakeStdout }
 import unix { FakeTerminal }
+import ./fixtures { job_on, job_with_mid, job_with_top, rolling_shots, shot, surveyed, two_mains }
 import ./job { Capacity }
+import ./keyboard { clear, ctrl_c, ctrl_z, down, end, escape, home, up }
 import ./measures { Acres }
 import ./plan { Plan }
-import ./fixtures { job_on, job_with_mid, job_with_top, rolling_shots, shot, surveyed, two_mains }
 
 with Env = FakeEnv { vars: Map(), arguments: ["north"] },
   Fs, Disk, FileInfo, FileControl = FakeDisk.new(),
@@ -16,7 +17,7 @@ with Env = FakeEnv { vars: Map(), arguments: ["north"] },
   Terminal = FakeTerminal.new()
 
 // These keys move A2 from the first of the two mains to the second.
-const move_keys = "\x1b[B\x1b[B\x1b[Bm\x1b[F\r"
+const move_keys = "{down.repeat(3)}m{end}\r"
 
 fn put_two_mains() {
   Fs.files["north/job.json"] = job_on(two_mains()).to_saved().into_bytes()
@@ -37,7 +38,7 @@ test "a saved job is shown, q quits, and the terminal is put back" {
 
 test "Ctrl-C isn't a success" {
   run_as_written()
-  Stdin.after(1s, "\x03")
+  Stdin.after(1s, ctrl_c)
   expect main() == 130
 }
 
@@ -124,7 +125,7 @@ test "only looking at a job writes nothing, so it can be done on a full disk" {
   io.make_folders("north")
   folder.save("north", Plan.new(job_on(two_mains())))
   Fs.free_bytes = 0
-  Stdin.after(1s, "\x1b[Be\rtt")
+  Stdin.after(1s, "{down}e\rtt")
   Stdin.after(2s, "q")
   expect main() == 0 and saved_list().contains("8 in  1,000.0 ft")
 }
@@ -210,15 +211,18 @@ test "a quoted comma, a long line of empty cells and a short line are all accept
 fn after_typing(batches: [Str]) -> App {
   var app = App.new(job_on(two_mains()))
   for at, keys in batches { Stdin.after(1s * (at + 1), keys) }
-  Stdin.after(1s * (batches.size + 1), "\x03")
+  Stdin.after(1s * (batches.size + 1), ctrl_c)
   _ = run_on_screen("north", edit app)
   app
 }
 
+// Delete, Shift-Tab, F1, and the other code that a terminal may send for Up.
+const rare_keys: List<Text> = ["\x1b[3~", "\x1b[Z", "\x1bOP", "\x1bOA"]
+
 // Every ASCII character but Ctrl-C, Ctrl-Z and q, which leave the screen, and some longer keys.
 fn next_keys() -> List<Text> {
-  List.filled_by(128, code => "{Char(u8(code))}").filter(key => not "\x03\x1aq".contains(key))
-    + ["é", "\x1b[A", "\x1b[B", "\x1bOA", "\x1b[H", "\x1b[3~", "\x1b[Z", "\x1bOP"]
+  ascii = List.filled_by(128, code => "{Char(u8(code))}")
+  ascii.filter(key => not [ctrl_c, ctrl_z, "q"].has(key)) + ["é", up, down, home] + rare_keys
 }
 
 test "whatever key arrives with Esc, the two act as if there were a pause between them" {
@@ -227,10 +231,10 @@ test "whatever key arrives with Esc, the two act as if there were a pause betwee
   io.make_folders("north")
 
   // An edit, the question before a deletion, a move and the table's page.
-  begun = each("e\x15Coulee", "\x1b[Bd", "\x1b[Bm\x1b[F", "t")
+  begun = each("e{clear}Coulee", "{down}d", "{down}m{end}", "t")
   key = each(next_keys())
-  slow = after_typing([begun, "\x1b", key, "\r"])
-  quick = after_typing(["{begun}\x1b{key}\r"])
+  slow = after_typing([begun, escape, key, "\r"])
+  quick = after_typing(["{begun}{escape}{key}\r"])
   expect quick.plan.job == job_on(two_mains())
   expect (quick.page, quick.cursor) == (slow.page, slow.cursor) and quick.mode == slow.mode
 }

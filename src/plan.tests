@@ -1,9 +1,9 @@
-import ./measures { Distance, Height }
-import ./outline { Outline }
 import ./fixtures {
   field_of, job_on, job_with_crossing, job_with_dip, job_with_mid, job_with_top, outlet, pipe,
   rolling_shots, shot, surveyed, two_mains, with_size,
 }
+import ./measures { Distance, Height }
+import ./outline { Outline }
 
 test "a field is laid from the top down" {
   plan = Plan.new(job_on(two_mains()))

@@ -5,13 +5,14 @@ import extra/tui
 import server/scenarios { DiskFault, HostProcess, becomes_true }
 import ./digging_list
 import ./field { Junction }
-import ./job { Capacity, Job }
-import ./main
-import ./plan { Plan }
 import ./fixtures {
   job_on, job_with_mid, outlet, pipe, rolling_shots, sample_file, sample_job, shot, surveyed,
   two_mains,
 }
+import ./job { Capacity, Job }
+import ./keyboard { clear, ctrl_c, down, end, escape, up }
+import ./main
+import ./plan { Plan }
 
 fn open_window() -> HostProcess {
   window = scenarios.start_command("north", has_terminal: true)
@@ -55,13 +56,13 @@ fn with_two_mains_open(scene: fn(HostProcess)) {
 table Change    | keys: Str {
   add_outlet    | "oDugout\r5\r6\r100\r94\r"
   add_pipe      | "aSlough\r300\r400\r101\r9\r"
-  edit_junction | "e\x15Coulee\r"
-  move_branch   | "\x1b[B\x1b[B\x1b[Bm\x1b[F\r"
-  delete_branch | "\x1b[B\x1b[Bdy"
-  choose_size   | "\x1b[Fs8\r"
-  edit_rules    | "r\x150.2\r"
+  edit_junction | "e{clear}Coulee\r"
+  move_branch   | "{down.repeat(3)}m{end}\r"
+  delete_branch | "{down}{down}dy"
+  choose_size   | "{end}s8\r"
+  edit_rules    | "r{clear}0.2\r"
   add_row       | "ta10\r0.1\r40\r"
-  edit_row      | "te\x153\r"
+  edit_row      | "te{clear}3\r"
   delete_row    | "td"
   load_survey   | "g"
 }
@@ -99,7 +100,7 @@ test "every kind of change reaches both files, and so does its undo" with scenar
 
 test "a change is saved whatever is done next" with scenarios {
   // A form, the question before a deletion, the preview of a move, and the table's page.
-  next = each("r", "d", "\x1b[Bm\x1b[F", "t")
+  next = each("r", "d", "{down}m{end}", "t")
   changed = job_after(:edit_rules)
   with_two_mains_open(window => {
     window.type_text(Change.edit_rules.keys + next)
@@ -113,7 +114,7 @@ test "keys that never pause don't hold up a save" with scenarios {
   with_two_mains_open(window => {
     window.type_text(Change.move_branch.keys)
     for _ in 0..10 {
-      window.type_text("\x1b[A")
+      window.type_text(up)
       scenarios.wait(100ms)
     }
 
@@ -151,7 +152,7 @@ test "work that's done while saves fail is what's saved once they don't" with sc
 }
 
 test "an undo at the last moment is saved, by q or by Ctrl-C" with scenarios {
-  (key, code) = each(("q", 0), ("\x03", 130))
+  (key, code) = each(("q", 0), (ctrl_c, 130))
   moved = job_after(:move_branch)
   with_two_mains_open(window => {
     window.type_text(Change.move_branch.keys)
@@ -198,7 +199,7 @@ test "a job.json that's replaced while the job is open isn't lost to the next ch
     expect scenarios.read_file("north/kept-1-job.json") == restored
 
     // The next key doesn't take the message away.
-    window.type_text("\x1b[B")
+    window.type_text(down)
     expect scenarios.consistently(1s, () => screen(window).contains("kept-1-job.json"))
   })
 }
@@ -217,7 +218,7 @@ fn with_mid_open(scene: fn(HostProcess)) {
 fn give_top_12_acres(window: HostProcess) -> Job {
   var job = job_with_mid()
   job.field.correct(2, pipe("Top", (2000, 0), 102, 1, 12))
-  window.type_text("\x1b[Fe" + "\x1b[B".repeat(4) + "\x1512\r")
+  window.type_text("{end}e" + down.repeat(4) + "{clear}12\r")
   expect becomes_true(1s, () => both_files_hold(job) and says_saved(window))
   job
 }
@@ -227,7 +228,7 @@ fn delete_job_file() {
 }
 
 test "a job.json that's put back after the last change is kept aside at the end" with scenarios {
-  (key, code) = each(("q", 0), ("\x03", 130))
+  (key, code) = each(("q", 0), (ctrl_c, 130))
   with_mid_open(window => {
     changed = give_top_12_acres(window)
     scenarios.write_file("north/job.json", job_with_mid().to_saved())
@@ -338,7 +339,7 @@ fn at_yard(scene: fn(HostProcess)) {
   scenarios.run(main.main, autostart: false, () => {
     scenarios.write_file("north/job.json", sample_file)
     window = open_window()
-    window.type_text("\x1b[B\x1b[B")
+    window.type_text("{down}{down}")
     expect becomes_true(1s, () => screen(window).contains("Yard isn't") and says_saved(window))
     scene(window)
   })
@@ -348,14 +349,14 @@ test "Esc keeps a branch, and a Down that arrives with it goes on to the next" w
   var expected = sample_job()
   expected.field.remove_branch(expected.field.find("West 2") else panic("the sample has it"))
   at_yard(window => {
-    window.type_text("d" + "\x1b\x1b[B" + "dyq")
+    window.type_text("d{escape}{down}dyq")
     expect window.wait_for_exit(1s) == 0 and both_files_hold(expected)
   })
 }
 
 test "Esc drops an edit, and an Up and Enter that arrive with it open another form" with scenarios {
   at_yard(window => {
-    window.type_text("e" + "\x1b[B".repeat(4) + "\x1512" + "\x1b\x1b[A\r")
+    window.type_text("e" + down.repeat(4) + "{clear}12{escape}{up}\r")
     expect becomes_true(1s, () => screen(window).contains("Change West 1"))
     expect scenarios.consistently(1s, () => both_files_hold(sample_job()))
   })
@@ -363,7 +364,7 @@ test "Esc drops an edit, and an Up and Enter that arrive with it open another fo
 
 test "Esc and q together quit a move, with nothing moved" with scenarios {
   at_yard(window => {
-    window.type_text("m\x1b[F" + "\x1bq")
+    window.type_text("m{end}{escape}q")
     expect window.wait_for_exit(1s) == 0 and both_files_hold(sample_job())
   })
 }
@@ -374,7 +375,7 @@ test "a grade break reaches both files, and so does its undo" with scenarios {
   broken.field.put_below(1, pipe("Dip", (500, 0), 100, 0, 0))
   with_two_mains_open(window => {
     load(window, "east,north,ground\n500,0,100\n", "Loaded 1 shot")
-    window.type_text("\x1b[BbDip\r")
+    window.type_text("{down}bDip\r")
     expect becomes_true(1s, () => both_files_hold(broken) and says_saved(window))
     window.type_text("u")
     expect becomes_true(1s, () => both_files_hold(lowered) and says_saved(window))

@@ -1,9 +1,9 @@
-import ./job { Job }
-import ./measures { Coordinate }
 import ./fixtures {
   field_of, job_on, job_with_dip, job_with_top, outlet, pipe, rolling_shots, shot, surveyed,
   two_mains,
 }
+import ./job { Job }
+import ./measures { Coordinate }
 import ./shots { Shot }
 
 fn drawn(job: Job, run: [Size], size: (Int, Int)) -> Text {

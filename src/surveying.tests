@@ -4,10 +4,10 @@
 import random
 import ./digging_list
 import ./field { Junction }
+import ./fixtures { field_of, job_on, outlet, pipe, shot, surveyed }
 import ./job { Capacity, Job }
 import ./measures { Acres, Distance, Feet }
 import ./plan { Plan }
-import ./fixtures { field_of, job_on, outlet, pipe, shot, surveyed }
 import ./shots { Shot }
 
 // On this grid, two amounts that differ at all differ by much more than this.

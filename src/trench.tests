@@ -1,7 +1,7 @@
-import ./routes { Point }
 import ./fixtures { capacities, rolling_shots, shot }
-import ./shots { ShotIndex }
 import ./measures { Coordinate }
+import ./routes { Point }
+import ./shots { ShotIndex }
 
 const level = Span { length: 1000, upper_ground: 100, lower_ground: 100 }
 const hillside = Span { length: 1000, upper_ground: 105, lower_ground: 100 }

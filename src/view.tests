@@ -1,45 +1,14 @@
-// A Session runs the view with no terminal.
-import extra/tui { Color, Frame }
-import ./digging_list
+import extra/tui { Color }
+import ./bench { Bench, as_one_line, shows }
 import ./field { Field, Junction, Name, Outlet }
-import ./job { Capacity, Job, Rules }
-import ./measures { Area, Coordinate, Diameter, Distance, Feet, Height }
 import ./fixtures {
   field_of, job_on, job_with_crossing, job_with_dip, job_with_mid, job_with_top, outlet, pipe,
   rolling_shots, sample_job, shot, surveyed, troubled_job, two_mains, with_size,
 }
+import ./job { Capacity, Job, Rules }
+import ./keyboard { clear, down, end, escape, home, left, right, up }
+import ./measures { Area, Coordinate, Diameter, Distance, Feet, Height }
 import ./trench { Trench }
-
-const down = "\x1b[B"
-const left = "\x1b[D"
-const right = "\x1b[C"
-const escape = "\x1b"
-const clear = "\x15"
-
-type Bench { app: App, session: ui.Session }
-
-fn Bench.new(take job: Job) -> Bench {
-  Bench { app: App.new(job), session: ui.Session.new((80, 24)) }
-}
-
-// Types the keys, and returns the text on the screen.
-fn Bench.press(edit self, keys: Str) -> Text { @frame_after(keys).text() }
-
-fn Bench.frame_after(edit self, keys: Str) -> Frame {
-  @session.send_keys(keys, uses_alt: false)
-  edit app = @app
-  @session.render((edit provider) => with ui.View = edit provider { show(edit app) })
-}
-
-fn Bench.list(self) -> Text { digging_list.text(@app.plan.value) }
-
-// Whether a line of the screen has these words, however they're spaced.
-fn shows(screen: Str, expected: Str) -> Bool {
-  screen.lines().any(line => line.words().list().join(" ").contains(expected))
-}
-
-// The screen's words in order, wherever its lines break.
-fn as_one_line(screen: Str) -> Text { screen.words().list().join(" ") }
 
 test "the outline shows each pipe's flow, size, slope and depths" {
   var bench = Bench.new(job_on(two_mains()))
@@ -106,9 +75,9 @@ test "Left folds a branch, and Right unfolds it" {
 
 test "a fold lasts through other changes, and opens to show what's put inside it" {
   var bench = Bench.new(job_on(two_mains()))
-  screen = bench.press(down + left + "\x1b[Fe" + clear + "B2\r")
+  screen = bench.press(down + left + "{end}e" + clear + "B2\r")
   expect shows(screen, "● A1 +3") and shows(screen, "B2 is approved.")
-  expect shows(bench.press("m\x1b[H" + down + "\r"), "├─✗ B2 A1")
+  expect shows(bench.press("m{home}" + down + "\r"), "├─✗ B2 A1")
   expect shows(bench.press("u"), "B2 is approved.")
 }
 
@@ -176,7 +145,7 @@ fn check_hints(opening: Str, choices: [u8?]) {
   expect shows(bench.press("\r"), "Esc cancel") != says_done
 }
 
-const form_keys = ["o", "a", "e", "\x1b[Fe", "r", "ta", "te", "\x1b[Fs"]
+const form_keys = ["o", "a", "e", "{end}e", "r", "ta", "te", "{end}s"]
 
 test "in any form, the hint says done just when Enter would close it" (
   form: u8,
@@ -273,7 +242,7 @@ test "the cursor stays with the work, and undo takes it back there" {
 
 test "nothing else can be changed while a branch is picked up" {
   var bench = Bench.new(job_on(two_mains()))
-  moving = bench.press(down.repeat(2) + "dy" + down + "m" + "\x1b[F")
+  moving = bench.press(down.repeat(2) + "dy" + down + "m" + end)
   expect shows(moving, "If A2 drains to B1")
   expect bench.press(each("u", "r", "t", "a", "e", "d", "o", "m", "g", "b", "s")) == moving
   expect not bench.app.wants_survey
@@ -303,9 +272,9 @@ const gestures = [
   down,
   down,
   down,
-  "\x1b[A",
-  "\x1b[F",
-  "\x1b[H",
+  up,
+  end,
+  home,
   left,
   right,
   escape,
@@ -384,7 +353,7 @@ test "moving Slough and then Yard to East 1 runs Yard's pipe through West 2's" {
   expect not shows(bench.press(down.repeat(4) + "m" + down.repeat(5) + "\r"), "cross")
   expect not bench.list().contains("CROSSINGS")
 
-  _ = bench.press("\x1b[H" + down.repeat(2) + "m")
+  _ = bench.press(home + down.repeat(2) + "m")
   warning = "The job has 1 crossing. Yard's pipe collides with West 2's."
   preview = bench.press(down.repeat(5))
   expect shows(preview, "If Yard drains to East 1: 9 of 9 pipes approved.")
@@ -454,7 +423,7 @@ test "d straight after a deletes the new row" {
 
 test "the table can be emptied from its last row, and then e and d do nothing" {
   var bench = Bench.new(job_on(two_mains()))
-  expect shows(bench.press("t\x1b[Fddddddde\r"), "0 of 5 pipes approved")
+  expect shows(bench.press("t{end}ddddddde\r"), "0 of 5 pipes approved")
   expect bench.app.plan.job == Job { field: two_mains() } and bench.app.mode is :browsing
 }
 
@@ -469,7 +438,7 @@ test "a long name doesn't push a trench's bottom, or an outlet's level, off the 
 
 test "a pipe that drains two sections shows all of its acres" {
   var bench = Bench.new(job_on(two_mains()))
-  screen = bench.press("\x1b[Fe" + down.repeat(4) + clear + "1280.25\r")
+  screen = bench.press("{end}e" + down.repeat(4) + clear + "1280.25\r")
   expect shows(screen, "B1 Creek 1280.25 1280.25")
 }
 
@@ -560,10 +529,10 @@ test "what feeds a pipe that's short of cover isn't approved either" {
   var job = job_with_dip()
   job.field.add(pipe("Far", (1400, 0), 103, 2, 1))
   var bench = Bench.new(job)
-  expect shows(bench.press("\x1b[F"), "Far isn't approved, because Top below it isn't")
+  expect shows(bench.press(end), "Far isn't approved, because Top below it isn't")
   expect shows(bench.list(), "Far: the pipe that it feeds, from Top, isn't approved.")
 
-  expect shows(bench.press("\x1b[H" + down + "d"), "Delete Dip?")
+  expect shows(bench.press(home + down + "d"), "Delete Dip?")
   expect shows(bench.press("y"), "2 of 2 pipes approved") and shows(bench.list(), "6 in 1,400.0 ft")
 }
 
@@ -603,7 +572,7 @@ test "both warnings, a preview and the outline fit 80 by 24 together, with long 
   }
 
   var bench = Bench.new(job)
-  frame = bench.frame_after(down + "m\x1b[H")
+  frame = bench.frame_after(down + "m{home}")
   screen = frame.text().words().list().join("")
   for expected in [
     "The table needs checking: two of its rows disagree.",
@@ -655,7 +624,7 @@ test "in the sample, a preview says that Slough would be lowered, and Yard then 
   main = bench.app.plan.job.field.find("East 1") else panic("the sample has it")
   expect bench.app.plan.approved(main) == Trench { diameter: 10, upper: 1867.73, lower: 1866.39 }
 
-  _ = bench.press("\x1b[H" + down.repeat(2) + "m")
+  _ = bench.press(home + down.repeat(2) + "m")
   screen = bench.press(down.repeat(5) + "\r")
   expect shows(screen, "Yard is approved. Ground 1876.10 ft, trench bottom 1871.24 → 1867.04 ft.")
   expect shows(screen, "9 of 9 pipes approved")
@@ -683,7 +652,7 @@ test "b puts a junction where a pipe was lowered, as one change" {
   expect shows(bench.list(), "6 in 1,000.0 ft")
 
   expect shows(bench.press(down + "b"), "No shot has lowered this pipe")
-  expect shows(bench.press("\x1b[Hb"), "An outlet has no pipe to break.")
+  expect shows(bench.press("{home}b"), "An outlet has no pipe to break.")
   expect shows(bench.press("u"), "Top isn't approved") and bench.app.plan.job == before
 }
 
@@ -728,7 +697,7 @@ fn job_with_every_note(letters: Int) -> Job {
 test "so do the notes on the shots, in a preview or with a notice, and so do all the keys" {
   letters = each(1..=80)
   (keys, rest): (Str, List<Str>) = each(
-    ("m\x1b[H", ["2 of 2 pipes approved.", "escape cancel"]),
+    ("m{home}", ["2 of 2 pipes approved.", "escape cancel"]),
     ("u", ["There's nothing to undo.", "s set size", "b break", "g survey", "q quit"]),
   )
   var bench = Bench.new(job_with_every_note(letters))
@@ -754,7 +723,7 @@ test "so does the longest reason, with its shot and the pipe that's to blame" {
       + [shot(-48_999_700.5, -48_999_700.5, 110), shot(-48_999_300.5, -48_999_600.5, 100)],
   )
   var bench = Bench.new(job)
-  frame = bench.frame_after(down + down + each("u", "m\x1b[A"))
+  frame = bench.frame_after(down + down + each("u", "m{up}"))
   expect has_all(frame.text(), [
     "ft deep at east -48999700.5, north -48999700.5, which is past the machine's reach.",
     "at east -48999300.5, north -48999600.5.",
@@ -795,7 +764,7 @@ fn Bench.choices(self) -> List<Text> {
 
 test "a choice stays through an edit that it can't carry, and through a new name" {
   var bench = Bench.new(with_size(job_with_mid(), "Top", 4))
-  screen = bench.press("\x1b[Fe" + down.repeat(4) + clear + "7\r")
+  screen = bench.press("{end}e" + down.repeat(4) + clear + "7\r")
   expect shows(screen, "Top isn't approved: no row for its chosen size, 4 inches, carries 7 acres.")
   expect shows(screen, "✗ Top Mid 7.00 7.00 - 1,000 - -") and shows(screen, "0 of 2 pipes approved")
 
@@ -807,7 +776,7 @@ test "a choice stays through an edit that it can't carry, and through a new name
 test "a choice stays while the table has no such size, and is met again once it has" {
   var bench = Bench.new(with_size(job_with_mid(), "Mid", 8))
   expect shows(
-    bench.press(down + "t\x1b[Fdt"),
+    bench.press(down + "t{end}dt"),
     "no row for its chosen size, 8 inches, carries 7 acres.",
   )
   _ = bench.press("ta8\r0.1\r19\r")
@@ -828,14 +797,14 @@ test "a choice stays through a load, and b gives it to both parts" {
 test "s chooses a size and a blank clears it, each as one change" {
   var bench = Bench.new(job_with_mid())
   at_first = bench.list()
-  expect shows(bench.press("\x1b[Fs"), "Size of the pipe from Top")
+  expect shows(bench.press("{end}s"), "Size of the pipe from Top")
   expect shows(bench.press("4\r"), "Top is approved.")
   expect bench.laid("Top") == (4, 99.16, 94.16) and bench.laid("Mid") == (6, 94.16, 93.16)
   expect shows(bench.list(), "4 in 1,000.0 ft") and shows(bench.list(), "6 in 1,000.0 ft")
 
   var reopened = Bench.new(Job.from_saved(bench.app.plan.job.to_saved()))
   expect reopened.list() == bench.list()
-  expect shows(reopened.press("\x1b[Fs"), "Chosen size, inches 4")
+  expect shows(reopened.press("{end}s"), "Chosen size, inches 4")
   _ = reopened.press(clear + each("", " ") + "\r")
   expect reopened.list() == at_first
   _ = reopened.press("u")
@@ -845,7 +814,7 @@ test "s chooses a size and a blank clears it, each as one change" {
 
 test "the form refuses a size that isn't in the table" {
   var bench = Bench.new(job_with_mid())
-  screen = bench.press("\x1b[Fs" + each("5", "0", "4.5", "abc", "-4", "260", "9".repeat(30)) + "\r")
+  screen = bench.press("{end}s" + each("5", "0", "4.5", "abc", "-4", "260", "9".repeat(30)) + "\r")
   expect shows(screen, "Enter a size in your table") and shows(screen, "Enter next")
   expect shows(bench.press(escape) + bench.press("u"), "There's nothing to undo.")
   expect bench.app.plan.job == job_with_mid()
@@ -853,14 +822,14 @@ test "the form refuses a size that isn't in the table" {
 
 test "it even refuses the size that it opened with, which then stays chosen" {
   var bench = Bench.new(with_size(job_with_mid(), "Top", 5))
-  expect shows(bench.press("\x1b[Fs\r"), "Enter a size in your table")
+  expect shows(bench.press("{end}s\r"), "Enter a size in your table")
   _ = bench.press(escape)
   expect bench.choices() == ["Top 5"]
 }
 
 test "a choice that's sent as it was leaves nothing to undo, blank or not" {
   var bench = Bench.new(with_size(job_with_mid(), "Mid", 8))
-  screen = bench.press(each("\x1b[Fs\r", down + "s\r", down + "s" + clear + " 8\r") + "u")
+  screen = bench.press(each("{end}s\r", down + "s\r", down + "s" + clear + " 8\r") + "u")
   expect shows(screen, "There's nothing to undo.") and bench.choices() == ["Mid 8"]
 }
 
@@ -904,7 +873,7 @@ test "the screen gives the selected pipe's chosen size, in a preview too, and ev
   var bench = Bench.new(with_size(job_with_mid(), "Top", size))
   expect not shows(bench.press("") + bench.press(down), "has a chosen size")
   expect shows(bench.press(down), note)
-  preview = bench.press("m\x1b[H")
+  preview = bench.press("m{home}")
   expect shows(preview, "If Top drains to Ditch") and shows(preview, note)
 }
 
@@ -918,7 +887,7 @@ test "no key is parted from its help where the line breaks" {
 
 test "a chosen size fits 80 by 24 with every other note, with long names" {
   letters = each(1..=80)
-  (keys, help) = each(("m\x1b[H", "escape cancel"), ("u", "s set size"))
+  (keys, help) = each(("m{home}", "escape cancel"), ("u", "s set size"))
   var bench = Bench.new(with_size(job_with_every_note(letters), "2".repeat(letters), 6))
   frame = bench.frame_after(down + keys)
   expect has_all(frame.text(), [
@@ -947,7 +916,7 @@ test "so it does with a reason that names two other pipes, in a job with shots o
   }
 
   var bench = Bench.new(job)
-  frame = bench.frame_after(down.repeat(3) + each("u", "m\x1b[A\x1b[A"))
+  frame = bench.frame_after(down.repeat(3) + each("u", "m{up}{up}"))
   expect has_all(frame.text(), [
     "below it isn't: a pipe upstream, from {"5".repeat(letters)}, can't be laid in its chosen size.",
     "has a chosen size of 6 inches.",
@@ -980,10 +949,7 @@ test "b can't break a pipe at either end, and names the junction whose ground to
   (east, name): (Coordinate, Str) = each((1000, "Mid"), (995, "Mid"), (2000, "Top"), (2010, "Top"))
   job = surveyed(job_with_mid(), [shot(east, 0, 98)])
   var bench = Bench.new(copy job)
-  expect shows(
-    bench.press("\x1b[Fb"),
-    "Check the ground of {name}: a shot there lowered this pipe.",
-  )
+  expect shows(bench.press("{end}b"), "Check the ground of {name}: a shot there lowered this pipe.")
   expect bench.app.mode is :browsing and bench.app.plan.job == job
   expect shows(bench.press("u"), "There's nothing to undo.")
 }
@@ -1096,7 +1062,7 @@ test "a reason that names the junction and the pipe that's to blame fits 80 by 2
   hill = outlet("5".repeat(letters), 30_000, 90)
   job.field.add(Junction { ..hill, east: -48_999_700.5, north: -48_999_700.5 })
   var bench = Bench.new(job)
-  frame = bench.frame_after(down + down + each("u", "m\x1b[A"))
+  frame = bench.frame_after(down + down + each("u", "m{up}"))
   expect has_all(frame.text(), [
     "ft deep at {hill.name}, which is past the machine's reach.",
     "q quit",
