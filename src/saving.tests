@@ -42,16 +42,20 @@ fn both_files_hold(job: Job) -> Bool {
 
 const rolling_survey = "east,north,ground\n250,0,101\n500,0,101\n750,0,105\n"
 
-// Opens the job on two mains, and waits until its list has been written.
-fn with_two_mains_open(scene: fn(HostProcess)) {
+// Opens a folder that has this job.json and `rolling_survey`, and waits until the job is saved.
+fn with_open(job_file: [u8], scene: fn(HostProcess)) {
+  job = Job.from_saved(job_file)
   scenarios.run(main.main, autostart: false, () => {
-    scenarios.write_file("north/job.json", job_on(two_mains()).to_saved())
+    scenarios.write_file("north/job.json", job_file)
     scenarios.write_file("north/survey.csv", rolling_survey)
     window = open_window()
-    expect becomes_true(1s, () => both_files_hold(job_on(two_mains())))
+    expect becomes_true(1s, () => both_files_hold(job) and says_saved(window))
     scene(window)
   })
 }
+
+const two_mains_file = job_on(two_mains()).to_saved()
+const mid_file = job_with_mid().to_saved()
 
 table Change    | keys: Str {
   add_outlet    | "oDugout\r5\r6\r100\r94\r"
@@ -90,7 +94,7 @@ fn job_after(change: Change) -> Job {
 test "every kind of change reaches both files, and so does its undo" with scenarios {
   change = each(Change.all)
   changed = job_after(change)
-  with_two_mains_open(window => {
+  with_open(two_mains_file, window => {
     window.type_text(change.keys)
     expect becomes_true(1s, () => both_files_hold(changed) and says_saved(window))
     window.type_text("u")
@@ -102,7 +106,7 @@ test "a change is saved whatever is done next" with scenarios {
   // A form, the question before a deletion, the preview of a move, and the table's page.
   next = each("r", "d", "{down}m{end}", "t")
   changed = job_after(:edit_rules)
-  with_two_mains_open(window => {
+  with_open(two_mains_file, window => {
     window.type_text(Change.edit_rules.keys + next)
     expect becomes_true(1s, () => both_files_hold(changed))
     expect scenarios.consistently(2s, () => both_files_hold(changed))
@@ -111,7 +115,7 @@ test "a change is saved whatever is done next" with scenarios {
 
 test "keys that never pause don't hold up a save" with scenarios {
   changed = job_after(:move_branch)
-  with_two_mains_open(window => {
+  with_open(two_mains_file, window => {
     window.type_text(Change.move_branch.keys)
     for _ in 0..10 {
       window.type_text(up)
@@ -125,7 +129,7 @@ test "keys that never pause don't hold up a save" with scenarios {
 test "a save that fails is tried again until it works, with no key pressed" with scenarios {
   fault = each(DiskFault.full, :error)
   changed = job_after(:move_branch)
-  with_two_mains_open(window => {
+  with_open(two_mains_file, window => {
     scenarios.set_disk_fault(fault)
     window.type_text(Change.move_branch.keys)
     expect becomes_true(1s, () => says_not_saved(window))
@@ -139,7 +143,7 @@ test "a save that fails is tried again until it works, with no key pressed" with
 test "work that's done while saves fail is what's saved once they don't" with scenarios {
   is_undone = each(false, true)
   latest = if is_undone { job_on(two_mains()) } else { job_after(:add_row) }
-  with_two_mains_open(window => {
+  with_open(two_mains_file, window => {
     scenarios.set_disk_fault(:full)
     window.type_text(Change.move_branch.keys)
     expect becomes_true(1s, () => says_not_saved(window))
@@ -154,7 +158,7 @@ test "work that's done while saves fail is what's saved once they don't" with sc
 test "an undo at the last moment is saved, by q or by Ctrl-C" with scenarios {
   (key, code) = each(("q", 0), (ctrl_c, 130))
   moved = job_after(:move_branch)
-  with_two_mains_open(window => {
+  with_open(two_mains_file, window => {
     window.type_text(Change.move_branch.keys)
     expect becomes_true(1s, () => both_files_hold(moved))
     window.type_text("u" + key)
@@ -164,7 +168,7 @@ test "an undo at the last moment is saved, by q or by Ctrl-C" with scenarios {
 
 test "once the screen says saved, a power cut loses nothing" with scenarios {
   changed = job_after(:move_branch)
-  with_two_mains_open(window => {
+  with_open(two_mains_file, window => {
     window.type_text(Change.move_branch.keys)
     expect becomes_true(1s, () => screen(window).contains("A2 is approved") and says_saved(window))
     scenarios.power_loss()
@@ -175,7 +179,7 @@ test "once the screen says saved, a power cut loses nothing" with scenarios {
 test "a second window is refused while the first works, and opens once that's killed"
     with scenarios {
   changed = job_after(:add_pipe)
-  with_two_mains_open(first => {
+  with_open(two_mains_file, first => {
     second = scenarios.start_command("north", has_terminal: true)
     first.type_text(Change.add_pipe.keys)
     second.type_text(Change.delete_branch.keys)
@@ -192,7 +196,7 @@ test "a job.json that's replaced while the job is open isn't lost to the next ch
     with scenarios {
   restored = job_after(:add_pipe).to_saved()
   changed = job_after(:edit_rules)
-  with_two_mains_open(window => {
+  with_open(two_mains_file, window => {
     scenarios.write_file("north/job.json", restored)
     window.type_text(Change.edit_rules.keys)
     expect becomes_true(1s, () => both_files_hold(changed) and says_saved(window))
@@ -201,16 +205,6 @@ test "a job.json that's replaced while the job is open isn't lost to the next ch
     // The next key doesn't take the message away.
     window.type_text(down)
     expect scenarios.consistently(1s, () => screen(window).contains("kept-1-job.json"))
-  })
-}
-
-// Opens Ditch <- Mid <- Top, and waits until its list has been written.
-fn with_mid_open(scene: fn(HostProcess)) {
-  scenarios.run(main.main, autostart: false, () => {
-    scenarios.write_file("north/job.json", job_with_mid().to_saved())
-    window = open_window()
-    expect becomes_true(1s, () => both_files_hold(job_with_mid()) and says_saved(window))
-    scene(window)
   })
 }
 
@@ -229,29 +223,29 @@ fn delete_job_file() {
 
 test "a job.json that's put back after the last change is kept aside at the end" with scenarios {
   (key, code) = each(("q", 0), (ctrl_c, 130))
-  with_mid_open(window => {
+  with_open(mid_file, window => {
     changed = give_top_12_acres(window)
-    scenarios.write_file("north/job.json", job_with_mid().to_saved())
+    scenarios.write_file("north/job.json", mid_file)
     window.type_text(key)
     expect window.wait_for_exit(1s) == code and both_files_hold(changed)
     expect scenarios.read_file("north/digging-list.txt")?.contains("8 in  2,000.0 ft") == true
-    expect scenarios.read_file("north/kept-1-job.json") == job_with_mid().to_saved()
+    expect scenarios.read_file("north/kept-1-job.json") == mid_file
     expect window.terminal_output().contains("kept-1-job.json")
   })
 }
 
 test "so it is when a signal ends the program" with scenarios {
-  with_mid_open(window => {
+  with_open(mid_file, window => {
     changed = give_top_12_acres(window)
-    scenarios.write_file("north/job.json", job_with_mid().to_saved())
+    scenarios.write_file("north/job.json", mid_file)
     window.signal(each(unix.SignalKind.term, :hup))
     expect window.wait_for_exit(1s) is not none and both_files_hold(changed)
-    expect scenarios.read_file("north/kept-1-job.json") == job_with_mid().to_saved()
+    expect scenarios.read_file("north/kept-1-job.json") == mid_file
   })
 }
 
 test "one that's deleted after the last change is written again" with scenarios {
-  with_mid_open(window => {
+  with_open(mid_file, window => {
     changed = give_top_12_acres(window)
     delete_job_file()
     window.type_text("q")
@@ -261,7 +255,7 @@ test "one that's deleted after the last change is written again" with scenarios 
 }
 
 test "if nothing touched it, the end writes nothing, so a full disk doesn't matter" with scenarios {
-  with_mid_open(window => {
+  with_open(mid_file, window => {
     changed = give_top_12_acres(window)
     scenarios.set_disk_fault(:full, optional: true)
     window.type_text("q")
@@ -272,9 +266,9 @@ test "if nothing touched it, the end writes nothing, so a full disk doesn't matt
 
 test "if it can't be written again, the job is printed" with scenarios {
   fault = each(DiskFault.full, :error)
-  with_mid_open(window => {
+  with_open(mid_file, window => {
     _ = give_top_12_acres(window)
-    scenarios.write_file("north/job.json", job_with_mid().to_saved())
+    scenarios.write_file("north/job.json", mid_file)
     scenarios.set_disk_fault(fault)
     window.type_text("q")
     expect window.wait_for_exit(1s) == 1 and window.terminal_output().contains(`"acres": 12`)
@@ -282,11 +276,10 @@ test "if it can't be written again, the job is printed" with scenarios {
 }
 
 test "a window that has changed nothing leaves another job.json alone" with scenarios {
-  other = job_on(two_mains()).to_saved()
-  with_mid_open(window => {
-    scenarios.write_file("north/job.json", other)
+  with_open(mid_file, window => {
+    scenarios.write_file("north/job.json", two_mains_file)
     window.type_text("q")
-    expect window.wait_for_exit(1s) == 0 and scenarios.read_file("north/job.json") == other
+    expect window.wait_for_exit(1s) == 0 and scenarios.read_file("north/job.json") == two_mains_file
     expect scenarios.read_file("north/kept-1-job.json") is none
   })
 }
@@ -302,7 +295,7 @@ fn load(window: HostProcess, survey: Str, expected: Str) {
 test "a survey's shots replace the job's and are counted, and headings alone clear them"
     with scenarios {
   bare = job_on(two_mains())
-  with_two_mains_open(window => {
+  with_open(two_mains_file, window => {
     load(window, rolling_survey, "Loaded 3 shots from survey.csv.")
     load(window, "ground,east,north\n105,750,0\n", "Loaded 1 shot from survey.csv.")
     expect becomes_true(1s, () => both_files_hold(surveyed(bare, rolling_shots()[2..])))
@@ -318,7 +311,7 @@ test "a survey that's refused, or is the same again, leaves nothing to undo" wit
     ("east,north,ground,East\n", "line 1 of survey.csv: more than one column is called east."),
     (rolling_survey, "survey.csv and the job have the same 3 shots."),
   )
-  with_two_mains_open(window => {
+  with_open(two_mains_file, window => {
     load(window, rolling_survey, "Loaded 3 shots")
     load(window, survey, message)
     expect becomes_true(1s, () => both_files_hold(job_after(:load_survey)) and says_saved(window))
@@ -328,34 +321,30 @@ test "a survey that's refused, or is the same again, leaves nothing to undo" wit
 }
 
 test "keys that are typed ahead of a load act after it" with scenarios {
-  with_two_mains_open(window => {
+  with_open(two_mains_file, window => {
     window.type_text(Change.edit_rules.keys + "guq")
     expect window.wait_for_exit(1s) == 0 and both_files_hold(job_after(:edit_rules))
   })
 }
 
-// Opens the sample, and goes down to Yard.
-fn at_yard(scene: fn(HostProcess)) {
-  scenarios.run(main.main, autostart: false, () => {
-    scenarios.write_file("north/job.json", sample_file)
-    window = open_window()
-    window.type_text("{down}{down}")
-    expect becomes_true(1s, () => screen(window).contains("Yard isn't") and says_saved(window))
-    scene(window)
-  })
+fn go_to_yard(window: HostProcess) {
+  window.type_text(down + down)
+  expect becomes_true(1s, () => screen(window).contains("Yard isn't") and says_saved(window))
 }
 
 test "Esc keeps a branch, and a Down that arrives with it goes on to the next" with scenarios {
   var expected = sample_job()
   expected.field.remove_branch(expected.field.find("West 2") else panic("the sample has it"))
-  at_yard(window => {
+  with_open(sample_file, window => {
+    go_to_yard(window)
     window.type_text("d{escape}{down}dyq")
     expect window.wait_for_exit(1s) == 0 and both_files_hold(expected)
   })
 }
 
 test "Esc drops an edit, and an Up and Enter that arrive with it open another form" with scenarios {
-  at_yard(window => {
+  with_open(sample_file, window => {
+    go_to_yard(window)
     window.type_text("e" + down.repeat(4) + "{clear}12{escape}{up}\r")
     expect becomes_true(1s, () => screen(window).contains("Change West 1"))
     expect scenarios.consistently(1s, () => both_files_hold(sample_job()))
@@ -363,7 +352,8 @@ test "Esc drops an edit, and an Up and Enter that arrive with it open another fo
 }
 
 test "Esc and q together quit a move, with nothing moved" with scenarios {
-  at_yard(window => {
+  with_open(sample_file, window => {
+    go_to_yard(window)
     window.type_text("m{end}{escape}q")
     expect window.wait_for_exit(1s) == 0 and both_files_hold(sample_job())
   })
@@ -373,7 +363,7 @@ test "a grade break reaches both files, and so does its undo" with scenarios {
   lowered = surveyed(job_on(two_mains()), [shot(500, 0, 100)])
   var broken = copy lowered
   broken.field.put_below(1, pipe("Dip", (500, 0), 100, 0, 0))
-  with_two_mains_open(window => {
+  with_open(two_mains_file, window => {
     load(window, "east,north,ground\n500,0,100\n", "Loaded 1 shot")
     window.type_text("{down}bDip\r")
     expect becomes_true(1s, () => both_files_hold(broken) and says_saved(window))
