@@ -1,17 +1,13 @@
 #!/usr/bin/env python3
 """Cancels a deletion in the built program, $PROGRAM, while it's busy loading a million shots, and
 then deletes another branch. The keys are a tenth of a second apart, but are all read together."""
-import fcntl
 import json
 import os
-import pty
-import struct
-import subprocess
-import termios
 import time
 
+from window import DOWN, ESC, Window
+
 SAMPLE = os.path.join(os.path.dirname(os.path.abspath(__file__)), "..", "sample", "job.json")
-DOWN, ESC = b"\x1b[B", b"\x1b"
 
 os.mkdir("job")
 with open(SAMPLE) as sample, open("job/job.json", "w") as file:
@@ -20,24 +16,14 @@ with open("job/survey.csv", "w") as file:
     file.write("east,north,ground\n")
     file.writelines(f"{at % 1000 * 2.5},{at // 1000 * 2.5},1875\n" for at in range(1_000_000))
 
-keyboard, terminal = pty.openpty()
-fcntl.ioctl(terminal, termios.TIOCSWINSZ, struct.pack("4H", 24, 80, 0, 0))
-program = subprocess.Popen([os.environ["PROGRAM"], "job"], stdin=terminal, stdout=terminal)
-os.close(terminal)
-screen = b""
-while b"saved" not in screen:
-    screen += os.read(keyboard, 4096)
+window = Window("job")
+window.read_until(b"saved")
 
 # Yard is two rows down, and West 2 is the next.
 for key in (DOWN, DOWN, b"g", b"d", ESC, DOWN, b"d", b"y", b"q"):
-    os.write(keyboard, key)
+    window.press(key)
     time.sleep(0.1)
-try:
-    while os.read(keyboard, 4096):
-        pass
-except OSError:
-    pass  # On Linux, this is how a read says that the program has closed the terminal.
-assert program.wait() == 0
+assert window.wait_for_exit() == 0
 
 with open("job/job.json") as file:
     job = json.load(file)

@@ -1,17 +1,14 @@
 #!/usr/bin/env python3
 """Types into the built program, $PROGRAM, on a pseudo-terminal. It moves a branch in a field of
 20,000 pipes, and checks the saved digging list against the rules, in exact fractions."""
-import fcntl
 import json
 import os
-import pty
 import random
-import struct
-import subprocess
-import termios
 import time
 from collections import Counter
 from fractions import Fraction
+
+from window import DOWN, LEFT, Window
 
 MAIN_PIPES = 5000
 MIN_SLOPE, MIN_COVER = Fraction("0.001"), Fraction("2.5")
@@ -39,24 +36,6 @@ def large_job():
             below = main
     rows = [{"diameter": size, "slope": 0.1, "acres": most} for size, most in CAPACITIES.items()]
     return {"capacities": rows, "field": {"junctions": junctions}}
-
-
-def run(keys):
-    keyboard, terminal = pty.openpty()
-    fcntl.ioctl(terminal, termios.TIOCSWINSZ, struct.pack("4H", 24, 80, 0, 0))
-    program = subprocess.Popen([os.environ["PROGRAM"], "job"], stdin=terminal, stdout=terminal)
-    os.close(terminal)
-    screen = b""
-    while b"quit" not in screen:
-        screen += os.read(keyboard, 4096)
-
-    os.write(keyboard, keys)
-    try:
-        while os.read(keyboard, 4096):
-            pass
-    except OSError:
-        pass  # On Linux, this is how a read says that the program has closed the terminal.
-    assert program.wait() == 0
 
 
 def number(text):
@@ -93,7 +72,10 @@ with open("job/job.json", "w") as file:
 
 # Go down to the west main, fold it, pick it up, go down to the east main, connect it, and quit.
 started = time.monotonic()
-run(b"\x1b[B\x1b[Dm\x1b[B\x1b[B\rq")
+window = Window("job")
+window.read_until(b"quit")
+window.press(DOWN + LEFT + b"m" + DOWN + DOWN + b"\rq")
+assert window.wait_for_exit() == 0
 print(f"opened, moved and saved in {time.monotonic() - started:.1f} s")
 with open("job/digging-list.txt") as file:
     check(file.read())

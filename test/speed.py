@@ -5,16 +5,13 @@ pipes under a survey of 100,000 shots. A move has a second, from the key that ch
 until it's saved. That's counted in processor time, so that a busy machine doesn't fail it.
 Some fields are timed again with a deepest trench, which is checked at every junction and shot that's
 passed. Choosing a size has a second too."""
-import fcntl
 import json
 import math
 import os
-import pty
 import random
 import re
-import struct
-import subprocess
-import termios
+
+from window import DOWN, END, Window
 
 PIPES = 20_000
 SURVEYED_PIPES, SHOTS = 2000, 100_000
@@ -78,15 +75,8 @@ def survey():
     return "east,north,ground\n" + "".join("%r,%r,%r\n" % shot for shot in shots)
 
 
-def read_until(keyboard, words):
-    screen = b""
-    while words not in screen:
-        screen += os.read(keyboard, 4096)
-    return screen
-
-
-def processor_seconds(program):
-    with open(f"/proc/{program.pid}/stat") as file:
+def processor_seconds(window):
+    with open(f"/proc/{window.program.pid}/stat") as file:
         fields = file.read().rsplit(")", 1)[1].split()
     return (int(fields[11]) + int(fields[12])) / os.sysconf("SC_CLK_TCK")
 
@@ -96,12 +86,9 @@ def open_job(folder, rows, junctions, rules={}):
     with open(f"{folder}/job.json", "w") as file:
         json.dump({"rules": rules, "capacities": rows, "field": {"junctions": junctions}}, file)
 
-    keyboard, terminal = pty.openpty()
-    fcntl.ioctl(terminal, termios.TIOCSWINSZ, struct.pack("4H", 24, 80, 0, 0))
-    program = subprocess.Popen([os.environ["PROGRAM"], folder], stdin=terminal, stdout=terminal)
-    os.close(terminal)
-    read_until(keyboard, b"saved")
-    return program, keyboard
+    window = Window(folder)
+    window.read_until(b"saved")
+    return window
 
 
 def time_move(shape, is_surveyed=False, has_deepest_trench=False):
@@ -113,22 +100,22 @@ def time_move(shape, is_surveyed=False, has_deepest_trench=False):
     if is_surveyed:
         sizes, slopes = (12, 15, 18, 21, 24), (0.1, 0.2, 0.5)
         rows = [{"diameter": size, "slope": slope, "acres": 500} for size in sizes for slope in slopes]
-    program, keyboard = open_job(folder, rows, junctions, {"max_depth": 1000} if has_deepest_trench else {})
+    window = open_job(folder, rows, junctions, {"max_depth": 1000} if has_deepest_trench else {})
     if is_surveyed:
         with open(f"{folder}/survey.csv", "w") as file:
             file.write(survey())
-        os.write(keyboard, b"g")
-        assert b"100,000" in read_until(keyboard, b"saved")
+        window.press(b"g")
+        assert b"100,000" in window.read_until(b"saved")
 
     # Pick up the first pipe of the outline. The last row is Creek.
-    os.write(keyboard, b"\x1b[Bm")
-    read_until(keyboard, b"Moving")
-    started = processor_seconds(program)
-    os.write(keyboard, b"\x1b[F\r")
-    read_until(keyboard, b"saved")
-    seconds = processor_seconds(program) - started
-    os.write(keyboard, b"q")
-    assert program.wait() == 0
+    window.press(DOWN + b"m")
+    window.read_until(b"Moving")
+    started = processor_seconds(window)
+    window.press(END + b"\r")
+    window.read_until(b"saved")
+    seconds = processor_seconds(window) - started
+    window.press(b"q")
+    assert window.wait_for_exit() == 0
 
     with open(f"{folder}/digging-list.txt") as file:
         digging_list = file.read()
@@ -148,18 +135,18 @@ def time_choice():
         if at % 2 == 0:
             junctions[-1]["drain"]["pipe"]["chosen_size"] = 12
     rows = [{"diameter": 4, "slope": 0.1, "acres": 0}, {"diameter": 12, "slope": 0.1, "acres": 500}]
-    program, keyboard = open_job("choice", rows, junctions)
+    window = open_job("choice", rows, junctions)
     with open("choice/digging-list.txt") as file:
         assert file.read().count(" 12* ") == PIPES // 2
 
-    os.write(keyboard, b"\x1b[Fs")
-    read_until(keyboard, b"Ctrl-U")
-    started = processor_seconds(program)
-    os.write(keyboard, b"4\r")
-    read_until(keyboard, b"saved")
-    seconds = processor_seconds(program) - started
-    os.write(keyboard, b"q")
-    assert program.wait() == 0
+    window.press(END + b"s")
+    window.read_until(b"Ctrl-U")
+    started = processor_seconds(window)
+    window.press(b"4\r")
+    window.read_until(b"saved")
+    seconds = processor_seconds(window) - started
+    window.press(b"q")
+    assert window.wait_for_exit() == 0
 
     print(f"choice: {seconds:.2f} s")
     with open("choice/digging-list.txt") as file:
