@@ -4,6 +4,8 @@ import extra/tui { Frame }
 import ./app { App }
 import ./digging_list
 import ./job { Job }
+import ./measures { Diameter, Feet }
+import ./reading { laid_in }
 import ./view
 
 pub data Bench { app: App, session: ui.Session }
@@ -27,6 +29,8 @@ pub fn Bench.frame_after(edit self, keys: Str) -> Frame {
 }
 
 pub fn Bench.list(self) -> Text { digging_list.text(@app.plan.value) }
+
+pub fn Bench.laid(self, name: Str) -> (Diameter, Feet, Feet)? { laid_in(@app.plan.value, name) }
 
 // Whether a line of the screen has these words, however they're spaced.
 pub fn shows(screen: Str, expected: Str) -> Bool {

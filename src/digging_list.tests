@@ -1,10 +1,11 @@
 import ./field { Junction }
 import ./fixtures {
-  field_of, job_on, job_with_crossing, job_with_mid, job_with_top, outlet, pipe, rolling_shots,
-  shot, surveyed, troubled_job, two_mains, with_size,
+  field_of, job_on, job_with_crossing, job_with_mid, outlet, pipe, rolling_shots, shot,
+  troubled_job, two_mains, with_size,
 }
 import ./job { Capacity, Job, Rules }
-import ./measures { Acres, Area, Coordinate, Depth, Diameter, Distance, Feet, Height, Percent }
+import ./measures { Acres, Area, Coordinate, Diameter, Distance, Feet, Height }
+import ./reading { lines_under, list_for_top }
 import ./shots { Shot }
 
 test "the list has the pipe to buy, the trenches and the junctions" {
@@ -174,10 +175,6 @@ test "crossings and cover are exact at the ends of the ranges" {
     == ["C and B cross at east -1, north 1, where C is lower and the room is 499.49 ft."]
 }
 
-fn list_for_top(take shots: List<Shot>, max_depth: Depth? = none) -> Text {
-  text(Plan.new(Job { ..surveyed(job_with_top(lowest: -20), shots), rules: Rules { max_depth } }))
-}
-
 test "the deepest trench applies at each passed shot" {
   expect list_for_top(rolling_shots(), 6).contains("1 of 1 pipe approved")
   expect lines_under(list_for_top(rolling_shots(), 5.99), "DO NOT DIG")
@@ -194,89 +191,6 @@ test "a depth is rounded up, and its shot is named only if that's deeper than bo
     ([shot(251, 0, 103), shot(250, 0, 103)], "5.00 ft deep at east 250, north 0,"),
   )
   expect list_for_top(shots, 2.99).contains("Top: it would be {words} which")
-}
-
-test "the list ends with a cut sheet, from the pipe's lower end up" {
-  expect list_for_top(rolling_shots().reversed()).ends_with("""
-    Top    1000.0    0.0  104.00
-
-    CUT SHEET from Ditch up to Top, in feet
-       Station    Ground    Bottom     Depth
-           250    101.00     97.00      4.00
-           500    101.00     98.00      3.00
-           750    105.00     99.00      6.00
-
-    """)
-}
-
-test "a station is to the nearest foot, a half up, and a bottom is rounded down" {
-  (shots, lines): (List<Shot>, List<Text>) = each(
-    ([shot(333, 0, 101)], ["333 101.00 97.99 3.01"]),
-    ([shot(0.5, 9, 105), shot(0.4, 0, 104)], ["0 104.00 97.00 7.00", "1 105.00 97.00 8.00"]),
-    ([shot(999.9, 0, -5)], ["1000 -5.00 -8.01 3.01"]),
-    ([shot(500, 5, 105), shot(500, -5, 104)], ["500 105.00 99.00 6.00", "500 104.00 99.00 5.00"]),
-    (
-      [shot(1009, 0, 105), shot(1000, 0, 104)],
-      ["1000 105.00 101.00 4.00", "1000 104.00 101.00 3.00"],
-    ),
-  )
-  expect lines_under(list_for_top(shots), "CUT SHEET")[1..] == lines
-}
-
-test "a pipe that passes no shot, or isn't approved, has no cut sheet" {
-  list =
-    each(list_for_top([shot(500, 10.1, 101), shot(0, 5, 90)]), list_for_top(rolling_shots(), 5.99))
-  expect not list.contains("CUT SHEET") and list.ends_with("104.00\n")
-}
-
-test "a cut sheet is exact at the ends of the ranges" {
-  far: Coordinate = 50_000_000
-  field = field_of([
-    Junction { ..outlet("Ditch", 0, -30_000), east: -far, north: -far },
-    pipe("Top", (far, far), 30_000, 0, 1),
-  ])
-  rows = [Capacity { diameter: 6, slope: 0.001, acres: 9 }]
-  job = Job { rules: Rules { min_slope: 0.001 }, capacities: rows, field }
-  list = text(Plan.new(surveyed(job, [shot(far - 0.1, far, 30_000), shot(7, -7, -14_000)])))
-  expect lines_under(list, "CUT SHEET")[1..]
-    == ["70710678 -14000.00 -14003.00 3.00", "141421356 30000.00 996.99 29003.01"]
-}
-
-// Shots along Top's pipe, which are too high to lower it.
-fn high_shots(stations: [Coordinate]) -> List<Shot> { stations.map(east => shot(east, 0, 105)) }
-
-const hundreds: List<Coordinate> = [100, 200, 300, 400, 500, 600, 700, 800, 900]
-
-test "an unsurveyed pipe is named ahead of the trenches with its longest gap, and stays approved" {
-  (shots, feet): (List<Shot>, Str) = each(
-    (rolling_shots(), "250"),
-    ([shot(500, 10.1, 101)], "1,000"),
-    ([shot(1000, 5, 90)], "1,000"),
-    ([shot(0, 5, 90)], "1,000"),
-    (high_shots(hundreds.filter(east => east != 500)), "200"),
-    (high_shots(hundreds[1..] + [100.5]), "101"),
-    (high_shots(hundreds[..8] + [899]), "101"),
-  )
-  list = list_for_top(shots)
-  expect lines_under(list.cut_text("TRENCHES").0, "UNSURVEYED")
-    == ["Top: unsurveyed for {feet} ft."]
-  expect list.contains("1 of 1 pipe approved")
-}
-
-test "a pipe isn't unsurveyed with stations 100 ft apart, with no approval, or with no shots" {
-  list = each(
-    list_for_top(high_shots(hundreds)),
-    list_for_top(high_shots(hundreds[1..] + [100.4])),
-    list_for_top(rolling_shots(), 5.99),
-    list_for_top([]),
-  )
-  expect not list.lower_ascii().contains("unsurveyed")
-}
-
-test "the gap to a pipe's upper end is rounded up" {
-  var job = surveyed(job_with_top(), high_shots(hundreds))
-  job.field.correct(1, pipe("Top", (1000.1, 0), 104, 0, 1))
-  expect lines_under(text(Plan.new(job)), "UNSURVEYED") == ["Top: unsurveyed for 101 ft."]
 }
 
 data Stake { east: Coordinate, north: Coordinate, ground: Height, onto: u8, acres: Area }
@@ -464,11 +378,4 @@ test "choosing the sizes that the program took changes no trench" (stakes: List<
   }
 
   expect Plan.new(job).trenches == trenches
-}
-
-// The rest of the section that has this title, with single spaces between words.
-fn lines_under(list: Str, title: Str) -> List<Text> {
-  found =
-    list.split_text("\n\n").first_where(each => each.starts_with(title)) else panic("no {title}")
-  found.lines()[1..].map(line => line.words().list().join(" "))
 }

@@ -7,7 +7,8 @@ import ./fixtures {
 }
 import ./job { Capacity, Job, Rules }
 import ./keyboard { clear, down, end, escape, home, left, right, up }
-import ./measures { Area, Coordinate, Diameter, Distance, Feet, Height }
+import ./measures { Area, Coordinate, Diameter, Distance, Height }
+import ./reading { sheet_of }
 import ./trench { Trench }
 
 test "the outline shows each pipe's flow, size, slope and depths" {
@@ -752,12 +753,6 @@ test "so does the junction that b names, under the longest reason" {
   expect ui.highlighted_text(frame).contains("✗")
 }
 
-// The size of an approved pipe, and its bottom at its upper end and its lower.
-fn Bench.laid(self, name: Str) -> (Diameter, Feet, Feet)? {
-  laid = try @app.plan.value.approved(try @app.plan.job.field.find(name))
-  (laid.diameter, laid.upper, laid.lower)
-}
-
 fn Bench.choices(self) -> List<Text> {
   @app.plan.junctions().filter_map(each => "{each.name} {try each.chosen_size()}").sorted()
 }
@@ -925,26 +920,6 @@ test "so it does with a reason that names two other pipes, in a job with shots o
   expect ui.highlighted_text(frame).contains("✗")
 }
 
-// The lines of the cut sheet of the pipe from this junction.
-fn Bench.cut_sheet(self, name: Str) -> List<Text> {
-  list = @list()
-  (_, some(rest)) = list.cut_text(" up to {name}, in feet\n") else return []
-  rest.cut_text("\n\n").0.lines()[1..].map(line => as_one_line(line))
-}
-
-test "a shot at a junction counts for the pipes on both sides, even outside a bend" {
-  (top, hollow): ((Coordinate, Coordinate), (Coordinate, Coordinate)) =
-    each(((2000, 0), (1000, 0)), ((2000, 0), (1000, 5)), ((1000, 1000), (1002, -2)))
-  var job = job_with_mid()
-  job.field.correct(2, pipe("Top", top, 102, 1, 5))
-  var bench = Bench.new(surveyed(job, [shot(hollow.0, hollow.1, 98)]))
-  expect bench.laid("Top") == (6, 96, 95) and bench.laid("Mid") == (6, 95, 94)
-  expect bench.cut_sheet("Top") == ["0 98.00 95.00 3.00"]
-  expect bench.cut_sheet("Mid") == ["1000 98.00 95.00 3.00"]
-  expect not shows(bench.press(down), "lowered")
-  expect shows(bench.press(down), "Top's pipe is lowered 3.00 ft")
-}
-
 test "b can't break a pipe at either end, and names the junction whose ground to check" {
   (east, name): (Coordinate, Str) = each((1000, "Mid"), (995, "Mid"), (2000, "Top"), (2010, "Top"))
   job = surveyed(job_with_mid(), [shot(east, 0, 98)])
@@ -960,26 +935,6 @@ test "once the junction's ground is what was shot, the pipe isn't lowered" {
   expect not shows(bench.press(down), "lowered") and bench.laid("Top") == (6, 99, 95)
 }
 
-test "a shot that's higher than a junction doesn't replace the height that was entered" {
-  bench = Bench.new(surveyed(job_with_mid(), [shot(1000, 0, 103)]))
-  expect bench.laid("Top") == (6, 99, 98) and bench.laid("Mid") == (6, 98, 97)
-  expect bench.cut_sheet("Top") == ["0 103.00 98.00 5.00"]
-}
-
-test "a shot up to 10 ft beyond a pipe's end counts as at that end" {
-  bench = Bench.new(surveyed(job_with_mid(), [each(shot(2010, 0, 101), shot(2006, 8, 101))]))
-  expect bench.laid("Top") == (6, 98, 97) and bench.laid("Mid") == (6, 97, 96)
-  expect bench.app.plan.trenches[2]?.lowering?.by == 1
-  expect bench.cut_sheet("Top") == ["1000 101.00 98.00 3.00"]
-}
-
-test "one that's any farther doesn't, and nor does one at an outlet" {
-  missed = each(shot(2010.1, 0, 101), shot(2008, 8, 101), shot(0, 0, 95), shot(-5, 0, 95))
-  bench = Bench.new(surveyed(job_with_mid(), [missed]))
-  expect bench.laid("Top") == (6, 99, 98) and bench.laid("Mid") == (6, 98, 97)
-  expect not bench.list().contains("CUT SHEET")
-}
-
 test "the deepest trench applies at a shot beyond a pipe's end" {
   job = Job { ..job_with_mid(), rules: Rules { max_depth: 7 } }
   bench = Bench.new(surveyed(job, [shot(2005, 0, 107)]))
@@ -987,18 +942,11 @@ test "the deepest trench applies at a shot beyond a pipe's end" {
   expect bench.laid("Top") is none and bench.laid("Mid") == (6, 98, 97)
 }
 
-test "a shot that's level with a pipe's upper end can take it too low for its outlet" {
-  var bench = Bench.new(surveyed(job_with_top(), [shot(1000, 5, 90)]))
-  screen = bench.press(down)
-  expect shows(screen, "Top's pipe is lowered 14.00 ft at east 1000, north 5.")
-  expect shows(screen, "Top isn't approved: it would arrive 7.00 ft too low")
-}
-
 test "after b, the shot at the new junction is on the cut sheets of both parts" {
   var bench = Bench.new(surveyed(job_with_top(), rolling_shots()))
   _ = bench.press(down + "bDip\r")
-  expect bench.cut_sheet("Dip") == ["250 101.00 97.50 3.50", "500 101.00 98.00 3.00"]
-  expect bench.cut_sheet("Top") == ["0 101.00 98.00 3.00", "250 105.00 99.50 5.50"]
+  expect sheet_of(bench.app.plan.value, "Dip") == ["250 101.00 97.50 3.50", "500 101.00 98.00 3.00"]
+  expect sheet_of(bench.app.plan.value, "Top") == ["0 101.00 98.00 3.00", "250 105.00 99.50 5.50"]
 }
 
 // Mid's bottom is 97.50 under the outlet Hill, and the machine digs 7 ft.
