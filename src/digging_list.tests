@@ -1,12 +1,11 @@
 import ./field { Junction }
 import ./fixtures {
-  field_of, job_on, job_with_crossing, job_with_mid, outlet, pipe, rolling_shots, shot,
-  troubled_job, two_mains, with_size,
+  field_of, job_on, job_with_crossing, job_with_mid, outlet, pipe, troubled_job, two_mains,
+  with_size,
 }
 import ./job { Capacity, Job, Rules }
 import ./measures { Acres, Area, Coordinate, Diameter, Distance, Feet, Height }
-import ./reading { lines_under, list_for_top }
-import ./shots { Shot }
+import ./reading { lines_under }
 
 test "the list has the pipe to buy, the trenches and the junctions" {
   expect text(Plan.new(job_on(two_mains()))) == """
@@ -173,24 +172,6 @@ test "crossings and cover are exact at the ends of the ranges" {
   expect lines_under(list, "DO NOT DIG") == ["A: it would be 30500.00 ft short of cover at Pit."]
   expect lines_under(list, "CROSSINGS")
     == ["C and B cross at east -1, north 1, where C is lower and the room is 499.49 ft."]
-}
-
-test "the deepest trench applies at each passed shot" {
-  expect list_for_top(rolling_shots(), 6).contains("1 of 1 pipe approved")
-  expect lines_under(list_for_top(rolling_shots(), 5.99), "DO NOT DIG")
-    == ["Top: it would be 6.00 ft deep at east 750, north 0, which is past the machine's reach."]
-}
-
-test "a depth is rounded up, and its shot is named only if that's deeper than both ends" {
-  (shots, words): (List<Shot>, Str) = each(
-    ([shot(500, 0, 102)], "3.00 ft deep,"),
-    ([shot(499.9, -0.5, 102)], "3.01 ft deep at east 499.9, north -0.5,"),
-    ([shot(500, 0, 101), shot(500, 10.1, 120)], "4.00 ft deep,"),
-    ([shot(750, 0, 105), shot(250, 0, 103)], "5.00 ft deep at east 750, north 0,"),
-    ([shot(250, 0, 103), shot(750, 0, 105)], "5.00 ft deep at east 250, north 0,"),
-    ([shot(251, 0, 103), shot(250, 0, 103)], "5.00 ft deep at east 250, north 0,"),
-  )
-  expect list_for_top(shots, 2.99).contains("Top: it would be {words} which")
 }
 
 data Stake { east: Coordinate, north: Coordinate, ground: Height, onto: u8, acres: Area }

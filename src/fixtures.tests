@@ -134,6 +134,13 @@ pub fn job_with_mid(lowest: Height = 90) -> Job {
   Job { capacities: rows, field }
 }
 
+// Mid's bottom is 97.50 under the outlet Hill, and the machine digs 7 ft.
+pub fn job_with_hill(ground: Height = 115, north: Coordinate = 0) -> Job {
+  var job = Job { ..job_with_mid(), rules: Rules { max_depth: 7 } }
+  job.field.add(Junction { ..outlet("Hill", ground, 90), east: 500, north })
+  job
+}
+
 pub fn with_size(take job: Job, name: Str, size: Diameter) -> Job {
   var field = job.field
   field.choose_size(field.find(name) else panic("the job has no {name}"), size)

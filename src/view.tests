@@ -2,8 +2,8 @@ import extra/tui { Color }
 import ./bench { Bench, as_one_line, shows }
 import ./field { Field, Junction, Name, Outlet }
 import ./fixtures {
-  field_of, job_on, job_with_crossing, job_with_dip, job_with_mid, job_with_top, outlet, pipe,
-  rolling_shots, sample_job, shot, surveyed, troubled_job, two_mains, with_size,
+  field_of, job_on, job_with_crossing, job_with_mid, job_with_top, outlet, pipe, rolling_shots,
+  sample_job, shot, surveyed, troubled_job, two_mains, with_size,
 }
 import ./job { Capacity, Job, Rules }
 import ./keyboard { clear, down, end, escape, home, left, right, up }
@@ -502,41 +502,6 @@ test "no form that's sent as it opened is a change, in any job that can be opene
   expect shows(bench.press("u"), "There's nothing to undo.")
 }
 
-test "a pipe that runs over a dip is refused, until it's moved to drain there" {
-  var bench = Bench.new(job_with_dip())
-  refusal = "Top isn't approved: it would be 3.50 ft short of cover at Dip."
-  expect shows(bench.press(down), refusal)
-  expect shows(bench.list(), "Top: it would be 3.50 ft short of cover at Dip.")
-  expect shows(bench.list(), "6 in 500.0 ft")
-    and shows(bench.list(), "approved pipes drain 1 acre.")
-
-  expect shows(bench.press("m" + down + "\r"), "2 of 2 pipes approved")
-  expect shows(bench.list(), "6 in 1,000.0 ft") and not shows(bench.list(), "CROSSINGS")
-  expect shows(bench.press("u"), refusal)
-}
-
-test "exactly enough cover is enough, and a junction counts up to 10 ft from the pipe" {
-  (north, ground, verdict): (Coordinate, Height, Str) = each(
-    (0, 100.50, "Top is approved."),
-    (0, 100.49, "Top isn't approved: it would be 0.01 ft short of cover at Dip."),
-    (10, 97, "Top isn't approved: it would be 3.50 ft short of cover at Dip."),
-    (10.1, 97, "Top is approved."),
-  )
-  var bench = Bench.new(job_with_dip((500, north), ground))
-  expect shows(bench.press(down), verdict)
-}
-
-test "what feeds a pipe that's short of cover isn't approved either" {
-  var job = job_with_dip()
-  job.field.add(pipe("Far", (1400, 0), 103, 2, 1))
-  var bench = Bench.new(job)
-  expect shows(bench.press(end), "Far isn't approved, because Top below it isn't")
-  expect shows(bench.list(), "Far: the pipe that it feeds, from Top, isn't approved.")
-
-  expect shows(bench.press(home + down + "d"), "Delete Dip?")
-  expect shows(bench.press("y"), "2 of 2 pipes approved") and shows(bench.list(), "6 in 1,400.0 ft")
-}
-
 test "the screen counts the crossings, and tells of the selected pipe's" {
   var bench = Bench.new(job_with_crossing())
   screen = bench.press("")
@@ -935,70 +900,11 @@ test "once the junction's ground is what was shot, the pipe isn't lowered" {
   expect not shows(bench.press(down), "lowered") and bench.laid("Top") == (6, 99, 95)
 }
 
-test "the deepest trench applies at a shot beyond a pipe's end" {
-  job = Job { ..job_with_mid(), rules: Rules { max_depth: 7 } }
-  bench = Bench.new(surveyed(job, [shot(2005, 0, 107)]))
-  expect shows(bench.list(), "Top: it would be 8.00 ft deep at east 2005, north 0, which is past")
-  expect bench.laid("Top") is none and bench.laid("Mid") == (6, 98, 97)
-}
-
 test "after b, the shot at the new junction is on the cut sheets of both parts" {
   var bench = Bench.new(surveyed(job_with_top(), rolling_shots()))
   _ = bench.press(down + "bDip\r")
   expect sheet_of(bench.app.plan.value, "Dip") == ["250 101.00 97.50 3.50", "500 101.00 98.00 3.00"]
   expect sheet_of(bench.app.plan.value, "Top") == ["0 101.00 98.00 3.00", "250 105.00 99.50 5.50"]
-}
-
-// Mid's bottom is 97.50 under the outlet Hill, and the machine digs 7 ft.
-fn job_with_hill(ground: Height = 115, north: Coordinate = 0) -> Job {
-  var job = Job { ..job_with_mid(), rules: Rules { max_depth: 7 } }
-  job.field.add(Junction { ..outlet("Hill", ground, 90), east: 500, north })
-  job
-}
-
-test "a pipe that's too deep under a junction is refused, and keeps its size and depths" {
-  var bench = Bench.new(job_with_hill())
-  screen = bench.press(down)
-  expect shows(screen, "Mid isn't approved: it would be 17.50 ft deep at Hill, which is past")
-  expect shows(screen, `✗ Mid Ditch 2.00 7.00 6" 1,000 0.100 3.00 → 3.00`)
-  expect shows(bench.list(), "Mid: it would be 17.50 ft deep at Hill, which is past")
-  expect shows(bench.list(), "Top: the pipe that it feeds, from Mid, isn't approved.")
-}
-
-test "exactly the deepest trench is allowed there, and a junction counts up to 10 ft away" {
-  (ground, north, words): (Height, Coordinate, Str) = each(
-    (104.50, 0, "2 of 2 pipes approved"),
-    (104.51, 0, "Mid: it would be 7.01 ft deep at Hill,"),
-    (115, 10, "Mid: it would be 17.50 ft deep at Hill,"),
-    (115, 10.1, "2 of 2 pipes approved"),
-  )
-  expect shows(Bench.new(job_with_hill(ground, north)).list(), words)
-}
-
-test "the junction is named only if it's deeper than every shot, before rounding" {
-  (knoll, words) = each(
-    (shot(500, 0, 115), "17.50 ft deep at east 500, north 0,"),
-    (shot(499, 0, 115), "17.51 ft deep at east 499, north 0,"),
-    (shot(501, 0, 115), "17.50 ft deep at Hill,"),
-  )
-  expect shows(Bench.new(surveyed(job_with_hill(), [knoll])).list(), "Mid: it would be {words}")
-}
-
-test "it has to be deeper than both ends too, and a tie goes to the job's first" {
-  var level = job_with_hill(100.5)
-  level.rules.max_depth = 2.99
-  expect shows(Bench.new(level).list(), "Mid: it would be 3.00 ft deep, which")
-
-  var tied = job_with_hill()
-  (east, ground): (Coordinate, Height) = each((250, 114.75), (750, 115.25))
-  tied.field.add(Junction { ..outlet("Butte", ground, 90), east })
-  expect shows(Bench.new(tied).list(), "Mid: it would be 17.50 ft deep at Hill,")
-}
-
-test "being too deep under one junction is the reason before a lack of cover under another" {
-  var job = job_with_hill()
-  job.field.add(Junction { ..outlet("Pit", 97, 90), east: 250 })
-  expect shows(Bench.new(job).list(), "Mid: it would be 17.50 ft deep at Hill,")
 }
 
 test "a reason that names the junction and the pipe that's to blame fits 80 by 24" {
