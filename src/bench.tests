@@ -32,6 +32,11 @@ pub fn Bench.list(self) -> Text { digging_list.text(@app.plan.value) }
 
 pub fn Bench.laid(self, name: Str) -> (Diameter, Feet, Feet)? { laid_in(@app.plan.value, name) }
 
+// Each pipe that has a chosen size, as its name and that size.
+pub fn Bench.choices(self) -> List<Text> {
+  @app.plan.junctions().filter_map(each => "{each.name} {try each.chosen_size()}").sorted()
+}
+
 // Whether a line of the screen has these words, however they're spaced.
 pub fn shows(screen: Str, expected: Str) -> Bool {
   screen.lines().any(line => as_one_line(line).contains(expected))

@@ -8,7 +8,6 @@ import ./fixtures {
 import ./job { Capacity, Job, Rules }
 import ./keyboard { clear, down, end, escape, home, left, right, up }
 import ./measures { Area, Coordinate, Diameter, Distance, Height }
-import ./reading { sheet_of }
 import ./trench { Trench }
 
 test "the outline shows each pipe's flow, size, slope and depths" {
@@ -600,47 +599,6 @@ test "in the sample, a preview says that Slough would be lowered, and Yard then 
   )
 }
 
-test "b puts a junction where a pipe was lowered, as one change" {
-  before = surveyed(job_with_top(lowest: 96.5), rolling_shots())
-  var bench = Bench.new(copy before)
-  expect shows(bench.press(down), "Top isn't approved: it would arrive 0.50 ft too low")
-  expect shows(bench.press("b"), "Break the grade below Top")
-  screen = bench.press("Dip\r")
-  expect shows(screen, "Dip is approved. Ground 101.00 ft, trench bottom 98.00 → 97.00 ft.")
-  expect shows(screen, "1 acres drained, 1 at outlets 2 of 2 pipes approved")
-  expect bench.app.plan.job.field.junctions == [
-    outlet("Ditch", 100, 96.5),
-    pipe("Dip", (500, 0), 101, 0, 0),
-    pipe("Top", (1000, 0), 104, 1, 1),
-  ]
-  expect bench.app.plan.trenches[1..]
-    == [Trench { diameter: 6, upper: 98, lower: 97 }, Trench { diameter: 6, upper: 101, lower: 98 }]
-  expect shows(bench.list(), "6 in 1,000.0 ft")
-
-  expect shows(bench.press(down + "b"), "No shot has lowered this pipe")
-  expect shows(bench.press("{home}b"), "An outlet has no pipe to break.")
-  expect shows(bench.press("u"), "Top isn't approved") and bench.app.plan.job == before
-}
-
-test "b breaks an approved pipe in the middle of a main, and leaves the other connections" {
-  var bench = Bench.new(surveyed(job_on(two_mains()), [shot(1500, 7.5, 100.5)]))
-  _ = bench.press(down.repeat(3) + "bSag\r")
-  junctions = bench.app.plan.junctions()
-  expect junctions[2] == pipe("Sag", (1500, 7.5), 100.5, 1, 0)
-  expect junctions.filter_map(each => "{each.name} {junctions[try each.downstream()].name}")
-    == ["A1 Ditch", "Sag A1", "A2 Sag", "A3 A2", "L A1", "B1 Creek"]
-}
-
-test "a break needs a name that's free, and a pipe that has a size" {
-  job = surveyed(job_with_top(), rolling_shots())
-  var bench = Bench.new(copy job)
-  expect shows(bench.press(down + "b\r"), "Enter a name")
-  expect shows(bench.press("top\r"), "Another junction is called top.")
-  _ = bench.press(escape)
-  expect bench.app.plan.job == job
-  expect shows(bench.press("tdtb"), "This pipe has no size") and bench.app.mode is :browsing
-}
-
 // The screen's text with no spaces, so that it doesn't matter where a long name is broken.
 fn has_all(screen: Str, sentences: [Str]) -> Bool {
   joined = screen.words().list().join("")
@@ -718,100 +676,6 @@ test "so does the junction that b names, under the longest reason" {
   expect ui.highlighted_text(frame).contains("✗")
 }
 
-fn Bench.choices(self) -> List<Text> {
-  @app.plan.junctions().filter_map(each => "{each.name} {try each.chosen_size()}").sorted()
-}
-
-test "a choice stays through an edit that it can't carry, and through a new name" {
-  var bench = Bench.new(with_size(job_with_mid(), "Top", 4))
-  screen = bench.press("{end}e" + down.repeat(4) + clear + "7\r")
-  expect shows(screen, "Top isn't approved: no row for its chosen size, 4 inches, carries 7 acres.")
-  expect shows(screen, "✗ Top Mid 7.00 7.00 - 1,000 - -") and shows(screen, "0 of 2 pipes approved")
-
-  _ = bench.press("e" + clear + "Hill" + down.repeat(4) + clear + "3\r")
-  expect bench.choices() == ["Hill 4"]
-  expect bench.laid("Hill") == (4, 99.16, 98.16) and bench.laid("Mid") == (6, 98, 97)
-}
-
-test "a choice stays while the table has no such size, and is met again once it has" {
-  var bench = Bench.new(with_size(job_with_mid(), "Mid", 8))
-  expect shows(
-    bench.press(down + "t{end}dt"),
-    "no row for its chosen size, 8 inches, carries 7 acres.",
-  )
-  _ = bench.press("ta8\r0.1\r19\r")
-  expect bench.laid("Mid") == (8, 97.83, 96.83)
-}
-
-test "a choice stays through a load, and b gives it to both parts" {
-  var bench = Bench.new(with_size(job_with_mid(), "Mid", 8))
-  bench.app.replace_shots([shot(500, 0, 99.5)])
-  expect shows(bench.press(down), "Mid's pipe is lowered 1.00 ft")
-  expect bench.laid("Mid") == (8, 96.83, 95.83)
-
-  _ = bench.press("bDip\r")
-  expect bench.choices() == ["Dip 8", "Mid 8"]
-  expect bench.laid("Mid") == (8, 97.83, 96.33) and bench.laid("Dip") == (8, 96.33, 95.83)
-}
-
-test "s chooses a size and a blank clears it, each as one change" {
-  var bench = Bench.new(job_with_mid())
-  at_first = bench.list()
-  expect shows(bench.press("{end}s"), "Size of the pipe from Top")
-  expect shows(bench.press("4\r"), "Top is approved.")
-  expect bench.laid("Top") == (4, 99.16, 94.16) and bench.laid("Mid") == (6, 94.16, 93.16)
-  expect shows(bench.list(), "4 in 1,000.0 ft") and shows(bench.list(), "6 in 1,000.0 ft")
-
-  var reopened = Bench.new(Job.from_saved(bench.app.plan.job.to_saved()))
-  expect reopened.list() == bench.list()
-  expect shows(reopened.press("{end}s"), "Chosen size, inches 4")
-  _ = reopened.press(clear + each("", " ") + "\r")
-  expect reopened.list() == at_first
-  _ = reopened.press("u")
-  expect reopened.list() == bench.list()
-  expect shows(reopened.press("u"), "There's nothing to undo.")
-}
-
-test "the form refuses a size that isn't in the table" {
-  var bench = Bench.new(job_with_mid())
-  screen = bench.press("{end}s" + each("5", "0", "4.5", "abc", "-4", "260", "9".repeat(30)) + "\r")
-  expect shows(screen, "Enter a size in your table") and shows(screen, "Enter next")
-  expect shows(bench.press(escape) + bench.press("u"), "There's nothing to undo.")
-  expect bench.app.plan.job == job_with_mid()
-}
-
-test "it even refuses the size that it opened with, which then stays chosen" {
-  var bench = Bench.new(with_size(job_with_mid(), "Top", 5))
-  expect shows(bench.press("{end}s\r"), "Enter a size in your table")
-  _ = bench.press(escape)
-  expect bench.choices() == ["Top 5"]
-}
-
-test "a choice that's sent as it was leaves nothing to undo, blank or not" {
-  var bench = Bench.new(with_size(job_with_mid(), "Mid", 8))
-  screen = bench.press(each("{end}s\r", down + "s\r", down + "s" + clear + " 8\r") + "u")
-  expect shows(screen, "There's nothing to undo.") and bench.choices() == ["Mid 8"]
-}
-
-test "an outlet has no size to choose" {
-  var bench = Bench.new(job_with_mid())
-  expect shows(bench.press("s"), "An outlet has no pipe to size.") and bench.app.mode is :browsing
-}
-
-test "the outline marks a chosen size, approved or not, and no other" {
-  var bench = Bench.new(job_with_mid())
-  expect not bench.press(down).contains("*")
-  screen = bench.press("s8\r")
-  expect shows(screen, `● Mid Ditch 2.00 7.00 8"* 1,000`)
-    and shows(screen, `● Top Mid 5.00 5.00 6" 1,000`)
-
-  var too_low = Bench.new(with_size(job_with_mid(lowest: 95), "Top", 4))
-  refused = too_low.press(down)
-  expect shows(refused, `✗ Top Mid 5.00 5.00 4"* 1,000`)
-    and shows(refused, `✗ Mid Ditch 2.00 7.00 6" 1,000`)
-  expect shows(refused, "Mid isn't approved: it would arrive 1.84 ft too low")
-}
-
 test "in the sample, the choices for Yard and Slough last through Slough's move" {
   var bench = Bench.new(sample_job())
   _ = bench.press(down.repeat(2) + "s4\r" + down.repeat(2) + "s10\r")
@@ -883,28 +747,6 @@ test "so it does with a reason that names two other pipes, in a job with shots o
     "q quit",
   ])
   expect ui.highlighted_text(frame).contains("✗")
-}
-
-test "b can't break a pipe at either end, and names the junction whose ground to check" {
-  (east, name): (Coordinate, Str) = each((1000, "Mid"), (995, "Mid"), (2000, "Top"), (2010, "Top"))
-  job = surveyed(job_with_mid(), [shot(east, 0, 98)])
-  var bench = Bench.new(copy job)
-  expect shows(bench.press("{end}b"), "Check the ground of {name}: a shot there lowered this pipe.")
-  expect bench.app.mode is :browsing and bench.app.plan.job == job
-  expect shows(bench.press("u"), "There's nothing to undo.")
-}
-
-test "once the junction's ground is what was shot, the pipe isn't lowered" {
-  var bench = Bench.new(surveyed(job_with_mid(), [shot(1000, 0, 98)]))
-  _ = bench.press(down + "e" + down.repeat(3) + clear + "98\r")
-  expect not shows(bench.press(down), "lowered") and bench.laid("Top") == (6, 99, 95)
-}
-
-test "after b, the shot at the new junction is on the cut sheets of both parts" {
-  var bench = Bench.new(surveyed(job_with_top(), rolling_shots()))
-  _ = bench.press(down + "bDip\r")
-  expect sheet_of(bench.app.plan.value, "Dip") == ["250 101.00 97.50 3.50", "500 101.00 98.00 3.00"]
-  expect sheet_of(bench.app.plan.value, "Top") == ["0 101.00 98.00 3.00", "250 105.00 99.50 5.50"]
 }
 
 test "a reason that names the junction and the pipe that's to blame fits 80 by 24" {
