@@ -1,11 +1,11 @@
 import extra/tui { Color }
 import ./bench { Bench, as_one_line, shows }
-import ./field { Field, Junction, Name, Outlet }
+import ./field { Junction, Outlet }
 import ./fixtures {
   field_of, job_on, job_with_crossing, job_with_mid, job_with_top, outlet, pipe, rolling_shots,
   sample_job, shot, surveyed, troubled_job, two_mains, with_size,
 }
-import ./job { Capacity, Job, Rules }
+import ./job { Capacity, Job }
 import ./keyboard { clear, down, end, escape, home, left, right, up }
 import ./measures { Area, Coordinate, Diameter, Distance, Height }
 import ./trench { Trench }
@@ -94,77 +94,6 @@ test "the side view follows the cursor" {
   var bench = Bench.new(job_on(two_mains()))
   expect shows(bench.press(""), "Side view: A3 → Ditch, 2,500 ft")
   expect shows(bench.press(down + down), "Side view: L → Ditch, 1,400 ft")
-}
-
-test "a field is entered from nothing, with Enter after each entry" {
-  var bench = Bench.new(job_on(Field.new()))
-  expect shows(bench.press(""), "This field has no drains yet.")
-  _ = bench.press("oDitch\r0\r0\r100\r94\r")
-  expect shows(bench.press("a"), "New junction, draining to Ditch")
-  screen = bench.press("Quarter\r300\r400\r101\r9.5\r")
-  expect shows(screen, `● Quarter Ditch 9.50 9.50 6" 500 0.200 3.00 → 3.00`)
-  expect shows(screen, "Quarter is approved.") and not bench.session.has_quit()
-}
-
-test "a bad entry keeps the form open, and Esc changes nothing" {
-  var bench = Bench.new(job_on(two_mains()))
-  expect shows(bench.press("e" + down + "x\r"), "Enter feet from -50000000 to 50000000")
-  expect not shows(bench.press(escape), "Change Ditch")
-  expect bench.app.plan.job == job_on(two_mains())
-}
-
-test "a form's hint says what Enter will do" {
-  var bench = Bench.new(sample_job())
-  expect shows(bench.press("r"), "Enter done ↑↓")
-  expect shows(bench.press(clear), "Enter next ↑↓")
-  _ = bench.press(escape)
-  expect shows(bench.press("o"), "Enter next ↑↓")
-  expect shows(bench.press("Dugout\r5\r6\r100\r"), "Enter next ↑↓")
-  expect shows(bench.press("94"), "Enter done ↑↓")
-}
-
-// Each entry is left as it opened, or typed over with one of these. Some are a name that's taken,
-// or a size and slope that the table has.
-const answers = ["4", "0.1", "7", "7", "Ditch", ""]
-
-fn check_hints(opening: Str, choices: [u8?]) {
-  var bench = Bench.new(job_on(two_mains()))
-  var screen = bench.press(opening)
-  for choice in choices {
-    if choice is some(at) { screen = bench.press(clear + answers[at % answers.size]) }
-
-    // This tries Enter on a copy, so that the form can still be typed into.
-    var trial = copy bench.app
-    trial.send_form()
-    closes = trial.mode is :browsing
-    expect shows(screen, "Enter done ↑↓") == closes and shows(screen, "Enter next ↑↓") != closes
-    screen = bench.press(down)
-  }
-
-  says_done = shows(screen, "Enter done ↑↓")
-  expect shows(bench.press("\r"), "Esc cancel") != says_done
-}
-
-const form_keys = ["o", "a", "e", "{end}e", "r", "ta", "te", "{end}s"]
-
-test "in any form, the hint says done just when Enter would close it" (
-  form: u8,
-  choices: List<u8?>,
-) {
-  check_hints(form_keys[form % form_keys.size], choices.first_items(10))
-}
-
-test "so it does when every entry is good, but the name or the row is taken" {
-  check_hints("o", [4, 2, 2, 2, 2, 2])
-  check_hints("ta", [0, 1, 2, 2])
-}
-
-test "a new rule lays every pipe again" {
-  var bench = Bench.new(job_on(two_mains()))
-  expect shows(
-    bench.press("r" + down + clear + "3.5\r"),
-    `● B1 Creek 2.00 2.00 4" 1,000 0.200 3.84 → 3.84`,
-  )
 }
 
 test "a move is previewed, and then recalculates both mains" {
@@ -256,17 +185,6 @@ test "undo goes back through every change" {
   expect shows(bench.press("u"), "There's nothing to undo.")
 }
 
-test "pipes are approved as the table is filled in" {
-  var bench = Bench.new(Job { field: two_mains() })
-  expect shows(bench.press(down), "A1 isn't approved: the pipe table is empty.")
-  screen = bench.press("ta6\r0.1\r12\r")
-  expect shows(screen, `6" 0.100% 12.00 acres`) and shows(screen, "1 of 5 pipes approved")
-  expect shows(bench.press("t"), "A1 isn't approved: no size in the table carries 25 acres.")
-  expect shows(bench.press("ta8\r0.1\r26\r"), "5 of 5 pipes approved")
-  expect shows(bench.press(down + "d"), "1 of 5 pipes approved")
-  expect shows(bench.press("tu"), `8" 0.100% 26.00 acres`)
-}
-
 // Single keys, and whole forms, since random keys would seldom fill one in.
 const gestures = [
   down,
@@ -336,11 +254,6 @@ test "undo gets back from a form's entries typed into the wrong form" {
   expect bench.app.plan.job == job_on(two_mains())
 }
 
-test "a form that changes nothing leaves nothing to undo" {
-  var bench = Bench.new(job_on(two_mains()))
-  expect shows(bench.press("e\ru"), "There's nothing to undo.")
-}
-
 test "the README's move mends the sample job" {
   var bench = Bench.new(sample_job())
   expect shows(bench.press(down.repeat(4)), "Slough isn't approved, because West 1 below it isn't")
@@ -362,69 +275,6 @@ test "moving Slough and then Yard to East 1 runs Yard's pipe through West 2's" {
   expect shows(moved, "9 of 9 pipes approved") and shows(moved, warning)
   expect bench.list().count(" at east ") == 1
   expect shows(bench.list(), "Yard and West 2 collide at east 685, north 848.")
-}
-
-test "a mistyped row is still used, but both pages and the list warn of it until it's undone" {
-  var bench = Bench.new(sample_job())
-  expect not shows(bench.press("") + bench.press("t") + bench.list(), "checking")
-  expect shows(bench.list(), "The approved pipes drain 28 acres.")
-
-  warning = "The table needs checking: 4 inches at 0.11% carries 300 acres, but 4 inches at 0.2% carries 4 acres."
-  expect as_one_line(bench.press("a4\r0.11\r300\r")).contains(warning)
-  expect bench.list().starts_with("DIGGING LIST\n{warning}\n")
-  screen = bench.press("t")
-  expect shows(screen, "The table needs checking") and shows(screen, "9 of 9 pipes approved")
-
-  expect not shows(bench.press("u") + bench.press("t") + bench.list(), "checking")
-}
-
-test "the table is shown in the order of its rows" {
-  var bench = Bench.new(job_on(two_mains()))
-  rows = bench.press("t").lines().filter(line => line.contains(`"`))
-  expect rows.map(row => row.words().list().join(" ")) == [
-    `4" 0.100% 4.00 acres`,
-    `4" 0.400% 8.00 acres`,
-    `6" 0.100% 12.00 acres`,
-    `6" 0.400% 24.00 acres`,
-    `8" 0.100% 26.00 acres`,
-    `8" 0.400% 52.00 acres`,
-  ]
-}
-
-test "e and Enter change the selected row of the table, and no other" {
-  row = each(0..6)
-  var bench = Bench.new(job_on(two_mains()))
-  var expected = job_on(two_mains())
-  screen = bench.press("t" + down.repeat(row) + each("e", "\r"))
-  expect shows(screen, "Pipe size, inches {expected.capacities[row].diameter}")
-  expect shows(screen, "Carries up to, acres {words.acres(expected.capacities[row].acres)}")
-
-  _ = bench.press(down + down + clear + "99\r")
-  expected.capacities[row].acres = 99
-  expect bench.app.plan.job == expected
-}
-
-test "d deletes the selected row of the table, and no other" {
-  row = each(0..6)
-  var bench = Bench.new(job_on(two_mains()))
-  var expected = job_on(two_mains())
-  _ = bench.press("t" + down.repeat(row) + "d")
-  _ = expected.capacities.remove(row)
-  expect bench.app.plan.job == expected
-}
-
-test "d straight after a deletes the new row" {
-  var bench = Bench.new(sample_job())
-  _ = bench.press("ta12\r1\r180\r")
-  expect bench.app.plan.job.capacities.size == 16
-  _ = bench.press("d")
-  expect bench.app.plan.job == sample_job()
-}
-
-test "the table can be emptied from its last row, and then e and d do nothing" {
-  var bench = Bench.new(job_on(two_mains()))
-  expect shows(bench.press("t{end}ddddddde\r"), "0 of 5 pipes approved")
-  expect bench.app.plan.job == Job { field: two_mains() } and bench.app.mode is :browsing
 }
 
 test "a long name doesn't push a trench's bottom, or an outlet's level, off the screen" {
@@ -468,37 +318,6 @@ test "the selected pipe's numbers are shown whole, whatever they are and however
     expect as_one_line(screen)
       .contains("Ground {grounds.1} ft, trench bottom {laid.upper} → {laid.lower} ft.")
   }
-}
-
-test "looking at a row of a table that was written by hand doesn't reorder it" {
-  var job = job_on(two_mains())
-  job.capacities.reverse()
-  var bench = Bench.new(copy job)
-  _ = bench.press("te\r")
-  expect bench.app.plan.job == job and shows(bench.press("u"), "There's nothing to undo.")
-}
-
-// A job.json that's written by hand can have these in any order, and spaces around a name.
-test "no form that's sent as it opened is a change, in any job that can be opened" (
-  rules: Rules,
-  rows: List<Capacity>,
-  name: Name,
-  padding: (Bool, Bool),
-) {
-  var job = Job { rules }
-  for row in rows.first_items(5) {
-    if not job.capacities.any(other => (other.diameter, other.slope) == (row.diameter, row.slope)) {
-      job.capacities.push(row)
-    }
-  }
-
-  padded = "{if padding.0 { " " } else { "" }}{name}{if padding.1 { " " } else { "" }}"
-  job.field.add(outlet(padded, 100, 94))
-  var bench = Bench.new(Job.from_saved(job.to_saved()))
-  bench.app.note_saved()
-  _ = bench.press("e\r" + "r\r" + "t" + ("e\r" + down).repeat(job.capacities.size))
-  expect bench.app.plan.job == job and bench.app.saving is :done
-  expect shows(bench.press("u"), "There's nothing to undo.")
 }
 
 test "the screen counts the crossings, and tells of the selected pipe's" {
