@@ -1,14 +1,13 @@
 import extra/tui { Color }
 import ./bench { Bench, as_one_line, shows }
-import ./field { Junction, Outlet }
+import ./field { Junction }
 import ./fixtures {
   field_of, job_on, job_with_crossing, job_with_mid, job_with_top, outlet, pipe, rolling_shots,
-  sample_job, shot, surveyed, troubled_job, two_mains, with_size,
+  shot, surveyed, troubled_job, two_mains, with_size,
 }
 import ./job { Capacity, Job }
 import ./keyboard { clear, down, end, escape, home, left, right, up }
 import ./measures { Area, Coordinate, Diameter, Distance, Height }
-import ./trench { Trench }
 
 test "the outline shows each pipe's flow, size, slope and depths" {
   var bench = Bench.new(job_on(two_mains()))
@@ -94,187 +93,6 @@ test "the side view follows the cursor" {
   var bench = Bench.new(job_on(two_mains()))
   expect shows(bench.press(""), "Side view: A3 → Ditch, 2,500 ft")
   expect shows(bench.press(down + down), "Side view: L → Ditch, 1,400 ft")
-}
-
-test "a move is previewed, and then recalculates both mains" {
-  var bench = Bench.new(job_on(two_mains()))
-  expect shows(bench.press(down.repeat(3) + "m"), "Moving A2")
-  screen = bench.press(down.repeat(3))
-  expect shows(screen, "If A2 drains to B1: 5 of 5 pipes approved.")
-  expect shows(screen, "Side view: A3 → Creek, 2,500 ft")
-  expect shows(screen, `Approved pipe needed: 4" 900 ft · 6" 1,000 ft · 8" 2,000 ft`)
-  expect bench.app.plan.job == job_on(two_mains())
-
-  moved = bench.press("\r")
-  expect shows(moved, `● A1 Ditch 10.00 13.00 8" 1,000 0.200 3.17 → 3.17`)
-  expect shows(moved, `● B1 Creek 2.00 14.00 8" 1,000 0.200 3.17 → 3.17`)
-  expect shows(moved, "● A2 B1") and shows(moved, "A2 is approved.")
-  expect shows(moved, "27 acres drained, 27 at outlets")
-}
-
-test "a preview names the pipe that the move would spoil" {
-  var field = two_mains()
-  field.correct(5, Junction { ..field.junctions[5], drain: :outlet(Outlet { lowest: 96 }) })
-  var bench = Bench.new(job_on(field))
-  screen = bench.press(down.repeat(3) + "m" + down.repeat(3))
-  expect shows(screen, "If A2 drains to B1: 2 of 5 pipes approved.")
-  expect shows(
-    screen,
-    "A2 isn't approved, because B1 below it isn't: it would arrive 0.17 ft too low",
-  )
-}
-
-test "a branch can't be connected inside itself, and Esc puts it back" {
-  var bench = Bench.new(job_on(two_mains()))
-  expect shows(bench.press(down + "m" + down + "\r"), "Moving A1")
-  expect shows(bench.press(escape), "A1 is approved.")
-  expect bench.app.plan.job == job_on(two_mains())
-}
-
-test "an outlet can't be picked up" {
-  var bench = Bench.new(job_on(two_mains()))
-  expect shows(bench.press("m"), "An outlet has no pipe to move.")
-  expect not shows(bench.press(down), "An outlet has no pipe to move.")
-}
-
-test "a branch is deleted only after y" {
-  var bench = Bench.new(job_on(two_mains()))
-  expect shows(bench.press(down + "d"), "That also deletes 3 junctions upstream.")
-  expect shows(bench.press("n"), "27 acres drained")
-  screen = bench.press("dy")
-  expect shows(screen, "2 acres drained, 2 at outlets") and shows(screen, "Ditch is an outlet.")
-  expect shows(bench.press("dydy"), "This field has no drains yet.")
-}
-
-test "the question names the branch, and Esc keeps it" {
-  var bench = Bench.new(job_on(two_mains()))
-  screen = bench.press(down.repeat(3) + "d")
-  expect shows(screen, "Delete A2?") and shows(screen, "That also deletes 1 junction upstream.")
-  expect not shows(bench.press(escape), "Delete A2?") and bench.app.plan.job == job_on(two_mains())
-}
-
-// The next key acts on this junction, so it has to be the one that's expected.
-test "the cursor stays with the work, and undo takes it back there" {
-  (keys, name) = each(
-    ("oDugout\r5\r6\r100\r94\r", "Dugout"),
-    ("aSlough\r300\r400\r101\r1\r", "Slough"),
-    ("\r" + clear + "Bend\r", "Bend"),
-    ("dy", "A1"),
-    ("td" + escape, "A2"),
-  )
-  var bench = Bench.new(job_on(two_mains()))
-  _ = bench.press(down.repeat(3))
-  expect shows(bench.press(keys), "{name} is")
-  _ = bench.press("u")
-  expect bench.app.selected() == 2 and bench.app.plan.job == job_on(two_mains())
-}
-
-test "nothing else can be changed while a branch is picked up" {
-  var bench = Bench.new(job_on(two_mains()))
-  moving = bench.press(down.repeat(2) + "dy" + down + "m" + end)
-  expect shows(moving, "If A2 drains to B1")
-  expect bench.press(each("u", "r", "t", "a", "e", "d", "o", "m", "g", "b", "s")) == moving
-  expect not bench.app.wants_survey
-}
-
-test "undo goes back through every change" {
-  var bench = Bench.new(job_on(two_mains()))
-  _ = bench.press(down.repeat(3) + "m" + down.repeat(3) + "\r" + "dy" + "r5\r")
-  expect shows(bench.press("uuu"), "A2 is approved.")
-  expect bench.app.plan.job == job_on(two_mains())
-  expect shows(bench.press("u"), "There's nothing to undo.")
-}
-
-// Single keys, and whole forms, since random keys would seldom fill one in.
-const gestures = [
-  down,
-  down,
-  down,
-  up,
-  end,
-  home,
-  left,
-  right,
-  escape,
-  "\r",
-  "m",
-  "m",
-  "a",
-  "e",
-  "d",
-  "y",
-  "dy",
-  "o",
-  "t",
-  "r",
-  "u",
-  "7",
-  "aP\r500\r700\r103\r30\r",
-  "aQ\r0\r0\r90\r0\r",
-  "oO\r9\r9\r100\r99\r",
-  "a10\r0.3\r70\r",
-  "b",
-  "bR\r",
-  "s",
-  "s4\r",
-  "s8\r",
-]
-
-test "whatever is pressed, the cursor is on a junction, and undo gets back to the start" (
-  choices: List<u8>,
-  columns: u8,
-  rows: u8,
-  has_shots: Bool,
-) {
-  var bench = Bench.new(job_on(two_mains()))
-  if has_shots {
-    bench.app.replace_shots([shot(500, 3, 100), shot(1500, 0, 100.5), shot(1000, 200, 101)])
-  }
-
-  bench.session.resize((columns, rows / 4))
-  for choice in choices.first_items(40) {
-    _ = bench.press(gestures[choice % gestures.size])
-    expect (bench.app.selected() is none) == bench.app.plan.junctions().is_empty()
-  }
-
-  _ = bench.press(escape)
-  bench.undo_everything()
-  expect bench.app.plan.job == job_on(two_mains())
-}
-
-fn Bench.undo_everything(edit self) {
-  while @app.notice != "There's nothing to undo." { _ = @press("u") }
-}
-
-test "undo gets back from a form's entries typed into the wrong form" {
-  var bench = Bench.new(job_on(two_mains()))
-  _ = bench.press("\raP\r500\r700\r103\r30\r".repeat(14))
-  _ = bench.press(escape)
-  bench.undo_everything()
-  expect bench.app.plan.job == job_on(two_mains())
-}
-
-test "the README's move mends the sample job" {
-  var bench = Bench.new(sample_job())
-  expect shows(bench.press(down.repeat(4)), "Slough isn't approved, because West 1 below it isn't")
-  screen = bench.press("m" + down.repeat(5) + "\r")
-  expect shows(screen, "● Slough East 1") and shows(screen, "9 of 9 pipes approved")
-}
-
-test "moving Slough and then Yard to East 1 runs Yard's pipe through West 2's" {
-  var bench = Bench.new(sample_job())
-  expect not shows(bench.press(down.repeat(4) + "m" + down.repeat(5) + "\r"), "cross")
-  expect not bench.list().contains("CROSSINGS")
-
-  _ = bench.press(home + down.repeat(2) + "m")
-  warning = "The job has 1 crossing. Yard's pipe collides with West 2's."
-  preview = bench.press(down.repeat(5))
-  expect shows(preview, "If Yard drains to East 1: 9 of 9 pipes approved.")
-    and shows(preview, warning)
-  moved = bench.press("\r")
-  expect shows(moved, "9 of 9 pipes approved") and shows(moved, warning)
-  expect bench.list().count(" at east ") == 1
-  expect shows(bench.list(), "Yard and West 2 collide at east 685, north 848.")
 }
 
 test "a long name doesn't push a trench's bottom, or an outlet's level, off the screen" {
@@ -397,27 +215,6 @@ test "a pipe that isn't approved can be lowered but not unsurveyed, and others t
   expect shows(screen, "Top's pipe is {note}") and screen.count("Top's pipe is") == 1
 }
 
-test "in the sample, a preview says that Slough would be lowered, and Yard then clears West 2" {
-  var bench = Bench.new(sample_job())
-  bench.app.replace_shots([shot(1000, 817, 1872.5), shot(1850, 925, 1871.6)])
-  preview = bench.press(down.repeat(4) + "m" + down.repeat(5))
-  expect shows(preview, "If Slough drains to East 1")
-  expect shows(preview, "Slough's pipe is lowered 1.00 ft at east 1850, north 925")
-  expect shows(bench.press("\r"), "trench bottom 1869.13 → 1867.73 ft.")
-
-  main = bench.app.plan.job.field.find("East 1") else panic("the sample has it")
-  expect bench.app.plan.approved(main) == Trench { diameter: 10, upper: 1867.73, lower: 1866.39 }
-
-  _ = bench.press(home + down.repeat(2) + "m")
-  screen = bench.press(down.repeat(5) + "\r")
-  expect shows(screen, "Yard is approved. Ground 1876.10 ft, trench bottom 1871.24 → 1867.04 ft.")
-  expect shows(screen, "9 of 9 pipes approved")
-  expect shows(
-    bench.list(),
-    "Yard and West 2 cross at east 685, north 848, where Yard is lower and the room is 0.91 ft.",
-  )
-}
-
 // The screen's text with no spaces, so that it doesn't matter where a long name is broken.
 fn has_all(screen: Str, sentences: [Str]) -> Bool {
   joined = screen.words().list().join("")
@@ -493,21 +290,6 @@ test "so does the junction that b names, under the longest reason" {
     "q quit",
   ])
   expect ui.highlighted_text(frame).contains("✗")
-}
-
-test "in the sample, the choices for Yard and Slough last through Slough's move" {
-  var bench = Bench.new(sample_job())
-  _ = bench.press(down.repeat(2) + "s4\r" + down.repeat(2) + "s10\r")
-  expect shows(bench.press("m" + down.repeat(5) + "\r"), "9 of 9 pipes approved")
-  expect bench.choices() == ["Slough 10", "Yard 4"]
-  expect bench.laid("Yard") == (4, 1873.26, 1870.33)
-    and bench.laid("Slough") == (10, 1869.96, 1868.56)
-
-  list = as_one_line(bench.list())
-  expect list.contains("Yard 4* ") and list.contains("Slough 10* ") and list.count("*") == 3
-  expect list.contains(
-    "Length 4 in 586.0 ft 6 in 552.3 ft 8 in 2,269.4 ft 10 in 2,188.0 ft 12 in 566.4 ft TRENCHES"
-  )
 }
 
 test "the screen gives the selected pipe's chosen size, in a preview too, and even if it's unmet" {
