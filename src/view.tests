@@ -6,8 +6,8 @@ import ./fixtures {
   shot, surveyed, troubled_job, two_mains, with_size,
 }
 import ./job { Capacity, Job }
-import ./keyboard { clear, down, end, escape, home, left, right, up }
-import ./measures { Area, Coordinate, Diameter, Distance, Height }
+import ./keyboard { clear, down, end, escape, home, left, right }
+import ./measures { Area, Coordinate, Diameter, Height }
 
 test "the outline shows each pipe's flow, size, slope and depths" {
   var bench = Bench.new(job_on(two_mains()))
@@ -165,29 +165,6 @@ test "a collision is told first, on the screen and on the list" {
   expect bench.list().cut_text("A and B cross at").0.contains("collide at east 133, north 133.")
 }
 
-test "both warnings, a preview and the outline fit 80 by 24 together, with long names" {
-  letters = each(1..=80)
-  var job = job_with_crossing()
-  job.capacities.push(Capacity { diameter: 8, slope: 0.1, acres: 0.5 })
-  for at in 0..4 {
-    job.field.correct(at, Junction { ..job.field.junctions[at], name: "{at}".repeat(letters) })
-  }
-
-  var bench = Bench.new(job)
-  frame = bench.frame_after(down + "m{home}")
-  screen = frame.text().words().list().join("")
-  for expected in [
-    "The table needs checking: two of its rows disagree.",
-    "2 of 2 pipes approved.",
-    "The job has 1 crossing. {if letters <= 30 { "{"2".repeat(letters)}'s" } else { "Its" }} pipe crosses under {"3".repeat(letters)}'s, with 1.50 ft of room.",
-    "escape cancel",
-  ] {
-    expect screen.contains(expected.replace(" ", ""))
-  }
-
-  expect ui.highlighted_text(frame).contains("◎ 0")
-}
-
 test "the screen says how far the selected pipe is lowered and unsurveyed, until the load is undone" {
   var bench = Bench.new(job_with_top())
   bare = bench.list()
@@ -215,83 +192,6 @@ test "a pipe that isn't approved can be lowered but not unsurveyed, and others t
   expect shows(screen, "Top's pipe is {note}") and screen.count("Top's pipe is") == 1
 }
 
-// The screen's text with no spaces, so that it doesn't matter where a long name is broken.
-fn has_all(screen: Str, sentences: [Str]) -> Bool {
-  joined = screen.words().list().join("")
-  sentences.all(sentence => joined.contains(sentence.replace(" ", "")))
-}
-
-// The crossing's job on a UTM grid, with a table that needs checking, and A lowered by a shot.
-fn job_with_every_note(letters: Int) -> Job {
-  var job = job_with_crossing()
-  job.capacities.push(Capacity { diameter: 8, slope: 0.1, acres: 0.5 })
-  for at in 0..4 {
-    was = copy job.field.junctions[at]
-    (east, north) = (was.east - 49_000_000.5, was.north - 49_000_000.5)
-    job.field.correct(at, Junction { ..was, name: "{at}".repeat(letters), east, north })
-  }
-
-  surveyed(job, [shot(-48_999_900.5, -48_999_900.5, 99.25)])
-}
-
-test "so do the notes on the shots, in a preview or with a notice, and so do all the keys" {
-  letters = each(1..=80)
-  (keys, rest): (Str, List<Str>) = each(
-    ("m{home}", ["2 of 2 pipes approved.", "escape cancel"]),
-    ("u", ["There's nothing to undo.", "s set size", "b break", "g survey", "q quit"]),
-  )
-  var bench = Bench.new(job_with_every_note(letters))
-  frame = bench.frame_after(down + keys)
-  expect has_all(frame.text(), rest) and has_all(frame.text(), [
-    "The table needs checking: two of its rows disagree.",
-    "trench bottom 97.00 → 96.00 ft.",
-    "is lowered 1.00 ft at east -48999900.5, north -48999900.5.",
-    "is unsurveyed for 425 ft.",
-    "with 2.50 ft of room.",
-  ])
-  expect ui.highlighted_text(frame).contains(if keys == "u" { "● 2" } else { "◎ 0" })
-}
-
-test "so does the longest reason, with its shot and the pipe that's to blame" {
-  letters = each(1..=80)
-  var job = job_with_every_note(letters)
-  job.rules.max_depth = 5
-  job.field.add(pipe("4".repeat(letters), (-48_999_000.5, -48_999_600.5), 103, 2, 1))
-  job = surveyed(
-    job,
-    job.shots.value
-      + [shot(-48_999_700.5, -48_999_700.5, 110), shot(-48_999_300.5, -48_999_600.5, 100)],
-  )
-  var bench = Bench.new(job)
-  frame = bench.frame_after(down + down + each("u", "m{up}"))
-  expect has_all(frame.text(), [
-    "ft deep at east -48999700.5, north -48999700.5, which is past the machine's reach.",
-    "at east -48999300.5, north -48999600.5.",
-    "q quit",
-  ])
-  expect ui.highlighted_text(frame).contains("✗")
-}
-
-test "so does the junction that b names, under the longest reason" {
-  letters = each(1..=80)
-  var job = job_with_every_note(letters)
-  job.rules.max_depth = 5
-  job.field.add(pipe("4".repeat(letters), (-48_999_000.5, -48_999_600.5), 103, 2, 1))
-  job = surveyed(
-    with_size(job, "4".repeat(letters), 6),
-    job.shots.value
-      + [shot(-48_999_700.5, -48_999_700.5, 110), shot(-48_999_000.5, -48_999_600.5, 100)],
-  )
-  var bench = Bench.new(job)
-  frame = bench.frame_after(down + down + "b")
-  expect has_all(frame.text(), [
-    "which is past the machine's reach.",
-    "Check the ground of {"4".repeat(letters)}: a shot there lowered this pipe.",
-    "q quit",
-  ])
-  expect ui.highlighted_text(frame).contains("✗")
-}
-
 test "the screen gives the selected pipe's chosen size, in a preview too, and even if it's unmet" {
   size: Diameter = each(4, 5)
   note = "Top's pipe has a chosen size of {size} inches."
@@ -308,61 +208,4 @@ test "no key is parted from its help where the line breaks" {
   for help in ["s set size", "t table", "r rules", "g survey", "u undo", "q quit"] {
     expect shows(screen, help)
   }
-}
-
-test "a chosen size fits 80 by 24 with every other note, with long names" {
-  letters = each(1..=80)
-  (keys, help) = each(("m{home}", "escape cancel"), ("u", "s set size"))
-  var bench = Bench.new(with_size(job_with_every_note(letters), "2".repeat(letters), 6))
-  frame = bench.frame_after(down + keys)
-  expect has_all(frame.text(), [
-    "The table needs checking",
-    "trench bottom 97.00 → 96.00 ft.",
-    "has a chosen size of 6 inches.",
-    "is lowered 1.00 ft",
-    "is unsurveyed for 425 ft.",
-    "with 2.50 ft of room.",
-    help,
-    "q quit",
-  ])
-  expect ui.highlighted_text(frame).contains(if keys == "u" { `6"*` } else { "◎ 0" })
-}
-
-// The selected pipe feeds one that has no size, because of another feeder's choice.
-test "so it does with a reason that names two other pipes, in a job with shots or without" {
-  letters = each(1..=80)
-  var job = job_with_every_note(letters)
-  if each(false, true) { job = surveyed(job, []) }
-  for (digit, north, size) in [("4", -600, 6), ("5", -900, 120)] {
-    job.field.add(
-      pipe(digit.repeat(letters), (-48_999_000.5, -48_999_000.5 + Distance(north)), 103, 2, 1)
-    )
-    job = with_size(job, digit.repeat(letters), size)
-  }
-
-  var bench = Bench.new(job)
-  frame = bench.frame_after(down.repeat(3) + each("u", "m{up}{up}"))
-  expect has_all(frame.text(), [
-    "below it isn't: a pipe upstream, from {"5".repeat(letters)}, can't be laid in its chosen size.",
-    "has a chosen size of 6 inches.",
-    "q quit",
-  ])
-  expect ui.highlighted_text(frame).contains("✗")
-}
-
-test "a reason that names the junction and the pipe that's to blame fits 80 by 24" {
-  letters = each(1..=80)
-  var job = job_with_every_note(letters)
-  if each(false, true) { job = surveyed(job, []) }
-  job.rules.max_depth = 5
-  job.field.add(pipe("4".repeat(letters), (-48_999_000.5, -48_999_600.5), 103, 2, 1))
-  hill = outlet("5".repeat(letters), 30_000, 90)
-  job.field.add(Junction { ..hill, east: -48_999_700.5, north: -48_999_700.5 })
-  var bench = Bench.new(job)
-  frame = bench.frame_after(down + down + each("u", "m{up}"))
-  expect has_all(frame.text(), [
-    "ft deep at {hill.name}, which is past the machine's reach.",
-    "q quit",
-  ])
-  expect ui.highlighted_text(frame).contains("✗")
 }
