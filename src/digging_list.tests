@@ -330,7 +330,7 @@ fn branching_farm() -> Job {
   }))
 }
 
-test "so does a list with branches of branches, and lengths that aren't whole feet" {
+test "a list keeps the rules with branches of branches, and lengths that aren't whole feet" {
   job = branching_farm()
   check_list(job)
   expect 20 < read_trenches(text(Plan.new(job))).size < 60
@@ -339,7 +339,9 @@ test "so does a list with branches of branches, and lengths that aren't whole fe
 // The table has all of these but the last.
 const sizes: List<Diameter> = [4, 6, 8, 10]
 
-test "so it does whatever sizes are chosen, and it marks just those" (choices: List<(u8, u8)>) {
+test "a list keeps the rules whatever sizes are chosen, and marks just those" (
+  choices: List<(u8, u8)>,
+) {
   var job = branching_farm()
   for (junction, size) in choices.first_items(12) {
     at = junction % job.field.junctions.size

@@ -27,7 +27,7 @@ test "a power cut during a save leaves a whole job, and no list but its own" {
   expect_whole(before, after)
 }
 
-test "so does a disk that fails" {
+test "a disk that fails during a save leaves a whole job, and no list but its own" {
   (before, after) = saved_and_moved()
   Fs.failing_changes = [each(0..16)]
   save("north", Plan.new(after)) catch _ {}

@@ -39,7 +39,7 @@ test "a form opens with exactly the numbers that the job has" (
   check_unchanged(rules, row, place, height)
 }
 
-test "so it does at the ends of their ranges" {
+test "a form opens with exactly the job's numbers at the ends of their ranges" {
   check_unchanged(
     Rules { min_slope: 0.001, min_cover: 0.01, max_depth: 1000 },
     Capacity { diameter: 120, slope: 100, acres: 1_000_000 },

@@ -5,17 +5,17 @@ test "a job reads back as it was saved" {
   expect Job.from_saved(job.to_saved()) == job
 }
 
-test "so do its shots, in their order" (shots: List<Shot>) {
+test "a job's shots read back in their order" (shots: List<Shot>) {
   job = surveyed(job_with_top(), shots)
   expect Job.from_saved(job.to_saved()) == job
 }
 
-test "so does a chosen size, even one that the table no longer has" (size: Diameter) {
+test "a chosen size reads back, even one that the table no longer has" (size: Diameter) {
   job = with_size(job_with_mid(), "Top", size)
   expect Job.from_saved(job.to_saved()) == job
 }
 
-test "a job with no chosen sizes is saved as it was before there were any" {
+test "a job with no chosen sizes is saved with no mention of them" {
   expect not job_with_mid().to_saved().contains("chosen")
 }
 

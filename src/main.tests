@@ -49,7 +49,7 @@ test "the terminal is put back after SIGTERM" {
   expect Terminal.mode is :normal and Signals.exit_signal == :term
 }
 
-test "it says so if there's no terminal" {
+test "the program says so if there's no terminal" {
   Terminal.attached = false
   expect main() == 1 and Log.lines.any(line => line.contains("can't use the terminal"))
 }
@@ -345,7 +345,7 @@ test "no day loses the window's work or what someone else put there, or copies t
   check_day(has_job, events)
 }
 
-test "so it is wherever a save fails" {
+test "wherever a save fails, nobody's work is lost, and the window's own isn't copied" {
   fault = each(0..=24)
   check_day(true, [
     each(Event.put_job, :put_damaged_job, :put_lone_list),

@@ -59,7 +59,7 @@ test "a pipe between two junctions in one place isn't approved" {
   expect Plan.new(job_on(field)).problems == [none, :no_length]
 }
 
-test "nor does it pass any shot, since it has no direction" {
+test "a pipe with no length passes no shot, since it has no direction" {
   field = field_of([
     outlet("Ditch", 100, 90),
     pipe("Mid", (1000, 0), 101, 0, 1),
@@ -77,12 +77,12 @@ test "a main and an outlet go by the lowered trench" {
     == :below_outlet(0.5)
 }
 
-test "so does a crossing" {
+test "a crossing goes by the lowered trench" {
   plan = Plan.new(surveyed(job_with_crossing(), [shot(100, 100, 99.25)]))
   expect plan.crossings.map(each => each.room) == [2.5]
 }
 
-test "so does a passed junction, which never lowers a pipe" {
+test "a passed junction goes by the lowered trench, and never lowers a pipe" {
   (ground, missing): (Height, Feet?) = each((105, 3.5), (99.25, 2.5), (96.75, none))
   plan = Plan.new(surveyed(job_with_dip(), [shot(250, 5, ground), shot(750, 5, ground + 0.5)]))
   expect plan.problems[2]

@@ -234,7 +234,7 @@ test "a job.json that's put back after the last change is kept aside at the end"
   })
 }
 
-test "so it is when a signal ends the program" with scenarios {
+test "a job.json that's put back is kept aside when a signal ends the program" with scenarios {
   with_open(mid_file, window => {
     changed = give_top_12_acres(window)
     scenarios.write_file("north/job.json", mid_file)
@@ -244,7 +244,7 @@ test "so it is when a signal ends the program" with scenarios {
   })
 }
 
-test "one that's deleted after the last change is written again" with scenarios {
+test "a job.json that's deleted after the last change is written again" with scenarios {
   with_open(mid_file, window => {
     changed = give_top_12_acres(window)
     delete_job_file()
@@ -254,7 +254,8 @@ test "one that's deleted after the last change is written again" with scenarios 
   })
 }
 
-test "if nothing touched it, the end writes nothing, so a full disk doesn't matter" with scenarios {
+test "if job.json is as it was saved, the end writes nothing, so a full disk is no harm"
+    with scenarios {
   with_open(mid_file, window => {
     changed = give_top_12_acres(window)
     scenarios.set_disk_fault(:full, optional: true)
@@ -264,7 +265,7 @@ test "if nothing touched it, the end writes nothing, so a full disk doesn't matt
   })
 }
 
-test "if it can't be written again, the job is printed" with scenarios {
+test "if a replaced job.json can't be written again at the end, the job is printed" with scenarios {
   fault = each(DiskFault.full, :error)
   with_open(mid_file, window => {
     _ = give_top_12_acres(window)

@@ -77,7 +77,7 @@ test "the ground goes through the shots that a pipe passes" {
 // With no table, there are no pipes to hide the ground.
 fn ground_of(job: Job, run: [Size]) -> Text { drawn(Job { ..job, capacities: [] }, run, (60, 8)) }
 
-test "it goes through a passed junction in the same way, and through neither if it's not passed" {
+test "the ground goes through a junction just as through a shot, and only if it's passed" {
   straight = ground_of(job_with_top(101), [1, 0])
   north: Coordinate = each(0, 10, 10.1)
   by_junction = ground_of(job_with_dip((500, north), 97), [2, 0])
@@ -101,7 +101,7 @@ test "a hollow shows where it is on any pipe of the run, however many shots are 
   expect rows[4].char_list()[left_margin..] == (" ".repeat(column - left_margin) + "▃").char_list()
 }
 
-test "so does a passed junction's, among pipes that are shorter than a column" {
+test "a passed junction's hollow shows among pipes that are shorter than a column" {
   // Each pipe of the main passes a stake, whose ground is the same as the main's but for one. The
   // stakes are 10 ft off, so that as shots they aren't passed at any pipe's end too.
   hollow = each(300..308)

@@ -116,7 +116,7 @@ test "wherever a comma strays into a full line, that line is refused" (
   expect refusal(lines.join("\n"))?.line == at + 1
 }
 
-test "no file makes it panic" (contents: List<u8>, cell: Text) {
+test "no file makes the reader panic" (contents: List<u8>, cell: Text) {
   _ = read(contents) catch _ {}
   _ = read("{headings}1,2,{cell}") catch _ {}
 }

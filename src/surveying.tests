@@ -120,7 +120,7 @@ test "a pipe is refused just where it's short of cover, and the worst junction i
   _ = check_cover(crowded_job(stakes))
 }
 
-test "so it is in a field of hundreds of pipes" {
+test "in a field of hundreds of pipes, each is refused just where it's short of cover" {
   expect 20 < check_cover(large_job(each(1, 2, 3))) < 380
 }
 
@@ -186,7 +186,7 @@ test "the list has every crossing of two approved pipes once, and no other" (sta
   _ = check_crossings(crowded_job(stakes.map(stake => Stake { ..stake, rise: 4 })))
 }
 
-test "so it has in a field of hundreds of pipes" {
+test "in a field of hundreds of pipes, the list has every crossing once, and no other" {
   expect check_crossings(large_job(each(1, 2, 3))) > 20
 }
 
@@ -368,7 +368,7 @@ fn large_survey(seed: u64) -> Job {
   surveyed(large_job(seed), shots)
 }
 
-test "so they are in a field of hundreds of pipes, where some are unsurveyed" {
+test "in a field of hundreds of pipes, some unsurveyed, each is laid as its shots require" {
   var job = large_survey(each(1, 2, 3))
   job.rules.max_depth = 9
   expect check_shots(job).all(count => count > 2)
@@ -382,7 +382,7 @@ test "with no shots, a pipe is refused just where it's too deep, at an end or un
 }
 
 // Some are larger than the program would take. Others are too small, and leave a main with no size.
-test "so they are when some of its pipes have chosen sizes" {
+test "in a field of hundreds of pipes, some with chosen sizes, each is laid as its shots require" {
   seed: u64 = each(1, 2, 3)
   var job = large_survey(seed), rng = random.new(seed)
   for at in 100..400 {
