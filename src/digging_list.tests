@@ -1,10 +1,10 @@
 import ./field { Junction }
 import ./fixtures {
-  field_of, job_on, job_with_crossing, job_with_mid, outlet, pipe, troubled_job, two_mains,
-  with_size,
+  field_of, job_on, job_with_crossing, job_with_hill, job_with_mid, outlet, pipe, troubled_job,
+  two_mains, with_size,
 }
 import ./job { Capacity, Job, Rules }
-import ./measures { Acres, Area, Coordinate, Diameter, Distance, Feet, Height }
+import ./measures { Acres, Area, Coordinate, Depth, Diameter, Distance, Feet, Height }
 import ./reading { lines_under }
 
 test "the list has the pipe to buy, the trenches and the junctions" {
@@ -96,6 +96,19 @@ test "there's no mark to explain if the chosen pipe isn't to be dug" {
 
 fn reasons(take job: Job) -> List<Text> { lines_under(text(Plan.new(job)), "DO NOT DIG") }
 
+test "the outlet is the reason before the depth, and the depth before the cover" {
+  (lowest, max_depth, reason): (Height, Depth?, Str) = each(
+    (97.5, 7, "it would arrive 0.50 ft too low for the outlet Ditch"),
+    (97.5, none, "it would arrive 0.50 ft too low for the outlet Ditch"),
+    (97, 7, "it would be 17.50 ft deep at Hill, which is past the machine's reach"),
+    (97, none, "it would be 3.25 ft short of cover at Pit"),
+  )
+  var job = Job { ..job_with_hill(), rules: Rules { max_depth } }
+  job.field.add(Junction { ..outlet("Pit", 97, 90), east: 250 })
+  job.field.correct(0, outlet("Ditch", 100, lowest))
+  expect reasons(job)[0] == "Mid: {reason}."
+}
+
 test "a chosen size that doesn't carry the flow is named with it, and blamed by the pipes below" {
   var job = job_with_mid()
   job.field.add(pipe("Far", (3000, 0), 103, 2, 1))
@@ -103,6 +116,17 @@ test "a chosen size that doesn't carry the flow is named with it, and blamed by 
     "Mid: a pipe upstream, from Far, can't be laid in its chosen size.",
     "Top: a pipe upstream, from Far, can't be laid in its chosen size.",
     "Far: no row for its chosen size, 5 inches, carries 1 acre.",
+  ]
+}
+
+test "of two feeders whose choices can't be met, the main names the job's first" {
+  var job = job_with_mid()
+  job.field.correct(2, pipe("Top", (2000, 0), 102, 1, 7))
+  job.field.add(pipe("Side", (1000, 500), 102, 1, 7))
+  expect reasons(with_size(with_size(job, "Top", 4), "Side", 4)) == [
+    "Mid: a pipe upstream, from Top, can't be laid in its chosen size.",
+    "Side: no row for its chosen size, 4 inches, carries 7 acres.",
+    "Top: no row for its chosen size, 4 inches, carries 7 acres.",
   ]
 }
 

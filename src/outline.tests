@@ -1,4 +1,8 @@
-import ./fixtures { job_on, pipe, two_mains }
+import ./bench { Bench, shows }
+import ./fixtures { job_on, job_with_mid, pipe, two_mains }
+import ./job { Job }
+import ./keyboard { down }
+import ./reading { lines_under }
 
 fn drawn(plan: Plan, folded: Set<Text>) -> List<Text> {
   Outline.new(plan, folded).rows.map(row => "{row.guide()}{plan.junctions()[row.junction].name}")
@@ -10,6 +14,23 @@ test "the feeder with the most acres carries on the main, and the others branch 
   field.add(pipe("L3", (900, 800), 104, 4, 1))
   expect drawn(Plan.new(job_on(field)), Set())
     == ["Ditch", "A1", "├─L", "│ ├─L3", "│ L2", "A2", "A3", "Creek", "B1"]
+}
+
+// The job has this outline, this side view at Mid, and its trenches in the outline's order.
+fn expect_order(job: Job, rows: [Text], side_view: Str) {
+  var bench = Bench.new(job)
+  expect drawn(bench.app.plan.value, Set()) == rows
+  expect shows(bench.press(down), "Side view: {side_view}")
+  expect lines_under(bench.list(), "TRENCHES")[2..].map(line => Text(line.words().list()[1]))
+    == rows[1..].map(row => Text(row.trim_prefix("├─")))
+}
+
+test "a tie in acres goes to the feeder with more junctions above it, and then to the job's first" {
+  var job = job_with_mid()
+  job.field.add(pipe("Side", (1000, 500), 102, 1, 5))
+  expect_order(job, ["Ditch", "Mid", "├─Side", "Top"], "Top → Ditch, 2,000 ft")
+  job.field.add(pipe("Tip", (1000, 900), 103, 3, 0))
+  expect_order(job, ["Ditch", "Mid", "├─Top", "Side", "Tip"], "Tip → Ditch, 1,900 ft")
 }
 
 test "a folded junction hides what drains into it" {
