@@ -1,10 +1,10 @@
-import ./bench { Bench, shows }
+import ./bench { Bench, as_one_line, shows }
 import ./fixtures {
-  job_on, job_with_crossing, job_with_mid, job_with_top, outlet, pipe, rolling_shots, shot,
-  surveyed, troubled_job, two_mains, with_size,
+  job_on, job_with_crossing, job_with_hill, job_with_mid, job_with_top, outlet, pipe, rolling_shots,
+  shot, surveyed, troubled_job, two_mains, with_size,
 }
-import ./job { Job }
-import ./keyboard { down, escape, home }
+import ./job { Capacity, Job }
+import ./keyboard { down, end, escape, home }
 import ./measures { Diameter }
 
 test "a pipe that isn't approved says why" {
@@ -96,4 +96,42 @@ test "a collision is told first, on the screen and on the list" {
     "The job has 2 crossings. A's pipe collides with C's. It crosses 1 more.",
   )
   expect bench.list().cut_text("A and B cross at").0.contains("collide at east 133, north 133.")
+}
+
+test "a preview gives the verdict, the chosen size and the survey in order, and a refusal doesn't" {
+  var bench = Bench.new(with_size(job_with_mid(), "Top", 6))
+  bench.app.replace_shots([shot(1500, 0, 98.5)])
+  refusal = bench.press("{end}m")
+  expect shows(refusal, "Moving Top")
+  for word in ["is approved", "isn't approved", "chosen size", "lowered", "unsurveyed"] {
+    expect not shows(refusal, word)
+  }
+
+  lines = [
+    "If Top drains to Ditch: 2 of 2 pipes approved.",
+    "Top is approved. Ground 102.00 ft, trench bottom 96.00 → 94.00 ft.",
+    "Top's pipe has a chosen size of 6 inches.",
+    "Top's pipe is lowered 3.00 ft at east 1500, north 0.",
+    "Top's pipe is unsurveyed for 1,500 ft.",
+  ]
+  expect as_one_line(bench.press(home)).contains(lines.join(" "))
+}
+
+// The first and last lines of the side view's frame, counting from 1, with the cursor on Mid.
+fn frame_lines(take job: Job) -> (Int, Int) {
+  var bench = Bench.new(job)
+  lines = bench.press(down).lines()
+  first = lines.find_where(line => line.contains("Side view")) else panic("it has a title")
+  last = lines.find_last_where(line => line.contains("────")) else panic("it has a bottom")
+  (first + 1, last + 1)
+}
+
+test "the side view gives up lines for a warning, and shares the screen when notes may be long" {
+  expect frame_lines(job_with_mid()) == (11, 20)
+
+  var mistyped = job_with_mid()
+  mistyped.capacities.push(Capacity { diameter: 10, slope: 0.1, acres: 1 })
+  expect frame_lines(mistyped) == (13, 20)
+  expect frame_lines(surveyed(job_with_mid(), [shot(500, 50, 100)])) == (11, 19)
+  expect frame_lines(job_with_hill()) == (11, 19)
 }
