@@ -54,6 +54,13 @@ test "the program says so if there's no terminal" {
   expect main() == 1 and Log.lines.any(line => line.contains("can't use the terminal"))
 }
 
+test "the program needs exactly one folder" {
+  (folders, count): (List<Text>, Str) = each(([], "too few"), (["north", "south"], "too many"))
+  Env.arguments = folders
+  expect main() == 2 and Stdout.out.is_empty()
+  expect Log.lines.any(line => line.contains("{count} arguments for FOLDER"))
+}
+
 test "a file that isn't a job is left alone" {
   run_as_written()
   Fs.files["north/job.json"] = copy "shopping list".bytes

@@ -217,6 +217,27 @@ fn give_top_12_acres(window: HostProcess) -> Job {
   job
 }
 
+test "each replaced job.json is kept, the screen names the latest, and the end names them all"
+    with scenarios {
+  with_open(mid_file, window => {
+    scenarios.write_file("north/job.json", "one")
+    _ = give_top_12_acres(window)
+    scenarios.write_file("north/job.json", "two")
+    window.type_text("u")
+    expect becomes_true(1s, () => both_files_hold(job_with_mid()) and says_saved(window))
+    expect scenarios.read_file("north/kept-1-job.json") == "one"
+    expect scenarios.read_file("north/kept-2-job.json") == "two"
+    expect screen(window).contains("kept-2-job.json") and not screen(window).contains("kept-1")
+
+    drawn = window.terminal_output().size
+    window.type_text("q")
+    expect window.wait_for_exit(1s) == 0
+    printed = window.terminal_output()
+    expect printed[drawn..].words().filter(word => word.starts_with("kept-"))
+      == ["kept-1-job.json.", "kept-2-job.json."]
+  })
+}
+
 fn delete_job_file() {
   scenarios.main_host().edit_disk(disk => _ = disk.files.swap_remove("north/job.json"))
 }
@@ -318,6 +339,23 @@ test "a survey that's refused, or is the same again, leaves nothing to undo" wit
     expect becomes_true(1s, () => both_files_hold(job_after(:load_survey)) and says_saved(window))
     window.type_text("u")
     expect becomes_true(1s, () => both_files_hold(job_on(two_mains())))
+  })
+}
+
+test "a load leaves the table's page open, and its undo goes back to that page" with scenarios {
+  on_table = "Your table of pipe capacities"
+  with_open(mid_file, window => {
+    window.type_text("t")
+    load(window, "east,north,ground\n1500,0,98.5\n", "Loaded 1 shot from survey.csv.")
+    expect screen(window).contains(on_table)
+
+    window.type_text("t" + end)
+    expect becomes_true(1s, () => screen(window).contains("Top's pipe is lowered 3.00 ft"))
+    expect becomes_true(1s, () => both_files_hold(surveyed(job_with_mid(), [shot(1500, 0, 98.5)])))
+
+    window.type_text("u")
+    expect becomes_true(1s, () => screen(window).contains(on_table))
+    expect becomes_true(1s, () => both_files_hold(job_with_mid()))
   })
 }
 
