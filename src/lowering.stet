@@ -81,27 +81,27 @@ pub spec fn is_lowered_from(laid: Trench, unlowered: Trench) -> Bool {
     and laid.lower.units == unlowered.lower.units - by
 }
 
-fn Trench.shallowest_shot(self, ground: Profile) -> Size? {
-  claim (result is none) == ground.passed.is_empty()
-  claim if result is some(at) { is_shallowest(self, ground.route, ground.shots, at) }
+fn Trench.shallowest_shot(self, profile: Profile) -> Size? {
+  claim (result is none) == profile.passed.is_empty()
+  claim if result is some(at) { is_shallowest(self, profile.route, profile.shots, at) }
 
-  ground.passed.min_by(at => (@depth_under(ground.route, ground.shots[at]), at))
+  profile.passed.min_by(at => (@depth_under(profile.route, profile.shots[at]), at))
 }
 
 // Lowers both ends by the worst shortfall of cover under a passed shot, if there is one.
-fn Trench.lowered_under(self, ground: Profile, cover: Depth) -> Trench {
+fn Trench.lowered_under(self, profile: Profile, cover: Depth) -> Trench {
   proved require @lowering is none
   claim is_lowered_from(result, self)
-  claim is_covered_under(result, ground.route, ground.shots, cover)
-  claim is_lowered_for_cause(result, ground.route, ground.shots, cover)
-  claim if not passes_any(ground.route, ground.shots) { result == self }
+  claim is_covered_under(result, profile.route, profile.shots, cover)
+  claim is_lowered_for_cause(result, profile.route, profile.shots, cover)
+  claim if not passes_any(profile.route, profile.shots) { result == self }
 
-  shot = @shallowest_shot(ground) else return self
+  shot = @shallowest_shot(profile) else return self
 
   // These are in hundredths of an inch, times `whole`.
-  whole = i128(ground.route.length_squared())
+  whole = i128(profile.route.length_squared())
   needed = whole * (cover.units * 12 + @diameter * 100)
-  spare = @depth_under(ground.route, ground.shots[shot]) * 12 - needed
+  spare = @depth_under(profile.route, profile.shots[shot]) * 12 - needed
   if spare >= 0 { return self }
 
   by = Feet.units(Int(-spare.floor_div(whole * 12)))
@@ -113,8 +113,8 @@ fn Trench.lowered_under(self, ground: Profile, cover: Depth) -> Trench {
   }
 
   prove every each: Shot {
-    depth_under(lowered, ground.route, each)
-      == depth_under(self, ground.route, each) + by.units * whole
+    depth_under(lowered, profile.route, each)
+      == depth_under(self, profile.route, each) + by.units * whole
   }
 
   lowered
@@ -126,26 +126,26 @@ pub type Site = end | shot(Size) | junction(Size)
 pub data Deepest { depth: Feet, site: Site = :end }
 
 // At its ends and its shots. A tie goes to an end, and then to the file's first shot.
-pub fn Trench.deepest(self, span: Span, ground: Profile) -> Deepest {
+pub fn Trench.deepest(self, span: Span, profile: Profile) -> Deepest {
   claim every most: Depth {
     (result.depth <= most)
       == (span.upper_ground.units - @upper.units <= most.units
         and span.lower_ground.units - @lower.units <= most.units
-        and is_in_reach_under(self, ground.route, ground.shots, most))
+        and is_in_reach_under(self, profile.route, profile.shots, most))
   }
 
   claim if result.site is :shot(at) {
-    ground.shots.get(at) is some(named) and every most: Feet {
+    profile.shots.get(at) is some(named) and every most: Feet {
       (result.depth <= most)
-        == (depth_under(self, ground.route, named) <= most.units * ground.route.length_squared())
+        == (depth_under(self, profile.route, named) <= most.units * profile.route.length_squared())
     }
   }
 
   (upper, lower) = @depths(span)
   at_ends = Deepest { depth: max(upper, lower) }
-  shot = ground.passed.min_by(at => (-@depth_under(ground.route, ground.shots[at]), at))
+  shot = profile.passed.min_by(at => (-@depth_under(profile.route, profile.shots[at]), at))
     else return at_ends
-  depth = @dig_at(ground.route, ground.shots[shot])
+  depth = @dig_at(profile.route, profile.shots[shot])
   if depth > at_ends.depth { Deepest { depth, site: :shot(shot) } } else { at_ends }
 }
 

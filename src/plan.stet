@@ -1,13 +1,13 @@
 // A job with its flows and trenches worked out, and each pipe approved or not. A Plan can only be
 // made from a whole job, so nothing in it can be out of date.
-import ./cover { Shortfall, Survey, is_covered_in_passing, is_in_reach_in_passing }
+import ./cover { Shortfall, JunctionIndex, is_covered_in_passing, is_in_reach_in_passing }
 import ./crossings { Crossing, times_found }
 import ./disagreements { Disagreement }
 import ./field { Field, Junction, distance }
 import ./flows { sent_to }
 import ./job { Job, Rules }
 import ./measures { Acres, Diameter, Feet, Height }
-import ./routes { Route, crosses, has_length, passes, passes_shot }
+import ./routes { Route, crosses, has_length, passes_junction, passes_shot }
 import ./shots { Profile, Shot, ShotIndex }
 import ./trench {
   is_covered_under, is_in_reach_under, is_lowered_for_cause, is_safe_at, is_safe_at_end, passes_any,
@@ -295,12 +295,19 @@ fn lay_pipes(job: Job, shots: ShotIndex, flows: [Acres]) -> List<Trench?> {
 
     :pipe(pipe) = junction.drain else continue
     span = span_between(junction, junctions[pipe.downstream])
-    ground = shots.profile(route_between(junction, junctions[pipe.downstream]))
+    profile = shots.profile(route_between(junction, junctions[pipe.downstream]))
     trenches[at] = match inflows[at] {
       :nothing =>
-        trench.choose(span, ground, flows[at], none, pipe.chosen_size, job.rules, job.capacities)
-      :pipes(feeders) =>
-        trench.choose(span, ground, flows[at], feeders, pipe.chosen_size, job.rules, job.capacities)
+        trench.choose(span, profile, flows[at], none, pipe.chosen_size, job.rules, job.capacities)
+      :pipes(feeders) => trench.choose(
+        span,
+        profile,
+        flows[at],
+        feeders,
+        pipe.chosen_size,
+        job.rules,
+        job.capacities,
+      )
       :unsized => none
     }
 
@@ -313,8 +320,8 @@ fn lay_pipes(job: Job, shots: ShotIndex, flows: [Acres]) -> List<Trench?> {
 // What's wrong with one pipe's size, its outlet or its depth, whatever lies beyond it.
 fn own_problem(
   span: Span,
-  ground: Profile,
-  survey: Survey,
+  profile: Profile,
+  junctions: JunctionIndex,
   laid: Trench?,
   below: Junction,
   rules: Rules,
@@ -326,7 +333,7 @@ fn own_problem(
   }
 
   most = try rules.max_depth
-  greatest = survey.deepest(dug, span, ground)
+  greatest = junctions.deepest(dug, span, profile)
   if greatest.depth > most { :too_deep(greatest) } else { none }
 }
 
@@ -338,7 +345,7 @@ fn find_problems(job: Job, shots: ShotIndex, trenches: [Trench?]) -> List<Proble
     (result[at] is none) == can_be_approved(job, trenches, result, at)
   }
 
-  survey = Survey.new(job.field.junctions)
+  junctions = JunctionIndex.new(job.field.junctions)
   var problems = List<Problem?>.filled(trenches.size, none)
   for at, junction in job.field.junctions {
     invariant every k in 0..at {
@@ -353,13 +360,13 @@ fn find_problems(job: Job, shots: ShotIndex, trenches: [Trench?]) -> List<Proble
     problems[at] = own_problem(
       span_between(junction, below),
       shots.profile(route),
-      survey,
+      junctions,
       trenches[at],
       below,
       job.rules,
     )
     if problems[at] is none and trenches[at] is some(laid) {
-      problems[at] = survey.worst_shortfall(laid, route, job.rules.min_cover)
+      problems[at] = junctions.worst_shortfall(laid, route, job.rules.min_cover)
         .map(worst => Problem.short_of_cover(worst))
     }
 
@@ -613,7 +620,7 @@ pub proof fn is_safe_at_both_ends(plan: Plan, at: Size, number: Size, route: Rou
 // The same goes for the ground at any junction or outlet that an approved pipe passes.
 pub proof fn is_safe_at_every_junction(plan: Plan, at: Size, other: Size, route: Route) {
   require approved_route(plan.job.field, plan.problems, at) == route
-  require other < plan.junctions().size and passes(route, plan.junctions()[other].place())
+  require other < plan.junctions().size and passes_junction(route, plan.junctions()[other].place())
 
   spec junction = plan.junctions()[other]
   spec before = route.along(junction.place())

@@ -1,7 +1,7 @@
 // Routes in groups that lie close together, so that a search can rule out a group at a time, and a
 // large field needn't try every pipe against every other.
 import ./routes {
-  Point, Route, crosses, crossing_is_abreast, is_abreast, is_near, passes, passes_shot,
+  Point, Route, crosses, crossing_is_abreast, is_abreast, is_near, passes_junction, passes_shot,
   passed_is_close, reach,
 }
 
@@ -82,6 +82,15 @@ pub fn RouteIndex.new(take routes: List<Route>) -> RouteIndex {
   RouteIndex { routes, groups }
 }
 
+// Each item is held as a route with no length, at its place. That way the grouping, and its proof
+// that nothing is left out, serve for shots and junctions as well as for pipes.
+pub fn RouteIndex.of_points<T>(items: [T], place: fn(T) -> Point) -> RouteIndex {
+  claim result.routes.size == items.size
+  claim every at, item in items { result.routes[at].upper == place(item) }
+
+  RouteIndex.new(items.map(item => Route { upper: place(item), lower: place(item) }))
+}
+
 // Halves the members by the coordinate in which they're most spread out, until they're few enough.
 fn groups_of(take members: List<Size>, routes: [Route]) -> List<Group> {
   proved require every member in members { member < routes.size }
@@ -113,7 +122,7 @@ fn coordinates(route: Route) -> [Int; 4] {
 
 fn may_pass(route: Route, bounds: Bounds) -> Bool {
   claim every point: Point {
-    if holds(bounds, point) and passes(route, point) { result }
+    if holds(bounds, point) and passes_junction(route, point) { result }
   }
 
   (along, beside) = (bounds.along(route), bounds.beside(route))
@@ -160,12 +169,12 @@ fn Bounds.is_close_to(self, route: Route) -> Bool {
     and @high.north >= min(upper.north, lower.north) - reach
 }
 
-// All the routes whose upper ends this one passes, as junctions or as shots, and some of their
+// In an index of points, all that this route passes, as junctions or as shots, and some of their
 // neighbours.
 pub fn RouteIndex.near(self, route: Route) -> List<Size> {
   claim every at in result { at < @routes.size }
   claim every at, other in @routes {
-    if passes(route, other.upper) or passes_shot(route, other.upper) { result.has(at) }
+    if passes_junction(route, other.upper) or passes_shot(route, other.upper) { result.has(at) }
   }
 
   var found = List<Size>()
@@ -189,8 +198,9 @@ pub fn RouteIndex.least_by_group(self, value: fn(Size) -> Int) -> List<Int> {
   @groups.map(group => group.members.map(value).min() else panic("no group is empty"))
 }
 
-// Like `near`, but only searches the groups whose item in `least` is under `limit`.
-pub fn RouteIndex.near_under(self, route: Route, least: [Int], limit: Int) -> List<Size> {
+// The points that this route may pass as junctions, from the groups whose item in `least` is under
+// `limit`. It doesn't look around the route's ends, so it's no use for shots.
+pub fn RouteIndex.alongside_under(self, route: Route, least: [Int], limit: Int) -> List<Size> {
   var found = List<Size>()
   for at, group in @groups {
     if least[at] < limit and may_pass(route, group.uppers) { found.extend(group.members) }

@@ -22,14 +22,15 @@ pub fn Route.beside(self, point: Point) -> Int {
 
 pub fn Route.length_squared(self) -> Int { @along(@lower) }
 
-// The point is 10 ft or less from the route, whose nearest point is strictly between its ends.
-pub spec fn passes(route: Route, point: Point) -> Bool {
+// A junction is passed if it's 10 ft or less from the route, whose nearest point is strictly
+// between its ends. So a pipe passes neither of its own junctions.
+pub spec fn passes_junction(route: Route, point: Point) -> Bool {
   0 < route.along(point) < route.length_squared()
     and route.beside(point) * route.beside(point) <= 100 * 100 * route.length_squared()
 }
 
-pub fn Route.passes(self, point: Point) -> Bool {
-  claim result == passes(self, point)
+pub fn Route.passes_junction(self, point: Point) -> Bool {
+  claim result == passes_junction(self, point)
 
   0 < @along(point) < @length_squared() and @is_in_reach(@beside(point))
 }
@@ -51,11 +52,11 @@ pub fn Point.is_near(self, other: Point) -> Bool {
   east * east + north * north <= reach * reach
 }
 
-// A shot is also passed if it's level with an end or beyond it, and 10 ft or less from that end.
-// That's not so at an outlet, where the shot may be in the ditch.
+// A shot is passed wherever a junction would be. It's also passed if it's level with an end or
+// beyond it, and 10 ft or less from that end, but not at an outlet, where it may be in the ditch.
 pub spec fn passes_shot(route: Route, point: Point) -> Bool {
   if route.length_squared() <= 0 { return false }
-  passes(route, point)
+  passes_junction(route, point)
     or (route.along(point) <= 0 and is_near(point, route.upper))
     or (route.along(point) >= route.length_squared()
       and is_near(point, route.lower)
@@ -173,7 +174,7 @@ pub proof fn passed_is_close(route: Route, point: Point) {
   claim is_close(point.east, upper.east, lower.east)
   claim is_close(point.north, upper.north, lower.north)
 
-  if passes(route, point) {
+  if passes_junction(route, point) {
     (along, beside) = (route.along(point), route.beside(point))
 
     // The point is `beside` from a place on the route, which is inside that rectangle.

@@ -31,8 +31,8 @@ pub type ShotIndex { pub readonly shots: Frozen<List<Shot>>, index: RouteIndex }
 pub fn ShotIndex.new(take shots: Frozen<List<Shot>>) -> ShotIndex {
   claim result.shots == old shots
 
-  places = shots.value.map(shot => Route { upper: shot.place(), lower: shot.place() })
-  ShotIndex { shots, index: RouteIndex.new(places) }
+  index = RouteIndex.of_points(shots.value, shot => shot.place())
+  ShotIndex { shots, index }
 }
 
 pub fn ShotIndex.profile(self, route: Route) -> Profile {

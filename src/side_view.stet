@@ -2,7 +2,7 @@
 // surface is drawn in eighths of a cell, and the pipes in braille dots, two by four to a cell.
 import unicode
 import extra/tui { Color, Frame, Style }
-import ./cover { Survey }
+import ./cover { JunctionIndex }
 import ./measures { Distance, Feet, Height }
 import ./plan { Plan }
 import ./words
@@ -63,7 +63,7 @@ fn stations_of(plan: Plan, run: [Size]) -> List<Station> {
 
 // Has an item for each column.
 fn clusters_of(plan: Plan, stations: [Station], scale: Scale) -> List<Cluster?> {
-  survey = Survey.new(plan.junctions())
+  junctions = JunctionIndex.new(plan.junctions())
   var clusters = List<Cluster?>.filled(scale.columns, none)
   for index, station in stations {
     profile = plan.profile(station.junction) else continue
@@ -79,7 +79,7 @@ fn clusters_of(plan: Plan, stations: [Station], scale: Scale) -> List<Cluster?> 
     }
 
     var known = profile.passed.map(at => (profile.shots[at].place(), profile.shots[at].ground))
-    for at in survey.passed_by(route, under) {
+    for at in junctions.passed_by(route, under) {
       known.push((plan.junctions()[at].place(), plan.junctions()[at].ground))
     }
 

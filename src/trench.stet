@@ -113,9 +113,9 @@ spec fn is_usable(row: Capacity, flow: Acres, feeders: Feeders?, chosen_size: Di
 }
 
 // The trench that one row of the table gives, once it's lowered under the shots.
-fn for_row(row: Capacity, span: Span, ground: Profile, feeders: Feeders?, rules: Rules) -> Trench {
+fn for_row(row: Capacity, span: Span, profile: Profile, feeders: Feeders?, rules: Rules) -> Trench {
   shallowest(span, feeders, row.diameter, max(row.slope, rules.min_slope), rules.min_cover)
-    .lowered_under(ground, rules.min_cover)
+    .lowered_under(profile, rules.min_cover)
 }
 
 // Returns the trench that ends highest, which leaves the most fall for the pipes below it. Of those
@@ -124,7 +124,7 @@ fn for_row(row: Capacity, span: Span, ground: Profile, feeders: Feeders?, rules:
 // if no row of the table will do.
 pub fn choose(
   span: Span,
-  ground: Profile,
+  profile: Profile,
   flow: Acres,
   feeders: Feeders?,
   chosen_size: Diameter?,
@@ -139,26 +139,26 @@ pub fn choose(
   }
 
   claim if result is some(trench) {
-    is_covered_under(trench, ground.route, ground.shots, rules.min_cover)
-      and is_lowered_for_cause(trench, ground.route, ground.shots, rules.min_cover)
+    is_covered_under(trench, profile.route, profile.shots, rules.min_cover)
+      and is_lowered_for_cause(trench, profile.route, profile.shots, rules.min_cover)
   }
 
   // It's the trench of a usable row, and no other row's is better.
   claim if result is some(trench) {
     (any row in capacities {
       is_usable(row, flow, feeders, chosen_size)
-        and trench == for_row(row, span, ground, feeders, rules)
+        and trench == for_row(row, span, profile, feeders, rules)
     })
       and every row in capacities {
         if is_usable(row, flow, feeders, chosen_size) {
-          ranks_first(trench, for_row(row, span, ground, feeders, rules))
+          ranks_first(trench, for_row(row, span, profile, feeders, rules))
         }
       }
   }
 
   // With no shots to pass, no trench at all is better, or none of the chosen size.
   claim every other: Trench {
-    if not passes_any(ground.route, ground.shots)
+    if not passes_any(profile.route, profile.shots)
         and is_allowed(other, span, flow, rules, capacities)
         and accepts(other, feeders)
         and is_as_chosen(other.diameter, chosen_size) {
@@ -170,7 +170,7 @@ pub fn choose(
   for at, row in capacities {
     // No trench that the rows so far allow is better than `best`.
     invariant every other: Trench {
-      if not passes_any(ground.route, ground.shots)
+      if not passes_any(profile.route, profile.shots)
           and is_allowed(other, span, flow, rules, capacities[..at])
           and accepts(other, feeders)
           and is_as_chosen(other.diameter, chosen_size) {
@@ -180,7 +180,7 @@ pub fn choose(
 
     // It also starts as high as its size can, which settles a tie between two rows of one size.
     invariant every other: Trench {
-      if not passes_any(ground.route, ground.shots)
+      if not passes_any(profile.route, profile.shots)
           and best is some(found)
           and other.diameter >= found.diameter
           and is_covered(other, span, rules.min_cover)
@@ -194,7 +194,7 @@ pub fn choose(
       continue
     }
 
-    trench = for_row(row, span, ground, feeders, rules)
+    trench = for_row(row, span, profile, feeders, rules)
     if best is some(rival) and not trench.is_better_than(rival) { continue }
     best = trench
   }
