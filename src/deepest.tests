@@ -1,5 +1,4 @@
 import ./bench { Bench, shows }
-import ./field { Junction }
 import ./fixtures { job_with_hill, job_with_mid, outlet, rolling_shots, shot, surveyed }
 import ./job { Job, Rules }
 import ./keyboard { down }

@@ -15,8 +15,7 @@ pub spec fn depth_under(laid: Trench, route: Route, shot: Shot) -> Int {
 pub fn Trench.depth_under(self, route: Route, shot: Shot) -> i128 {
   claim result == depth_under(self, route, shot)
 
-  i128(route.length_squared()) * (shot.ground - @upper).units
-    + i128(route.nearest_along(shot.place())) * (@upper - @lower).units
+  @grade(route).depth_below(shot.ground, route.nearest_along(shot.place()))
 }
 
 pub spec fn passes_any(route: Route, shots: [Shot]) -> Bool {
@@ -118,35 +117,6 @@ fn Trench.lowered_under(self, profile: Profile, cover: Depth) -> Trench {
   }
 
   lowered
-}
-
-pub type Site = end | shot(Size) | junction(Size)
-
-// The greatest depth of a trench, rounded up, and where that is.
-pub data Deepest { depth: Feet, site: Site = :end }
-
-// At its ends and its shots. A tie goes to an end, and then to the file's first shot.
-pub fn Trench.deepest(self, span: Span, profile: Profile) -> Deepest {
-  claim every most: Depth {
-    (result.depth <= most)
-      == (span.upper_ground.units - @upper.units <= most.units
-        and span.lower_ground.units - @lower.units <= most.units
-        and is_in_reach_under(self, profile.route, profile.shots, most))
-  }
-
-  claim if result.site is :shot(at) {
-    profile.shots.get(at) is some(named) and every most: Feet {
-      (result.depth <= most)
-        == (depth_under(self, profile.route, named) <= most.units * profile.route.length_squared())
-    }
-  }
-
-  (upper, lower) = @depths(span)
-  at_ends = Deepest { depth: max(upper, lower) }
-  shot = profile.passed.min_by(at => (-@depth_under(profile.route, profile.shots[at]), at))
-    else return at_ends
-  depth = @dig_at(profile.route, profile.shots[shot])
-  if depth > at_ends.depth { Deepest { depth, site: :shot(shot) } } else { at_ends }
 }
 
 // How far to dig at a shot, rounded up.

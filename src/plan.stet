@@ -1,18 +1,20 @@
 // A job with its flows and trenches worked out, and each pipe approved or not. A Plan can only be
 // made from a whole job, so nothing in it can be out of date.
-import ./cover { Shortfall, JunctionIndex, is_covered_in_passing, is_in_reach_in_passing }
+import ./cover { Shortfall, is_covered_in_passing }
 import ./crossings { Crossing, times_found }
+import ./deepest { Deepest, is_in_reach_in_passing }
 import ./disagreements { Disagreement }
 import ./field { Field, Junction, distance }
 import ./flows { sent_to }
 import ./job { Job, Rules }
+import ./junction_index { JunctionIndex }
 import ./measures { Acres, Diameter, Feet, Height }
 import ./routes { Route, crosses, has_length, passes_junction, passes_shot }
 import ./shots { Profile, Shot, ShotIndex }
 import ./trench {
   is_covered_under, is_in_reach_under, is_lowered_for_cause, is_safe_at, is_safe_at_end, passes_any,
-  Deepest, Feeders, Span, Trench, accepts, carries, falls_at_least, is_allowed, is_as_chosen,
-  is_as_good, is_buried, is_covered,
+  Feeders, Span, Trench, accepts, carries, falls_at_least, is_allowed, is_as_chosen, is_as_good,
+  is_buried, is_covered,
 }
 
 // Why a pipe isn't approved.
@@ -333,7 +335,7 @@ fn own_problem(
   }
 
   most = try rules.max_depth
-  greatest = junctions.deepest(dug, span, profile)
+  greatest = deepest.of(dug, span, profile, junctions)
   if greatest.depth > most { :too_deep(greatest) } else { none }
 }
 
@@ -366,7 +368,7 @@ fn find_problems(job: Job, shots: ShotIndex, trenches: [Trench?]) -> List<Proble
       job.rules,
     )
     if problems[at] is none and trenches[at] is some(laid) {
-      problems[at] = junctions.worst_shortfall(laid, route, job.rules.min_cover)
+      problems[at] = cover.worst_shortfall(laid, route, junctions, job.rules.min_cover)
         .map(worst => Problem.short_of_cover(worst))
     }
 
@@ -531,7 +533,7 @@ pub proof fn no_other_trench_is_shallower(plan: Plan, at: Size, other: Trench) {
     plan.trenches[at] is some(laid)
       and plan.span(at) is some(span)
       and laid.lower >= other.lower
-      and deepest(laid, span) <= deepest(other, span)
+      and deeper_end(laid, span) <= deeper_end(other, span)
   }
 
   // If it started any deeper than that, the same trench could start a little higher.
@@ -541,7 +543,7 @@ pub proof fn no_other_trench_is_shallower(plan: Plan, at: Size, other: Trench) {
   }
 }
 
-spec fn deepest(laid: Trench, span: Span) -> Int {
+spec fn deeper_end(laid: Trench, span: Span) -> Int {
   max(span.upper_ground.units - laid.upper.units, span.lower_ground.units - laid.lower.units)
 }
 

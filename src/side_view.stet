@@ -2,7 +2,7 @@
 // surface is drawn in eighths of a cell, and the pipes in braille dots, two by four to a cell.
 import unicode
 import extra/tui { Color, Frame, Style }
-import ./cover { JunctionIndex }
+import ./junction_index { JunctionIndex }
 import ./measures { Distance, Feet, Height }
 import ./plan { Plan }
 import ./words

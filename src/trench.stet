@@ -229,6 +229,20 @@ pub fn Trench.top_at(self, part: Int, whole: Int) -> i128 {
   @bottom_at(part, whole) + i128(whole) * @diameter * 100
 }
 
+// A trench's bottom along its route. What's the same at every point is worked out once, since a
+// search can ask about thousands.
+pub data Grade { whole: Int, upper: Feet, fall: Feet }
+
+pub fn Trench.grade(self, route: Route) -> Grade {
+  Grade { whole: route.length_squared(), upper: @upper, fall: @upper - @lower }
+}
+
+// From this ground down to the bottom, at a point that's so far `along` the route. So that it's
+// exact, it's in hundredths of a foot, times the square of the route's length.
+pub fn Grade.depth_below(self, ground: Height, along: Int) -> i128 {
+  i128(@whole) * (ground - @upper).units + i128(along) * @fall.units
+}
+
 // How far to dig at the upper end and at the lower.
 pub fn Trench.depths(self, span: Span) -> (Feet, Feet) {
   claim @upper.units + result.0.units == span.upper_ground.units
