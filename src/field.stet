@@ -51,6 +51,13 @@ pub fn Junction.place(self) -> Point {
   Point { east: @east.units, north: @north.units }
 }
 
+// The pipe from the junction `from` drains straight to `below`.
+pub spec fn feeds(junctions: [Junction], from: Int, below: Int) -> Bool {
+  junctions.get(from) is some(junction)
+    and junction.drain is :pipe(pipe)
+    and pipe.downstream == below
+}
+
 // Rounded up, so that a slope worked out from it is never steeper than the real one.
 pub fn distance(a: Junction, b: Junction) -> Length {
   spec square = (a.east - b.east).units.power(2) + (a.north - b.north).units.power(2)

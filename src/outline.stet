@@ -1,6 +1,6 @@
 // The order in which junctions are shown. A main runs straight down the page from its outlet, and
 // only its side branches are indented, so a long main doesn't walk off the right edge.
-import ./field { Junction }
+import ./field { Junction, feeds }
 import ./plan { Plan }
 
 pub data Row {
@@ -20,12 +20,6 @@ pub type Outline {
 
 pub spec fn times_listed(rows: [Row], junction: Int) -> Int {
   rows.count(row => row.junction == junction)
-}
-
-spec fn feeds(junctions: [Junction], from: Int, below: Int) -> Bool {
-  junctions.get(from) is some(junction)
-    and junction.drain is :pipe(pipe)
-    and pipe.downstream == below
 }
 
 // 1 if a junction is an outlet, or drains to one that's in `rows`, and otherwise 0.

@@ -4,7 +4,7 @@ import ./cover { Shortfall, is_covered_in_passing }
 import ./crossings { Crossing, times_found }
 import ./deepest { Deepest, is_in_reach_in_passing }
 import ./disagreements { Disagreement }
-import ./field { Field, Junction, distance }
+import ./field { Field, Junction, distance, feeds }
 import ./flows { sent_to }
 import ./job { Job, Rules }
 import ./junction_index { JunctionIndex }
@@ -220,8 +220,13 @@ fn route_between(upper: Junction, lower: Junction) -> Route {
   Route { upper: upper.place(), lower: lower.place(), ends_at_outlet: lower.downstream() is none }
 }
 
-// What the pipes that have been laid so far bring to a junction.
+// What the pipes that have been laid so far bring to a junction. If one of them has no size, the
+// pipe that leaves it can't have one.
 type Inflow = nothing | pipes(Feeders) | unsized
+
+fn Inflow.feeders(self) -> Feeders? {
+  if self is :pipes(feeders) { feeders } else { none }
+}
 
 fn Inflow.joined_by(self, arriving: Trench?) -> Inflow {
   laid = arriving else return :unsized
@@ -250,23 +255,19 @@ spec fn comes_from(inflow: Inflow, field: Field, trenches: [Trench?], at: Int, f
   match inflow {
     :nothing => true
     :pipes(feeders) => (any k in first..trenches.size {
-      feeds(field, k, at)
+      feeds(field.junctions, k, at)
         and trenches.get(k) is some(some(laid))
         and laid.diameter == feeders.diameter
     })
       and any k in first..trenches.size {
-        feeds(field, k, at) and trenches.get(k) is some(some(laid)) and laid.lower == feeders.bottom
+        feeds(field.junctions, k, at)
+          and trenches.get(k) is some(some(laid))
+          and laid.lower == feeders.bottom
       }
     :unsized => any k in first..trenches.size {
-      feeds(field, k, at) and trenches.get(k) is some(none)
+      feeds(field.junctions, k, at) and trenches.get(k) is some(none)
     }
   }
-}
-
-spec fn feeds(field: Field, from: Int, at: Int) -> Bool {
-  field.junctions.get(from) is some(junction)
-    and junction.drain is :pipe(pipe)
-    and pipe.downstream == at
 }
 
 // Works from the top of the field down, since a pipe has to suit all that feed it.
@@ -296,21 +297,17 @@ fn lay_pipes(job: Job, shots: ShotIndex, flows: [Acres]) -> List<Trench?> {
     invariant every k in at..junctions.size { is_best_laid(job, flows, trenches, k) }
 
     :pipe(pipe) = junction.drain else continue
-    span = span_between(junction, junctions[pipe.downstream])
-    profile = shots.profile(route_between(junction, junctions[pipe.downstream]))
-    trenches[at] = match inflows[at] {
-      :nothing =>
-        trench.choose(span, profile, flows[at], none, pipe.chosen_size, job.rules, job.capacities)
-      :pipes(feeders) => trench.choose(
-        span,
-        profile,
+    below = junctions[pipe.downstream]
+    if inflows[at] is not :unsized {
+      trenches[at] = trench.choose(
+        span_between(junction, below),
+        shots.profile(route_between(junction, below)),
         flows[at],
-        feeders,
+        inflows[at].feeders(),
         pipe.chosen_size,
         job.rules,
         job.capacities,
       )
-      :unsized => none
     }
 
     inflows[pipe.downstream] = inflows[pipe.downstream].joined_by(trenches[at])
@@ -319,26 +316,32 @@ fn lay_pipes(job: Job, shots: ShotIndex, flows: [Acres]) -> List<Trench?> {
   trenches
 }
 
-// What's wrong with one pipe's size, its outlet or its depth, whatever lies beyond it.
+// What's wrong with the pipe between these junctions, whatever lies beyond it. If several things
+// are, the first here is the reason that's given.
 fn own_problem(
-  span: Span,
-  profile: Profile,
-  junctions: JunctionIndex,
+  upper: Junction,
+  lower: Junction,
   laid: Trench?,
-  below: Junction,
   rules: Rules,
+  shots: ShotIndex,
+  junctions: JunctionIndex,
 ) -> Problem? {
+  (span, route) = (span_between(upper, lower), route_between(upper, lower))
   if span.length == 0 { return :no_length }
   dug = laid else return :no_size
-  if below.drain is :outlet(outlet) and dug.lower < outlet.lowest {
+  if lower.drain is :outlet(outlet) and dug.lower < outlet.lowest {
     return :below_outlet(outlet.lowest - dug.lower)
   }
 
-  most = try rules.max_depth
-  greatest = deepest.of(dug, span, profile, junctions)
-  if greatest.depth > most { :too_deep(greatest) } else { none }
+  if rules.max_depth is some(most) {
+    greatest = deepest.of(dug, span, shots.profile(route), junctions)
+    if greatest.depth > most { return :too_deep(greatest) }
+  }
+
+  :short_of_cover(try cover.worst_shortfall(dug, route, junctions, rules.min_cover))
 }
 
+// Works from the outlets up, since a pipe with no problem of its own still needs a way out.
 fn find_problems(job: Job, shots: ShotIndex, trenches: [Trench?]) -> List<Problem?> {
   require trenches.size == job.field.junctions.size
   proved require shots.shots == job.shots
@@ -358,29 +361,17 @@ fn find_problems(job: Job, shots: ShotIndex, trenches: [Trench?]) -> List<Proble
 
     :pipe(pipe) = junction.drain else continue
     below = job.field.junctions[pipe.downstream]
-    route = route_between(junction, below)
-    problems[at] = own_problem(
-      span_between(junction, below),
-      shots.profile(route),
-      junctions,
-      trenches[at],
-      below,
-      job.rules,
-    )
-    if problems[at] is none and trenches[at] is some(laid) {
-      problems[at] = cover.worst_shortfall(laid, route, junctions, job.rules.min_cover)
-        .map(worst => Problem.short_of_cover(worst))
-    }
-
+    problems[at] = own_problem(junction, below, trenches[at], job.rules, shots, junctions)
     if problems[at] is none and problems[pipe.downstream] is not none { problems[at] = :downstream }
   }
 
   problems
 }
 
-// Of several in a row, this gives the one that's furthest upstream, which has to be mended first.
+// For each junction, a pipe upstream that can't be laid in its chosen size. Of several in a row,
+// this gives the one that's furthest upstream, which has to be mended first.
 fn unmet_choices_above(field: Field, trenches: [Trench?]) -> List<Size?> {
-  // Nothing but an unmet choice is blamed, so a job with no choices keeps the reasons that it had.
+  // Only a pipe that has a chosen size and no trench is ever blamed.
   claim every each in result {
     if each is some(top) {
       field.junctions.get(top) is some(junction)
@@ -635,7 +626,7 @@ pub proof fn is_safe_at_every_junction(plan: Plan, at: Size, other: Size, route:
   }
 }
 
-// So in a job with no shots, every pipe has the one best trench, as it always has.
+// In a job with no shots, no pipe passes one, so `is_best_laid` gives every pipe the best trench.
 pub proof fn no_shots_are_passed(job: Job, at: Size) {
   require job.shots.is_empty()
   claim not passes_shots(job, at)
