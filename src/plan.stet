@@ -17,6 +17,8 @@ import ./trench {
   is_buried, is_covered,
 }
 
+part plan_rules, plan_proofs
+
 // Why a pipe isn't approved.
 pub type Problem =
   | no_length
@@ -67,149 +69,8 @@ pub type Plan {
   }
   claim @disagreement == disagreements.worst(@job.capacities)
 
-spec fn route_of(upper: Junction, lower: Junction) -> Route {
-  Route { upper: upper.place(), lower: lower.place(), ends_at_outlet: lower.drain is :outlet(_) }
-}
-
-// A pipe falls at the minimum slope or more, keeps its cover at its ends and under its shots, and
-// carries its flow. If it was lowered, that was by no more than a shot needed. If its size was
-// chosen, it's that size.
-pub spec fn is_well_laid(job: Job, flows: [Acres], trenches: [Trench?], at: Int) -> Bool {
-  some(some(laid)) = trenches.get(at) else return true
-  junction = job.field.junctions.get(at) else return false
-  flow = flows.get(at) else return false
-  :pipe(pipe) = junction.drain else return false
-  below = job.field.junctions.get(pipe.downstream) else return false
-  span = span_between(junction, below)
-  route = route_of(junction, below)
-  falls_at_least(laid, span.length, job.rules.min_slope)
-    and is_covered(laid, span, job.rules.min_cover)
-    and carries(laid, span.length, flow, job.capacities)
-    and is_covered_under(laid, route, job.shots.value, job.rules.min_cover)
-    and is_lowered_for_cause(laid, route, job.shots.value, job.rules.min_cover)
-    and is_as_chosen(laid.diameter, pipe.chosen_size)
-}
-
-// The pipe that this one feeds is no smaller, and starts no higher than this one ends.
-pub spec fn is_well_joined(field: Field, trenches: [Trench?], at: Int) -> Bool {
-  junction = field.junctions.get(at) else return false
-  :pipe(pipe) = junction.drain else return true
-  some(some(main)) = trenches.get(pipe.downstream) else return true
-  trenches.get(at) is some(some(feeder))
-    and main.diameter >= feeder.diameter
-    and main.upper <= feeder.lower
-}
-
-// Every pipe that feeds this junction has a size, and it's no larger than `diameter`.
-pub spec fn fits_feeders(field: Field, trenches: [Trench?], at: Int, diameter: Diameter) -> Bool {
-  every from, junction in field.junctions {
-    if junction.drain is :pipe(pipe) and pipe.downstream == at {
-      trenches.get(from) is some(some(feeder)) and feeder.diameter <= diameter
-    }
-  }
-}
-
-// No pipe that feeds this junction ends below `bottom`.
-pub spec fn is_under_feeders(field: Field, trenches: [Trench?], at: Int, bottom: Feet) -> Bool {
-  every from, junction in field.junctions {
-    if junction.drain is :pipe(pipe)
-        and pipe.downstream == at
-        and trenches.get(from) is some(some(feeder)) {
-      bottom <= feeder.lower
-    }
-  }
-}
-
-// A pipe has a size if any row of the table carries its flow, is as large as its feeders, and is
-// for its chosen size if it has one.
-pub spec fn is_sized_if_possible(job: Job, flows: [Acres], trenches: [Trench?], at: Int) -> Bool {
-  junction = job.field.junctions.get(at) else return false
-  flow = flows.get(at) else return false
-  :pipe(pipe) = junction.drain else return true
-  every row in job.capacities {
-    if row.acres >= flow
-        and is_as_chosen(row.diameter, pipe.chosen_size)
-        and fits_feeders(job.field, trenches, at, row.diameter) {
-      trenches.get(at) is some(some(_))
-    }
-  }
-}
-
-// Whether this junction's pipe could be laid in that trench, with its feeders and its chosen size
-// as they are.
-pub spec fn would_do(
-  job: Job,
-  flows: [Acres],
-  trenches: [Trench?],
-  at: Int,
-  other: Trench,
-) -> Bool {
-  junction = job.field.junctions.get(at) else return false
-  flow = flows.get(at) else return false
-  :pipe(pipe) = junction.drain else return false
-  below = job.field.junctions.get(pipe.downstream) else return false
-  is_allowed(other, span_between(junction, below), flow, job.rules, job.capacities)
-    and is_as_chosen(other.diameter, pipe.chosen_size)
-    and fits_feeders(job.field, trenches, at, other.diameter)
-    and is_under_feeders(job.field, trenches, at, other.upper)
-}
-
-pub spec fn passes_shots(job: Job, at: Int) -> Bool {
-  junction = job.field.junctions.get(at) else return false
-  :pipe(pipe) = junction.drain else return false
-  below = job.field.junctions.get(pipe.downstream) else return false
-  passes_any(route_of(junction, below), job.shots.value)
-}
-
-// Of all the trenches that would do, a pipe that passes no shots has the one that ends highest, and
-// the smallest of those.
-pub spec fn is_best_laid(job: Job, flows: [Acres], trenches: [Trench?], at: Int) -> Bool {
-  every other: Trench {
-    if not passes_shots(job, at) and would_do(job, flows, trenches, at, other) {
-      trenches.get(at) is some(some(laid)) and is_as_good(laid, other)
-    }
-  }
-}
-
-pub spec fn can_be_approved(job: Job, trenches: [Trench?], problems: [Problem?], at: Int) -> Bool {
-  junction = job.field.junctions.get(at) else return false
-  :pipe(pipe) = junction.drain else return true
-  below = job.field.junctions.get(pipe.downstream) else return false
-  some(some(laid)) = trenches.get(at) else return false
-  route = route_of(junction, below)
-  is_in_reach = job.rules.max_depth is none
-    or (job.rules.max_depth is some(most)
-      and junction.ground.units - laid.upper.units <= most.units
-      and below.ground.units - laid.lower.units <= most.units
-      and is_in_reach_under(laid, route, job.shots.value, most)
-      and is_in_reach_in_passing(laid, route, job.field.junctions, most))
-  has_way_out = match below.drain {
-    :outlet(outlet) => laid.lower >= outlet.lowest
-    :pipe(_) => problems.get(pipe.downstream) is some(none)
-  }
-
-  (junction.east, junction.north) != (below.east, below.north)
-    and is_in_reach
-    and has_way_out
-    and is_covered_in_passing(laid, route, job.field.junctions, job.rules.min_cover)
-}
-
-pub spec fn approved_route(field: Field, problems: [Problem?], at: Int) -> Route? {
-  some(none) = problems.get(at) else return none
-  junction = try field.junctions.get(at)
-  :pipe(pipe) = junction.drain else return none
-  below = try field.junctions.get(pipe.downstream)
-  route_of(junction, below)
-}
-
-pub spec fn are_crossed(field: Field, problems: [Problem?], a: Int, b: Int) -> Bool {
-  approved_route(field, problems, a) is some(one)
-    and approved_route(field, problems, b) is some(other)
-    and crosses(one, other)
-}
-
 fn span_between(upper: Junction, lower: Junction) -> Span {
-  // The rules above call this too, so they wouldn't notice a slip in it.
+  // The rules call this too, so they wouldn't notice a slip in it.
   claim result.upper_ground == upper.ground and result.lower_ground == lower.ground
   claim result.length == distance(upper, lower)
 
@@ -486,148 +347,4 @@ pub fn Plan.acres_at_outlets(self) -> Acres {
   }
 
   total
-}
-
-// Water never stands in an approved pipe, and never runs into one that won't be dug.
-pub proof fn water_gets_out(plan: Plan, at: Size) {
-  require at < plan.junctions().size
-  claim if plan.approved(at) is some(laid) {
-    laid.upper > laid.lower
-      and plan.junctions()[at].drain is :pipe(pipe)
-      and match plan.junctions()[pipe.downstream].drain {
-        :outlet(outlet) => laid.lower >= outlet.lowest
-        :pipe(_) => plan.approved(pipe.downstream) is some(main)
-          and main.upper <= laid.lower
-          and main.diameter >= laid.diameter
-      }
-  }
-}
-
-// The crew is never sent to lay another size than the one that was chosen, nor to run a pipe into a
-// smaller one because of a choice.
-pub proof fn chosen_size_is_laid(plan: Plan, at: Size, feeder: Size) {
-  require at < plan.junctions().size and feeder < plan.junctions().size
-  claim if plan.approved(at) is some(laid) and plan.junctions()[at].chosen_size() is some(size) {
-    laid.diameter == size
-      and if plan.junctions()[feeder].downstream() == at {
-        plan.trenches[feeder] is some(arriving) and arriving.diameter <= size
-      }
-  }
-}
-
-// No other size or slope would have saved a pipe that's too low for its outlet or too deep for the
-// machine, with its feeders as they are, if it passes no shots. For a pipe with a chosen size, no
-// other slope would have.
-pub proof fn no_other_trench_is_shallower(plan: Plan, at: Size, other: Trench) {
-  require at < plan.junctions().size and not passes_shots(plan.job, at)
-  claim if would_do(plan.job, plan.flows, plan.trenches, at, other) {
-    plan.trenches[at] is some(laid)
-      and plan.span(at) is some(span)
-      and laid.lower >= other.lower
-      and deeper_end(laid, span) <= deeper_end(other, span)
-  }
-
-  // If it started any deeper than that, the same trench could start a little higher.
-  if plan.trenches[at] is some(laid) and laid.upper < other.upper {
-    raised = Trench { ..laid, upper: laid.upper + 0.01 }
-    prove not would_do(plan.job, plan.flows, plan.trenches, at, raised)
-  }
-}
-
-spec fn deeper_end(laid: Trench, span: Span) -> Int {
-  max(span.upper_ground.units - laid.upper.units, span.lower_ground.units - laid.lower.units)
-}
-
-// A plow never meets a pipe between two junctions, if the ground is straight there. The point is
-// `before` steps from the upper end and `after` from the lower, and heights are in hundredths of an
-// inch times the number of steps.
-pub proof fn is_covered_all_along(plan: Plan, at: Size, before: Size, after: Size) {
-  require at < plan.junctions().size
-  claim if plan.approved(at) is some(laid) and plan.span(at) is some(span) {
-    (span.upper_ground.units * after + span.lower_ground.units * before) * 12
-        - (laid.upper.units * after + laid.lower.units * before) * 12
-        - laid.diameter * 100 * (before + after)
-      >= plan.job.rules.min_cover.units * 12 * (before + after)
-  }
-}
-
-// An approved pipe doesn't come up in a hollow that was shot, nor go past the machine's reach under
-// a knoll. The shot is `before` steps from the upper end and `after` from the lower, and heights
-// are in hundredths of a foot times the number of steps.
-pub proof fn is_safe_at_every_shot(plan: Plan, at: Size, number: Size, route: Route) {
-  require approved_route(plan.job.field, plan.problems, at) == route
-  require number < plan.job.shots.size and passes_shot(route, plan.job.shots.value[number].place())
-
-  spec shot = plan.job.shots.value[number]
-  spec before = route.nearest_along(shot.place())
-  spec steps = route.length_squared()
-  claim plan.approved(at) is some(laid) and {
-    bottom = laid.upper.units * (steps - before) + laid.lower.units * before
-    depth = shot.ground.units * steps - bottom
-    depth * 12 - laid.diameter * 100 * steps >= plan.job.rules.min_cover.units * 12 * steps
-      and if plan.job.rules.max_depth is some(most) { depth <= most.units * steps }
-  }
-
-  if plan.approved(at) is some(laid) {
-    is_safe_at(laid, route, plan.job.shots.value, number, plan.job.rules)
-  }
-}
-
-spec fn is_within_10_feet(shot: Shot, junction: Junction) -> Bool {
-  (east, north) = (shot.east.units - junction.east.units, shot.north.units - junction.north.units)
-  east * east + north * north <= 100 * 100
-}
-
-spec fn is_safe_depth(bottom: Feet, diameter: Diameter, ground: Height, rules: Rules) -> Bool {
-  is_buried(bottom, diameter, ground, rules.min_cover)
-    and if rules.max_depth is some(most) { ground.units - bottom.units <= most.units }
-}
-
-// Nor does it at either end, whatever height was entered there, if a shot says otherwise. Only a
-// shot at an outlet is let off, since that may be in the ditch.
-pub proof fn is_safe_at_both_ends(plan: Plan, at: Size, number: Size, route: Route) {
-  require approved_route(plan.job.field, plan.problems, at) == route
-  require number < plan.job.shots.size
-
-  spec shot = plan.job.shots.value[number]
-  spec (along, rules) = (route.along(shot.place()), plan.job.rules)
-  claim if along <= 0 and is_within_10_feet(shot, plan.junctions()[at]) {
-    plan.approved(at) is some(laid) and is_safe_depth(laid.upper, laid.diameter, shot.ground, rules)
-  }
-
-  claim if along >= route.length_squared()
-      and plan.junctions()[at].drain is :pipe(pipe)
-      and plan.junctions()[pipe.downstream].drain is :pipe(_)
-      and is_within_10_feet(shot, plan.junctions()[pipe.downstream]) {
-    plan.approved(at) is some(laid) and is_safe_depth(laid.lower, laid.diameter, shot.ground, rules)
-  }
-
-  prove route.length_squared() > 0 by { has_length(route) }
-  if plan.approved(at) is some(laid) and passes_shot(route, shot.place()) {
-    is_safe_at(laid, route, plan.job.shots.value, number, rules)
-    if along <= 0 { is_safe_at_end(laid, route, shot, laid.upper, rules) }
-    if along >= route.length_squared() { is_safe_at_end(laid, route, shot, laid.lower, rules) }
-  }
-}
-
-// The same goes for the ground at any junction or outlet that an approved pipe passes.
-pub proof fn is_safe_at_every_junction(plan: Plan, at: Size, other: Size, route: Route) {
-  require approved_route(plan.job.field, plan.problems, at) == route
-  require other < plan.junctions().size and passes_junction(route, plan.junctions()[other].place())
-
-  spec junction = plan.junctions()[other]
-  spec before = route.along(junction.place())
-  spec steps = route.length_squared()
-  claim plan.approved(at) is some(laid) and {
-    bottom = laid.upper.units * (steps - before) + laid.lower.units * before
-    depth = junction.ground.units * steps - bottom
-    depth * 12 - laid.diameter * 100 * steps >= plan.job.rules.min_cover.units * 12 * steps
-      and if plan.job.rules.max_depth is some(most) { depth <= most.units * steps }
-  }
-}
-
-// In a job with no shots, no pipe passes one, so `is_best_laid` gives every pipe the best trench.
-pub proof fn no_shots_are_passed(job: Job, at: Size) {
-  require job.shots.is_empty()
-  claim not passes_shots(job, at)
 }
