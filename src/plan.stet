@@ -17,18 +17,7 @@ import ./trench {
   is_buried, is_covered,
 }
 
-part plan_rules, plan_proofs
-
-// Why a pipe isn't approved.
-pub type Problem =
-  | no_length
-  | no_size
-  | too_deep(Deepest)
-  // The pipe would arrive this far below the lowest height that its outlet allows.
-  | below_outlet(Feet)
-  | short_of_cover(Shortfall)
-  // The pipe that it drains into isn't approved.
-  | downstream
+part laying, approval, plan_rules, plan_proofs
 
 // Each list but `crossings` has an item for each junction. An outlet has no trench and no problem.
 pub type Plan {
@@ -79,179 +68,6 @@ fn span_between(upper: Junction, lower: Junction) -> Span {
 
 fn route_between(upper: Junction, lower: Junction) -> Route {
   Route { upper: upper.place(), lower: lower.place(), ends_at_outlet: lower.downstream() is none }
-}
-
-// What the pipes that have been laid so far bring to a junction. If one of them has no size, the
-// pipe that leaves it can't have one.
-type Inflow = nothing | pipes(Feeders) | unsized
-
-fn Inflow.feeders(self) -> Feeders? {
-  if self is :pipes(feeders) { feeders } else { none }
-}
-
-fn Inflow.joined_by(self, arriving: Trench?) -> Inflow {
-  laid = arriving else return :unsized
-  match self {
-    :nothing => :pipes(Feeders { diameter: laid.diameter, bottom: laid.lower })
-    :pipes(others) => :pipes(Feeders {
-      diameter: max(others.diameter, laid.diameter),
-      bottom: min(others.bottom, laid.lower),
-    })
-    :unsized => :unsized
-  }
-}
-
-spec fn includes(inflow: Inflow, arriving: Trench?) -> Bool {
-  match inflow {
-    :nothing => false
-    :pipes(feeders) =>
-      arriving is some(laid) and feeders.diameter >= laid.diameter and feeders.bottom <= laid.lower
-    :unsized => true
-  }
-}
-
-// An inflow asks for no more than the pipes from `first` on do: it has the size of one of them, and
-// the bottom of one of them.
-spec fn comes_from(inflow: Inflow, field: Field, trenches: [Trench?], at: Int, first: Int) -> Bool {
-  match inflow {
-    :nothing => true
-    :pipes(feeders) => (any k in first..trenches.size {
-      feeds(field.junctions, k, at)
-        and trenches.get(k) is some(some(laid))
-        and laid.diameter == feeders.diameter
-    })
-      and any k in first..trenches.size {
-        feeds(field.junctions, k, at)
-          and trenches.get(k) is some(some(laid))
-          and laid.lower == feeders.bottom
-      }
-    :unsized => any k in first..trenches.size {
-      feeds(field.junctions, k, at) and trenches.get(k) is some(none)
-    }
-  }
-}
-
-// Works from the top of the field down, since a pipe has to suit all that feed it.
-fn lay_pipes(job: Job, shots: ShotIndex, flows: [Acres]) -> List<Trench?> {
-  require flows.size == job.field.junctions.size
-  proved require shots.shots == job.shots
-  claim result.size == flows.size
-  claim every at in 0..result.size {
-    is_well_laid(job, flows, result, at) and is_well_joined(job.field, result, at)
-  }
-
-  claim every at in 0..result.size {
-    is_sized_if_possible(job, flows, result, at) and is_best_laid(job, flows, result, at)
-  }
-
-  junctions = job.field.junctions
-  var trenches = List<Trench?>.filled(junctions.size, none)
-  var inflows = List.filled(junctions.size, Inflow.nothing)
-  for at, junction in reverse junctions {
-    invariant every k in at..junctions.size {
-      is_well_joined(job.field, trenches, k)
-        and if junctions[k].drain is :pipe(done) { includes(inflows[done.downstream], trenches[k]) }
-    }
-
-    invariant every k, inflow in inflows { comes_from(inflow, job.field, trenches, k, at) }
-    invariant every k in at..junctions.size { is_sized_if_possible(job, flows, trenches, k) }
-    invariant every k in at..junctions.size { is_best_laid(job, flows, trenches, k) }
-
-    :pipe(pipe) = junction.drain else continue
-    below = junctions[pipe.downstream]
-    if inflows[at] is not :unsized {
-      trenches[at] = trench.choose(
-        span_between(junction, below),
-        shots.profile(route_between(junction, below)),
-        flows[at],
-        inflows[at].feeders(),
-        pipe.chosen_size,
-        job.rules,
-        job.capacities,
-      )
-    }
-
-    inflows[pipe.downstream] = inflows[pipe.downstream].joined_by(trenches[at])
-  }
-
-  trenches
-}
-
-// What's wrong with the pipe between these junctions, whatever lies beyond it. If several things
-// are, the first here is the reason that's given.
-fn own_problem(
-  upper: Junction,
-  lower: Junction,
-  laid: Trench?,
-  rules: Rules,
-  shots: ShotIndex,
-  junctions: JunctionIndex,
-) -> Problem? {
-  (span, route) = (span_between(upper, lower), route_between(upper, lower))
-  if span.length == 0 { return :no_length }
-  dug = laid else return :no_size
-  if lower.drain is :outlet(outlet) and dug.lower < outlet.lowest {
-    return :below_outlet(outlet.lowest - dug.lower)
-  }
-
-  if rules.max_depth is some(most) {
-    greatest = deepest.of(dug, span, shots.profile(route), junctions)
-    if greatest.depth > most { return :too_deep(greatest) }
-  }
-
-  :short_of_cover(try cover.worst_shortfall(dug, route, junctions, rules.min_cover))
-}
-
-// Works from the outlets up, since a pipe with no problem of its own still needs a way out.
-fn find_problems(job: Job, shots: ShotIndex, trenches: [Trench?]) -> List<Problem?> {
-  require trenches.size == job.field.junctions.size
-  proved require shots.shots == job.shots
-  claim result.size == trenches.size
-  claim every at in 0..result.size {
-    (result[at] is none) == can_be_approved(job, trenches, result, at)
-  }
-
-  junctions = JunctionIndex.new(job.field.junctions)
-  var problems = List<Problem?>.filled(trenches.size, none)
-  for at, junction in job.field.junctions {
-    invariant every k in 0..at {
-      (problems[k] is none) == can_be_approved(job, trenches, problems, k)
-    }
-
-    invariant every k in at..problems.size { problems[k] is none }
-
-    :pipe(pipe) = junction.drain else continue
-    below = job.field.junctions[pipe.downstream]
-    problems[at] = own_problem(junction, below, trenches[at], job.rules, shots, junctions)
-    if problems[at] is none and problems[pipe.downstream] is not none { problems[at] = :downstream }
-  }
-
-  problems
-}
-
-// For each junction, a pipe upstream that can't be laid in its chosen size. Of several in a row,
-// this gives the one that's furthest upstream, which has to be mended first.
-fn unmet_choices_above(field: Field, trenches: [Trench?]) -> List<Size?> {
-  // Only a pipe that has a chosen size and no trench is ever blamed.
-  claim every each in result {
-    if each is some(top) {
-      field.junctions.get(top) is some(junction)
-        and junction.chosen_size() is not none
-        and trenches.get(top) is some(none)
-    }
-  }
-
-  var unmet = List<Size?>.filled(field.junctions.size, none)
-  for at, junction in reverse field.junctions {
-    :pipe(pipe) = junction.drain else continue
-    if unmet[at] is not none {
-      unmet[pipe.downstream] = unmet[at]
-    } else if pipe.chosen_size is not none and trenches[at] is none {
-      unmet[pipe.downstream] = at
-    }
-  }
-
-  unmet
 }
 
 // An outlet, or a pipe that won't be dug, gets a route with no length, which crosses nothing.
