@@ -19,7 +19,14 @@ pub type Mode = browsing | filling(Form) | moving(Move) | removing(top: Size)
 pub type Page = drains | pipe_table
 
 // Whether the job's files match what's on the screen.
-pub type Saving = done | due | failed(Text)
+pub type Saving =
+  | done
+  | due
+  | failed(Text)
+  // They don't, but this window has changed nothing, and has no job there to write a list for.
+  | not_needed
+
+pub fn Saving.is_waiting(self) -> Bool { self is :due | :failed(_) }
 
 // What undo goes back to.
 type Earlier { plan: Frozen<Plan>, selected: Size?, page: Page }
@@ -53,6 +60,10 @@ pub type App {
   claim every method except [note_saved] {
     if @saving is :done { old @saving is :done and @plan == old @plan }
   }
+  claim every method except [skip_save] {
+    if @saving is :not_needed { old @saving is :not_needed }
+  }
+  claim if @saving is :not_needed { not @has_changed }
   claim every method {
     if old @has_changed or @plan != old @plan { @has_changed }
   }
@@ -63,13 +74,17 @@ pub fn App.new(take job: Job) -> App {
   App { outline: Frozen.of(Outline.new(plan.value)), plan, saving: :due, maybe_saved: [plan] }
 }
 
-pub fn App.note_save_due(edit self) { @saving = :due }
-
 pub fn App.note_save_started(edit self) { @maybe_saved.push_unique(@plan) }
 
 pub fn App.note_saved(edit self) {
   @saving = :done
   @maybe_saved = [@plan]
+}
+
+pub fn App.skip_save(edit self) {
+  proved require not @has_changed
+
+  @saving = :not_needed
 }
 
 pub fn App.note_failed_save(edit self, take reason: Text) { @saving = :failed(reason) }
@@ -110,21 +125,23 @@ pub fn App.unfold(edit self) {
   @show_junction(at)
 }
 
-// Ends the form or the move, and puts the cursor on the junction `selected`.
-fn App.show_plan(edit self, take plan: Frozen<Plan>, selected: Size?) {
+// Every change and every undo comes through here, which marks the job as changed and not saved. It
+// also ends the form or the move, and puts the cursor on the junction `selected`.
+fn App.change_plan(edit self, take plan: Frozen<Plan>, selected: Size?) {
   @mode = :browsing
   @plan = plan
   @has_changed = true
-  if @saving is :done { @saving = :due }
+  if not @saving.is_waiting() { @saving = :due }
   if selected is some(at) { return @show_junction(at) }
   @outline = Frozen.of(Outline.new(@plan.value, @folded))
   @cursor = 0
 }
 
-fn App.change_plan(edit self, take plan: Frozen<Plan>, selected: Size?) {
+// Makes a change that undo can take back.
+fn App.make_change(edit self, take plan: Frozen<Plan>, selected: Size?) {
   was_selected = if @mode is :moving(move) { move.top } else { @selected() }
   @history.push(Earlier { plan: @plan, selected: was_selected, page: @page })
-  @show_plan(plan, selected)
+  @change_plan(plan, selected)
 }
 
 pub fn App.undo(edit self) {
@@ -134,7 +151,7 @@ pub fn App.undo(edit self) {
   }
 
   @page = earlier.page
-  @show_plan(earlier.plan, earlier.selected)
+  @change_plan(earlier.plan, earlier.selected)
 }
 
 pub fn App.open_form(edit self, take subject: Subject) {
@@ -168,7 +185,7 @@ pub fn App.send_form(edit self) {
     @selected()
   }
 
-  @change_plan(Frozen.of(@plan.value.redone_for(job)), selected)
+  @make_change(Frozen.of(@plan.value.redone_for(job)), selected)
 }
 
 pub fn App.start_grade_break(edit self) {
@@ -231,7 +248,7 @@ pub fn App.finish_move(edit self) {
 
   // Putting a branch back where it was isn't a change for undo to take back.
   if @junction(top).downstream() == @selected() { return @cancel_move() }
-  @change_plan(preview.plan, preview.moved)
+  @make_change(preview.plan, preview.moved)
 }
 
 pub fn App.cancel_move(edit self) {
@@ -244,13 +261,13 @@ pub fn App.remove_branch(edit self, top: Size) {
   below = @junction(top).downstream()
   var job = @plan.job
   job.field.remove_branch(top)
-  @change_plan(Frozen.of(@plan.value.redone_for(job)), below)
+  @make_change(Frozen.of(@plan.value.redone_for(job)), below)
 }
 
 pub fn App.remove_capacity(edit self, row: Size) {
   var job = @plan.job
   _ = job.capacities.remove(row)
-  @change_plan(Frozen.of(@plan.value.redone_for(job)), @selected())
+  @make_change(Frozen.of(@plan.value.redone_for(job)), @selected())
 }
 
 pub fn App.replace_shots(edit self, take shots: List<Shot>) {
@@ -265,5 +282,5 @@ pub fn App.replace_shots(edit self, take shots: List<Shot>) {
   }
 
   @notice = "Loaded {count} from survey.csv."
-  @change_plan(Frozen.of(Plan.new(Job { ..@plan.job, shots: Frozen.of(shots) })), @selected())
+  @make_change(Frozen.of(Plan.new(Job { ..@plan.job, shots: Frozen.of(shots) })), @selected())
 }

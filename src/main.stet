@@ -23,24 +23,46 @@ Options is cli.Cli { folder as "FOLDER" }
 const time_to_stop = 5s
 const save_interval = 250ms
 
-// Nothing else can say that the job is saved.
-claim never uses app.App.note_saved except [open, save_changes]
+// Nothing else can say that the job is saved, or that it needn't be.
+claim never uses app.App.note_saved except [open, save]
+claim never uses app.App.skip_save except [open, save]
 
 type Failure { message: LogLine }
 
 fn open(path: Path) -> App {
   saved = folder.load(path) catch e { fail Failure { message: "can't read job.json: {e}" } }
   var app = App.new(saved else Job {})
+  if saved is none {
+    // A new job has nothing to save until something is entered.
+    app.skip_save()
+  } else if folder.has_list_for(path, app.plan.value) {
+    app.note_saved()
+  }
 
-  // A new job has nothing to save until something is entered.
-  if saved is none or folder.has_list_for(path, app.plan.value) { app.note_saved() }
   app
 }
 
-fn save_changes(path: Path, edit app: App) {
+type Occasion = working | ending
+
+// This alone decides whether the job and its list are written.
+fn needs_writing(path: Path, app: App, occasion: Occasion) -> Bool {
+  if app.saving.is_waiting() {
+    // With no change, only the list is due, and it's no longer wanted if its job has gone.
+    app.has_changed or folder.has_job(path, app.plan.job)
+  } else {
+    // Something else may have replaced or deleted job.json since the last change was saved.
+    occasion is :ending and app.has_changed and not folder.has_job(path, app.plan.job)
+  }
+}
+
+fn save(path: Path, edit app: App, occasion: Occasion) {
   claim app.plan == old app.plan and app.has_changed == old app.has_changed
-  claim (app.saving is :done) == succeeds
-  claim if succeeds and old app.saving is not :done {
+  claim if succeeds { not app.saving.is_waiting() } else { app.saving == old app.saving }
+  claim if fails {
+    app.saving.is_waiting() or (occasion is :ending and app.has_changed)
+  }
+
+  claim if succeeds and (old app.saving).is_waiting() {
     (any folder.save(_, plan) returned _ { plan == app.plan.value })
       or (not app.has_changed and folder.has_job returned false)
   }
@@ -50,11 +72,13 @@ fn save_changes(path: Path, edit app: App) {
     old app.has_changed or folder.has_job(job: plan.job) returned true
   }
 
-  if app.saving is :done { return }
-  if not app.has_changed {
-    // Only the list is due, and it's no longer wanted if its job has gone.
-    if not folder.has_job(path, app.plan.job) { return app.note_saved() }
-  } else if folder.keep_other_work(path, app.maybe_saved) is some(name) {
+  if not needs_writing(path, app, occasion) {
+    if app.saving.is_waiting() { app.skip_save() }
+    return
+  }
+
+  // A window that has changed nothing has just found its own job there, so there's no other work.
+  if app.has_changed and folder.keep_other_work(path, app.maybe_saved) is some(name) {
     app.kept_files.push_unique(name)
   }
 
@@ -65,8 +89,8 @@ fn save_changes(path: Path, edit app: App) {
 
 // Work goes on after a failure, and the save is tried again.
 fn autosave(path: Path, edit app: App) {
-  if app.saving is not :done and ui.every("save", save_interval) {
-    save_changes(path, edit app) catch e { app.note_failed_save("{e}") }
+  if app.saving.is_waiting() and ui.every("save", save_interval) {
+    save(path, edit app, :working) catch e { app.note_failed_save("{e}") }
   }
 }
 
@@ -127,19 +151,10 @@ fn run(path: Path) -> ui.Ending {
   ending
 }
 
-// Something else may have replaced or deleted job.json since the last change was saved.
-fn save_at_end(path: Path, edit app: App) {
-  if app.has_changed and app.saving is :done and not folder.has_job(path, app.plan.job) {
-    app.note_save_due()
-  }
-
-  save_changes(path, edit app)
-}
-
 // This is the last chance to keep the contractor's work.
 fn save_or_print(path: Path, edit app: App) {
   claim app.plan == old app.plan
-  claim if succeeds { app.saving is :done } else { Console.print called }
+  claim if succeeds { not app.saving.is_waiting() } else { Console.print called }
 
   // After a change, the job has just been written to job.json, or found there.
   claim if succeeds and app.has_changed {
@@ -147,7 +162,7 @@ fn save_or_print(path: Path, edit app: App) {
       or folder.has_job(job: app.plan.job) returned true
   }
 
-  save_at_end(path, edit app) catch e {
+  save(path, edit app, :ending) catch e {
     report_kept_files(app)
     Console.print(app.plan.job.to_saved())
     fail Failure { message: "can't save, so the text of job.json is printed above: {e}" }

@@ -280,7 +280,7 @@ fn check_save(edit app: App, fault: Fault?, theirs: [List<u8>], is_last: Bool = 
   if is_last {
     save_or_print("north", edit app)
   } else {
-    save_changes("north", edit app) catch _ { expect fault is not none }
+    save("north", edit app, :working) catch _ { expect fault is not none }
   }
 
   Fs.failing_changes = []

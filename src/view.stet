@@ -166,7 +166,7 @@ fn title_bar(app: App) {
   ui.row(gap: 2, padding: (1, 0), style: style, () => {
     ui.label(words.acre_balance(plan), style: style, width: :fill)
     ui.label(words.approval_count(plan), style: style)
-    ui.label(if app.saving is :done { "saved" } else { "…" }, style: style, width: :fixed(5))
+    ui.label(if app.saving.is_waiting() { "…" } else { "saved" }, style: style, width: :fixed(5))
   })
 }
 
