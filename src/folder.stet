@@ -7,6 +7,10 @@ import ./plan { Plan }
 import ./shots { Shot }
 import ./survey_file
 
+const job_name = "job.json"
+const list_name = "digging-list.txt"
+pub const survey_name = "survey.csv"
+
 // Makes the folder if it's new. Until the result is dropped, another copy of the program can't open
 // it, and so can't save over this one's changes.
 pub fn reserve(folder: Path) -> io.Lock {
@@ -15,38 +19,43 @@ pub fn reserve(folder: Path) -> io.Lock {
 }
 
 // Returns none if the folder has no job yet.
-pub fn load(folder: Path) -> Job? { Job.from_saved(try read_if_there(folder, "job.json")) }
+pub fn load(folder: Path) -> Job? { Job.from_saved(try read_if_there(folder, job_name)) }
 
 pub fn read_survey(folder: Path) -> List<Shot> {
   claim never uses files except [files.read]
 
-  survey_file.read(io.read("{folder}/survey.csv"))
+  survey_file.read(io.read("{folder}/{survey_name}"))
+}
+
+// What's in job.json, if it's there. A file that doesn't open as a job counts as someone else's.
+type JobFile = missing | own | other(List<u8>)
+
+fn read_job_file(folder: Path, is_own: fn(Job) -> Bool) -> JobFile {
+  contents = read_if_there(folder, job_name) else return :missing
+  job = Job.from_saved(contents) catch _ { return :other(contents) }
+  if is_own(job) { :own } else { :other(contents) }
 }
 
 // Whether job.json is there, and opens as this job.
 pub fn has_job(folder: Path, job: Job) -> Bool {
-  found = read_if_there(folder, "job.json") else return false
-  saved = Job.from_saved(found) catch _ { return false }
-  saved == job
+  read_job_file(folder, saved => saved == job) is :own
 }
 
 // A list that can't be read needs saving as much as one that's out of date.
 pub fn has_list_for(folder: Path, plan: Plan) -> Bool {
-  saved = io.read("{folder}/digging-list.txt") catch _ { return false }
+  saved = io.read("{folder}/{list_name}") catch _ { return false }
   saved == digging_list.text(plan)
 }
 
 // Call this before a save. If that would destroy work which isn't one of the window's `own` jobs,
 // this makes a copy, and returns its name.
 pub fn keep_other_work(folder: Path, own: [Frozen<Plan>]) -> Text? {
-  found = read_if_there(folder, "job.json") else {
+  match read_job_file(folder, saved => own.any(plan => plan.job == saved)) {
+    :own => none
+    :other(contents) => keep_copy(folder, job_name, contents)
     // With no job to make it from, a list may be the only copy of the survey.
-    list = try read_if_there(folder, "digging-list.txt")
-    return keep_copy(folder, "digging-list.txt", list)
+    :missing => keep_copy(folder, list_name, try read_if_there(folder, list_name))
   }
-
-  job = Job.from_saved(found) catch _ { return keep_copy(folder, "job.json", found) }
-  if own.any(plan => plan.job == job) { none } else { keep_copy(folder, "job.json", found) }
 }
 
 // A save that's tried again uses the copy that it made before.
@@ -73,7 +82,7 @@ pub fn save(folder: Path, plan: Plan) {
       and any io.save(_, contents, _) returned _ { contents == digging_list.text(plan) }
   }
 
-  io.remove("{folder}/digging-list.txt")
-  io.save("{folder}/job.json", plan.job.to_saved())
-  io.save("{folder}/digging-list.txt", digging_list.text(plan))
+  io.remove("{folder}/{list_name}")
+  io.save("{folder}/{job_name}", plan.job.to_saved())
+  io.save("{folder}/{list_name}", digging_list.text(plan))
 }
