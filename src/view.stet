@@ -2,14 +2,13 @@
 import extra/term_ui as ui
 import extra/tui { Style }
 import ./app { App, Move }
-import ./cut_sheet
 import ./drain_list
 import ./keys { is_escape_pressed }
+import ./notes
 import ./outline { Outline }
 import ./pipe_table
 import ./plan { Plan }
 import ./side_view
-import ./trench { Lowering }
 import ./words
 
 const first_steps = "This field has no drains yet. Press t to enter your table of pipe capacities, o to enter an outlet, and then a to add each junction that drains to it. The job and its digging list, digging-list.txt, are saved in the job's folder after every change."
@@ -56,10 +55,7 @@ fn drains_page(edit app: App) {
     app.go_to_row(drain_list.show(app.plan.value, app.outline.value, app.cursor))
   }
 
-  if app.plan.disagreement is not none {
-    ui.text("The table needs checking: two of its rows disagree.", style: Style { color: :yellow })
-  }
-
+  notes.table_warning(app.plan.value)
   if ui.is_pressed(:left) { app.fold() }
   if ui.is_pressed(:right) { app.unfold() }
   if app.mode is :moving(move) {
@@ -71,10 +67,7 @@ fn drains_page(edit app: App) {
 
   if app.selected() is some(at) {
     selected_run(app.plan.value, app.outline.value, at)
-    verdict(app.plan.value, at)
-    size_note(app.plan.value, at)
-    survey_note(app.plan.value, at)
-    crossing_warning(app.plan.value, at)
+    notes.show_all(app.plan.value, at)
     if ui.is_pressed(:char('m'), help: "move") { app.start_move() }
     if ui.is_pressed(:char('a'), help: "add") { app.open_form(:new_pipe(at)) }
     if ui.is_pressed(:char('e'), help: "edit") or ui.is_pressed(:enter) {
@@ -97,7 +90,7 @@ fn move_preview(app: App, move: Move) {
   :allowed(preview) = move.outcome else {
     selected_run(app.plan.value, app.outline.value, move.top)
     ui.text("Moving {name}: use ↑ and ↓ to choose a junction outside its branch.", style: style)
-    return crossing_warning(app.plan.value, move.top)
+    return notes.crossing_warning(app.plan.value, move.top)
   }
 
   plan = preview.plan.value
@@ -107,10 +100,7 @@ fn move_preview(app: App, move: Move) {
     "If {name} drains to {plan.junctions()[onto].name}: {words.approval_count(plan)}.",
     style: style,
   )
-  verdict(plan, preview.moved)
-  size_note(plan, preview.moved)
-  survey_note(plan, preview.moved)
-  crossing_warning(plan, preview.moved)
+  notes.show_all(plan, preview.moved)
 }
 
 fn removal_dialog(edit app: App) {
@@ -172,102 +162,9 @@ fn title_bar(app: App) {
 
 fn selected_run(plan: Plan, outline: Outline, at: Size) {
   run = outline.run_through(plan, at)
-
-  // The warnings' lines come out of the side view, so that the outline keeps its rows. With the
-  // lines on shots or a chosen size too, or a depth under a junction, long names can take most of
-  // the screen, so the two share whatever is left.
-  has_warning = not plan.crossings.is_empty() or plan.disagreement is not none
-  has_long_notes = not plan.job.shots.is_empty()
-    or plan.job.field.has_chosen_sizes()
-    or plan.problems.any(found => found is some(:too_deep(worst)) and worst.site is :junction(_))
-  height: ui.Length = if has_long_notes {
-    :fill
-  } else {
-    :percent(if has_warning { 34 } else { 42 })
-  }
-
-  ui.panel(side_view.title(plan, run), height: height, () => {
+  ui.panel(side_view.title(plan, run), height: notes.side_view_height(plan), () => {
     ui.canvas((edit frame) => side_view.draw(edit frame, plan, run, at))
   })
 
   ui.text(words.pipe_needed(plan))
-}
-
-// Whether the selected pipe is approved, or else which pipe has to be mended, and why.
-fn verdict(plan: Plan, at: Size) {
-  junction = plan.junctions()[at]
-  if plan.first_problem_below(at) is some(cause) {
-    reason = words.problem(plan, cause) else panic("that pipe has a problem")
-    blame = if cause == at { "" } else { ", because {plan.junctions()[cause].name} below it isn't" }
-    ui.text("{junction.name} isn't approved{blame}: {reason}.", style: Style { color: :red })
-  }
-
-  if plan.approved(at) is some(laid) {
-    ui.text(
-      "{junction.name} is approved. Ground {junction.ground} ft, trench bottom {laid.upper} → {laid.lower} ft.",
-      style: Style { color: :green },
-    )
-  }
-
-  if junction.drain is :outlet(outlet) {
-    ui.text(
-      "{junction.name} is an outlet. Ground {junction.ground} ft, no pipe below {outlet.lowest} ft."
-    )
-  }
-}
-
-// The verdict has the name too, and there may be no room to give a long one again.
-fn pipe_of(plan: Plan, at: Size) -> Text {
-  name = plan.junctions()[at].name
-  if name.char_count() <= 30 { "{name}'s pipe" } else { "Its pipe" }
-}
-
-fn size_note(plan: Plan, at: Size) {
-  size = plan.junctions()[at].chosen_size() else return
-  ui.text("{pipe_of(plan, at)} has a chosen size of {words.inches(size)}.")
-}
-
-// What the shots mean for the selected pipe.
-fn survey_note(plan: Plan, at: Size) {
-  if plan.job.shots.is_empty() { return }
-  (lowering, gap) = (plan.trenches[at]?.lowering, cut_sheet.unsurveyed_feet(plan, at))
-  if lowering is some(Lowering { by, shot }) {
-    ui.text("{pipe_of(plan, at)} is lowered {by} ft at {words.shot_place(plan, shot)}.")
-  }
-
-  if gap is some(feet) {
-    ui.text("{pipe_of(plan, at)} is unsurveyed for {feet.with_commas()} ft.", style: Style {
-      color: :yellow,
-    })
-  }
-
-  if lowering is none and gap is none {
-    ui.text("The job has {plan.job.shots.size.with_noun("shot", "shots")}.")
-  }
-}
-
-// How many crossings the job has, and the one in which the selected pipe has the least room.
-fn crossing_warning(plan: Plan, at: Size) {
-  if plan.crossings.is_empty() { return }
-  count = "The job has {plan.crossings.size.with_noun("crossing", "crossings")}."
-  own = plan.crossings_of(at)
-  tightest =
-    own.min_by(each => each.room) else return ui.text(count, style: Style { color: :yellow })
-
-  (side, other) = if tightest.under == at {
-    ("under", tightest.over)
-  } else {
-    ("over", tightest.under)
-  }
-
-  (pipe, other_name) = (pipe_of(plan, at), plan.junctions()[other].name)
-  more = if own.size > 1 { " It crosses {(own.size - 1).with_commas()} more." } else { "" }
-  if tightest.is_collision() {
-    ui.text("{count} {pipe} collides with {other_name}'s.{more}", style: Style { color: :red })
-  } else {
-    ui.text(
-      "{count} {pipe} crosses {side} {other_name}'s, with {tightest.room} ft of room.{more}",
-      style: Style { color: :yellow },
-    )
-  }
 }
