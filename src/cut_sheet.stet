@@ -1,8 +1,6 @@
 // How deep to dig at each shot that a pipe passes, and where the shots are too far apart.
 import ./measures { Feet, Height }
-import ./plan { Plan }
-import ./shots { Profile }
-import ./trench { Trench }
+import ./plan { ApprovedPipe, Plan }
 
 // How many feet apart a pipe's stations can be before it's unsurveyed.
 pub const widest_gap = 100
@@ -11,12 +9,12 @@ pub const widest_gap = 100
 pub data Cut { station: Int, ground: Height, bottom: Feet, depth: Feet }
 
 // From the lower end up. Shots that are abreast, or count as at one end, keep the file's order.
-pub fn of(laid: Trench, profile: Profile) -> List<Cut> {
-  route = profile.route
+pub fn of(plan: Plan, pipe: ApprovedPipe) -> List<Cut> {
+  (route, profile) = (pipe.route, plan.profile(pipe.route))
   order = profile.passed.sorted_by(at => (-route.nearest_along(profile.shots[at].place()), at))
   order.map(at => {
     shot = profile.shots[at]
-    depth = laid.dig_at(route, shot)
+    depth = pipe.trench.dig_at(route, shot)
     Cut {
       station: route.station(shot.place()),
       ground: shot.ground,
@@ -27,12 +25,12 @@ pub fn of(laid: Trench, profile: Profile) -> List<Cut> {
 }
 
 // The longest gap between a pipe's stations, rounded up to a foot, if the pipe is unsurveyed.
-pub fn unsurveyed_feet(plan: Plan, at: Size) -> Int? {
-  if plan.job.shots.is_empty() or plan.approved(at) is none { return none }
-  (some(profile), some(span)) = (plan.profile(at), plan.span(at)) else panic("it's a pipe")
+pub fn unsurveyed_feet(plan: Plan, pipe: ApprovedPipe) -> Int? {
+  if plan.job.shots.is_empty() { return none }
+  profile = plan.profile(pipe.route)
   var stations = profile.passed.map(shot => profile.route.station(profile.shots[shot].place()))
   stations.sort()
-  stations.push(span.length.to_int(:ceiling))
+  stations.push(pipe.span.length.to_int(:ceiling))
 
   var longest = 0, previous = 0
   for station in stations {

@@ -2,25 +2,51 @@
 import unicode
 import ./cut_sheet
 import ./outline { Outline }
-import ./plan { Plan }
+import ./plan { ApprovedPipe, Plan }
 import ./totals
-import ./trench { Trench }
 import ./words
 
 pub fn text(plan: Plan) -> Text {
   order = Outline.new(plan).rows.map(row => row.junction)
+  dug = to_dig(plan, order)
   sections = [
     heading(plan),
     refusals(plan, order),
     crossings(plan),
-    unsurveyed(plan, order),
+    unsurveyed(plan, dug),
     pipe_needed(plan),
-    trenches(plan, order),
+    trenches(plan, dug),
     stakes(plan, order),
   ]
   var list = sections.filter(section => not section.is_empty()).join("\n")
-  add_cut_sheets(edit list, plan, order)
+  add_cut_sheets(edit list, plan, dug)
   list
+}
+
+spec fn has_each_once(order: [Size], count: Int) -> Bool {
+  every at in 0..count { order.count(each => each == at) == 1 }
+}
+
+// The pipes whose trenches go on the list.
+fn to_dig(plan: Plan, order: [Size]) -> List<ApprovedPipe> {
+  proved require has_each_once(order, plan.trenches.size)
+  claim every at in 0..plan.trenches.size {
+    result.count(each => each.upper == at) == if plan.approved(at) is none { 0 } else { 1 }
+  }
+
+  claim every each in result { plan.approved(each.upper) == each.trench }
+
+  var found = List<ApprovedPipe>()
+  for index, at in order {
+    invariant every k in 0..plan.trenches.size {
+      found.count(each => each.upper == k)
+        == if plan.approved(k) is none { 0 } else { order[..index].count(each => each == k) }
+    }
+
+    if plan.approved_pipe(at) is some(pipe) { found.push(pipe) }
+  }
+
+  found
 }
 
 fn heading(plan: Plan) -> Text {
@@ -65,11 +91,11 @@ fn crossings(plan: Plan) -> Text {
   lines
 }
 
-fn unsurveyed(plan: Plan, order: [Size]) -> Text {
+fn unsurveyed(plan: Plan, dug: [ApprovedPipe]) -> Text {
   var lines = ""
-  for at in order {
-    if cut_sheet.unsurveyed_feet(plan, at) is some(gap) {
-      lines.add("{plan.junctions()[at].name}: unsurveyed for {gap.with_commas()} ft.\n")
+  for pipe in dug {
+    if cut_sheet.unsurveyed_feet(plan, pipe) is some(gap) {
+      lines.add("{plan.junctions()[pipe.upper].name}: unsurveyed for {gap.with_commas()} ft.\n")
     }
   }
 
@@ -83,11 +109,8 @@ fn pipe_needed(plan: Plan) -> Text {
   section("PIPE NEEDED, with nothing added for waste", ["Size", "Length"], 0, rows)
 }
 
-fn trenches(plan: Plan, order: [Size]) -> Text {
-  proved require has_each_once(order, plan.trenches.size)
-
-  dug = to_dig(plan, order)
-  has_marks = dug.any(((at, _)) => plan.junctions()[at].chosen_size() is not none)
+fn trenches(plan: Plan, dug: [ApprovedPipe]) -> Text {
+  has_marks = dug.any(pipe => plan.junctions()[pipe.upper].chosen_size() is not none)
   table = section(
     "TRENCHES, from each outlet upstream. Each starts at its lower end.\nDepth is from the ground to the trench bottom, and Bottom is that bottom's height, in feet.",
     [
@@ -95,7 +118,7 @@ fn trenches(plan: Plan, order: [Size]) -> Text {
       "Start bottom", "End bottom",
     ],
     2,
-    dug.map(((at, laid)) => trench_row(plan, at, laid, has_marks)),
+    dug.map(pipe => trench_row(plan, pipe, has_marks)),
   )
   if has_marks {
     table + "* means that the size was chosen by hand, and not by the program.\n"
@@ -104,45 +127,17 @@ fn trenches(plan: Plan, order: [Size]) -> Text {
   }
 }
 
-spec fn has_each_once(order: [Size], count: Int) -> Bool {
-  every at in 0..count { order.count(each => each == at) == 1 }
-}
-
-// The trenches that go on the list, each with the junction at its upper end.
-fn to_dig(plan: Plan, order: [Size]) -> List<(Size, Trench)> {
-  proved require has_each_once(order, plan.trenches.size)
-  claim every at in 0..plan.trenches.size {
-    result.count(each => each.0 == at) == if plan.approved(at) is none { 0 } else { 1 }
-  }
-
-  claim every each in result { plan.approved(each.0) == each.1 }
-
-  var found = List<(Size, Trench)>()
-  for index, at in order {
-    invariant every k in 0..plan.trenches.size {
-      found.count(each => each.0 == k)
-        == if plan.approved(k) is none { 0 } else { order[..index].count(each => each == k) }
-    }
-
-    if plan.approved(at) is some(laid) { found.push((at, laid)) }
-  }
-
-  found
-}
-
-fn trench_row(plan: Plan, at: Size, laid: Trench, has_marks: Bool) -> List<Text> {
-  junction = plan.junctions()[at]
-  below = junction.downstream() else panic("an outlet has no trench")
-  span = plan.span(at) else panic("an outlet has no trench")
+fn trench_row(plan: Plan, pipe: ApprovedPipe, has_marks: Bool) -> List<Text> {
+  (junction, laid, span) = (plan.junctions()[pipe.upper], pipe.trench, pipe.span)
   slope = laid.slope(span.length) else panic("an approved pipe has a length")
   (upper_depth, lower_depth) = laid.depths(span)
   [
-    plan.junctions()[below].name,
+    plan.junctions()[pipe.lower].name,
     junction.name,
     "{laid.diameter}{words.size_mark(junction, has_marks)}",
     span.length.text().with_commas(),
     "{slope}",
-    "{plan.flows[at]}",
+    "{plan.flows[pipe.upper]}",
     "{lower_depth}",
     "{upper_depth}",
     "{laid.lower}",
@@ -160,15 +155,13 @@ fn stakes(plan: Plan, order: [Size]) -> Text {
 }
 
 // There can be millions of these lines, so they go straight onto the list, and not through a table.
-fn add_cut_sheets(edit list: Text, plan: Plan, order: [Size]) {
-  for at in order {
-    laid = plan.approved(at) else continue
-    cuts = cut_sheet.of(laid, plan.profile(at) else panic("an outlet has no trench"))
+fn add_cut_sheets(edit list: Text, plan: Plan, dug: [ApprovedPipe]) {
+  for pipe in dug {
+    cuts = cut_sheet.of(plan, pipe)
     if cuts.is_empty() { continue }
 
-    junction = plan.junctions()[at]
-    below = plan.junctions()[junction.downstream() else panic("an outlet has no trench")]
-    list.add("\nCUT SHEET from {below.name} up to {junction.name}, in feet\n")
+    (lower, upper) = (plan.junctions()[pipe.lower], plan.junctions()[pipe.upper])
+    list.add("\nCUT SHEET from {lower.name} up to {upper.name}, in feet\n")
     for title in ["Station", "Ground", "Bottom", "Depth"] { add_cell(edit list, title) }
     list.push('\n')
     for cut in cuts {

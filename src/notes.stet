@@ -89,7 +89,13 @@ fn size_note(plan: Plan, at: Size) {
 // What the shots mean for the selected pipe.
 fn survey_note(plan: Plan, at: Size) {
   if plan.job.shots.is_empty() { return }
-  (lowering, gap) = (plan.trenches[at]?.lowering, cut_sheet.unsurveyed_feet(plan, at))
+  lowering = plan.trenches[at]?.lowering
+  gap = if plan.approved_pipe(at) is some(pipe) {
+    cut_sheet.unsurveyed_feet(plan, pipe)
+  } else {
+    none
+  }
+
   if lowering is some(Lowering { by, shot }) {
     ui.text("{pipe_of(plan, at)} is lowered {by} ft at {words.shot_place(plan, shot)}.")
   }

@@ -120,11 +120,14 @@ pub fn Plan.span(self, at: Size) -> Span? {
   span_between(junction, @junctions()[try junction.downstream()])
 }
 
-// The shots that the pipe from this junction passes, or none for an outlet.
-pub fn Plan.profile(self, at: Size) -> Profile? {
+// Where the pipe from this junction runs, or none for an outlet.
+pub fn Plan.route(self, at: Size) -> Route? {
   junction = @junctions()[at]
-  @shots.value.profile(route_between(junction, @junctions()[try junction.downstream()]))
+  route_between(junction, @junctions()[try junction.downstream()])
 }
+
+// The shots that a pipe on this route passes.
+pub fn Plan.profile(self, route: Route) -> Profile { @shots.value.profile(route) }
 
 // The junction at an end of the pipe from `at`, if this shot is level with that end or beyond it.
 pub fn Plan.end_at_shot(self, at: Size, shot: Size) -> Size? {
@@ -135,10 +138,26 @@ pub fn Plan.end_at_shot(self, at: Size, shot: Size) -> Size? {
 }
 
 pub fn Plan.approved(self, at: Size) -> Trench? {
-  // The proofs below start from this, so they'd still hold if it left pipes out.
+  // The proofs about a Plan start from this, so they'd still hold if it left pipes out.
   claim result == if can_be_approved(@job, @trenches, @problems, at) { @trenches[at] } else { none }
 
   if @problems[at] is none { @trenches[at] } else { none }
+}
+
+// A pipe that's to be dug. `upper` and `lower` are the junctions at its ends.
+pub data ApprovedPipe { upper: Size, lower: Size, trench: Trench, span: Span, route: Route }
+
+pub fn Plan.approved_pipe(self, at: Size) -> ApprovedPipe? {
+  claim result?.trench == @approved(at)
+  claim if result is some(pipe) {
+    pipe.upper == at and @junctions()[at].downstream() == pipe.lower and @span(at) == pipe.span
+  }
+
+  laid = try @approved(at)
+  lower = try @junctions()[at].downstream()
+  (top, bottom) = (@junctions()[at], @junctions()[lower])
+  (span, route) = (span_between(top, bottom), route_between(top, bottom))
+  ApprovedPipe { upper: at, lower, trench: laid, span, route }
 }
 
 // The first pipe from here to the outlet that has a problem of its own.

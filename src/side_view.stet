@@ -66,8 +66,8 @@ fn clusters_of(plan: Plan, stations: [Station], scale: Scale) -> List<Cluster?> 
   junctions = JunctionIndex.new(plan.junctions())
   var clusters = List<Cluster?>.filled(scale.columns, none)
   for index, station in stations {
-    profile = plan.profile(station.junction) else continue
-    (route, end) = (profile.route, stations[index + 1].along)
+    route = plan.route(station.junction) else continue
+    (profile, end) = (plan.profile(route), stations[index + 1].along)
 
     // A long run can pass the same junctions again and again. If a pipe is all in one column, only
     // those that are lower than the column's ground so far can show.

@@ -24,9 +24,8 @@ pub fn by_size(plan: Plan) -> Map<Diameter, Distance> {
 
   var totals = Map<Diameter, Distance>()
   for at in 0..plan.trenches.size {
-    laid = plan.approved(at) else continue
-    span = plan.span(at) else panic("an outlet has no trench")
-    totals.get_or_insert(laid.diameter, 0) += span.length
+    pipe = plan.approved_pipe(at) else continue
+    totals.get_or_insert(pipe.trench.diameter, 0) += pipe.span.length
   }
 
   totals
