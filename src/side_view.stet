@@ -21,7 +21,7 @@ const room_below = 0.5
 const room_above = 0.25
 
 // A junction of the run, and how many feet it is from the run's head.
-type Station { junction: Size, along: F64, ground: Height }
+type Waypoint { junction: Size, along: F64, ground: Height }
 
 // A place on the run where the ground's height is known.
 type Spot { along: F64, ground: Height }
@@ -51,27 +51,27 @@ fn Scale.level(self, height: F64, steps: Int) -> Int {
 
 fn Scale.column(self, along: F64) -> Int { left_margin + @dot_column(along) / 2 }
 
-fn stations_of(plan: Plan, run: [Size]) -> List<Station> {
-  var stations = List<Station>(), along = 0.0
+fn waypoints_of(plan: Plan, run: [Size]) -> List<Waypoint> {
+  var waypoints = List<Waypoint>(), along = 0.0
   for junction in run {
-    stations.push(Station { junction, along, ground: plan.junctions()[junction].ground })
+    waypoints.push(Waypoint { junction, along, ground: plan.junctions()[junction].ground })
     if plan.span(junction) is some(span) { along += F64(span.length) }
   }
 
-  stations
+  waypoints
 }
 
 // Has an item for each column.
-fn clusters_of(plan: Plan, stations: [Station], scale: Scale) -> List<Cluster?> {
+fn clusters_of(plan: Plan, waypoints: [Waypoint], scale: Scale) -> List<Cluster?> {
   junctions = JunctionIndex.new(plan.junctions())
   var clusters = List<Cluster?>.filled(scale.columns, none)
-  for index, station in stations {
-    route = plan.route(station.junction) else continue
-    (profile, end) = (plan.profile(route), stations[index + 1].along)
+  for index, waypoint in waypoints {
+    route = plan.route(waypoint.junction) else continue
+    (profile, end) = (plan.profile(route), waypoints[index + 1].along)
 
     // A long run can pass the same junctions again and again. If a pipe is all in one column, only
     // those that are lower than the column's ground so far can show.
-    column = scale.dot_column(station.along) / 2
+    column = scale.dot_column(waypoint.along) / 2
     under: Feet? = if column == scale.dot_column(end) / 2 {
       clusters[column]?.lowest.ground
     } else {
@@ -85,7 +85,7 @@ fn clusters_of(plan: Plan, stations: [Station], scale: Scale) -> List<Cluster?> 
 
     for (place, ground) in known {
       share = F64(route.nearest_along(place)) / F64(route.length_squared())
-      spot = Spot { along: between(station.along, end, share), ground }
+      spot = Spot { along: between(waypoint.along, end, share), ground }
 
       edit slot = clusters[scale.dot_column(spot.along) / 2]
       if edit slot is some(cluster) {
@@ -100,8 +100,8 @@ fn clusters_of(plan: Plan, stations: [Station], scale: Scale) -> List<Cluster?> 
 }
 
 // The places that the ground is drawn through, from the run's head down.
-fn spots_of(stations: [Station], clusters: [Cluster?]) -> List<Spot> {
-  var spots = stations.map(station => Spot { along: station.along, ground: station.ground })
+fn spots_of(waypoints: [Waypoint], clusters: [Cluster?]) -> List<Spot> {
+  var spots = waypoints.map(waypoint => Spot { along: waypoint.along, ground: waypoint.ground })
   for each in clusters {
     if each is some(cluster) { spots.extend([cluster.first, cluster.lowest, cluster.last]) }
   }
@@ -109,12 +109,12 @@ fn spots_of(stations: [Station], clusters: [Cluster?]) -> List<Spot> {
   spots.sorted_by(spot => spot.along)
 }
 
-fn scale_for(plan: Plan, stations: [Station], frame: Frame) -> Scale {
-  var low = F64(stations[0].ground), high = low
-  for station in stations {
-    (low, high) = (min(low, F64(station.ground)), max(high, F64(station.ground)))
-    if plan.trenches[station.junction] is some(laid) { low = min(low, F64(laid.lower)) }
-    if plan.junctions()[station.junction].drain is :outlet(outlet) {
+fn scale_for(plan: Plan, waypoints: [Waypoint], frame: Frame) -> Scale {
+  var low = F64(waypoints[0].ground), high = low
+  for waypoint in waypoints {
+    (low, high) = (min(low, F64(waypoint.ground)), max(high, F64(waypoint.ground)))
+    if plan.trenches[waypoint.junction] is some(laid) { low = min(low, F64(laid.lower)) }
+    if plan.junctions()[waypoint.junction].drain is :outlet(outlet) {
       (low, high) = (min(low, F64(outlet.lowest)), max(high, F64(outlet.lowest)))
     }
   }
@@ -122,7 +122,7 @@ fn scale_for(plan: Plan, stations: [Station], frame: Frame) -> Scale {
   Scale {
     columns: frame.columns - left_margin - right_margin,
     rows: frame.rows - 1,
-    length: stations[stations.size - 1].along,
+    length: waypoints[waypoints.size - 1].along,
     low: low - room_below,
     high: high + room_above,
   }
@@ -142,28 +142,28 @@ pub fn title(plan: Plan, run: [Size]) -> Text {
 
 // `run` goes down to an outlet, and `selected` is on it.
 pub fn draw(edit frame: Frame, plan: Plan, run: [Size], selected: Size) {
-  stations = stations_of(plan, run)
-  var scale = scale_for(plan, stations, frame)
+  waypoints = waypoints_of(plan, run)
+  var scale = scale_for(plan, waypoints, frame)
   if scale.length == 0.0 {
     return frame.put(1, 0, "There's no length of pipe to draw yet.", dim)
   }
 
   if scale.columns < 2 or scale.rows < 2 { return frame.put(1, 0, "No room to draw.", dim) }
 
-  clusters = clusters_of(plan, stations, scale)
-  spots = spots_of(stations, clusters)
+  clusters = clusters_of(plan, waypoints, scale)
+  spots = spots_of(waypoints, clusters)
   for spot in spots { scale.make_room_for(F64(spot.ground)) }
 
   surface = draw_ground(edit frame, spots, clusters, scale)
-  for index in 0..stations.size - 1 {
-    if stations[index].junction != selected {
-      draw_pipe(edit frame, plan, stations[index], stations[index + 1], scale, surface, false)
+  for index in 0..waypoints.size - 1 {
+    if waypoints[index].junction != selected {
+      draw_pipe(edit frame, plan, waypoints[index], waypoints[index + 1], scale, surface, false)
     }
   }
 
   // This comes last, so that it shows even if it's shorter than a cell.
   if run[..run.size - 1].find(selected) is some(index) {
-    draw_pipe(edit frame, plan, stations[index], stations[index + 1], scale, surface, true)
+    draw_pipe(edit frame, plan, waypoints[index], waypoints[index + 1], scale, surface, true)
   }
 
   draw_heights(edit frame, scale)
@@ -174,7 +174,7 @@ pub fn draw(edit frame: Frame, plan: Plan, run: [Size], selected: Size) {
     })
   }
 
-  draw_names(edit frame, plan, stations, scale, selected)
+  draw_names(edit frame, plan, waypoints, scale, selected)
 }
 
 // Returns the row of the surface in each column.
@@ -208,8 +208,8 @@ fn between(from: F64, to: F64, share: F64) -> F64 { from + (to - from) * share }
 fn draw_pipe(
   edit frame: Frame,
   plan: Plan,
-  from: Station,
-  to: Station,
+  from: Waypoint,
+  to: Waypoint,
   scale: Scale,
   surface: [Int],
   is_selected: Bool,
@@ -249,18 +249,18 @@ fn draw_heights(edit frame: Frame, scale: Scale) {
 
 // Writes the junctions' names and the pipes' sizes along the bottom, leaving out any that would
 // run into one before it.
-fn draw_names(edit frame: Frame, plan: Plan, stations: [Station], scale: Scale, selected: Size) {
+fn draw_names(edit frame: Frame, plan: Plan, waypoints: [Waypoint], scale: Scale, selected: Size) {
   var names = List<(Int, Text, Style)>(), sizes = List<(Int, Text, Style)>()
-  for index, station in stations {
-    name = plan.junctions()[station.junction].name
-    if station.junction == selected {
-      names.insert(0, (scale.column(station.along), name, Style { reverse: true }))
+  for index, waypoint in waypoints {
+    name = plan.junctions()[waypoint.junction].name
+    if waypoint.junction == selected {
+      names.insert(0, (scale.column(waypoint.along), name, Style { reverse: true }))
     } else {
-      names.push((scale.column(station.along), name, Style {}))
+      names.push((scale.column(waypoint.along), name, Style {}))
     }
 
-    if plan.trenches[station.junction] is some(laid) {
-      middle = between(station.along, stations[index + 1].along, 0.5)
+    if plan.trenches[waypoint.junction] is some(laid) {
+      middle = between(waypoint.along, waypoints[index + 1].along, 0.5)
       sizes.push((scale.column(middle), "{laid.diameter}\"", dim))
     }
   }
