@@ -4,7 +4,7 @@ import ./field { Junction }
 import ./measures { Feet }
 import ./route_index { RouteIndex }
 import ./routes { Route, passes_junction }
-import ./trench { Trench }
+import ./trench { Grade, Trench }
 
 pub type JunctionIndex {
   pub readonly junctions: [Junction],
@@ -41,16 +41,19 @@ pub spec fn depth_at(laid: Trench, route: Route, junction: Junction) -> Int {
   junction.ground.units * (before + after) - (laid.upper.units * after + laid.lower.units * before)
 }
 
-pub type Extreme = shallowest | deepest
+// A depth times `sign` is greatest at the junction that a search is after.
+pub table Extreme | sign: Int {
+  shallowest      | -1
+  deepest         | 1
+}
 
-pub fn Extreme.is_beyond(self, depth: i128, other: i128) -> Bool {
-  if self is :deepest { depth > other } else { depth < other }
+spec fn is_beyond(extreme: Extreme, depth: Int, other: Int) -> Bool {
+  if extreme is :deepest { depth > other } else { depth < other }
 }
 
 // The passed junction where the trench is shallowest or deepest, and its `depth_at`, if that's
-// beyond `limit`. In a tie, it's the one that's listed first. This is inline so that the loop
-// needn't ask which extreme it's after.
-pub inline fn JunctionIndex.worst_passed(
+// beyond `limit`. In a tie, it's the one that's listed first.
+pub fn JunctionIndex.worst_passed(
   self,
   extreme: Extreme,
   laid: Trench,
@@ -61,39 +64,40 @@ pub inline fn JunctionIndex.worst_passed(
     at < @junctions.size
       and passes_junction(route, @junctions[at].place())
       and depth == depth_at(laid, route, @junctions[at])
-      and extreme.is_beyond(depth, limit)
+      and is_beyond(extreme, depth, limit)
   }
 
   claim every other in @junctions {
     if passes_junction(route, other.place()) {
-      not extreme.is_beyond(depth_at(laid, route, other), result?.1 else limit)
+      not is_beyond(extreme, depth_at(laid, route, other), result?.1 else limit)
     }
   }
 
-  grade = laid.grade(route)
-  var worst: Size = 0, worst_depth = limit
+  // One pipe can be near thousands of junctions. So the sign goes into the grade before the loop,
+  // and `passes_junction` is only asked of a junction that would be the worst so far.
+  (grade, sign) = (laid.grade(route), extreme.sign)
+  signed = Grade { ..grade, whole: grade.whole * sign, fall: grade.fall * sign }
+  var worst: Size = 0, greatest = limit * sign
   near = @index.near(route)
   for done, at in near {
-    invariant not extreme.is_beyond(limit, worst_depth)
+    invariant greatest >= limit * sign
     invariant every k in near[..done] {
       if passes_junction(route, @junctions[k].place()) {
-        not extreme.is_beyond(depth_at(laid, route, @junctions[k]), worst_depth)
+        depth_at(laid, route, @junctions[k]) * sign <= greatest
       }
     }
 
-    invariant if worst_depth != limit {
+    invariant if greatest > limit * sign {
       worst < @junctions.size
         and passes_junction(route, @junctions[worst].place())
-        and worst_depth == depth_at(laid, route, @junctions[worst])
+        and greatest == depth_at(laid, route, @junctions[worst]) * sign
     }
 
-    // One pipe can be near thousands of junctions, so `passes_junction` is only asked of one that
-    // would be the worst so far.
     junction = @junctions[at]
-    depth = grade.depth_below(junction.ground, route.along(junction.place()))
-    if extreme.is_beyond(worst_depth, depth) or (depth == worst_depth and at > worst) { continue }
-    if route.passes_junction(junction.place()) { (worst_depth, worst) = (depth, at) }
+    score = signed.depth_below(junction.ground, route.along(junction.place()))
+    if score < greatest or (score == greatest and at > worst) { continue }
+    if route.passes_junction(junction.place()) { (greatest, worst) = (score, at) }
   }
 
-  if worst_depth == limit { none } else { (worst, worst_depth) }
+  if greatest > limit * sign { (worst, greatest * sign) } else { none }
 }
