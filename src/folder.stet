@@ -9,7 +9,12 @@ import ./survey_file
 
 const job_name = "job.json"
 const list_name = "digging-list.txt"
-pub const survey_name = "survey.csv"
+
+// These spell the names out, since even a constant in a path counts as data, and a save won't go
+// through a link that data names.
+fn job_path(folder: Path) -> Path { "{folder}/job.json" }
+fn list_path(folder: Path) -> Path { "{folder}/digging-list.txt" }
+fn survey_path(folder: Path) -> Path { "{folder}/survey.csv" }
 
 // Makes the folder if it's new. Until the result is dropped, another copy of the program can't open
 // it, and so can't save over this one's changes.
@@ -24,7 +29,7 @@ pub fn load(folder: Path) -> Job? { Job.from_saved(try read_if_there(folder, job
 pub fn read_survey(folder: Path) -> List<Shot> {
   claim never uses files except [files.read]
 
-  survey_file.read(io.read("{folder}/{survey_name}"))
+  survey_file.read(io.read(survey_path(folder)))
 }
 
 // What's in job.json, if it's there. A file that doesn't open as a job counts as someone else's.
@@ -43,7 +48,7 @@ pub fn has_job(folder: Path, job: Job) -> Bool {
 
 // A list that can't be read needs saving as much as one that's out of date.
 pub fn has_list_for(folder: Path, plan: Plan) -> Bool {
-  saved = io.read("{folder}/{list_name}") catch _ { return false }
+  saved = io.read(list_path(folder)) catch _ { return false }
   saved == digging_list.text(plan)
 }
 
@@ -82,7 +87,7 @@ pub fn save(folder: Path, plan: Plan) {
       and any io.save(_, contents, _) returned _ { contents == digging_list.text(plan) }
   }
 
-  io.remove("{folder}/{list_name}")
-  io.save("{folder}/{job_name}", plan.job.to_saved())
-  io.save("{folder}/{list_name}", digging_list.text(plan))
+  io.remove(list_path(folder))
+  io.save(job_path(folder), plan.job.to_saved())
+  io.save(list_path(folder), digging_list.text(plan))
 }

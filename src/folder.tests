@@ -1,3 +1,4 @@
+import file_details
 import system { FakeDisk }
 import ./fixtures { job_on, two_mains }
 
@@ -32,4 +33,12 @@ test "a disk that fails during a save leaves a whole job, and no list but its ow
   Fs.failing_changes = [each(0..16)]
   save("north", Plan.new(after)) catch _ {}
   expect_whole(before, after)
+}
+
+test "a job.json that's a link to another file in the folder is saved through that link" {
+  (_, after) = saved_and_moved()
+  io.rename("north/job.json", "north/monday.json")
+  file_details.make_symlink("monday.json", "north/job.json")
+  save("north", Plan.new(after))
+  expect io.read("north/monday.json") == after.to_saved()
 }

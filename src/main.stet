@@ -103,7 +103,7 @@ fn load_survey(path: Path, edit app: App) {
   shots = folder.read_survey(path) catch e {
     app.notice = match e {
       survey_file.BadLine(bad) => "Not loaded: {bad}."
-      io.Error(error) => "Not loaded: {io.Error { ..error, path: folder.survey_name }.unquoted()}."
+      io.Error(error) => "Not loaded: {io.Error { ..error, path: "survey.csv" }.unquoted()}."
     }
 
     return
