@@ -1,15 +1,72 @@
 # Field Drain Tree
-Plans the buried drains of a field, in a terminal of 80 by 24 or larger. Enter your table of pipe
+This program helps a contractor plan the buried drains of a field. You enter your table of pipe
 capacities, your outlets and your junctions. It sizes each pipe, works out its slope and depths,
-and draws the selected run from the side. Move a branch to another main, and it does all that again.
+and draws the selected run from the side. If you move a branch to another main, it does all that again.
+It saves a digging list for the crew, with the total length of each pipe size.
+
+It runs in a terminal of 80 by 24 or larger, and keeps each job in a folder. Units are feet, inches, acres
+and percent.
+
+## Try the sample
+Build the program, and open a copy of the sample job. Its capacities are only an illustration.
 
     stet build
     cp -r sample tmp/demo
     tmp/main tmp/demo
 
-In the sample, the slough drags the west main too low for the road ditch. Go down to Slough, press
-`m`, go down to East 1 and press Enter, and all nine pipes are approved. The sample's capacities are
-only an illustration. To start a job of your own, name a new folder.
+Only 2 of its 9 pipes are approved, because the slough drags the west main too low. Press ↓ four times
+to reach Slough, and the screen says why:
+
+    Slough isn't approved, because West 1 below it isn't: it would arrive 0.65 ft
+    too low for the outlet Road ditch.
+
+Press `m` to pick up that branch, and ↓ five times to reach East 1. The screen previews the move:
+
+    If Slough drains to East 1: 9 of 9 pipes approved.
+    Slough is approved. Ground 1873.30 ft, trench bottom 1870.13 → 1868.73 ft.
+
+Press Enter to connect it, and `q` to quit. The saved list, `tmp/demo/digging-list.txt`, now begins:
+
+    DIGGING LIST
+    9 of 9 pipes approved. 103 acres drained, 103 at outlets.
+    Minimum slope 0.100%, minimum cover 2.50 ft, deepest trench 7.00 ft.
+
+    PIPE NEEDED, with nothing added for waste
+     Size      Length
+     6 in  1,138.3 ft
+     8 in  3,101.6 ft
+    10 in  1,355.8 ft
+    12 in    566.4 ft
+
+## Enter a first job
+Name a folder that's empty or doesn't exist yet, as in `tmp/main tmp/north`. In each form, press Enter
+after every entry.
+
+1. Press `t` for your table of capacities, and `a` to add a row. Enter `6`, `0.1` and `12`, which says that
+   6-inch pipe at a slope of 0.1% carries 12 acres. Add your other rows, and press `t` to go back.
+2. Press `o` to add an outlet. Enter its name, east, north, ground height and the lowest that a pipe may
+   arrive, such as `Ditch`, `0`, `0`, `100` and `94`.
+3. Press `a` to add a junction that drains to the selected one. Enter its name, east, north, ground height
+   and the acres that its pipe drains, such as `Slough`, `300`, `400`, `101` and `9`.
+
+The screen now says that Slough is approved, and the list in that folder asks for 500.0 ft of 6-inch pipe.
+Press `r` to set your own minimum slope, minimum cover and deepest trench.
+
+## Using it
+A row of the outline is a junction and the pipe that leaves it: ◎ is an outlet, ● an approved pipe,
+and ✗ one that isn't. Its depths are at the pipe's upper end and then its lower. In the side view,
+≈≈ is the lowest that a pipe may arrive at the outlet.
+
+| Key | What it does |
+|-|-|
+| ↑ ↓, ← → | Choose a junction; fold and unfold what drains into it |
+| `m` | Pick up a branch. Choose a junction to preview the result, then Enter connects it, or Esc cancels |
+| `o`, `a` | Add an outlet; add a junction that drains to the selected one |
+| `e`, `d` | Edit the junction; delete it with its branch |
+| `s` | Choose the pipe's size, or clear your choice |
+| `g`, `b` | Load survey.csv; break a lowered pipe's grade |
+| `t`, `r` | Your table of capacities; the minimum slope, minimum cover and deepest trench |
+| `u`, `q` | Undo; quit |
 
 After every change, the folder gets `job.json` and `digging-list.txt`. The list has the total length
 of each pipe size, each approved trench, and the reason for each pipe that mustn't be dug. If
@@ -32,21 +89,6 @@ The program takes whichever size ends highest. To use another from your table, p
 and leave the form blank to go back. Your choice is marked `*`, is saved with the job, and stays until
 you change it. If that size can't carry the pipe's flow, or is smaller than a pipe that feeds it, the
 pipe has no size and isn't approved.
-
-| Key | What it does |
-|-|-|
-| ↑ ↓, ← → | Choose a junction; fold and unfold what drains into it |
-| `m` | Pick up a branch. Choose a junction to preview the result, then Enter connects it, or Esc cancels |
-| `o`, `a` | Add an outlet; add a junction that drains to the selected one |
-| `e`, `d` | Edit the junction; delete it with its branch |
-| `s` | Choose the pipe's size, or clear your choice |
-| `g`, `b` | Load survey.csv; break a lowered pipe's grade |
-| `t`, `r` | Your table of capacities; the minimum slope, minimum cover and deepest trench |
-| `u`, `q` | Undo; quit |
-
-A row of the outline is a junction and the pipe that leaves it: ◎ is an outlet, ● an approved pipe,
-and ✗ one that isn't. Its depths are at the pipe's upper end and then its lower. In the side view,
-≈≈ is the lowest that a pipe may arrive at the outlet. Units are feet, inches, acres and percent.
 
 ## Limits
 - A survey is refused if a line has more cells than the line of headings. But a stray comma is missed in
@@ -138,38 +180,42 @@ Each time job.json is opened, it's checked for loops, repeated names, repeated r
 and numbers out of range. If it fails, the program says why and changes nothing.
 
 ## What's only tested
-- That each key acts on the junction or the row under the cursor, that a form's entries go where
-  they should, and that undo takes back one change. Generated work is typed at the screen and
-  compared with a model.
-- That Esc cancels, with any one key straight after it, and while a million shots load.
-- That a good form or a good job.json is accepted.
-- That a save is started soon after each kind of change and its undo, goes to the right files, is
-  tried again if it fails, and survives a power cut. Also what happens to the list on opening, and
-  that a job can't be open twice.
-- That a save first keeps a copy of a job.json that was changed outside the window, or of a list
-  that has no job.json. Generated days of changes, failed saves and other people's files check that, and
-  what job.json holds at the end.
-- The text of the digging list, which is read back for generated farms and checked against the
-  rules, and which reason it gives for a pipe that isn't approved.
-- The amount of a shortfall of cover, and each crossing's place, lower pipe and room. For generated
-  fields, these lines of the list are checked with every pipe against every junction and every other
-  pipe.
-- Reading survey.csv: its columns, its rounding, that a bad line or one with extra cells refuses it
-  all and is named, and that it's never written.
-- The cut sheets, the unsurveyed gaps, and the shot or junction that's named for a pipe that's too deep.
-  For generated fields, these and each pipe's trench are checked with every pipe against every shot and
+These are checked on examples and on generated input, but aren't proved.
+
+The keys and the screen:
+- Each key acts on the junction or the row under the cursor, a form's entries go where they should, and
+  undo takes back one change. Generated work is typed at the screen and compared with a model.
+- A good form is accepted, and its hint says what Enter will do.
+- Esc cancels, with any one key straight after it, and while a million shots load.
+- `b` puts its junction at the shot that lowered the pipe, with no acres, or else names the junction that
+  the shot is at.
+- `s` sets the size that was typed. The choice is saved, is marked `*`, and outlasts its row of the table.
+- The outline, the side view and the lines under it show the plan, and fit 80 by 24 with long names.
+
+The digging list:
+- Its text keeps the rules. It's read back and checked for generated farms.
+- It gives the right reason for a pipe that isn't approved, including a choice that can't be met.
+- It gives the right shortfall of cover, and each crossing's place, lower pipe and room. For generated
+  fields, every pipe is checked against every junction and every other pipe.
+- Its cut sheets and unsurveyed gaps are right, and so is the shot or junction that it names for a pipe
+  that's too deep. For generated fields, these and each pipe's trench are checked against every shot and
   junction.
-- That `b` puts its junction at the shot that lowered the pipe, with no acres, or else names the junction
-  that the shot is at.
-- That `s` sets the size that was typed, that a choice is saved, and that it outlasts its row of the
-  table. Also the `*` marks, and the reasons for a choice that can't be met.
-- That a job with no chosen sizes has the list that it had before sizes could be chosen, but for shots at
-  a pipe's ends and the depth under a passed junction.
-- Which rows are named when two pairs disagree by as much.
-- The screen, a form's hint and the side view.
+- It names the right rows of your table when two pairs disagree by as much.
+
+The files:
+- A good job.json is accepted, and a saved job opens as it was. A job can't be open twice.
+- A save starts soon after each kind of change and its undo. It goes to the right files, is tried again if
+  it fails, and survives a power cut. A missing or edited list is written again when the job is opened.
+- A save first keeps a copy of a job.json that was changed outside the window, or of a list that has no
+  job.json. Generated days of changes, failed saves and other people's files check that, and what job.json
+  holds at the end.
+- The columns of survey.csv are found, and its numbers are rounded. A bad line, or one with extra cells,
+  refuses the whole file and is named. The file is never written.
 
 test/run.py moves a branch in a field of 20,000 pipes, and checks the saved list. test/speed.py checks
 that a move takes under a second in four such fields, whose pipes pass and cross many others, and in two
 fields of 2,000 pipes and 100,000 shots. Every crossing is listed, and so is every shot that each pipe
 passes, so a list of more than about three million lines can take longer. It times four of those fields again
 with a deepest trench, and the choice of a size on a run of 20,000 pipes.
+
+To run every check, use `stet prove --thorough`, and then `stet test --thorough --scripts`.
