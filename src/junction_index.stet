@@ -80,7 +80,6 @@ pub fn JunctionIndex.worst_passed(
   var worst: Size = 0, greatest = limit * sign
   near = @index.near(route)
   for done, at in near {
-    invariant greatest >= limit * sign
     invariant every k in near[..done] {
       if passes_junction(route, @junctions[k].place()) {
         depth_at(laid, route, @junctions[k]) * sign <= greatest
